@@ -1,0 +1,22 @@
+// Days as numbers, so that a date is moved by adding to it, and how they're shown.
+import time { Date }
+import zone
+
+// A count of days from 1 January 1970. A night is known by the day on which it begins.
+pub type Day = time.DayNumber
+
+// 31 December 9999, where the calendar ends.
+pub const last_day = 2_932_896
+
+// As in "Mon 3 May".
+pub fn short(day: Day) -> Text { format("%a %-d %b", day) }
+
+// As in "Mon 3 May 2027".
+pub fn with_year(day: Day) -> Text { format("%a %-d %b %Y", day) }
+
+fn format(pattern: Str, day: Day) -> Text {
+  zone.format(pattern, Date.from_day_number(day).start_of_day())
+}
+
+expect short(0) == "Thu 1 Jan"
+expect with_year(last_day) == "Fri 31 Dec 9999"
