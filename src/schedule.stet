@@ -80,7 +80,13 @@ pub fn Schedule.add(edit self, step: Step) {
 }
 
 // By how many days the trip has already passed this step's pinned date.
-pub fn Slot.clash_days(self) -> Size { max(@reached - @start, 0) }
+pub fn Slot.clash_days(self) -> Size {
+  claim result == days_late(self)
+
+  if @start < @reached { @reached - @start } else { 0 }
+}
+
+spec fn days_late(slot: Slot) -> Int { max(slot.reached - slot.start, 0) }
 
 // How the night that begins on this day is spent, or none if it isn't a night of the trip.
 pub fn Schedule.night_of(self, day: Day) -> Night? {
@@ -96,4 +102,60 @@ pub fn Schedule.count(self, bed: Bed) -> Size { @nights.count(night => night.bed
 pub proof fn totals_add_up(trip: Schedule) {
   claim trip.count(:stay) + trip.count(:journey) + trip.count(:nowhere)
     == max(trip.end - trip.departure, 0)
+}
+
+// If two steps overlap or come out of order, the clashes between them add up to at least as many
+// days.
+pub proof fn no_overlap_is_hidden(trip: Schedule, first: Size, second: Size) {
+  require first < second < trip.slots.size
+  claim trip.slots[first].end - trip.slots[second].start
+    <= trip.slots[first + 1..second + 1].sum(slot => days_late(slot))
+
+  if first + 1 < second { no_overlap_is_hidden(trip, first, second - 1) }
+}
+
+// In a trip with no clash, every night of a step is counted as that step's.
+pub proof fn booked_nights_are_counted(trip: Schedule, index: Size, day: Day) {
+  require index < trip.slots.size and trip.slots[index].start <= day < trip.slots[index].end
+  require every slot in trip.slots { days_late(slot) == 0 }
+  claim trip.night_of(day) is some(night)
+    and night.slot == index
+    and night.bed == trip.slots[index].step.bed
+
+  if index > 0 { in_order(trip, 0, index) }
+  if index + 1 < trip.slots.size { in_order(trip, index, trip.slots.size - 1) }
+  if trip.night_of(day) is some(night) and index < night.slot { in_order(trip, index, night.slot) }
+}
+
+proof fn in_order(trip: Schedule, first: Size, second: Size) {
+  require first < second < trip.slots.size
+  require every slot in trip.slots { days_late(slot) == 0 }
+  claim trip.slots[first].end <= trip.slots[second].reached
+
+  if first + 1 < second { in_order(trip, first, second - 1) }
+}
+
+// Changing the length of one step moves each later step by as many days, unless there's a pin
+// between them. Every other step starts when it did.
+pub proof fn lengthening_moves_what_follows(
+  before: Schedule,
+  after: Schedule,
+  changed: Size,
+  index: Size,
+) {
+  require before.departure == after.departure and before.slots.size == after.slots.size
+  require changed < before.slots.size and index < before.slots.size
+  require every i, slot in before.slots {
+    after.slots[i].step.pin == slot.step.pin
+      and (i == changed or after.slots[i].step.nights == slot.step.nights)
+  }
+
+  spec extra = after.slots[changed].step.nights - before.slots[changed].step.nights
+  spec follows = changed < index
+    and every i in changed + 1..index + 1 { before.slots[i].step.pin is none }
+  claim after.slots[index].start == before.slots[index].start + if follows { extra } else { 0 }
+
+  if index > 0 {
+    lengthening_moves_what_follows(before, after, changed, index - 1)
+  }
 }

@@ -46,3 +46,26 @@ test "a trip can reach the end of the calendar, but not pass it" {
   trip.add(stay(2))
   expect trip.add(stay(1)) fails PastCalendar {}
 }
+
+data SmallStep { nights: Few, bed: Bed, pin: NearDay? }
+type Few = Int where 0 <= it <= 5
+type NearDay = Int where 5 <= it <= 25
+
+// The model asks of each night what the traveler last set out to do.
+test "each night goes to the last step that has begun" (small: List<SmallStep>) {
+  trip = schedule_of(small.map(step => Step { nights: step.nights, bed: step.bed, pin: step.pin }))
+  var today = 10, dated = List<(Int, Int, Bed)>()
+  for step in small {
+    if step.pin is some(pin) { today = pin }
+    dated.push((today, today + step.nights, step.bed))
+    today += step.nights
+  }
+
+  var expected = ""
+  for night in 10..max(today, 10) {
+    latest = dated.last_where(step => step.0 <= night)
+    expected.add(if latest is some(step) and night < step.1 { letter(step.2) } else { "-" })
+  }
+
+  expect trip.letters() == expected
+}
