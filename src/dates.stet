@@ -1,0 +1,151 @@
+// Reads dates as people write them: 3 May, Monday the 3rd of May 2027, May 3, 2027-05-03, 3-6 May.
+import time { Date }
+import ./calendar { Day }
+import ./words { Word }
+
+// A date as it was written, which may not exist. Monday is weekday 1.
+pub data Written { day: Int, month: time.Month, year: Int? = none, weekday: Int? = none }
+
+// `last` is the end of a range, and `next` is the position of the word that follows.
+pub data Found { first: Written, last: Written? = none, next: Size }
+
+const weekdays = ["monday", "tuesday", "wednesday", "thursday", "friday", "saturday", "sunday"]
+const range_words = ["-", "–", "to", "until", "till"]
+const half_year = 183
+
+// The date, or the range of dates, that begins at this word.
+pub fn read(line: [Word], at: Size) -> Found? {
+  found = iso_date(line, at) else worded_date(line, at) else return none
+  if found.last is none and range_words.has(words.at(line, found.next)) {
+    if (iso_date(line, found.next + 1) else worded_date(line, found.next + 1)) is some(second) {
+      return Found { first: found.first, last: second.first, next: second.next }
+    }
+  }
+
+  found
+}
+
+// Whether this word looks like a date that can't be read for sure: 3/5/2027 is in March or in May,
+// and "on the 12th" has no month.
+pub fn is_unclear(line: [Word], at: Size) -> Bool {
+  word = line[at].lower
+  is_after_on = words.at(line, at - 1) == "on"
+  is_numeric = word[0].is_digit()
+    and (word.count("/") == 2 or word.count(".") == 2 or is_after_on and word.has('/'))
+  is_ordinal = day_of_month(word) is not none and word.to_int() is none
+  is_numeric
+    or is_ordinal
+      and words.at(line, at - 1) == "the"
+      and words.at(line, at - 2) == "on"
+      and words.at(line, at + 1) != "floor"
+}
+
+pub fn is_month_or_weekday(word: Str) -> Bool {
+  weekdays.has(word) or time.month_names.any(name => name.equals_no_case_ascii(word))
+}
+
+// With no year, it's the one within half a year of `near`. It's none if there's no such date.
+pub fn Written.nearest(self, near: Day) -> Day? {
+  if @year is some(year) { return @in_year(year) }
+  around = Date.from_day_number(near).year
+  [around + 1, around, around - 1]
+    .filter_map(year => @in_year(year))
+    .first_where(day => (day - near).abs() <= half_year)
+}
+
+// With no year, it's the next one from `today` on. It's none if there's no such date.
+pub fn Written.upcoming(self, today: Day) -> Day? {
+  if @year is some(year) { return @in_year(year) }
+  this_year = Date.from_day_number(today).year
+  [this_year, this_year + 1].filter_map(year => @in_year(year)).first_where(day => day >= today)
+}
+
+pub fn Written.has_wrong_weekday(self, day: Day) -> Bool {
+  @weekday is some(weekday) and weekday != Date.from_day_number(day).weekday()
+}
+
+fn Written.in_year(self, year: Int) -> Day? {
+  Date.of(year, @month, @day).map(date => date.day_number())
+}
+
+fn iso_date(line: [Word], at: Size) -> Found? {
+  if words.at(line, at + 1) != "-" or words.at(line, at + 3) != "-" { return none }
+  year = try year_of(words.at(line, at))
+  month = try time.Month.of(try words.at(line, at + 2).to_int())
+  day = try day_of_month(words.at(line, at + 4))
+  Found { first: Written { day, month, year }, next: at + 5 }
+}
+
+fn worded_date(line: [Word], from: Size) -> Found? {
+  var at = from
+  weekday = named(weekdays, words.at(line, at))
+  if weekday is not none {
+    at += 1
+    skip(line, edit at, ",")
+    skip(line, edit at, "the")
+  }
+
+  var month = read_month(line, edit at)
+  day = try day_of_month(words.at(line, at))
+  at += 1
+  ends_in_other_month =
+    month is not none and named(time.month_names, words.at(line, at + 2)) is not none
+  last_day = if ends_in_other_month { none } else { read_last_day(line, edit at) }
+  if month is none {
+    skip(line, edit at, "of")
+    month = read_month(line, edit at)
+  } else if words.at(line, at) is "night" | "nights" {
+    return none  // As in "in May 3 nights are enough".
+  }
+
+  year = read_year(line, edit at)
+  first = Written { day, month: try month, year, weekday }
+  Found {
+    first,
+    last: last_day.map(last => Written { ..first, day: last, weekday: none }),
+    next: at,
+  }
+}
+
+fn skip(line: [Word], edit at: Size, word: Str) {
+  if words.at(line, at) == word { at += 1 }
+}
+
+fn read_month(line: [Word], edit at: Size) -> time.Month? {
+  month = try named(time.month_names, words.at(line, at))
+  at += 1
+  month
+}
+
+// The "-6" of "3-6 May". In "May 3 - 2 nights", the second number isn't one.
+fn read_last_day(line: [Word], edit at: Size) -> Int? {
+  if not range_words.has(words.at(line, at)) or words.at(line, at + 2) is "night" | "nights" {
+    return none
+  }
+
+  day = try day_of_month(words.at(line, at + 1))
+  at += 2
+  day
+}
+
+fn read_year(line: [Word], edit at: Size) -> Int? {
+  position = if words.at(line, at) == "," { at + 1 } else { at }
+  year = try year_of(words.at(line, position))
+  at = position + 1
+  year
+}
+
+// The number, from 1, of the name that this word is, or that it begins with three letters or more.
+fn named(names: [Str], word: Str) -> Int? {
+  if word.size < 3 { return none }
+  names.find_where(name => name.lower_ascii().starts_with(word)).map(index => index + 1)
+}
+
+fn year_of(word: Str) -> Int? {
+  if word.size == 4 { word.to_int() } else { none }
+}
+
+fn day_of_month(word: Str) -> Int? {
+  digits = word.trim_suffix("st").trim_suffix("nd").trim_suffix("rd").trim_suffix("th")
+  if digits.size <= 2 { digits.to_int() } else { none }
+}
