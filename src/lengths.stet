@@ -1,0 +1,152 @@
+// Reads how long something lasts: three nights, 2 more nights, a week, overnight in.
+import ./words { Word }
+
+// `nights` is none if the words don't give one number of nights, as "a few days" doesn't. `next` is
+// the position of the word that follows.
+pub data Found { nights: Size?, next: Size }
+
+const small_numbers = [
+  "zero", "one", "two", "three", "four", "five", "six", "seven", "eight", "nine", "ten", "eleven",
+  "twelve", "thirteen", "fourteen", "fifteen", "sixteen", "seventeen", "eighteen", "nineteen",
+]
+
+const tens = ["twenty", "thirty", "forty", "fifty", "sixty", "seventy", "eighty", "ninety"]
+
+// Words that show, before a length or after it, that it's about where the traveler sleeps.
+const leading_cues = ["for", "stay", "staying", "spend", "spending", "another"]
+
+const trailing_cues = [
+  "in", "at", "on", "aboard", "there", "here", "stay", "stop", "stopover", "unbooked", "tbc", "tba",
+]
+
+// Words that point back at nights which are already counted, or that make a length into a rate.
+const pointers = ["first", "last", "final", "those", "these", "all"]
+const rates = ["once", "twice", "times", "euros", "pounds", "dollars", "€", "days", "nights"]
+
+// Words that can't be the adjective in "three quiet nights".
+const joiners = ["a", "and", "at", "by", "for", "in", "of", "on", "or", "per", "the", "to"]
+
+// The length that begins at this word, if it's meant as a part of the trip.
+pub fn read(line: [Word], at: Size) -> Found? {
+  (before, word, after) = (words.at(line, at - 1), line[at].lower, words.at(line, at + 1))
+  if word == "overnight"
+      and (trailing_cues.has(after) and after != "on" or before is "stay" | "staying") {
+    return Found { nights: 1, next: at + 1 }
+  }
+
+  if word == "the" and after == "night" and leading_cues.has(before) and ends_a_stay(line, at + 2) {
+    return Found { nights: 1, next: at + 2 }
+  }
+
+  if word is "nights" | "weekend"
+      and after == "in"
+      and not pointers.has(before)
+      and before != "the" {
+    return Found { nights: none, next: at + 1 }
+  }
+
+  (count, next) = try quantity(line, at)
+  is_elliptic = before is "and" | "then" and words.at(line, next) == "in"
+  if is_elliptic { return Found { nights: none, next } }  // As in "and two in Lisbon".
+  with_unit(line, at, count, next)
+}
+
+// `count` was read from the words between `start` and `next`.
+fn with_unit(line: [Word], start: Size, count: Size?, next: Size) -> Found? {
+  at = if is_unit(words.at(line, next)) or not is_adjective(words.at(line, next)) {
+    next
+  } else {
+    next + 1
+  }
+
+  (before, after) = (words.at(line, start - 1), words.at(line, at + 1))
+  if is_rate(line, start, after) or pointers.has(before) and not after is "in" | "at" {
+    return none
+  }
+
+  is_stay = (leading_cues.has(before) or trailing_cues.has(after)) and not after is "later" | "ago"
+  nights_each = match words.at(line, at) {
+    "nights" => 1
+    "night"
+      if line[at].is_hyphenated
+        or ends_a_stay(line, at + 1)
+        or line[start].lower is "one" | "1" and at == next => 1
+    "week" | "weeks" if is_stay or line[at].is_hyphenated => 7
+    "fortnight" | "fortnights" if is_stay => 14
+    "days" | "weeks" | "month" | "months" if is_stay and after != "and" or after == "later" => none
+    else => return none
+  }
+
+  // a few nights
+  is_vague = line[start].lower == "a" and next == start + 1 and line[at].lower.ends_with("s")
+  Found { nights: if is_vague { none } else { times(count, nights_each) }, next: at + 1 }
+}
+
+// As in "£90 a night" and "twice a week". `after` is the word that follows the length.
+fn is_rate(line: [Word], start: Size, after: Str) -> Bool {
+  before = words.at(line, start - 1)
+  is_price = before.bytes.any(byte => byte.is_digit())
+    and (words.at(line, start - 2) is "£" | "€" | "$" or not after is "in" | "at")
+  line[start].lower == "a" and (rates.has(before) or is_price)
+}
+
+fn times(count: Size?, nights_each: Int?) -> Size? {
+  Size.of(try (try count).checked_mul(try nights_each))
+}
+
+// Whether what's at this position can follow the "night" of a stay, as "train" and "out" can't.
+fn ends_a_stay(line: [Word], at: Size) -> Bool {
+  word = words.at(line, at)
+  trailing_cues.has(word)
+    or word is "" | "." | "," | ";" | ")" | "then" | "and" | "before" | "to" | "from" | "near"
+}
+
+fn is_unit(word: Str) -> Bool {
+  word.trim_suffix("s") is "night" | "week" | "fortnight" | "day" | "month"
+}
+
+fn is_adjective(word: Str) -> Bool {
+  word.size > 1 and word[0].is_letter() and not joiners.has(word) and number_word(word) is none
+}
+
+// A count, which is none if it's vague, and the position after it.
+fn quantity(line: [Word], at: Size) -> (Size?, Size)? {
+  (word, after) = (line[at].lower, words.at(line, at + 1))
+  if word == "a" and after == "couple" and words.at(line, at + 2) == "of" { return (2, at + 3) }
+  if word is "hundred" | "thousand" {
+    rest = if after == "and" { at + 2 } else { at + 1 }
+    return (none, number(line, rest).map(found => found.1) else rest)
+  }
+
+  if word is "few" | "several" | "some" | "dozen" { return (none, at + 1) }
+  if word is "a" | "an" | "another" { return (1, at + 1) }
+
+  (count, next) = try number(line, at)
+  is_range = words.at(line, next) is "or" | "to"
+    or words.at(line, next) is "-" | "–" and line[next].start == line[at].end
+  if is_range and number(line, next + 1) is some((_, end)) { return (none, end) }
+  (count, next)
+}
+
+// The count is none for 2.5, and for a number too large to hold.
+fn number(line: [Word], at: Size) -> (Size?, Size)? {
+  word = words.at(line, at)
+  if word.size > 0
+      and word.bytes.all(byte => byte.is_digit() or byte is ',' | '.')
+      and word[0].is_digit() {
+    return (whole_number(word), at + 1)
+  }
+
+  value = try number_word(word)
+  if value >= 20 and number_word(words.at(line, at + 1)) is some(units) and 1 <= units <= 9 {
+    return (value + units, at + 2)
+  }
+
+  (value, at + 1)
+}
+
+fn whole_number(digits: Str) -> Size? { Size.of(try digits.to_int()) }
+
+fn number_word(word: Str) -> Size? {
+  small_numbers.find(word) else tens.find(word).map(index => 20 + 10 * index)
+}
