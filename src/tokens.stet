@@ -1,0 +1,113 @@
+// Groups a paragraph's words into the dates, lengths and names that its phrases are made of.
+import ./dates { Written }
+import ./lengths
+import ./words { Word }
+
+pub type Kind =
+  | word
+  | name
+  | nights(Size)
+  | vague_length
+  | date(Written, Written?)  // and the end of its range
+  | unclear_date
+
+// `word` is in lower case, and is empty unless the kind is `:word`.
+pub data Token { kind: Kind, word: Text = "", start: Size, end: Size }
+
+// The ways to travel, and the verbs that say no more than that the traveler moves.
+pub const vehicles = [
+  "train", "rail", "sleeper", "eurostar", "fly", "flies", "flying", "flight", "plane", "ferry",
+  "boat", "ship", "sail", "sails", "sailing", "cruise", "crossing", "bus", "coach", "drive",
+  "drives", "driving", "car", "eye",
+]
+
+pub const moves = [
+  "travel", "travels", "traveling", "travelling", "journey", "transfer", "continue", "continuing",
+  "head", "heading", "go", "going", "move", "moving", "return", "returning", "cycle", "hike",
+  "trek",
+]
+
+pub const leaving_words = [
+  "leave", "leaves", "leaving", "depart", "departs", "departing", "departure",
+]
+
+// A name comes after one of these.
+const prepositions = ["in", "at", "to", "from", "for", "near", "into", "reach"]
+
+// These aren't part of a name even with a capital, as at the start of a sentence.
+const common_words = [
+  "a", "an", "and", "the", "then", "on", "by", "with", "via", "back", "off", "take", "catch",
+  "overnight", "home", "day", "trip", "welcome", "up", "close", "next", "i", "we", "you",
+]
+
+// These can be inside a name, as in Rio de Janeiro.
+const particles = [
+  "de", "da", "do", "dos", "das", "del", "della", "di", "du", "la", "le", "les", "el", "al", "of",
+  "upon", "am", "sur", "en", "es", "&",
+]
+
+pub fn read(paragraph: Str) -> List<Token> {
+  line = words.split(paragraph)
+  var tokens = List<Token>(), at = 0
+  while at < line.size {
+    (kind, next) = figure(line, at) else name(line, at) else (Kind.word, at + 1)
+    word = if kind is :word { line[at].lower } else { "" }
+    tokens.push(Token { kind, word, start: line[at].start, end: line[next - 1].end })
+    at = next
+  }
+
+  tokens
+}
+
+// The plain word at this position, or "" if there's something else there or nothing.
+pub fn word_at(tokens: [Token], index: Int) -> Str {
+  if 0 <= index < tokens.size { tokens[index].word } else { "" }
+}
+
+pub fn is_travel_word(word: Str) -> Bool { vehicles.has(word) or moves.has(word) }
+
+// The date or the length that begins here, and the position after it.
+fn figure(line: [Word], at: Size) -> (Kind, Size)? {
+  if dates.read(line, at) is some(found) { return (:date(found.first, found.last), found.next) }
+  if lengths.read(line, at) is some(found) {
+    return (
+      if found.nights is some(nights) { Kind.nights(nights) } else { Kind.vague_length },
+      found.next,
+    )
+  }
+
+  if dates.is_unclear(line, at) { (:unclear_date, at + 1) } else { none }
+}
+
+// The name that begins here, and the position after it. A capital alone doesn't make a name, since
+// every sentence begins with one.
+fn name(line: [Word], at: Size) -> (Kind, Size)? {
+  if not is_name_word(line, at) { return none }
+  var next = at + 1
+  while next_name_word(line, next) is some(last) { next = last + 1 }
+
+  before = words.at(line, if words.at(line, at - 1) == "the" { at - 2 } else { at - 1 })
+  is_introduced = prepositions.has(before) or leaving_words.has(before)
+  is_origin = words.at(line, next) == "to" and not before is "with" | "on" | "by" | "via" | "aboard"
+  if is_introduced or is_origin or line[at].lower == "hotel" { (:name, next) } else { none }
+}
+
+// Where a name goes on, perhaps after a particle or two.
+fn next_name_word(line: [Word], from: Size) -> Size? {
+  for at in from..min(from + 3, line.size) {
+    if line[at].is_hyphenated or is_name_word(line, at) { return at }
+    if not particles.has(line[at].lower) { return none }
+  }
+
+  none
+}
+
+fn is_name_word(line: [Word], at: Size) -> Bool {
+  word = line[at].lower
+  is_elided = word.starts_with("d'") or word.starts_with("d’")  // as in Côte d'Azur
+  (line[at].is_capital or is_elided)
+    and not word.bytes.any(byte => byte.is_digit())  // as in a flight's number
+    and not (common_words.has(word) or prepositions.has(word) or leaving_words.has(word))
+    and not (is_travel_word(word) or dates.is_month_or_weekday(word))
+    and figure(line, at) is none
+}
