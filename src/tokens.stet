@@ -32,7 +32,7 @@ pub const leaving_words = [
 ]
 
 // A name comes after one of these.
-const prepositions = ["in", "at", "to", "from", "for", "near", "into", "reach"]
+const prepositions = ["in", "at", "to", "from", "for", "near", "into"]
 
 // These aren't part of a name even with a capital, as at the start of a sentence.
 const common_words = [

@@ -1,0 +1,195 @@
+// Works out what one clause says, such as "overnight train from Porto to Madrid on 6 May".
+import ./dates { Written }
+import ./tokens { Token, is_travel_word, leaving_words, word_at }
+
+// An outing is there and back in a day, and `other` is any clause that doesn't shape the trip.
+pub type Kind = stay | unbooked | journey | leave | arrive | outing | other
+
+// `is_end` marks the day of a checkout or an arrival. `text` is the date as it was typed.
+pub data Dated { date: Written, is_end: Bool, text: Text }
+
+pub data Clause {
+  kind: Kind,
+  // This is none if the clause gives no length.
+  nights: Size?,
+  // The names after "from", "to", "in" and "at".
+  origin: Text?,
+  destination: Text?,
+  place: Text?,
+  lodging: Text?,
+  goes_home: Bool,
+  dates: List<Dated>,
+  // It has only names, dates and small words, so it may be a part of the clause beside it.
+  is_detail: Bool,
+}
+
+pub const booking_words = ["booked", "reserved", "confirmed", "pinned", "fixed"]
+const arriving_words = ["arrive", "arrives", "arriving", "arrival"]
+const starting_words = ["start", "starts", "starting", "begin", "begins", "beginning"]
+const unbooked_words = ["unbooked", "arranged", "tbc", "tba", "nowhere"]
+
+const small_words = [
+  "a", "an", "the", "on", "in", "at", "to", "from", "for", "by", "until", "till", "back", "off",
+  "out", "set", "home", "take", "catch", "overnight", "night", "red", "stay", "staying", "hotel",
+  "check", "checking", "checkout", "is", "be", "already", "we", "you", "trip", "holiday", "morning",
+  "afternoon", "evening", "next", "am", "pm",
+]
+
+pub fn read(paragraph: Str, line: [Token]) -> Clause {
+  var clause = Clause {
+    kind: :other,
+    nights: line
+      .filter_map(token => if token.kind is :nights(count) { count } else { none })
+      .first(),
+    origin: none,
+    destination: none,
+    place: none,
+    lodging: none,
+    goes_home: any at in 0..line.size { is_way_home(line, at) },
+    dates: [],
+    is_detail: line.all(token => is_small(token)),
+  }
+
+  for at, token in line {
+    if token.kind is :name { clause.add_name(paragraph[token.start..token.end], line, at) }
+  }
+
+  clause.kind = clause.classify(line)
+  clause.dates = read_dates(paragraph, line, clause.kind)
+  if clause.kind is :journey and clause.nights is none {
+    clause.nights = if is_overnight(line) { 1 } else { 0 }
+  }
+
+  if clause.kind is :leave and clause.origin is none { clause.origin = clause.place.take() }
+  clause
+}
+
+pub fn has_any(line: [Token], wanted: [Str]) -> Bool { line.any(token => wanted.has(token.word)) }
+
+// Whether it could be in a clause that only adds detail to another.
+pub fn is_small(token: Token) -> Bool {
+  if token.kind is not :word { return token.kind is not :nights(_) }
+  word = token.word[..]
+  small_words.has(word)
+    or booking_words.has(word)
+    or arriving_words.has(word)
+    or starting_words.has(word)
+    or unbooked_words.has(word)
+    or leaving_words.has(word) and word != "leaves"
+    or is_travel_word(word)
+    or word.size == 1
+    or word.bytes.any(byte => byte.is_digit())
+    or word is "–" | "—"
+}
+
+// The first name in each role is the one that counts.
+fn Clause.add_name(edit self, written: Str, line: [Token], at: Size) {
+  lead = if word_at(line, at - 1) == "the" { at - 2 } else { at - 1 }
+  before = word_at(line, lead)
+  name = written.trim_suffix(" Airport").trim_suffix(" Station")
+  if name is "Airport" | "Station" { return }
+
+  is_bound_for =
+    before == "for" and (has_any(line, leaving_words) or has_any(line, ["sail", "sails"]))
+  if name.starts_with("Hotel") or name.ends_with("Hotel") or before == "at" {
+    @lodging = @lodging else written
+  } else if before is "in" | "near" or word_at(line, lead - 1) is "close" | "next" {
+    @place = @place else name
+  } else if before is "to" | "into" or is_bound_for {
+    @destination = @destination else name
+  } else if before != "for" {
+    @origin = @origin else name
+  }
+}
+
+fn Clause.classify(self, line: [Token]) -> Kind {
+  has_date = line.any(token => token.kind is :date(..))
+  has_goal = @destination is not none or @goes_home
+  travels = line.any(token => is_travel_word(token.word))
+  leaves = has_any(line, leaving_words)
+  if @nights is not none {
+    if has_goal and travels or is_aboard(line) { return :journey }
+    return if has_any(line, unbooked_words) { :unbooked } else { :stay }
+  }
+
+  if is_outing(line) { return :outing }
+  if has_goal and (travels or leaves or @is_detail or is_overnight(line)) { return :journey }
+  if @is_detail and travels and is_overnight(line) { return :journey }
+
+  has_end = line.any(token => token.kind is :date(_, some(_)))
+    or has_date and has_any(line, ["until", "till"])
+  is_lodged =
+    has_any(line, ["stay", "staying"]) or @is_detail and (@place else @lodging) is not none
+  if has_end and is_lodged { return :stay }
+
+  starts = @is_detail and has_any(line, starting_words) and (has_date or @place is not none)
+  if starts or leaves and (has_date or @origin is not none) { return :leave }
+  if has_any(line, arriving_words) and (@place is not none or @is_detail and has_date) {
+    return :arrive
+  }
+
+  // A date by itself says that the trip goes on from that day.
+  if @is_detail and has_date and (@place else @lodging) is none { :leave } else { :other }
+}
+
+fn read_dates(paragraph: Str, line: [Token], kind: Kind) -> List<Dated> {
+  var found = List<Dated>(), is_end = false
+  for token in line {
+    if is_end_cue(token.word, kind) { is_end = true }
+    if is_start_cue(token.word, kind) { is_end = false }
+    :date(first, last) = token.kind else continue
+    text = paragraph[token.start..token.end]
+    found.push(Dated { date: first, is_end, text })
+    if last is some(date) { found.push(Dated { date, is_end: true, text }) }
+    is_end = true
+  }
+
+  found
+}
+
+// One arrives at the end of a journey and at the start of a stay, and leaves the other way round.
+fn is_end_cue(word: Str, kind: Kind) -> Bool {
+  match kind {
+    :journey => arriving_words.has(word)
+    :stay | :unbooked => leaving_words.has(word) or word is "until" | "till" | "checkout" | "out"
+    :leave | :arrive | :outing | :other => false
+  }
+}
+
+fn is_start_cue(word: Str, kind: Kind) -> Bool {
+  word == "from"
+    or if kind is :journey { leaving_words.has(word) } else { arriving_words.has(word) }
+}
+
+fn is_way_home(line: [Token], at: Size) -> Bool {
+  before = word_at(line, at - 1)
+  line[at].word == "home" and (at == 0 or before is "to" | "back" | "for" or is_travel_word(before))
+}
+
+fn is_overnight(line: [Token]) -> Bool {
+  has_any(line, ["overnight", "sleeper"])
+    or has_pair(line, ["red"], ["eye"])
+    or has_pair(line, ["night"], tokens.vehicles)
+}
+
+// As in "two nights on the train" and "a night at sea".
+fn is_aboard(line: [Token]) -> Bool {
+  at = line.find_where(token => token.kind is :nights(_)) else return false
+  next = (word_at(line, at + 1), word_at(line, at + 2))
+  next is ("aboard", _) | ("on", "board") | ("at", "sea")
+    or tokens.vehicles.has(next.0)
+    or next is ("on", "the" | "a") and has_any(line[at..].first_items(5), tokens.vehicles)
+}
+
+fn is_outing(line: [Token]) -> Bool {
+  has_any(line, ["excursion", "outing"])
+    or has_pair(line, ["day"], ["trip", "trips", "tour", "return", "out"])
+    or has_pair(line, ["and"], ["back"])
+    or any at in 0..line.size {
+      line[at..].first_items(3).map(token => token.word) == ["for", "the", "day"]
+    }
+}
+
+fn has_pair(line: [Token], firsts: [Str], seconds: [Str]) -> Bool {
+  any at in 1..line.size { firsts.has(line[at - 1].word) and seconds.has(line[at].word) }
+}
