@@ -1,0 +1,179 @@
+// Reads a paragraph: cuts it into clauses, joins each detail to the clause that it belongs to, and
+// gives every clause its share of the text.
+import ./clause { Clause, has_any }
+import ./tokens { Token, word_at }
+
+// A part of the paragraph, in bytes. The passages are in order, and one with no clause is only
+// prose.
+pub data Passage { start: Size, end: Size, clause: Clause? }
+
+// What divides a clause from the one before it. A clause is `implied` where nothing does, as the
+// stay is in "fly to Porto for three nights".
+type Divider = sentence | conjunction | comma | implied
+
+// A run of tokens, by their positions.
+type Piece { first: Size, next: Size, divider: Divider, clause: Clause }
+
+pub fn passages(paragraph: Str, line: [Token]) -> List<Passage> {
+  var pieces = List<Piece>()
+  for piece in take cut(paragraph, line) {
+    if edit pieces.last() is some(last) and belong_together(line, last, piece) {
+      last.next = piece.next
+      last.clause = clause.read(paragraph, line[last.first..last.next])
+    } else {
+      pieces.push(piece)
+    }
+  }
+
+  for at in 1..pieces.size {
+    pieces.edit_two(at - 1, at, (before, after) => pass_date_back(line, edit before, edit after))
+  }
+
+  share_out(paragraph, line, pieces)
+}
+
+fn cut(paragraph: Str, line: [Token]) -> List<Piece> {
+  var pieces = List<Piece>(), first = 0, divider: Divider = :sentence
+  for at in 0..=line.size {
+    found = if at == line.size {
+      Divider.sentence
+    } else {
+      divider_at(line, first, at) else continue
+    }
+
+    if first < at {
+      pieces.push(Piece {
+        first,
+        next: at,
+        divider,
+        clause: clause.read(paragraph, line[first..at]),
+      })
+
+      divider = found
+    } else if Int(found) < Int(divider) {
+      divider = found  // Of two in a row, as in ", then", the stronger counts.
+    }
+
+    first = if found is :implied { at } else { at + 1 }
+  }
+
+  pieces
+}
+
+// `first` is where the clause that's being read began.
+fn divider_at(line: [Token], first: Size, at: Size) -> Divider? {
+  (word, next) = (line[at].word[..], word_at(line, at + 1))
+  if word is "." | "!" | "?" { return :sentence }
+  if word == "and" and next == "back" and word_at(line, at + 2) != "to" { return none }
+  if word is ";" | "then" | "and" | "before" | "after" | "followed" | "but" { return :conjunction }
+  if word is "," | ":" | "(" | ")" | "-" | "–" | "—" { return :comma }
+
+  so_far = line[first..at]
+  if line[at].kind is :nights(_) {
+    is_new = has_nights(so_far) or has_goal(so_far) or has_any(so_far, tokens.leaving_words)
+    return if is_new { :implied } else { none }
+  }
+
+  // What follows these has its own date, as in "to Madrid for the opera on 12 May".
+  gives_purpose = word == "for" and next is "the" | "a" | "an" and word_at(line, at + 2) != "day"
+    or word == "to" and next is "see" | "attend" | "visit"
+  if gives_purpose and (has_nights(so_far) or has_goal(so_far)) { return :implied }
+
+  follows_stay = word is "with" | "including" | "overnight" | "night" or tokens.is_travel_word(word)
+  if follows_stay and has_nights(so_far) and has_name_after(so_far, ["in", "at"]) {
+    :implied
+  } else {
+    none
+  }
+}
+
+fn has_nights(line: [Token]) -> Bool { line.any(token => token.kind is :nights(_)) }
+
+fn has_goal(line: [Token]) -> Bool {
+  has_name_after(line, ["to"])
+    or has_any(line, ["home"]) and line.any(token => tokens.is_travel_word(token.word))
+}
+
+fn has_name_after(line: [Token], leads: [Str]) -> Bool {
+  any at in 1..line.size {
+    line[at].kind is :name
+      and leads.has(word_at(line, if line[at - 1].word == "the" { at - 2 } else { at - 1 }))
+  }
+}
+
+fn belong_together(line: [Token], before: Piece, after: Piece) -> Bool {
+  if conflict(before.clause, after.clause) or conflict(after.clause, before.clause) { return false }
+  is_event = before.clause.kind is :other | :outing and not before.clause.dates.is_empty()
+  if is_event and after.clause.kind is :journey { return false }
+
+  words = line[after.first..after.next]
+  is_stay = before.clause.kind is :stay | :unbooked
+  has_date = not after.clause.dates.is_empty()
+  match after.divider {
+    // As in "Three nights in Madrid. Booked for 12 May."
+    :sentence => before.clause.kind is not :other
+      and after.clause.is_detail
+      and has_date
+      and has_any(words, clause.booking_words)
+    :conjunction => false
+    :comma | :implied => before.clause.is_detail and before.clause.kind is not :journey
+      or after.clause.is_detail
+      or is_stay and after.clause.nights is none and has_date and has_any(words, ["from", "until"])
+  }
+}
+
+// Whether one clause that said both would lose something. It's asked both ways round.
+fn conflict(a: Clause, b: Clause) -> Bool {
+  b_moves = b.origin is not none or b.destination is not none or b.goes_home or b.kind is :journey
+  a.kind is :stay | :unbooked and b_moves
+    or (a.destination is not none or a.goes_home) and (b.destination is not none or b.goes_home)
+    or a.origin is not none and b.origin is not none
+    or a.place is not none and b.place is not none and a.place != b.place
+}
+
+// In "fly to Porto for three nights on 3 May" the date is the flight's, which "from 3 May" isn't.
+fn pass_date_back(line: [Token], edit before: Piece, edit after: Piece) {
+  if after.divider is :implied
+      and before.clause.kind is :journey
+      and before.clause.dates.is_empty() {
+    if after.clause.kind is :stay
+        and after.clause.dates.size == 1
+        and has_any(line[after.first..after.next], ["on"]) {
+      swap(edit before.clause.dates, edit after.clause.dates)
+    }
+  }
+}
+
+// A passage begins with each sentence, and with each further clause that says something.
+fn share_out(paragraph: Str, line: [Token], pieces: [Piece]) -> List<Passage> {
+  var found = List<Passage>()
+  for piece in pieces {
+    says_nothing = piece.clause.kind is :other and piece.clause.dates.is_empty()
+    said: Clause? = if says_nothing { none } else { piece.clause }
+    var start = 0
+    if edit found.last() is some(last) {
+      if piece.divider is not :sentence and (said is none or last.clause is none) {
+        last.clause = last.clause.take() else said
+        continue
+      }
+
+      start = line[lead_in(line, piece)].start
+      last.end = start
+    }
+
+    found.push(Passage { start, end: paragraph.size, clause: said })
+  }
+
+  found
+}
+
+// The position of the piece's first token, counting the small words that lead into it.
+fn lead_in(line: [Token], piece: Piece) -> Size {
+  var at = piece.first
+  while word_at(line, at - 1) is "then" | "and" | "before" | "after" | "followed" | "but" | "for"
+      | "(" {
+    at -= 1
+  }
+
+  at
+}
