@@ -8,8 +8,12 @@ pub type Day = time.DayNumber
 // 31 December 9999, where the calendar ends.
 pub const last_day = 2_932_896
 
-// As in "Mon 3 May".
-pub fn short(day: Day) -> Text { format("%a %-d %b", day) }
+pub const half_year = 183
+
+// As in "Mon 3 May", for a day within half a year of `near`. Any other shows its year.
+pub fn short(day: Day, near: Day) -> Text {
+  if (day - near).abs() <= half_year { format("%a %-d %b", day) } else { with_year(day) }
+}
 
 // As in "Mon 3 May 2027".
 pub fn with_year(day: Day) -> Text { format("%a %-d %b %Y", day) }
@@ -18,5 +22,5 @@ fn format(pattern: Str, day: Day) -> Text {
   zone.format(pattern, Date.from_day_number(day).start_of_day())
 }
 
-expect short(0) == "Thu 1 Jan"
+expect short(0, near: 10) == "Thu 1 Jan" and short(0, near: 200) == "Thu 1 Jan 1970"
 expect with_year(last_day) == "Fri 31 Dec 9999"

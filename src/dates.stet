@@ -1,6 +1,6 @@
 // Reads dates as people write them: 3 May, Monday the 3rd of May 2027, May 3, 2027-05-03, 3-6 May.
 import time { Date }
-import ./calendar { Day }
+import ./calendar { Day, half_year }
 import ./words { Word }
 
 // A date as it was written, which may not exist. Monday is weekday 1.
@@ -11,7 +11,6 @@ pub data Found { first: Written, last: Written? = none, next: Size }
 
 const weekdays = ["monday", "tuesday", "wednesday", "thursday", "friday", "saturday", "sunday"]
 const range_words = ["-", "–", "to", "until", "till"]
-const half_year = 183
 
 // The date, or the range of dates, that begins at this word.
 pub fn read(line: [Word], at: Size) -> Found? {

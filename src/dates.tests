@@ -1,4 +1,4 @@
-fn day(iso: Str) -> Day { (Date.parse(iso) else panic("not a date")).day_number() }
+import ./helpers { day }
 
 fn found(text: Str) -> Found? { read(words.split(text), 0) }
 

@@ -1,4 +1,6 @@
 // What several modules' tests share.
+import time { Date }
+import ./calendar { Day }
 import ./clause { Clause }
 
 // What the clause says, in short.
@@ -16,3 +18,8 @@ pub fn summary(said: Clause) -> Text {
 
   parts.join(" ")
 }
+
+pub fn day(iso: Str) -> Day { (Date.parse(iso) else panic("not a date")).day_number() }
+
+// A day of May 2027, when most of the tests' trips are.
+pub fn may(number: Int) -> Day { day("2027-04-30") + number }

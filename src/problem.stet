@@ -1,0 +1,55 @@
+// What can be wrong with a trip, and how the adviser is told.
+import ./calendar { Day, short, with_year }
+
+pub type Problem =
+  | gap(first: Day, last_morning: Day)
+  | clash(days: Size, pin: Day, reached: Day)
+  | missed_event(days: Size, pin: Day, nearest: Day, place: Text?)
+  | not_reached(origin: Text, here: Text)
+  | never_visited(place: Text)
+  | no_journey(here: Text, place: Text)
+  | no_destination
+  | no_departure(assumed: Day)
+  | no_year(assumed: Day)
+  | no_such_date(text: Text)
+  | wrong_weekday(text: Text, day: Day)
+  | dates_disagree(nights: Size, start: Day, end: Day)
+  | no_length
+  | past_calendar
+  | vague_length(text: Text)
+  | unclear_date(text: Text)
+  | no_capital(word: Text)
+
+// A problem, and the paragraph under which it's shown.
+pub data Flag { paragraph: Size, problem: Problem }
+
+pub fn Problem.message(self, departure: Day) -> Text {
+  match self {
+    :gap(first, morning) => "{nights(morning - first)} with nowhere to sleep, between {short(first, departure)} and {short(morning, departure)}."
+    :clash(count, pin, reached) => "Clash of {days(count)}: this is pinned to {short(pin, departure)}, but the trip has already reached {short(reached, departure)}."
+    :missed_event(count, pin, nearest, place) => {
+      subject = if place is some(name) { "the traveler is in {name}" } else { "the trip runs" }
+      limit = if nearest < pin { "until" } else { "from" }
+      "Clash of {days(count)}: this is pinned to {short(pin, departure)}, but {subject} only {limit} {short(nearest, departure)}."
+    }
+    :not_reached(origin, here) => "This leaves from {origin}, but the traveler is in {here}."
+    :never_visited(place) => "This is in {place}, which the trip never reaches."
+    :no_journey(here, place) => "No journey leads from {here} to {place}."
+    :no_destination => "This journey doesn't say where it goes."
+    :no_departure(day) => "There's no departure day, so dates count from today. Begin with, say, \"Leave on {with_year(day)}\"."
+    :no_year(day) => "Give the departure day its year. For now it's taken as {with_year(day)}."
+    :no_such_date(text) => "There's no such date as {text}, so it pins nothing."
+    :wrong_weekday(text, day) => "{text} has the wrong weekday. That date is {with_year(day)}."
+    :dates_disagree(count, start, end) => "The dates here don't agree. It's counted as {nights(count)}, from {short(start, departure)} to {short(end, departure)}."
+    :no_length => "Say how many nights this stay is. It isn't counted."
+    :past_calendar => "This runs off the calendar, so it isn't counted."
+    :vague_length(text) => "\"{text}\" isn't counted. Say how many nights."
+    :unclear_date(text) =>
+      "\"{text}\" pins nothing. Write a date with its month's name, as in 12 May."
+    :no_capital(word) => "If \"{word}\" is a place, give it a capital."
+  }
+}
+
+pub fn nights(count: Int) -> Text { count.with_noun("night", "nights") }
+
+fn days(count: Int) -> Text { count.with_noun("day", "days") }
