@@ -23,3 +23,14 @@ pub fn day(iso: Str) -> Day { (Date.parse(iso) else panic("not a date")).day_num
 
 // A day of May 2027, when most of the tests' trips are.
 pub fn may(number: Int) -> Day { day("2027-04-30") + number }
+
+pub const today = day("2027-01-07")
+
+pub const iberia = """
+  # The Rossis in Iberia
+  Leave London on 3 May 2027 and fly to Porto.
+  Three nights in Porto at the Infante. Don't miss the port lodges.
+  Overnight train to Madrid. [Ask for a double cabin.]
+  Two nights in Madrid, booked from 7 May.
+  Fly home.
+  """

@@ -8,7 +8,6 @@ pub type Problem =
   | not_reached(origin: Text, here: Text)
   | never_visited(place: Text)
   | no_journey(here: Text, place: Text)
-  | no_destination
   | no_departure(assumed: Day)
   | no_year(assumed: Day)
   | no_such_date(text: Text)
@@ -35,7 +34,6 @@ pub fn Problem.message(self, departure: Day) -> Text {
     :not_reached(origin, here) => "This leaves from {origin}, but the traveler is in {here}."
     :never_visited(place) => "This is in {place}, which the trip never reaches."
     :no_journey(here, place) => "No journey leads from {here} to {place}."
-    :no_destination => "This journey doesn't say where it goes."
     :no_departure(day) => "There's no departure day, so dates count from today. Begin with, say, \"Leave on {with_year(day)}\"."
     :no_year(day) => "Give the departure day its year. For now it's taken as {with_year(day)}."
     :no_such_date(text) => "There's no such date as {text}, so it pins nothing."

@@ -1,0 +1,70 @@
+// Reads a whole text. Each line is a paragraph, and one that begins with # is a heading.
+import unicode
+import ./clause { Clause }
+import ./problem { Flag, Problem }
+import ./prose { Passage }
+import ./tokens { Token, word_at }
+
+// `start` is its byte offset in the whole text.
+pub data Paragraph { start: Size, text: Text, passages: List<Passage> }
+
+// `doubts` are about words that may have been meant to count, and weren't understood.
+pub data Outline { paragraphs: List<Paragraph>, doubts: List<Flag> }
+
+// These come after "to" or "in" without being places.
+const no_places = [
+  "total", "all", "town", "bed", "breakfast", "lunch", "dinner", "see", "visit", "explore", "meet",
+  "your", "their", "our", "one",
+]
+
+pub fn read(text: Str) -> Outline {
+  var found = Outline { paragraphs: [], doubts: [] }, start = 0
+  for line in text.split('\n') {
+    paragraph = found.paragraphs.size
+    all_tokens = tokens_of(line)
+    for problem in take doubts(line, all_tokens) { found.doubts.push(Flag { paragraph, problem }) }
+
+    passages = if is_heading(line) {
+      [Passage { start: 1, end: line.size, clause: none }]
+    } else {
+      prose.passages(line, all_tokens)
+    }
+
+    found.paragraphs.push(Paragraph { start, text: line, passages })
+    start += line.size + 1
+  }
+
+  found
+}
+
+pub fn is_heading(line: Str) -> Bool { line.starts_with("#") }
+
+// A heading isn't read, so "# Two weeks in Spain" isn't a stay.
+pub fn tokens_of(line: Str) -> List<Token> {
+  if is_heading(line) { [] } else { tokens.read(line) }
+}
+
+fn doubts(text: Str, line: [Token]) -> List<Problem> {
+  var found = List<Problem>()
+  for at, token in line {
+    written = text[token.start..token.end]
+    if token.kind is :vague_length { found.push(:vague_length(written)) }
+    if token.kind is :unclear_date { found.push(:unclear_date(written)) }
+    if at > 0 and may_be_a_place(line, at) { found.push(:no_capital(written)) }
+  }
+
+  found
+}
+
+// Whether this is a word in lower case where a place belongs, as in "three nights in porto".
+fn may_be_a_place(line: [Token], at: Size) -> Bool {
+  (preposition, token) = (word_at(line, at - 1), line[at])
+  is_expected = line.get(at - 2)?.kind is some(:nights(_)) and preposition == "in"
+    or tokens.is_travel_word(word_at(line, at - 2)) and preposition is "to" | "from"
+    or tokens.leaving_words.has(preposition) and word_at(line, at + 1) is "on" | "for"
+  is_expected
+    and not clause.is_small(token)
+    and token.kind is :word
+    and not no_places.has(token.word)
+    and token.word.chars.all(char => unicode.is_letter(char))
+}

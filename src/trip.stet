@@ -1,0 +1,194 @@
+// The trip that a text describes: every step with its dates and places, and every problem.
+import ./calendar { Day }
+import ./clause { Clause, Kind }
+import ./outline { Paragraph }
+import ./problem { Flag, Problem }
+import ./route { Leg, Place, Position }
+import ./schedule { Bed, Schedule, Slot, Step }
+import ./timing
+
+// One clause of the text. `passage` is its position in its paragraph, and `slot` its position in
+// the schedule, if it's a step that was counted.
+pub data Entry { paragraph: Size, passage: Size, clause: Clause, position: Position, slot: Size? }
+
+// The day and the place that the trip has reached at the end of a paragraph.
+pub data Margin { day: Day, place: Place?, is_pinned: Bool }
+
+pub type Trip {
+  pub readonly paragraphs: List<Paragraph>,
+  pub readonly schedule: Schedule,
+  pub readonly entries: List<Entry> = [],
+  // For each slot of the schedule, the position of its entry.
+  steps: List<Size> = [],
+  // For each paragraph. One that's blank or a heading, or comes before the trip begins, has none.
+  pub readonly margins: List<Margin?> = [],
+  // In the order of their paragraphs.
+  pub readonly flags: List<Flag>,
+}
+
+// `today` matters only while the text has no departure day, or gives it no year.
+pub fn read(text: Str, today: Day) -> Trip {
+  outline.Outline { paragraphs, doubts } = take outline.read(text)
+  var said = List<(Size, Size, Clause)>()
+  for number, paragraph in paragraphs {
+    for index, passage in paragraph.passages {
+      if passage.clause is some(found) { said.push((number, index, found)) }
+    }
+  }
+
+  positions = route.follow(legs(said.map(each => each.2)))
+  var entries = List<Entry>()
+  for at, (paragraph, passage, found) in take said {
+    entries.push(Entry { paragraph, passage, clause: found, position: positions[at], slot: none })
+  }
+
+  var flags = doubts
+  departure = departure_day(entries, today, edit flags)
+  var trip = Trip { paragraphs, schedule: Schedule.new(departure), entries, flags }
+  for index in 0..trip.entries.size {
+    trip.check_route(index)
+    trip.add_step(index)
+  }
+
+  trip.flag_gaps()
+  trip.fill_margins()
+  trip.flags.sort_by(flag => flag.paragraph)
+  trip
+}
+
+// The entry that has this slot of the schedule.
+pub fn Trip.step(self, slot: Size) -> read Entry { @entries[@steps[slot]] }
+
+pub fn Trip.flags_of(self, paragraph: Size) -> [Flag] {
+  @flags[
+    @flags.partition_point(flag => flag.paragraph < paragraph)..@flags.partition_point(
+      flag => flag.paragraph <= paragraph
+    )
+  ]
+}
+
+// Where the nights of this kind of clause are spent. It's none if the clause isn't a step.
+table bed_of(kind: Kind) -> Bed? {
+  :stay                          => :stay
+  :journey                       => :journey
+  :unbooked or :leave or :arrive => :nowhere
+  :outing or :other              => none
+}
+
+fn legs(clauses: [Clause]) -> List<Leg> {
+  // Home is where the trip sets out from, if it leaves a place before it goes to one.
+  first = clauses.first_where(
+    said => said.kind is not :other
+      and (said.origin else said.destination else said.place) is not none
+  )
+  home = first?.origin else "home"
+  clauses.map(said => {
+    from = said.origin.map(name => Place(name))
+    goal = said.destination else if said.goes_home { home } else { none }
+    match said.kind {
+      :journey => Leg { from, to: goal.map(name => Place(name)), is_journey: true }
+      :stay | :unbooked | :arrive => Leg {
+        from,
+        to: (said.place else said.destination).map(name => Place(name)),
+      }
+      :leave | :outing => Leg { from }
+      :other => Leg {}
+    }
+  })
+}
+
+// The departure day is that of the first step with a date, unless nights come before it.
+fn departure_day(entries: [Entry], today: Day, edit flags: List<Flag>) -> Day {
+  steps = entries.filter(entry => bed_of(entry.clause.kind) is not none)
+  for Entry { paragraph, clause: said, .. } in steps {
+    var reported_later = List<Problem>()
+    if said.dates.first() is some(dated) and dated.date.upcoming(today) is some(near) {
+      if timing.of_step(said, near, edit reported_later)?.pin is some(day) {
+        if dated.date.year is none { flags.push(Flag { paragraph, problem: :no_year(day) }) }
+        return day
+      }
+    }
+
+    if (said.nights else 0) > 0 { break }
+  }
+
+  if entries.first() is some(entry) {
+    flags.push(Flag { paragraph: entry.paragraph, problem: :no_departure(today) })
+  }
+
+  today
+}
+
+fn Trip.flag(edit self, entry: Size, take problem: Problem) {
+  @flags.push(Flag { paragraph: @entries[entry].paragraph, problem })
+}
+
+fn Trip.check_route(edit self, index: Size) {
+  (said, position) = (copy @entries[index].clause, copy @entries[index].position)
+  here = position.before else return
+  if position.leaves_elsewhere and said.origin is some(origin) {
+    @flag(index, :not_reached(origin, here.name))
+  }
+
+  if position.lacks_journey and position.after is some(place) {
+    @flag(index, :no_journey(here.name, place.name))
+  }
+}
+
+fn Trip.add_step(edit self, index: Size) {
+  bed = bed_of(@entries[index].clause.kind) else return
+  var problems = List<Problem>()
+  if timing.of_step(@entries[index].clause, @schedule.departure, edit problems) is some(found) {
+    {
+      @schedule.add(Step { nights: found.nights, bed, pin: found.pin })
+      slot = @schedule.slots[@steps.size]
+      if slot.clash_days() > 0 {
+        problems.push(:clash(slot.clash_days(), slot.start, slot.reached))
+      }
+
+      @entries[index].slot = @steps.size
+      @steps.push(index)
+    } catch _ {
+      problems.push(:past_calendar)
+    }
+  }
+
+  for problem in take problems { @flag(index, problem) }
+}
+
+fn Trip.flag_gaps(edit self) {
+  var day = @schedule.departure
+  for run in @schedule.nights.chunks_by(night => night) {
+    if run[0].bed is :nowhere {
+      @flags.push(Flag {
+        paragraph: @entries[@steps[run[0].slot]].paragraph,
+        problem: :gap(day, day + run.size),
+      })
+    }
+
+    day += run.size
+  }
+}
+
+fn Trip.fill_margins(edit self) {
+  var reached: Margin? = none, next = 0
+  for number, paragraph in @paragraphs {
+    var is_pinned = false
+    while @entries.get(next) is some(entry) and entry.paragraph == number {
+      slot = entry.slot.map(at => @schedule.slots[at])
+      is_pinned = is_pinned or slot?.step.pin is not none
+      reached = Margin {
+        day: slot?.end else reached?.day else @schedule.departure,
+        place: entry.position.after,
+        is_pinned: false,
+      }
+
+      next += 1
+    }
+
+    is_prose = not paragraph.passages.is_empty() and not outline.is_heading(paragraph.text)
+    @margins.push(
+      if is_prose { reached.map(margin => Margin { ..margin, is_pinned }) } else { none }
+    )
+  }
+}
