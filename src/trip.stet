@@ -6,10 +6,20 @@ import ./problem { Flag, Problem }
 import ./route { Leg, Place, Position }
 import ./schedule { Bed, Schedule, Slot, Step }
 import ./timing
+import ./visits { Visit }
 
-// One clause of the text. `passage` is its position in its paragraph, and `slot` its position in
-// the schedule, if it's a step that was counted.
-pub data Entry { paragraph: Size, passage: Size, clause: Clause, position: Position, slot: Size? }
+// One clause of the text.
+pub data Entry {
+  paragraph: Size,
+  // Its position among its paragraph's passages.
+  passage: Size,
+  clause: Clause,
+  position: Position,
+  // Its position in the schedule, if it's a step that was counted.
+  slot: Size? = none,
+  // An event has a date but isn't a step: it takes no night and moves nothing.
+  event_day: Day? = none,
+}
 
 // The day and the place that the trip has reached at the end of a paragraph.
 pub data Margin { day: Day, place: Place?, is_pinned: Bool }
@@ -39,7 +49,7 @@ pub fn read(text: Str, today: Day) -> Trip {
   positions = route.follow(legs(said.map(each => each.2)))
   var entries = List<Entry>()
   for at, (paragraph, passage, found) in take said {
-    entries.push(Entry { paragraph, passage, clause: found, position: positions[at], slot: none })
+    entries.push(Entry { paragraph, passage, clause: found, position: positions[at] })
   }
 
   var flags = doubts
@@ -51,6 +61,7 @@ pub fn read(text: Str, today: Day) -> Trip {
   }
 
   trip.flag_gaps()
+  trip.check_events()
   trip.fill_margins()
   trip.flags.sort_by(flag => flag.paragraph)
   trip
@@ -170,13 +181,50 @@ fn Trip.flag_gaps(edit self) {
   }
 }
 
+fn Trip.check_events(edit self) {
+  var known = visits.by_place(@schedule, @steps.map(index => @entries[index].position))
+  if @steps.first() is some(first) and @entries[first].clause.origin is some(name) {
+    day = @schedule.slots[0].start
+    known.get_or_insert(Place(name).key, []).push(Visit { first: day, last: day })
+  }
+
+  for index in 0..@entries.size {
+    if bed_of(@entries[index].clause.kind) is not none { continue }
+    var problems = List<Problem>()
+    days = timing.resolve(@entries[index].clause.dates, @schedule.departure, edit problems)
+    for (day, _) in days {
+      if @event_problem(@entries[index], day, known) is some(found) { problems.push_unique(found) }
+    }
+
+    @entries[index].event_day = days.first().map(first => first.0)
+    for found in take problems { @flag(index, found) }
+  }
+}
+
+// An event is in the place that it names, or else wherever the trip is when it's mentioned.
+fn Trip.event_problem(self, entry: Entry, day: Day, known: Map<Text, List<Visit>>) -> Problem? {
+  named = if entry.clause.kind is :other { entry.clause.place } else { none }
+  place = named.map(name => Place(name)) else entry.position.after
+  nearest = if place is some(there) {
+    visits.nearest_day(known.get(there.key) else [], day) else return :never_visited(there.name)
+  } else {
+    day.clamp(@schedule.departure, max(@schedule.departure, @schedule.end))
+  }
+
+  if nearest == day {
+    none
+  } else {
+    :missed_event((day - nearest).abs(), day, nearest, place?.name)
+  }
+}
+
 fn Trip.fill_margins(edit self) {
   var reached: Margin? = none, next = 0
   for number, paragraph in @paragraphs {
     var is_pinned = false
     while @entries.get(next) is some(entry) and entry.paragraph == number {
       slot = entry.slot.map(at => @schedule.slots[at])
-      is_pinned = is_pinned or slot?.step.pin is not none
+      is_pinned = is_pinned or entry.event_day is not none or slot?.step.pin is not none
       reached = Margin {
         day: slot?.end else reached?.day else @schedule.departure,
         place: entry.position.after,

@@ -71,3 +71,78 @@ test "a trip can run into the next year" {
 test "a stay that's too long for the calendar is flagged" {
   expect problems_in("Leave on 3 May 2027. 9999999 nights.") == [(0, :past_calendar)]
 }
+
+test "an event during a stay moves nothing" {
+  text = iberia.replace("Fly home", "Opera on {each(7, 8, 9)} May. Fly home")
+  expect problems_in(text) == [] and read(text, today).schedule == read(iberia, today).schedule
+}
+
+test "an event that the traveler isn't there for is a clash in days" {
+  expect problems_in(iberia.replace("Fly home", "Opera on 12 May. Fly home"))
+    == [(5, :missed_event(3, may(12), may(9), "Madrid"))]
+  expect problems_in(iberia.replace("Fly home", "Day trip to Toledo on 6 May"))
+    == [(5, :missed_event(1, may(6), may(7), "Madrid"))]
+  expect problems_in("Party on 1 May.\n{iberia}") == [(0, :missed_event(2, may(1), may(3), none))]
+}
+
+test "an event that names its place can be written anywhere" {
+  expect problems_in("{iberia}\nFado in Porto on 5 May. Lunch in London on 3 May.") == []
+  expect problems_in("{iberia}\nFado in Lisbon on 5 May.") == [(6, :never_visited("Lisbon"))]
+}
+
+test "an event is missed if a pinned booking takes the traveler away first" {
+  text = "Fly to Porto on 3 May 2027. Five nights. Fado on 7 May.\nFly to Rome on 6 May."
+  expect problems_in(text)
+    == [(0, :missed_event(1, may(7), may(6), "Porto")), (1, :clash(2, may(6), may(8)))]
+}
+
+// A trip of a few kinds of step, which the test writes out as prose.
+table Town | text: Str {
+  porto    | "Porto"
+  madrid   | "Madrid"
+  rio      | "Rio de Janeiro"
+}
+
+type Count = Int where 1 <= it <= 4
+type MayDay = Int where 1 <= it <= 20
+type Move = stay(Count) | fly(Town, Town) | sleeper(Town)
+
+// The model is the spec's rules, worked out from the moves and not from their prose.
+test "a trip is read as it was meant" (moves: List<(Move, MayDay?)>) {
+  var text = "Leave Porto on 3 May 2027.", reached = 3, here = Town.porto
+  var margins: List<Text> = ["3 Porto*"], expected = List<(Size, Problem)>()
+  var steps: List<(Int, Int)> = [(3, 3)]
+  for (move, pin) in moves {
+    paragraph = margins.size
+    start = pin else reached
+    (phrase, nights, place) = match move {
+      :stay(count) => ("{count} nights in {here.text}", Int(count), here)
+      :fly(from, to) => ("Fly from {from.text} to {to.text}", 0, to)
+      :sleeper(to) => ("Overnight train to {to.text}", 1, to)
+    }
+
+    text.add("\n{phrase}{pin.map(number => " on {number} May") else ""}.")
+    if move is :fly(from, _) and from != here {
+      expected.push((paragraph, :not_reached(from.text, here.text)))
+    }
+
+    if start < reached {
+      expected.push((paragraph, :clash(reached - start, may(start), may(reached))))
+    }
+
+    (reached, here) = (start + nights, place)
+    steps.push((start, reached))
+    margins.push("{reached} {here.text}{if pin is none { "" } else { "*" }}")
+  }
+
+  expect margins_of(text) == margins
+  found = problems_in(text)
+  expect found.filter(flag => flag.1 is not :gap(..)) == expected
+
+  // A night with no bed is in exactly one flagged gap, and any other night is in none.
+  for night in 0..max(reached, 3) + 5 {
+    has_bed = steps.last_where(step => step.0 <= night) is some(step) and night < step.1
+    gaps = found.count(flag => flag.1 is :gap(first, morning) and first <= may(night) < morning)
+    expect gaps == if 3 <= night < reached and not has_bed { 1 } else { 0 }
+  }
+}
