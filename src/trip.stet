@@ -21,6 +21,8 @@ pub data Entry {
   event_day: Day? = none,
 }
 
+pub fn Entry.has_destination(self) -> Bool { @clause.destination is not none or @clause.goes_home }
+
 // The day and the place that the trip has reached at the end of a paragraph.
 pub data Margin { day: Day, place: Place?, is_pinned: Bool }
 

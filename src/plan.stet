@@ -1,0 +1,167 @@
+// The customer's day-by-day plan: the adviser's own words on their days, and where each night is
+// spent.
+import unicode
+import ./calendar { Day }
+import ./outline
+import ./schedule { Night }
+import ./sheet { Line }
+import ./trip { Entry, Trip }
+import ./words
+
+// A plan is made of sections, so that the screen need only lay out those that it shows. The first
+// is the introduction, and each of the others is a day.
+pub type Plan {
+  introduction: List<Line> = [],
+  said: Map<Day, List<Line>> = Map(),
+  // The days of the trip, and any day outside it to which something is pinned.
+  days: List<Day> = [],
+}
+
+pub fn Plan.new(trip: Trip) -> Plan {
+  var plan = Plan {}, next = 0, latest: Day? = none
+  for number, paragraph in trip.paragraphs {
+    first = next
+    while trip.entries.get(next)?.paragraph == number { next += 1 }
+    entries = trip.entries[first..next]
+    plan.add_paragraph(paragraph, passage_days(trip, paragraph.passages.size, entries, latest))
+    for entry in entries {
+      if entry.slot.map(at => trip.schedule.slots[at]) is some(slot) {
+        latest = if slot.step.bed is :journey { slot.end } else { slot.start }
+      }
+    }
+  }
+
+  for flag in trip.flags {
+    if flag.problem is :clash(_, pin, _) | :missed_event(_, pin, _, _) {
+      message = flag.problem.message(trip.schedule.departure)
+      plan.said.get_or_insert(pin, []).push(Line { text: "! {message}", tone: :problem, indent: 2 })
+    }
+  }
+
+  if not trip.flags.is_empty() {
+    count = trip.flags.size.with_noun("problem", "problems")
+    plan.introduction.push(Line {
+      text: "! This is a draft, with {count} to settle.",
+      tone: :problem,
+    })
+  }
+
+  if not plan.introduction.is_empty() { plan.introduction.push(sheet.blank) }
+  plan.days = days_to_list(trip, plan.said.keys())
+  plan
+}
+
+pub fn Plan.section_count(self) -> Size { @days.size + 1 }
+
+pub fn Plan.section(self, trip: Trip, index: Size) -> List<Line> {
+  if index == 0 { return @introduction }
+  day = @days[index - 1]
+  is_in_trip = trip.schedule.departure <= day <= trip.schedule.end
+  label = if is_in_trip { "Day {day - trip.schedule.departure + 1}" } else { "Outside the trip" }
+  var lines: List<Line> = [Line { text: "{label}: {calendar.with_year(day)}", tone: :heading }]
+  if morning(trip, day) is some(text) { lines.push(Line { text, tone: :derived, indent: 2 }) }
+  if @said.get(day) is some(said) { lines.extend(said) }
+  if trip.schedule.night_of(day) is some(night) { lines.push(night_line(trip, day, night)) }
+  lines.push(sheet.blank)
+  lines
+}
+
+pub fn printed(trip: Trip) -> Text {
+  plan = Plan(trip)
+  var page = ""
+  for index in 0..plan.section_count() { page.add(sheet.printed(plan.section(trip, index))) }
+  page
+}
+
+// The day of each passage. One with no day goes with its neighbors in the paragraph, or else with
+// the `latest` arrival or check-in before it.
+fn passage_days(trip: Trip, count: Size, entries: [Entry], latest: Day?) -> List<Day?> {
+  var days = List<Day?>()
+  days.grow_to(count, none)
+  for entry in entries {
+    days[entry.passage] = entry.slot.map(at => trip.schedule.slots[at].start) else entry.event_day
+  }
+
+  var current = days.filter_map(day => day).first() else latest
+  for edit day in days {
+    current = day else current
+    day = current
+  }
+
+  days
+}
+
+// Passages on one day are kept together, as they were written.
+fn Plan.add_paragraph(edit self, paragraph: outline.Paragraph, days: [Day?]) {
+  var first = 0
+  for run in days.chunks_by(day => day) {
+    (start, end) = (paragraph.passages[first].start, paragraph.passages[first + run.size - 1].end)
+    first += run.size
+    shown = words.without_notes(paragraph.text[start..end])
+    line = if outline.is_heading(paragraph.text) {
+      Line { text: shown.trim_chars("#").trim(), tone: :heading }
+    } else {
+      Line { text: as_sentence(shown) }
+    }
+
+    if run[0] is some(day) {
+      @said.get_or_insert(day, []).push(Line { ..line, indent: 2 })
+    } else {
+      @introduction.push(line)
+    }
+  }
+}
+
+const loose_ends = ascii_set(" \t\r,;-")
+
+// A passage may have been cut from the middle of a sentence.
+fn as_sentence(passage: Str) -> Text {
+  text = passage.trim_chars(loose_ends)
+  (first, size) = text.decode_char(0) else return ""
+  is_open = not ".!?:…\"”)".chars.any(mark => text.ends_with("{mark}"))
+  "{unicode.upper_char(first)}{text[size..]}{if is_open { "." } else { "" }}"
+}
+
+fn days_to_list(trip: Trip, mentioned: [Day]) -> List<Day> {
+  if mentioned.is_empty() { return [] }
+  (departure, end) = (trip.schedule.departure, trip.schedule.end)
+  var days = mentioned.filter(day => day < departure).sorted()
+  for day in departure..=end { days.push(day) }
+  days + mentioned.filter(day => day >= departure and day > end).sorted()
+}
+
+// What ends on the morning of this day.
+fn morning(trip: Trip, day: Day) -> Text? {
+  last_night = try trip.schedule.night_of(try Day.of(day - 1))
+  if trip.schedule.night_of(day) == last_night { return none }
+  entry = trip.step(last_night.slot)
+  match last_night.bed {
+    :stay => "Check out{entry.clause.lodging.map(name => " of {name}") else ""}{in_place(entry)}."
+    :journey if trip.schedule.slots[last_night.slot].end == day and entry.has_destination() =>
+      "Arrive{in_place(entry)}."
+    :journey | :nowhere => none
+  }
+}
+
+fn night_line(trip: Trip, day: Day, night: Night) -> Line {
+  (entry, slot) = (trip.step(night.slot), trip.schedule.slots[night.slot])
+  count = if slot.step.nights > 1 { " ({day - slot.start + 1} of {slot.step.nights})" } else { "" }
+  goal = if entry.has_destination() and entry.position.after is some(place) {
+    " to {place.name}"
+  } else {
+    ""
+  }
+
+  text = match night.bed {
+    :stay =>
+      "Night{entry.clause.lodging.map(name => " at {name}") else ""}{in_place(entry)}{count}."
+    :journey => "Night on the way{goal}{count}."
+    :nowhere => "! Nowhere to sleep tonight."
+  }
+
+  Line { text, tone: if night.bed is :nowhere { :problem } else { :derived }, indent: 2 }
+}
+
+fn in_place(entry: Entry) -> Text {
+  entry.position.after.map(place => " in {place.name}") else ""
+}
