@@ -64,6 +64,13 @@ pub fn read(paragraph: Str, line: [Token]) -> Clause {
   clause
 }
 
+// Whether one of its places, or its lodging, was read from this name.
+pub fn Clause.names(self, written: Str) -> Bool {
+  [@origin, @destination, @place, @lodging].any(
+    found => found is some(name) and written.starts_with(name)
+  )
+}
+
 pub fn has_any(line: [Token], wanted: [Str]) -> Bool { line.any(token => wanted.has(token.word)) }
 
 // Whether it could be in a clause that only adds detail to another.

@@ -72,6 +72,11 @@ pub fn read(text: Str, today: Day) -> Trip {
 // The entry that has this slot of the schedule.
 pub fn Trip.step(self, slot: Size) -> read Entry { @entries[@steps[slot]] }
 
+// The paragraph that has this byte offset of the text.
+pub fn Trip.paragraph_at(self, offset: Size) -> Size {
+  @paragraphs.partition_point(paragraph => paragraph.start <= offset) - 1
+}
+
 pub fn Trip.flags_of(self, paragraph: Size) -> [Flag] {
   @flags[
     @flags.partition_point(flag => flag.paragraph < paragraph)..@flags.partition_point(

@@ -1,0 +1,52 @@
+import ./helpers { iberia, today }
+
+fn drawn(text: Str, cursor: Size, columns: Size, rows: Size) -> Frame {
+  found = trip.read(text, today)
+  var frame = Frame.new((columns, rows))
+  draw(edit frame, found, cursor, scrolled(found, cursor, Spot {}, columns, rows))
+  frame
+}
+
+test "the margin has each paragraph's date and place, and a problem is below its paragraph" {
+  expect drawn(iberia.replace("Three", "Five"), 0, 80, 9).text().lines() == [
+    "                            │ # The Rossis in Iberia",
+    "*Mon 3 May  Porto           │ Leave London on 3 May 2027 and fly to Porto.",
+    " Sat 8 May  Porto           │ Five nights in Porto at the Infante. Don't miss",
+    "                            │ the port lodges.",
+    " Sun 9 May  Madrid          │ Overnight train to Madrid. [Ask for a double",
+    "                            │ cabin.]",
+    "*Sun 9 May  Madrid          │ Two nights in Madrid, booked from 7 May.",
+    "                            │ ! Clash of 2 days: this is pinned to Fri 7 May,",
+    "                            │   but the trip has already reached Sun 9 May.",
+  ]
+}
+
+test "only the words that were understood are colored" {
+  text = "Take the night train to Madrid on 6 May, and sleep."
+  ranges = highlights(outline.read(text).paragraphs[0])
+  expect ranges.map(range => text[range.start..range.end]) == ["night", "train", "Madrid", "6 May"]
+}
+
+type Columns = Int where 20 <= it <= 100
+type Rows = Int where 1 <= it <= 12
+
+test "the cursor is always in view, on its own character" (
+  offset: u8,
+  top: (u8, u8),
+  columns: Columns,
+  rows: Rows,
+) {
+  text = iberia.replace("Three", "Five").replace("Fly", "\nFly")
+  cursor = offset % text.size
+  found = trip.read(text, today)
+  var frame = Frame.new((columns, rows))
+  draw(
+    edit frame,
+    found,
+    cursor,
+    scrolled(found, cursor, Spot { paragraph: top.0 % 9, row: top.1 % 4 }, columns, rows),
+  )
+  (x, y) = frame.cursor else panic("there's no cursor")
+  expect 0 <= x < columns and 0 <= y < rows
+  expect text[cursor].is_space() or frame.text().lines()[y].char_list()[x] == Char(text[cursor])
+}
