@@ -64,7 +64,9 @@ fn with_unit(line: [Word], start: Size, count: Size?, next: Size) -> Found? {
     return none
   }
 
-  is_stay = (leading_cues.has(before) or trailing_cues.has(after)) and not after is "later" | "ago"
+  stands_alone = before is "" | "." | "," | ":" | "(" and after is "" | "." | "," | ")"
+  is_stay = (leading_cues.has(before) or trailing_cues.has(after) or stands_alone)
+    and not after is "later" | "ago"
   nights_each = match words.at(line, at) {
     "nights" => 1
     "night"

@@ -14,7 +14,7 @@ test "nights are counted in words or in digits" {
   expect length_in(each("three more nights", "another three nights", "three quiet nights")) == "3"
   expect length_in(each("twenty-one nights", "twenty one nights", "three weeks in Goa")) == "21"
   expect length_in(each("a couple of nights", "the last two nights in Rome")) == "2"
-  expect length_in(each("a week in Crete", "stay a week", "for one week")) == "7"
+  expect length_in(each("a week in Crete", "stay a week", "Crete. A week.", "for one week")) == "7"
   expect length_in("a fortnight at the villa") == "14"
 }
 
