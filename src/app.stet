@@ -11,6 +11,8 @@ pub type App {
   pub readonly text: Frozen<Text>,
   pub readonly trip: Frozen<Trip>,
   pub top: Spot = Spot {},
+  // Why the text isn't being saved, if it isn't.
+  pub warning: Text = "",
 }
 
 // The cursor starts at the end, where the trip goes on.

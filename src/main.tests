@@ -1,39 +1,128 @@
-// These tests run the real main on a fake terminal. Time is simulated, so waiting takes no time.
-import sockets { FakeSignals }
-import system { FakeDisk, FakeEnv, FakeLog, FakeStdin, FakeStdout }
-import unix { FakeTerminal }
-
-with Env = FakeEnv.new(),
-  Fs, Disk, FileInfo, FileControl = FakeDisk.new(),
-  Log = FakeLog.new(),
-  Signals = FakeSignals.new(),
-  Stdin = FakeStdin { input: [], stays_open: true },
-  Stdout, Console = FakeStdout.new(),
-  Terminal = FakeTerminal.new()
-
-test "Ctrl-Q quits, and the terminal is put back" {
-  // If the key were lost, the program would rightly keep running.
-  run_as_written()
-  Stdin.after(1s, "A night.")
-  Stdin.after(2s, "\x11")
-  expect main() == 0 and Terminal.mode is :normal
-  expect Stdout.out.contains("1 night")
+// These tests run the real main on a simulated machine, where waiting takes no time.
+import tasks
+import extra/tui
+import server/scenarios {
+  HostProcess, becomes_true, main_host, read_file, run_command, start_command, write_file,
 }
 
-test "Ctrl-C isn't a success" {
-  run_as_written()
-  Stdin.after(1s, "\x03")
-  expect main() == 130
+const porto = "Fly to Porto on 3 May 2027."
+const quit = "\x11"
+
+fn with_machine(scene: fn()) {
+  scenarios.run(main, autostart: false, files: [("trip.txt", porto)], scene)
 }
 
-test "the terminal is put back after SIGTERM" {
-  run_as_written()  // If the signal were lost, the program would rightly keep running.
-  Signals.after(1s, :term)
-  _ = main()
-  expect Terminal.mode is :normal and Signals.exit_signal == :term
+fn screen(editor: HostProcess) -> Text {
+  var pane = tui.Pane.new(80, 24, 0)
+  _ = pane.push(editor.terminal_output().bytes)
+  pane.frame(0).text()
 }
 
-test "it says so if there's no terminal" {
-  Terminal.attached = false
-  expect main() == 1 and Log.lines.any(line => line.contains("can't use the terminal"))
+fn has_left_full_screen(editor: HostProcess) -> Bool {
+  editor.terminal_output().contains("\x1b[?1049l")
+}
+
+// Types the keys, and waits for the screen to show the text.
+fn press(editor: HostProcess, keys: Str, expected: Str) {
+  editor.type_text(keys)
+  expect becomes_true(5s, () => screen(editor).contains(expected))
+}
+
+fn open_editor(file: Str = "trip.txt") -> HostProcess {
+  editor = start_command(file, has_terminal: true)
+  press(editor, "", "quit")
+  editor
+}
+
+test "a new trip is saved, and is there the next time" with scenarios {
+  with_machine(() => {
+    first = open_editor("new.txt")
+    first.type_text("{porto}\rThree nights.{quit}")
+    expect first.wait_for_exit(5s) == 0 and read_file("new.txt") == "{porto}\nThree nights."
+    expect has_left_full_screen(first)
+    press(open_editor("new.txt"), "", "Thu 6 May  Porto")
+  })
+}
+
+test "the text is saved while it's typed" with scenarios {
+  with_machine(() => {
+    editor = open_editor()
+    press(editor, " A night.", "1 night")
+    _ = tasks.sleep(1s)
+    editor.signal(:kill)
+    expect read_file("trip.txt") == "{porto} A night."
+  })
+}
+
+test "the last keys are saved after Ctrl-C or a signal" with scenarios {
+  with_machine(() => {
+    editor = open_editor()
+    press(editor, " A night.", "1 night")
+    match each(0..3) {
+      0 => {
+        editor.type_text("\x03")
+        expect editor.wait_for_exit(5s) == 130
+      }
+      1 => editor.signal(:term)
+      else => editor.signal(:hup)
+    }
+
+    expect editor.wait_for_exit(5s) is not none and read_file("trip.txt") == "{porto} A night."
+    expect has_left_full_screen(editor)
+  })
+}
+
+test "a file that's only looked at isn't rewritten" with scenarios {
+  with_machine(() => {
+    write_file("trip.txt", "{porto}\r\nA night.\r\n")
+    editor = open_editor()
+    editor.type_text(quit)
+    expect editor.wait_for_exit(5s) == 0 and read_file("trip.txt") == "{porto}\r\nA night.\r\n"
+  })
+}
+
+test "of two editors on one file, one saves and the other is told" with scenarios {
+  with_machine(() => {
+    (first, second) = (open_editor(), open_editor())
+    first.type_text(" One night.")
+    second.type_text(" Two nights.")
+    _ = tasks.sleep(3s)
+    (loser, saved, other) = if screen(first).contains("Not saved") {
+      (first, "Two nights.", "One night.")
+    } else {
+      (second, "One night.", "Two nights.")
+    }
+
+    expect screen(loser).contains("changed elsewhere")
+      and read_file("trip.txt") == "{porto} {saved}"
+    loser.type_text("\x0f")
+    expect becomes_true(5s, () => read_file("trip.txt") == "{porto} {other}")
+    expect becomes_true(5s, () => not screen(loser).contains("Not saved"))
+  })
+}
+
+test "text that can't be saved is flagged, and printed at the end" with scenarios {
+  with_machine(() => {
+    editor = open_editor()
+    main_host().edit_disk(disk => disk.free_bytes = 0)
+    press(editor, " A night.", "Not saved")
+    editor.type_text(quit)
+    expect editor.wait_for_exit(5s) == 1 and read_file("trip.txt") == porto
+    expect screen(editor).contains("{porto} A night.")
+  })
+}
+
+test "a file that isn't text is left alone" with scenarios {
+  with_machine(() => {
+    write_file("photo", [0xff, 0xd8])
+    result = run_command("photo")
+    expect result.exit_code == 1 and result.stderr.contains("can't read the trip")
+  })
+}
+
+test "it says so if there's no terminal" with scenarios {
+  with_machine(() => {
+    result = run_command("trip.txt")
+    expect result.exit_code == 1 and result.stderr.contains("can't use the terminal")
+  })
 }

@@ -24,6 +24,7 @@ pub fn show(edit app: App) {
   ui.separator()
   editor(edit app)
   ui.separator()
+  if not app.warning.is_empty() { ui.text(app.warning, style: page.problem_style) }
   if ui.is_pressed(:char('q'), mods: :ctrl, help: "quit") { ui.quit() }
   ui.key_help()
 }

@@ -2,10 +2,13 @@
 //
 // Keep this to starting, a key or two and quitting. Test whole screens with a ui.Session.
 import exec
+import io
 import net
 import settings
 import tasks
 import extra/tui
+
+const typed = "Fly to Porto on 3 May 2027. Three nights."
 
 // Plays the program's output on `screen`, which is a terminal emulator, until that shows `text`.
 fn wait_for(terminal: net.Conn, edit screen: tui.Pane, text: Str) {
@@ -25,16 +28,16 @@ fn main() {
     input_permit: exec.any_input(),
   }
 
-  // To pass arguments, write "{program} ARG" in place of `program`.
-  :started(child) = exec.start(program, options) else panic("it didn't start")
+  :started(child) = exec.start("{program} trip.txt", options) else panic("it didn't start")
   terminal = Exec.stream(child, :input) else panic("it has no terminal")
   var screen = tui.Pane.new(80, 24, 0)
   wait_for(terminal, edit screen, "No nights yet")
-  terminal.add("Fly to Porto on 3 May 2027. Three nights.".bytes)
+  terminal.add(typed.bytes)
   wait_for(terminal, edit screen, "Thu 6 May  Porto")
   terminal.add("\x11".bytes)
 
   // Read to the end, since it can't end while the terminal's buffer is full.
   while tasks.limit_waits(10s, () => terminal.next()) is not none {}
   if not exec.wait_for_end(child) is :exited(0) { panic("it didn't end cleanly") }
+  if io.read_text("trip.txt") != typed { panic("it didn't save what was typed") }
 }
