@@ -1,8 +1,21 @@
 // The editor's state, and what the adviser can do to it. There are no ports here.
 import extra/tui { Editor, Event }
+import ./bookings
 import ./calendar { Day }
 import ./page { Spot }
+import ./plan { Plan }
+import ./sheet { Line }
 import ./trip { Trip }
+
+pub table Tab | title: Str {
+  write       | "Write"
+  plan        | "Day by day"
+  bookings    | "Bookings"
+  help        | "Help"
+}
+
+// A document is made when its tab is opened, since the text can't change while it's shown.
+pub type Content = text | plan(Frozen<Plan>) | bookings(Frozen<List<Line>>) | help
 
 // The state is copied for each key, so what's large is Frozen. `trip` is always read from `text`.
 pub type App {
@@ -10,6 +23,8 @@ pub type App {
   today: Day,
   pub readonly text: Frozen<Text>,
   pub readonly trip: Frozen<Trip>,
+  pub readonly tab: Tab = :write,
+  pub readonly content: Content = :text,
   pub top: Spot = Spot {},
   // Why the text isn't being saved, if it isn't.
   pub warning: Text = "",
@@ -24,6 +39,19 @@ pub fn App.new(text: Str, today: Day) -> App {
     trip: Frozen.of(trip.read(text, today)),
   }
 }
+
+pub fn App.open(edit self, tab: Tab) {
+  @tab = tab
+  @content = match tab {
+    :write => :text
+    :plan => :plan(Frozen.of(Plan(@trip)))
+    :bookings => :bookings(Frozen.of(bookings.lines(@trip)))
+    :help => :help
+  }
+}
+
+// Opens the next tab, or the previous one for -1.
+pub fn App.turn(edit self, step: Int) { @open(Tab.all[(Int(@tab) + step).floor_mod(Tab.all.size)]) }
 
 // A byte offset in the text.
 pub fn App.cursor(self) -> Size { @editor.before_cursor.size }

@@ -1,12 +1,15 @@
 // What the screen shows, and what each key does.
 import extra/term_ui as ui
 import extra/tui { Frame, Style }
-import ./app { App }
+import ./app { App, Tab }
 import ./bookings
 import ./page
 import ./schedule { Bed, Night }
+import ./sheet { Line, Tone }
 
 const muted = Style { dim: true }
+
+const help: Str = embed "help.txt"
 
 const example = """
   Write the trip as you'd say it, like this:
@@ -20,26 +23,70 @@ const example = """
 
 // This runs again after every key or timer.
 pub fn show(edit app: App) {
-  summary(app)
+  ui.intercept_keys(event => {
+    match event {
+      :key(:tab, :plain) => app.turn(1)
+      :key(:tab, :shift) => app.turn(-1)
+      else => return false
+    }
+
+    true
+  })
+
+  ui.column(padding: (1, 0), () => header(app))
   ui.separator()
-  editor(edit app)
+  body(edit app)
   ui.separator()
   if not app.warning.is_empty() { ui.text(app.warning, style: page.problem_style) }
+  if app.tab is not :write and ui.is_pressed(:escape, help: "write") { app.open(:write) }
+  if ui.is_pressed(:function(1), help: "help") { app.open(:help) }
   if ui.is_pressed(:char('q'), mods: :ctrl, help: "quit") { ui.quit() }
   ui.key_help()
 }
 
-fn summary(app: App) {
-  ui.column(padding: (1, 0), () => {
-    ui.row(gap: 2, () => {
-      ui.label(bookings.totals(app.trip), width: :fill)
-      if not app.trip.flags.is_empty() {
-        ui.label(app.trip.flags.size.with_noun("problem", "problems"), style: page.problem_style)
+fn header(app: App) {
+  ui.row(gap: 1, () => {
+    for tab in Tab.all {
+      ui.label(" {tab.title} ", style: Style { reverse: tab == app.tab })
+    }
+
+    ui.label("(Tab)", style: muted, width: :fill)
+    if not app.trip.flags.is_empty() {
+      ui.label(app.trip.flags.size.with_noun("problem", "problems"), style: page.problem_style)
+    }
+  })
+
+  ui.label(bookings.totals(app.trip))
+  ui.canvas(height: :fixed(1), (edit frame) => draw_nights(edit frame, app.trip.schedule.nights))
+}
+
+fn body(edit app: App) {
+  match copy app.content {
+    :text => editor(edit app)
+    :plan(plan) => ui.scroll_list("plan", plan.section_count(), index => {
+      for line in plan.section(app.trip, index) { sheet_line(line) }
+    })
+    :bookings(lines) => ui.scroll_list("bookings", lines.size, index => sheet_line(lines[index]))
+    :help => ui.scroll("help", () => {
+      for text in help.lines() {
+        sheet_line(Line {
+          text: text.trim_prefix("# "),
+          tone: if text.starts_with("#") { :heading } else { :plain },
+        })
       }
     })
+  }
+}
 
-    ui.canvas(height: :fixed(1), (edit frame) => draw_nights(edit frame, app.trip.schedule.nights))
-  })
+table tone_style(tone: Tone) -> Style {
+  :heading         => Style { bold: true }
+  :plain or :table => Style {}
+  :derived         => Style { color: :cyan }
+  :problem         => page.problem_style
+}
+
+fn sheet_line(line: Line) {
+  ui.column(padding: (1 + line.indent, 0), () => ui.text(line.text, style: tone_style(line.tone)))
 }
 
 table night_mark(bed: Bed) -> (Str, Style) {

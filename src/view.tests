@@ -29,8 +29,8 @@ test "the margin follows the typing" {
 
 test "a gap is in the summary" {
   summary = screen_after(iberia.replace("Three nights", "One night"), "").lines()
-  expect summary[0].contains("2 with nowhere to sleep") and summary[0].ends_with("1 problem")
-  expect summary[1] == " ■ > !! ■■"
+  expect summary[1].contains("2 with nowhere to sleep") and summary[0].ends_with("1 problem")
+  expect summary[2] == " ■ > !! ■■"
 }
 
 test "up and down move through wrapped rows" {
@@ -52,6 +52,29 @@ test "a long text scrolls with the cursor" {
   text = "First.\n{"A night.\n".repeat(50)}Last."
   expect screen_after(text, "").contains("Last.") and not screen_after(text, "").contains("First.")
   expect screen_after(text, "\x1b[5~".repeat(4)).contains("First.")
+}
+
+test "Tab goes round the plan, the bookings and the help" {
+  expect screen_after(iberia, "\t").contains("Day 1: Mon 3 May 2027")
+  expect screen_after(iberia, "\t\x1b[F").contains("Day 7: Sun 9 May 2027")
+  expect screen_after(iberia, "\t\t").contains("Porto, Infante  Mon 3 May 2027  Thu 6 May 2027")
+  expect screen_after(iberia, each("\t\t\t", "\x1b[Z", "\x1bOP")).contains("Phrases")
+  expect screen_after(iberia, each("\t\t\t\t", "\t\x1b")) == screen_after(iberia, "")
+}
+
+test "typing doesn't change the text while it's hidden" {
+  expect text_after(iberia, "\tabc\x7f\r") == iberia
+}
+
+test "the plan is up to date each time that it's opened" {
+  expect screen_after(iberia, "\t\x1b[Z A night.\t\x1b[F").contains("Day 8")
+}
+
+test "each phrase in the help is understood" {
+  for line in help.lines().filter(line => line.contains(".  ")) {
+    found = App.new(line.cut_text("  ").0, today).trip
+    expect found.paragraphs[0].passages.all(passage => passage.clause is not none)
+  }
 }
 
 test "no key, text or size of screen makes it panic" (

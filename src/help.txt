@@ -1,0 +1,25 @@
+# Phrases
+Leave London on 3 May 2027.              The departure day
+Three nights in Porto at the Infante.    A stay, and where it's booked
+A week in Crete. Two more nights.        Other lengths
+Train to Lisbon. Fly home.               A journey by day
+Overnight train from Porto to Madrid.    A night on the way
+Two-night ferry to Bilbao.               More than one
+Day trip to Sintra.                      There and back
+Two nights to be arranged.               A gap, which stays flagged
+
+# Pins, which the margin marks with *
+Fly to Rome on 12 May.                   A journey that never moves
+Two nights in Rome, from 12 May.         A stay that never moves
+Opera on 13 May.                         Checks that the traveler is there
+
+# Not read
+Begin a line with # for a heading.
+Put [private notes] in brackets. The customer's plan leaves them out.
+Places need capitals. The words that were understood are colored.
+
+# Keys
+Tab, Shift-Tab     The next or the previous screen
+Ctrl-Z, Ctrl-R     Undo, redo
+Ctrl-Home, -End    The start or the end of the text
+Ctrl-Q             Quit. The text is saved as it's typed
