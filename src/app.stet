@@ -28,6 +28,8 @@ pub type App {
   pub top: Spot = Spot {},
   // Why the text isn't being saved, if it isn't.
   pub warning: Text = "",
+  // The answer to the last key, if it needs one.
+  pub notice: Text = "",
 }
 
 // The cursor starts at the end, where the trip goes on.

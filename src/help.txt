@@ -20,6 +20,7 @@ Places need capitals. The words that were understood are colored.
 
 # Keys
 Tab, Shift-Tab     The next or the previous screen
+Ctrl-P             Write the plan and the bookings to files, for printing
 Ctrl-Z, Ctrl-R     Undo, redo
 Ctrl-Home, -End    The start or the end of the text
 Ctrl-Q             Quit. The text is saved as it's typed

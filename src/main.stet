@@ -10,14 +10,23 @@ import terminal
 import zone
 import extra/term_ui as ui
 import ./app { App }
+import ./bookings
 import ./calendar { Day }
+import ./plan
+import ./sheet
+import ./trip { Trip }
 import ./trip_file { Changed, TripFile }
 import ./view
 
 // Edits the trip in FILE, which is made if it's new.
-data Options { file: cli.File }
+data Options {
+  file: cli.File,
+  print: Document?,  // print this document, and don't open the editor
+}
 
-Options is cli.Cli { file as "FILE" }
+Options is cli.Cli { file as "FILE", print as "--print" }
+
+type Document = plan | bookings
 
 const save_interval = 500ms
 
@@ -52,12 +61,40 @@ fn autosave(path: Path, edit state: State) {
   }
 }
 
+fn Document.printed(self, found: Trip) -> Text {
+  match self {
+    :plan => plan.printed(found)
+    :bookings => sheet.printed(bookings.lines(found))
+  }
+}
+
+// Writes both documents to the working folder. For rossi.txt, one is rossi.plan.txt.
+fn write_documents(file: cli.File, edit app: App) {
+  stem = (file.text().cut_last('/').1 else file.text()).trim_suffix(".txt")
+  var written = List<Text>()
+  for document in Document.all {
+    name = "{stem}.{document.name}.txt"
+    io.save("./{name}", document.printed(app.trip)) catch e {
+      app.notice = "Can't write {e}."
+      return
+    }
+
+    written.push(name)
+  }
+
+  app.notice = "Wrote {written.join(" and ")}."
+}
+
 // Takes over the terminal, runs the view until it ends, and then puts the terminal back.
-fn run_on_screen(path: Path, edit state: State) -> ui.Ending {
+fn run_on_screen(file: cli.File, edit state: State) -> ui.Ending {
   options = ui.Options { uses_mouse: false }
   (ending, received) = terminal.full_screen(time_to_stop, screen => with ScreenIo = screen.io() {
     ui.run(edit state, options, (edit draft, edit provider) => with ui.View = edit provider {
-      autosave(path, edit draft)
+      autosave(file.path(), edit draft)
+      if ui.is_pressed(:char('p'), mods: :ctrl, help: "print") {
+        write_documents(file, edit draft.app)
+      }
+
       view.show(edit draft.app)
     })
   })
@@ -67,10 +104,11 @@ fn run_on_screen(path: Path, edit state: State) -> ui.Ending {
   ending
 }
 
-fn run_editor(path: Path) -> u8 {
+fn run_editor(named: cli.File) -> u8 {
+  path = named.path()
   file = trip_file.open(path) catch e { fail Failure { message: "can't read the trip: {e}" } }
   var state = State { app: App.new(file.text, today()), file }
-  ending: ui.Ending? = run_on_screen(path, edit state) catch e {
+  ending: ui.Ending? = run_on_screen(named, edit state) catch e {
     Log.line("itinerary: can't use the terminal: {e}")
     none
   }
@@ -89,6 +127,16 @@ fn run_editor(path: Path) -> u8 {
   }
 }
 
+fn print_document(path: Path, document: Document) -> u8 {
+  contents = io.read_text(path) catch e { fail Failure { message: "can't read the trip: {e}" } }
+  found = trip.read(TripFile.of(contents).text, today())
+  io.write_stdout(document.printed(found)) catch e {
+    fail Failure { message: "output was lost: {e}" }
+  }
+
+  0
+}
+
 // A machine whose time zone is unknown is taken to be on UTC.
 fn today() -> Day {
   local = zone.local(system.time_zone()) catch _ { zone.Zone.new_utc() }
@@ -97,5 +145,13 @@ fn today() -> Day {
 
 fn main() -> u8 {
   options = cli.read<Options>("itinerary") catch e { return cli.report(e) }
-  run_editor(options.file.path()) catch failure { io.report(1, "itinerary: {failure.message}") }
+  {
+    if options.print is some(document) {
+      print_document(options.file.path(), document)
+    } else {
+      run_editor(options.file)
+    }
+  } catch failure {
+    io.report(1, "itinerary: {failure.message}")
+  }
 }

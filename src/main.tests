@@ -126,3 +126,26 @@ test "it says so if there's no terminal" with scenarios {
     expect result.exit_code == 1 and result.stderr.contains("can't use the terminal")
   })
 }
+
+test "Ctrl-P writes the documents that --print prints" with scenarios {
+  with_machine(() => {
+    editor = open_editor()
+    press(editor, " Two nights.\x10", "Wrote trip.plan.txt and trip.bookings.txt.")
+    editor.type_text(quit)
+    expect editor.wait_for_exit(5s) == 0
+
+    (days, stays) = (run_command("trip.txt --print plan"), run_command("trip.txt --print bookings"))
+    expect days.stdout.contains("Day 3: Wed 5 May 2027")
+      and read_file("trip.plan.txt") == days.stdout
+    expect stays.stdout.contains("Check-in") and read_file("trip.bookings.txt") == stays.stdout
+  })
+}
+
+test "a document that can't be written or printed is reported" with scenarios {
+  with_machine(() => {
+    editor = open_editor()
+    main_host().edit_disk(disk => disk.free_bytes = 0)
+    press(editor, "\x10", "Can't write")
+    expect run_command("missing.txt --print plan").exit_code == 1
+  })
+}

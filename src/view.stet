@@ -24,6 +24,7 @@ const example = """
 // This runs again after every key or timer.
 pub fn show(edit app: App) {
   ui.intercept_keys(event => {
+    app.notice.clear()
     match event {
       :key(:tab, :plain) => app.turn(1)
       :key(:tab, :shift) => app.turn(-1)
@@ -38,6 +39,7 @@ pub fn show(edit app: App) {
   body(edit app)
   ui.separator()
   if not app.warning.is_empty() { ui.text(app.warning, style: page.problem_style) }
+  if not app.notice.is_empty() { ui.text(app.notice, style: Style { color: :yellow }) }
   if app.tab is not :write and ui.is_pressed(:escape, help: "write") { app.open(:write) }
   if ui.is_pressed(:function(1), help: "help") { app.open(:help) }
   if ui.is_pressed(:char('q'), mods: :ctrl, help: "quit") { ui.quit() }
