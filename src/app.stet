@@ -2,6 +2,8 @@
 import extra/tui { Editor, Event }
 import ./bookings
 import ./calendar { Day }
+import ./lengths
+import ./outline
 import ./page { Spot }
 import ./plan { Plan }
 import ./sheet { Line }
@@ -75,6 +77,49 @@ pub fn App.handle(edit self, event: Event, columns: Size, rows: Size) -> Bool {
 
   @reread()
   true
+}
+
+// Makes the stay at the cursor a night longer, or a night shorter for -1, by rewriting its words.
+pub fn App.stretch(edit self, change: Int) {
+  (start, end, nights) =
+    @stay_at_cursor() else return @notice.add("This paragraph has no stay with a number of nights.")
+  if nights + change < 1 { return @notice.add("A stay has at least one night.") }
+
+  (cursor, written) = (@cursor(), lengths.reworded(@text[start..end], nights + change))
+  @replace(start, end, written)
+  @editor.set_cursor(
+    if cursor >= end { cursor + written.size - (end - start) } else { min(cursor, start) }
+  )
+  @reread()
+}
+
+// Moves the cursor to the next paragraph that has a problem, going round from the end to the start.
+pub fn App.go_to_problem(edit self) {
+  current = @trip.paragraph_at(@cursor())
+  flag = @trip.flags.first_where(each => each.paragraph > current)
+    else @trip.flags.first()
+    else return @notice.add("There are no problems.")
+
+  @editor.set_cursor(@trip.paragraphs[flag.paragraph].start)
+  @open(:write)
+}
+
+// Where the stay's length is in the text, and its nights. It's the last stay in the cursor's
+// paragraph that begins at or before the cursor, or else the first.
+fn App.stay_at_cursor(self) -> (Size, Size, Size)? {
+  paragraph = @trip.paragraphs[@trip.paragraph_at(@cursor())]
+  var found: (Size, Size, Size)? = none
+  for token in outline.tokens_of(paragraph.text) {
+    :nights(nights) = token.kind else continue
+    passage = paragraph.passages.first_where(each => token.start < each.end)
+      else panic("a length is in a passage")
+    is_stay = passage.clause?.kind is some(:stay | :unbooked)
+    if is_stay and (found is none or paragraph.start + passage.start <= @cursor()) {
+      found = (paragraph.start + token.start, paragraph.start + token.end, nights)
+    }
+  }
+
+  found
 }
 
 fn App.move_by_rows(edit self, rows: Int, columns: Size) {

@@ -20,6 +20,8 @@ Places need capitals. The words that were understood are colored.
 
 # Keys
 Tab, Shift-Tab     The next or the previous screen
+F5, F6             Make the stay at the cursor a night shorter or longer
+Ctrl-N             Go to the next problem
 Ctrl-P             Write the plan and the bookings to files, for printing
 Ctrl-Z, Ctrl-R     Undo, redo
 Ctrl-Home, -End    The start or the end of the text

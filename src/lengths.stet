@@ -51,6 +51,37 @@ pub fn read(line: [Word], at: Size) -> Found? {
   with_unit(line, at, count, next)
 }
 
+// Rewrites a length that `read` has found, in the same style: "Three quiet nights" may become "Four
+// quiet nights".
+pub fn reworded(written: Str, nights: Size) -> Text {
+  line = words.split(written)
+  unit = line[line.size - 1]
+  count = if line[0].lower[0].is_digit() { "{nights}" } else { in_words(nights) }
+  adjective = if quantity(line, 0) is some((_, next)) and next + 2 == line.size {
+    "{written[line[next].start..line[next].end]} "
+  } else {
+    ""
+  }
+
+  rest = if unit.is_hyphenated {
+    "-night"
+  } else {
+    " {adjective}{if nights == 1 { "night" } else { "nights" }}"
+  }
+
+  if line[0].is_capital { count[..1].upper_ascii() + count[1..] + rest } else { count + rest }
+}
+
+fn in_words(number: Size) -> Text {
+  if number < 20 { return small_numbers[number] }
+  if number >= 100 { return "{number}" }
+  if number % 10 == 0 {
+    tens[number / 10 - 2]
+  } else {
+    "{tens[number / 10 - 2]}-{small_numbers[number % 10]}"
+  }
+}
+
 // `count` was read from the words between `start` and `next`.
 fn with_unit(line: [Word], start: Size, count: Size?, next: Size) -> Found? {
   at = if is_unit(words.at(line, next)) or not is_adjective(words.at(line, next)) {

@@ -64,3 +64,17 @@ test "other mentions of nights aren't stays" {
   )
   expect length_in(text) == ""
 }
+
+test "a length is reworded in its own style" {
+  expect reworded("Three quiet nights", 4) == "Four quiet nights"
+  expect reworded("3-night", 4) == "4-night"
+  expect reworded("three weeks", 22) == "twenty-two nights"
+  expect reworded("a couple of nights", 1) == "one night"
+  expect reworded(each("overnight", "the night", "a night", "another night"), 2) == "two nights"
+}
+
+test "a reworded length reads back" {
+  nights = each(1..120)
+  written = each("Two nights", "2 more nights", "twenty-one-night", "a week", "overnight")
+  expect length_in("{reworded(written, nights)} in Porto") == "{nights}"
+}

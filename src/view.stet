@@ -28,6 +28,7 @@ pub fn show(edit app: App) {
     match event {
       :key(:tab, :plain) => app.turn(1)
       :key(:tab, :shift) => app.turn(-1)
+      :key(:char('n'), :ctrl) => app.go_to_problem()
       else => return false
     }
 
@@ -41,6 +42,11 @@ pub fn show(edit app: App) {
   if not app.warning.is_empty() { ui.text(app.warning, style: page.problem_style) }
   if not app.notice.is_empty() { ui.text(app.notice, style: Style { color: :yellow }) }
   if app.tab is not :write and ui.is_pressed(:escape, help: "write") { app.open(:write) }
+  if app.tab is :write {
+    if ui.is_pressed(:function(5), help: "shorter") { app.stretch(-1) }
+    if ui.is_pressed(:function(6), help: "longer") { app.stretch(1) }
+  }
+
   if ui.is_pressed(:function(1), help: "help") { app.open(:help) }
   if ui.is_pressed(:char('q'), mods: :ctrl, help: "quit") { ui.quit() }
   ui.key_help()

@@ -3,6 +3,8 @@ import ./helpers { iberia, today }
 
 const up = "\x1b[A"
 const down = "\x1b[B"
+const shorter = "\x1b[15~"
+const longer = "\x1b[17~"
 
 // The app and its screen, once these keys have been typed into this text.
 fn after_keys(text: Str, keys: Str, size: (Int, Int) = (80, 24)) -> (App, Text) {
@@ -75,6 +77,26 @@ test "each phrase in the help is understood" {
     found = App.new(line.cut_text("  ").0, today).trip
     expect found.paragraphs[0].passages.all(passage => passage.clause is not none)
   }
+}
+
+test "F5 and F6 rewrite the stay at the cursor, and undo puts it back" {
+  text = "Three nights in Porto, then 2 nights."
+  expect text_after(text, "{longer}_") == "Three nights in Porto, then 3 nights._"
+  expect text_after(text, "\x01{shorter}{shorter}") == "One night in Porto, then 2 nights."
+  expect text_after(text, "{longer}\x1a") == text
+}
+
+test "F5 and F6 say when they can do nothing" {
+  expect screen_after("One night.", shorter).contains("at least one night")
+  expect screen_after("Two-night ferry to Bilbao.", longer).contains("has no stay")
+  expect not screen_after("One night.", "{shorter} ").contains("at least one night")
+}
+
+test "Ctrl-N goes round the problems" {
+  text = "Leave on 3 May 2027.\nA few nights.\nA night.\nFly to Rome on 9 May."
+  expect text_after(text, "\x0e_").contains("\n_A few")
+  expect text_after(text, "\t\x0e\x0e_").contains("\n_Fly")
+  expect screen_after(iberia, "\x0e").contains("There are no problems.")
 }
 
 test "no key, text or size of screen makes it panic" (
