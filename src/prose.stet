@@ -1,6 +1,6 @@
 // Reads a paragraph: cuts it into clauses, joins each detail to the clause that it belongs to, and
 // gives every clause its share of the text.
-import ./clause { Clause, has_any }
+import ./clause { Clause, Dated, has_any }
 import ./tokens { Token, word_at }
 
 // A part of the paragraph, in bytes. The passages are in order, and one with no clause is only
@@ -17,13 +17,16 @@ type Piece { first: Size, next: Size, divider: Divider, clause: Clause }
 pub fn passages(paragraph: Str, line: [Token]) -> List<Passage> {
   var pieces = List<Piece>()
   for piece in take cut(paragraph, line) {
-    if edit pieces.last() is some(last) and belong_together(line, last, piece) {
-      last.next = piece.next
-      last.clause = clause.read(paragraph, line[last.first..last.next])
+    if owner_of(line, pieces, piece) is some(at) {
+      pieces.truncate(at + 1)
+      pieces[at].next = piece.next
+      pieces[at].clause = clause.read(paragraph, line[pieces[at].first..piece.next])
     } else {
       pieces.push(piece)
     }
   }
+
+  pass_dates_on(line, edit pieces)
 
   for at in 1..pieces.size {
     pieces.edit_two(at - 1, at, (before, after) => pass_date_back(line, edit before, edit after))
@@ -101,6 +104,29 @@ fn has_name_after(line: [Token], leads: [Str]) -> Bool {
   }
 }
 
+// The earlier piece that this one is a part of. A date can reach its step past an aside, as in "fly
+// to Rome, business class, on 12 May".
+fn owner_of(line: [Token], earlier: [Piece], piece: Piece) -> Size? {
+  if piece.divider is :comma and piece.clause.is_detail and not piece.clause.dates.is_empty() {
+    at = earlier.find_last_where(each => not is_aside(line, each))
+    if at is some(step)
+        and earlier[step].clause.kind is :stay | :unbooked | :journey
+        and belong_together(line, earlier[step], piece) {
+      return step
+    }
+  }
+
+  if belong_together(line, try earlier.last(), piece) { earlier.size - 1 } else { none }
+}
+
+fn is_aside(line: [Token], piece: Piece) -> Bool {
+  piece.divider is :comma
+    and says_nothing(piece.clause)
+    and not line[piece.first].word is "with" | "for" | "including"
+}
+
+fn says_nothing(said: Clause) -> Bool { said.kind is :other and said.dates.is_empty() }
+
 fn belong_together(line: [Token], before: Piece, after: Piece) -> Bool {
   if conflict(before.clause, after.clause) or conflict(after.clause, before.clause) { return false }
   is_event = before.clause.kind is :other | :outing and not before.clause.dates.is_empty()
@@ -144,12 +170,34 @@ fn pass_date_back(line: [Token], edit before: Piece, edit after: Piece) {
   }
 }
 
+// A date that opens a sentence is also its journey's, as in "On 12 May, pack and fly to Rome".
+fn pass_dates_on(line: [Token], edit pieces: [Piece]) {
+  var opening = List<Dated>()
+  for edit piece in pieces {
+    words = line[piece.first..piece.next]
+    if piece.divider is :sentence or has_any(words, ["next", "following", "later"]) {
+      opening.clear()
+    }
+
+    if piece.clause.kind is :journey and piece.clause.dates.is_empty() {
+      piece.clause.dates = opening
+    }
+
+    if not says_nothing(piece.clause) { opening.clear() }
+
+    opens_with_date =
+      piece.divider is :sentence and words.first_items(2).any(token => token.kind is :date(..))
+    if opens_with_date and piece.clause.kind is :other and (words[0].word is "" | "on") {
+      opening = piece.clause.dates
+    }
+  }
+}
+
 // A passage begins with each sentence, and with each further clause that says something.
 fn share_out(paragraph: Str, line: [Token], pieces: [Piece]) -> List<Passage> {
   var found = List<Passage>()
   for piece in pieces {
-    says_nothing = piece.clause.kind is :other and piece.clause.dates.is_empty()
-    said: Clause? = if says_nothing { none } else { piece.clause }
+    said: Clause? = if says_nothing(piece.clause) { none } else { piece.clause }
     var start = 0
     if edit found.last() is some(last) {
       if piece.divider is not :sentence and (said is none or last.clause is none) {

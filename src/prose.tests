@@ -42,6 +42,16 @@ test "a date pins the step that it's written with" {
     == "leave from London on 3/5; stay 3 in Porto"
 }
 
+test "other words between a step and its date don't unpin it" {
+  expect said("Three nights in Porto, Portugal, half board, from 3 May") == "stay 3 in Porto on 3/5"
+  expect said("Fly to Rome, business class, on 12 May") == "journey 0 to Rome on 12/5"
+  expect said("On 12 May, pack, lunch and fly to Rome")
+    == "other on 12/5; journey 0 to Rome on 12/5"
+  expect said(
+    each("On 12 May, opera, and the next day fly to Rome", "On 12 May, opera. Fly to Rome")
+  ) == "other on 12/5; journey 0 to Rome"
+}
+
 test "an event's date doesn't pin the stay or the journey around it" {
   text = each(
     "Three nights in Madrid, with the opera on 12 May.",
