@@ -128,12 +128,15 @@ fn is_aside(line: [Token], piece: Piece) -> Bool {
 fn says_nothing(said: Clause) -> Bool { said.kind is :other and said.dates.is_empty() }
 
 fn belong_together(line: [Token], before: Piece, after: Piece) -> Bool {
+  if gives_journey_length(line, before, after) { return true }
   if conflict(before.clause, after.clause) or conflict(after.clause, before.clause) { return false }
   is_event = before.clause.kind is :other | :outing and not before.clause.dates.is_empty()
   if is_event and after.clause.kind is :journey { return false }
 
   words = line[after.first..after.next]
   is_stay = before.clause.kind is :stay | :unbooked
+  if is_stay and has_any(words, tokens.vehicles) { return false }
+
   has_date = not after.clause.dates.is_empty()
   match after.divider {
     // As in "Three nights in Madrid. Booked for 12 May."
@@ -146,6 +149,23 @@ fn belong_together(line: [Token], before: Piece, after: Piece) -> Bool {
       or after.clause.is_detail
       or is_stay and after.clause.nights is none and has_date and has_any(words, ["from", "until"])
   }
+}
+
+// In "overnight ferry to Palma, one night on board", there's only the one night.
+fn gives_journey_length(line: [Token], before: Piece, after: Piece) -> Bool {
+  if before.clause.kind is not :journey or has_nights(line[before.first..before.next]) {
+    return false
+  }
+
+  if after.divider is :sentence | :conjunction or not has_nights(line[after.first..after.next]) {
+    return false
+  }
+
+  lead = word_at(line, after.first - 1)
+  after.clause.kind is :journey and after.clause.destination is none
+    or after.clause.place is none
+      and has_any(line[after.first - 1..after.next], ["takes", "taking", "lasts", "lasting"])
+    or lead == "(" and after.next == after.first + 1 and after.clause.nights == before.clause.nights
 }
 
 // Whether one clause that said both would lose something. It's asked both ways round.

@@ -42,6 +42,20 @@ test "a date pins the step that it's written with" {
     == "leave from London on 3/5; stay 3 in Porto"
 }
 
+test "a journey's night isn't counted again as a stay" {
+  text = each(
+    "Overnight ferry to Palma (one night).",
+    "Overnight ferry to Palma, one night on board.",
+    "The ferry to Palma takes one night.",
+  )
+  expect said(text) == "journey 1 to Palma"
+  expect said("Overnight ferry to Palma (two nights).") == "journey 1 to Palma; stay 2"
+}
+
+test "a flight's date doesn't pin the stay before it" {
+  expect said("Three nights in Porto. Flight booked for 6 May.") == "stay 3 in Porto; leave on 6/5"
+}
+
 test "other words between a step and its date don't unpin it" {
   expect said("Three nights in Porto, Portugal, half board, from 3 May") == "stay 3 in Porto on 3/5"
   expect said("Fly to Rome, business class, on 12 May") == "journey 0 to Rome on 12/5"
