@@ -94,7 +94,10 @@ fn Clause.add_name(edit self, written: Str, line: [Token], at: Size) {
   lead = if word_at(line, at - 1) == "the" { at - 2 } else { at - 1 }
   before = word_at(line, lead)
   name = written.trim_suffix(" Airport").trim_suffix(" Station")
-  if name is "Airport" | "Station" { return }
+
+  // as in "head to the Prado"
+  is_sight = lead == at - 2 and word_at(line, lead - 1) is "go" | "head"
+  if is_sight or name is "Airport" | "Station" { return }
 
   is_bound_for =
     before == "for" and (has_any(line, leaving_words) or has_any(line, ["sail", "sails"]))
@@ -129,7 +132,8 @@ fn Clause.classify(self, line: [Token]) -> Kind {
     has_any(line, ["stay", "staying"]) or @is_detail and (@place else @lodging) is not none
   if has_end and is_lodged { return :stay }
 
-  starts = @is_detail and has_any(line, starting_words) and (has_date or @place is not none)
+  is_about_trip = @is_detail or has_any(line, ["trip", "holiday", "vacation", "honeymoon"])
+  starts = is_about_trip and has_any(line, starting_words) and (has_date or @place is not none)
   if starts or leaves and (has_date or @origin is not none) { return :leave }
   if has_any(line, arriving_words) and (@place is not none or @is_detail and has_date) {
     return :arrive
@@ -174,7 +178,7 @@ fn is_way_home(line: [Token], at: Size) -> Bool {
 }
 
 fn is_overnight(line: [Token]) -> Bool {
-  has_any(line, ["overnight", "sleeper"])
+  has_any(line, ["overnight", "sleeper", "sleep", "couchette"])
     or has_pair(line, ["red"], ["eye"])
     or has_pair(line, ["night"], tokens.vehicles)
 }

@@ -62,3 +62,15 @@ test "clauses that don't move the traveler" {
   expect said("Transfer to the Hotel Infante") == "other at Hotel Infante"
   expect said("Opera in Madrid on 12 May") == "other in Madrid on 12/5"
 }
+
+test "the first word of a sentence isn't taken for a place" {
+  expect said(each("TGV to Lyon", "Take the AVE to Lyon")) == "journey 0 to Lyon"
+  expect said("Excursion to Sintra") == "outing to Sintra"
+  expect said(each("Walk to the Prado", "Tickets to Carmen", "Head to the Prado"))
+    .starts_with("other")
+}
+
+test "other ways to begin a trip, and to travel overnight" {
+  expect said("Their honeymoon begins on 3 May") == "leave on 3/5"
+  expect said("Sleep on the train to Madrid") == "journey 1 to Madrid"
+}

@@ -34,6 +34,10 @@ pub fn read(line: [Word], at: Size) -> Found? {
     return Found { nights: 1, next: at + 1 }
   }
 
+  if word == "night" and after == "in" and before is "" | "." | "," | "then" {
+    return Found { nights: 1, next: at + 1 }
+  }
+
   if word == "the" and after == "night" and leading_cues.has(before) and ends_a_stay(line, at + 2) {
     return Found { nights: 1, next: at + 2 }
   }

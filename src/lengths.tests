@@ -28,6 +28,7 @@ test "the ways to say one night" {
     "spend the night at the airport",
     "Overnight in Évora",
     "stay overnight",
+    "Night in Vigo",
   )
   expect length_in(text) == "1"
 }

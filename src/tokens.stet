@@ -16,9 +16,9 @@ pub data Token { kind: Kind, word: Text = "", start: Size, end: Size }
 
 // The ways to travel, and the verbs that say no more than that the traveler moves.
 pub const vehicles = [
-  "train", "rail", "sleeper", "eurostar", "fly", "flies", "flying", "flight", "plane", "ferry",
-  "boat", "ship", "sail", "sails", "sailing", "cruise", "crossing", "bus", "coach", "drive",
-  "drives", "driving", "car", "eye",
+  "train", "rail", "sleeper", "eurostar", "tgv", "ave", "shinkansen", "fly", "flies", "flying",
+  "flight", "plane", "ferry", "boat", "ship", "sail", "sails", "sailing", "cruise", "crossing",
+  "bus", "coach", "drive", "drives", "driving", "car", "eye",
 ]
 
 pub const moves = [
@@ -37,7 +37,9 @@ const prepositions = ["in", "at", "to", "from", "for", "near", "into"]
 // These aren't part of a name even with a capital, as at the start of a sentence.
 const common_words = [
   "a", "an", "and", "the", "then", "on", "by", "with", "via", "back", "off", "take", "catch",
-  "overnight", "home", "day", "trip", "welcome", "up", "close", "next", "i", "we", "you",
+  "overnight", "home", "day", "trip", "welcome", "walk", "stroll", "taxi", "tram", "metro", "visit",
+  "excursion", "outing", "tour", "ticket", "tickets", "entry", "up", "close", "next", "i", "we",
+  "you",
 ]
 
 // These can be inside a name, as in Rio de Janeiro.
