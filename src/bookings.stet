@@ -1,6 +1,6 @@
 // The adviser's sheet: check-in and checkout dates, the journeys, and what's still wrong.
 import unicode
-import ./calendar { with_year }
+import ./calendar { short, with_year }
 import ./problem
 import ./route { Place }
 import ./schedule { Slot }
@@ -13,13 +13,14 @@ pub fn lines(trip: Trip) -> List<Line> {
     if night.bed is not :nowhere { counted[night.slot] += 1 }
   }
 
+  departure = trip.schedule.departure
   var stays: List<List<Text>> = [["Place", "Check-in", "Checkout", "Nights"]]
   var journeys: List<List<Text>> = [["Route", "Leaves", "Arrives", "Nights"]]
   for index, slot in trip.schedule.slots {
     entry = trip.step(index)
     dates = [
-      with_year(slot.start),
-      with_year(slot.end),
+      short(slot.start, departure),
+      short(slot.end, departure),
       "{slot.step.nights}",
       remarks(slot, counted[index]),
     ]
@@ -33,7 +34,7 @@ pub fn lines(trip: Trip) -> List<Line> {
     }
   }
 
-  var all: List<Line> = [Line { text: totals(trip) }]
+  var all: List<Line> = [Line { text: "From {with_year(departure)}. {totals(trip)}." }]
   add_table(edit all, "Stays", stays)
   add_table(edit all, "Journeys", journeys)
   if not trip.flags.is_empty() {

@@ -59,7 +59,7 @@ test "a long text scrolls with the cursor" {
 test "Tab goes round the plan, the bookings and the help" {
   expect screen_after(iberia, "\t").contains("Day 1: Mon 3 May 2027")
   expect screen_after(iberia, "\t\x1b[F").contains("Day 7: Sun 9 May 2027")
-  expect screen_after(iberia, "\t\t").contains("Porto, Infante  Mon 3 May 2027  Thu 6 May 2027")
+  expect screen_after(iberia, "\t\t").contains("Porto, Infante  Mon 3 May  Thu 6 May")
   expect screen_after(iberia, each("\t\t\t", "\x1b[Z", "\x1bOP")).contains("Phrases")
   expect screen_after(iberia, each("\t\t\t\t", "\t\x1b")) == screen_after(iberia, "")
 }
