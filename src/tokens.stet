@@ -85,6 +85,9 @@ fn figure(line: [Word], at: Size) -> (Kind, Size)? {
 // every sentence begins with one.
 fn name(line: [Word], at: Size) -> (Kind, Size)? {
   if not is_name_word(line, at) { return none }
+  is_inside_name = at > 0 and is_name_word(line, at - 1) and line[at].lower != "hotel"
+  if is_inside_name { return none }
+
   var next = at + 1
   while next_name_word(line, next) is some(last) { next = last + 1 }
 

@@ -26,8 +26,14 @@ test "a name ends where something else begins" {
 
 test "the place before a destination is a name, but a flight or an airline isn't" {
   expect names_in("Take the Lisbon to Madrid sleeper") == ["Lisbon", "Madrid"]
-  expect names_in(each("Flight TP1012 to Madrid", "Fly with Iberia to Madrid", "Back to Madrid"))
-    == ["Madrid"]
+  expect names_in(
+    each(
+      "Flight TP1012 to Madrid",
+      "Fly with Air France to Madrid",
+      "Fly with Iberia to Madrid",
+      "Back to Madrid",
+    )
+  ) == ["Madrid"]
 }
 
 test "a date and a length are one token each" {
