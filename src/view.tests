@@ -1,5 +1,6 @@
 // A Session runs the view with no terminal.
 import ./helpers { iberia, today }
+import ./plan
 
 const up = "\x1b[A"
 const down = "\x1b[B"
@@ -106,4 +107,33 @@ test "no key, text or size of screen makes it panic" (
   rows: u8,
 ) {
   _ = after_keys("{iberia} {text}", keys, (Int(columns), rows % 30))
+}
+
+// Random text rarely has a word that the reader knows, so this is made of those that it does.
+const vocabulary = """
+  three 2 0 a the another few nights night week days overnight train fly ferry sleeper leave arrive
+  start stay booked unbooked home back day trip to from in at on for with until then and takes Porto
+  São Hotel Airport de May May 3 31 3rd 2027 9999 Monday opera board , , . . - ( ) [ ] # ¶ ¶
+  """
+
+test "any jumble of phrases can be edited, shown and printed" (picks: List<u16>, cursor: u8) {
+  known = vocabulary.words().list()
+  text = picks.map(pick => known[pick % known.size]).join(" ").replace("¶ ", "\n")
+  (app, _) = after_keys(text, "{"\x1b[D".repeat(cursor % 20)}{longer}{shorter}\x0e\t\t")
+  nights = app.trip.schedule.nights
+  flagged = app.trip.flags.sum(flag => if flag.problem is :gap(first, morning) {
+    morning - first
+  } else {
+    0
+  })
+
+  expect flagged == nights.count(night => night.bed is :nowhere)
+
+  // A gap can last for thousands of years, so this lays out only the days at each end.
+  days = plan.Plan(app.trip)
+  for index in 0..min(days.section_count(), 50) {
+    _ = sheet.printed(
+      days.section(app.trip, index) + days.section(app.trip, days.section_count() - 1 - index)
+    )
+  }
 }

@@ -1,0 +1,13 @@
+#!/bin/sh
+# Prints a trip of 10,000 paragraphs, and one that lasts until the calendar ends.
+set -e
+
+echo "Leave Madrid on 3 May 2027." > many.txt
+yes "Fly to Porto. Three nights in Porto. Overnight train to Madrid." | head -n 10000 >> many.txt
+"$PROGRAM" many.txt --print bookings > bookings.txt
+grep -q "40,000 nights: 30000 in stays, 10000 traveling" bookings.txt
+"$PROGRAM" many.txt --print plan > plan.txt
+test "$(grep -c '^  Night' plan.txt)" = 40000
+
+echo "Leave Madrid on 3 May 2027. Fly to Porto on 31 December 9999." > long.txt
+test "$("$PROGRAM" long.txt --print plan | grep -c 'Nowhere to sleep')" = 2911955
