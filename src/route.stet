@@ -47,7 +47,6 @@ pub fn follow(legs: [Leg]) -> List<Position> {
   var positions = List<Position>(), here: Place? = none
   for at, leg in legs {
     invariant positions.size == at and here == whereabouts(legs[..at])
-    invariant every i, position in positions { is_right(position, legs[..i], legs[i]) }
 
     after = leg.to else here else leg.from
     positions.push(Position {

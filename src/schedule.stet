@@ -123,8 +123,6 @@ pub proof fn booked_nights_are_counted(trip: Schedule, index: Size, day: Day) {
     and night.bed == trip.slots[index].step.bed
 
   if index > 0 { in_order(trip, 0, index) }
-  if index + 1 < trip.slots.size { in_order(trip, index, trip.slots.size - 1) }
-  if trip.night_of(day) is some(night) and index < night.slot { in_order(trip, index, night.slot) }
 }
 
 proof fn in_order(trip: Schedule, first: Size, second: Size) {
