@@ -1,0 +1,69 @@
+// Everyday sentences, judged by the sheet from which the adviser books.
+import ./bookings
+import ./calendar
+import ./helpers { may, today }
+import ./trip
+
+// These two lines reach Thu 6 May in Porto.
+const opening = "Leave London on 3 May 2027 and fly to Porto.\nThree nights in Porto.\n"
+
+// `rows` are the stays and then the journeys, without those of the opening.
+data Sheet { totals: Text, rows: List<Text>, problems: List<Text> = [] }
+
+fn sheet_of(text: Str) -> Sheet {
+  found = trip.read(text, today)
+  lines = bookings.lines(found)
+  Sheet {
+    totals: bookings.totals(found),
+    rows: lines
+      .filter(line => line.tone is :table and line.text.contains(" May"))
+      .map(line => line.text.words().list().join(" "))
+      .filter(row => not row.contains("Mon 3 May")),
+    problems: lines.filter(line => line.tone is :problem).map(line => line.text),
+  }
+}
+
+fn after_porto(text: Str) -> Sheet { sheet_of(opening + text) }
+
+test "a journey that arrives the next day takes a night" {
+  flight = each(
+    "Fly to Tokyo, arriving the next day.",
+    "Fly to Tokyo, landing the following morning.",
+    "Fly to Tokyo. Arrive in Tokyo the next morning.",
+    "Overnight flight to Tokyo, arriving the next day.",
+  )
+  expect after_porto("{flight}\nTwo nights in Tokyo.") == Sheet {
+    totals: "6 nights: 5 in stays, 1 traveling",
+    rows: ["Tokyo Fri 7 May Sun 9 May 2", "Porto to Tokyo Thu 6 May Fri 7 May 1"],
+  }
+}
+
+test "a journey with two dates takes the nights between them" {
+  flight = each(
+    "Fly to Sydney on 6 May, arriving on 8 May.",
+    "Overnight flight to Sydney on 6 May, landing on 8 May.",
+    "Fly to Sydney on 6 May and arrive on 8 May.",
+  )
+  text = "{opening}{flight}\nTwo nights in Sydney."
+  rows: List<Text> = [
+    "Sydney Sat 8 May Mon 10 May 2",
+    "Porto to Sydney Thu 6 May Sat 8 May 2 pinned",
+  ]
+  expect sheet_of(text) == Sheet { totals: "7 nights: 5 in stays, 2 traveling", rows }
+
+  longer = sheet_of(text.replace("Three", "Four"))
+  expect longer.rows == rows
+  expect longer.problems == [
+    "Line 3: Clash of 1 day: this is pinned to Thu 6 May, but the trip has already reached Fri 7 May.",
+  ]
+}
+
+test "a journey keeps its own number of nights" {
+  expect after_porto("Two-night ferry to Bilbao on 6 May, arriving on 7 May.") == Sheet {
+    totals: "5 nights: 3 in stays, 2 traveling",
+    rows: ["Porto to Bilbao Thu 6 May Sat 8 May 2 pinned"],
+    problems: [
+      "Line 3: The dates here don't agree. It's counted as 2 nights, from Thu 6 May to Sat 8 May.",
+    ],
+  }
+}
