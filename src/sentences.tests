@@ -67,3 +67,59 @@ test "a journey keeps its own number of nights" {
     ],
   }
 }
+
+// A day of May 2027, as the sheet shows it.
+fn shown(day: Int) -> Text { calendar.short(may(day), may(3)) }
+
+type Pick = Int where 0 <= it < 120
+type FewNights = Int where 1 <= it <= 3
+
+fn one_of(choices: [Str], pick: Pick) -> Str { choices[pick % choices.size] }
+
+// A journey that takes nights, and the stay after it. An undated one takes one night.
+data LongHaul { dated_nights: FewNights?, way: Pick, link: Pick, time: Pick, stay: FewNights }
+type LongHauls = List<LongHaul> where it.size <= 4
+
+test "each hotel starts on the day that I say I arrive" (hauls: LongHauls) {
+  var text = copy opening, day = 6, here = "Porto"
+  var stays = List<Text>(), journeys = List<Text>()
+  for at, haul in hauls {
+    goal = one_of(["Tokyo", "Rio de Janeiro"], at)
+    nights = haul.dated_nights else 1
+    way = one_of(["Fly", "Overnight flight", "Take the ferry", "Sleeper", "Sail"], haul.way)
+    link = one_of(
+      [
+        ", arriving",
+        " arriving",
+        ", landing",
+        " landing",
+        " and arrive",
+        ", then land",
+        ", business class, arriving",
+        ", which lands",
+        ". Arrive",
+        ". You land",
+        ".\nArrive",
+        ".\n\n# Away\nThe flight lands",
+      ],
+      haul.link,
+    )
+    detail = one_of(["", " in {goal}", " at 6.30", " early"], haul.time / 4)
+    (leaves, arrives) = if haul.dated_nights is none {
+      ("", copy one_of(["the next day", "the following morning", "next morning"], haul.time))
+    } else {
+      (" on {day} May", "on {day + nights} May")
+    }
+
+    text.add("{way} to {goal}{leaves}{link}{detail} {arrives}.\n{haul.stay} nights in {goal}.\n")
+    pinned = if haul.dated_nights is none { "" } else { " pinned" }
+    journeys.push("{here} to {goal} {shown(day)} {shown(day + nights)} {nights}{pinned}")
+    day += nights
+    stays.push("{goal} {shown(day)} {shown(day + haul.stay)} {haul.stay}")
+    (day, here) = (day + haul.stay, goal)
+  }
+
+  found = sheet_of(text)
+  expect found.rows == stays + journeys
+  expect found.problems == []
+}
