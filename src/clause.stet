@@ -5,13 +5,17 @@ import ./tokens { Token, is_travel_word, leaving_words, word_at }
 // An outing is there and back in a day, and `other` is any clause that doesn't shape the trip.
 pub type Kind = stay | unbooked | journey | leave | arrive | outing | other
 
-// `is_end` marks the day of a checkout or an arrival. `text` is the date as it was typed.
-pub data Dated { date: Written, is_end: Bool, text: Text }
+// `is_end` marks the day of a checkout or an arrival, which any second date is taken for, and
+// `is_arrival` one that a journey is said to arrive on. `text` is the date as it was typed.
+pub data Dated { date: Written, is_end: Bool, is_arrival: Bool = false, text: Text }
 
 pub data Clause {
   kind: Kind,
   // This is none if the clause gives no length.
   nights: Size?,
+  // It gives a number of nights, which "overnight" doesn't.
+  has_own_length: Bool,
+  arrives_next_day: Bool = false,
   // The names after "from", "to", "in" and "at".
   origin: Text?,
   destination: Text?,
@@ -28,6 +32,11 @@ const arriving_words = ["arrive", "arrives", "arriving", "arrival"]
 const starting_words = ["start", "starts", "starting", "begin", "begins", "beginning"]
 const unbooked_words = ["unbooked", "arranged", "tbc", "tba", "nowhere"]
 
+// These can follow "land" when it's a verb, as small words can.
+const landing_words = [
+  "following", "there", "late", "around", "about", "just", "before", "after", "and",
+]
+
 const small_words = [
   "a", "an", "the", "on", "in", "at", "to", "from", "for", "by", "until", "till", "back", "off",
   "out", "set", "home", "take", "catch", "overnight", "night", "red", "stay", "staying", "hotel",
@@ -41,6 +50,9 @@ pub fn read(paragraph: Str, line: [Token]) -> Clause {
     nights: line
       .filter_map(token => if token.kind is :nights(count) { count } else { none })
       .first(),
+    has_own_length: line.any(
+      token => token.kind is :nights(_) and not is_overnight_stop(paragraph, token)
+    ),
     origin: none,
     destination: none,
     place: none,
@@ -72,6 +84,22 @@ pub fn Clause.names(self, written: Str) -> Bool {
 }
 
 pub fn has_any(line: [Token], wanted: [Str]) -> Bool { line.any(token => wanted.has(token.word)) }
+
+// Whether the word at this position speaks of arriving, as it doesn't in "the landing beaches".
+pub fn is_arrival(line: [Token], at: Size) -> Bool {
+  if not line[at].word is "land" | "lands" | "landing" { return arriving_words.has(line[at].word) }
+  next = word_at(line, at + 1)
+  not word_at(line, at - 1) is "by" | "the" | "a" | "of"
+    and (at + 1 == line.size
+      or is_small(line[at + 1])
+      or landing_words.has(next)
+      or next.ends_with("ly"))
+}
+
+// Whether this is the length in "overnight in Vigo".
+pub fn is_overnight_stop(paragraph: Str, token: Token) -> Bool {
+  token.kind is :nights(_) and paragraph[token.start..token.end].equals_no_case_ascii("overnight")
+}
 
 // Whether it could be in a clause that only adds detail to another.
 pub fn is_small(token: Token) -> Bool {
@@ -145,17 +173,29 @@ fn Clause.classify(self, line: [Token]) -> Kind {
 
 fn read_dates(paragraph: Str, line: [Token], kind: Kind) -> List<Dated> {
   var found = List<Dated>(), is_end = false
-  for token in line {
+  for at, token in line {
     if is_end_cue(token.word, kind) { is_end = true }
     if is_start_cue(token.word, kind) { is_end = false }
     :date(first, last) = token.kind else continue
     text = paragraph[token.start..token.end]
     found.push(Dated { date: first, is_end, text })
-    if last is some(date) { found.push(Dated { date, is_end: true, text }) }
+    if last is some(date) {
+      is_arrival = kind is :journey and is_time_on_the_way(text, line[..at])
+      found.push(Dated { date, is_end: true, is_arrival, text })
+    }
+
     is_end = true
   }
 
   found
+}
+
+// A journey's range of dates is the time that it takes, as in "ferry to Bilbao, 6-8 May", unless
+// it's the time spent there, as in "train to Faro, at the Eva 6-8 May".
+fn is_time_on_the_way(range: Str, before: [Token]) -> Bool {
+  goal = before.find_where(token => token.word == "to") else before.size
+  not (range.contains("until") or range.contains("till"))
+    and not has_any(before[goal..], ["in", "at", "stay", "staying", "hotel", "check", "checking"])
 }
 
 // One arrives at the end of a journey and at the start of a stay, and leaves the other way round.

@@ -1,5 +1,6 @@
 // Reads a whole text. Each line is a paragraph, and one that begins with # is a heading.
 import unicode
+import ./arrivals
 import ./clause { Clause }
 import ./problem { Flag, Problem }
 import ./prose { Passage }
@@ -19,6 +20,7 @@ const no_places = [
 
 pub fn read(text: Str) -> Outline {
   var found = Outline { paragraphs: [], doubts: [] }, start = 0
+  var lines = List<List<Token>>()
   for line in text.split('\n') {
     paragraph = found.paragraphs.size
     all_tokens = tokens_of(line)
@@ -31,8 +33,11 @@ pub fn read(text: Str) -> Outline {
     }
 
     found.paragraphs.push(Paragraph { start, text: line, passages })
+    lines.push(all_tokens)
     start += line.size + 1
   }
+
+  arrivals.join(edit found.paragraphs, lines)
 
   found
 }

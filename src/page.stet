@@ -1,8 +1,8 @@
 // Draws the text beside its margin, with each paragraph's problems below it.
 import extra/tui { Frame, Run, Style, StyledRange }
 import ./calendar
-import ./clause { Clause }
 import ./outline { Paragraph }
+import ./prose { Passage }
 import ./tokens { Token }
 import ./trip { Trip }
 
@@ -118,7 +118,7 @@ fn highlights(paragraph: Paragraph) -> List<StyledRange> {
       passage += 1
     }
 
-    if style_of(paragraph, token, paragraph.passages.get(passage)?.clause) is some(style) {
+    if style_of(paragraph, token, paragraph.passages.get(passage)) is some(style) {
       ranges.push(StyledRange { start: token.start, end: token.end, style })
     }
   }
@@ -126,9 +126,10 @@ fn highlights(paragraph: Paragraph) -> List<StyledRange> {
   ranges
 }
 
-fn style_of(paragraph: Paragraph, token: Token, said: Clause?) -> Style? {
+fn style_of(paragraph: Paragraph, token: Token, passage: read Passage?) -> Style? {
   if token.kind is :vague_length | :unclear_date { return problem_style }
-  found = try said
+  if (try passage).marks.any(mark => mark.start <= token.start < mark.end) { return phrase_style }
+  found = try passage?.clause
   is_understood = match token.kind {
     :date(..) => return pin_style
     :name => found.kind is not :other and found.names(paragraph.text[token.start..token.end])

@@ -50,3 +50,12 @@ test "the cursor is always in view, on its own character" (
   expect 0 <= x < columns and 0 <= y < rows
   expect text[cursor].is_space() or frame.text().lines()[y].char_list()[x] == Char(text[cursor])
 }
+
+fn colored(text: Str) -> List<Text> {
+  highlights(outline.read(text).paragraphs[0]).map(range => copy text[range.start..range.end])
+}
+
+test "the next day is colored when it's a journey's arrival" {
+  expect colored("Fly to Tokyo. Land the next day. Rest the next day.")
+    == ["Fly", "Tokyo", "next", "day"]
+}

@@ -13,6 +13,7 @@ pub type Problem =
   | no_such_date(text: Text)
   | wrong_weekday(text: Text, day: Day)
   | dates_disagree(nights: Size, start: Day, end: Day)
+  | arrival_disagrees(nights: Size)
   | no_length
   | past_calendar
   | vague_length(text: Text)
@@ -39,6 +40,8 @@ pub fn Problem.message(self, departure: Day) -> Text {
     :no_such_date(text) => "There's no such date as {text}, so it pins nothing."
     :wrong_weekday(text, day) => "{text} has the wrong weekday. That date is {with_year(day)}."
     :dates_disagree(count, start, end) => "The dates here don't agree. It's counted as {nights(count)}, from {short(start, departure)} to {short(end, departure)}."
+    :arrival_disagrees(count) =>
+      "The dates here don't agree. It arrives the next day, but it's counted as {nights(count)}."
     :no_length => "Say how many nights this stay is. It isn't counted."
     :past_calendar => "This runs off the calendar, so it isn't counted."
     :vague_length(text) => "\"{text}\" isn't counted. Say how many nights."

@@ -5,7 +5,10 @@ import ./tokens { Token, word_at }
 
 // A part of the paragraph, in bytes. The passages are in order, and one with no clause is only
 // prose.
-pub data Passage { start: Size, end: Size, clause: Clause? }
+pub data Passage { start: Size, end: Size, clause: Clause?, marks: List<Mark> = [] }
+
+// Words that were understood, though their tokens don't show it. These are bytes of the paragraph.
+pub data Mark { start: Size, end: Size }
 
 // What divides a clause from the one before it. A clause is `implied` where nothing does, as the
 // stay is in "fly to Porto for three nights".
@@ -66,10 +69,10 @@ fn cut(paragraph: Str, line: [Token]) -> List<Piece> {
 // `first` is where the clause that's being read began.
 fn divider_at(line: [Token], first: Size, at: Size) -> Divider? {
   (word, next) = (line[at].word[..], word_at(line, at + 1))
-  if word is "." | "!" | "?" { return :sentence }
+  if tokens.ends_sentence(word) { return :sentence }
   if word == "and" and next == "back" and word_at(line, at + 2) != "to" { return none }
-  if word is ";" | "then" | "and" | "before" | "after" | "followed" | "but" { return :conjunction }
-  if word is "," | ":" | "(" | ")" | "-" | "–" | "—" { return :comma }
+  if tokens.is_conjunction(word) { return :conjunction }
+  if tokens.is_comma(word) { return :comma }
 
   so_far = line[first..at]
   if line[at].kind is :nights(_) {
@@ -195,12 +198,10 @@ fn pass_dates_on(line: [Token], edit pieces: [Piece]) {
   var opening = List<Dated>()
   for edit piece in pieces {
     words = line[piece.first..piece.next]
-    if piece.divider is :sentence or has_any(words, ["next", "following", "later"]) {
-      opening.clear()
-    }
+    if piece.divider is :sentence or moves_on_in_time(words) { opening.clear() }
 
-    if piece.clause.kind is :journey and piece.clause.dates.is_empty() {
-      piece.clause.dates = opening
+    if piece.clause.kind is :journey and piece.clause.dates.all(dated => dated.is_end) {
+      piece.clause.dates = opening + piece.clause.dates
     }
 
     if not says_nothing(piece.clause) { opening.clear() }
@@ -211,6 +212,16 @@ fn pass_dates_on(line: [Token], edit pieces: [Piece]) {
       opening = piece.clause.dates
     }
   }
+}
+
+// As "the next day, fly to Rome" does, and "fly to Rome, arriving the next day" doesn't.
+pub fn moves_on_in_time(line: [Token]) -> Bool {
+  for at, token in line {
+    if clause.is_arrival(line, at) { break }
+    if token.word is "next" | "following" | "later" { return true }
+  }
+
+  false
 }
 
 // A passage begins with each sentence, and with each further clause that says something.

@@ -123,3 +123,97 @@ test "each hotel starts on the day that I say I arrive" (hauls: LongHauls) {
   expect found.rows == stays + journeys
   expect found.problems == []
 }
+
+test "other ways to say that a journey arrives the next day" {
+  flight = each(
+    "Fly to Tokyo. The next morning, you land.",
+    "Fly to Tokyo and the following day arrive in Tokyo.",
+    "Fly to Tokyo, arriving at 6 a.m., the next day.",
+    "Fly to Tokyo, arriving in time for breakfast the next morning.",
+    "Fly to Tokyo on a flight that lands at Narita the next day.",
+    "Fly to Tokyo, arriving the next day. Arrive in Tokyo the next morning.",
+  )
+  expect after_porto(flight) == after_porto("Overnight flight to Tokyo.")
+  expect after_porto(
+    each(
+      "Fly to Tokyo for two nights, arriving the next day.",
+      "Fly to Tokyo. Arrive in Tokyo the next day for two nights.",
+    )
+  ) == after_porto("Overnight flight to Tokyo. Two nights in Tokyo.")
+}
+
+test "an arrival belongs to the journey before it" {
+  expect after_porto(
+    each(
+      "Fly to Tokyo. Land the next day and take the train to Kyoto.",
+      "Fly to Tokyo. The flight lands the next day, then train to Kyoto.",
+    )
+  ) == after_porto("Overnight flight to Tokyo. Train to Kyoto.")
+  expect after_porto("Train to Lisbon, then fly to Tokyo, arriving the next day.")
+    == after_porto("Train to Lisbon. Overnight flight to Tokyo.")
+}
+
+test "other ways to give a journey both its dates" {
+  flight = each(
+    "Leave Porto on 6 May and fly to Sydney, arriving on 8 May.",
+    "On 6 May, pack and fly to Sydney, arriving on 8 May.",
+    "Fly to Sydney, arriving 8 May, leaving 6 May.",
+    "Fly to Sydney on 6 May. On 8 May, land in Sydney.",
+    "Fly to Sydney, 6-8 May.",
+  )
+  expect after_porto(flight) == after_porto("Two-night flight to Sydney on 6 May.")
+}
+
+test "a flight that arrives the next day is pinned by either date" {
+  flight = each(
+    "Fly to Tokyo on 6 May, arriving the next day.",
+    "On 6 May, pack and fly to Tokyo, arriving the next morning.",
+    "Fly to Tokyo, landing the next day, 7 May.",
+  )
+  expect after_porto(flight) == after_porto("Overnight flight to Tokyo on 6 May.")
+}
+
+test "a stay keeps the date that it shares with an arrival" {
+  expect after_porto("Fly to Sydney on 6 May. Arrive in Sydney on 8 May for two nights.")
+    == after_porto("Two-night flight to Sydney on 6 May. Two nights in Sydney from 8 May.")
+}
+
+test "an arrival that disagrees with a journey's own nights is flagged" {
+  expect after_porto("Two-night ferry to Bilbao on 6 May. Arrive on 7 May.")
+    == after_porto("Two-night ferry to Bilbao on 6 May, arriving on 7 May.")
+  expect after_porto("Two-night ferry to Bilbao, arriving the next day.") == Sheet {
+    totals: "5 nights: 3 in stays, 2 traveling",
+    rows: ["Porto to Bilbao Thu 6 May Sat 8 May 2"],
+    problems: [
+      "Line 3: The dates here don't agree. It arrives the next day, but it's counted as 2 nights.",
+    ],
+  }
+}
+
+test "a journey with only an arrival date is pinned by it, and keeps its length" {
+  expect after_porto("Fly to Sydney, arriving on 8 May.") == after_porto("Fly to Sydney on 8 May.")
+  expect after_porto("Fly to Sydney. Arrive on 8 May.").totals
+    == "5 nights: 3 in stays, 2 with nowhere to sleep"
+}
+
+test "a day that isn't the journey's arrival gives it no night" {
+  text = each(
+    "Fly to Rome. The next day, visit the Forum.",
+    "Fly to Rome, arriving at noon, with the next day free.",
+    "Fly to Rome, arriving at noon, the next day is free.",
+    "Fly to Rome, and your luggage arrives the next day.",
+    "Fly to Rome. Your guide arrives the next day.",
+    "Fly to Rome. The car arrives the next morning.",
+    "Fly to Rome. Rest. Arrive the next day.",
+    "Fly to Caen and see the landing beaches the next day.",
+    "Fly to Rome for a night, then arrive home the next day.",
+    "Fly to Rome on 6 May, arriving in time for the opera on 8 May.",
+    "Fly to Rome on 6 May, returning on 9 May.",
+    "Fly to Rome on 6 May until 9 May.",
+    "Fly to Rome, at the Hassler 6-9 May.",
+    "Fly to Rome on 6 May. Arrive in Naples on 9 May.",
+    "Fly to Rome on 6 May, arriving on 5 May.",
+    "Leave Porto on 6 May and the next day fly to Rome, arriving on 8 May.",
+  )
+  expect not after_porto(text).totals.contains("traveling")
+}

@@ -10,11 +10,15 @@ pub data Timing { nights: Size, pin: Day? }
 // count.
 pub fn of_step(said: Clause, near: Day, edit problems: List<Problem>) -> Timing? {
   days = resolve(said.dates, near, edit problems)
-  length = said.nights else if said.kind is :stay { nights_between(days) } else { 0 }
+  length = nights_until_arrival(said, near)
+    else said.nights
+    else if said.kind is :stay { nights_between(days) } else { 0 }
   nights = length else {
     problems.push(:no_length)
     return none
   }
+
+  if said.arrives_next_day and nights != 1 { problems.push(:arrival_disagrees(nights)) }
 
   starts = days.map(((day, is_end)) => if is_end { day - nights } else { day })
   start = starts.first() else return Timing { nights, pin: none }
@@ -41,6 +45,14 @@ pub fn resolve(written: [Dated], near: Day, edit problems: List<Problem>) -> Lis
   }
 
   days
+}
+
+// It's none unless a journey's length is left to its leaving date and a later arrival.
+fn nights_until_arrival(said: Clause, near: Day) -> Size? {
+  if said.has_own_length or said.arrives_next_day { return none }
+  leaves = try said.dates.first_where(dated => not dated.is_end)?.date.nearest(near)
+  arrives = try said.dates.first_where(dated => dated.is_arrival)?.date.nearest(near)
+  if leaves < arrives { arrives - leaves } else { none }
 }
 
 fn nights_between(days: [(Day, Bool)]) -> Size? {

@@ -68,6 +68,19 @@ pub fn word_at(tokens: [Token], index: Int) -> Str {
 
 pub fn is_travel_word(word: Str) -> Bool { vehicles.has(word) or moves.has(word) }
 
+pub fn ends_sentence(word: Str) -> Bool { word is "." | "!" | "?" }
+
+pub fn is_conjunction(word: Str) -> Bool {
+  word is ";" | "then" | "and" | "before" | "after" | "followed" | "but"
+}
+
+// A comma, or a mark that divides as lightly.
+pub fn is_comma(word: Str) -> Bool { word is "," | ":" | "(" | ")" | "-" | "–" | "—" }
+
+pub fn is_divider(word: Str) -> Bool {
+  ends_sentence(word) or is_conjunction(word) or is_comma(word)
+}
+
 // The date or the length that begins here, and the position after it.
 fn figure(line: [Word], at: Size) -> (Kind, Size)? {
   if dates.read(line, at) is some(found) { return (:date(found.first, found.last), found.next) }

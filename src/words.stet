@@ -97,4 +97,5 @@ fn is_abbreviation(word: Word, rest: [(Size, Char)]) -> Bool {
   titles.has(word.lower)
     or short_months.has(word.lower) and char_at(rest, 1).is_digit()
     or is_initial and (unicode.is_letter(char_at(rest, 0)) or unicode.is_lower(char_at(rest, 1)))
+    or is_initial and char_at(rest, 0) == ','
 }

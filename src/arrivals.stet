@@ -1,0 +1,217 @@
+// Finds when each journey arrives. That may be said in the journey's sentence or open the next one,
+// which can be in the next paragraph.
+import ./clause { Clause, Dated, has_any }
+import ./dates { Written }
+import ./outline { Paragraph }
+import ./prose { Mark }
+import ./route { Place }
+import ./tokens { Token, is_comma, is_conjunction, is_travel_word, word_at }
+
+// A passage with its tokens. Sentences are numbered through the whole text.
+type Part { paragraph: Size, passage: Size, sentence: Size, opens_sentence: Bool, words: [Token] }
+
+// When the words in one part say that a journey arrives.
+type Arrival { part: Size, next_day: Mark?, date: Text? }
+
+const time_words = ["on", "the", "at", "next", "following", "day", "morning", "early", "am", "pm"]
+
+// What can come before "arrive" when it's the traveler who does, and not their luggage.
+const subject_words = [
+  "you", "you'll", "you’ll", "we", "we'll", "we’ll", "they", "it", "which", "that", "will", "your",
+  "then", "finally", "due", "to",
+]
+
+// `lines` has each paragraph's tokens.
+pub fn join(edit paragraphs: [Paragraph], lines: [List<Token>]) {
+  parts = parts_of(paragraphs, lines)
+  for at, part in parts {
+    if clause_of(paragraphs, part)?.kind is not some(:journey) { continue }
+    arrival = find(paragraphs, parts, at) else continue
+    if arrival.date is some(date) { give_date(edit paragraphs, parts, at, arrival, date) }
+    if arrival.next_day is some(mark) {
+      said_in = parts[arrival.part]
+      paragraphs[said_in.paragraph].passages[said_in.passage].marks.push(mark)
+      edit journey = clause_of(edit paragraphs, part) else panic("a journey has a clause")
+      journey.arrives_next_day = true
+      if not journey.has_own_length { journey.nights = 1 }
+    }
+  }
+}
+
+fn parts_of(paragraphs: [Paragraph], lines: [List<Token>]) -> List<Part> {
+  from lines
+
+  var parts = List<Part>(), sentence = 0
+  for paragraph, line in lines {
+    var first = 0
+    for passage, found in paragraphs[paragraph].passages {
+      next = line.partition_point(token => token.start < found.end)
+      if first == next { continue }
+      opens_sentence = first == 0 or tokens.ends_sentence(line[first - 1].word)
+      if opens_sentence { sentence += 1 }
+      parts.push(Part { paragraph, passage, sentence, opens_sentence, words: line[first..next] })
+      first = next
+    }
+  }
+
+  parts
+}
+
+fn clause_of(paragraphs: [Paragraph], part: Part) -> edit Clause? {
+  paragraphs[part.paragraph].passages[part.passage].clause
+}
+
+// The first arrival that belongs to the journey in the part at `start`.
+fn find(paragraphs: [Paragraph], parts: [Part], start: Size) -> Arrival? {
+  goal = clause_of(paragraphs, parts[start])?.destination.map(name => Place(name).key)
+  var has_stayed = false
+  for index in start..parts.size {
+    (part, is_own) = (parts[index], index == start)
+    said: read Clause? = clause_of(paragraphs, part)
+    text = paragraphs[part.paragraph].text[..]
+    is_next_sentence = part.sentence != parts[start].sentence
+    if said?.kind is some(:outing) { return none }
+
+    is_journey = said?.kind is some(:journey)
+    sets_out = if is_journey { start_of_journey(part.words) } else { part.words.size }
+    (from, to) = if is_own { (sets_out, part.words.size) } else { (0, sets_out) }
+    for at in from..to {
+      if part.words[at].kind is :nights(_) and not is_own { has_stayed = true }
+      if not is_travelers_arrival(part.words, at) { continue }
+      if is_next_sentence and not part.words[..at].all(token => can_lead(token)) { return none }
+
+      phrase = phrase_around(part.words, at)
+      place = place_in(text, phrase) else if is_journey { none } else { said?.place }
+      is_elsewhere =
+        not is_own and goal is not none and place is some(name) and Place(name).key != goal
+      if has_stayed and (is_elsewhere or has_any(phrase, ["home"])) { return none }
+
+      next_day = next_day_in(phrase)
+      date = if is_elsewhere { none } else { date_in(text, phrase) }
+      if next_day is not none or date is not none { return Arrival { part: index, next_day, date } }
+    }
+
+    if is_next_sentence or is_journey and not is_own { return none }
+  }
+
+  none
+}
+
+// In "arrive the next day and take the train to Kyoto", what comes before "train" is about an
+// earlier journey.
+fn start_of_journey(words: [Token]) -> Size {
+  goal = words.find_where(token => token.word is "to" | "into" | "for" | "home") else return 0
+  first = words[..goal].find_last_where(token => is_conjunction(token.word)) else 0
+  first + (words[first..goal].find_where(token => is_travel_word(token.word)) else goal - first)
+}
+
+fn is_travelers_arrival(words: [Token], at: Size) -> Bool {
+  if not clause.is_arrival(words, at) { return false }
+  if at == 0 or words[at].word is "arriving" | "landing" | "arrival" { return true }
+  before = words[at - 1]
+  can_lead(before) or before.kind is :name or is_conjunction(before.word)
+}
+
+// A car that arrives has come to fetch the traveler.
+fn can_lead(token: Token) -> Bool {
+  is_time(token)
+    or is_comma(token.word)
+    or subject_words.has(token.word)
+    or is_travel_word(token.word) and token.word != "car"
+}
+
+fn is_time(token: Token) -> Bool {
+  token.kind is :date(..)
+    or time_words.has(token.word)
+    or token.word.bytes.any(byte => byte.is_digit())
+}
+
+// The words that go with the "arrive" at this position. They begin before it in "the next morning,
+// you arrive".
+fn phrase_around(words: [Token], at: Size) -> [Token] {
+  var first = at, next = at + 1
+  while first > 0 and can_lead(words[first - 1]) and not is_conjunction(words[first - 1].word) {
+    first -= 1
+  }
+
+  while next < words.size and continues_phrase(words, next) { next += 1 }
+  words[if first == 0 or is_conjunction(words[first - 1].word) { first } else { at }..next]
+}
+
+// It doesn't go on into "with the next day free" or "for the opera on 8 May".
+fn continues_phrase(words: [Token], at: Size) -> Bool {
+  (word, next) = (words[at].word[..], word_at(words, at + 1))
+  if is_comma(word) {
+    rest = words[at + 1..]
+    after_time = rest.first_where(token => not is_time(token)) else return true
+    return tokens.is_divider(after_time.word)
+  }
+
+  if word is "for" | "before" | "after" {
+    return next is "dawn" | "sunrise" | "breakfast" | "noon" | "midday" | "lunch" | "midnight"
+      or next.bytes.any(byte => byte.is_digit())
+  }
+
+  not (tokens.is_divider(word) or tokens.leaving_words.has(word) or tokens.moves.has(word))
+    and not word is "with" | "including" | "until" | "till" | "from"
+    and not (word == "to" and next != "")
+}
+
+fn place_in(text: Str, phrase: [Token]) -> Text? { clause.read(text, phrase).place }
+
+fn date_in(text: Str, phrase: [Token]) -> Text? {
+  token = try phrase.last_where(each => each.kind is :date(_, none))
+  text[token.start..token.end]
+}
+
+fn next_day_in(phrase: [Token]) -> Mark? {
+  for at in 1..phrase.size {
+    if phrase[at - 1].word is "next" | "following" and phrase[at].word is "day" | "morning" {
+      return Mark { start: phrase[at - 1].start, end: phrase[at].end }
+    }
+  }
+
+  none
+}
+
+// Makes the date that's written as `text` the arrival of the journey at `start`, if that says when
+// it leaves.
+fn give_date(
+  edit paragraphs: [Paragraph],
+  parts: [Part],
+  start: Size,
+  arrival: Arrival,
+  text: Str,
+) {
+  is_own = arrival.part == start
+  var holder = copy clause_of(paragraphs, parts[arrival.part]) else return
+  dated = holder.dates.remove(holder.dates.find_last_where(each => each.text == text) else return)
+  var dates = if is_own {
+    copy holder.dates
+  } else {
+    clause_of(paragraphs, parts[start])?.dates else []
+  }
+
+  if dates.is_empty() { dates = dates_of_leaving(paragraphs, parts, start) }
+  if dates.all(each => each.is_end) and not (is_own and arrival.next_day is not none) { return }
+
+  edit journey = clause_of(edit paragraphs, parts[start]) else panic("a journey has a clause")
+  journey.dates = dates + [Dated { ..dated, is_end: true, is_arrival: true }]
+
+  // A booking keeps its date too, but a bare arrival now just follows its journey.
+  if holder.kind is :arrive | :other and holder.dates.is_empty() {
+    part = parts[arrival.part]
+    paragraphs[part.paragraph].passages[part.passage].clause = Clause { ..holder, kind: :arrive }
+  }
+}
+
+// In "leave Porto on 6 May and fly to Sydney", the flight leaves on 6 May. A wrong weekday is
+// flagged where it's written.
+fn dates_of_leaving(paragraphs: [Paragraph], parts: [Part], start: Size) -> List<Dated> {
+  if parts[start].opens_sentence { return [] }
+  before = clause_of(paragraphs, parts[start - 1]) else return []
+  is_later =
+    prose.moves_on_in_time(parts[start - 1].words) or prose.moves_on_in_time(parts[start].words)
+  if before.kind is not :leave or is_later { return [] }
+  before.dates.map(dated => Dated { ..dated, date: Written { ..dated.date, weekday: none } })
+}
