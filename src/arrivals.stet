@@ -35,6 +35,8 @@ pub fn join(edit paragraphs: [Paragraph], lines: [List<Token>]) {
       journey.arrives_next_day = true
       if not journey.has_own_length { journey.nights = 1 }
     }
+
+    join_length(edit paragraphs, parts, at, arrival)
   }
 }
 
@@ -214,4 +216,44 @@ fn dates_of_leaving(paragraphs: [Paragraph], parts: [Part], start: Size) -> List
     prose.moves_on_in_time(parts[start - 1].words) or prose.moves_on_in_time(parts[start].words)
   if before.kind is not :leave or is_later { return [] }
   before.dates.map(dated => Dated { ..dated, date: Written { ..dated.date, weekday: none } })
+}
+
+// In "fly to Tokyo, arriving the next day after a night on the plane", there's only the one night.
+fn join_length(edit paragraphs: [Paragraph], parts: [Part], start: Size, arrival: Arrival) {
+  if clause_of(paragraphs, parts[start])?.has_own_length is some(true) { return }
+  for index in start + 1..min(arrival.part + 2, parts.size) {
+    part = parts[index]
+    said = copy clause_of(paragraphs, part) else continue
+    nights = said.nights else continue
+    text = paragraphs[part.paragraph].text[..]
+    is_that_night = nights == 1 and arrival.next_day is not none
+    is_same = if is_on_board(part.words, said) {
+      is_that_night or not part.opens_sentence
+    } else {
+      is_that_night and is_bare_length(text, part, parts[index - 1])
+    }
+
+    if not is_same or not said.says_only_its_length() { return }
+    paragraphs[part.paragraph].passages[part.passage].clause = none
+    edit journey = clause_of(edit paragraphs, parts[start]) else panic("a journey has a clause")
+    journey.nights = nights
+    journey.has_own_length = true
+    return
+  }
+}
+
+// As in "after a night on the plane", but not "then a night on the boat" or "a one-night cruise".
+fn is_on_board(words: [Token], said: Clause) -> Bool {
+  at = words.find_where(token => token.kind is :nights(_)) else return false
+  said.kind is :journey
+    and word_at(words, at + 1) is "on" | "aboard" | "at"
+    and words[..at].all(token => token.word is "after" | "with" | "spending" | "(")
+}
+
+// As in "fly to Tokyo (one night)" and "fly to Tokyo overnight in economy".
+fn is_bare_length(text: Str, part: Part, before: Part) -> Bool {
+  word_at(part.words, 0) == "(" and word_at(part.words, 2) == ")"
+    or not part.opens_sentence
+      and before.words.last()?.kind is some(:name)
+      and clause.is_overnight_stop(text, part.words[0])
 }

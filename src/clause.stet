@@ -83,6 +83,12 @@ pub fn Clause.names(self, written: Str) -> Bool {
   )
 }
 
+pub fn Clause.says_only_its_length(self) -> Bool {
+  (@origin else @destination else @place else @lodging) is none
+    and not @goes_home
+    and @dates.is_empty()
+}
+
 pub fn has_any(line: [Token], wanted: [Str]) -> Bool { line.any(token => wanted.has(token.word)) }
 
 // Whether the word at this position speaks of arriving, as it doesn't in "the landing beaches".

@@ -217,3 +217,33 @@ test "a day that isn't the journey's arrival gives it no night" {
   )
   expect not after_porto(text).totals.contains("traveling")
 }
+
+test "a night on the way is counted once, though it's described twice" {
+  flight = each(
+    "Fly to Tokyo, arriving the next day after a night on the plane.",
+    "Fly to Tokyo, arriving the next day, one night on board.",
+    "Fly to Tokyo, arriving the next day. One night on board.",
+    "Fly to Tokyo, one night on board, arriving the next day.",
+    "Fly to Tokyo (one night), arriving the next day.",
+    "Fly to Tokyo overnight at 9pm, arriving the next day.",
+  )
+  expect after_porto(flight) == after_porto("Overnight flight to Tokyo.")
+  expect after_porto("Fly to Tokyo overnight in economy, arriving the next day.").totals
+    == "4 nights: 3 in stays, 1 traveling"
+  expect after_porto("Sail to Bilbao on 6 May and arrive on 8 May after two nights at sea.")
+    == after_porto("Two-night ferry to Bilbao on 6 May.")
+}
+
+test "nights that come after an arrival are counted too" {
+  nights = each(
+    ", then one night on the boat.",
+    ", and one night on the boat.",
+    ". Then one night on the boat.",
+    ". One-night cruise.",
+    ". One night.",
+    ", overnight in Giza.",
+  )
+  expect after_porto("Fly to Cairo, arriving the next day{nights}").totals.starts_with("5 nights")
+  expect after_porto("Fly to Miami, arriving the next day. Seven nights at sea.").totals
+    == "11 nights: 3 in stays, 8 traveling"
+}
