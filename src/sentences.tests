@@ -247,3 +247,40 @@ test "nights that come after an arrival are counted too" {
   expect after_porto("Fly to Miami, arriving the next day. Seven nights at sea.").totals
     == "11 nights: 3 in stays, 8 traveling"
 }
+
+fn uncounted(line: Int, length: Str) -> Text {
+  "Line {line}: \"{length}\" isn't counted, since it's a part of the stay before it. To book it, write separate stays."
+}
+
+fn may_repeat(line: Int) -> Text {
+  "Line {line}: This may repeat the nights before it, and is counted. If they're new nights, say \"more\" or name the lodging."
+}
+
+test "the parts of a stay aren't counted again" {
+  parts = "Four nights in Lisbon: two nights at the Ritz and two nights at the Avenida."
+  expect after_porto("Train to Lisbon.\n{parts}\nFly home.") == Sheet {
+    totals: "7 nights: 7 in stays",
+    rows: [
+      "Lisbon Thu 6 May Mon 10 May 4",
+      "Porto to Lisbon Thu 6 May Thu 6 May 0",
+      "Lisbon to London Mon 10 May Mon 10 May 0",
+    ],
+    problems: [uncounted(4, "two nights"), uncounted(4, "two nights")],
+  }
+
+  more = "Four nights in Lisbon, including one night at the Ritz, then two more nights."
+  found = after_porto("Train to Lisbon.\n{more}\nFly home.")
+  expect found.rows.last() == "Lisbon to London Wed 12 May Wed 12 May 0"
+  expect found.problems == [uncounted(4, "one night")]
+}
+
+test "a stay that may repeat the one before it is counted, and flagged" {
+  expect after_porto("Your three nights include breakfast.") == Sheet {
+    totals: "6 nights: 6 in stays",
+    rows: ["Porto Thu 6 May Sun 9 May 3"],
+    problems: [may_repeat(3)],
+  }
+
+  found = after_porto(each("Two more nights.", "Two nights at the Yeatman."))
+  expect found.totals == "5 nights: 5 in stays" and found.problems == []
+}
