@@ -284,3 +284,57 @@ test "a stay that may repeat the one before it is counted, and flagged" {
   found = after_porto(each("Two more nights.", "Two nights at the Yeatman."))
   expect found.totals == "5 nights: 5 in stays" and found.problems == []
 }
+
+type Parts = List<(FewNights, Pick)> where 1 <= it.size <= 3
+
+test "however a stay is broken down, the sheet has just that stay" (
+  parts: Parts,
+  lead: Pick,
+  has_more: Bool,
+) {
+  whole = "{parts.sum(part => part.0)} nights in Lisbon"
+  var text =
+    "{whole}{one_of([":", ", including", " including", " (including", ", all booked:"], lead)}"
+  for at, (nights, pick) in parts {
+    joiner = if at == 0 { "" } else { one_of([" and", ",", ";", " plus"], pick / 5) }
+    text.add(
+      "{joiner} {nights} nights{one_of([" at the Ritz", " in Belém", "", " on a boat", " TBC"], pick)}"
+    )
+  }
+
+  rest = if has_more { ", then two more nights." } else { "." }
+  expect after_porto("Train to Lisbon.\n{text}{rest}\nFly home.") == Sheet {
+    ..after_porto("Train to Lisbon.\n{whole}{rest}\nFly home."),
+    problems: parts.map(part => uncounted(4, "{part.0} nights")),
+  }
+}
+
+// `is_new` means that its own words show that its nights aren't those of the stay before.
+table Mention | text: Str                      | is_stay: Bool | is_new: Bool | ends_stay: Bool {
+  bare        | "Two nights."                  | true          | false        | false
+  placed      | "Two nights in PORTO."         | true          | false        | false
+  echo        | "Your two nights include tea." | true          | false        | false
+  more        | "Two more nights."             | true          | true         | false
+  another     | "Another two nights."          | true          | true         | false
+  extra       | "An extra night."              | true          | true         | false
+  lodged      | "Two nights, at the Yeatman."  | true          | true         | false
+  journey     | "Bus to Porto."                | false         | false        | true
+  gap         | "Two nights to be arranged."   | false         | false        | true
+  outing      | "Day trip to Braga."           | false         | false        | false
+  arrival     | "Arrive in Porto."             | false         | false        | false
+}
+
+test "nights that may be the same as those before are never added in silence" (
+  mentions: List<Mention>,
+) {
+  var text = copy opening, follows_stay = true, expected = List<Text>()
+  for at, mention in mentions {
+    text.add("{mention.text}\n")
+    if follows_stay and mention.is_stay and not mention.is_new { expected.push(may_repeat(at + 3)) }
+    follows_stay = mention.is_stay or follows_stay and not mention.ends_stay
+  }
+
+  found = sheet_of(text)
+  expect found.problems.filter(problem => not problem.contains("nowhere to sleep")) == expected
+  expect found.rows.size == mentions.count(mention => mention.is_stay or mention is :journey)
+}
