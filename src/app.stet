@@ -113,7 +113,7 @@ fn App.stay_at_cursor(self) -> (Size, Size, Size)? {
     :nights(nights) = token.kind else continue
     passage = paragraph.passages.first_where(each => token.start < each.end)
       else panic("a length is in a passage")
-    is_stay = passage.clause?.kind is some(:stay | :unbooked)
+    is_stay = passage.clause?.kind is some(:stay | :unbooked) and passage.mark_of(token) is none
     if is_stay and (found is none or paragraph.start + passage.start <= @cursor()) {
       found = (paragraph.start + token.start, paragraph.start + token.end, nights)
     }

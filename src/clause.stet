@@ -89,6 +89,17 @@ pub fn Clause.says_only_its_length(self) -> Bool {
     and @dates.is_empty()
 }
 
+// A journey still takes the traveler where it goes. Of anything else only the dates are left, as an
+// event's.
+pub fn Clause.drop_nights(edit self) {
+  goes_somewhere = (@origin else @destination) is not none or @goes_home
+  if @kind is :journey and goes_somewhere {
+    @nights = 0
+  } else {
+    self = Clause { ..self, kind: :other, nights: none, origin: none, place: none, lodging: none }
+  }
+}
+
 pub fn has_any(line: [Token], wanted: [Str]) -> Bool { line.any(token => wanted.has(token.word)) }
 
 // Whether the word at this position speaks of arriving, as it doesn't in "the landing beaches".

@@ -9,7 +9,7 @@ import ./tokens { Token, word_at }
 // `start` is its byte offset in the whole text.
 pub data Paragraph { start: Size, text: Text, passages: List<Passage> }
 
-// `doubts` are about words that may have been meant to count, and weren't understood.
+// `doubts` are about words that may have been meant to count, and don't.
 pub data Outline { paragraphs: List<Paragraph>, doubts: List<Flag> }
 
 // These come after "to" or "in" without being places.
@@ -30,6 +30,10 @@ pub fn read(text: Str) -> Outline {
       [Passage { start: 1, end: line.size, clause: none }]
     } else {
       prose.passages(line, all_tokens)
+    }
+
+    for mark in passages.flat_map(passage => passage.marks).filter(mark => mark.is_uncounted) {
+      found.doubts.push(Flag { paragraph, problem: :uncounted_part(line[mark.start..mark.end]) })
     }
 
     found.paragraphs.push(Paragraph { start, text: line, passages })

@@ -128,7 +128,10 @@ fn highlights(paragraph: Paragraph) -> List<StyledRange> {
 
 fn style_of(paragraph: Paragraph, token: Token, passage: read Passage?) -> Style? {
   if token.kind is :vague_length | :unclear_date { return problem_style }
-  if (try passage).marks.any(mark => mark.start <= token.start < mark.end) { return phrase_style }
+  if passage?.mark_of(token) is some(mark) {
+    return if mark.is_uncounted { problem_style } else { phrase_style }
+  }
+
   found = try passage?.clause
   is_understood = match token.kind {
     :date(..) => return pin_style

@@ -59,3 +59,8 @@ test "the next day is colored when it's a journey's arrival" {
   expect colored("Fly to Tokyo. Land the next day. Rest the next day.")
     == ["Fly", "Tokyo", "next", "day"]
 }
+
+test "a length that isn't counted is colored as a problem" {
+  ranges = highlights(outline.read("Four nights: two nights at the Ritz.").paragraphs[0])
+  expect ranges.map(range => range.style) == [phrase_style, problem_style]
+}

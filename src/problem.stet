@@ -17,6 +17,7 @@ pub type Problem =
   | no_length
   | past_calendar
   | vague_length(text: Text)
+  | uncounted_part(text: Text)
   | unclear_date(text: Text)
   | no_capital(word: Text)
 
@@ -45,6 +46,7 @@ pub fn Problem.message(self, departure: Day) -> Text {
     :no_length => "Say how many nights this stay is. It isn't counted."
     :past_calendar => "This runs off the calendar, so it isn't counted."
     :vague_length(text) => "\"{text}\" isn't counted. Say how many nights."
+    :uncounted_part(text) => "\"{text}\" isn't counted, since it's a part of the stay before it. To book it, write separate stays."
     :unclear_date(text) =>
       "\"{text}\" pins nothing. Write a date with its month's name, as in 12 May."
     :no_capital(word) => "If \"{word}\" is a place, give it a capital."

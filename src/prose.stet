@@ -7,15 +7,20 @@ import ./tokens { Token, word_at }
 // prose.
 pub data Passage { start: Size, end: Size, clause: Clause?, marks: List<Mark> = [] }
 
-// Words that were understood, though their tokens don't show it. These are bytes of the paragraph.
-pub data Mark { start: Size, end: Size }
+// Words whose tokens don't show what was made of them: that they were understood, or that they're a
+// length which isn't counted. These are bytes of the paragraph.
+pub data Mark { start: Size, end: Size, is_uncounted: Bool = false }
+
+pub fn Passage.mark_of(self, token: Token) -> Mark? {
+  @marks.first_where(mark => mark.start <= token.start < mark.end)
+}
 
 // What divides a clause from the one before it. A clause is `implied` where nothing does, as the
 // stay is in "fly to Porto for three nights".
 type Divider = sentence | conjunction | comma | implied
 
 // A run of tokens, by their positions.
-type Piece { first: Size, next: Size, divider: Divider, clause: Clause }
+type Piece { first: Size, next: Size, divider: Divider, clause: Clause, marks: List<Mark> = [] }
 
 pub fn passages(paragraph: Str, line: [Token]) -> List<Passage> {
   var pieces = List<Piece>()
@@ -35,6 +40,7 @@ pub fn passages(paragraph: Str, line: [Token]) -> List<Passage> {
     pieces.edit_two(at - 1, at, (before, after) => pass_date_back(line, edit before, edit after))
   }
 
+  leave_out_parts(line, edit pieces)
   share_out(paragraph, line, pieces)
 }
 
@@ -224,6 +230,28 @@ pub fn moves_on_in_time(line: [Token]) -> Bool {
   false
 }
 
+// In "four nights in Lisbon: two nights at the Ritz and two nights at the Avenida", the later
+// lengths are parts of the first.
+fn leave_out_parts(line: [Token], edit pieces: [Piece]) {
+  var has_whole = false, is_in_parts = false, first = 0
+  for edit piece in pieces {
+    for token in line[first..piece.next] {
+      if token.word == "then" or tokens.ends_sentence(token.word) {
+        (has_whole, is_in_parts) = (false, false)
+      } else if token.word is ":" | "including" {
+        is_in_parts = has_whole
+      } else if token.kind is :nights(_) and is_in_parts {
+        piece.clause.drop_nights()
+        piece.marks.push(Mark { start: token.start, end: token.end, is_uncounted: true })
+      } else if token.kind is :nights(_) and piece.clause.kind is :stay | :unbooked {
+        has_whole = true
+      }
+    }
+
+    first = piece.next
+  }
+}
+
 // A passage begins with each sentence, and with each further clause that says something.
 fn share_out(paragraph: Str, line: [Token], pieces: [Piece]) -> List<Passage> {
   var found = List<Passage>()
@@ -233,6 +261,7 @@ fn share_out(paragraph: Str, line: [Token], pieces: [Piece]) -> List<Passage> {
     if edit found.last() is some(last) {
       if piece.divider is not :sentence and (said is none or last.clause is none) {
         last.clause = last.clause.take() else said
+        last.marks += piece.marks
         continue
       }
 
@@ -240,7 +269,7 @@ fn share_out(paragraph: Str, line: [Token], pieces: [Piece]) -> List<Passage> {
       last.end = start
     }
 
-    found.push(Passage { start, end: paragraph.size, clause: said })
+    found.push(Passage { start, end: paragraph.size, clause: said, marks: piece.marks })
   }
 
   found

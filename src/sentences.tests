@@ -274,6 +274,24 @@ test "the parts of a stay aren't counted again" {
   expect found.problems == [uncounted(4, "one night")]
 }
 
+test "only what follows a stay's length, in its sentence, is a part of it" {
+  text = each(
+    "Day 4: two nights at the Ritz and two nights at the Avenida.",
+    "Two nights at the Ritz, including breakfast. Two nights at the Avenida.",
+    "Two nights at the Ritz, then: two nights at the Avenida.",
+  )
+  expect after_porto(text) == after_porto("Two nights at the Ritz. Two nights at the Avenida.")
+}
+
+test "a part of a stay doesn't pin it, and a journey in it takes no more nights" {
+  stay = "Four nights at the Ritz"
+  flagged: List<Text> = [uncounted(3, "one night")]
+  expect after_porto("{stay}, including one night in Braga on 8 May.")
+    == Sheet { ..after_porto(stay), problems: flagged }
+  expect after_porto("{stay}, including one night on the sleeper to Madrid.")
+    == Sheet { ..after_porto("{stay}. Train to Madrid."), problems: flagged }
+}
+
 test "a stay that may repeat the one before it is counted, and flagged" {
   expect after_porto("Your three nights include breakfast.") == Sheet {
     totals: "6 nights: 6 in stays",

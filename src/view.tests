@@ -87,6 +87,11 @@ test "F5 and F6 rewrite the stay at the cursor, and undo puts it back" {
   expect text_after(text, "{longer}\x1a") == text
 }
 
+test "F6 lengthens a whole stay, and not a part that isn't counted" {
+  expect text_after("Four nights: two nights at the Ritz.", longer)
+    == "Five nights: two nights at the Ritz."
+}
+
 test "F5 and F6 say when they can do nothing" {
   expect screen_after("One night.", shorter).contains("at least one night")
   expect screen_after("Two-night ferry to Bilbao.", longer).contains("has no stay")
