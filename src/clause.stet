@@ -1,6 +1,7 @@
 // Works out what one clause says, such as "overnight train from Porto to Madrid on 6 May".
 import ./dates { Written }
 import ./tokens { Token, is_travel_word, leaving_words, word_at }
+import ./words
 
 // An outing is there and back in a day, and `other` is any clause that doesn't shape the trip.
 pub type Kind = stay | unbooked | journey | leave | arrive | outing | other
@@ -15,6 +16,8 @@ pub data Clause {
   nights: Size?,
   // It gives a number of nights, which "overnight" doesn't.
   has_own_length: Bool,
+  // It says "more", "another" or "extra".
+  says_more: Bool,
   arrives_next_day: Bool = false,
   // The names after "from", "to", "in" and "at".
   origin: Text?,
@@ -30,6 +33,7 @@ pub data Clause {
 pub const booking_words = ["booked", "reserved", "confirmed", "pinned", "fixed"]
 const arriving_words = ["arrive", "arrives", "arriving", "arrival"]
 const starting_words = ["start", "starts", "starting", "begin", "begins", "beginning"]
+const more_words = ["more", "another", "extra"]
 const unbooked_words = ["unbooked", "arranged", "tbc", "tba", "nowhere"]
 
 // These can follow "land" when it's a verb, as small words can.
@@ -53,6 +57,7 @@ pub fn read(paragraph: Str, line: [Token]) -> Clause {
     has_own_length: line.any(
       token => token.kind is :nights(_) and not is_overnight_stop(paragraph, token)
     ),
+    says_more: line.any(token => says_more(paragraph, token)),
     origin: none,
     destination: none,
     place: none,
@@ -227,6 +232,12 @@ fn is_end_cue(word: Str, kind: Kind) -> Bool {
 fn is_start_cue(word: Str, kind: Kind) -> Bool {
   word == "from"
     or if kind is :journey { leaving_words.has(word) } else { arriving_words.has(word) }
+}
+
+// The word may be inside a length, as it is in "two more nights".
+fn says_more(paragraph: Str, token: Token) -> Bool {
+  if token.kind is not :nights(_) { return more_words.has(token.word) }
+  words.split(paragraph[token.start..token.end]).any(word => more_words.has(word.lower))
 }
 
 fn is_way_home(line: [Token], at: Size) -> Bool {

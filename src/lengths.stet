@@ -60,7 +60,10 @@ pub fn read(line: [Word], at: Size) -> Found? {
 pub fn reworded(written: Str, nights: Size) -> Text {
   line = words.split(written)
   unit = line[line.size - 1]
-  count = if line[0].lower[0].is_digit() { "{nights}" } else { in_words(nights) }
+  figure = if line[0].lower[0].is_digit() { "{nights}" } else { in_words(nights) }
+
+  // Without its "another", the stay would be flagged as repeating the one before it.
+  count = if line[0].lower == "another" { "another {figure}" } else { figure }
   adjective = if quantity(line, 0) is some((_, next)) and next + 2 == line.size {
     "{written[line[next].start..line[next].end]} "
   } else {

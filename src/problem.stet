@@ -14,6 +14,7 @@ pub type Problem =
   | wrong_weekday(text: Text, day: Day)
   | dates_disagree(nights: Size, start: Day, end: Day)
   | arrival_disagrees(nights: Size)
+  | may_repeat
   | no_length
   | past_calendar
   | vague_length(text: Text)
@@ -43,6 +44,7 @@ pub fn Problem.message(self, departure: Day) -> Text {
     :dates_disagree(count, start, end) => "The dates here don't agree. It's counted as {nights(count)}, from {short(start, departure)} to {short(end, departure)}."
     :arrival_disagrees(count) =>
       "The dates here don't agree. It arrives the next day, but it's counted as {nights(count)}."
+    :may_repeat => "This may repeat the nights before it, and is counted. If they're new nights, say \"more\" or name the lodging."
     :no_length => "Say how many nights this stay is. It isn't counted."
     :past_calendar => "This runs off the calendar, so it isn't counted."
     :vague_length(text) => "\"{text}\" isn't counted. Say how many nights."

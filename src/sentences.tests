@@ -16,7 +16,7 @@ fn sheet_of(text: Str) -> Sheet {
   Sheet {
     totals: bookings.totals(found),
     rows: lines
-      .filter(line => line.tone is :table and line.text.contains(" May"))
+      .filter(line => line.tone is :table and not line.text.contains("Nights"))
       .map(line => line.text.words().list().join(" "))
       .filter(row => not row.contains("Mon 3 May")),
     problems: lines.filter(line => line.tone is :problem).map(line => line.text),
@@ -301,6 +301,11 @@ test "a stay that may repeat the one before it is counted, and flagged" {
 
   found = after_porto(each("Two more nights.", "Two nights at the Yeatman."))
   expect found.totals == "5 nights: 5 in stays" and found.problems == []
+}
+
+test "a stay isn't a repeat if it has a date, follows a gap or is somewhere else" {
+  text = each("Two nights from 6 May.", "8 May. Two nights.", "Two nights in Braga.")
+  expect not after_porto(text).problems.has(may_repeat(3))
 }
 
 type Parts = List<(FewNights, Pick)> where 1 <= it.size <= 3

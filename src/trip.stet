@@ -164,6 +164,8 @@ fn Trip.add_step(edit self, index: Size) {
         problems.push(:clash(slot.clash_days(), slot.start, slot.reached))
       }
 
+      if @may_repeat(@entries[index]) { problems.push(:may_repeat) }
+
       @entries[index].slot = @steps.size
       @steps.push(index)
     } catch _ {
@@ -172,6 +174,24 @@ fn Trip.add_step(edit self, index: Size) {
   }
 
   for problem in take problems { @flag(index, problem) }
+}
+
+// Whether this next step is a stay that nothing sets apart from the one before it.
+fn Trip.may_repeat(self, entry: Entry) -> Bool {
+  said = entry.clause
+  if said.kind is not :stay or said.says_more { return false }
+  if said.lodging is not none or not said.dates.is_empty() { return false }
+
+  for index in reverse 0..@steps.size {
+    slot = @schedule.slots[index]
+    match slot.step.bed {
+      :stay => return @step(index).position.after?.key == entry.position.after?.key
+      :journey => return false
+      :nowhere => if slot.step.nights > 0 or slot.start > slot.reached { return false }
+    }
+  }
+
+  false
 }
 
 fn Trip.flag_gaps(edit self) {

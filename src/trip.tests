@@ -111,7 +111,7 @@ type Move = stay(Count) | fly(Town, Town) | sleeper(Town)
 test "a trip is read as it was meant" (moves: List<(Move, MayDay?)>) {
   var text = "Leave Porto on 3 May 2027.", reached = 3, here = Town.porto
   var margins: List<Text> = ["3 Porto*"], expected = List<(Size, Problem)>()
-  var steps: List<(Int, Int)> = [(3, 3)]
+  var steps: List<(Int, Int)> = [(3, 3)], follows_stay = false
   for (move, pin) in moves {
     paragraph = margins.size
     start = pin else reached
@@ -130,6 +130,9 @@ test "a trip is read as it was meant" (moves: List<(Move, MayDay?)>) {
       expected.push((paragraph, :clash(reached - start, may(start), may(reached))))
     }
 
+    if move is :stay(_) and follows_stay and pin is none { expected.push((paragraph, :may_repeat)) }
+
+    follows_stay = move is :stay(_)
     (reached, here) = (start + nights, place)
     steps.push((start, reached))
     margins.push("{reached} {here.text}{if pin is none { "" } else { "*" }}")

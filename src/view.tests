@@ -92,6 +92,11 @@ test "F6 lengthens a whole stay, and not a part that isn't counted" {
     == "Five nights: two nights at the Ritz."
 }
 
+test "F6 doesn't make another night look like a repeat" {
+  (app, _) = after_keys("Leave on 3 May 2027. A night. Another night.", longer.repeat(2))
+  expect app.text.ends_with("Another three nights.") and app.trip.flags == []
+}
+
 test "F5 and F6 say when they can do nothing" {
   expect screen_after("One night.", shorter).contains("at least one night")
   expect screen_after("Two-night ferry to Bilbao.", longer).contains("has no stay")
