@@ -361,3 +361,31 @@ test "nights that may be the same as those before are never added in silence" (
   expect found.problems.filter(problem => not problem.contains("nowhere to sleep")) == expected
   expect found.rows.size == mentions.count(mention => mention.is_stay or mention is :journey)
 }
+
+fn not_reached(line: Int, origin: Str) -> Text {
+  "Line {line}: This leaves from {origin}, but the traveler is in Porto."
+}
+
+test "a journey leaves from where I board it" {
+  expect after_porto("Board the overnight train in Lisbon to Madrid.") == Sheet {
+    totals: "4 nights: 3 in stays, 1 traveling",
+    rows: ["Lisbon to Madrid Thu 6 May Fri 7 May 1"],
+    problems: [not_reached(3, "Lisbon")],
+  }
+
+  expect after_porto("Catch the ferry at Santander to Plymouth.") == Sheet {
+    totals: "3 nights: 3 in stays",
+    rows: ["Santander to Plymouth Thu 6 May Thu 6 May 0"],
+    problems: [not_reached(3, "Santander")],
+  }
+
+  expect after_porto("Board the overnight train in Porto to Madrid.").problems == []
+}
+
+test "going by air is a journey" {
+  expect after_porto("Lisbon to Rome by air.") == Sheet {
+    totals: "3 nights: 3 in stays",
+    rows: ["Lisbon to Rome Thu 6 May Thu 6 May 0"],
+    problems: [not_reached(3, "Lisbon")],
+  }
+}
