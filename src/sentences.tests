@@ -389,3 +389,29 @@ test "going by air is a journey" {
     problems: [not_reached(3, "Lisbon")],
   }
 }
+
+test "however I say where I board, I'm flagged just when I'm not there" (
+  wording: Pick,
+  way: Pick,
+  town: Pick,
+  is_pinned: Bool,
+) {
+  origin = one_of(["Porto", "Lisbon", "Vila Nova de Gaia"], town)
+  vehicle = one_of(["train", "ferry", "overnight bus", "two-night ferry"], way)
+  means = one_of(["plane", "air", "road", "sea"], way)
+  (said, nights) = match wording % 8 {
+    0 => ("Board the {vehicle} in {origin} to Rome", max(way % 4 - 1, 0))
+    1 => ("Catch the {vehicle} at {origin} to Rome", max(way % 4 - 1, 0))
+    2 => ("At {origin} Station take the {vehicle} to Rome", max(way % 4 - 1, 0))
+    3 => ("Take the {vehicle} from {origin} to Rome", max(way % 4 - 1, 0))
+    4 => ("Join the {vehicle} at Central in {origin} at 9pm to Rome", max(way % 4 - 1, 0))
+    5 => ("{origin} to Rome by {means}", 0)
+    6 => ("From {origin}, on to Rome, overnight by {means}", 1)
+    else => ("By {means} from {origin} to Rome", 0)
+  }
+
+  found = after_porto("{said}{if is_pinned { " on 6 May" } else { "" }}.")
+  remark = if is_pinned { " pinned" } else { "" }
+  expect found.rows == ["{origin} to Rome Thu 6 May {shown(6 + nights)} {nights}{remark}"]
+  expect found.problems == if origin == "Porto" { [] } else { [not_reached(3, origin)] }
+}
