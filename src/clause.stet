@@ -139,19 +139,27 @@ pub fn is_small(token: Token) -> Bool {
     or word is "–" | "—"
 }
 
+// The place that a name is in. A bare "Airport" doesn't say.
+pub fn place_name(written: Str) -> Str? {
+  name = written.trim_suffix(" Airport").trim_suffix(" Station")
+  if name is "Airport" | "Station" { none } else { name }
+}
+
+pub fn is_hotel(name: Str) -> Bool { name.starts_with("Hotel") or name.ends_with("Hotel") }
+
 // The first name in each role is the one that counts.
 fn Clause.add_name(edit self, written: Str, line: [Token], at: Size) {
   lead = if word_at(line, at - 1) == "the" { at - 2 } else { at - 1 }
   before = word_at(line, lead)
-  name = written.trim_suffix(" Airport").trim_suffix(" Station")
+  name = place_name(written) else return
 
   // as in "head to the Prado"
   is_sight = lead == at - 2 and word_at(line, lead - 1) is "go" | "head"
-  if is_sight or name is "Airport" | "Station" { return }
+  if is_sight { return }
 
   is_bound_for =
     before == "for" and (has_any(line, leaving_words) or has_any(line, ["sail", "sails"]))
-  if name.starts_with("Hotel") or name.ends_with("Hotel") or before == "at" {
+  if is_hotel(name) or before == "at" {
     @lodging = @lodging else written
   } else if before is "in" | "near" or word_at(line, lead - 1) is "close" | "next" {
     @place = @place else name

@@ -1,7 +1,8 @@
 // Reads a paragraph: cuts it into clauses, joins each detail to the clause that it belongs to, and
 // gives every clause its share of the text.
 import ./clause { Clause, Dated, has_any }
-import ./tokens { Token, word_at }
+import ./places
+import ./tokens { Token, has_name_after, word_at }
 
 // A part of the paragraph, in bytes. The passages are in order, and one with no clause is only
 // prose.
@@ -25,12 +26,18 @@ type Piece { first: Size, next: Size, divider: Divider, clause: Clause, marks: L
 pub fn passages(paragraph: Str, line: [Token]) -> List<Passage> {
   var pieces = List<Piece>()
   for piece in take cut(paragraph, line) {
-    if owner_of(line, pieces, piece) is some(at) {
+    if owner_of(paragraph, line, pieces, piece) is some(at) {
       pieces.truncate(at + 1)
       pieces[at].next = piece.next
       pieces[at].clause = clause.read(paragraph, line[pieces[at].first..piece.next])
     } else {
       pieces.push(piece)
+    }
+  }
+
+  for edit piece in pieces {
+    if places.boarding(paragraph, line[piece.first..piece.next], piece.clause) is some(name) {
+      piece.clause.origin = name
     }
   }
 
@@ -91,6 +98,14 @@ fn divider_at(line: [Token], first: Size, at: Size) -> Divider? {
     or word == "to" and next is "see" | "attend" | "visit"
   if gives_purpose and (has_nights(so_far) or has_goal(so_far)) { return :implied }
 
+  // The length in "at Santander board the two-night ferry" isn't a stay's.
+  if at > first
+      and line[at - 1].kind is :nights(_)
+      and word_at(line, at - 2) is "the" | "a"
+      and tokens.vehicles.has(word) {
+    return none
+  }
+
   follows_stay = word is "with" | "including" | "overnight" | "night" or tokens.is_travel_word(word)
   if follows_stay and has_nights(so_far) and has_name_after(so_far, ["in", "at"]) {
     :implied
@@ -106,16 +121,16 @@ fn has_goal(line: [Token]) -> Bool {
     or has_any(line, ["home"]) and line.any(token => tokens.is_travel_word(token.word))
 }
 
-fn has_name_after(line: [Token], leads: [Str]) -> Bool {
-  any at in 1..line.size {
-    line[at].kind is :name
-      and leads.has(word_at(line, if line[at - 1].word == "the" { at - 2 } else { at - 1 }))
-  }
-}
-
 // The earlier piece that this one is a part of. A date can reach its step past an aside, as in "fly
 // to Rome, business class, on 12 May".
-fn owner_of(line: [Token], earlier: [Piece], piece: Piece) -> Size? {
+fn owner_of(paragraph: Str, line: [Token], earlier: [Piece], piece: Piece) -> Size? {
+  // In "leave Porto, board the train in Lisbon to Madrid", both places have to be checked.
+  if earlier.last()?.clause.origin is some(origin)
+      and places.boarding(paragraph, line[piece.first..piece.next], piece.clause) is some(other)
+      and other != origin {
+    return none
+  }
+
   if piece.divider is :comma and piece.clause.is_detail and not piece.clause.dates.is_empty() {
     at = earlier.find_last_where(each => not is_aside(line, each))
     if at is some(step)

@@ -382,6 +382,29 @@ test "a journey leaves from where I board it" {
   expect after_porto("Board the overnight train in Porto to Madrid.").problems == []
 }
 
+test "only a name in the journey's own clause, before its goal, is where it's boarded" {
+  text = each(
+    "At the Infante, train to Madrid.",
+    "Train to Madrid in Castile.",
+    "Board the train at Campanhã from Porto to Madrid.",
+    "Catch the bus at the Hotel Infante to Madrid.",
+    "Catch the bus at the Airport to Madrid.",
+  )
+  expect after_porto(text) == after_porto("Train to Madrid.")
+}
+
+test "a place that I board in is checked, whatever is joined to the journey" {
+  text = each(
+    "Leave Porto on 6 May, board the train in Lisbon to Madrid.",
+    "Board the train in Lisbon, at 9pm, to Madrid.",
+    "Catch the flight in Lisbon back home.",
+    "Leave Lisbon, board the train in Porto to Madrid.",
+  )
+  expect after_porto(text).problems == [not_reached(3, "Lisbon")]
+  expect after_porto("Board the train in Porto to Madrid, leaving Porto on 6 May.")
+    == after_porto("Train to Madrid on 6 May.")
+}
+
 test "going by air is a journey" {
   expect after_porto("Lisbon to Rome by air.") == Sheet {
     totals: "3 nights: 3 in stays",

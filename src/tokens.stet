@@ -66,6 +66,17 @@ pub fn word_at(tokens: [Token], index: Int) -> Str {
   if 0 <= index < tokens.size { tokens[index].word } else { "" }
 }
 
+// The plain word before this position, passing over a "the".
+pub fn word_before(tokens: [Token], index: Int) -> Str {
+  word_at(tokens, if word_at(tokens, index - 1) == "the" { index - 2 } else { index - 1 })
+}
+
+pub fn has_name_after(tokens: [Token], leads: [Str]) -> Bool {
+  any at in 1..tokens.size {
+    tokens[at].kind is :name and leads.has(word_before(tokens, at))
+  }
+}
+
 pub fn is_travel_word(word: Str) -> Bool { vehicles.has(word) or moves.has(word) }
 
 pub fn ends_sentence(word: Str) -> Bool { word is "." | "!" | "?" }
