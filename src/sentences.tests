@@ -413,6 +413,22 @@ test "going by air is a journey" {
   }
 }
 
+test "by air, by road and by sea read as by plane does" {
+  text = each(
+    "Overnight by plane to Rome.",
+    "Home by plane.",
+    "To Rome, by plane, on 7 May.",
+    "Two nights by plane to Rome.",
+    "Day trip to Braga by plane.",
+    "Two nights at the Eva by plane to Rome.",
+  )
+  expect after_porto(text.replace("plane", each("air", "Road", "sea"))) == after_porto(text)
+}
+
+test "the air, a road or the sea isn't a journey by itself" {
+  expect after_porto(each("Walk by the sea to Foz.", "The road to Braga is pretty.")).rows == []
+}
+
 test "however I say where I board, I'm flagged just when I'm not there" (
   wording: Pick,
   way: Pick,

@@ -11,7 +11,7 @@ pub type Kind =
   | date(Written, Written?)  // and the end of its range
   | unclear_date
 
-// `word` is in lower case, and is empty unless the kind is `:word`.
+// `word` is the word's meaning in lower case, and is empty unless the kind is `:word`.
 pub data Token { kind: Kind, word: Text = "", start: Size, end: Size }
 
 // The ways to travel, and the verbs that say no more than that the traveler moves.
@@ -53,7 +53,7 @@ pub fn read(paragraph: Str) -> List<Token> {
   var tokens = List<Token>(), at = 0
   while at < line.size {
     (kind, next) = figure(line, at) else name(line, at) else (Kind.word, at + 1)
-    word = if kind is :word { line[at].lower } else { "" }
+    word = if kind is :word { meaning(line, at) } else { "" }
     tokens.push(Token { kind, word, start: line[at].start, end: line[next - 1].end })
     at = next
   }
@@ -90,6 +90,16 @@ pub fn is_comma(word: Str) -> Bool { word is "," | ":" | "(" | ")" | "-" | "–"
 
 pub fn is_divider(word: Str) -> Bool {
   ends_sentence(word) or is_conjunction(word) or is_comma(word)
+}
+
+// The word at this position, or a commoner one that means what it does here.
+fn meaning(line: [Word], at: Size) -> Str {
+  match (words.at(line, at - 1), line[at].lower[..]) {
+    ("by", "air") => "plane"
+    ("by", "road") => "car"
+    ("by", "sea") => "boat"
+    (_, word) => word
+  }
 }
 
 // The date or the length that begins here, and the position after it.
