@@ -454,3 +454,25 @@ test "however I say where I board, I'm flagged just when I'm not there" (
   expect found.rows == ["{origin} to Rome Thu 6 May {shown(6 + nights)} {nights}{remark}"]
   expect found.problems == if origin == "Porto" { [] } else { [not_reached(3, origin)] }
 }
+
+test "a stay's place needs no \"in\"" {
+  (text, place) = each(("3 nights Faro.", "Faro"), ("Three nights on Santorini.", "Santorini"))
+  expect after_porto(text) == Sheet {
+    totals: "6 nights: 6 in stays",
+    rows: ["{place} Thu 6 May Sun 9 May 3"],
+    problems: ["Line 3: No journey leads from Porto to {place}."],
+  }
+
+  expect after_porto("Train to Faro.\n3 nights B&B at the Eva.") == Sheet {
+    totals: "6 nights: 6 in stays",
+    rows: ["Faro, Eva Thu 6 May Sun 9 May 3", "Porto to Faro Thu 6 May Thu 6 May 0"],
+  }
+}
+
+test "checking in isn't a journey" {
+  expect after_porto("Check in to the Yeatman for two nights.\nTrain from Porto to Lisbon.")
+    == Sheet {
+      totals: "5 nights: 5 in stays",
+      rows: ["Porto, Yeatman Thu 6 May Sat 8 May 2", "Porto to Lisbon Sat 8 May Sat 8 May 0"],
+    }
+}
