@@ -476,3 +476,36 @@ test "checking in isn't a journey" {
       rows: ["Porto, Yeatman Thu 6 May Sat 8 May 2", "Porto to Lisbon Sat 8 May Sat 8 May 0"],
     }
 }
+
+test "a stay is listed in the place and the lodging that I name" (
+  wording: Pick,
+  town: Pick,
+  terms: Pick,
+  has_journey: Bool,
+) {
+  place = one_of(["Faro", "São Miguel", "Isle of Skye", "Half Moon Bay", "St. Kitts"], town)
+  board = one_of(
+    ["", " B&B", " Half Board", " Full-Board", " All Inclusive", " HB", " Bed & Breakfast"],
+    terms,
+  )
+  (said, lodging) = match wording % 10 {
+    0 => ("3 nights {place}{board}", "")
+    1 => ("3 nights{board} {place}", "")
+    2 => ("Three nights{board} on {place}", "")
+    3 => ("Three nights on the {place}{board} at the Eva", ", Eva")
+    4 => ("Stay on {place} for three nights{board}", "")
+    5 => ("3 nights{board} at the Eva on {place}", ", Eva")
+    6 => ("3 nights Eva Hotel{board} on {place}", ", Eva Hotel")
+    7 => ("3 nights Seafront{board} in {place}", "")
+    8 => ("Check in to the Eva in {place} for three nights{board}", ", Eva")
+    else => ("Check into the Eva for 3 nights {place}{board}", ", Eva")
+  }
+
+  var rows: List<Text> = ["{place}{lodging} Thu 6 May Sun 9 May 3"]
+  if has_journey { rows.push("Porto to {place} Thu 6 May Thu 6 May 0") }
+  expect after_porto("{if has_journey { "Fly to {place}. " } else { "" }}{said}.") == Sheet {
+    totals: "6 nights: 6 in stays",
+    rows,
+    problems: if has_journey { [] } else { ["Line 3: No journey leads from Porto to {place}."] },
+  }
+}
