@@ -31,10 +31,10 @@ pub data Clause {
 }
 
 pub const booking_words = ["booked", "reserved", "confirmed", "pinned", "fixed"]
-const arriving_words = ["arrive", "arrives", "arriving", "arrival"]
+pub const arriving_words = ["arrive", "arrives", "arriving", "arrival"]
 const starting_words = ["start", "starts", "starting", "begin", "begins", "beginning"]
-const more_words = ["more", "another", "extra"]
-const unbooked_words = ["unbooked", "arranged", "tbc", "tba", "nowhere"]
+pub const more_words = ["more", "another", "extra"]
+pub const unbooked_words = ["unbooked", "arranged", "tbc", "tba", "nowhere"]
 
 // These can follow "land" when it's a verb, as small words can.
 const landing_words = [
@@ -145,8 +145,6 @@ pub fn place_name(written: Str) -> Str? {
   if name is "Airport" | "Station" { none } else { name }
 }
 
-pub fn is_hotel(name: Str) -> Bool { name.starts_with("Hotel") or name.ends_with("Hotel") }
-
 // The first name in each role is the one that counts.
 fn Clause.add_name(edit self, written: Str, line: [Token], at: Size) {
   lead = if word_at(line, at - 1) == "the" { at - 2 } else { at - 1 }
@@ -159,7 +157,7 @@ fn Clause.add_name(edit self, written: Str, line: [Token], at: Size) {
 
   is_bound_for =
     before == "for" and (has_any(line, leaving_words) or has_any(line, ["sail", "sails"]))
-  if is_hotel(name) or before == "at" {
+  if name.starts_with("Hotel") or name.ends_with("Hotel") or before == "at" {
     @lodging = @lodging else written
   } else if before is "in" | "near" or word_at(line, lead - 1) is "close" | "next" {
     @place = @place else name

@@ -9,7 +9,7 @@ pub data Written { day: Int, month: time.Month, year: Int? = none, weekday: Int?
 // `last` is the end of a range, and `next` is the position of the word that follows.
 pub data Found { first: Written, last: Written? = none, next: Size }
 
-const weekdays = ["monday", "tuesday", "wednesday", "thursday", "friday", "saturday", "sunday"]
+pub const weekdays = ["monday", "tuesday", "wednesday", "thursday", "friday", "saturday", "sunday"]
 const range_words = ["-", "–", "to", "until", "till"]
 
 // The date, or the range of dates, that begins at this word.

@@ -64,3 +64,7 @@ test "a length that isn't counted is colored as a problem" {
   ranges = highlights(outline.read("Four nights: two nights at the Ritz.").paragraphs[0])
   expect ranges.map(range => range.style) == [phrase_style, problem_style]
 }
+
+test "a stay's place is colored, but not its board" {
+  expect colored("3 nights São Miguel B&B.") == ["3 nights", "São", "Miguel"]
+}

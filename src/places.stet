@@ -1,6 +1,25 @@
 // Finds the places that only a whole clause shows, once it's known what kind of step it is.
-import ./clause { Clause, is_hotel, place_name }
-import ./tokens { Token, word_before }
+import ./clause { Clause, place_name }
+import ./dates
+import ./prose { Mark }
+import ./tokens { Token, word_at, word_before }
+import ./words { Word }
+
+// Each is split into words as a paragraph is. "And" ends a clause, which leaves "bed" by itself.
+const board_terms = [
+  "b & b", "bed & breakfast", "half board", "full board", "all inclusive", "room only",
+  "self catering", "self catered", "half pension", "full pension", "demi pension", "b", "bb", "bnb",
+  "dbb", "hb", "fb", "ai", "ro", "sc", "bed", "breakfast", "dinner", "accommodation", "basis",
+]
+
+// These can follow a length or a place with a capital, and aren't a part of a name.
+const remarks = [
+  "stay", "staying", "until", "till", "check", "checking", "checkout", "board", "only", "total",
+  "there", "here", "request", "airbnb", "mon", "tue", "wed", "thu", "fri", "sat",
+]
+
+// What follows one of these isn't about where the stay is.
+const asides = ["with", "include", "includes", "including", "for"]
 
 // Where "catch the ferry at Santander to Plymouth" leaves from. It's none if the journey says
 // "from".
@@ -36,8 +55,110 @@ fn name_after(paragraph: Str, line: [Token], lead: Str) -> Text? {
   for at, token in line {
     if token.kind is not :name or word_before(line, at) != lead { continue }
     name = place_name(paragraph[token.start..token.end]) else continue
-    if not is_hotel(name) { return name }
+    if not name.contains("Hotel") { return name }
   }
 
   none
+}
+
+// Gives a stay the place in "3 nights Faro" or "three nights on Santorini", or the hotel in "3
+// nights Eva Hotel". Returns the names that it took.
+pub fn name_stay(paragraph: Str, line: [Token], edit said: Clause) -> List<Mark> {
+  if said.kind is not :stay | :unbooked { return [] }
+  var needs_place = name_after(paragraph, line, "in") is none, taken = List<Mark>()
+  for mark in names_of_stay(paragraph, line) {
+    name = place_name(paragraph[mark.start..mark.end]) else continue
+    if name.contains("Hotel") {
+      if tokens.has_name_after(line, ["at"]) { continue }
+      said.lodging = name
+    } else {
+      if not needs_place { continue }
+      said.place = name
+      needs_place = false
+    }
+
+    // In "3 nights Faro to unwind", it was taken for an origin.
+    if said.origin is some(origin) and origin.starts_with(name) { said.origin = none }
+    taken.push(mark)
+  }
+
+  taken
+}
+
+// The names that come straight after the length or after an "on", if the nights are spent ashore.
+pub fn names_of_stay(paragraph: Str, clause_line: [Token]) -> List<Mark> {
+  length = clause_line.find_where(token => token.kind is :nights(_))
+  aside = clause_line[length else 0..].find_where(token => asides.has(token.word))
+  line = clause_line.first_items(aside.map(at => at + (length else 0)) else clause_line.size)
+  if line.is_empty() or any at in 0..line.size { is_vessel(line, at) } { return [] }
+
+  base = line[0].start
+  all = words.split(paragraph[base..line[line.size - 1].end])
+  var found = List<Mark>()
+  for token in line {
+    if token.kind is not :nights(_) and token.word != "on" { continue }
+    rest = all[all.partition_point(word => base + word.start < token.end)..]
+    (first, next) = name_opening(rest) else continue
+    if is_vessel_name(rest[first..next]) or leads_to_place(rest, next) { continue }
+    if token.word == "on" and is_holiday(rest, next) { continue }
+    found.push(Mark { start: base + rest[first].start, end: base + rest[next - 1].end })
+  }
+
+  found
+}
+
+// Where the name that opens these words begins and ends, leaving out board terms on either side.
+fn name_opening(line: [Word]) -> (Size, Size)? {
+  var first = 0
+  while board_term_size(line[first..]) is some(size) { first += size }
+  if words.at(line, first) == "the" { first += 1 }
+
+  var limit = first
+  while limit < line.size
+      and board_term_size(line[limit..]) is none
+      and not is_remark(line[limit].lower) {
+    limit += 1
+  }
+
+  if first == limit { return none }
+  (first, try tokens.end_of_name(line[..limit], first))
+}
+
+fn board_term_size(line: [Word]) -> Size? {
+  term = try board_terms.first_where(each => {
+    each.split(' ').list() == line.first_items(each.count(" ") + 1).map(word => word.lower[..])
+  })
+
+  term.count(" ") + 1
+}
+
+fn is_remark(word: Str) -> Bool {
+  remarks.has(word)
+    or clause.booking_words.has(word)
+    or clause.unbooked_words.has(word)
+    or clause.arriving_words.has(word)
+    or clause.more_words.has(word)
+}
+
+// It isn't in "by train" or "near the train station".
+fn is_vessel(line: [Token], at: Size) -> Bool {
+  (tokens.vehicles.has(line[at].word) or line[at].word is "aboard" | "yacht")
+    and word_at(line, at - 1) != "by"
+    and not word_at(line, at + 1) is "station" | "terminal" | "port" | "hire" | "rental"
+}
+
+// As the Orient Express and the MS Nordlys are.
+fn is_vessel_name(name: [Word]) -> Bool {
+  name[0].lower is "ms" | "mv" | "ss" | "rms" | "queen" or name[name.size - 1].lower == "express"
+}
+
+// As the name that ends at `next` does in "two nights on the Ghan to Darwin".
+fn leads_to_place(line: [Word], next: Size) -> Bool {
+  words.at(line, next) == "to" and line.get(next + 1)?.is_capital is some(true)
+}
+
+// As the name that ends at `next` is in "on New Year's Eve" and "on Easter Monday".
+fn is_holiday(line: [Word], next: Size) -> Bool {
+  after = words.at(line, next)
+  words.at(line, next - 1) == "eve" or after == "day" or dates.weekdays.has(after)
 }

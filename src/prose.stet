@@ -36,9 +36,9 @@ pub fn passages(paragraph: Str, line: [Token]) -> List<Passage> {
   }
 
   for edit piece in pieces {
-    if places.boarding(paragraph, line[piece.first..piece.next], piece.clause) is some(name) {
-      piece.clause.origin = name
-    }
+    words = line[piece.first..piece.next]
+    if places.boarding(paragraph, words, piece.clause) is some(name) { piece.clause.origin = name }
+    piece.marks = places.name_stay(paragraph, words, edit piece.clause)
   }
 
   pass_dates_on(line, edit pieces)
@@ -57,7 +57,7 @@ fn cut(paragraph: Str, line: [Token]) -> List<Piece> {
     found = if at == line.size {
       Divider.sentence
     } else {
-      divider_at(line, first, at) else continue
+      divider_at(paragraph, line, first, at) else continue
     }
 
     if first < at {
@@ -80,7 +80,7 @@ fn cut(paragraph: Str, line: [Token]) -> List<Piece> {
 }
 
 // `first` is where the clause that's being read began.
-fn divider_at(line: [Token], first: Size, at: Size) -> Divider? {
+fn divider_at(paragraph: Str, line: [Token], first: Size, at: Size) -> Divider? {
   (word, next) = (line[at].word[..], word_at(line, at + 1))
   if tokens.ends_sentence(word) { return :sentence }
   if word == "and" and next == "back" and word_at(line, at + 2) != "to" { return none }
@@ -104,6 +104,12 @@ fn divider_at(line: [Token], first: Size, at: Size) -> Divider? {
       and word_at(line, at - 2) is "the" | "a"
       and tokens.vehicles.has(word) {
     return none
+  }
+
+  if word is "with" | "including"
+      and has_nights(so_far)
+      and not places.names_of_stay(paragraph, so_far).is_empty() {
+    return :implied
   }
 
   follows_stay = word is "with" | "including" | "overnight" | "night" or tokens.is_travel_word(word)
@@ -257,7 +263,7 @@ fn leave_out_parts(line: [Token], edit pieces: [Piece]) {
         is_in_parts = has_whole
       } else if token.kind is :nights(_) and is_in_parts {
         piece.clause.drop_nights()
-        piece.marks.push(Mark { start: token.start, end: token.end, is_uncounted: true })
+        piece.marks = [Mark { start: token.start, end: token.end, is_uncounted: true }]
       } else if token.kind is :nights(_) and piece.clause.kind is :stay | :unbooked {
         has_whole = true
       }

@@ -469,6 +469,41 @@ test "a stay's place needs no \"in\"" {
   }
 }
 
+test "a place with no \"in\" reads as it does with one" {
+  rest = each(
+    " to unwind.",
+    " to be arranged.",
+    " by car.",
+    " near the train station.",
+    ", from 7 May.",
+    " with the opera on 8 May.",
+    " with a boat trip to Tavira.",
+    " in the Hotel Eva.",
+  )
+  expect after_porto("3 nights {each("", "on ")}Faro{rest}")
+    == after_porto("3 nights in Faro{rest}")
+  expect after_porto("3 nights Faro TBC.") == after_porto("3 nights in Faro to be arranged.")
+  expect after_porto("3 nights Faro, in the Algarve.") == after_porto("3 nights in the Algarve.")
+}
+
+test "a ship, a train, a day or a remark isn't a stay's place" {
+  text = each(
+    "Two nights on the Orient Express.",
+    "Two nights on the Queen Mary.",
+    "Two-night Douro river cruise.",
+    "Two nights on New Year's Eve.",
+    "Two nights on Easter Monday.",
+    "Two nights Thu-Sat.",
+    "Two nights Booked.",
+    "Two nights on Half Board Basis.",
+    "Two nights Bed and Breakfast.",
+    "Your two nights include a day on the Douro.",
+  )
+  expect after_porto(text) == after_porto("Two nights.")
+  expect after_porto(each("Two nights on the Caledonian Sleeper.", "Two Nights On Board."))
+    == after_porto("Two nights at sea.")
+}
+
 test "checking in isn't a journey" {
   expect after_porto("Check in to the Yeatman for two nights.\nTrain from Porto to Lisbon.")
     == Sheet {
