@@ -512,6 +512,16 @@ test "checking in isn't a journey" {
     }
 }
 
+test "checking in to a lodging reads as checking in at it does" {
+  text = each(
+    "Check in at the Yeatman. Two more nights.",
+    "Train to Lisbon and check in at the Ritz for two nights.",
+    "Check in at the Yeatman from 6 to 8 May.",
+  )
+  expect after_porto(text.replace(" in at", each(" in to", " into", "-in to", "ing in to")))
+    == after_porto(text)
+}
+
 test "a stay is listed in the place and the lodging that I name" (
   wording: Pick,
   town: Pick,

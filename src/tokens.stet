@@ -31,6 +31,9 @@ pub const leaving_words = [
   "leave", "leaves", "leaving", "depart", "departs", "departing", "departure",
 ]
 
+// One checks in to a lodging, and not to a destination.
+const check_words = ["check", "checks", "checked", "checking"]
+
 // A name comes after one of these.
 const prepositions = ["in", "at", "to", "from", "for", "near", "into"]
 
@@ -98,6 +101,8 @@ fn meaning(line: [Word], at: Size) -> Str {
     ("by", "air") => "plane"
     ("by", "road") => "car"
     ("by", "sea") => "boat"
+    ("in", "to") if check_words.has(words.at(line, at - 2)) => "at"
+    (before, "into") if check_words.has(before) => "at"
     (_, word) => word
   }
 }
@@ -119,7 +124,7 @@ fn figure(line: [Word], at: Size) -> (Kind, Size)? {
 // every sentence begins with one.
 fn name(line: [Word], at: Size) -> (Kind, Size)? {
   is_inside_name = at > 0 and is_name_word(line, at - 1) and line[at].lower != "hotel"
-  if is_inside_name { return none }
+  if is_inside_name or check_words.has(line[at].lower) { return none }
 
   next = try end_of_name(line, at)
   before = words.at(line, if words.at(line, at - 1) == "the" { at - 2 } else { at - 1 })
