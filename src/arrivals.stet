@@ -27,7 +27,12 @@ pub fn join(edit paragraphs: [Paragraph], lines: [List<Token>]) {
   for at, part in parts {
     if clause_of(paragraphs, part)?.kind is not some(:journey) { continue }
     arrival = find(paragraphs, parts, at) else continue
-    if arrival.date is some(date) { give_date(edit paragraphs, parts, at, arrival, date) }
+    if arrival.date is some(date) {
+      give_date(edit paragraphs, parts, at, arrival, date)
+    } else {
+      give_booking(edit paragraphs, parts, at, arrival)
+    }
+
     if arrival.next_day is some(mark) {
       said_in = parts[arrival.part]
       paragraphs[said_in.paragraph].passages[said_in.passage].marks.push(mark)
@@ -155,8 +160,8 @@ fn continues_phrase(words: [Token], at: Size) -> Bool {
   }
 
   not (tokens.is_divider(word) or tokens.leaving_words.has(word) or tokens.moves.has(word))
-    and not word is "with" | "including" | "until" | "till" | "from"
-    and not (word == "to" and next != "")
+    and not word is "with" | "including" | "until" | "till"
+    and not (word is "to" | "from" and words.get(at + 1)?.kind is not some(:name))
 }
 
 fn place_in(text: Str, phrase: [Token]) -> Text? { clause.read(text, phrase).place }
@@ -204,6 +209,28 @@ fn give_date(
   if holder.kind is :arrive | :other and holder.dates.is_empty() {
     part = parts[arrival.part]
     paragraphs[part.paragraph].passages[part.passage].clause = Clause { ..holder, kind: :arrive }
+  }
+}
+
+// In "fly to Tokyo, arriving the next day, booked for 6 May", the date is the day that it leaves.
+fn give_booking(edit paragraphs: [Paragraph], parts: [Part], start: Size, arrival: Arrival) {
+  for index in arrival.part..min(arrival.part + 2, parts.size) {
+    part = parts[index]
+    at = part.words.find_where(token => clause.booking_words.has(token.word)) else continue
+    if at > 0 and not tokens.is_divider(part.words[at - 1].word) { return }
+    if index != start and clause_of(paragraphs, parts[start])?.dates.is_empty() is some(false) {
+      return
+    }
+
+    edit holder = clause_of(edit paragraphs, part) else return
+    is_bare = holder.kind is :arrive | :leave
+      and holder.origin is none
+      and part.paragraph == parts[arrival.part].paragraph
+    if holder.dates.size != 1 or not (index == start or is_bare) { return }
+    dated = holder.dates.remove(0)
+    edit journey = clause_of(edit paragraphs, parts[start]) else panic("a journey has a clause")
+    journey.dates = [Dated { ..dated, is_end: false }]
+    return
   }
 }
 

@@ -110,12 +110,13 @@ pub fn has_any(line: [Token], wanted: [Str]) -> Bool { line.any(token => wanted.
 // Whether the word at this position speaks of arriving, as it doesn't in "the landing beaches".
 pub fn is_arrival(line: [Token], at: Size) -> Bool {
   if not line[at].word is "land" | "lands" | "landing" { return arriving_words.has(line[at].word) }
-  next = word_at(line, at + 1)
-  not word_at(line, at - 1) is "by" | "the" | "a" | "of"
-    and (at + 1 == line.size
-      or is_small(line[at + 1])
-      or landing_words.has(next)
-      or next.ends_with("ly"))
+  if word_at(line, at - 1) is "by" | "the" | "a" | "of" { return false }
+  next = line.get(at + 1) else return true
+
+  // as in "landing Narita next day"
+  has_time_soon =
+    word_at(line, at + 2) is "next" | "following" or line.get(at + 2)?.kind is some(:date(..))
+  is_small(next) or landing_words.has(next.word) or next.word.ends_with("ly") or has_time_soon
 }
 
 // Whether this is the length in "overnight in Vigo".

@@ -130,6 +130,8 @@ test "other ways to say that a journey arrives the next day" {
     "Fly to Tokyo and the following day arrive in Tokyo.",
     "Fly to Tokyo, arriving at 6 a.m., the next day.",
     "Fly to Tokyo, arriving in time for breakfast the next morning.",
+    "Fly to Tokyo, arriving from Dubai the next day.",
+    "Fly to Tokyo, landing Narita next day.",
     "Fly to Tokyo on a flight that lands at Narita the next day.",
     "Fly to Tokyo, arriving the next day. Arrive in Tokyo the next morning.",
   )
@@ -171,6 +173,16 @@ test "a flight that arrives the next day is pinned by either date" {
     "Fly to Tokyo, landing the next day, 7 May.",
   )
   expect after_porto(flight) == after_porto("Overnight flight to Tokyo on 6 May.")
+}
+
+test "a flight that's booked for a date leaves on it, though its arrival comes between" {
+  arrival =
+    each(", arriving the next day", ", arriving the next morning", ". Arrive in Tokyo the next day")
+  booking = each(", booked for 6 May.", ". Booked for 6 May.")
+  flight = "Fly to Tokyo{arrival}{booking}"
+  expect after_porto(flight) == after_porto("Overnight flight to Tokyo on 6 May.")
+  expect after_porto("Two more nights. {flight}")
+    == after_porto("Two more nights. Overnight flight to Tokyo on 6 May.")
 }
 
 test "a stay keeps the date that it shares with an arrival" {
