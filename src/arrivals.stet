@@ -70,7 +70,7 @@ fn clause_of(paragraphs: [Paragraph], part: Part) -> edit Clause? {
 
 // The first arrival that belongs to the journey in the part at `start`.
 fn find(paragraphs: [Paragraph], parts: [Part], start: Size) -> Arrival? {
-  goal = clause_of(paragraphs, parts[start])?.destination.map(name => Place(name).key)
+  goal = clause_of(paragraphs, parts[start])?.destination
   var has_stayed = false
   for index in start..parts.size {
     (part, is_own) = (parts[index], index == start)
@@ -90,7 +90,7 @@ fn find(paragraphs: [Paragraph], parts: [Part], start: Size) -> Arrival? {
       phrase = phrase_around(part.words, at)
       place = place_in(text, phrase) else if is_journey { none } else { said?.place }
       is_elsewhere =
-        not is_own and goal is not none and place is some(name) and Place(name).key != goal
+        not is_own and (goal, place) is (some(a), some(b)) and Place(a).key != Place(b).key
       if has_stayed and (is_elsewhere or has_any(phrase, ["home"])) { return none }
 
       next_day = next_day_in(phrase)
@@ -160,6 +160,7 @@ fn continues_phrase(words: [Token], at: Size) -> Bool {
   }
 
   not (tokens.is_divider(word) or tokens.leaving_words.has(word) or tokens.moves.has(word))
+    and not clause.is_arrival(words, at)
     and not word is "with" | "including" | "until" | "till"
     and not (word is "to" | "from" and words.get(at + 1)?.kind is not some(:name))
 }

@@ -137,7 +137,9 @@ fn read_year(line: [Word], edit at: Size) -> Int? {
 // The number, from 1, of the name that this word is, or that it begins with three letters or more.
 fn named(names: [Str], word: Str) -> Int? {
   if word.size < 3 { return none }
-  names.find_where(name => name.lower_ascii().starts_with(word)).map(index => index + 1)
+  names
+    .find_where(name => name.first_bytes(word.size).equals_no_case_ascii(word))
+    .map(index => index + 1)
 }
 
 fn year_of(word: Str) -> Int? {

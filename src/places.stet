@@ -66,10 +66,11 @@ fn name_after(paragraph: Str, line: [Token], lead: Str) -> Text? {
 pub fn name_stay(paragraph: Str, line: [Token], edit said: Clause) -> List<Mark> {
   if said.kind is not :stay | :unbooked { return [] }
   var needs_place = name_after(paragraph, line, "in") is none, taken = List<Mark>()
+  has_lodging = tokens.has_name_after(line, ["at"])
   for mark in names_of_stay(paragraph, line) {
     name = place_name(paragraph[mark.start..mark.end]) else continue
     if name.contains("Hotel") {
-      if tokens.has_name_after(line, ["at"]) { continue }
+      if has_lodging { continue }
       said.lodging = name
     } else {
       if not needs_place { continue }
@@ -90,13 +91,14 @@ pub fn names_of_stay(paragraph: Str, clause_line: [Token]) -> List<Mark> {
   length = clause_line.find_where(token => token.kind is :nights(_))
   aside = clause_line[length else 0..].find_where(token => asides.has(token.word))
   line = clause_line.first_items(aside.map(at => at + (length else 0)) else clause_line.size)
-  if line.is_empty() or any at in 0..line.size { is_vessel(line, at) } { return [] }
+  has_lead = any at in 0..line.size { may_lead_to_name(line, at) }
+  if not has_lead or any at in 0..line.size { is_vessel(line, at) } { return [] }
 
   base = line[0].start
   all = words.split(paragraph[base..line[line.size - 1].end])
   var found = List<Mark>()
-  for token in line {
-    if token.kind is not :nights(_) and token.word != "on" { continue }
+  for at, token in line {
+    if not may_lead_to_name(line, at) { continue }
     rest = all[all.partition_point(word => base + word.start < token.end)..]
     (first, next) = name_opening(rest) else continue
     if is_vessel_name(rest[first..next]) or leads_to_place(rest, next) { continue }
@@ -107,29 +109,41 @@ pub fn names_of_stay(paragraph: Str, clause_line: [Token]) -> List<Mark> {
   found
 }
 
+fn may_lead_to_name(line: [Token], at: Size) -> Bool {
+  (line[at].kind is :nights(_) or line[at].word == "on")
+    and not word_at(line, at + 1) is "in" | "at"
+}
+
 // Where the name that opens these words begins and ends, leaving out board terms on either side.
 fn name_opening(line: [Word]) -> (Size, Size)? {
   var first = 0
   while board_term_size(line[first..]) is some(size) { first += size }
   if words.at(line, first) == "the" { first += 1 }
 
+  if first >= line.size or not tokens.is_name_word(line, first) { return none }
+
+  end = tokens.end_of_name(line, first)
   var limit = first
-  while limit < line.size
+  while limit < end
       and board_term_size(line[limit..]) is none
       and not is_remark(line[limit].lower) {
     limit += 1
   }
 
   if first == limit { return none }
-  (first, try tokens.end_of_name(line[..limit], first))
+  (first, tokens.end_of_name(line[..limit], first))
 }
 
+// How many words the longest board term at the start of these has.
 fn board_term_size(line: [Word]) -> Size? {
-  term = try board_terms.first_where(each => {
-    each.split(' ').list() == line.first_items(each.count(" ") + 1).map(word => word.lower[..])
-  })
+  var phrase = "", found: Size? = none
+  for at, word in line.first_items(3) {
+    phrase.add(word.lower)
+    if board_terms.has(phrase) { found = at + 1 }
+    phrase.push(' ')
+  }
 
-  term.count(" ") + 1
+  found
 }
 
 fn is_remark(word: Str) -> Bool {

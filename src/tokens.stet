@@ -123,19 +123,19 @@ fn figure(line: [Word], at: Size) -> (Kind, Size)? {
 // The name that begins here, and the position after it. A capital alone doesn't make a name, since
 // every sentence begins with one.
 fn name(line: [Word], at: Size) -> (Kind, Size)? {
+  if not is_name_word(line, at) { return none }
   is_inside_name = at > 0 and is_name_word(line, at - 1) and line[at].lower != "hotel"
   if is_inside_name or check_words.has(line[at].lower) { return none }
 
-  next = try end_of_name(line, at)
+  next = end_of_name(line, at)
   before = words.at(line, if words.at(line, at - 1) == "the" { at - 2 } else { at - 1 })
   is_introduced = prepositions.has(before) or leaving_words.has(before)
   is_origin = words.at(line, next) == "to" and not before is "with" | "on" | "by" | "via" | "aboard"
   if is_introduced or is_origin or line[at].lower == "hotel" { (:name, next) } else { none }
 }
 
-// The position after the words from here on that could be a name.
-pub fn end_of_name(line: [Word], at: Size) -> Size? {
-  if not is_name_word(line, at) { return none }
+// The position after the name whose first word is here.
+pub fn end_of_name(line: [Word], at: Size) -> Size {
   var next = at + 1
   while next_name_word(line, next) is some(last) { next = last + 1 }
   next
@@ -151,7 +151,7 @@ fn next_name_word(line: [Word], from: Size) -> Size? {
   none
 }
 
-fn is_name_word(line: [Word], at: Size) -> Bool {
+pub fn is_name_word(line: [Word], at: Size) -> Bool {
   word = line[at].lower
   is_elided = word.starts_with("d'") or word.starts_with("d’")  // as in Côte d'Azur
   (line[at].is_capital or is_elided)

@@ -1,5 +1,5 @@
 #!/bin/sh
-# Prints a trip of 10,000 paragraphs, and one that lasts until the calendar ends.
+# Prints trips of 10,000 paragraphs, and one that lasts until the calendar ends.
 set -e
 
 echo "Leave Madrid on 3 May 2027." > many.txt
@@ -11,3 +11,9 @@ test "$(grep -c '^  Night' plan.txt)" = 40000
 
 echo "Leave Madrid on 3 May 2027. Fly to Porto on 31 December 9999." > long.txt
 test "$("$PROGRAM" long.txt --print plan | grep -c 'Nowhere to sleep')" = 2911955
+
+echo "Leave Madrid on 3 May 2027." > far.txt
+yes "Board the flight in Madrid to Tokyo. Land the next day. 3 nights Tokyo B&B. To Madrid by air." | head -n 10000 >> far.txt
+"$PROGRAM" far.txt --print bookings > bookings.txt
+grep -q "40,000 nights: 30000 in stays, 10000 traveling" bookings.txt
+test "$(grep -c '^Line' bookings.txt)" = 0
