@@ -124,6 +124,7 @@ const vocabulary = """
   three 2 0 a the another few nights night week days overnight train fly ferry sleeper leave arrive
   start stay booked unbooked home back day trip to from in at on for with until then and takes Porto
   São Hotel Airport de May May 3 31 3rd 2027 9999 Monday opera board , , . . - ( ) [ ] # ¶ ¶
+  arriving landing next morning after including : more check into by air B&B Express
   """
 
 test "any jumble of phrases can be edited, shown and printed" (picks: List<u16>, cursor: u8) {
