@@ -45,6 +45,36 @@ It reads English, and colors the words that it understood. Places need capitals.
 | Two nights to be arranged. | A gap, which stays flagged |
 | `# A heading` and `[a private note]` | Text that isn't read. The plan leaves private notes out |
 
+### Arrivals
+
+| Write | For |
+|-|-|
+| Fly to Tokyo, arriving the next day. Fly to Tokyo. Land the following morning. | One night on the way |
+| Fly to Sydney on 6 May, arriving on 8 May. Ferry to Bilbao, 6-8 May. | The nights between the dates, even if it says "overnight" |
+| Two-night ferry to Bilbao on 6 May, arriving on 7 May. | The journey's own nights, and a flag because its arrival disagrees |
+
+- The arrival is in the journey's sentence or opens the next one, which may be on the next line. Any later, it gives no night. Nor does "the next evening", "the day after" or "your luggage arrives the next day".
+- The leaving date may come just before, as in "Leave Porto on 6 May and fly to Sydney", but not in an earlier sentence. An arrival date alone gives no nights: "Fly to Sydney, arriving on 8 May" is a journey by day, on 8 May.
+- "Returning on 9 May" and "until 9 May" aren't arrivals, and nor is a date on which you go on to arrive somewhere else.
+- "Arriving the next day after a night on the plane" is one night. For another, write "then a night on the boat".
+
+### Nights that are mentioned twice
+
+- In "Four nights in Lisbon: two nights at the Ritz and two nights at the Avenida", only the four count. After a stay's length, the lengths that follow a colon or "including" add nothing, even a journey's, up to "then" or the end of the sentence. Each is flagged, so that you can write separate stays. After just a comma or a bracket, they count.
+- "Your three nights include breakfast" counts, but is flagged as perhaps repeating the nights before it. So is any stay that follows another in the same place with no journey or gap between, unless it has its own lodging or date, or says "more", "another" or "extra".
+
+### Where a journey leaves from
+
+- "Board the train in Lisbon to Madrid" and "Catch the ferry at Santander to Plymouth" leave from Lisbon and Santander. The name is before the "to", in the journey's own clause, and no place comes after "from". So "In Lisbon, board the train to Madrid" and "Train to Madrid, boarding in Lisbon" don't say where they leave from. A name with "Hotel" doesn't count but any other does, even in "Fly in Business Class to Rome".
+- "By air", "by road" and "by sea" work as "by plane" does. "By the sea" doesn't.
+
+### Where a stay is
+
+- "3 nights Faro" and "Three nights on Santorini" are in Faro and Santorini, unless the stay names a place with "in". The name is straight after the length or the stay's "on", so "3 nights, Faro" names no place.
+- A name with "Hotel" is a lodging, and any other is a place, so write "3 nights at the Hilton". Board terms there, such as B&B, Half Board and All Inclusive, are neither. After "in" or "at" they're a part of the name, so write "in Faro, B&B".
+- A train or a ship isn't a place, if it's called one or has a name like the Orient Express, the Queen Mary or the MS Nordlys. Only "on the train", "on board" and the like make those nights a journey's.
+- "Check in to the Yeatman" and "check into the Yeatman" name a lodging. No other "to" does: "Transfer to the Ritz" is read as a journey to a place called Ritz, so write "to the Ritz Hotel" or "check in to the Ritz".
+
 ## What's proved
 
 These hold for any list of steps (src/schedule.stet, src/route.stet and src/visits.stet):
@@ -58,4 +88,4 @@ These hold for any list of steps (src/schedule.stet, src/route.stet and src/visi
 
 ## What's only tested
 
-Turning prose into those steps is only tested: reading lengths, dates and places, giving a date its year, and deciding that two spellings are one place. It goes by rules of thumb, so look at the colors and the margin. Also only tested are finding the visits to a place, turning gaps, clashes and wrong places into the flags that you see, the two documents, the screen and saving.
+Turning prose into those steps is only tested: reading lengths, dates, arrivals and places, noticing nights that are mentioned twice, giving a date its year, and deciding that two spellings are one place. It goes by rules of thumb, so look at the colors and the margin. Also only tested are finding the visits to a place, turning gaps, clashes and wrong places into the flags that you see, the two documents, the screen and saving.

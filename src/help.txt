@@ -5,6 +5,9 @@ A week in Crete. Two more nights.        Other lengths
 Train to Lisbon. Fly home.               A journey by day
 Overnight train from Porto to Madrid.    A night on the way
 Two-night ferry to Bilbao.               More than one
+Fly to Tokyo, arriving the next day.     A night on the way, too
+Catch the ferry at Vigo to Cork.         A journey, and where it's boarded
+3 nights Faro. A week on Crete.          Stays, in short
 Day trip to Sintra.                      There and back
 Two nights to be arranged.               A gap, which stays flagged
 
