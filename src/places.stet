@@ -29,6 +29,8 @@ pub fn boarding(paragraph: Str, line: [Token], said: Clause) -> Text? {
     return none
   }
 
+  if boarded_at(paragraph, line) is some(name) { return name }
+
   // A detail that was joined on, as in "at the Ritz, train to Madrid", isn't the journey's own.
   goal = try position_of_goal(paragraph, line, said)
   var own = List<Token>()
@@ -38,7 +40,28 @@ pub fn boarding(paragraph: Str, line: [Token], said: Clause) -> Text? {
     }
   }
 
-  name_after(paragraph, own, "in") else name_after(paragraph, own, "at")
+  // as in "in Lisbon, board the train to Madrid"
+  says_board = any at in 0..own.size { is_board_verb(own, at) }
+  name_after(paragraph, if says_board { line[..goal] } else { own[..] }, "in")
+    else name_after(paragraph, own, "at")
+}
+
+// The place in "boarding in Lisbon" or "board the ferry at Santander", with or without a goal.
+pub fn boarded_at(paragraph: Str, line: [Token]) -> Text? {
+  for run in line.split_where(token => tokens.is_divider(token.word) or token.word == "to") {
+    for at in 0..run.size {
+      if not is_board_verb(run, at) { continue }
+      return name_after(paragraph, run[at..], "in") else name_after(paragraph, run[at..], "at")
+    }
+  }
+
+  none
+}
+
+fn is_board_verb(line: [Token], at: Size) -> Bool {
+  line[at].word is "board" | "boarding"
+    and word_at(line, at + 1) is "in" | "at" | "the" | "a" | "an" | "your"
+    and not word_at(line, at - 1) is "on" | "half" | "full"
 }
 
 fn position_of_goal(paragraph: Str, line: [Token], said: Clause) -> Size? {

@@ -44,7 +44,10 @@ pub fn passages(paragraph: Str, line: [Token]) -> List<Passage> {
   pass_dates_on(line, edit pieces)
 
   for at in 1..pieces.size {
-    pieces.edit_two(at - 1, at, (before, after) => pass_date_back(line, edit before, edit after))
+    pieces.edit_two(at - 1, at, (before, after) => {
+      pass_date_back(line, edit before, edit after)
+      pass_boarding(paragraph, line, edit before, edit after)
+    })
   }
 
   leave_out_parts(line, edit pieces)
@@ -217,6 +220,24 @@ fn pass_date_back(line: [Token], edit before: Piece, edit after: Piece) {
         and has_any(line[after.first..after.next], ["on"]) {
       swap(edit before.clause.dates, edit after.clause.dates)
     }
+  }
+}
+
+// As in "board the train in Lisbon and travel to Madrid" and "train to Madrid, boarding in Lisbon".
+fn pass_boarding(paragraph: Str, line: [Token], edit before: Piece, edit after: Piece) {
+  if after.divider is :sentence { return }
+  if before.clause.kind is :other
+      and after.clause.kind is :journey
+      and after.clause.origin is none {
+    after.clause.origin = places.boarded_at(paragraph, line[before.first..before.next])
+  }
+
+  // In "fly to Miami, boarding the ship in Key West", it's something else that's boarded.
+  is_detail = after.divider is :comma
+    and after.clause.kind is :other
+    and word_at(line, after.first + 1) is "in" | "at"
+  if is_detail and before.clause.kind is :journey and before.clause.origin is none {
+    before.clause.origin = places.boarded_at(paragraph, line[after.first..after.next])
   }
 }
 

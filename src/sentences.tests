@@ -398,6 +398,10 @@ test "only a name in the journey's own clause, before its goal, is where it's bo
   text = each(
     "At the Infante, train to Madrid.",
     "Train to Madrid in Castile.",
+    "In Lisbon, train to Madrid.",
+    "Train to Madrid, half board at the Ritz.",
+    "Train to Madrid, boarding the bus in Toledo.",
+    "Train to Madrid and board at Toledo.",
     "Board the train at Campanhã from Porto to Madrid.",
     "Catch the bus at the Hotel Infante to Madrid.",
     "Catch the bus at the Airport to Madrid.",
@@ -410,6 +414,10 @@ test "a place that I board in is checked, whatever is joined to the journey" {
     "Leave Porto on 6 May, board the train in Lisbon to Madrid.",
     "Board the train in Lisbon, at 9pm, to Madrid.",
     "Catch the flight in Lisbon back home.",
+    "In Lisbon, board the train to Madrid.",
+    "Train to Madrid, boarding in Lisbon.",
+    "Train to Madrid boarding at Lisbon.",
+    "Board the train in Lisbon and travel to Madrid.",
     "Leave Lisbon, board the train in Porto to Madrid.",
   )
   expect after_porto(text).problems == [not_reached(3, "Lisbon")]
