@@ -1,4 +1,5 @@
 // Everyday sentences, judged by the sheet from which the adviser books.
+import ./app { App }
 import ./bookings
 import ./calendar
 import ./helpers { may, today }
@@ -572,5 +573,52 @@ test "a stay is listed in the place and the lodging that I name" (
     totals: "6 nights: 6 in stays",
     rows,
     problems: if has_journey { [] } else { ["Line 3: No journey leads from Porto to {place}."] },
+  }
+}
+
+test "a single night counts, whatever follows it" {
+  (stay, row) = each(
+    ("One extra night with breakfast at the Yeatman.", "Porto, Yeatman Thu 6 May Fri 7 May 1"),
+    ("1 more night B&B in Porto.", "Porto Thu 6 May Fri 7 May 1"),
+    ("Another night with breakfast.", "Porto Thu 6 May Fri 7 May 1"),
+    ("An extra night with breakfast.", "Porto Thu 6 May Fri 7 May 1"),
+    ("One extra night until 7 May.", "Porto Thu 6 May Fri 7 May 1 pinned"),
+  )
+  expect after_porto("{stay}\nFly home.") == Sheet {
+    totals: "4 nights: 4 in stays",
+    rows: [copy row, "Porto to London Fri 7 May Fri 7 May 0"],
+  }
+}
+
+// The editor, with its cursor on the last line but one.
+fn editing(text: Str) -> App {
+  var editor = App.new(text, today)
+  _ = editor.handle(:key(:up, :plain), 200, 24)
+  editor
+}
+
+test "F5 leaves a stay of one night, and F6 brings back the second" {
+  var editor =
+    editing("{opening}Train to Lisbon.\nTwo relaxing nights with dinner at the Ritz.\nFly home.")
+  for (change, nights) in [(-1, 1), (1, 2)] {
+    editor.stretch(change)
+    checkout = shown(6 + nights)
+    expect sheet_of(editor.text[..]) == Sheet {
+      totals: "{3 + nights} nights: {3 + nights} in stays",
+      rows: [
+        "Lisbon, Ritz Thu 6 May {checkout} {nights}",
+        "Porto to Lisbon Thu 6 May Thu 6 May 0",
+        "Lisbon to London {checkout} {checkout} 0",
+      ],
+    }
+  }
+}
+
+test "a night out, a night tour or a night train isn't a stay" {
+  expect after_porto(each("Another night out in Porto.", "One late night tour of Porto."))
+    == Sheet { totals: "3 nights: 3 in stays", rows: [] }
+  expect after_porto("Take one more night train to Madrid.") == Sheet {
+    totals: "4 nights: 3 in stays, 1 traveling",
+    rows: ["Porto to Madrid Thu 6 May Fri 7 May 1"],
   }
 }
