@@ -622,3 +622,109 @@ test "a night out, a night tour or a night train isn't a stay" {
     rows: ["Porto to Madrid Thu 6 May Fri 7 May 1"],
   }
 }
+
+// What may come before a stay's length, and after it.
+const stay_leads = ["", "Then ", "Train to Lisbon for ", "Enjoy ", "At the Yeatman, ", "We add "]
+
+const stay_tails = [
+  "",
+  " with breakfast at the Yeatman",
+  " B&B in Porto",
+  " Faro",
+  " half board",
+  " all-inclusive",
+  " until 9 May",
+  " by the river",
+  " including dinner",
+  " for shopping",
+  " exploring Gaia",
+  " booked from 6 May",
+  " (room only)",
+  ": the Yeatman",
+  " - no car",
+  "!",
+  " to be arranged",
+  " without car",
+  " checking out on 9 May",
+  " on the boat",
+  " walking in the hills",
+  " please",
+]
+
+test "a single night is counted wherever two would be" (
+  lead: Pick,
+  count: Pick,
+  adjective: Pick,
+  tail: Pick,
+  is_possessive: Bool,
+) {
+  (before, after) = (one_of(stay_leads, lead), one_of(stay_tails, tail))
+  number = one_of(["one", "1", "another", "an extra", "One", "Another"], count)
+  described = one_of(["", " more", " relaxing", " last"], adjective)
+  (one, two) = if is_possessive { ("night's stay", "nights' stay") } else { ("night", "nights") }
+  single = trip.read("{opening}{before}{number}{described} {one}{after}.", today)
+  double = trip.read("{opening}{before}two{described} {two}{after}.", today)
+  expect double.entries.last()?.clause.nights == 2
+  expect single.entries.map(entry => helpers.summary(entry.clause))
+    == double.entries.map(entry => helpers.summary(entry.clause).replace(" 2", " 1"))
+}
+
+// Each step's nights, in order.
+fn nights_of(editor: App) -> List<Int> { editor.trip.schedule.slots.map(slot => slot.step.nights) }
+
+// Presses F5 for -1 or F6 for 1, in the last step but one. Returns whether that did anything.
+fn check_stretch(edit editor: App, change: Int) -> Bool {
+  text = copy editor.text[..]
+  var expected = nights_of(editor)
+  editor.notice.clear()
+  editor.stretch(change)
+  if editor.notice.is_empty() {
+    expected[expected.size - 2] += change
+  } else {
+    expect editor.text[..] == text
+  }
+
+  expect nights_of(editor) == expected
+  expect editor.trip.entries == trip.read(editor.text[..], today).entries
+  editor.notice.is_empty()
+}
+
+// The editor, with its cursor after this stay.
+fn editing_stay(stay: Str) -> App {
+  var editor = editing("{opening}{stay}.\nFly home.")
+  _ = editor.handle(:key(:end, :plain), 200, 24)
+  editor
+}
+
+const stay_lengths = [
+  "two nights",
+  "2 more nights",
+  "two relaxing nights",
+  "another two quiet nights",
+  "a couple of lazy nights",
+  "a two-night stay",
+]
+
+test "F5 and F6 change a stay by exactly one night, however it's worded" (
+  lead: Pick,
+  length: Pick,
+) {
+  tail = each(stay_tails.filter(found => found != " on the boat"))
+  var editor = editing_stay("{one_of(stay_leads, lead)}{one_of(stay_lengths, length)}{tail}")
+  expect check_stretch(edit editor, -1)
+  expect not check_stretch(edit editor, -1)
+  expect check_stretch(edit editor, 1)
+  expect check_stretch(edit editor, 1)
+}
+
+test "F5 and F6 say why, if the new words would be read as something else" {
+  (stay, change) = each(
+    ("Two more nights out in Porto", -1),
+    ("Overnight ferry to Palma (two nights)", -1),
+    ("From 6 May 999 nights", 1),
+    ("Two nights from 29 Dec 9999", 1),
+  )
+  var editor = editing_stay(stay)
+  expect not check_stretch(edit editor, change)
+  expect check_stretch(edit editor, -change)
+}
