@@ -1,4 +1,5 @@
 // Reads how long something lasts: three nights, 2 more nights, a week, overnight in.
+import ./tokens
 import ./words { Word }
 
 // `nights` is none if the words don't give one number of nights, as "a few days" doesn't. `next` is
@@ -25,6 +26,19 @@ const rates = ["once", "twice", "times", "euros", "pounds", "dollars", "€", "d
 
 // Words that can't be the adjective in "three quiet nights".
 const joiners = ["a", "and", "at", "by", "for", "in", "of", "on", "or", "per", "the", "to"]
+
+// With the ways to travel, these make "night" a part of another thing's name, as in "night tour".
+const night_things = [
+  "out", "off", "tour", "walk", "stroll", "hike", "trek", "ride", "trip", "journey", "transfer",
+  "travel", "service", "departure", "excursion", "outing", "visit", "safari", "dive", "swim",
+  "market", "bazaar", "show", "concert", "performance", "party", "club", "bar", "life",
+  "cap", "snack", "sky", "view", "porter", "tram", "taxi", "time",
+]
+
+// One of these may come between, as in "night walking tour".
+const kinds_of_outing = [
+  "walking", "guided", "food", "ghost", "city", "river", "harbor", "harbour", "game",
+]
 
 // The length that begins at this word, if it's meant as a part of the trip.
 pub fn read(line: [Word], at: Size) -> Found? {
@@ -64,8 +78,8 @@ pub fn reworded(written: Str, nights: Size) -> Text {
 
   // Without its "another", the stay would be flagged as repeating the one before it.
   count = if line[0].lower == "another" { "another {figure}" } else { figure }
-  adjective = if quantity(line, 0) is some((_, next)) and next + 2 == line.size {
-    "{written[line[next].start..line[next].end]} "
+  adjective = if quantity(line, 0) is some((_, next)) and next + 1 < line.size {
+    "{written[line[next].start..line[line.size - 2].end]} "
   } else {
     ""
   }
@@ -91,12 +105,7 @@ fn in_words(number: Size) -> Text {
 
 // `count` was read from the words between `start` and `next`.
 fn with_unit(line: [Word], start: Size, count: Size?, next: Size) -> Found? {
-  at = if is_unit(words.at(line, next)) or not is_adjective(words.at(line, next)) {
-    next
-  } else {
-    next + 1
-  }
-
+  at = position_of_unit(line, next)
   (before, after) = (words.at(line, start - 1), words.at(line, at + 1))
   if is_rate(line, start, after) or pointers.has(before) and not after is "in" | "at" {
     return none
@@ -105,12 +114,17 @@ fn with_unit(line: [Word], start: Size, count: Size?, next: Size) -> Found? {
   stands_alone = before is "" | "." | "," | ":" | "(" and after is "" | "." | "," | ")"
   is_stay = (leading_cues.has(before) or trailing_cues.has(after) or stands_alone)
     and not after is "later" | "ago"
+  is_single = count == 1
+    and (line[start].lower is "one" | "1" | "another" or words.at(line, next) == "extra")
+    and not words.at(line, at - 1) is "each" | "every" | "that" | "this"
   nights_each = match words.at(line, at) {
     "nights" => 1
     "night"
       if line[at].is_hyphenated
         or ends_a_stay(line, at + 1)
-        or line[start].lower is "one" | "1" and at == next => 1
+        or line[start].lower is "one" | "1" and at == next
+        or is_single and not is_night_thing(line, at + 1) => 1
+    "night's" | "night’s" if is_single => 1
     "week" | "weeks" if is_stay or line[at].is_hyphenated => 7
     "fortnight" | "fortnights" if is_stay => 14
     "days" | "weeks" | "month" | "months" if is_stay and after != "and" or after == "later" => none
@@ -120,6 +134,18 @@ fn with_unit(line: [Word], start: Size, count: Size?, next: Size) -> Found? {
   // a few nights
   is_vague = line[start].lower == "a" and next == start + 1 and line[at].lower.ends_with("s")
   Found { nights: if is_vague { none } else { times(count, nights_each) }, next: at + 1 }
+}
+
+// A count ends at `next`, and a describing word may follow it, as in "an extra quiet night".
+fn position_of_unit(line: [Word], next: Size) -> Size {
+  is_extra = words.at(line, next) == "extra" and words.at(line, next + 2).starts_with("night")
+  at = if is_extra and not is_unit(line[next + 1].lower) and is_adjective(line[next + 1].lower) {
+    next + 1
+  } else {
+    next
+  }
+
+  if is_unit(words.at(line, at)) or not is_adjective(words.at(line, at)) { at } else { at + 1 }
 }
 
 // As in "£90 a night" and "twice a week". `after` is the word that follows the length.
@@ -141,8 +167,14 @@ fn ends_a_stay(line: [Word], at: Size) -> Bool {
     or word is "" | "." | "," | ";" | ")" | "then" | "and" | "before" | "to" | "from" | "near"
 }
 
+// Whether what's at this position makes the "night" before it a train, a tour or the like.
+fn is_night_thing(line: [Word], at: Size) -> Bool {
+  word = words.at(line, if kinds_of_outing.has(words.at(line, at)) { at + 1 } else { at })
+  night_things.has(word) or tokens.vehicles.has(word)
+}
+
 fn is_unit(word: Str) -> Bool {
-  word.trim_suffix("s") is "night" | "week" | "fortnight" | "day" | "month"
+  word.trim_suffix("s") is "night" | "night'" | "night’" | "week" | "fortnight" | "day" | "month"
 }
 
 fn is_adjective(word: Str) -> Bool {

@@ -29,6 +29,8 @@ test "the ways to say one night" {
     "Overnight in Évora",
     "stay overnight",
     "Night in Vigo",
+    "another night's stay",
+    "an extra quiet night with dinner",
   )
   expect length_in(text) == "1"
 }
@@ -58,6 +60,10 @@ test "other mentions of nights aren't stays" {
     "£90 a night.",
     "90 euros a night in May",
     "a night out",
+    "another night walking tour",
+    "one more Night Market",
+    "an extra night-time swim",
+    "dinner for one each night is included",
     "the first two nights include dinner",
     "ferries run twice a week in May",
     "pay six weeks before departure",
@@ -72,6 +78,7 @@ test "a length is reworded in its own style" {
   expect reworded("three weeks", 22) == "twenty-two nights"
   expect reworded("a couple of nights", 1) == "one night"
   expect reworded(each("overnight", "the night", "a night"), 2) == "two nights"
+  expect reworded("An extra quiet night", 2) == "Two extra quiet nights"
   expect reworded("Another night", 2) == "Another two nights"
 }
 
