@@ -14,6 +14,8 @@
 6. A night that I describe as spent on the way is counted once, as a journey's.
 7. A journey that says where I board is flagged if I'm not there.
 8. What I typed is never lost without my being told.
+9. F5 and F6 change a stay by exactly one night, however I worded it, or say why they can't.
+10. Every night that I describe is counted exactly once.
 
 ## Other rules
 - A step with no date starts when the one before it ends, so the steps after a pinned booking stay with it when an earlier stay grows.
@@ -29,6 +31,6 @@
 - A stay that names no place is where the traveler is. "Home" is the place that the trip first leaves, if it leaves one before going anywhere.
 - Two names are one place if they differ only in case, accents, hyphens, full stops or a final "Airport" or "Station".
 - A step that would run past the year 9999 is flagged and not counted.
-- F5 and F6 change a whole stay and never one of its parts. They keep the word "another".
+- F5 and F6 change a whole stay and never one of its parts. They keep the word "another". If the new words would be read as something else, as "two more nights out" would be with one night, they leave the text alone and say so.
 - A plan with problems says that it's a draft. Ctrl-P replaces the documents that it wrote before.
 - The text is saved within about half a second of a change, and on the way out. If the file was changed elsewhere, it's left alone until Ctrl-O says to overwrite it. Text that's still unsaved at the end is printed to the terminal, and the exit code is 1.

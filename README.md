@@ -94,4 +94,4 @@ These hold for any list of steps (src/schedule.stet, src/route.stet and src/visi
 
 ## What's only tested
 
-Turning prose into those steps is only tested: reading lengths, dates, arrivals and places, noticing nights that are mentioned twice, giving a date its year, and deciding that two spellings are one place. It goes by rules of thumb, so look at the colors and the margin. Also only tested are finding the visits to a place, turning gaps, clashes and wrong places into the flags that you see, the two documents, the screen and saving.
+Turning prose into those steps is only tested: reading lengths, dates, arrivals and places, noticing nights that are mentioned twice, giving a date its year, and deciding that two spellings are one place. It goes by rules of thumb, so look at the colors and the margin. Also only tested are finding the visits to a place, turning gaps, clashes and wrong places into the flags that you see, the two documents, the screen and saving. That F5 and F6 change one stay by exactly one night is checked on every press, by reading the new text before it's kept.

@@ -86,7 +86,16 @@ pub fn App.stretch(edit self, change: Int) {
   if nights + change < 1 { return @notice.add("A stay has at least one night.") }
 
   (cursor, written) = (@cursor(), lengths.reworded(@text[start..end], nights + change))
+  text = "{@text[..start]}{written}{@text[end..]}"
+  stretched = trip.read(text, @today)
+  if not stretched.differs_by_one_stay(@trip, change) {
+    return @notice.add(
+      "With \"{written}\" this would be read as something else, so reword it by hand."
+    )
+  }
+
   @replace(start, end, written)
+  (@text, @trip) = (Frozen.of(text), Frozen.of(stretched))
   @editor.set_cursor(
     if cursor >= end { cursor + written.size - (end - start) } else { min(cursor, start) }
   )

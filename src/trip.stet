@@ -85,6 +85,23 @@ pub fn Trip.flags_of(self, paragraph: Size) -> [Flag] {
   ]
 }
 
+// Whether it has the same steps and dates as `other`, but for one stay with `change` more nights.
+pub fn Trip.differs_by_one_stay(self, other: Trip, change: Int) -> Bool {
+  if @entries.size != other.entries.size { return false }
+  var changes = List<Int>()
+  for at, entry in @entries {
+    (now, was) = (entry.clause, other.entries[at].clause)
+    if now.kind != was.kind or now.dates != was.dates { return false }
+    if entry.slot is none and other.entries[at].slot is not none { return false }
+    if now.nights == was.nights { continue }
+    (:stay | :unbooked, some(nights), some(before)) =
+      (now.kind, now.nights, was.nights) else return false
+    changes.push(nights - before)
+  }
+
+  changes == [change]
+}
+
 // Where the nights of this kind of clause are spent. It's none if the clause isn't a step.
 table bed_of(kind: Kind) -> Bed? {
   :stay                          => :stay
