@@ -728,3 +728,58 @@ test "F5 and F6 say why, if the new words would be read as something else" {
   expect not check_stretch(edit editor, change)
   expect check_stretch(edit editor, -change)
 }
+
+test "a flight that arrives later the next day takes a night" {
+  flight = each(
+    "Fly to Tokyo, arriving the following afternoon.",
+    "Fly to Tokyo. Land the next evening.",
+    "Fly to Tokyo, arriving a day later.",
+    "Fly to Tokyo, arriving the day after.",
+    "Fly to Tokyo, arriving at 07:15+1.",
+    "Overnight flight to Tokyo, departing 13:20, arriving 09:05 (+1).",
+  )
+  expect after_porto("{flight}\nTwo nights in Tokyo.") == Sheet {
+    totals: "6 nights: 5 in stays, 1 traveling",
+    rows: ["Tokyo Fri 7 May Sun 9 May 2", "Porto to Tokyo Thu 6 May Fri 7 May 1"],
+  }
+}
+
+test "+2 gives an overnight flight two nights, but a journey keeps its own number" {
+  expect after_porto("Overnight flight to Sydney, landing at 06:10 +2.\nTwo nights in Sydney.")
+    == Sheet {
+      totals: "7 nights: 5 in stays, 2 traveling",
+      rows: ["Sydney Sat 8 May Mon 10 May 2", "Porto to Sydney Thu 6 May Sat 8 May 2"],
+    }
+
+  expect after_porto("Two-night ferry to Bilbao, arriving at 08:00+1.") == Sheet {
+    totals: "5 nights: 3 in stays, 2 traveling",
+    rows: ["Porto to Bilbao Thu 6 May Sat 8 May 2"],
+    problems: [
+      "Line 3: The dates here don't agree. It arrives the next day, but it's counted as 2 nights.",
+    ],
+  }
+}
+
+test "words that only look like a later arrival give no night" {
+  rest = each(
+    "arriving at noon. The next evening, dinner in Trastevere",
+    "arriving the day after the wedding",
+    "arriving at 14:00, call +1 212 555 0100",
+    "arriving at 14:00 (+1 212 555 0100)",
+    "arriving at 14:00 +1-212-555-0100",
+    "arriving at 14:00 +1 (212) 555 0100",
+    "arriving at 14:00 +1 hour",
+    "arriving at 14:00 GMT+1",
+    "arriving at 14:00+10",
+    "arriving at gate 4 +1",
+    "departing at 13:20+1",
+    "arriving the day after Easter",
+    "arriving the day after tomorrow",
+    "arriving half a day later",
+    "arriving a day later than Ann",
+    "arriving at noon. The day after you land, see the Forum",
+    "and your luggage arrives the day after",
+  )
+  expect after_porto("Fly to Rome, {rest}.")
+    == Sheet { totals: "3 nights: 3 in stays", rows: ["Porto to Rome Thu 6 May Thu 6 May 0"] }
+}
