@@ -783,3 +783,86 @@ test "words that only look like a later arrival give no night" {
   expect after_porto("Fly to Rome, {rest}.")
     == Sheet { totals: "3 nights: 3 in stays", rows: ["Porto to Rome Thu 6 May Thu 6 May 0"] }
 }
+
+// Ways to say when a journey arrives, and how many days that is after it leaves.
+const later_arrivals: List<(Text, Int)> = [
+  ("the next afternoon", 1),
+  ("the following evening", 1),
+  ("the next night", 1),
+  ("at 10 next night", 1),
+  ("a day later", 1),
+  ("one day later", 1),
+  ("the day after", 1),
+  ("the day after at 9am", 1),
+  ("at 6am, the day after", 1),
+  ("at 07:15+1", 1),
+  ("07:15 (+1)", 1),
+  ("at 7.15pm(+1)", 1),
+  ("at 7 a.m. +1", 1),
+  ("at noon + 1", 1),
+  ("0715+1", 1),
+  ("at 06:10+2", 2),
+  ("at 6 am (+2)", 2),
+]
+
+// A flight, and whether it's pinned. WHEN and DATE stand for its arrival, and NIGHTS for its
+// length.
+const arrival_sentences = [
+  ("Fly to Tokyo, arriving WHEN.", false),
+  ("Overnight flight to Tokyo landing WHEN.", false),
+  ("Fly to Tokyo and arrive in Tokyo WHEN.", false),
+  ("Fly to Tokyo, landing Narita WHEN.", false),
+  ("Fly to Tokyo.\nThe flight lands WHEN.", false),
+  ("Fly to Tokyo. WHEN, you land.", false),
+  ("Fly to Tokyo and WHEN arrive in Tokyo.", false),
+  ("Fly to Tokyo, arriving WHEN after NIGHTS on the plane.", false),
+  ("Fly to Tokyo, arriving WHEN. NIGHTS on board.", false),
+  ("Fly to Tokyo (NIGHTS), arriving WHEN.", false),
+  ("Fly to Tokyo overnight at 9pm, arriving WHEN.", false),
+  ("Fly to Tokyo on 6 May, arriving WHEN.", true),
+  ("Fly to Tokyo, landing WHEN, DATE.", true),
+  ("Fly to Tokyo, arriving WHEN, booked for 6 May.", true),
+  ("Fly to Tokyo. Arrive in Tokyo WHEN. Booked for 6 May.", true),
+]
+
+test "however I say that I arrive on a later day, the hotel starts on that day" {
+  (when, nights) = each(later_arrivals)
+  for (sentence, is_pinned) in arrival_sentences {
+    flight = sentence
+      .replace("WHEN", when)
+      .replace("NIGHTS", nights.with_noun("night", "nights"))
+      .replace("DATE", "{6 + nights} May")
+    remark = if is_pinned { " pinned" } else { "" }
+    expect (flight, after_porto("{flight}\nTwo nights in Tokyo."))
+      == (
+        flight,
+        Sheet {
+          totals: "{5 + nights} nights: 5 in stays, {nights} traveling",
+          rows: [
+            "Tokyo {shown(6 + nights)} {shown(8 + nights)} 2",
+            "Porto to Tokyo Thu 6 May {shown(6 + nights)} {nights}{remark}",
+          ],
+        },
+      )
+  }
+}
+
+test "a later day that isn't the journey's arrival gives no night, however it's said" {
+  (when, _) = each(later_arrivals)
+  for sentence in [
+    "Fly to Rome. WHEN, visit the Forum.",
+    "Fly to Rome, arriving at noon, with dinner WHEN.",
+    "Fly to Rome. Your guide arrives WHEN.",
+    "Fly to Rome. Rest. Arrive WHEN.",
+  ] {
+    expect after_porto(sentence.replace("WHEN", when)) == after_porto("Fly to Rome.")
+  }
+}
+
+test "a journey's own nights are flagged just when its arrival disagrees" {
+  ((when, days), own) = (each(later_arrivals), each(1, 2, 3))
+  found = after_porto("{own}-night ferry to Bilbao, arriving {when}.")
+  expect found.rows == ["Porto to Bilbao Thu 6 May {shown(6 + own)} {own}"]
+  expect found.problems.map(problem => problem.contains("don't agree"))
+    == if own == days { [] } else { [true] }
+}
