@@ -10,8 +10,11 @@ import ./tokens { Token, is_comma, is_conjunction, is_travel_word, word_at }
 // A passage with its tokens. Sentences are numbered through the whole text.
 type Part { paragraph: Size, passage: Size, sentence: Size, opens_sentence: Bool, words: [Token] }
 
+// Words such as "next day" and "+2", and how many days after leaving they mean.
+type Later { days: Size, mark: Mark }
+
 // When the words in one part say that a journey arrives.
-type Arrival { part: Size, next_day: Mark?, date: Text? }
+type Arrival { part: Size, later: Later?, date: Text? }
 
 const time_words = ["on", "the", "at", "next", "following", "day", "morning", "early", "am", "pm"]
 
@@ -33,12 +36,12 @@ pub fn join(edit paragraphs: [Paragraph], lines: [List<Token>]) {
       give_booking(edit paragraphs, parts, at, arrival)
     }
 
-    if arrival.next_day is some(mark) {
+    if arrival.later is some(later) {
       said_in = parts[arrival.part]
-      paragraphs[said_in.paragraph].passages[said_in.passage].marks.push(mark)
+      paragraphs[said_in.paragraph].passages[said_in.passage].marks.push(later.mark)
       edit journey = clause_of(edit paragraphs, part) else panic("a journey has a clause")
-      journey.arrives_next_day = true
-      if not journey.has_own_length { journey.nights = 1 }
+      journey.arrives_days_later = later.days
+      if not journey.has_own_length { journey.nights = later.days }
     }
 
     join_length(edit paragraphs, parts, at, arrival)
@@ -93,9 +96,9 @@ fn find(paragraphs: [Paragraph], parts: [Part], start: Size) -> Arrival? {
         not is_own and (goal, place) is (some(a), some(b)) and Place(a).key != Place(b).key
       if has_stayed and (is_elsewhere or has_any(phrase, ["home"])) { return none }
 
-      next_day = next_day_in(phrase)
+      later = later_day_in(phrase)
       date = if is_elsewhere { none } else { date_in(text, phrase) }
-      if next_day is not none or date is not none { return Arrival { part: index, next_day, date } }
+      if later is not none or date is not none { return Arrival { part: index, later, date } }
     }
 
     if is_next_sentence or is_journey and not is_own { return none }
@@ -129,6 +132,7 @@ fn can_lead(token: Token) -> Bool {
 
 fn is_time(token: Token) -> Bool {
   token.kind is :date(..)
+    or token.days_later is not none
     or time_words.has(token.word)
     or token.word.bytes.any(byte => byte.is_digit())
 }
@@ -172,14 +176,13 @@ fn date_in(text: Str, phrase: [Token]) -> Text? {
   text[token.start..token.end]
 }
 
-fn next_day_in(phrase: [Token]) -> Mark? {
-  for at in 1..phrase.size {
-    if phrase[at - 1].word is "next" | "following" and phrase[at].word is "day" | "morning" {
-      return Mark { start: phrase[at - 1].start, end: phrase[at].end }
-    }
-  }
-
-  none
+// In "the next morning at 06:10+2", the latest day counts.
+fn later_day_in(phrase: [Token]) -> Later? {
+  days = try phrase.filter_map(token => token.days_later).max()
+  run = try phrase
+    .chunks_by(token => token.days_later)
+    .first_where(each => each[0].days_later == days)
+  Later { days, mark: Mark { start: run[0].start, end: run[run.size - 1].end } }
 }
 
 // Makes the date that's written as `text` the arrival of the journey at `start`, if that says when
@@ -201,7 +204,7 @@ fn give_date(
   }
 
   if dates.is_empty() { dates = dates_of_leaving(paragraphs, parts, start) }
-  if dates.all(each => each.is_end) and not (is_own and arrival.next_day is not none) { return }
+  if dates.all(each => each.is_end) and not (is_own and arrival.later is not none) { return }
 
   edit journey = clause_of(edit paragraphs, parts[start]) else panic("a journey has a clause")
   journey.dates = dates + [Dated { ..dated, is_end: true, is_arrival: true }]
@@ -254,7 +257,8 @@ fn join_length(edit paragraphs: [Paragraph], parts: [Part], start: Size, arrival
     said = copy clause_of(paragraphs, part) else continue
     nights = said.nights else continue
     text = paragraphs[part.paragraph].text[..]
-    is_that_night = nights == 1 and arrival.next_day is not none
+    is_that_night =
+      arrival.later is some(later) and (nights == later.days or not said.has_own_length)
     is_same = if is_on_board(part.words, said) {
       is_that_night or not part.opens_sentence
     } else {
@@ -263,6 +267,8 @@ fn join_length(edit paragraphs: [Paragraph], parts: [Part], start: Size, arrival
 
     if not is_same or not said.says_only_its_length() { return }
     paragraphs[part.paragraph].passages[part.passage].clause = none
+    if is_that_night and not said.has_own_length { return }  // "Overnight" may be two nights.
+
     edit journey = clause_of(edit paragraphs, parts[start]) else panic("a journey has a clause")
     journey.nights = nights
     journey.has_own_length = true

@@ -17,7 +17,8 @@ pub data Clause {
   has_own_length: Bool,
   // It says "more", "another" or "extra".
   says_more: Bool,
-  arrives_next_day: Bool = false,
+  // The days after leaving that it's said to arrive, by "the next day", "+2" or the like.
+  arrives_days_later: Size? = none,
   // The names after "from", "to", "in" and "at".
   origin: Text?,
   destination: Text?,
@@ -31,13 +32,14 @@ pub data Clause {
 
 pub const booking_words = ["booked", "reserved", "confirmed", "pinned", "fixed"]
 pub const arriving_words = ["arrive", "arrives", "arriving", "arrival"]
+pub const landing_verbs = ["land", "lands", "landing"]
 const starting_words = ["start", "starts", "starting", "begin", "begins", "beginning"]
 pub const more_words = ["more", "another", "extra"]
 pub const unbooked_words = ["unbooked", "arranged", "tbc", "tba", "nowhere"]
 
 // These can follow "land" when it's a verb, as small words can.
 const landing_words = [
-  "following", "there", "late", "around", "about", "just", "before", "after", "and",
+  "following", "there", "late", "around", "about", "just", "before", "after", "and", "one",
 ]
 
 const small_words = [
@@ -108,14 +110,19 @@ pub fn has_any(line: [Token], wanted: [Str]) -> Bool { line.any(token => wanted.
 
 // Whether the word at this position speaks of arriving, as it doesn't in "the landing beaches".
 pub fn is_arrival(line: [Token], at: Size) -> Bool {
-  if not line[at].word is "land" | "lands" | "landing" { return arriving_words.has(line[at].word) }
+  if not landing_verbs.has(line[at].word) { return arriving_words.has(line[at].word) }
   if word_at(line, at - 1) is "by" | "the" | "a" | "of" { return false }
   next = line.get(at + 1) else return true
 
   // as in "landing Narita next day"
   has_time_soon =
     word_at(line, at + 2) is "next" | "following" or line.get(at + 2)?.kind is some(:date(..))
-  is_small(next) or landing_words.has(next.word) or next.word.ends_with("ly") or has_time_soon
+  has_place = next.is_capital and not line[at].is_capital  // unlike "Land Rover"
+  is_small(next)
+    or landing_words.has(next.word)
+    or next.word.ends_with("ly")
+    or has_time_soon
+    or has_place
 }
 
 // Whether this is the length in "overnight in Vigo".

@@ -111,6 +111,9 @@ fn with_unit(line: [Word], start: Size, count: Size?, next: Size) -> Found? {
     return none
   }
 
+  is_time = before == "at" and words.at(line, next) is "next" | "following"  // at 10 next night
+  if is_time and words.at(line, at) == "night" { return none }
+
   stands_alone = before is "" | "." | "," | ":" | "(" and after is "" | "." | "," | ")"
   is_stay = (leading_cues.has(before) or trailing_cues.has(after) or stands_alone)
     and not after is "later" | "ago"

@@ -1,5 +1,6 @@
 // Reads a whole text. Each line is a paragraph, and one that begins with # is a heading.
 import unicode
+import ./arrival_words
 import ./arrivals
 import ./clause { Clause }
 import ./problem { Flag, Problem }
@@ -23,7 +24,8 @@ pub fn read(text: Str) -> Outline {
   var lines = List<List<Token>>()
   for line in text.split('\n') {
     paragraph = found.paragraphs.size
-    all_tokens = tokens_of(line)
+    var all_tokens = tokens_of(line)
+    arrival_words.settle(edit all_tokens)
     for problem in take doubts(line, all_tokens) { found.doubts.push(Flag { paragraph, problem }) }
 
     passages = if is_heading(line) {

@@ -13,7 +13,7 @@ pub type Problem =
   | no_such_date(text: Text)
   | wrong_weekday(text: Text, day: Day)
   | dates_disagree(nights: Size, start: Day, end: Day)
-  | arrival_disagrees(nights: Size)
+  | arrival_disagrees(days_later: Size, nights: Size)
   | may_repeat
   | no_length
   | past_calendar
@@ -42,8 +42,10 @@ pub fn Problem.message(self, departure: Day) -> Text {
     :no_such_date(text) => "There's no such date as {text}, so it pins nothing."
     :wrong_weekday(text, day) => "{text} has the wrong weekday. That date is {with_year(day)}."
     :dates_disagree(count, start, end) => "The dates here don't agree. It's counted as {nights(count)}, from {short(start, departure)} to {short(end, departure)}."
-    :arrival_disagrees(count) =>
-      "The dates here don't agree. It arrives the next day, but it's counted as {nights(count)}."
+    :arrival_disagrees(later, count) => {
+      day = if later == 1 { "the next day" } else { "{days(later)} later" }
+      "The dates here don't agree. It arrives {day}, but it's counted as {nights(count)}."
+    }
     :may_repeat => "This may repeat the nights before it, and is counted. If they're new nights, say \"more\" or name the lodging."
     :no_length => "Say how many nights this stay is. It isn't counted."
     :past_calendar => "This runs off the calendar, so it isn't counted."

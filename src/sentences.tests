@@ -866,3 +866,8 @@ test "a journey's own nights are flagged just when its arrival disagrees" {
   expect found.problems.map(problem => problem.contains("don't agree"))
     == if own == days { [] } else { [true] }
 }
+
+test "a journey of one night that arrives +2 is told so" {
+  expect after_porto("One-night ferry to Bilbao, arriving at 08:00+2.").problems
+    == ["Line 3: The dates here don't agree. It arrives 2 days later, but it's counted as 1 night."]
+}

@@ -18,7 +18,9 @@ pub fn of_step(said: Clause, near: Day, edit problems: List<Problem>) -> Timing?
     return none
   }
 
-  if said.arrives_next_day and nights != 1 { problems.push(:arrival_disagrees(nights)) }
+  if said.arrives_days_later is some(later) and nights != later {
+    problems.push(:arrival_disagrees(later, nights))
+  }
 
   starts = days.map(((day, is_end)) => if is_end { day - nights } else { day })
   start = starts.first() else return Timing { nights, pin: none }
@@ -49,7 +51,7 @@ pub fn resolve(written: [Dated], near: Day, edit problems: List<Problem>) -> Lis
 
 // It's none unless a journey's length is left to its leaving date and a later arrival.
 fn nights_until_arrival(said: Clause, near: Day) -> Size? {
-  if said.has_own_length or said.arrives_next_day { return none }
+  if said.has_own_length or said.arrives_days_later is not none { return none }
   leaves = try said.dates.first_where(dated => not dated.is_end)?.date.nearest(near)
   arrives = try said.dates.first_where(dated => dated.is_arrival)?.date.nearest(near)
   if leaves < arrives { arrives - leaves } else { none }

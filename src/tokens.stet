@@ -12,7 +12,16 @@ pub type Kind =
   | unclear_date
 
 // `word` is the word's meaning in lower case, and is empty unless the kind is `:word`.
-pub data Token { kind: Kind, word: Text = "", start: Size, end: Size }
+pub data Token {
+  kind: Kind,
+  word: Text = "",
+  start: Size,
+  end: Size,
+  is_capital: Bool,
+  // In a sentence about an arrival, each token of "next evening" has 1, and each of "06:10+2"
+  // has 2.
+  days_later: Size? = none,
+}
 
 // The ways to travel, and the verbs that say no more than that the traveler moves.
 pub const vehicles = [
@@ -57,7 +66,14 @@ pub fn read(paragraph: Str) -> List<Token> {
   while at < line.size {
     (kind, next) = figure(line, at) else name(line, at) else (Kind.word, at + 1)
     word = if kind is :word { meaning(line, at) } else { "" }
-    tokens.push(Token { kind, word, start: line[at].start, end: line[next - 1].end })
+    tokens.push(Token {
+      kind,
+      word,
+      start: line[at].start,
+      end: line[next - 1].end,
+      is_capital: line[at].is_capital,
+    })
+
     at = next
   }
 

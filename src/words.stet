@@ -98,4 +98,5 @@ fn is_abbreviation(word: Word, rest: [(Size, Char)]) -> Bool {
     or short_months.has(word.lower) and char_at(rest, 1).is_digit()
     or is_initial and (unicode.is_letter(char_at(rest, 0)) or unicode.is_lower(char_at(rest, 1)))
     or is_initial and char_at(rest, 0) == ','
+    or word.lower == "m" and rest.first_items(3).any(each => each.1 == '+')  // as in 7 a.m. (+1)
 }

@@ -1,0 +1,82 @@
+// Settles what the words about an arrival mean, before their sentence is cut into clauses.
+import ./clause
+import ./tokens { Token, word_at }
+
+// After one of these "the day after" is complete, as it isn't in "the day after the wedding".
+const after_a_day = [
+  "at", "in", "on", "by", "for", "from", "to", "via", "with", "around", "about", "just", "early",
+  "late", "local", "arrive", "land",
+]
+
+pub fn settle(edit line: [Token]) {
+  var first = 0, has_arrival = false
+  for at in 0..line.size {
+    word = line[at].word[..]
+    has_arrival = has_arrival or clause.arriving_words.has(word) or clause.landing_verbs.has(word)
+    if tokens.ends_sentence(word) or at + 1 == line.size {
+      if has_arrival { mark_later_days(edit line[first..=at]) }
+      (first, has_arrival) = (at + 1, false)
+    }
+  }
+}
+
+fn mark_later_days(edit sentence: [Token]) {
+  for at in 0..sentence.size {
+    (next, days) = later_day(sentence, at) else continue
+    for edit token in sentence[at..next] {
+      token.days_later = days
+      if token.word == "after" { token.word = "later" }  // An "after" would begin a new clause.
+    }
+  }
+}
+
+// The words that begin here, if they name a later day: the position after them, and which day it
+// is.
+fn later_day(line: [Token], at: Size) -> (Size, Size)? {
+  match (line[at].word[..], word_at(line, at + 1), word_at(line, at + 2)) {
+    ("next" | "following", "day" | "morning" | "afternoon" | "evening" | "night", _) => (at + 2, 1)
+    ("a" | "one", "day", "later")
+      if word_at(line, at - 1) != "half" and word_at(line, at + 3) != "than" => (at + 3, 1)
+    ("the", "day", "after") if not has_object(line, at + 3) => (at + 3, 1)
+    else => time_with_plus(line, at)
+  }
+}
+
+// As in "07:15+1" and "6 am (+2)".
+fn time_with_plus(line: [Token], at: Size) -> (Size, Size)? {
+  end = try end_of_time(line, at)
+  plus = if word_at(line, end) == "(" { end + 1 } else { end }
+  if word_at(line, plus) != "+" or figure_goes_on(line, plus + 2) { return none }
+  match word_at(line, plus + 1) {
+    "1" => (plus + 2, 1)
+    "2" => (plus + 2, 2)
+    else => none
+  }
+}
+
+// Whether what's at this position says what the day is after.
+fn has_object(line: [Token], at: Size) -> Bool {
+  word = line.get(at)?.word else return false
+  not (tokens.is_divider(word) or after_a_day.has(word) or clause.booking_words.has(word))
+}
+
+// The position after the time of day that begins here. The 7 of "at 7" is one, and of "gate 7"
+// isn't.
+fn end_of_time(line: [Token], at: Size) -> Size? {
+  word = line[at].word[..]
+  if word is "noon" | "midday" | "midnight" { return at + 1 }
+  if not is_figure(word) { return none }
+  match (word_at(line, at + 1), word_at(line, at + 2)) {
+    ("a" | "p", "m") => at + 3
+    ("am" | "pm" | "h" | "hrs" | "hours" | "o'clock" | "o’clock", _) => at + 2
+    else => if word.size > 2 or word_at(line, at - 1) == "at" { at + 1 } else { none }
+  }
+}
+
+// As it does after the "+1" of a phone number, or of "+1 hour".
+fn figure_goes_on(line: [Token], at: Size) -> Bool {
+  word = word_at(line, if word_at(line, at) is "-" | "(" { at + 1 } else { at })
+  is_figure(word) or word is "h" | "hr" | "hrs" | "hour" | "hours"
+}
+
+fn is_figure(word: Str) -> Bool { word.size > 0 and word[0].is_digit() }
