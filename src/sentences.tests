@@ -871,3 +871,28 @@ test "a journey of one night that arrives +2 is told so" {
   expect after_porto("One-night ferry to Bilbao, arriving at 08:00+2.").problems
     == ["Line 3: The dates here don't agree. It arrives 2 days later, but it's counted as 1 night."]
 }
+
+fn disagree(start: Int, nights: Int) -> Text {
+  "Line 3: The dates here don't agree. It's counted as {nights.with_noun("night", "nights")}, from {shown(start)} to {shown(start + nights)}."
+}
+
+test "a range of dates gives a journey no nights" {
+  flight = each("Fly to Rome, 6-9 May.", "Fly to Rome from 6 to 9 May.")
+  expect after_porto("{flight}\nThree nights in Rome.") == Sheet {
+    totals: "6 nights: 6 in stays",
+    rows: ["Rome Thu 6 May Sun 9 May 3", "Porto to Rome Thu 6 May Thu 6 May 0 pinned"],
+    problems: [disagree(6, 0)],
+  }
+}
+
+test "a range that fits a journey's own length only pins it" {
+  expect after_porto("Two-night ferry to Bilbao, 6-8 May.") == Sheet {
+    totals: "5 nights: 3 in stays, 2 traveling",
+    rows: ["Porto to Bilbao Thu 6 May Sat 8 May 2 pinned"],
+  }
+
+  expect after_porto("Overnight ferry to Bilbao, 6-7 May.") == Sheet {
+    totals: "4 nights: 3 in stays, 1 traveling",
+    rows: ["Porto to Bilbao Thu 6 May Fri 7 May 1 pinned"],
+  }
+}
