@@ -896,3 +896,30 @@ test "a range that fits a journey's own length only pins it" {
     rows: ["Porto to Bilbao Thu 6 May Fri 7 May 1 pinned"],
   }
 }
+
+// A journey with a place for its RANGE, and the nights that its other words give it.
+const ranged_journeys = [
+  ("Fly to Rome, RANGE.", 0),
+  ("RANGE: fly to Rome.", 0),
+  ("Fly to Rome. Booked RANGE.", 0),
+  ("Overnight ferry to Rome RANGE.", 1),
+  ("Overnight ferry to Rome on 6 May, RANGE.", 1),
+  ("Fly to Rome, RANGE, arriving the next day.", 1),
+  ("Fly to Rome, arriving the next day, RANGE.", 1),
+  ("Fly to Rome, RANGE, landing at 06:10+2.", 2),
+  ("Fly to Rome, RANGE, arriving on 8 May.", 2),
+  ("Three-night ferry to Rome (RANGE).", 3),
+]
+
+test "a journey leaves on a range's first date, and is flagged unless it arrives on the second" {
+  ((journey, nights), span) = (each(ranged_journeys), each(0..=3))
+  last = 6 + span
+  for range in ["6-{last} May", "from 6 to {last} May", "6 May – {last} May", "May 6-{last}"] {
+    found = after_porto("{journey.replace("RANGE", range)}\nThree nights in Rome.")
+    expect found.rows == [
+      "Rome {shown(6 + nights)} {shown(9 + nights)} 3",
+      "Porto to Rome Thu 6 May {shown(6 + nights)} {nights} pinned",
+    ]
+    expect found.problems == if span == nights { [] } else { [disagree(6, nights)] }
+  }
+}
