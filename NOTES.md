@@ -2,7 +2,6 @@
 
 ## Open questions
 - **Do a journey's nights count after a stay's colon or "including"?** The rule for parts says that further lengths add nothing, yet a night on the way is to be a journey's. Here the rule for parts wins: in "four nights in Lisbon, including one night on the train to Madrid" the journey is listed with no night, and the length is flagged. Counting it would count that night twice, with no flag.
-- **Is a range on a journey its leaving and arrival dates?** Here it is, as in "ferry to Bilbao, 6-8 May". So "fly to Rome, 6-9 May" is three nights on the way too, though it may mean the time in Rome.
 - **Should "landing on 8 May" pin a journey that has no leaving date, as "arriving on 8 May" does?** A journey with only an arrival date was to read as before, so after a comma it's an event, and with no comma it's the day that the journey leaves.
 
 ## Rules that must always hold

@@ -208,29 +208,20 @@ fn Clause.classify(self, line: [Token]) -> Kind {
 
 fn read_dates(paragraph: Str, line: [Token], kind: Kind) -> List<Dated> {
   var found = List<Dated>(), is_end = false
-  for at, token in line {
+  for token in line {
     if is_end_cue(token.word, kind) { is_end = true }
     if is_start_cue(token.word, kind) { is_end = false }
     :date(first, last) = token.kind else continue
     text = paragraph[token.start..token.end]
-    found.push(Dated { date: first, is_end, text })
-    if last is some(date) {
-      is_arrival = kind is :journey and is_time_on_the_way(text, line[..at])
-      found.push(Dated { date, is_end: true, is_arrival, text })
-    }
 
+    // A journey leaves on the first date of a range, whatever comes before it.
+    if kind is :journey and last is not none { is_end = false }
+    found.push(Dated { date: first, is_end, text })
+    if last is some(date) { found.push(Dated { date, is_end: true, text }) }
     is_end = true
   }
 
   found
-}
-
-// A journey's range of dates is the time that it takes, as in "ferry to Bilbao, 6-8 May", unless
-// it's the time spent there, as in "train to Faro, at the Eva 6-8 May".
-fn is_time_on_the_way(range: Str, before: [Token]) -> Bool {
-  goal = before.find_where(token => token.word == "to") else before.size
-  not (range.contains("until") or range.contains("till"))
-    and not has_any(before[goal..], ["in", "at", "stay", "staying", "hotel", "check", "checking"])
 }
 
 // One arrives at the end of a journey and at the start of a stay, and leaves the other way round.

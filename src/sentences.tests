@@ -162,7 +162,6 @@ test "other ways to give a journey both its dates" {
     "On 6 May, pack and fly to Sydney, arriving on 8 May.",
     "Fly to Sydney, arriving 8 May, leaving 6 May.",
     "Fly to Sydney on 6 May. On 8 May, land in Sydney.",
-    "Fly to Sydney, 6-8 May.",
   )
   expect after_porto(flight) == after_porto("Two-night flight to Sydney on 6 May.")
 }
