@@ -922,3 +922,23 @@ test "a journey leaves on a range's first date, and is flagged unless it arrives
     expect found.problems == if span == nights { [] } else { [disagree(6, nights)] }
   }
 }
+
+test "a hotel starts on the date that the flight lands" {
+  (flight, row) = each(
+    ("Fly to Sydney, landing on 8 May.", "Porto to Sydney Sat 8 May Sat 8 May 0 pinned"),
+    ("Fly to Sydney. Land on 8 May.", "Porto to Sydney Thu 6 May Thu 6 May 0"),
+  )
+  expect after_porto("{flight}\nTwo nights in Sydney.") == Sheet {
+    totals: "7 nights: 5 in stays, 2 with nowhere to sleep",
+    rows: ["Sydney Sat 8 May Mon 10 May 2", copy row],
+    problems: ["Line 3: 2 nights with nowhere to sleep, between Thu 6 May and Sat 8 May."],
+  }
+}
+
+test "an overnight flight leaves the day before it lands" {
+  expect after_porto("Overnight flight to Sydney landing on 7 May.\nTwo nights in Sydney.")
+    == Sheet {
+      totals: "6 nights: 5 in stays, 1 traveling",
+      rows: ["Sydney Fri 7 May Sun 9 May 2", "Porto to Sydney Thu 6 May Fri 7 May 1 pinned"],
+    }
+}
