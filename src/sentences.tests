@@ -942,3 +942,54 @@ test "an overnight flight leaves the day before it lands" {
       rows: ["Sydney Fri 7 May Sun 9 May 2", "Porto to Sydney Thu 6 May Fri 7 May 1 pinned"],
     }
 }
+
+// Each has a place for its VERB and its DATE.
+const dated_arrivals = [
+  ", VERBing on DATE",
+  " VERBing DATE",
+  " via Dubai VERBing on DATE",
+  ", business class, VERBing in Sydney on DATE",
+  ", VERBing Sydney on DATE",
+  ", VERBing before dawn on DATE",
+  ", VERBing mid-morning on DATE",
+  ", VERBing at noon, local time, on DATE",
+  ", VERBing on DATE at 07:15+1",
+  ", VERBing on DATE, leaving 6 May",
+  " for a night, VERBing on DATE",
+  ", which VERBs on DATE",
+  " and VERB on DATE",
+  ", due to VERB on DATE",
+  ". VERB on DATE",
+  ". On DATE, VERB in Sydney",
+  ". The Rossis VERB in Sydney on DATE",
+  ". Rest. VERB in Melbourne on DATE",
+  ".\nThe flight VERBs in Sydney on DATE",
+  ".\nVERB in Sydney on DATE for a night",
+]
+
+test "a date on which a journey lands reads as one on which it arrives" {
+  (way, arrival) = (each("Fly", "Overnight flight", "Two-night ferry"), each(dated_arrivals))
+  for leaves in ["", " on 6 May"] {
+    for date in ["5 May", "7 May", "8 May", "7-8 May"] {
+      text = "{way} to Sydney{leaves}{arrival.replace("DATE", date)}.\nTwo nights in Sydney."
+      landed = text.replace("VERB", "land")
+      arrived = text.replace("VERBing", "arriving").replace("VERB", "arrive")
+      expect (landed, after_porto(landed)) == (landed, after_porto(arrived))
+    }
+  }
+}
+
+test "other land, and a landing that has no date, leave the journey as it is" {
+  rest = each(
+    ". See the landing beaches on 8 May",
+    ". Glacier landing in Sydney on 8 May",
+    ". Land Rover tour in Sydney on 8 May",
+    ". Explore by land in Sydney on 8 May",
+    ". Your guide lands in Sydney on 8 May",
+    ", landing in Dubai to refuel",
+    ", landing at noon, then the opera on 8 May",
+    " landing at noon, booked for 6 May",
+  )
+  found = after_porto("Overnight flight to Sydney{rest}.\nTwo nights in Sydney.")
+  expect found.rows[0] == "Sydney Fri 7 May Sun 9 May 2" and found.problems == []
+}
