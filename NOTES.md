@@ -1,8 +1,8 @@
 # Notes
 
 ## Open questions
-- **Do a journey's nights count after a stay's colon or "including"?** The rule for parts says that further lengths add nothing, yet a night on the way is to be a journey's. Here the rule for parts wins: in "four nights in Lisbon, including one night on the train to Madrid" the journey is listed with no night, and the length is flagged. Counting it would count that night twice, with no flag.
-- **Should "landing on 8 May" pin a journey that has no leaving date, as "arriving on 8 May" does?** A journey with only an arrival date was to read as before, so after a comma it's an event, and with no comma it's the day that the journey leaves.
+- **Should "07:15 [+1]" give a night?** A "+1" may be in brackets, yet square ones hold a private note, which isn't read. Here only round brackets count, so that a note never changes a date.
+- **Should "a night with breakfast" and "two more relaxing nights" count?** Rule 10 says so, but the rule for a single night leaves out "a", and allows one describing word. So they're neither counted nor flagged.
 
 ## Rules that must always hold
 1. Every night of my trip is counted exactly once: as a stay, an overnight journey or a flagged gap.
@@ -22,7 +22,8 @@
 - A stay in a new place with no journey to it is counted, and the trip goes on from there, but the missing journey is flagged.
 - The departure day is the date of the first step that has one, if no nights come before it. With none, dates count from today. With no year, it's the next such day. Both are flagged.
 - Any other date with no year is the one within half a year of the departure day. A date shows its year only when it's further away than that.
-- A date pins the step in its own clause, by its start or, after "until" or a journey's "arriving", by its end. A stay with two dates needs no count of nights. A date by itself makes the trip go on from that day.
+- A date pins the step in its own clause, by its start or, after "until" or a journey's "arriving" or "landing", by its end. A stay with two dates needs no count of nights. A date by itself makes the trip go on from that day.
+- A journey's length in a part of a stay adds nothing, and is flagged: in "four nights in Lisbon, including one night on the train to Madrid", the journey is listed with no night.
 - A date in a part of a stay that isn't counted is an event, and doesn't pin the stay.
 - Any other date is an event. It takes no night and moves nothing. It's in the place that it names after "in", or else where the trip has got to in the text, and it clashes if the traveler isn't there that day.
 - An arrival that says both "the next day" and "+2" takes two nights. "One day later" is "a day later".

@@ -64,6 +64,7 @@ It reads English, and colors the words that it understood. Places need capitals.
 - The arrival is in the journey's sentence or opens the next one, which may be on the next line. Any later, it gives no night. Nor does "the day after the wedding", "a day later than Ann" or "your luggage arrives the next day".
 - The "+1" or "+2" comes straight after the time, which goes with "arrive" or "land", so "13:20-09:05+1" by itself gives no night. Nor does a phone number, "+3", or "[+1]", which is a private note.
 - The leaving date may come just before, as in "Leave Porto on 6 May and fly to Sydney", but not in an earlier sentence. An arrival date alone gives no nights: "Fly to Sydney, arriving on 8 May" is a journey by day, on 8 May.
+- "Landing on 8 May" reads just as "arriving on 8 May" does, with or without a leaving date. "The landing beaches" and "your guide lands on 8 May" aren't a journey's landing.
 - A range gives a journey no nights, since it could be the time on the way or the time there. The journey leaves on the first date, and is flagged unless its other words make it arrive on the second: "Two-night ferry to Bilbao, 6-8 May" agrees, and "Fly to Rome, 6-9 May" doesn't.
 - "Returning on 9 May" and "until 9 May" aren't arrivals, and nor is a date on which you go on to arrive somewhere else.
 - "Arriving the next day after a night on the plane" is one night. For another, write "then a night on the boat".

@@ -1,4 +1,5 @@
 // Settles what the words about an arrival mean, before their sentence is cut into clauses.
+import ./arrivals
 import ./clause
 import ./tokens { Token, word_at }
 
@@ -14,7 +15,11 @@ pub fn settle(edit line: [Token]) {
     word = line[at].word[..]
     has_arrival = has_arrival or clause.arriving_words.has(word) or clause.landing_verbs.has(word)
     if tokens.ends_sentence(word) or at + 1 == line.size {
-      if has_arrival { mark_later_days(edit line[first..=at]) }
+      if has_arrival {
+        mark_later_days(edit line[first..=at])
+        reword_landings(edit line[first..=at])
+      }
+
       (first, has_arrival) = (at + 1, false)
     }
   }
@@ -80,3 +85,57 @@ fn figure_goes_on(line: [Token], at: Size) -> Bool {
 }
 
 fn is_figure(word: Str) -> Bool { word.size > 0 and word[0].is_digit() }
+
+// A journey that lands on a date arrives on it. With no date, "landing in Dubai" may be only a
+// stop.
+fn reword_landings(edit sentence: [Token]) {
+  for at in 0..sentence.size {
+    arriving = match sentence[at].word[..] {
+      "land" => "arrive"
+      "lands" => "arrives"
+      "landing" => "arriving"
+      else => continue
+    }
+
+    if clause.is_arrival(sentence, at) and is_journeys(sentence, at) and has_date(sentence, at) {
+      sentence[at].word = arriving
+    }
+  }
+}
+
+// Whether the landing at this position ends a journey, unlike "glacier landing" and "your guide
+// lands".
+fn is_journeys(sentence: [Token], at: Size) -> Bool {
+  divider = sentence[..at].find_last_where(token => tokens.is_divider(token.word))
+  before = sentence[(divider.map(found => found + 1) else 0)..at]
+  last = before.last() else return true
+
+  // as in "the flight that lands" and "the Rossis land"
+  has_subject = sentence[at].word != "landing"
+    and (arrivals.can_lead(last) or last.is_capital and not sentence[at].is_capital)
+  has_subject
+    or tokens.has_name_after(before, ["to", "for"])
+    or before.all(
+      token => arrivals.can_lead(token)
+        or clause.is_small(token)
+        or token.kind is :nights(_)
+        or token.word.ends_with("ly")
+    )
+}
+
+// The date may come after an aside, as in "landing at noon, local time, on 8 May".
+fn has_date(sentence: [Token], at: Size) -> Bool {
+  if arrivals.phrase_around(sentence, at).any(token => token.kind is :date(..)) { return true }
+  for token in sentence[at + 1..] {
+    word = token.word[..]
+    if token.kind is :date(..) { return true }
+    is_new_subject = tokens.is_conjunction(word)
+      or tokens.leaving_words.has(word)
+      or clause.booking_words.has(word)
+      or clause.arriving_words.has(word)
+      or clause.landing_verbs.has(word)
+    if is_new_subject { return false }
+  }
+
+  false
+}

@@ -123,7 +123,7 @@ fn is_travelers_arrival(words: [Token], at: Size) -> Bool {
 }
 
 // A car that arrives has come to fetch the traveler.
-fn can_lead(token: Token) -> Bool {
+pub fn can_lead(token: Token) -> Bool {
   is_time(token)
     or is_comma(token.word)
     or subject_words.has(token.word)
@@ -139,7 +139,7 @@ fn is_time(token: Token) -> Bool {
 
 // The words that go with the "arrive" at this position. They begin before it in "the next morning,
 // you arrive".
-fn phrase_around(words: [Token], at: Size) -> [Token] {
+pub fn phrase_around(words: [Token], at: Size) -> [Token] {
   var first = at, next = at + 1
   while first > 0 and can_lead(words[first - 1]) and not is_conjunction(words[first - 1].word) {
     first -= 1

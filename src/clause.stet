@@ -39,7 +39,8 @@ pub const unbooked_words = ["unbooked", "arranged", "tbc", "tba", "nowhere"]
 
 // These can follow "land" when it's a verb, as small words can.
 const landing_words = [
-  "following", "there", "late", "around", "about", "just", "before", "after", "and", "one",
+  "following", "there", "late", "around", "about", "just", "before", "after", "and", "one", "mid",
+  "first", "sometime", "noon", "midday", "midnight",
 ]
 
 const small_words = [
