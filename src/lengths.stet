@@ -35,10 +35,12 @@ const night_things = [
   "cap", "snack", "sky", "view", "porter", "tram", "taxi", "time",
 ]
 
-// One of these may come between, as in "night walking tour".
-const kinds_of_outing = [
-  "walking", "guided", "food", "ghost", "city", "river", "harbor", "harbour", "game",
-]
+// A word may come before one of these, as in "night kayak tour", unless it's one of the links.
+const outings = ["tour", "walk", "safari", "cruise", "drive", "ride", "trip"]
+const links = ["with", "without", "including", "includes", "plus", "after", "until", "pre", "post"]
+
+// A number after one of these is a name or a time, as in "Terminal 1 Friday night".
+const labels = ["terminal", "gate", "platform", "at"]
 
 // The length that begins at this word, if it's meant as a part of the trip.
 pub fn read(line: [Word], at: Size) -> Found? {
@@ -120,6 +122,7 @@ fn with_unit(line: [Word], start: Size, count: Size?, next: Size) -> Found? {
   is_single = count == 1
     and (line[start].lower is "one" | "1" | "another" or words.at(line, next) == "extra")
     and not words.at(line, at - 1) is "each" | "every" | "that" | "this"
+    and not (line[start].lower == "1" and labels.has(before))
   nights_each = match words.at(line, at) {
     "nights" => 1
     "night"
@@ -172,8 +175,10 @@ fn ends_a_stay(line: [Word], at: Size) -> Bool {
 
 // Whether what's at this position makes the "night" before it a train, a tour or the like.
 fn is_night_thing(line: [Word], at: Size) -> Bool {
-  word = words.at(line, if kinds_of_outing.has(words.at(line, at)) { at + 1 } else { at })
-  night_things.has(word) or tokens.vehicles.has(word)
+  word = words.at(line, at)
+  night_things.has(word)
+    or tokens.vehicles.has(word)
+    or outings.has(words.at(line, at + 1)) and is_adjective(word) and not links.has(word)
 }
 
 fn is_unit(word: Str) -> Bool {

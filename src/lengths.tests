@@ -30,6 +30,8 @@ test "the ways to say one night" {
     "stay overnight",
     "Night in Vigo",
     "another night's stay",
+    "one extra night pre-cruise",
+    "one more night with tour",
     "an extra quiet night with dinner",
   )
   expect length_in(text) == "1"
@@ -61,6 +63,8 @@ test "other mentions of nights aren't stays" {
     "90 euros a night in May",
     "a night out",
     "another night walking tour",
+    "another night kayak tour",
+    "from Terminal 1 Friday night with Ann",
     "one more Night Market",
     "an extra night-time swim",
     "dinner for one each night is included",
