@@ -67,7 +67,7 @@ It reads English, and colors the words that it understood. Places need capitals.
 - "Landing on 8 May" reads just as "arriving on 8 May" does, with or without a leaving date. "The landing beaches" and "your guide lands on 8 May" aren't a journey's landing.
 - A range gives a journey no nights, since it could be the time on the way or the time there. The journey leaves on the first date, and is flagged unless its other words make it arrive on the second: "Two-night ferry to Bilbao, 6-8 May" agrees, and "Fly to Rome, 6-9 May" doesn't.
 - "Returning on 9 May" and "until 9 May" aren't arrivals, and nor is a date on which you go on to arrive somewhere else.
-- "Arriving the next day after a night on the plane" is one night. For another, write "then a night on the boat".
+- "Arriving the next day after a night on the plane" is one night, and so is "after an overnight flight". For another, write "then a night on the boat".
 
 ### Nights that are mentioned twice
 

@@ -262,7 +262,8 @@ fn join_length(edit paragraphs: [Paragraph], parts: [Part], start: Size, arrival
     is_same = if is_on_board(part.words, said) {
       is_that_night or not part.opens_sentence
     } else {
-      is_that_night and is_bare_length(text, part, parts[index - 1])
+      is_that_night
+        and (is_bare_length(text, part, parts[index - 1]) or is_that_journey(part, said))
     }
 
     if not is_same or not said.says_only_its_length() { return }
@@ -290,4 +291,9 @@ fn is_bare_length(text: Str, part: Part, before: Part) -> Bool {
     or not part.opens_sentence
       and before.words.last()?.kind is some(:name)
       and clause.is_overnight_stop(text, part.words[0])
+}
+
+// As in "arriving the next day after an overnight flight".
+fn is_that_journey(part: Part, said: Clause) -> Bool {
+  said.kind is :journey and not part.opens_sentence and word_at(part.words, 0) == "after"
 }

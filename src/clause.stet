@@ -118,7 +118,14 @@ pub fn is_arrival(line: [Token], at: Size) -> Bool {
   // as in "landing Narita next day"
   has_time_soon =
     word_at(line, at + 2) is "next" | "following" or line.get(at + 2)?.kind is some(:date(..))
-  has_place = next.is_capital and not line[at].is_capital  // unlike "Land Rover"
+
+  // as in "landing Narita" and "Land Narita at 07:15"
+  has_place = next.is_capital
+    and (not line[at].is_capital
+      or line[at].word == "land"
+        and not next.word is "rover" | "cruiser" | "tour"
+        and (word_at(line, at + 2) is "on" | "at" | "the"
+          or line.get(at + 2)?.days_later is not none))
   is_small(next)
     or landing_words.has(next.word)
     or next.word.ends_with("ly")

@@ -813,6 +813,8 @@ const arrival_sentences = [
   ("Fly to Tokyo, landing Narita WHEN.", false),
   ("Fly to Tokyo.\nThe flight lands WHEN.", false),
   ("Fly to Tokyo. WHEN, you land.", false),
+  ("Fly to Tokyo. Land Narita WHEN.", false),
+  ("Fly to Tokyo, arriving WHEN after an overnight flight.", false),
   ("Fly to Tokyo and WHEN arrive in Tokyo.", false),
   ("Fly to Tokyo, arriving WHEN after NIGHTS on the plane.", false),
   ("Fly to Tokyo, arriving WHEN. NIGHTS on board.", false),
@@ -864,6 +866,13 @@ test "a journey's own nights are flagged just when its arrival disagrees" {
   expect found.rows == ["Porto to Bilbao Thu 6 May {shown(6 + own)} {own}"]
   expect found.problems.map(problem => problem.contains("don't agree"))
     == if own == days { [] } else { [true] }
+}
+
+test "the 1 of a +1 doesn't begin a date or a length" {
+  expect after_porto("Fly to Tokyo, arriving 23:15+1 Friday night.")
+    == after_porto("Overnight flight to Tokyo.")
+  expect after_porto("Fly to Tokyo, arriving 23:15+1 May 7.")
+    == after_porto("Overnight flight to Tokyo on 6 May.")
 }
 
 test "a journey of one night that arrives +2 is told so" {
@@ -960,6 +969,7 @@ const dated_arrivals = [
   " and VERB on DATE",
   ", due to VERB on DATE",
   ". VERB on DATE",
+  ". VERB Sydney on DATE",
   ". On DATE, VERB in Sydney",
   ". The Rossis VERB in Sydney on DATE",
   ". Rest. VERB in Melbourne on DATE",
@@ -972,7 +982,7 @@ test "a date on which a journey lands reads as one on which it arrives" {
   for leaves in ["", " on 6 May"] {
     for date in ["5 May", "7 May", "8 May", "7-8 May"] {
       text = "{way} to Sydney{leaves}{arrival.replace("DATE", date)}.\nTwo nights in Sydney."
-      landed = text.replace("VERB", "land")
+      landed = text.replace(". VERB", ". Land").replace("VERB", "land")
       arrived = text.replace("VERBing", "arriving").replace("VERB", "arrive")
       expect (landed, after_porto(landed)) == (landed, after_porto(arrived))
     }

@@ -125,6 +125,14 @@ fn meaning(line: [Word], at: Size) -> Str {
 
 // The date or the length that begins here, and the position after it.
 fn figure(line: [Word], at: Size) -> (Kind, Size)? {
+  // The 1 of "23:15+1 Friday night" or "23:15+1 May 7" goes with the time.
+  is_added = words.at(line, at - 1) == "+" and line[at - 1].end == line[at].start
+  if is_added
+      and dates.is_month_or_weekday(words.at(line, at + 1))
+      and line[at].lower is "1" | "2" {
+    return none
+  }
+
   if dates.read(line, at) is some(found) { return (:date(found.first, found.last), found.next) }
   if lengths.read(line, at) is some(found) {
     return (
