@@ -17,3 +17,9 @@ yes "Board the flight in Madrid to Tokyo. Land the next day. 3 nights Tokyo B&B.
 "$PROGRAM" far.txt --print bookings > bookings.txt
 grep -q "40,000 nights: 30000 in stays, 10000 traveling" bookings.txt
 test "$(grep -c '^Line' bookings.txt)" = 0
+
+echo "Leave Madrid on 3 May 2027." > later.txt
+yes "Fly to Tokyo, landing 06:10+2. One more night with Ann. Fly home, arriving the day after." | head -n 10000 >> later.txt
+"$PROGRAM" later.txt --print bookings > bookings.txt
+grep -q "40,000 nights: 10000 in stays, 30000 traveling" bookings.txt
+test "$(grep -c '^Line' bookings.txt)" = 0
