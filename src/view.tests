@@ -116,6 +116,7 @@ test "no key, text or size of screen makes it panic" (
   columns: u8,
   rows: u8,
 ) {
+  set_time_limit(120s)  // A long search types thousands of keys, and each rereads the text.
   _ = after_keys("{iberia} {text}", keys, (Int(columns), rows % 30))
 }
 
