@@ -1,3 +1,4 @@
+import ./drawn { Drawn }
 import ./helpers { day, iberia, may, today }
 
 fn problems_in(text: Str) -> List<(Size, Problem)> {
@@ -96,56 +97,26 @@ test "an event is missed if a pinned booking takes the traveler away first" {
     == [(0, :missed_event(1, may(7), may(6), "Porto")), (1, :clash(2, may(6), may(8)))]
 }
 
-// A trip of a few kinds of step, which the test writes out as prose.
-table Town | text: Str {
-  porto    | "Porto"
-  madrid   | "Madrid"
-  rio      | "Rio de Janeiro"
+test "an event halfway between two visits is measured against the later" {
+  text = "Fly to Rio on 3 May 2027. Fly to Porto. Two nights. Fly to Rio. Samba in Rio on 4 May."
+  expect problems_in(text) == [(0, :missed_event(1, may(4), may(5), "Rio"))]
 }
 
-type Count = Int where 1 <= it <= 4
-type MayDay = Int where 1 <= it <= 20
-type Move = stay(Count) | fly(Town, Town) | sleeper(Town)
+test "a trip is read as it was meant" (drawn: Drawn) {
+  meant = drawn.meant()
+  trip = read(meant.text, today)
+  expect (trip.schedule.departure, trip.schedule.end) == (meant.departure, meant.end)
+  expect trip.schedule.slots.map(slot => (slot.start, slot.end, slot.step.bed))
+    == meant.steps.map(step => (step.start, step.end, step.bed))
+  expect trip.margins.filter_map(margin => margin).map(at => (at.day, at.place?.name, at.is_pinned))
+    == meant.margins.map(at => (at.day, at.place.map(town => copy town.text), at.is_pinned))
 
-// The model is the spec's rules, worked out from the moves and not from their prose.
-test "a trip is read as it was meant" (moves: List<(Move, MayDay?)>) {
-  var text = "Leave Porto on 3 May 2027.", reached = 3, here = Town.porto
-  var margins: List<Text> = ["3 Porto*"], expected = List<(Size, Problem)>()
-  var steps: List<(Int, Int)> = [(3, 3)], follows_stay = false
-  for (move, pin) in moves {
-    paragraph = margins.size
-    start = pin else reached
-    (phrase, nights, place) = match move {
-      :stay(count) => ("{count} nights in {here.text}", Int(count), here)
-      :fly(from, to) => ("Fly from {from.text} to {to.text}", 0, to)
-      :sleeper(to) => ("Overnight train to {to.text}", 1, to)
-    }
-
-    text.add("\n{phrase}{pin.map(number => " on {number} May") else ""}.")
-    if move is :fly(from, _) and from != here {
-      expected.push((paragraph, :not_reached(from.text, here.text)))
-    }
-
-    if start < reached {
-      expected.push((paragraph, :clash(reached - start, may(start), may(reached))))
-    }
-
-    if move is :stay(_) and follows_stay and pin is none { expected.push((paragraph, :may_repeat)) }
-
-    follows_stay = move is :stay(_)
-    (reached, here) = (start + nights, place)
-    steps.push((start, reached))
-    margins.push("{reached} {here.text}{if pin is none { "" } else { "*" }}")
-  }
-
-  expect margins_of(text) == margins
-  found = problems_in(text)
-  expect found.filter(flag => flag.1 is not :gap(..)) == expected
+  found = problems_in(meant.text)
+  expect found.filter(flag => flag.1 is not :gap(..)) == meant.problems
 
   // A night with no bed is in exactly one flagged gap, and any other night is in none.
-  for night in 0..max(reached, 3) + 5 {
-    has_bed = steps.last_where(step => step.0 <= night) is some(step) and night < step.1
-    gaps = found.count(flag => flag.1 is :gap(first, morning) and first <= may(night) < morning)
-    expect gaps == if 3 <= night < reached and not has_bed { 1 } else { 0 }
+  for night in meant.days_around() {
+    gaps = found.count(flag => flag.1 is :gap(first, morning) and first <= night < morning)
+    expect gaps == if meant.bed_at(night) == :nowhere { 1 } else { 0 }
   }
 }

@@ -25,6 +25,7 @@ pub fn by_place(trip: Schedule, positions: [Position]) -> Map<Text, List<Visit>>
 }
 
 // The day of a visit that's closest to this one, which is that same day if the traveler is there.
+// Of two that are as close, it's the later.
 pub fn nearest_day(visits: [Visit], day: Day) -> Day? {
   claim (result is none) == visits.is_empty()
   claim if result is some(nearest) { visits.any(visit => visit.first <= nearest <= visit.last) }
@@ -34,5 +35,7 @@ pub fn nearest_day(visits: [Visit], day: Day) -> Day? {
     }
   }
 
-  visits.map(visit => day.clamp(visit.first, visit.last)).min_by(other => (other - day).abs())
+  visits
+    .map(visit => day.clamp(visit.first, visit.last))
+    .min_by(other => ((other - day).abs(), -other))
 }

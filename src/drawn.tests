@@ -1,0 +1,250 @@
+// Draws whole trips, writes them as prose, and works out what they mean by the spec's rules. The
+// meaning comes from the moves and not from their prose, and uses none of the program's arithmetic.
+import time { Date }
+import ./calendar { Day }
+import ./problem { Problem }
+import ./schedule { Bed }
+
+pub table Town | text: Str {
+  porto        | "Porto"
+  madrid       | "Madrid"
+  rio          | "Rio de Janeiro"
+}
+
+pub type Count = Int where 1 <= it <= 4
+
+pub type Move =
+  | stay(Count, Town?, has_lodging: Bool)
+  | unbooked(Count)
+  | fly(from: Town?, to: Town)
+  | sleeper(Town)
+  | ferry(Count, Town)
+  | leave(Town?)
+  | event(Town?)
+
+// Which of a step's dates are written. An event or a leaving always has its one date.
+pub type Pin = loose | start | end | both
+
+// The pinned day, counted from the departure.
+pub type Offset = Int where -2 <= it <= 17
+
+pub data Sentence { move: Move, pin: Pin, offset: Offset, has_year: Bool, shares_line: Bool }
+pub type Sentences = List<Sentence> where it.size <= 24
+
+pub type Year = Int where 1001 <= it <= 9998
+pub type DaysBefore = Int where 0 <= it <= 30
+
+// The trip leaves some days before the first of a month, so that it often runs over a new year or a
+// leap day. Its first step is always pinned to that day, by either end.
+pub data Drawn { year: Year, month: time.Month, days_before: DaysBefore, sentences: Sentences }
+
+// `origin` is the place that it says it leaves, and `before` and `place` are where the traveler is.
+pub data Step {
+  paragraph: Size,
+  sentence: Text,
+  bed: Bed,
+  start: Day,
+  end: Day,
+  is_pinned: Bool,
+  has_lodging: Bool,
+  origin: Town?,
+  before: Town?,
+  place: Town?,
+}
+
+pub data Event { paragraph: Size, sentence: Text, day: Day, place: Town? }
+pub data Margin { day: Day, place: Town?, is_pinned: Bool }
+
+pub data Meant {
+  text: Text = "",
+  departure: Day,
+  end: Day,
+  steps: List<Step> = [],
+  events: List<Event> = [],
+  margins: List<Margin> = [],
+  // Each with its paragraph. These are all the problems but the gaps.
+  problems: List<(Size, Problem)> = [],
+}
+
+pub fn Drawn.meant(self) -> Meant {
+  first = Date { year: @year, month: @month, day: 1 }
+  departure = first.day_number() - @days_before
+  var meant = Meant { departure, end: departure }
+  for sentence in @sentences { meant.add(sentence) }
+
+  if meant.steps.is_empty() {
+    meant.add(Sentence {
+      move: :leave(:porto),
+      pin: :start,
+      offset: 0,
+      has_year: true,
+      shares_line: false,
+    })
+  }
+
+  for event in copy meant.events {
+    if meant.event_problem(event) is some(found) { meant.problems.push((event.paragraph, found)) }
+  }
+
+  meant.problems.sort_by(problem => problem.0)
+  meant
+}
+
+// The step in whose dates this night is spent. It's the last one to have begun, if that isn't over.
+pub fn Meant.step_at(self, night: Int) -> Size? {
+  index = try @steps.find_last_where(step => step.start <= night)
+  if @departure <= night < min(@end, @steps[index].end) { index } else { none }
+}
+
+// It's none if the night isn't one of the trip's.
+pub fn Meant.bed_at(self, night: Int) -> Bed? {
+  if night < @departure or night >= @end { return none }
+  @step_at(night).map(index => @steps[index].bed) else :nowhere
+}
+
+// Every day that's written in a drawn trip, or that it reaches, and a few on each side.
+pub fn Meant.days_around(self) -> List<Day> {
+  last = max(@steps.map(step => step.end).max() else @departure, @departure + 17)
+  List.filled_by(last - @departure + 10, index => @departure - 5 + index)
+}
+
+fn Meant.add(edit self, sentence: Sentence) {
+  here = @margins.last()?.place
+  if @margins.is_empty() or not sentence.shares_line {
+    if not @margins.is_empty() { @text.add("\n") }
+    @margins.push(Margin { day: @end, place: here, is_pinned: false })
+  } else {
+    @text.add(" ")
+  }
+
+  paragraph = @margins.size - 1
+  if sentence.move is :event(town) {
+    day = @departure + sentence.offset
+    words = "Opera{after(" in", town)} on {written(day, sentence.has_year)}."
+    @text.add(words)
+    @events.push(Event { paragraph, sentence: words, day, place: town else here })
+    @margins[paragraph].is_pinned = true
+    return
+  }
+
+  step = @next_step(sentence, paragraph, here)
+  for problem in take @step_problems(step) { @problems.push((paragraph, problem)) }
+  @text.add(step.sentence)
+  @margins[paragraph] = Margin {
+    day: step.end,
+    place: step.place,
+    is_pinned: step.is_pinned or @margins[paragraph].is_pinned,
+  }
+
+  @end = step.end
+  @steps.push(step)
+}
+
+fn Meant.next_step(self, sentence: Sentence, paragraph: Size, here: Town?) -> Step {
+  (phrase, bed, nights, origin, goal) = described(sentence.move)
+  is_first = @steps.is_empty()
+  is_leaving = sentence.move is :leave(_)
+  pin: Pin = if is_leaving or is_first and sentence.pin is :loose { :start } else { sentence.pin }
+  start = if is_first or pin is :loose { @end } else { @departure + sentence.offset }
+  has_year = is_first or sentence.has_year
+  (first, last) = (written(start, has_year), written(start + nights, has_year))
+  dates = match (pin, bed) {
+    (:loose, _) => ""
+    (:start, _) => " on {first}"
+    (:end, :journey) => ", landing on {last}"
+    (:end, _) => " until {last}"
+    (:both, :journey) => " on {first}, arriving on {last}"
+    (:both, _) => " from {first} until {last}"
+  }
+
+  Step {
+    paragraph,
+    sentence: "{phrase}{dates}.",
+    bed,
+    start,
+    end: start + nights,
+    is_pinned: pin is not :loose,
+    has_lodging: sentence.move is :stay(_, _, true),
+    origin,
+    before: here,
+    place: goal else here else origin,
+  }
+}
+
+// A step's words, its bed, its nights, and the places that it names to leave and to reach.
+fn described(move: Move) -> (Text, Bed, Int, Town?, Town?) {
+  match move {
+    :stay(count, town, has_lodging) => {
+      lodging = if has_lodging { " at the Ritz" } else { "" }
+      ("{count} nights{after(" in", town)}{lodging}", :stay, count, none, town)
+    }
+    :unbooked(count) => ("{count} nights to be arranged", :nowhere, count, none, none)
+    :fly(from, to) => ("Fly{after(" from", from)} to {to.text}", :journey, 0, from, to)
+    :sleeper(to) => ("Overnight train to {to.text}", :journey, 1, none, to)
+    :ferry(count, to) => ("A {count}-night ferry to {to.text}", :journey, count, none, to)
+    :leave(town) => ("Leave{after("", town)}", :nowhere, 0, town, none)
+    :event(_) => panic("an event isn't a step")
+  }
+}
+
+fn after(word: Str, town: Town?) -> Text { town.map(found => "{word} {found.text}") else "" }
+
+fn written(day: Day, has_year: Bool) -> Text {
+  date = Date.from_day_number(day)
+  "{date.day} {time.month_names[date.month - 1]}{if has_year { " {date.year}" } else { "" }}"
+}
+
+// What's wrong with this next step.
+fn Meant.step_problems(self, step: Step) -> List<Problem> {
+  var found = List<Problem>()
+  if step.before is some(here) {
+    if step.origin is some(origin) and origin != here {
+      found.push(:not_reached(origin.text, here.text))
+    }
+
+    if step.bed is :stay and step.place is some(place) and place != here {
+      found.push(:no_journey(here.text, place.text))
+    }
+  }
+
+  if step.start < @end { found.push(:clash(@end - step.start, step.start, @end)) }
+  if step.bed is :stay and not (step.is_pinned or step.has_lodging) and @ends_in_stay(step.place) {
+    found.push(:may_repeat)
+  }
+
+  found
+}
+
+// Whether the last stay is in this place, with no journey or gap since.
+fn Meant.ends_in_stay(self, place: Town?) -> Bool {
+  last = @steps.find_last_where(step => step.bed is :stay) else return false
+  @steps[last].place == place and every index in last + 1..@steps.size {
+    @steps[index].bed is :nowhere
+      and @steps[index].end <= min(@steps[index].start, @steps[index - 1].end)
+  }
+}
+
+// The traveler is in a step's place on the day that it gets there, and from then on until a later
+// step begins or the trip ends.
+fn Meant.is_in(self, town: Town, day: Day) -> Bool {
+  if day == @departure and @steps[0].origin == town { return true }
+  any index in 0..@steps.size {
+    step = @steps[index]
+    arrives = if step.bed is :journey { step.end } else { step.start }
+    is_still_there = arrives < day <= @end and @steps[index + 1..].all(later => day <= later.start)
+    step.place == town and (day == arrives or is_still_there)
+  }
+}
+
+fn Meant.event_problem(self, event: Event) -> Problem? {
+  days = @days_around().filter(day => if event.place is some(town) {
+    @is_in(town, day)
+  } else {
+    day == @departure or @departure < day <= @end
+  })
+
+  name = event.place.map(town => copy town.text)
+  nearest = days.min_by(day => ((day - event.day).abs(), -day)) else return :never_visited(try name)
+  if nearest == event.day { return none }
+  :missed_event((nearest - event.day).abs(), event.day, nearest, name)
+}
