@@ -1,3 +1,4 @@
+import ./drawn { Drawn, Meant, Town, shown }
 import ./helpers { iberia, today }
 
 fn sheet_of(text: Str) -> Text { sheet.printed(lines(trip.read(text, today))) }
@@ -36,4 +37,60 @@ test "gaps are in the totals" {
   expect sheet_of(iberia.replace("Three nights", "One night"))
     .replace("\n", " ")
     .contains("6 nights: 3 in stays, 1 traveling, 2 with nowhere to sleep.")
+}
+
+fn town_name(town: Town?) -> Text { town.map(found => copy found.text) else "?" }
+
+// The table of stays or of journeys, with one space between its columns.
+fn table_of(meant: Meant, bed: schedule.Bed) -> List<Text> {
+  var rows = List<Text>()
+  for index, step in meant.steps {
+    if step.bed != bed { continue }
+    name = if bed is :stay {
+      "{town_name(step.place)}{if step.has_lodging { ", Ritz" } else { "" }}"
+    } else {
+      "{town_name(step.origin else step.before)} to {town_name(step.place)}"
+    }
+
+    lost = meant.days_around()
+      .count(night => step.start <= night < step.end and meant.step_at(night) != index)
+    remark = match (step.is_pinned, lost) {
+      (false, 0) => ""
+      (true, 0) => " pinned"
+      (false, _) => " {lost} in a clash"
+      (true, _) => " pinned, {lost} in a clash"
+    }
+
+    rows.push("{name} {shown(step.start)} {shown(step.end)} {step.end - step.start}{remark}")
+  }
+
+  if rows.is_empty() { return [] }
+  rows.insert(
+    0,
+    if bed is :stay { "Place Check-in Checkout Nights" } else { "Route Leaves Arrives Nights" },
+  )
+  rows
+}
+
+test "the sheet has each booking's own dates, the totals and every problem" (drawn: Drawn) {
+  meant = drawn.meant()
+  found = trip.read(meant.text, today)
+  all = lines(found)
+  expect all.filter(line => line.tone is :table).map(line => line.text.words().list().join(" "))
+    == table_of(meant, :stay) + table_of(meant, :journey)
+
+  (bed, how) = each(
+    (schedule.Bed.stay, "in stays"),
+    (schedule.Bed.journey, "traveling"),
+    (schedule.Bed.nowhere, "with nowhere to sleep"),
+  )
+  count = meant.days_around().count(night => meant.bed_at(night) == bed)
+  expect if count == 0 {
+    not all[0].text.contains(how)
+  } else {
+    all[0].text.contains(" {count} {how}")
+  }
+
+  expect all.filter(line => line.tone is :problem).map(line => line.text)
+    == found.flags.map(flag => "Line {flag.paragraph + 1}: {flag.problem.message(meant.departure)}")
 }

@@ -40,7 +40,6 @@ pub data Drawn { year: Year, month: time.Month, days_before: DaysBefore, sentenc
 
 // `origin` is the place that it says it leaves, and `before` and `place` are where the traveler is.
 pub data Step {
-  paragraph: Size,
   sentence: Text,
   bed: Bed,
   start: Day,
@@ -52,7 +51,7 @@ pub data Step {
   place: Town?,
 }
 
-pub data Event { paragraph: Size, sentence: Text, day: Day, place: Town? }
+pub data Event { paragraph: Size, day: Day, place: Town? }
 pub data Margin { day: Day, place: Town?, is_pinned: Bool }
 
 pub data Meant {
@@ -62,6 +61,8 @@ pub data Meant {
   steps: List<Step> = [],
   events: List<Event> = [],
   margins: List<Margin> = [],
+  // Each sentence, and the day on which it happens.
+  sentences: List<(Day, Text)> = [],
   // Each with its paragraph. These are all the problems but the gaps.
   problems: List<(Size, Problem)> = [],
 }
@@ -108,6 +109,16 @@ pub fn Meant.days_around(self) -> List<Day> {
   List.filled_by(last - @departure + 10, index => @departure - 5 + index)
 }
 
+// As in "Mon 3 May".
+pub fn shown(day: Day) -> Text {
+  date = Date.from_day_number(day)
+  weekday = ["Thu", "Fri", "Sat", "Sun", "Mon", "Tue", "Wed"][day.floor_mod(7)]
+  "{weekday} {date.day} {time.month_names[date.month - 1][..3]}"
+}
+
+// As in " in Porto", or nothing if there's no town.
+pub fn after(word: Str, town: Town?) -> Text { town.map(found => "{word} {found.text}") else "" }
+
 fn Meant.add(edit self, sentence: Sentence) {
   here = @margins.last()?.place
   if @margins.is_empty() or not sentence.shares_line {
@@ -122,14 +133,16 @@ fn Meant.add(edit self, sentence: Sentence) {
     day = @departure + sentence.offset
     words = "Opera{after(" in", town)} on {written(day, sentence.has_year)}."
     @text.add(words)
-    @events.push(Event { paragraph, sentence: words, day, place: town else here })
+    @sentences.push((day, words))
+    @events.push(Event { paragraph, day, place: town else here })
     @margins[paragraph].is_pinned = true
     return
   }
 
-  step = @next_step(sentence, paragraph, here)
+  step = @next_step(sentence, here)
   for problem in take @step_problems(step) { @problems.push((paragraph, problem)) }
   @text.add(step.sentence)
+  @sentences.push((step.start, step.sentence))
   @margins[paragraph] = Margin {
     day: step.end,
     place: step.place,
@@ -140,7 +153,7 @@ fn Meant.add(edit self, sentence: Sentence) {
   @steps.push(step)
 }
 
-fn Meant.next_step(self, sentence: Sentence, paragraph: Size, here: Town?) -> Step {
+fn Meant.next_step(self, sentence: Sentence, here: Town?) -> Step {
   (phrase, bed, nights, origin, goal) = described(sentence.move)
   is_first = @steps.is_empty()
   is_leaving = sentence.move is :leave(_)
@@ -158,7 +171,6 @@ fn Meant.next_step(self, sentence: Sentence, paragraph: Size, here: Town?) -> St
   }
 
   Step {
-    paragraph,
     sentence: "{phrase}{dates}.",
     bed,
     start,
@@ -186,8 +198,6 @@ fn described(move: Move) -> (Text, Bed, Int, Town?, Town?) {
     :event(_) => panic("an event isn't a step")
   }
 }
-
-fn after(word: Str, town: Town?) -> Text { town.map(found => "{word} {found.text}") else "" }
 
 fn written(day: Day, has_year: Bool) -> Text {
   date = Date.from_day_number(day)

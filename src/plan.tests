@@ -1,4 +1,5 @@
 import time
+import ./drawn { Drawn, Meant, after, shown }
 import ./helpers { iberia, today }
 
 fn plan_of(text: Str) -> Text { printed(trip.read(text, today)) }
@@ -70,3 +71,65 @@ test "the plan has one line for each night" (first: u8, pin: time.Day, second: u
 }
 
 test "an empty text has an empty plan" { expect plan_of("") == "" }
+
+fn texts(lines: [Line], tone: sheet.Tone) -> List<Text> {
+  lines.filter(line => line.tone == tone).map(line => line.text)
+}
+
+// What the plan should add to the adviser's words on this day: what ends, and then the night's bed.
+fn beds_on(meant: Meant, day: Day) -> List<Text> {
+  var lines = List<Text>()
+  if meant.step_at(day - 1) is some(index) and meant.step_at(day) != index {
+    step = meant.steps[index]
+    place = after(" in", step.place)
+    if step.bed is :stay {
+      lines.push("Check out{if step.has_lodging { " of Ritz" } else { "" }}{place}.")
+    }
+
+    if step.bed is :journey and step.end == day { lines.push("Arrive{place}.") }
+  }
+
+  step = meant.steps[meant.step_at(day) else return lines]
+  nights = step.end - step.start
+  count = if nights > 1 { " ({day - step.start + 1} of {nights})" } else { "" }
+  lodging = if step.has_lodging { " at Ritz" } else { "" }
+  match step.bed {
+    :stay => lines.push("Night{lodging}{after(" in", step.place)}{count}.")
+    :journey => lines.push("Night on the way{after(" to", step.place)}{count}.")
+    :nowhere => {}
+  }
+
+  lines
+}
+
+test "each day of the plan has its own date, words, bed and clashes" (drawn: Drawn) {
+  meant = drawn.meant()
+  found = trip.read(meant.text, today)
+  plan = Plan(found)
+  days = meant.days_around().filter(
+    day => meant.departure <= day <= meant.end or meant.sentences.any(said => said.0 == day)
+  )
+  expect plan.section_count() == days.size + 1
+
+  for index, day in days {
+    lines = plan.section(found, index + 1)
+    is_in_trip = meant.departure <= day <= meant.end
+    label = if is_in_trip { "Day {day - meant.departure + 1}" } else { "Outside the trip" }
+    expect texts(lines, :heading) == ["{label}: {shown(day)} {time.Date.from_day_number(day).year}"]
+    expect texts(lines, :plain).join(" ").trim()
+      == meant.sentences.filter(said => said.0 == day).map(said => said.1).join(" ")
+    expect texts(lines, :derived) == beds_on(meant, day)
+
+    var warnings = meant.problems.filter_map(((_, problem)) => match problem {
+      :clash(count, pin, _) | :missed_event(count, pin, _, _) if pin == day =>
+        "! Clash of {count.with_noun("day", "days")}"
+      else => none
+    })
+
+    if meant.bed_at(day) == :nowhere { warnings.push("! Nowhere to sleep tonight.") }
+    expect texts(lines, :problem).map(text => copy text.cut(':').0) == warnings
+  }
+
+  has_gap = days.any(day => meant.bed_at(day) == :nowhere)
+  expect printed(found).contains("This is a draft") == (has_gap or not meant.problems.is_empty())
+}
