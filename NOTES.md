@@ -26,6 +26,7 @@
 - A journey's length in a part of a stay adds nothing, and is flagged: in "four nights in Lisbon, including one night on the train to Madrid", the journey is listed with no night.
 - A date in a part of a stay that isn't counted is an event, and doesn't pin the stay.
 - Any other date is an event. It takes no night and moves nothing. It's in the place that it names after "in", or else where the trip has got to in the text, and it clashes if the traveler isn't there that day.
+- For an event, the traveler is in a place from the day that they get there to the day that they leave it, and in the place that they first leave from the departure day on. An event halfway between two visits is measured against the later.
 - An arrival that says both "the next day" and "+2" takes two nights. "One day later" is "a day later".
 - The trip ends when its last step does. A pinned booking or an event outside the trip is listed on its own date, and its nights aren't counted.
 - Days aren't nights: "three days in Porto" is flagged and not counted, as are "a few nights" and "2-3 nights". A date such as 3/5/2027 is flagged and pins nothing. A weekday that doesn't match its date is flagged, and one with no date isn't read.

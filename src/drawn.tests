@@ -235,14 +235,15 @@ fn Meant.ends_in_stay(self, place: Town?) -> Bool {
 }
 
 // The traveler is in a step's place on the day that it gets there, and from then on until a later
-// step begins or the trip ends.
+// step begins or the trip ends. Until a place is named, they're in the one that they first leave.
 fn Meant.is_in(self, town: Town, day: Day) -> Bool {
-  if day == @departure and @steps[0].origin == town { return true }
+  start = @steps.first_where(step => step.place is not none)?.origin
+  if day == @departure and start == town { return true }
   any index in 0..@steps.size {
     step = @steps[index]
     arrives = if step.bed is :journey { step.end } else { step.start }
     is_still_there = arrives < day <= @end and @steps[index + 1..].all(later => day <= later.start)
-    step.place == town and (day == arrives or is_still_there)
+    (step.place else start) == town and (day == arrives or is_still_there)
   }
 }
 

@@ -225,13 +225,16 @@ fn Trip.flag_gaps(edit self) {
   }
 }
 
-fn Trip.check_events(edit self) {
-  var known = visits.by_place(@schedule, @steps.map(index => @entries[index].position))
-  if @steps.first() is some(first) and @entries[first].clause.origin is some(name) {
-    day = @schedule.slots[0].start
-    known.get_or_insert(Place(name).key, []).push(Visit { first: day, last: day })
-  }
+// Where the traveler is before the first step that has a place.
+fn Trip.starting_place(self) -> Place? {
+  entry =
+    try @entries.first_where(each => each.slot is not none and each.position.after is not none)
+  entry.position.before else entry.clause.origin.map(name => Place(name))
+}
 
+fn Trip.check_events(edit self) {
+  places = @steps.map(index => @entries[index].position.after)
+  known = visits.by_place(@schedule, @starting_place(), places)
   for index in 0..@entries.size {
     if bed_of(@entries[index].clause.kind) is not none { continue }
     var problems = List<Problem>()

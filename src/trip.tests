@@ -97,6 +97,16 @@ test "an event is missed if a pinned booking takes the traveler away first" {
     == [(0, :missed_event(1, may(7), may(6), "Porto")), (1, :clash(2, may(6), may(8)))]
 }
 
+test "the traveler is in the place that they first leave, though the first step doesn't name it" {
+  opening = each("Leave on 3 May 2027.", "Day trip from London to Bath. Leave on 3 May 2027.")
+  expect problems_in("{opening} Fly from London to Porto. Lunch in London on 3 May.") == []
+
+  text = "{opening} Two nights. Fly from London to Porto. Lunch in London on 5 May."
+  expect problems_in(text) == []
+  expect problems_in(text.replace("5 May", "6 May"))
+    == [(0, :missed_event(1, may(6), may(5), "London"))]
+}
+
 test "an event halfway between two visits is measured against the later" {
   text = "Fly to Rio on 3 May 2027. Fly to Porto. Two nights. Fly to Rio. Samba in Rio on 4 May."
   expect problems_in(text) == [(0, :missed_event(1, may(4), may(5), "Rio"))]
