@@ -21,7 +21,7 @@
 - A night that two bookings claim goes to the one that's written later. Both keep their dates, and the clash is flagged.
 - A stay in a new place with no journey to it is counted, and the trip goes on from there, but the missing journey is flagged.
 - The departure day is the date of the first step that has one, if no nights come before it. With none, dates count from today. With no year, it's the next such day. Both are flagged.
-- Any other date with no year is the one within half a year of the departure day. A date shows its year only when it's further away than that.
+- Any other date with no year is the one within half a year of the date that gives the departure day, so that lengthening a first stay "until 5 May" can't change its year. A date shows its year only when it's over half a year from the departure day.
 - A date pins the step in its own clause, by its start or, after "until" or a journey's "arriving" or "landing", by its end. A stay with two dates needs no count of nights. A date by itself makes the trip go on from that day.
 - A journey's length in a part of a stay adds nothing, and is flagged: in "four nights in Lisbon, including one night on the train to Madrid", the journey is listed with no night.
 - A date in a part of a stay that isn't counted is an event, and doesn't pin the stay.

@@ -1,5 +1,5 @@
 // Turns the dates that are written in a clause into days. A pin depends only on its own clause and
-// on the year that the departure implies, so no stay's length can move it.
+// on the year that the trip's first date implies, so no stay's length can move it.
 import ./calendar { Day }
 import ./clause { Clause, Dated }
 import ./problem { Problem }

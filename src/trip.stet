@@ -29,6 +29,8 @@ pub data Margin { day: Day, place: Place?, is_pinned: Bool }
 pub type Trip {
   pub readonly paragraphs: List<Paragraph>,
   pub readonly schedule: Schedule,
+  // The date from which one with no year takes its own.
+  near: Day,
   pub readonly entries: List<Entry> = [],
   // For each slot of the schedule, the position of its entry.
   steps: List<Size> = [],
@@ -55,8 +57,8 @@ pub fn read(text: Str, today: Day) -> Trip {
   }
 
   var flags = doubts
-  departure = departure_day(entries, today, edit flags)
-  var trip = Trip { paragraphs, schedule: Schedule.new(departure), entries, flags }
+  (departure, near) = departure_day(entries, today, edit flags)
+  var trip = Trip { paragraphs, schedule: Schedule.new(departure), near, entries, flags }
   for index in 0..trip.entries.size {
     trip.check_route(index)
     trip.add_step(index)
@@ -132,15 +134,16 @@ fn legs(clauses: [Clause]) -> List<Leg> {
   })
 }
 
-// The departure day is that of the first step with a date, unless nights come before it.
-fn departure_day(entries: [Entry], today: Day, edit flags: List<Flag>) -> Day {
+// The departure day is that of the first step with a date, unless nights come before it. That
+// date is returned too, since unlike the departure it stays put when a stay "until" it grows.
+fn departure_day(entries: [Entry], today: Day, edit flags: List<Flag>) -> (Day, Day) {
   steps = entries.filter(entry => bed_of(entry.clause.kind) is not none)
   for Entry { paragraph, clause: said, .. } in steps {
     var reported_later = List<Problem>()
     if said.dates.first() is some(dated) and dated.date.upcoming(today) is some(near) {
       if timing.of_step(said, near, edit reported_later)?.pin is some(day) {
         if dated.date.year is none { flags.push(Flag { paragraph, problem: :no_year(day) }) }
-        return day
+        return (day, near)
       }
     }
 
@@ -151,7 +154,7 @@ fn departure_day(entries: [Entry], today: Day, edit flags: List<Flag>) -> Day {
     flags.push(Flag { paragraph: entry.paragraph, problem: :no_departure(today) })
   }
 
-  today
+  (today, today)
 }
 
 fn Trip.flag(edit self, entry: Size, take problem: Problem) {
@@ -173,7 +176,7 @@ fn Trip.check_route(edit self, index: Size) {
 fn Trip.add_step(edit self, index: Size) {
   bed = bed_of(@entries[index].clause.kind) else return
   var problems = List<Problem>()
-  if timing.of_step(@entries[index].clause, @schedule.departure, edit problems) is some(found) {
+  if timing.of_step(@entries[index].clause, @near, edit problems) is some(found) {
     {
       @schedule.add(Step { nights: found.nights, bed, pin: found.pin })
       slot = @schedule.slots[@steps.size]
@@ -238,7 +241,7 @@ fn Trip.check_events(edit self) {
   for index in 0..@entries.size {
     if bed_of(@entries[index].clause.kind) is not none { continue }
     var problems = List<Problem>()
-    days = timing.resolve(@entries[index].clause.dates, @schedule.departure, edit problems)
+    days = timing.resolve(@entries[index].clause.dates, @near, edit problems)
     for (day, _) in days {
       if @event_problem(@entries[index], day, known) is some(found) { problems.push_unique(found) }
     }

@@ -69,6 +69,17 @@ test "a trip can run into the next year" {
   expect trip.flags == [] and trip.schedule.end == day("2028-01-02")
 }
 
+test "a date with no year keeps the same one, however long the first stay grows" {
+  nights = each(2, 3, 400)
+  trip = read("{nights} nights until 5 May 2027. Fly to Rome on 2 Nov. Opera on 2 Nov.", today)
+  expect trip.schedule.slots[1].start == day("2027-11-02")
+  expect trip.entries[2].event_day == day("2027-11-02")
+}
+
+test "a long first stay with no year ends on the next such day" {
+  expect problems_in("200 nights in Porto until 3 December.") == [(0, :no_year(may(17)))]
+}
+
 test "a stay that's too long for the calendar is flagged" {
   expect problems_in("Leave on 3 May 2027. 9999999 nights.") == [(0, :past_calendar)]
 }
