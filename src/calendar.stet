@@ -5,7 +5,8 @@ import zone
 // A count of days from 1 January 1970. A night is known by the day on which it begins.
 pub type Day = time.DayNumber
 
-// 31 December 9999, where the calendar ends.
+// 1 January of the year 0 and 31 December 9999, where the calendar begins and ends.
+pub const first_day = -719_528
 pub const last_day = 2_932_896
 
 pub const half_year = 183

@@ -43,8 +43,18 @@ pub fn is_month_or_weekday(word: Str) -> Bool {
   weekdays.has(word) or time.month_names.any(name => name.equals_no_case_ascii(word))
 }
 
+spec fn Written.names(self, date: Date) -> Bool {
+  date.day == @day and date.month == @month and date.year == (@year else date.year)
+}
+
 // With no year, it's the one within half a year of `near`. It's none if there's no such date.
 pub fn Written.nearest(self, near: Day) -> Day? {
+  claim if result is some(day) {
+    @names(Date.from_day_number(day)) and (@year is not none or (day - near).abs() <= half_year)
+  }
+
+  claim if @year is some(year) { (result is none) == (Date.of(year, @month, @day) is none) }
+
   if @year is some(year) { return @in_year(year) }
   around = Date.from_day_number(near).year
   [around + 1, around, around - 1]
