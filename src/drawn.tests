@@ -28,7 +28,14 @@ pub type Pin = loose | start | end | both
 // The pinned day, counted from the departure.
 pub type Offset = Int where -2 <= it <= 17
 
-pub data Sentence { move: Move, pin: Pin, offset: Offset, has_year: Bool, shares_line: Bool }
+pub data Sentence {
+  move: Move,
+  pin: Pin = :start,
+  offset: Offset = 0,
+  has_year: Bool = false,
+  shares_line: Bool = false,
+}
+
 pub type Sentences = List<Sentence> where it.size <= 24
 
 pub type Year = Int where 1001 <= it <= 9998
@@ -67,21 +74,15 @@ pub data Meant {
   problems: List<(Size, Problem)> = [],
 }
 
-pub fn Drawn.meant(self) -> Meant {
+// `ending` is written after the drawn sentences.
+pub fn Drawn.meant(self, ending: [Sentence] = []) -> Meant {
   first = Date { year: @year, month: @month, day: 1 }
   departure = first.day_number() - @days_before
   var meant = Meant { departure, end: departure }
   for sentence in @sentences { meant.add(sentence) }
 
-  if meant.steps.is_empty() {
-    meant.add(Sentence {
-      move: :leave(:porto),
-      pin: :start,
-      offset: 0,
-      has_year: true,
-      shares_line: false,
-    })
-  }
+  if meant.steps.is_empty() { meant.add(Sentence { move: :leave(:porto) }) }
+  for sentence in ending { meant.add(sentence) }
 
   for event in copy meant.events {
     if meant.event_problem(event) is some(found) { meant.problems.push((event.paragraph, found)) }

@@ -88,6 +88,10 @@ pub fn Slot.clash_days(self) -> Size {
 
 spec fn days_late(slot: Slot) -> Int { max(slot.reached - slot.start, 0) }
 
+pub spec fn Schedule.has_no_clash(self) -> Bool {
+  every slot in @slots { days_late(slot) == 0 }
+}
+
 // How the night that begins on this day is spent, or none if it isn't a night of the trip.
 pub fn Schedule.night_of(self, day: Day) -> Night? {
   claim (result is not none) == (@departure <= day < @end)
@@ -117,7 +121,7 @@ pub proof fn no_overlap_is_hidden(trip: Schedule, first: Size, second: Size) {
 // In a trip with no clash, every night of a step is counted as that step's.
 pub proof fn booked_nights_are_counted(trip: Schedule, index: Size, day: Day) {
   require index < trip.slots.size and trip.slots[index].start <= day < trip.slots[index].end
-  require every slot in trip.slots { days_late(slot) == 0 }
+  require trip.has_no_clash()
   claim trip.night_of(day) is some(night)
     and night.slot == index
     and night.bed == trip.slots[index].step.bed
@@ -125,9 +129,10 @@ pub proof fn booked_nights_are_counted(trip: Schedule, index: Size, day: Day) {
   if index > 0 { in_order(trip, 0, index) }
 }
 
-proof fn in_order(trip: Schedule, first: Size, second: Size) {
+// In a trip with no clash, each step is over before any later one begins.
+pub proof fn in_order(trip: Schedule, first: Size, second: Size) {
   require first < second < trip.slots.size
-  require every slot in trip.slots { days_late(slot) == 0 }
+  require trip.has_no_clash()
   claim trip.slots[first].end <= trip.slots[second].reached
 
   if first + 1 < second { in_order(trip, first, second - 1) }

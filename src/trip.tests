@@ -1,4 +1,4 @@
-import ./drawn { Drawn }
+import ./drawn { Drawn, Sentence, Town }
 import ./helpers { day, iberia, may, today }
 
 fn problems_in(text: Str) -> List<(Size, Problem)> {
@@ -140,4 +140,14 @@ test "a trip is read as it was meant" (drawn: Drawn) {
     gaps = found.count(flag => flag.1 is :gap(first, morning) and first <= night < morning)
     expect gaps == if meant.bed_at(night) == :nowhere { 1 } else { 0 }
   }
+}
+
+test "an event on any day is flagged just when the traveler isn't in its place" (drawn: Drawn) {
+  var operas = List<Sentence>()
+  for town in Town.all {
+    for offset in -2..=17 { operas.push(Sentence { move: :event(town), offset }) }
+  }
+
+  meant = drawn.meant(operas)
+  expect problems_in(meant.text).filter(flag => flag.1 is not :gap(..)) == meant.problems
 }

@@ -7,10 +7,37 @@ import ./schedule { Schedule }
 // The first and last days in a place. One can be in two places on the day of a journey.
 pub data Visit { first: Day, last: Day } where first <= last
 
+// The traveler is where a step leaves them on the day that it gets there, and from then on until a
+// later step begins or the trip ends.
+pub spec fn is_after_step(trip: Schedule, index: Int, day: Int) -> Bool {
+  slot = trip.slots.get(index) else return false
+  arrives = if slot.step.bed is :journey { slot.end } else { slot.start }
+  day == arrives
+    or arrives < day <= trip.end
+      and every later in index + 1..trip.slots.size { day <= trip.slots[later].start }
+}
+
+// Whether the traveler spends a part of this day in the place with this key. They're in `start` on
+// the departure day, and until a step has a place.
+pub spec fn is_in(trip: Schedule, start: Place?, places: [Place?], key: Text, day: Int) -> Bool {
+  start?.key == key and day == trip.departure or any index in 0..places.size {
+    (places[index] else start)?.key == key and is_after_step(trip, index, day)
+  }
+}
+
+pub spec fn has_day(known: Map<Text, List<Visit>>, key: Text, day: Int) -> Bool {
+  known.get(key) is some(visits) and visits.any(visit => visit.first <= day <= visit.last)
+}
+
 // The visits to each place, by its key. The trip sets out from `start`, and `places` has the one in
 // which each slot of the schedule leaves the traveler.
 pub fn by_place(trip: Schedule, start: Place?, places: [Place?]) -> Map<Text, List<Visit>> {
   require places.size == trip.slots.size
+  claim every key: Text {
+    every day: Day {
+      has_day(result, key, day) == is_in(trip, start, places, key, day)
+    }
+  }
 
   var visits = Map<Text, List<Visit>>(), leaves = trip.end
   if start is some(place) {
@@ -18,6 +45,19 @@ pub fn by_place(trip: Schedule, start: Place?, places: [Place?]) -> Map<Text, Li
   }
 
   for index, slot in reverse trip.slots {
+    invariant leaves <= trip.end
+      and every later in index..places.size { leaves <= trip.slots[later].start }
+    invariant leaves == trip.end
+      or any later in index..places.size { leaves == trip.slots[later].start }
+    invariant every key: Text {
+      every day: Day {
+        has_day(visits, key, day)
+          == (start?.key == key and day == trip.departure or any done in index..places.size {
+            (places[done] else start)?.key == key and is_after_step(trip, done, day)
+          })
+      }
+    }
+
     first = if slot.step.bed is :journey { slot.end } else { slot.start }
     if (places[index] else start) is some(place) {
       visits.get_or_insert(place.key, []).push(Visit { first, last: max(first, leaves) })
@@ -43,4 +83,57 @@ pub fn nearest_day(visits: [Visit], day: Day) -> Day? {
   visits
     .map(visit => day.clamp(visit.first, visit.last))
     .min_by(other => ((other - day).abs(), -other))
+}
+
+// An event during a stay is never missed: in a trip with no clash, the traveler is in a stay's
+// place from its check-in to its checkout.
+pub proof fn is_there_for_a_stay(
+  trip: Schedule,
+  start: Place?,
+  places: [Place?],
+  index: Size,
+  day: Day,
+) {
+  require index < places.size == trip.slots.size and trip.has_no_clash()
+
+  spec slot = trip.slots[index]
+
+  require slot.step.bed is :stay and slot.start <= day <= slot.end
+
+  claim if places[index] is some(place) { is_in(trip, start, places, place.key, day) }
+
+  prove every later in index + 1..places.size { day <= trip.slots[later].start } by {
+    schedule.in_order(trip, index, later)
+  }
+
+  if index + 1 < places.size { schedule.in_order(trip, index, places.size - 1) }
+  prove is_after_step(trip, index, day)
+}
+
+// An event elsewhere never passes: in a trip with no clash, the traveler is in no other place in
+// the middle of a stay, and in none at all in the middle of a journey.
+pub proof fn is_nowhere_else(
+  trip: Schedule,
+  start: Place?,
+  places: [Place?],
+  index: Size,
+  key: Text,
+  day: Day,
+) {
+  require index < places.size == trip.slots.size and trip.has_no_clash()
+
+  spec slot = trip.slots[index]
+
+  require slot.start < day < slot.end and is_in(trip, start, places, key, day)
+
+  claim slot.step.bed is not :journey and (places[index] else start)?.key == key
+
+  if index > 0 { schedule.in_order(trip, 0, index) }
+  prove every earlier in 0..index { not is_after_step(trip, earlier, day) } by {
+    schedule.in_order(trip, earlier, index)
+  }
+
+  prove every later in index + 1..places.size { not is_after_step(trip, later, day) } by {
+    schedule.in_order(trip, index, later)
+  }
 }
