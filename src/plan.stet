@@ -2,10 +2,11 @@
 // spent.
 import unicode
 import ./calendar { Day }
+import ./entry { Entry }
 import ./outline
 import ./schedule { Night }
 import ./sheet { Line }
-import ./trip { Entry, Trip }
+import ./trip { Trip }
 import ./words
 
 // A plan is made of sections, so that the screen need only lay out those that it shows. The first
@@ -79,7 +80,8 @@ fn passage_days(trip: Trip, count: Size, entries: [Entry], latest: Day?) -> List
   var days = List<Day?>()
   days.grow_to(count, none)
   for entry in entries {
-    days[entry.passage] = entry.slot.map(at => trip.schedule.slots[at].start) else entry.event_day
+    days[entry.passage] =
+      entry.slot.map(at => trip.schedule.slots[at].start) else entry.event_days.first()
   }
 
   var current = days.filter_map(day => day).first() else latest

@@ -25,6 +25,10 @@ pub type Problem =
 // A problem, and the paragraph under which it's shown.
 pub data Flag { paragraph: Size, problem: Problem }
 
+pub fn flag_all(edit flags: List<Flag>, paragraph: Size, take problems: List<Problem>) {
+  for problem in take problems { flags.push(Flag { paragraph, problem }) }
+}
+
 pub fn Problem.message(self, departure: Day) -> Text {
   match self {
     :gap(first, morning) => "{nights(morning - first)} with nowhere to sleep, between {short(first, departure)} and {short(morning, departure)}."

@@ -1,5 +1,6 @@
 import ./drawn { Drawn, Sentence, Town }
 import ./helpers { day, iberia, may, today }
+import ./problem { Problem }
 
 fn problems_in(text: Str) -> List<(Size, Problem)> {
   read(text, today).flags.map(flag => (flag.paragraph, flag.problem))
@@ -73,7 +74,7 @@ test "a date with no year keeps the same one, however long the first stay grows"
   nights = each(2, 3, 400)
   trip = read("{nights} nights until 5 May 2027. Fly to Rome on 2 Nov. Opera on 2 Nov.", today)
   expect trip.schedule.slots[1].start == day("2027-11-02")
-  expect trip.entries[2].event_day == day("2027-11-02")
+  expect trip.entries[2].event_days == [day("2027-11-02")]
 }
 
 test "a long first stay with no year ends on the next such day" {
