@@ -3,6 +3,7 @@ import ./calendar { Day }
 import ./clause { Clause, Kind }
 import ./outline { Paragraph }
 import ./problem { Problem }
+import ./prose { Passage }
 import ./route { Leg, Place, Position }
 import ./schedule { Bed }
 
@@ -24,6 +25,10 @@ pub data Entry {
 pub fn Entry.has_destination(self) -> Bool { @clause.destination is not none or @clause.goes_home }
 pub fn Entry.is_step(self) -> Bool { bed_of(@clause.kind) is not none }
 
+pub spec fn Entry.has_no_dates(self) -> Bool {
+  @slot is none and @event_days == [] and @date_problems == []
+}
+
 // Where the nights of this kind of clause are spent. It's none if the clause isn't a step.
 pub table bed_of(kind: Kind) -> Bed? {
   :stay                          => :stay
@@ -32,34 +37,118 @@ pub table bed_of(kind: Kind) -> Bed? {
   :outing or :other              => none
 }
 
-// The entries have no dates yet.
-pub fn all_in(paragraphs: [Paragraph]) -> List<Entry> {
-  var said = List<(Size, Size, Clause)>()
-  for number, paragraph in paragraphs {
-    for index, passage in paragraph.passages {
-      if passage.clause is some(found) { said.push((number, index, found)) }
+// Each entry is a clause of the text, and they're in its order.
+pub spec fn are_from(entries: [Entry], paragraphs: [Paragraph]) -> Bool {
+  every at, each in entries {
+    paragraphs.get(each.paragraph)?.passages.get(each.passage)?.clause == each.clause
+      and every earlier in 0..at {
+        (entries[earlier].paragraph, entries[earlier].passage) < (each.paragraph, each.passage)
+      }
+  }
+}
+
+// No clause of the text is left out.
+pub spec fn cover(entries: [Entry], paragraphs: [Paragraph]) -> Bool {
+  every number, paragraph in paragraphs {
+    every index, passage in paragraph.passages {
+      passage.clause is none
+        or entries.any(each => each.paragraph == number and each.passage == index)
     }
   }
+}
 
-  positions = route.follow(legs(said.map(each => each.2)))
+// Each entry finds the traveler where the one before it left them.
+pub spec fn are_joined(entries: [Entry]) -> Bool {
+  every at, each in entries {
+    each.position.before == (if at == 0 { none } else { entries[at - 1].position.after })
+      and is_placed(each.clause, each.position)
+  }
+}
+
+// A clause takes the traveler to the place that it names for that, or else leaves them where they
+// are. Where "home" is isn't said here.
+pub spec fn is_placed(said: Clause, position: Position) -> Bool {
+  from = if said.kind is :other { none } else { place_named(said.origin) }
+  goal = match said.kind {
+    :journey => said.destination
+    :stay | :unbooked | :arrive => said.place else said.destination
+    :leave | :outing | :other => none
+  }
+
+  is_way_home = said.kind is :journey and said.goes_home and goal is none
+  (is_way_home or position.after == (place_named(goal) else position.before else from))
+    and position.leaves_elsewhere == route.are_apart(position.before, from)
+    and position.lacks_journey
+      == (said.kind is not :journey and route.are_apart(position.before, position.after))
+}
+
+pub fn all_in(paragraphs: [Paragraph]) -> List<Entry> {
+  claim are_from(result, paragraphs) and cover(result, paragraphs)
+  claim are_joined(result)
+  claim every each in result { each.has_no_dates() }
+
+  said = clauses_in(paragraphs)
+  spec all_said = said
+  positions = positions_of(said.map(each => each.2))
   var entries = List<Entry>()
   for at, (paragraph, passage, found) in take said {
+    invariant entries.size == at and every done, each in entries {
+      (each.paragraph, each.passage, each.clause) == all_said[done]
+        and each.position == positions[done]
+    }
+
     entries.push(Entry { paragraph, passage, clause: found, position: positions[at] })
   }
 
   entries
 }
 
+// Each clause, after the positions of its paragraph and its passage.
+fn clauses_in(paragraphs: [Paragraph]) -> List<(Size, Size, Clause)> {
+  claim every at, each in result {
+    paragraphs.get(each.0)?.passages.get(each.1)?.clause == each.2
+      and every earlier in 0..at { (result[earlier].0, result[earlier].1) < (each.0, each.1) }
+  }
+
+  claim every number in 0..paragraphs.size { has_all(result, paragraphs[number].passages, number) }
+
+  var said = List<(Size, Size, Clause)>()
+  for number, paragraph in paragraphs {
+    invariant every done in 0..number { has_all(said, paragraphs[done].passages, done) }
+
+    for index, passage in paragraph.passages {
+      invariant every done in 0..number { has_all(said, paragraphs[done].passages, done) }
+      invariant has_all(said, paragraph.passages[..index], number)
+
+      if passage.clause is some(found) { said.push((number, index, found)) }
+    }
+  }
+
+  said
+}
+
+spec fn has_all(said: [(Size, Size, Clause)], passages: [Passage], number: Int) -> Bool {
+  every index, passage in passages {
+    passage.clause is none or said.any(each => each.0 == number and each.1 == index)
+  }
+}
+
 pub fn place_named(name: Text?) -> Place? { name.map(found => Place(found)) }
 
-fn legs(clauses: [Clause]) -> List<Leg> {
+fn positions_of(clauses: [Clause]) -> List<Position> {
+  claim result.size == clauses.size
+  claim every at, position in result {
+    position.before == (if at == 0 { none } else { result[at - 1].after })
+      and is_placed(clauses[at], position)
+  }
+
   // Home is where the trip sets out from, if it leaves a place before it goes to one.
   first = clauses.first_where(
     said => said.kind is not :other
       and (said.origin else said.destination else said.place) is not none
   )
   home = first?.origin else "home"
-  clauses.map(said => leg_of(said, home))
+  route.follow(clauses.map(said => leg_of(said, home)))
 }
 
 fn leg_of(said: Clause, home: Text) -> Leg {

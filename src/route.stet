@@ -43,6 +43,9 @@ spec fn is_right(position: Position, earlier: [Leg], leg: Leg) -> Bool {
 pub fn follow(legs: [Leg]) -> List<Position> {
   claim result.size == legs.size
   claim every i, position in result { is_right(position, legs[..i], legs[i]) }
+  claim every i, position in result {
+    position.before == if i == 0 { none } else { result[i - 1].after }
+  }
 
   var positions = List<Position>(), here: Place? = none
   for at, leg in legs {
@@ -60,6 +63,10 @@ pub fn follow(legs: [Leg]) -> List<Position> {
   }
 
   positions
+}
+
+pub spec fn are_apart(a: Place?, b: Place?) -> Bool {
+  a is not none and b is not none and a?.key != b?.key
 }
 
 fn differ(a: Place?, b: Place?) -> Bool {

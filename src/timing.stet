@@ -6,49 +6,49 @@ import ./problem { Problem }
 
 pub data Timing { nights: Size, pin: Day? }
 
-// A step with these days starts on this date, or ends on it if it's an end. A date that doesn't
-// exist says nothing.
-pub spec fn is_on(dated: Dated, near: Day, start: Int, end: Int) -> Bool {
-  day = dated.date.nearest(near) else return true
-  day == if dated.is_end { end } else { start }
+// A step has the nights that its clause gives. The first date that exists pins it, by the end that
+// the date is for, and with none it isn't pinned. It's on all of its other dates too, or else the
+// problems give the days that it has.
+pub spec fn is_as_written(
+  said: Clause,
+  near: Day,
+  nights: Int,
+  pin: Day?,
+  problems: [Problem],
+) -> Bool {
+  if written_nights(said) is some(count) and nights != count { return false }
+  days = days_of(said.dates, near)
+  start = pin else return days.size == 0
+  days.size > 0
+    and is_on(days[0], start, start + nights)
+    and (days.all(day => is_on(day, start, start + nights)) or any told in problems {
+      told is :dates_disagree(count, from, to)
+        and count == nights
+        and from == start
+        and to == start + nights
+    })
 }
 
-// The first date that exists pins the step, and with none it isn't pinned.
-pub spec fn is_pinned_as_written(said: Clause, near: Day, pin: Day?, nights: Int) -> Bool {
-  (day, is_end) = first_date(said.dates, near) else return pin is none
-  pin is some(start) and day == if is_end { start + nights } else { start }
+pub spec fn is_on(dated: (Day, Bool), start: Int, end: Int) -> Bool {
+  (day, is_end) = dated
+  day == if is_end { end } else { start }
 }
 
-// The first date that exists, and whether it's an end.
-pub spec fn first_date(written: [Dated], near: Day) -> (Day, Bool)? {
-  written.filter_map(dated => day_of(dated, near)).first()
+// Each date that exists, and whether it's an end.
+pub spec fn days_of(written: [Dated], near: Day) -> [(Day, Bool)] {
+  written.filter_map(dated => dated.date.nearest(near).map(day => (day, dated.is_end)))
 }
 
-// The nights that a clause gives, unless they're left to its dates.
+// The nights that a clause gives, unless they may be left to its dates.
 pub spec fn written_nights(said: Clause) -> Size? {
-  if said.has_own_length or not said.dates.any(dated => dated.is_arrival) {
-    said.nights
-  } else {
-    none
-  }
+  has_arrival = said.dates.any(dated => dated.is_arrival)
+  if said.has_own_length or not has_arrival { said.nights } else { none }
 }
 
 // `near` is the day from which a date with no year takes one. It's none if there's nothing to
 // count.
 pub fn of_step(said: Clause, near: Day, edit problems: List<Problem>) -> Timing? {
-  claim if result is some(found) { is_pinned_as_written(said, near, found.pin, found.nights) }
-  claim if result is some(found) and written_nights(said) is some(count) { found.nights == count }
-
-  // It's on every one of its dates, or else the adviser is told the days that it was given.
-  claim if result is some(found) and found.pin is some(first) {
-    said.dates.all(dated => is_on(dated, near, first, first + found.nights))
-      or any told in problems {
-        told is :dates_disagree(count, from, to)
-          and count == found.nights
-          and from == first
-          and to == first + count
-      }
-  }
+  claim if result is some(found) { is_as_written(said, near, found.nights, found.pin, problems) }
 
   // A step is left out only with a reason. If it gives its nights, that's a date so near an end of
   // the calendar that they don't fit.
@@ -83,13 +83,8 @@ pub fn of_step(said: Clause, near: Day, edit problems: List<Problem>) -> Timing?
   Timing { nights, pin }
 }
 
-spec fn day_of(dated: Dated, near: Day) -> (Day, Bool)? {
-  dated.date.nearest(near).map(day => (day, dated.is_end))
-}
-
-// Each date that exists, and whether it's an end.
 pub fn resolve(written: [Dated], near: Day, edit problems: List<Problem>) -> List<(Day, Bool)> {
-  claim result == written.filter_map(dated => day_of(dated, near))
+  claim result == days_of(written, near)
   claim every dated in written {
     dated.date.nearest(near) is not none or problems.has(:no_such_date(dated.text))
   }

@@ -12,6 +12,8 @@ import ./schedule { Schedule }
 pub type Trip {
   pub readonly paragraphs: List<Paragraph>,
   pub readonly schedule: Schedule,
+  // The day from which a date with no year took one.
+  pub readonly near: Day,
   pub readonly entries: List<Entry>,
   // For each slot of the schedule, the position of its entry.
   steps: List<Size>,
@@ -20,6 +22,13 @@ pub type Trip {
   // In the order of their paragraphs.
   pub readonly flags: List<Flag>,
 }
+  // Each clause of the text has one entry, which goes on from the place that the last one reached.
+  claim entry.are_from(@entries, @paragraphs) and entry.cover(@entries, @paragraphs)
+  claim entry.are_joined(@entries)
+
+  // The schedule has just the text's steps, each with the nights and the dates that it was given.
+  claim dating.are_linked(@entries, @schedule, @steps)
+  claim every each in @entries { dating.is_dated(each, @schedule, @near) }
 
 // `today` matters only while the text has no departure day, or gives it no year.
 pub fn read(text: Str, today: Day) -> Trip {
@@ -32,11 +41,28 @@ pub fn read(text: Str, today: Day) -> Trip {
   flags += events.flags(entries, dated, steps)
   flags.sort_by(flag => flag.paragraph)
   margins = margin.for_each(paragraphs, entries, dated)
-  Trip { paragraphs, schedule: dated, entries, steps, margins, flags }
+  Trip { paragraphs, schedule: dated, near, entries, steps, margins, flags }
+}
+
+// A booking that has one date starts on it, or ends on it if it's given by "until" or "arriving",
+// whatever else the text says.
+pub proof fn booking_is_on_its_date(trip: Trip, booking: Entry, at: Size, day: Day) {
+  require trip.entries.has(booking) and booking.slot == at and booking.clause.dates.size == 1
+
+  spec dated = booking.clause.dates[0]
+
+  require dated.date.nearest(trip.near) == day
+
+  claim day
+    == if dated.is_end { trip.schedule.slots[at].end } else { trip.schedule.slots[at].start }
 }
 
 // The entry that has this slot of the schedule.
-pub fn Trip.step(self, slot: Size) -> read Entry { @entries[@steps[slot]] }
+pub fn Trip.step(self, slot: Size) -> read Entry {
+  claim result.slot == slot and @entries.has(result)
+
+  @entries[@steps[slot]]
+}
 
 // The paragraph that has this byte offset of the text.
 pub fn Trip.paragraph_at(self, offset: Size) -> Size {
