@@ -8,6 +8,11 @@ import ./timing
 // The departure day is that of the first step with a date, unless nights come before it. That
 // date is returned too, since unlike the departure it stays put when a stay "until" it grows.
 pub fn departure_day(entries: [Entry], today: Day, edit flags: List<Flag>) -> (Day, Day) {
+  claim every flag in flags {
+    (old flags).has(flag)
+      or flag.problem.is_doubt() and entries.any(each => each.paragraph == flag.paragraph)
+  }
+
   for Entry { paragraph, clause: said, .. } in entries {
     if bed_of(said.kind) is none { continue }
     var reported_later = List<Problem>()
@@ -41,6 +46,7 @@ pub spec fn are_linked(entries: [Entry], trip: Schedule, steps: [Size]) -> Bool 
 
 // A step is counted as it's written, or else has a reason why not. An event has each of its dates.
 pub spec fn is_dated(each: Entry, trip: Schedule, near: Day) -> Bool {
+  if not each.date_problems.all(told => told.is_doubt()) { return false }
   if not each.is_step() {
     return each.slot is none
       and each.event_days == timing.days_of(each.clause.dates, near).map(day => day.0)

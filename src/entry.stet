@@ -2,7 +2,7 @@
 import ./calendar { Day }
 import ./clause { Clause, Kind }
 import ./outline { Paragraph }
-import ./problem { Problem }
+import ./problem { Flag, Problem }
 import ./prose { Passage }
 import ./route { Leg, Place, Position }
 import ./schedule { Bed }
@@ -27,6 +27,10 @@ pub fn Entry.is_step(self) -> Bool { bed_of(@clause.kind) is not none }
 
 pub spec fn Entry.has_no_dates(self) -> Bool {
   @slot is none and @event_days == [] and @date_problems == []
+}
+
+pub spec fn Entry.has_doubts_in(self, flags: [Flag]) -> Bool {
+  every told in @date_problems { flags.has(Flag { paragraph: @paragraph, problem: told }) }
 }
 
 // Where the nights of this kind of clause are spent. It's none if the clause isn't a step.

@@ -20,6 +20,10 @@ const no_places = [
 ]
 
 pub fn read(text: Str) -> Outline {
+  claim every flag in result.doubts {
+    flag.problem.is_doubt() and flag.paragraph < result.paragraphs.size
+  }
+
   var found = Outline { paragraphs: [], doubts: [] }, start = 0
   var lines = List<List<Token>>()
   for line in text.split('\n') {
@@ -56,6 +60,8 @@ pub fn tokens_of(line: Str) -> List<Token> {
 }
 
 fn doubts(text: Str, line: [Token]) -> List<Problem> {
+  claim every doubt in result { doubt.is_doubt() }
+
   var found = List<Problem>()
   for at, token in line {
     written = text[token.start..token.end]

@@ -25,7 +25,23 @@ pub type Problem =
 // A problem, and the paragraph under which it's shown.
 pub data Flag { paragraph: Size, problem: Problem }
 
+// Whether it's about how something is written, as opposed to where the traveler is on which day.
+pub spec fn Problem.is_doubt(self) -> Bool {
+  not (@is_of_step() or @is_of_event() or self is :gap(..))
+}
+
+pub spec fn Problem.is_of_step(self) -> Bool {
+  self is :clash(..) | :not_reached(..) | :no_journey(..)
+}
+
+pub spec fn Problem.is_of_event(self) -> Bool { self is :missed_event(..) | :never_visited(_) }
+
 pub fn flag_all(edit flags: List<Flag>, paragraph: Size, take problems: List<Problem>) {
+  claim every flag: Flag {
+    flags.has(flag)
+      == ((old flags).has(flag) or flag.paragraph == paragraph and (old problems).has(flag.problem))
+  }
+
   for problem in take problems { flags.push(Flag { paragraph, problem }) }
 }
 

@@ -7,6 +7,7 @@ import ./events
 import ./margin { Margin }
 import ./outline { Paragraph }
 import ./problem { Flag }
+import ./route { Place }
 import ./schedule { Schedule }
 
 pub type Trip {
@@ -19,7 +20,6 @@ pub type Trip {
   steps: List<Size>,
   // For each paragraph.
   pub readonly margins: List<Margin?>,
-  // In the order of their paragraphs.
   pub readonly flags: List<Flag>,
 }
   // Each clause of the text has one entry, which goes on from the place that the last one reached.
@@ -29,6 +29,23 @@ pub type Trip {
   // The schedule has just the text's steps, each with the nights and the dates that it was given.
   claim dating.are_linked(@entries, @schedule, @steps)
   claim every each in @entries { dating.is_dated(each, @schedule, @near) }
+
+  // Each gap, clash and wrong place is flagged, and only those. So is each doubt about a date.
+  claim checks.flag_gaps(@flags, @schedule)
+  claim checks.flag_steps(@flags, @entries, @schedule)
+  claim every flag in @flags {
+    if flag.problem is :gap(first, _) {
+      @schedule.night_of(first) is some(night)
+        and @entries.any(each => each.slot == night.slot and each.paragraph == flag.paragraph)
+    }
+  }
+  claim every each in @entries { each.has_doubts_in(@flags) }
+
+  // Each flag has a paragraph to be shown under, and they're in that order.
+  claim every at, flag in @flags {
+    flag.paragraph < @paragraphs.size
+      and every earlier in 0..at { @flags[earlier].paragraph <= flag.paragraph }
+  }
 
 // `today` matters only while the text has no departure day, or gives it no year.
 pub fn read(text: Str, today: Day) -> Trip {
@@ -57,6 +74,35 @@ pub proof fn booking_is_on_its_date(trip: Trip, booking: Entry, at: Size, day: D
     == if dated.is_end { trip.schedule.slots[at].end } else { trip.schedule.slots[at].start }
 }
 
+// If the trip has passed the day on which a step starts, the adviser is told by how many days.
+pub proof fn clash_is_flagged(trip: Trip, booking: Entry, at: Size) {
+  require trip.entries.has(booking) and booking.slot == at
+
+  spec slot = trip.schedule.slots[at]
+  claim if slot.start < slot.reached {
+    trip.flags.has(Flag {
+      paragraph: booking.paragraph,
+      problem: :clash(slot.reached - slot.start, slot.start, slot.reached),
+    })
+  }
+}
+
+// If a step or a day trip leaves from a place other than where the clause before it left the
+// traveler, the adviser is told both places.
+pub proof fn wrong_place_is_flagged(trip: Trip, index: Size, here: Place, origin: Text) {
+  require 0 < index < trip.entries.size and trip.entries[index - 1].position.after == here
+
+  spec leaving = trip.entries[index]
+
+  require leaving.clause.kind is not :other and leaving.clause.origin == origin
+  require entry.place_named(origin) is some(place) and place.key != here.key
+
+  claim trip.flags.has(Flag {
+    paragraph: leaving.paragraph,
+    problem: :not_reached(origin, here.name),
+  })
+}
+
 // The entry that has this slot of the schedule.
 pub fn Trip.step(self, slot: Size) -> read Entry {
   claim result.slot == slot and @entries.has(result)
@@ -70,6 +116,10 @@ pub fn Trip.paragraph_at(self, offset: Size) -> Size {
 }
 
 pub fn Trip.flags_of(self, paragraph: Size) -> [Flag] {
+  claim every flag: Flag {
+    result.has(flag) == (@flags.has(flag) and flag.paragraph == paragraph)
+  }
+
   @flags[
     @flags.partition_point(flag => flag.paragraph < paragraph)..@flags.partition_point(
       flag => flag.paragraph <= paragraph
