@@ -41,6 +41,9 @@ pub type Trip {
   }
   claim every each in @entries { each.has_doubts_in(@flags) }
 
+  // An event is flagged just when the traveler isn't there for it.
+  claim events.flag_events(@flags, @entries, events.course_of(@entries, @schedule, @steps))
+
   // Each flag has a paragraph to be shown under, and they're in that order.
   claim every at, flag in @flags {
     flag.paragraph < @paragraphs.size
@@ -55,7 +58,7 @@ pub fn read(text: Str, today: Day) -> Trip {
   (dated, steps) = dating.date_all(edit entries, departure, near)
   flags += checks.step_flags(entries, dated, steps)
   flags += checks.gap_flags(dated, steps.map(index => entries[index].paragraph))
-  flags += events.flags(entries, dated, steps)
+  flags += events.flags(entries, events.course_of(entries, dated, steps))
   flags.sort_by(flag => flag.paragraph)
   margins = margin.for_each(paragraphs, entries, dated)
   Trip { paragraphs, schedule: dated, near, entries, steps, margins, flags }

@@ -29,15 +29,25 @@ pub spec fn has_day(known: Map<Text, List<Visit>>, key: Text, day: Int) -> Bool 
   known.get(key) is some(visits) and visits.any(visit => visit.first <= day <= visit.last)
 }
 
+// A place's visits have just the days on which the traveler is in it.
+pub spec fn are_all(
+  known: Map<Text, List<Visit>>,
+  trip: Schedule,
+  start: Place?,
+  places: [Place?],
+) -> Bool {
+  every key: Text {
+    every day: Day {
+      has_day(known, key, day) == is_in(trip, start, places, key, day)
+    }
+  }
+}
+
 // The visits to each place, by its key. The trip sets out from `start`, and `places` has the one in
 // which each slot of the schedule leaves the traveler.
 pub fn by_place(trip: Schedule, start: Place?, places: [Place?]) -> Map<Text, List<Visit>> {
   require places.size == trip.slots.size
-  claim every key: Text {
-    every day: Day {
-      has_day(result, key, day) == is_in(trip, start, places, key, day)
-    }
-  }
+  claim are_all(result, trip, start, places)
 
   var visits = Map<Text, List<Visit>>(), leaves = trip.end
   if start is some(place) {
