@@ -44,6 +44,13 @@ pub type Trip {
   // An event is flagged just when the traveler isn't there for it.
   claim events.flag_events(@flags, @entries, events.course_of(@entries, @schedule, @steps))
 
+  // Each paragraph's margin has the day and the place that the trip has reached.
+  claim @margins.size == @paragraphs.size
+  claim every number, paragraph in @paragraphs {
+    number < @margins.size
+      and margin.is_right(@margins[number], number, paragraph, @entries, @schedule)
+  }
+
   // Each flag has a paragraph to be shown under, and they're in that order.
   claim every at, flag in @flags {
     flag.paragraph < @paragraphs.size
