@@ -1,52 +1,87 @@
 // The adviser's sheet: check-in and checkout dates, the journeys, and what's still wrong.
 import unicode
-import ./calendar { short, with_year }
-import ./problem
+import ./calendar { Day, short, with_year }
+import ./entry { Entry }
+import ./problem { Flag }
 import ./route { Place }
-import ./schedule { Slot }
+import ./schedule { Bed, Slot }
 import ./sheet { Line }
 import ./trip { Trip }
 
 pub fn lines(trip: Trip) -> List<Line> {
+  // It ends with every problem.
+  claim result.size > trip.flags.size
+  claim every at, flag in trip.flags {
+    result[result.size - trip.flags.size + at] == flag_line(flag, trip.schedule.departure)
+  }
+
   var counted = List.filled(trip.schedule.slots.size, 0)
   for night in trip.schedule.nights {
     if night.bed is not :nowhere { counted[night.slot] += 1 }
   }
 
   departure = trip.schedule.departure
-  var stays: List<List<Text>> = [["Place", "Check-in", "Checkout", "Nights"]]
-  var journeys: List<List<Text>> = [["Route", "Leaves", "Arrives", "Nights"]]
-  for index, slot in trip.schedule.slots {
-    entry = trip.step(index)
-    dates = [
-      short(slot.start, departure),
-      short(slot.end, departure),
-      "{slot.step.nights}",
-      remarks(slot, counted[index]),
-    ]
-    if slot.step.bed is :stay {
-      lodging = entry.clause.lodging.map(name => ", {name}") else ""
-      stays.push(["{name_of(entry.position.after)}{lodging}"] + dates)
-    } else if slot.step.bed is :journey {
-      from = entry.clause.origin else name_of(entry.position.before)
-      to = if entry.has_destination() { name_of(entry.position.after) } else { "?" }
-      journeys.push(["{from} to {to}"] + dates)
-    }
-  }
-
   var all: List<Line> = [Line { text: "From {with_year(departure)}. {totals(trip)}." }]
-  add_table(edit all, "Stays", stays)
-  add_table(edit all, "Journeys", journeys)
+  add_table(
+    edit all,
+    "Stays",
+    ["Place", "Check-in", "Checkout", "Nights"],
+    rows_of(trip, :stay, counted),
+  )
+  add_table(
+    edit all,
+    "Journeys",
+    ["Route", "Leaves", "Arrives", "Nights"],
+    rows_of(trip, :journey, counted),
+  )
   if not trip.flags.is_empty() {
     all += [sheet.blank, Line { text: "To settle", tone: :heading }]
   }
 
-  for flag in trip.flags {
-    message = flag.problem.message(trip.schedule.departure)
-    all.push(Line { text: "Line {flag.paragraph + 1}: {message}", tone: :problem })
-  }
+  for flag in trip.flags { all.push(flag_line(flag, departure)) }
 
   all
+}
+
+fn flag_line(flag: Flag, departure: Day) -> Line {
+  Line { text: "Line {flag.paragraph + 1}: {flag.problem.message(departure)}", tone: :problem }
+}
+
+// `counted` has, for each slot, how many of its nights the trip still spends there.
+fn rows_of(trip: Trip, bed: Bed, counted: [Int]) -> List<List<Text>> {
+  // Each step with this bed has one row, in order, with its own first day, last day and nights.
+  spec listed = trip.schedule.slots.filter(slot => slot.step.bed == bed)
+  claim result.size == listed.size
+  claim every at, slot in listed {
+    result[at].size == 5
+      and result[at][1] == short(slot.start, trip.schedule.departure)
+      and result[at][2] == short(slot.end, trip.schedule.departure)
+      and result[at][3] == "{slot.step.nights}"
+  }
+
+  var rows = List<List<Text>>()
+  for index, slot in trip.schedule.slots {
+    if slot.step.bed != bed { continue }
+    rows.push([
+      if bed is :stay { lodging_of(trip.step(index)) } else { route_of(trip.step(index)) },
+      short(slot.start, trip.schedule.departure),
+      short(slot.end, trip.schedule.departure),
+      "{slot.step.nights}",
+      remarks(slot, counted[index]),
+    ])
+  }
+
+  rows
+}
+
+fn lodging_of(stay: Entry) -> Text {
+  "{name_of(stay.position.after)}{stay.clause.lodging.map(name => ", {name}") else ""}"
+}
+
+fn route_of(journey: Entry) -> Text {
+  from = journey.clause.origin else name_of(journey.position.before)
+  to = if journey.has_destination() { name_of(journey.position.after) } else { "?" }
+  "{from} to {to}"
 }
 
 // As in "6 nights: 5 in stays, 1 traveling".
@@ -71,9 +106,14 @@ fn remarks(slot: Slot, counted: Int) -> Text {
 
 fn name_of(place: Place?) -> Text { place?.name else "?" }
 
-// The first row has the columns' titles.
-fn add_table(edit all: List<Line>, title: Str, rows: [List<Text>]) {
-  if rows.size == 1 { return }
+fn add_table(
+  edit all: List<Line>,
+  title: Str,
+  take columns: List<Text>,
+  take rows: List<List<Text>>,
+) {
+  if rows.is_empty() { return }
+  rows.insert(0, columns)
   all += [sheet.blank, Line { text: title, tone: :heading }]
   for row in unicode.format_table(rows, [:left, :left, :left, :right]).lines() {
     all.push(Line { text: row.trim_end(), tone: :table })
