@@ -4,7 +4,7 @@ import unicode
 import ./calendar { Day }
 import ./entry { Entry }
 import ./outline
-import ./schedule { Night }
+import ./schedule { Bed, Night, Schedule }
 import ./sheet { Line }
 import ./trip { Trip }
 import ./words
@@ -18,7 +18,20 @@ pub type Plan {
   days: List<Day> = [],
 }
 
+// Each day from the departure to the end is there, once and in order.
+spec fn lists_each_day(days: [Day], dated: Schedule) -> Bool {
+  is_rising(days) and every day in dated.departure..dated.end + 1 { days.has(day) }
+}
+
+spec fn is_rising(days: [Day]) -> Bool {
+  every at, day in days {
+    every earlier in 0..at { days[earlier] < day }
+  }
+}
+
 pub fn Plan.new(trip: Trip) -> Plan {
+  claim trip.schedule.slots.is_empty() or lists_each_day(result.days, trip.schedule)
+
   var plan = Plan {}, next = 0, latest: Day? = none
   for number, paragraph in trip.paragraphs {
     first = next
@@ -54,7 +67,28 @@ pub fn Plan.new(trip: Trip) -> Plan {
 
 pub fn Plan.section_count(self) -> Size { @days.size + 1 }
 
+// Whether these are the words for a night with this bed, which name a stay's place.
+spec fn tells_bed(text: Text, bed: Bed, step: Entry) -> Bool {
+  match bed {
+    :stay => text.starts_with("Night")
+      and not text.starts_with("Night on the way")
+      and (step.position.after is none
+        or step.position.after is some(place) and text.contains(place.name))
+    :journey => text.starts_with("Night on the way")
+    :nowhere => text == "! Nowhere to sleep tonight."
+  }
+}
+
 pub fn Plan.section(self, trip: Trip, index: Size) -> List<Line> {
+  // A day is headed by its date and, before a blank line, ends with the bed for its night.
+  claim if index > 0 {
+    result.size >= 2 and result[0].text.ends_with(calendar.with_year(@days[index - 1]))
+  }
+
+  claim if index > 0 and trip.schedule.night_of(@days[index - 1]) is some(night) {
+    result.size >= 3 and tells_bed(result[result.size - 2].text, night.bed, trip.step(night.slot))
+  }
+
   if index == 0 { return @introduction }
   day = @days[index - 1]
   is_in_trip = trip.schedule.departure <= day <= trip.schedule.end
@@ -125,11 +159,27 @@ fn as_sentence(passage: Str) -> Text {
 }
 
 fn days_to_list(trip: Trip, mentioned: [Day]) -> List<Day> {
-  if mentioned.is_empty() { return [] }
+  proved require every at, day in mentioned {
+    every earlier in 0..at { mentioned[earlier] != day }
+  }
+
+  claim trip.schedule.slots.is_empty() or lists_each_day(result, trip.schedule)
+
+  if trip.schedule.slots.is_empty() and mentioned.is_empty() { return [] }
   (departure, end) = (trip.schedule.departure, trip.schedule.end)
-  var days = mentioned.filter(day => day < departure).sorted()
-  for day in departure..=end { days.push(day) }
-  days + mentioned.filter(day => day >= departure and day > end).sorted()
+  earlier = mentioned.filter(day => day < departure).sorted()
+  later = mentioned.filter(day => day >= departure and day > end).sorted()
+  prove is_rising(earlier) and is_rising(later)
+
+  var days = earlier
+  for day in departure..end + 1 {
+    invariant is_rising(days) and every listed in days { listed < day }
+    invariant every done in departure..day { days.has(done) }
+
+    days.push(day)
+  }
+
+  days + later
 }
 
 // What ends on the morning of this day.
@@ -146,6 +196,8 @@ fn morning(trip: Trip, day: Day) -> Text? {
 }
 
 fn night_line(trip: Trip, day: Day, night: Night) -> Line {
+  claim tells_bed(result.text, night.bed, trip.step(night.slot))
+
   (entry, slot) = (trip.step(night.slot), trip.schedule.slots[night.slot])
   count = if slot.step.nights > 1 { " ({day - slot.start + 1} of {slot.step.nights})" } else { "" }
   goal = if entry.has_destination() and entry.position.after is some(place) {
