@@ -19,7 +19,7 @@ pub table Tab | title: Str {
 // A document is made when its tab is opened, since the text can't change while it's shown.
 pub type Content = text | plan(Frozen<Plan>) | bookings(Frozen<List<Line>>) | help
 
-// The state is copied for each key, so what's large is Frozen. `trip` is always read from `text`.
+// The state is copied for each key, so what's large is Frozen.
 pub type App {
   editor: Editor,
   today: Day,
@@ -33,6 +33,8 @@ pub type App {
   // The answer to the last key, if it needs one.
   pub notice: Text = "",
 }
+  // The dates on the screen are never those of an older text.
+  claim @trip == Frozen.of(trip.read(@text, @today))
 
 // The cursor starts at the end, where the trip goes on.
 pub fn App.new(text: Str, today: Day) -> App {

@@ -1,6 +1,7 @@
 // The trip that a text describes: every step with its dates and places, and every problem.
 import ./calendar { Day }
 import ./checks
+import ./clause { Clause }
 import ./dating
 import ./entry { Entry }
 import ./events
@@ -137,11 +138,44 @@ pub fn Trip.flags_of(self, paragraph: Size) -> [Flag] {
   ]
 }
 
+// They're the same kind of clause with the same dates, and only a stay has `change` more nights.
+pub spec fn is_stretched(now: Clause, was: Clause, change: Int) -> Bool {
+  now.kind == was.kind
+    and now.dates == was.dates
+    and if change == 0 {
+      now.nights == was.nights
+    } else {
+      now.kind is :stay | :unbooked
+        and (now.nights, was.nights) is (some(nights), some(before))
+        and nights == before + change
+    }
+}
+
+pub spec fn is_stretched_at(now: [Entry], was: [Entry], changed: Int, change: Int) -> Bool {
+  now.size == was.size and every at, each in now {
+    is_stretched(each.clause, was[at].clause, if at == changed { change } else { 0 })
+  }
+}
+
 // Whether it has the same steps and dates as `other`, but for one stay with `change` more nights.
 pub fn Trip.differs_by_one_stay(self, other: Trip, change: Int) -> Bool {
+  claim if result {
+    any changed in 0..@entries.size { is_stretched_at(@entries, other.entries, changed, change) }
+  }
+
   if @entries.size != other.entries.size { return false }
   var changes = List<Int>()
+  spec var last = 0
   for at, each in @entries {
+    invariant changes.size == 0 or 0 <= last < at
+    invariant changes.size > 1 or every done in 0..at {
+      is_stretched(
+        @entries[done].clause,
+        other.entries[done].clause,
+        if changes.size == 1 and done == last { changes[0] } else { 0 },
+      )
+    }
+
     (now, was) = (each.clause, other.entries[at].clause)
     if now.kind != was.kind or now.dates != was.dates { return false }
     if each.slot is none and other.entries[at].slot is not none { return false }
@@ -149,7 +183,9 @@ pub fn Trip.differs_by_one_stay(self, other: Trip, change: Int) -> Bool {
     (:stay | :unbooked, some(nights), some(before)) =
       (now.kind, now.nights, was.nights) else return false
     changes.push(nights - before)
+    spec last = at
   }
 
+  prove if changes == [change] { is_stretched_at(@entries, other.entries, last, change) }
   changes == [change]
 }

@@ -1,6 +1,7 @@
 // A Session runs the view with no terminal.
 import ./helpers { iberia, today }
 import ./plan
+import ./trip_file
 
 const up = "\x1b[A"
 const down = "\x1b[B"
@@ -49,6 +50,12 @@ test "undo and redo change the dates back and forth" {
 
 test "a paste keeps its paragraphs" {
   expect text_after("", "\x1b[200~One.\r\nTwo.\x1b[201~") == "One.\nTwo."
+}
+
+test "typing at the end of a text keeps all that was there" (text: Text) {
+  opened =
+    trip_file.TripFile.of("{text}{each("", "\t", "\r", "\x01", "\x1b[2J", "\u{202e}")}.").text
+  expect text_after(opened, "x") == "{opened[..]}x"
 }
 
 test "a long text scrolls with the cursor" {
