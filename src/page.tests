@@ -1,6 +1,7 @@
+import ./drawn { Drawn, after, shown }
 import ./helpers { iberia, today }
 
-fn drawn(text: Str, cursor: Size, columns: Size, rows: Size) -> Frame {
+fn frame_of(text: Str, cursor: Size, columns: Size, rows: Size) -> Frame {
   found = trip.read(text, today)
   var frame = Frame.new((columns, rows))
   draw(edit frame, found, cursor, scrolled(found, cursor, Spot {}, columns, rows))
@@ -8,7 +9,7 @@ fn drawn(text: Str, cursor: Size, columns: Size, rows: Size) -> Frame {
 }
 
 test "the margin has each paragraph's date and place, and a problem is below its paragraph" {
-  expect drawn(iberia.replace("Three", "Five"), 0, 80, 9).text().lines() == [
+  expect frame_of(iberia.replace("Three", "Five"), 0, 80, 9).text().lines() == [
     "                            │ # The Rossis in Iberia",
     "*Mon 3 May  Porto           │ Leave London on 3 May 2027 and fly to Porto.",
     " Sat 8 May  Porto           │ Five nights in Porto at the Infante. Don't miss",
@@ -19,6 +20,26 @@ test "the margin has each paragraph's date and place, and a problem is below its
     "                            │ ! Clash of 2 days: this is pinned to Fri 7 May,",
     "                            │   but the trip has already reached Sun 9 May.",
   ]
+}
+
+test "the screen has each paragraph's own margin, and then its problems" (sample: Drawn) {
+  meant = sample.meant()
+  flags = trip.read(meant.text, today).flags
+  var expected = List<Text>()
+  for number, margin in meant.margins {
+    expected.push(
+      "{if margin.is_pinned { "*" } else { "" }}{shown(margin.day)}{after("", margin.place)}"
+    )
+    expected.grow_by(flags.count(flag => flag.paragraph == number), "!")
+  }
+
+  rows = frame_of(meant.text, 0, 120, 150).text().lines().filter_map(row => {
+    (margin, text) = row.cut_text("│")
+    if not margin.is_blank() { return margin.words().list().join(" ") }
+    if (try text).starts_with(" !") { "!" } else { none }
+  })
+
+  expect rows == expected
 }
 
 test "only the words that were understood are colored" {
