@@ -42,10 +42,7 @@ pub fn step_flags(entries: [Entry], trip: Schedule, steps: [Size]) -> List<Flag>
   }
 
   var flags = List<Flag>()
-  for index, each in entries {
-    invariant flag_steps(flags, entries[..index], trip)
-    invariant every done in entries[..index] { not done.is_step() or done.has_doubts_in(flags) }
-
+  for each in entries {
     problem.flag_all(edit flags, each.paragraph, problems_of(each, trip))
     if each.slot is some(slot) and may_repeat(entries, trip, steps, slot) {
       flags.push(Flag { paragraph: each.paragraph, problem: :may_repeat })

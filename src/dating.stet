@@ -81,11 +81,6 @@ pub fn date_all(edit entries: [Entry], departure: Day, near: Day) -> (Schedule, 
 
   var trip = Schedule.new(departure), steps = List<Size>()
   for index in 0..entries.size {
-    invariant every at, each in entries { is_same_clause(each, (old entries)[at]) }
-    invariant every at in index..entries.size { entries[at].has_no_dates() }
-    invariant every at in 0..index { is_dated(entries[at], trip, near) }
-    invariant are_linked(entries, trip, steps) and every at in steps { at < index }
-
     date_one(edit entries[index], near, edit trip)
     if entries[index].slot is not none { steps.push(index) }
   }

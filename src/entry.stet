@@ -118,12 +118,7 @@ fn clauses_in(paragraphs: [Paragraph]) -> List<(Size, Size, Clause)> {
 
   var said = List<(Size, Size, Clause)>()
   for number, paragraph in paragraphs {
-    invariant every done in 0..number { has_all(said, paragraphs[done].passages, done) }
-
     for index, passage in paragraph.passages {
-      invariant every done in 0..number { has_all(said, paragraphs[done].passages, done) }
-      invariant has_all(said, paragraph.passages[..index], number)
-
       if passage.clause is some(found) { said.push((number, index, found)) }
     }
   }

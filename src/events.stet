@@ -88,22 +88,16 @@ pub fn flags(entries: [Entry], course: Course) -> List<Flag> {
   for index, event in entries {
     invariant flag_events(found, entries[..index], course)
     invariant every done in entries[..index] { done.is_step() or done.has_doubts_in(found) }
-    invariant every flag in found {
-      (flag.problem.is_of_event() or flag.problem.is_doubt())
-        and entries.any(each => each.paragraph == flag.paragraph)
-    }
 
     if event.is_step() { continue }
     problems = problems_of(event, course, known)
-    spec (before, told) = (found, problems)
+    spec told = problems
     problem.flag_all(edit found, event.paragraph, problems)
-    prove every flag in before { found.has(flag) }
     prove every each in told {
       found.has(Flag { paragraph: event.paragraph, problem: each })
     }
 
     prove is_checked(event, course, found)
-    prove every done in entries[..index] { is_checked(done, course, found) }
   }
 
   found

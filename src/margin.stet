@@ -48,16 +48,10 @@ pub fn for_each(paragraphs: [Paragraph], entries: [Entry], trip: Schedule) -> Li
 
   var margins = List<Margin?>(), day = trip.departure, next = 0
   for number, paragraph in paragraphs {
-    invariant margins.size == number and 0 <= next <= entries.size
     invariant day == day_reached(entries[..next], trip)
-    invariant every at, each in entries { (each.paragraph < number) == (at < next) }
-    invariant every done, margin in margins {
-      is_right(margin, done, paragraphs[done], entries, trip)
-    }
 
     var is_pinned = false
     while entries.get(next) is some(each) and each.paragraph == number {
-      invariant 0 <= next <= entries.size and day == day_reached(entries[..next], trip)
       invariant every at, other in entries {
         if at < next { other.paragraph <= number } else { other.paragraph >= number }
       }

@@ -130,7 +130,7 @@ pub proof fn booked_nights_are_counted(trip: Schedule, index: Size, day: Day) {
 }
 
 // In a trip with no clash, each step is over before any later one begins.
-pub proof fn in_order(trip: Schedule, first: Size, second: Size) {
+proof fn in_order(trip: Schedule, first: Size, second: Size) {
   require first < second < trip.slots.size
   require trip.has_no_clash()
   claim trip.slots[first].end <= trip.slots[second].reached

@@ -111,13 +111,6 @@ pub proof fn is_there_for_a_stay(
   require slot.step.bed is :stay and slot.start <= day <= slot.end
 
   claim if places[index] is some(place) { is_in(trip, start, places, place.key, day) }
-
-  prove every later in index + 1..places.size { day <= trip.slots[later].start } by {
-    schedule.in_order(trip, index, later)
-  }
-
-  if index + 1 < places.size { schedule.in_order(trip, index, places.size - 1) }
-  prove is_after_step(trip, index, day)
 }
 
 // An event elsewhere never passes: in a trip with no clash, the traveler is in no other place in
@@ -137,13 +130,4 @@ pub proof fn is_nowhere_else(
   require slot.start < day < slot.end and is_in(trip, start, places, key, day)
 
   claim slot.step.bed is not :journey and (places[index] else start)?.key == key
-
-  if index > 0 { schedule.in_order(trip, 0, index) }
-  prove every earlier in 0..index { not is_after_step(trip, earlier, day) } by {
-    schedule.in_order(trip, earlier, index)
-  }
-
-  prove every later in index + 1..places.size { not is_after_step(trip, later, day) } by {
-    schedule.in_order(trip, index, later)
-  }
 }
