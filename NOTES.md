@@ -1,6 +1,7 @@
 # Notes
 
 ## Open questions
+- **Is the traveler ever at a step that a pinned booking has overtaken?** In "Fly to Porto on 3 May 2027. Five nights. Fly to Madrid. Opera on 8 May. Fly to Rome on 6 May", the flight to Madrid keeps its date, 8 May, though the traveler has left for Rome. Here they count as in Madrid on that one day, so the clash is flagged and the opera isn't, until the clash is settled.
 - **Should "07:15 [+1]" give a night?** A "+1" may be in brackets, yet square ones hold a private note, which isn't read. Here only round brackets count, so that a note never changes a date.
 - **Should "a night with breakfast" and "two more relaxing nights" count?** Rule 10 says so, but the rule for a single night leaves out "a", and allows one describing word. So they're neither counted nor flagged.
 

@@ -88,15 +88,40 @@ It reads English, and colors the words that it understood. Places need capitals.
 
 ## What's proved
 
-These hold for any list of steps (src/schedule.stet, src/route.stet and src/visits.stet):
+The proofs begin once the text has been read as clauses, each with its kind, nights, dates and names. They hold for any such clauses, and for the calls that return: nothing proves that the program never panics. Most are gathered under `Trip` in src/trip.stet.
 
+**Dates**
+
+- Each clause that's a step is in the schedule once, in the text's order, or else it's flagged as not counted. It has the nights that it gives, unless those may be left to a date on which it arrives.
+- A step is on the first date that it gives, whatever comes before or after it. It starts on that date, or ends on it if it's an end, as in "until 8 May" and "landing on 8 May". It's on its other dates too, or else that's flagged. A step with no date starts when the one before it ends.
+- A date is given the day, the month and any year that are written.
 - Each night from the departure day to the end of the last step is counted exactly once, as a stay, an overnight journey or a gap, and the three totals add up. In a trip with no clash, every night that's booked is counted as that booking's.
-- A pinned step starts on its date and keeps its length, whatever comes before or after it.
-- Lengthening a step moves each later one by as many days, up to the next pinned step, and no other step's start.
-- A clash is the number of days by which the trip has passed a pinned date. If two steps overlap, the clashes between them add up to at least the overlap.
-- A step is marked as leaving from the wrong place exactly when the traveler is known to be somewhere else.
-- Given the visits to a place, an event is measured against the nearest day of any of them.
+- Of two schedules with the same departure and pinned starts, lengthening a step moves each later one by as many days, up to the next pinned step, and no other step's start.
+
+**Flags**
+
+- A night with nowhere to sleep is in exactly one flagged gap, and any other night is in none.
+- A clash is flagged exactly when the trip has passed a step's pinned start, with the number of days. If two steps overlap, the clashes between them add up to at least the overlap.
+- Leaving from the wrong place is flagged exactly when the traveler is known to be somewhere else, and so is reaching a new place with no journey.
+- The visits to a place are just the days on which the traveler is there. An event is flagged exactly when it's on another day, with the days to the nearest visit, or as in a place that the trip never reaches. In a trip with no clash, the traveler is in a stay's place from check-in to checkout, and in no other on the days between.
+- Each of these flags is listed under its own paragraph.
+
+**What's shown**
+
+- A paragraph's margin has the end of the last step so far, the place that its last clause leaves the traveler in, and a pin just when it has a pinned step or an event.
+- The bookings have a row for each stay and each journey, in order, with the step's first day, last day and nights. They end with a line for every flag.
+- The plan has each day of the trip once, in order and under its date. A day ends with its night, as a stay in the step's place, a night on the way, or "Nowhere to sleep".
+- The editor's dates and flags are always those of the text that it keeps and saves.
+
+## What's checked as it runs
+
+That F5 and F6 change one stay by exactly one night is checked on every press, by reading the new text before it's kept. It's proved that a text which passes has the same kinds of clause and the same dates, and that only that stay's nights differ.
 
 ## What's only tested
 
-Turning prose into those steps is only tested: reading lengths, dates, arrivals and places, noticing nights that are mentioned twice, giving a date its year, and deciding that two spellings are one place. It goes by rules of thumb, so look at the colors and the margin. Also only tested are finding the visits to a place, turning gaps, clashes and wrong places into the flags that you see, the two documents, the screen and saving. That F5 and F6 change one stay by exactly one night is checked on every press, by reading the new text before it's kept.
+- **Reading prose:** lengths, dates, arrivals and places, which end of a step a date is for, and nights that are mentioned twice. It goes by rules of thumb, so look at the colors and the margin. The flags about wording, such as "a few nights", are only tested too.
+- **What's worked out beside the proofs:** the departure day, the year of a date that has none, the nights between two dates, where "home" is and where the trip sets out from, which place an event is in, and whether two spellings are one place.
+- **The last step to the reader:** writing a day as "Mon 3 May", the words of a flag, and drawing the screen. In the bookings, that's the names, the remarks, the totals' wording and laying the rows out as tables. In the plan, it's which day the adviser's words and a clash go under, the checkout and arrival lines, and a night's lodging and its "2 of 3".
+- **Editing and saving.**
+
+Drawn trips (src/drawn.tests) test the whole way from the prose to the flags, the margin on the screen, each day of the plan and each row of the bookings, against a plain model. They leave on any day from the year 1001 to 9998, last a few weeks, and have events, gaps, clashes, wrong places and pins at either end.
