@@ -92,7 +92,7 @@ The proofs begin once the text has been read as clauses, each with its kind, nig
 
 **Dates**
 
-- Each clause that's a step is in the schedule once, in the text's order, or else it's flagged as not counted. It has the nights that it gives, unless those may be left to a date on which it arrives.
+- Each clause that's a step is in the schedule once, in the text's order, or else it's flagged as not counted. One with nights and no date is left out only if it would run past the year 9999. A step has the nights that it gives, unless those may be left to a date on which it arrives.
 - A step is on the first date that it gives, whatever comes before or after it. It starts on that date, or ends on it if it's an end, as in "until 8 May" and "landing on 8 May". It's on its other dates too, or else that's flagged. A step with no date starts when the one before it ends.
 - A date is given the day, the month and any year that are written.
 - Each night from the departure day to the end of the last step is counted exactly once, as a stay, an overnight journey or a gap, and the three totals add up. In a trip with no clash, every night that's booked is counted as that booking's.
@@ -108,9 +108,9 @@ The proofs begin once the text has been read as clauses, each with its kind, nig
 
 **What's shown**
 
-- A paragraph's margin has the end of the last step so far, the place that its last clause leaves the traveler in, and a pin just when it has a pinned step or an event.
+- A paragraph's margin has the end of the last step so far, the place that the traveler is in by then, and a pin just when it has a pinned step or an event.
 - The bookings have a row for each stay and each journey, in order, with the step's first day, last day and nights. They end with a line for every flag.
-- The plan has each day of the trip once, in order and under its date. A day ends with its night, as a stay in the step's place, a night on the way, or "Nowhere to sleep".
+- The plan has each day of the trip once, in order and under its date. A day that has a night ends with it, as a stay in the step's place, a night on the way, or "Nowhere to sleep".
 - The editor's dates and flags are always those of the text that it keeps and saves.
 
 ## What's checked as it runs

@@ -1,5 +1,5 @@
 // Gives the entries of a text their dates, and puts those that are steps in a schedule.
-import ./calendar { Day }
+import ./calendar { Day, last_day }
 import ./entry { Entry, bed_of }
 import ./problem { Flag, Problem }
 import ./schedule { Schedule, Step }
@@ -94,6 +94,13 @@ fn date_one(edit undated: Entry, near: Day, edit trip: Schedule) {
   claim undated.slot is none or undated.slot == (old trip).slots.size
   claim trip.slots.size == (old trip).slots.size + if undated.slot is none { 0 } else { 1 }
   claim every at, slot in (old trip).slots { trip.slots[at] == slot }
+
+  // A step with nights and no date is always counted, if the calendar has room for it.
+  claim if undated.is_step()
+      and undated.clause.dates == []
+      and undated.clause.nights is some(nights) {
+    (undated.slot is not none) == ((old trip).end + nights <= last_day)
+  }
 
   bed = bed_of(undated.clause.kind) else {
     days = timing.resolve(undated.clause.dates, near, edit undated.date_problems)
