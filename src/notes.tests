@@ -25,3 +25,26 @@ test "I'm told if a note isn't closed on its line" {
   expect documents("{opening}One night. [A difficult client.\nThe markup is 40%.]")
     .contains("Line 2: This [ isn't closed on its line")
 }
+
+// Between them, these have each kind of name, length, date and flag that repeats what was typed.
+const sentences = [
+  "Fly from Vila Nova de Gaia to Rio de Janeiro on Monday 3 May 2027.",
+  "Two quiet nights at the Hotel Infante Sagres, then 3 nights Ponte de Lima B&B.",
+  "Board the train in Vila Real to San Sebastián, arriving the next day.",
+  "Fly to Hong Kong on 3 May, landing on 5 May.",
+  "Four nights: two quiet nights at the Ritz. Two lazy nights.",
+  "A few nights in Porto. Opera on 31 June or Friday 4 May.",
+  "# The Rossis in Iberia",
+]
+
+test "a note between any two words changes neither document" {
+  sentence = each(sentences)
+  note = each("[40%]", "[two more nights in Faro, on 9 May.]", "[a [b] c [d]]", "[a] [b]")
+  for at, byte in sentence.bytes {
+    if byte != ' ' { continue }
+    for after in [" ", ""] {
+      expect documents("{opening}{sentence[..at]} {note}{after}{sentence[at + 1..]}")
+        == documents(opening + sentence)
+    }
+  }
+}
