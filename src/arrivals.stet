@@ -173,7 +173,7 @@ fn place_in(text: Str, phrase: [Token]) -> Text? { clause.read(text, phrase).pla
 
 fn date_in(text: Str, phrase: [Token]) -> Text? {
   token = try phrase.last_where(each => each.kind is :date(_, none))
-  text[token.start..token.end]
+  token.text(text)
 }
 
 // In "the next morning at 06:10+2", the latest day counts.

@@ -70,7 +70,7 @@ pub fn read(paragraph: Str, line: [Token]) -> Clause {
   }
 
   for at, token in line {
-    if token.kind is :name { clause.add_name(paragraph[token.start..token.end], line, at) }
+    if token.kind is :name { clause.add_name(token.text(paragraph), line, at) }
   }
 
   clause.kind = clause.classify(line)
@@ -135,7 +135,7 @@ pub fn is_arrival(line: [Token], at: Size) -> Bool {
 
 // Whether this is the length in "overnight in Vigo".
 pub fn is_overnight_stop(paragraph: Str, token: Token) -> Bool {
-  token.kind is :nights(_) and paragraph[token.start..token.end].equals_no_case_ascii("overnight")
+  token.kind is :nights(_) and token.text(paragraph).equals_no_case_ascii("overnight")
 }
 
 // Whether it could be in a clause that only adds detail to another.
@@ -220,7 +220,7 @@ fn read_dates(paragraph: Str, line: [Token], kind: Kind) -> List<Dated> {
     if is_end_cue(token.word, kind) { is_end = true }
     if is_start_cue(token.word, kind) { is_end = false }
     :date(first, last) = token.kind else continue
-    text = paragraph[token.start..token.end]
+    text = token.text(paragraph)
 
     // A journey leaves on the first date of a range, whatever comes before it.
     if kind is :journey and last is not none { is_end = false }
@@ -249,8 +249,7 @@ fn is_start_cue(word: Str, kind: Kind) -> Bool {
 // The word may be inside a length, as it is in "two more nights".
 fn says_more(paragraph: Str, token: Token) -> Bool {
   if token.kind is not :nights(_) { return more_words.has(token.word) }
-  paragraph[token.start..token.end].words()
-    .any(word => more_words.any(more => more.equals_no_case_ascii(word)))
+  token.text(paragraph).words().any(word => more_words.any(more => more.equals_no_case_ascii(word)))
 }
 
 fn is_way_home(line: [Token], at: Size) -> Bool {

@@ -6,6 +6,7 @@ import ./clause { Clause }
 import ./problem { Flag, Problem }
 import ./prose { Passage }
 import ./tokens { Token, word_at }
+import ./words
 
 // `start` is its byte offset in the whole text.
 pub data Paragraph { start: Size, text: Text, passages: List<Passage> }
@@ -39,7 +40,7 @@ pub fn read(text: Str) -> Outline {
     }
 
     for mark in passages.flat_map(passage => passage.marks).filter(mark => mark.is_uncounted) {
-      found.doubts.push(Flag { paragraph, problem: :uncounted_part(line[mark.start..mark.end]) })
+      found.doubts.push(Flag { paragraph, problem: :uncounted_part(mark.text(line)) })
     }
 
     found.paragraphs.push(Paragraph { start, text: line, passages })
@@ -63,11 +64,11 @@ fn doubts(text: Str, line: [Token]) -> List<Problem> {
   claim every doubt in result { doubt.is_doubt() }
 
   var found = List<Problem>()
+  if words.without_notes(text).has('[') { found.push(:open_note) }
   for at, token in line {
-    written = text[token.start..token.end]
-    if token.kind is :vague_length { found.push(:vague_length(written)) }
-    if token.kind is :unclear_date { found.push(:unclear_date(written)) }
-    if at > 0 and may_be_a_place(line, at) { found.push(:no_capital(written)) }
+    if token.kind is :vague_length { found.push(:vague_length(token.text(text))) }
+    if token.kind is :unclear_date { found.push(:unclear_date(token.text(text))) }
+    if at > 0 and may_be_a_place(line, at) { found.push(:no_capital(token.text(text))) }
   }
 
   found

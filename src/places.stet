@@ -67,7 +67,7 @@ fn is_board_verb(line: [Token], at: Size) -> Bool {
 fn position_of_goal(paragraph: Str, line: [Token], said: Clause) -> Size? {
   destination = said.destination else return line.find_where(token => token.word == "home")
   for at, token in line {
-    is_named = token.kind is :name and paragraph[token.start..token.end].starts_with(destination)
+    is_named = token.kind is :name and token.text(paragraph).starts_with(destination)
     if is_named and word_before(line, at) is "to" | "into" | "for" { return at }
   }
 
@@ -77,7 +77,7 @@ fn position_of_goal(paragraph: Str, line: [Token], said: Clause) -> Size? {
 fn name_after(paragraph: Str, line: [Token], lead: Str) -> Text? {
   for at, token in line {
     if token.kind is not :name or word_before(line, at) != lead { continue }
-    name = place_name(paragraph[token.start..token.end]) else continue
+    name = place_name(token.text(paragraph)) else continue
     if not name.contains("Hotel") { return name }
   }
 
@@ -91,7 +91,7 @@ pub fn name_stay(paragraph: Str, line: [Token], edit said: Clause) -> List<Mark>
   var needs_place = name_after(paragraph, line, "in") is none, taken = List<Mark>()
   has_lodging = tokens.has_name_after(line, ["at"])
   for mark in names_of_stay(paragraph, line) {
-    name = place_name(paragraph[mark.start..mark.end]) else continue
+    name = place_name(mark.text(paragraph)) else continue
     if name.contains("Hotel") {
       if has_lodging { continue }
       said.lodging = name

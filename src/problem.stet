@@ -21,6 +21,7 @@ pub type Problem =
   | uncounted_part(text: Text)
   | unclear_date(text: Text)
   | no_capital(word: Text)
+  | open_note
 
 // A problem, and the paragraph under which it's shown.
 pub data Flag { paragraph: Size, problem: Problem }
@@ -74,6 +75,7 @@ pub fn Problem.message(self, departure: Day) -> Text {
     :unclear_date(text) =>
       "\"{text}\" pins nothing. Write a date with its month's name, as in 12 May."
     :no_capital(word) => "If \"{word}\" is a place, give it a capital."
+    :open_note => "This [ isn't closed on its line, so what follows is read, and isn't private."
   }
 }
 

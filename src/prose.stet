@@ -3,6 +3,7 @@
 import ./clause { Clause, Dated, has_any }
 import ./places
 import ./tokens { Token, has_name_after, word_at }
+import ./words { without_notes }
 
 // A part of the paragraph, in bytes. The passages are in order, and one with no clause is only
 // prose.
@@ -11,6 +12,8 @@ pub data Passage { start: Size, end: Size, clause: Clause?, marks: List<Mark> = 
 // Words whose tokens don't show what was made of them: that they were understood, or that they're a
 // length which isn't counted. These are bytes of the paragraph.
 pub data Mark { start: Size, end: Size, is_uncounted: Bool = false }
+
+pub fn Mark.text(self, paragraph: Str) -> Text { without_notes(paragraph[@start..@end]) }
 
 pub fn Passage.mark_of(self, token: Token) -> Mark? {
   @marks.first_where(mark => mark.start <= token.start < mark.end)

@@ -23,6 +23,9 @@ pub data Token {
   days_later: Size? = none,
 }
 
+// Its words as they were typed. A private note may come between them, and is left out.
+pub fn Token.text(self, paragraph: Str) -> Text { words.without_notes(paragraph[@start..@end]) }
+
 // The ways to travel, and the verbs that say no more than that the traveler moves.
 pub const vehicles = [
   "train", "rail", "sleeper", "eurostar", "tgv", "ave", "shinkansen", "fly", "flies", "flying",

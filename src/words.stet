@@ -22,8 +22,8 @@ pub fn split(paragraph: Str) -> List<Word> {
     first = at
     at += 1
     if char.is_space() { continue }
-    if char == '[' and note_size(chars[first..]) is some(size) {
-      at = first + size
+    if char == '[' and note_size(paragraph[start..]) is some(size) {
+      at = chars.partition_point(each => each.0 < start + size)
       continue
     }
 
@@ -62,16 +62,34 @@ pub fn at(words: [Word], index: Int) -> Str {
 // The text without its [private notes].
 pub fn without_notes(text: Str) -> Text {
   var kept = "", rest = text
-  while rest.cut('[') is (before, some(inside)) and inside.cut(']') is (_, some(after)) {
-    kept.add(before.trim_end())
-    rest = after
+  while first_note(rest) is some((start, end)) {
+    kept.add(rest[..start].trim_end())
+    rest = rest[end..]
+    if rest.decode_char(0) is some((next, _)) and is_word_char(next) { kept.push(' ') }
   }
 
   kept + rest
 }
 
-// A bracket that's never closed is just a mark, so that it can't hide the rest of the paragraph.
-fn note_size(chars: [(Size, Char)]) -> Size? { try chars.find_where(each => each.1 == ']') + 1 }
+// The byte offsets at which the first note begins and ends.
+fn first_note(text: Str) -> (Size, Size)? {
+  start = try text.find('[')
+  (start, start + try note_size(text[start..]))
+}
+
+// The bytes in the note that opens this text. It may have brackets of its own, but if they don't
+// pair up it ends at the first ]. A bracket that's never closed is just a mark, so that it can't
+// hide the rest of the paragraph.
+fn note_size(text: Str) -> Size? {
+  var depth = 0
+  for at, byte in text.bytes {
+    if byte == '[' { depth += 1 }
+    if byte == ']' { depth -= 1 }
+    if depth == 0 { return at + 1 }
+  }
+
+  try text.find(']') + 1
+}
 
 fn char_at(chars: [(Size, Char)], index: Int) -> Char {
   if 0 <= index < chars.size { chars[index].1 } else { ' ' }
