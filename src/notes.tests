@@ -1,4 +1,5 @@
 // A [private note] is the adviser's alone, and is never lost.
+import ./app { App }
 import ./bookings
 import ./helpers { today }
 import ./plan
@@ -47,4 +48,15 @@ test "a note between any two words changes neither document" {
         == documents(opening + sentence)
     }
   }
+}
+
+// The text, once F5 for -1 or F6 for 1 has been pressed at its end.
+fn stretched(text: Str, change: Int) -> Text {
+  var editor = App.new(text, today)
+  editor.stretch(change)
+  editor.text[..]
+}
+
+test "F6 keeps a note that's inside a stay's length" {
+  expect stretched("Two [check with Ann] nights.", 1) == "Three [check with Ann] nights."
 }
