@@ -5,6 +5,7 @@ import ./helpers { today }
 import ./plan
 import ./sheet
 import ./trip
+import ./words
 
 const opening = "Leave London on 3 May 2027 and fly to Porto.\n"
 
@@ -59,4 +60,20 @@ fn stretched(text: Str, change: Int) -> Text {
 
 test "F6 keeps a note that's inside a stay's length" {
   expect stretched("Two [check with Ann] nights.", 1) == "Three [check with Ann] nights."
+}
+
+test "F5 and F6 keep each note once, and change the rest as they would without it" {
+  stay = each(
+    "Two nights in Porto.",
+    "Another twenty one extra quiet nights.",
+    "A couple of lazy nights.",
+    "A two week stay.",
+    "Spend two weeks in Porto.",
+  )
+  (note, change) = (each("[ask Ann]", "[or 3 [or 4] nights]", "[a] [b]"), each(-1, 1))
+  for at, byte in stay.bytes {
+    if byte != ' ' { continue }
+    text = stretched("{stay[..at]} {note}{stay[at..]}", change)
+    expect text.count(note) == 1 and words.without_notes(text) == stretched(stay, change)
+  }
 }
