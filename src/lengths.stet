@@ -72,8 +72,10 @@ pub fn read(line: [Word], at: Size) -> Found? {
 }
 
 // Rewrites a length that `read` has found, in the same style: "Three quiet nights" may become "Four
-// quiet nights".
-pub fn reworded(written: Str, nights: Size) -> Text {
+// quiet nights". Any private notes in it are kept, after the number.
+pub fn reworded(typed: Str, nights: Size) -> Text {
+  written = words.without_notes(typed)
+  notes = words.notes_in(typed).map(note => " {note}").join("")
   line = words.split(written)
   unit = line[line.size - 1]
   figure = if line[0].lower[0].is_digit() { "{nights}" } else { in_words(nights) }
@@ -87,9 +89,9 @@ pub fn reworded(written: Str, nights: Size) -> Text {
   }
 
   rest = if unit.is_hyphenated {
-    "-night"
+    "-night{notes}"
   } else {
-    " {adjective}{if nights == 1 { "night" } else { "nights" }}"
+    "{notes} {adjective}{if nights == 1 { "night" } else { "nights" }}"
   }
 
   if line[0].is_capital { count[..1].upper_ascii() + count[1..] + rest } else { count + rest }

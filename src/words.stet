@@ -71,6 +71,17 @@ pub fn without_notes(text: Str) -> Text {
   kept + rest
 }
 
+// The text's [private notes], each with its brackets.
+pub fn notes_in(text: Str) -> List<Text> {
+  var notes = List<Text>(), rest = text
+  while first_note(rest) is some((start, end)) {
+    notes.push(rest[start..end])
+    rest = rest[end..]
+  }
+
+  notes
+}
+
 // The byte offsets at which the first note begins and ends.
 fn first_note(text: Str) -> (Size, Size)? {
   start = try text.find('[')
