@@ -1003,3 +1003,27 @@ test "other land, and a landing that has no date, leave the journey as it is" {
   found = after_porto("Overnight flight to Sydney{rest}.\nTwo nights in Sydney.")
   expect found.rows[0] == "Sydney Fri 7 May Sun 9 May 2" and found.problems == []
 }
+
+test "a length has the number of nights that I wrote" {
+  expect after_porto("7 night cruise to Madeira.").rows
+    == ["Porto to Madeira Thu 6 May Thu 13 May 7"]
+  expect after_porto("Three 5-star nights at the Ritz.").rows
+    == ["Porto, Ritz Thu 6 May Sun 9 May 3"]
+}
+
+// Whether the sheet has no nights but the opening's, and says that some aren't counted.
+fn is_left_uncounted(text: Str) -> Bool {
+  found = after_porto(text)
+  found.totals == "3 nights: 3 in stays"
+    and found.problems.any(problem => problem.contains("isn't counted"))
+}
+
+test "a part of a length isn't taken for the whole" {
+  expect is_left_uncounted(
+    each(
+      "Half a week at the Ritz.",
+      "Stay at the Ritz for a week and a half.",
+      "Two nights each at the Ritz and the Avenida.",
+    )
+  )
+}
