@@ -1027,3 +1027,40 @@ test "a part of a length isn't taken for the whole" {
     )
   )
 }
+
+const counts: List<(Text, Int)> = [("2", 2), ("seven", 7), ("14", 14), ("twenty", 20)]
+
+test "a number of nights reads the same with a hyphen and without" {
+  (count, _) = each(counts)
+  lead = each("", "A ", "Enjoy your ", "Train to Lisbon for a ")
+  thing = each(
+    "cruise",
+    "ferry to Bilbao",
+    "train to Beijing",
+    "package at the Ritz",
+    "Azores cruise",
+    "walking tour",
+  )
+  expect after_porto("{lead}{count} night {thing}.") == after_porto("{lead}{count}-night {thing}.")
+}
+
+test "a number of night trains, or the number of one, isn't a number of nights" {
+  text = each(
+    "Take the 22 night bus to Madrid.",
+    "2230 night train to Madrid.",
+    "From platform 2 night train to Madrid.",
+    "Day 4 night train to Madrid.",
+  )
+  expect after_porto(text) == after_porto("Night train to Madrid.")
+  expect after_porto(each("Two night tours.", "Two night walking tours.")) == after_porto("")
+}
+
+test "a hotel's stars don't change the number of nights" {
+  (count, nights) = each(counts + [(copy "a", 1), (copy "one", 1)])
+  stars = "{each("5", "four")}{each("-star", " star", "*")}"
+  expect after_porto("{count} {stars} {if nights == 1 { "night" } else { "nights" }} at the Ritz.")
+    == Sheet {
+      totals: "{3 + nights} nights: {3 + nights} in stays",
+      rows: ["Porto, Ritz Thu 6 May {shown(6 + nights)} {nights}"],
+    }
+}
