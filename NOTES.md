@@ -30,7 +30,8 @@
 - For an event, the traveler is in a place from the day that they get there to the day that they leave it, and in the place that they first leave from the departure day on. An event halfway between two visits is measured against the later.
 - An arrival that says both "the next day" and "+2" takes two nights. "One day later" is "a day later".
 - The trip ends when its last step does. A pinned booking or an event outside the trip is listed on its own date, and its nights aren't counted.
-- Days aren't nights: "three days in Porto" is flagged and not counted, as are "a few nights" and "2-3 nights". A date such as 3/5/2027 is flagged and pins nothing. A weekday that doesn't match its date is flagged, and one with no date isn't read.
+- Days aren't nights: "three days in Porto" is flagged and not counted, as are "a few nights", "2-3 nights", "half a week", "a week and a half" and "two nights each in". A date such as 3/5/2027 is flagged and pins nothing. A weekday that doesn't match its date is flagged, and one with no date isn't read.
+- "7 night cruise" reads as "7-night cruise" does, for 2 to 99 nights, but "two night tours" and "the 22 night bus" give no length. The number in "5-star" is never a count.
 - A stay that names no place is where the traveler is. "Home" is the place that the trip first leaves, if it leaves one before going anywhere.
 - Two names are one place if they differ only in case, accents, hyphens, full stops or a final "Airport" or "Station".
 - A step that would run past the year 9999 is flagged and not counted.

@@ -131,7 +131,8 @@ fn with_unit(line: [Word], start: Size, count: Size?, next: Size) -> Found? {
       if line[at].is_hyphenated
         or ends_a_stay(line, at + 1)
         or line[start].lower is "one" | "1" and at == next
-        or is_single and not is_night_thing(line, at + 1) => 1
+        or is_single and not is_night_thing(line, at + 1)
+        or at == next and lacks_only_a_hyphen(line, start, count, at) => 1
     "night's" | "night’s" if is_single => 1
     "week" | "weeks" if is_stay or line[at].is_hyphenated => 7
     "fortnight" | "fortnights" if is_stay => 14
@@ -141,7 +142,25 @@ fn with_unit(line: [Word], start: Size, count: Size?, next: Size) -> Found? {
 
   // a few nights
   is_vague = line[start].lower == "a" and next == start + 1 and line[at].lower.ends_with("s")
-  Found { nights: if is_vague { none } else { times(count, nights_each) }, next: at + 1 }
+  is_partial = before == "half"
+    or (after, words.at(line, at + 2), words.at(line, at + 3)) is ("and", "a", "half")
+      | ("each", "in" | "at", _)
+  Found {
+    nights: if is_vague or is_partial { none } else { times(count, nights_each) },
+    next: at + 1,
+  }
+}
+
+// Whether the "night" at `at` is that of "7 night cruise", and not of "two night tours" or "the 22
+// night bus".
+fn lacks_only_a_hyphen(line: [Word], start: Size, count: Size?, at: Size) -> Bool {
+  (before, thing) = (words.at(line, start - 1), words.at(line, at + 1))
+  is_service = before == "the"
+    and line[start].lower[0].is_digit()
+    and thing is "bus" | "tram" | "train" | "flight"
+  is_plural = thing.ends_with("s") and thing != "bus" and not line[at + 1].is_capital
+    or outings.any(outing => words.at(line, at + 2) == "{outing}s")
+  count is some(2..=99) and not (is_service or is_plural or labels.has(before) or before == "day")
 }
 
 // A count ends at `next`, and a describing word may follow it, as in "an extra quiet night".
@@ -153,6 +172,7 @@ fn position_of_unit(line: [Word], next: Size) -> Size {
     next
   }
 
+  if is_rating(line, at) { return at + 2 }
   if is_unit(words.at(line, at)) or not is_adjective(words.at(line, at)) { at } else { at + 1 }
 }
 
@@ -187,6 +207,12 @@ fn is_unit(word: Str) -> Bool {
   word.trim_suffix("s") is "night" | "night'" | "night’" | "week" | "fortnight" | "day" | "month"
 }
 
+// As in "five-star" and "4*", whose number isn't a count.
+fn is_rating(line: [Word], at: Size) -> Bool {
+  word = words.at(line, at)
+  words.at(line, at + 1) is "star" | "*" and (word.to_int() else number_word(word)) is some(1..=7)
+}
+
 fn is_adjective(word: Str) -> Bool {
   word.size > 1 and word[0].is_letter() and not joiners.has(word) and number_word(word) is none
 }
@@ -212,6 +238,7 @@ fn quantity(line: [Word], at: Size) -> (Size?, Size)? {
 
 // The count is none for 2.5, and for a number too large to hold.
 fn number(line: [Word], at: Size) -> (Size?, Size)? {
+  if is_rating(line, at) { return none }
   word = words.at(line, at)
   if word.size > 0
       and word.bytes.all(byte => byte.is_digit() or byte is ',' | '.')
@@ -220,7 +247,10 @@ fn number(line: [Word], at: Size) -> (Size?, Size)? {
   }
 
   value = try number_word(word)
-  if value >= 20 and number_word(words.at(line, at + 1)) is some(units) and 1 <= units <= 9 {
+  if value >= 20
+      and number_word(words.at(line, at + 1)) is some(units)
+      and 1 <= units <= 9
+      and not is_rating(line, at + 1) {
     return (value + units, at + 2)
   }
 
