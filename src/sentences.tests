@@ -1064,3 +1064,18 @@ test "a hotel's stars don't change the number of nights" {
       rows: ["Porto, Ritz Thu 6 May {shown(6 + nights)} {nights}"],
     }
 }
+
+test "nights that I describe aren't dropped in silence" {
+  expect after_porto(
+    each("Two more relaxing nights.", "Two all-inclusive nights at the Ritz.")
+  ).totals == "5 nights: 5 in stays"
+  expect is_left_uncounted(
+    each(
+      "Three very quiet nights at the Ritz.",
+      "A night with breakfast at the Ritz.",
+      "A week relaxing at the Ritz.",
+      "Three days exploring Gaia.",
+      "3 nts at the Ritz.",
+    )
+  )
+}
