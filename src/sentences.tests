@@ -1079,3 +1079,66 @@ test "nights that I describe aren't dropped in silence" {
     )
   )
 }
+
+const descriptions = [
+  "",
+  " more",
+  " more relaxing",
+  " very quiet",
+  " all-inclusive",
+  " long, lazy",
+  " extra sun-filled",
+  " wonderful and restful",
+  " really well-earned",
+]
+
+const units: List<(Text, Int)> = [
+  ("nights", 1),
+  ("nts", 1),
+  ("weeks", 7),
+  ("fortnights", 14),
+  ("days", 1),
+]
+
+const pastimes = [
+  "", " relaxing", " with friends", " near Gaia", " touring the Douro", " Gaia", " of golf",
+  "' stay",
+]
+
+test "a length that I write is counted in full, or I'm told that it isn't" (
+  lead: Pick,
+  count: Pick,
+  description: Pick,
+  pastime: Pick,
+) {
+  (number, value) = counts[count % counts.size]
+  (unit, nights_each) = each(units)
+  length = "{number}{one_of(descriptions, description)} {unit}"
+  text = "{one_of(["", "Then ", "Enjoy ", "Spend "], lead)}{length}{one_of(pastimes, pastime)}."
+  nights = 3 + value * nights_each
+  expect is_left_uncounted(text)
+    or unit != "days" and after_porto(text).totals == "{nights} nights: {nights} in stays"
+}
+
+test "a single night or week is counted, or I'm told that it isn't" {
+  (length, nights) = each(("A night", 4), ("A quiet night", 4), ("A week", 10), ("One week", 10))
+  text = "{length}{each(" with breakfast", " B&B", " near Gaia", " including dinner", "'s stay")}."
+  expect is_left_uncounted(text) or after_porto(text).totals == "{nights} nights: {nights} in stays"
+}
+
+test "nights, days and weeks that aren't a stay's raise no doubt" {
+  text = each(
+    "Two bars are open most nights.",
+    "Dinner for 2 is served Friday nights.",
+    "Six weeks before departure, pay the balance.",
+    "Two weeks' notice is needed.",
+    "The lodges open daily, 7 days a week.",
+    "Have a wonderful week!",
+    "A night of fado awaits.",
+    "A night cruise with dinner is extra.",
+    "The first two quiet, lazy nights include dinner.",
+  )
+  expect after_porto(text) == after_porto("")
+  expect after_porto("4 days {each("/", "and")} 3 nights at the Ritz.")
+    == after_porto("3 nights at the Ritz.")
+}
