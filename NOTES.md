@@ -3,7 +3,6 @@
 ## Open questions
 - **Is the traveler ever at a step that a pinned booking has overtaken?** In "Fly to Porto on 3 May 2027. Five nights. Fly to Madrid. Opera on 8 May. Fly to Rome on 6 May", the flight to Madrid keeps its date, 8 May, though the traveler has left for Rome. Here they count as in Madrid on that one day, so the clash is flagged and the opera isn't, until the clash is settled.
 - **Should "07:15 [+1]" give a night?** A "+1" may be in brackets, yet square ones hold a private note, which isn't read. Here only round brackets count, so that a note never changes a date.
-- **Should "a night with breakfast" and "two more relaxing nights" count?** Rule 10 says so, but the rule for a single night leaves out "a", and allows one describing word. So they're neither counted nor flagged.
 
 ## Rules that must always hold
 1. Every night of my trip is counted exactly once: as a stay, an overnight journey or a flagged gap.
@@ -31,6 +30,7 @@
 - An arrival that says both "the next day" and "+2" takes two nights. "One day later" is "a day later".
 - The trip ends when its last step does. A pinned booking or an event outside the trip is listed on its own date, and its nights aren't counted.
 - Days aren't nights: "three days in Porto" is flagged and not counted, as are "a few nights", "2-3 nights", "half a week", "a week and a half" and "two nights each in". A date such as 3/5/2027 is flagged and pins nothing. A weekday that doesn't match its date is flagged, and one with no date isn't read.
+- A count may be followed by "more" or "extra" and one describing word, which may have hyphens. With up to three other words, as in "three very quiet nights", it's flagged and not counted. So are "3 nts", and a week, some days or "a night" that opens a clause or comes before a place without plainly being a stay, as in "a week relaxing in Crete".
 - "7 night cruise" reads as "7-night cruise" does, for 2 to 99 nights, but "two night tours" and "the 22 night bus" give no length. The number in "5-star" is never a count.
 - A stay that names no place is where the traveler is. "Home" is the place that the trip first leaves, if it leaves one before going anywhere.
 - Two names are one place if they differ only in case, accents, hyphens, full stops or a final "Airport" or "Station".

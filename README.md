@@ -49,7 +49,7 @@ It reads English, and colors the words that it understood. Places need capitals.
 
 - A night that's written with "one", "1", "another" or "an extra" counts wherever two nights would, with or without one describing word: "One more night with breakfast", "An extra quiet night B&B", "Another night's stay".
 - The exception is a phrase such as "night train", "night out" or "night tour", so "Another night out in Porto" isn't a stay. These are known from a list of vehicles and outings (src/lengths.stet), and one that isn't on it, such as "another night picnic", counts. A bare "one night" or "1 night" counts even before "out".
-- "A night" counts only where it's plainly a stay, as in "a night in Évora". For "a night with breakfast", write "one night".
+- "A night" counts only where it's plainly a stay, as in "a night in Évora". "A night with breakfast" is flagged and not counted, so write "one night".
 
 ### Arrivals
 

@@ -1,4 +1,5 @@
 // Reads how long something lasts: three nights, 2 more nights, a week, overnight in.
+import ./dates
 import ./tokens
 import ./words { Word }
 
@@ -10,6 +11,8 @@ const small_numbers = [
   "zero", "one", "two", "three", "four", "five", "six", "seven", "eight", "nine", "ten", "eleven",
   "twelve", "thirteen", "fourteen", "fifteen", "sixteen", "seventeen", "eighteen", "nineteen",
 ]
+
+const digits = ascii_set("0123456789")
 
 const tens = ["twenty", "thirty", "forty", "fifty", "sixty", "seventy", "eighty", "ninety"]
 
@@ -23,6 +26,11 @@ const trailing_cues = [
 // Words that point back at nights which are already counted, or that make a length into a rate.
 const pointers = ["first", "last", "final", "those", "these", "all"]
 const rates = ["once", "twice", "times", "euros", "pounds", "dollars", "€", "days", "nights"]
+
+// After one of these a length says when or how often, as in "six weeks before" and "7 days a week".
+const relations = [
+  "before", "after", "ago", "earlier", "prior", "ahead", "beforehand", "a", "per", "each", "every",
+]
 
 // Words that can't be the adjective in "three quiet nights".
 const joiners = ["a", "and", "at", "by", "for", "in", "of", "on", "or", "per", "the", "to"]
@@ -65,10 +73,15 @@ pub fn read(line: [Word], at: Size) -> Found? {
     return Found { nights: none, next: at + 1 }
   }
 
+  // as in "3nights"
+  if word[0].is_digit() and word.trim_chars(digits) is "nights" | "nts" {
+    return Found { nights: none, next: at + 1 }
+  }
+
   (count, next) = try quantity(line, at)
   is_elliptic = before is "and" | "then" and words.at(line, next) == "in"
   if is_elliptic { return Found { nights: none, next } }  // As in "and two in Lisbon".
-  with_unit(line, at, count, next)
+  with_unit(line, at, count, next) else doubtful(line, at, next)
 }
 
 // Rewrites a length that `read` has found, in the same style: "Three quiet nights" may become "Four
@@ -163,17 +176,78 @@ fn lacks_only_a_hyphen(line: [Word], start: Size, count: Size?, at: Size) -> Boo
   count is some(2..=99) and not (is_service or is_plural or labels.has(before) or before == "day")
 }
 
-// A count ends at `next`, and a describing word may follow it, as in "an extra quiet night".
+// A count ends at `next`. A "more" or an "extra" may follow it, and so may a describing word, as in
+// "an extra quiet night".
 fn position_of_unit(line: [Word], next: Size) -> Size {
-  is_extra = words.at(line, next) == "extra" and words.at(line, next + 2).starts_with("night")
-  at = if is_extra and not is_unit(line[next + 1].lower) and is_adjective(line[next + 1].lower) {
-    next + 1
+  is_added = words.at(line, next) == "extra"
+    or words.at(line, next) == "more" and words.at(line, next - 1) != "a"
+  if is_added and words.at(line, after_description(line, next + 1)).starts_with("night") {
+    after_description(line, next + 1)
   } else {
-    next
+    after_description(line, next)
+  }
+}
+
+// The position after the describing word that's here, if there is one. It may have hyphens.
+fn after_description(line: [Word], at: Size) -> Size {
+  if is_rating(line, at) { return at + 2 }
+  if is_unit(words.at(line, at)) or not is_adjective(words.at(line, at)) { return at }
+  var next = at + 1
+  while line.get(next) is some(word) and word.is_hyphenated and not is_unit(word.lower) {
+    next += 1
   }
 
-  if is_rating(line, at) { return at + 2 }
-  if is_unit(words.at(line, at)) or not is_adjective(words.at(line, at)) { at } else { at + 1 }
+  next
+}
+
+// Words that may be meant as a stay, in a form that isn't counted: "three very quiet nights" and "a
+// week relaxing in Crete". Their count is between `start` and `next`.
+fn doubtful(line: [Word], start: Size, next: Size) -> Found? {
+  at = try position_of_distant_unit(line, next)
+  (before, after) = (words.at(line, start - 1), words.at(line, at + 1))
+  if is_rate(line, start, after) or pointers.has(before) or labels.has(before) { return none }
+
+  rest = line[at + 1..].first_items(5).split_where(word => tokens.is_divider(word.lower)).first()
+  names_a_place = rest is some(tail) and any index in 1..tail.size {
+    tail[index - 1].lower is "in" | "at" and tail[index].is_capital
+  }
+
+  is_led = tokens.is_divider(before) or before is "" | "enjoy" or leading_cues.has(before)
+  is_time_spent =
+    (is_led or names_a_place) and not relations.has(after) and words.at(line, at + 2) != "notice"
+  is_doubtful = match line[at].lower[..] {
+    "nights" | "nts" => not line[start].lower is "a" | "an"
+    "night" => is_time_spent
+      and (links.has(after) or after == "under" or line.get(at + 1)?.is_capital is some(true))
+      and not is_night_thing(line, at + 1)
+    "day" => false
+    // In "4 days and 3 nights", the nights are counted.
+    "days" if after is "and" | "/" and words.at(line, at + 3).starts_with("night") => false
+    else => is_time_spent
+  }
+
+  if is_doubtful { Found { nights: none, next: at + 1 } } else { none }
+}
+
+// The unit after a count and up to three describing words, as in "three long, lazy nights".
+fn position_of_distant_unit(line: [Word], next: Size) -> Size? {
+  var at = next
+  for _ in 0..=3 {
+    word = words.at(line, at)
+    if is_unit(word) or word is "nts" | "week's" | "week’s" { return at }
+    if after_description(line, at) == at or rules_out_a_length(word) { return none }
+    at = after_description(line, at)
+    if words.at(line, at) is "," | "and" and not is_unit(words.at(line, at + 1)) { at += 1 }
+  }
+
+  none
+}
+
+// As in "two bars open most nights" and "two buses run Friday nights".
+fn rules_out_a_length(word: Str) -> Bool {
+  word is "most" | "many" | "some" | "each" | "every"
+    or dates.weekdays.has(word)
+    or tokens.is_travel_word(word)
 }
 
 // As in "£90 a night" and "twice a week". `after` is the word that follows the length.
@@ -257,7 +331,7 @@ fn number(line: [Word], at: Size) -> (Size?, Size)? {
   (value, at + 1)
 }
 
-fn whole_number(digits: Str) -> Size? { Size.of(try digits.to_int()) }
+fn whole_number(word: Str) -> Size? { Size.of(try word.to_int()) }
 
 fn number_word(word: Str) -> Size? {
   small_numbers.find(word) else tens.find(word).map(index => 20 + 10 * index)

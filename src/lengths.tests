@@ -50,6 +50,7 @@ test "a length that isn't one number of nights is never guessed" {
     "a weekend in Paris",
     "a month in Goa",
     "and two in Lisbon",
+    "3nights in Lisbon",
   )
   expect length_in(text) == "?"
 }

@@ -70,7 +70,7 @@ pub fn Problem.message(self, departure: Day) -> Text {
     :may_repeat => "This may repeat the nights before it, and is counted. If they're new nights, say \"more\" or name the lodging."
     :no_length => "Say how many nights this stay is. It isn't counted."
     :past_calendar => "This runs off the calendar, so it isn't counted."
-    :vague_length(text) => "\"{text}\" isn't counted. Say how many nights."
+    :vague_length(text) => "\"{text}\" isn't counted. Say how many nights, as in \"three nights\"."
     :uncounted_part(text) => "\"{text}\" isn't counted, since it's a part of the stay before it. To book it, write separate stays."
     :unclear_date(text) =>
       "\"{text}\" pins nothing. Write a date with its month's name, as in 12 May."
