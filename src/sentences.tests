@@ -1142,3 +1142,8 @@ test "nights, days and weeks that aren't a stay's raise no doubt" {
   expect after_porto("4 days {each("/", "and")} 3 nights at the Ritz.")
     == after_porto("3 nights at the Ritz.")
 }
+
+test "leaving a place that I haven't reached is flagged, though I don't say where to" {
+  text = each("Fly back from Lisbon.", "Board the train in Lisbon.")
+  expect after_porto(text).problems == [not_reached(3, "Lisbon")]
+}
