@@ -1147,3 +1147,35 @@ test "leaving a place that I haven't reached is flagged, though I don't say wher
   text = each("Fly back from Lisbon.", "Board the train in Lisbon.")
   expect after_porto(text).problems == [not_reached(3, "Lisbon")]
 }
+
+const settings_out = [
+  "Fly from X",
+  "Fly back from X",
+  "Return flight from X",
+  "Take the train from X at 10",
+  "Sail from X in the evening",
+  "Set off from X",
+  "Board the train in X",
+  "Board the ferry at X at 9pm",
+]
+
+test "setting out with no destination is flagged just when leaving there would be" {
+  (said, origin) = (each(settings_out), each("Porto", "Lisbon", "Faro"))
+  before = each("", "One more night, then ", "Train to Faro. A night.\n", "Train to Faro. ")
+
+  // Straight after a journey, the place that it left is a remark on that journey.
+  is_remark = before == "Train to Faro. " and origin == "Porto"
+  expect after_porto("{before}{said.replace("X", origin)}.")
+    == after_porto(if is_remark { copy before } else { "{before}Leave {origin}." })
+}
+
+test "a place that something else comes from isn't one that I leave" {
+  text = each(
+    "Sintra is a short drive from Lisbon.",
+    "Your guide flies from Madrid.",
+    "The train arrives from Lisbon at 10.",
+    "Transfer from the Ritz.",
+    "Board the boat at Ribeira for a river tour.",
+  )
+  expect after_porto(text) == after_porto("")
+}
