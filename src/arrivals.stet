@@ -8,7 +8,13 @@ import ./route { Place }
 import ./tokens { Token, is_comma, is_conjunction, is_travel_word, word_at }
 
 // A passage with its tokens. Sentences are numbered through the whole text.
-type Part { paragraph: Size, passage: Size, sentence: Size, opens_sentence: Bool, words: [Token] }
+pub data Part {
+  paragraph: Size,
+  passage: Size,
+  sentence: Size,
+  opens_sentence: Bool,
+  words: [Token],
+}
 
 // Words such as "next day" and "+2", and how many days after leaving they mean.
 type Later { days: Size, mark: Mark }
@@ -24,9 +30,7 @@ const subject_words = [
   "then", "finally", "due", "to",
 ]
 
-// `lines` has each paragraph's tokens.
-pub fn join(edit paragraphs: [Paragraph], lines: [List<Token>]) {
-  parts = parts_of(paragraphs, lines)
+pub fn join(edit paragraphs: [Paragraph], parts: [Part]) {
   for at, part in parts {
     if clause_of(paragraphs, part)?.kind is not some(:journey) { continue }
     arrival = find(paragraphs, parts, at) else continue
@@ -48,7 +52,8 @@ pub fn join(edit paragraphs: [Paragraph], lines: [List<Token>]) {
   }
 }
 
-fn parts_of(paragraphs: [Paragraph], lines: [List<Token>]) -> List<Part> {
+// `lines` has each paragraph's tokens.
+pub fn parts_of(paragraphs: [Paragraph], lines: [List<Token>]) -> List<Part> {
   from lines
 
   var parts = List<Part>(), sentence = 0
@@ -67,7 +72,7 @@ fn parts_of(paragraphs: [Paragraph], lines: [List<Token>]) -> List<Part> {
   parts
 }
 
-fn clause_of(paragraphs: [Paragraph], part: Part) -> edit Clause? {
+pub fn clause_of(paragraphs: [Paragraph], part: Part) -> edit Clause? {
   paragraphs[part.paragraph].passages[part.passage].clause
 }
 

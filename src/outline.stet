@@ -5,6 +5,7 @@ import ./arrivals
 import ./clause { Clause }
 import ./problem { Flag, Problem }
 import ./prose { Passage }
+import ./remarks
 import ./tokens { Token, word_at }
 import ./words
 
@@ -48,7 +49,9 @@ pub fn read(text: Str) -> Outline {
     start += line.size + 1
   }
 
-  arrivals.join(edit found.paragraphs, lines)
+  parts = arrivals.parts_of(found.paragraphs, lines)
+  arrivals.join(edit found.paragraphs, parts)
+  remarks.drop_repeated_leavings(edit found.paragraphs, parts)
 
   found
 }

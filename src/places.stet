@@ -58,6 +58,22 @@ pub fn boarded_at(paragraph: Str, line: [Token]) -> Text? {
   none
 }
 
+// The place in "fly back from Lisbon" or "board the train in Lisbon", if nothing else is said.
+pub fn set_out_from(paragraph: Str, line: [Token], said: Clause) -> Text? {
+  if is_board_verb(line, 0) and line[1..].all(token => clause.is_small(token)) {
+    return boarded_at(paragraph, line)
+  }
+
+  sets_out =
+    clause.has_any(line, tokens.vehicles) or clause.has_any(line, ["return", "travel", "set"])
+  is_arriving = clause.has_any(line, clause.arriving_words)
+  if said.is_detail and sets_out and not is_arriving {
+    name_after(paragraph, line, "from")
+  } else {
+    none
+  }
+}
+
 fn is_board_verb(line: [Token], at: Size) -> Bool {
   line[at].word is "board" | "boarding"
     and word_at(line, at + 1) is "in" | "at" | "the" | "a" | "an" | "your"

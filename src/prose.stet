@@ -53,6 +53,7 @@ pub fn passages(paragraph: Str, line: [Token]) -> List<Passage> {
     })
   }
 
+  add_leavings(paragraph, line, edit pieces)
   leave_out_parts(line, edit pieces)
   share_out(paragraph, line, pieces)
 }
@@ -241,6 +242,29 @@ fn pass_boarding(paragraph: Str, line: [Token], edit before: Piece, edit after: 
     and word_at(line, after.first + 1) is "in" | "at"
   if is_detail and before.clause.kind is :journey and before.clause.origin is none {
     before.clause.origin = places.boarded_at(paragraph, line[after.first..after.next])
+  }
+}
+
+// "Fly back from Lisbon" is no journey, since it has no destination, but it does leave a place.
+// Straight after a journey in the same sentence, it's about that journey.
+fn add_leavings(paragraph: Str, line: [Token], edit pieces: [Piece]) {
+  for at in 0..pieces.size {
+    piece = pieces[at]
+    follows_journey =
+      piece.divider is not :sentence and pieces.get(at - 1)?.clause.kind is some(:journey)
+    if not says_nothing(piece.clause) or follows_journey { continue }
+    origin =
+      places.set_out_from(paragraph, line[piece.first..piece.next], piece.clause) else continue
+
+    // The next clause is checked for it, as in "board the train in Lisbon and travel to Madrid".
+    if pieces.get(at + 1) is some(next)
+        and next.clause.kind is :journey
+        and next.clause.origin == origin {
+      continue
+    }
+
+    edit said = pieces[at].clause
+    said = Clause { ..said, kind: :leave, origin, place: none, lodging: none }
   }
 }
 

@@ -1144,7 +1144,8 @@ test "nights, days and weeks that aren't a stay's raise no doubt" {
 }
 
 test "leaving a place that I haven't reached is flagged, though I don't say where to" {
-  text = each("Fly back from Lisbon.", "Board the train in Lisbon.")
+  text =
+    each("Fly back from Lisbon.", "Board the train in Lisbon.", "Fly from Lisbon and on to Rome.")
   expect after_porto(text).problems == [not_reached(3, "Lisbon")]
 }
 
