@@ -1180,3 +1180,7 @@ test "a place that something else comes from isn't one that I leave" {
   )
   expect after_porto(text) == after_porto("")
 }
+
+test "a night on the way isn't dropped in silence" {
+  expect is_left_uncounted(each("Overnight train Porto-Madrid.", "Board the overnight train."))
+}
