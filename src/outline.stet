@@ -52,6 +52,7 @@ pub fn read(text: Str) -> Outline {
   parts = arrivals.parts_of(found.paragraphs, lines)
   arrivals.join(edit found.paragraphs, parts)
   remarks.drop_repeated_leavings(edit found.paragraphs, parts)
+  found.doubts += remarks.uncounted_nights(found.paragraphs, parts)
 
   found
 }

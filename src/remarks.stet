@@ -3,8 +3,10 @@ import ./arrivals { Part, clause_of }
 import ./clause { has_any }
 import ./entry { place_named }
 import ./outline { Paragraph }
+import ./problem { Flag }
+import ./prose { Mark }
 import ./route { Place }
-import ./tokens
+import ./tokens { Token, word_at }
 
 // In "Train to Madrid. Board the train in Porto", the traveler leaves Porto only once.
 pub fn drop_repeated_leavings(edit paragraphs: [Paragraph], parts: [Part]) {
@@ -26,5 +28,56 @@ pub fn drop_repeated_leavings(edit paragraphs: [Paragraph], parts: [Part]) {
       }
       :outing | :other => {}
     }
+  }
+}
+
+// Flags words such as "overnight train via Burgos" that gave no night. They aren't counted, since
+// they may be about something else.
+pub fn uncounted_nights(paragraphs: [Paragraph], parts: [Part]) -> List<Flag> {
+  claim every flag in result { flag.problem.is_doubt() and flag.paragraph < paragraphs.size }
+
+  var flags = List<Flag>(), is_on_the_way = false
+  for part in parts {
+    if clause_of(paragraphs, part) is some(said) and said.kind is :journey | :stay | :unbooked {
+      is_on_the_way =
+        said.kind is :journey and (said.nights != 0 or said.dates.any(dated => dated.is_arrival))
+    }
+
+    paragraph = paragraphs[part.paragraph]
+    is_flagged = paragraph.passages[part.passage].marks.any(mark => mark.is_uncounted)
+    if is_on_the_way or is_flagged { continue }
+    phrase = night_on_the_way(part.words) else continue
+    flags.push(Flag {
+      paragraph: part.paragraph,
+      problem: :uncounted_night(phrase.text(paragraph.text)),
+    })
+  }
+
+  flags
+}
+
+// The first words that speak of one, as far as their vehicle.
+fn night_on_the_way(words: [Token]) -> Mark? {
+  for at, token in words {
+    if not is_night_on_the_way(words, at) { continue }
+    vehicle = words[at..].first_items(4).first_where(each => tokens.vehicles.has(each.word))
+    return Mark { start: token.start, end: vehicle?.end else token.end }
+  }
+
+  none
+}
+
+// Whether the word at this position speaks of one. It doesn't in "overnight bag" or "the sleeper
+// has cabins".
+fn is_night_on_the_way(words: [Token], at: Size) -> Bool {
+  (before, after) = (word_at(words, at - 1), word_at(words, at + 1))
+  if after is "bag" | "bags" | "case" | "parking" | "is" | "has" { return false }
+  has_vehicle = has_any(words[max(at - 1, 0)..].first_items(5), tokens.vehicles)
+  match words[at].word[..] {
+    "overnight" => has_vehicle or at == 0 or tokens.is_divider(before)
+    "sleeper" => before != "light"
+    "red" => after == "eye"
+    "night" | "sleep" => after is "train" | "ferry" | "flight" or after == "on" and has_vehicle
+    else => false
   }
 }
