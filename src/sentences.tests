@@ -1223,3 +1223,15 @@ test "other things that are overnight raise no doubt" {
   )
   expect after_porto(text) == after_porto("")
 }
+
+// Whether the sheet says that a date pins nothing, and has nothing pinned.
+fn is_left_unpinned(text: Str) -> Bool {
+  found = after_porto(text)
+  found.problems.any(problem => problem.contains("pins nothing"))
+    and not found.rows.any(row => row.contains("pinned"))
+}
+
+test "a booking's date isn't ignored in silence" {
+  expect after_porto("Fly to Rome on May the 9th.") == after_porto("Fly to Rome on 9 May.")
+  expect is_left_unpinned("Fly to Rome on {each("09MAY", "the ninth of May", "Sunday the 9th")}.")
+}
