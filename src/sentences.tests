@@ -1235,3 +1235,58 @@ test "a booking's date isn't ignored in silence" {
   expect after_porto("Fly to Rome on May the 9th.") == after_porto("Fly to Rome on 9 May.")
   expect is_left_unpinned("Fly to Rome on {each("09MAY", "the ninth of May", "Sunday the 9th")}.")
 }
+
+const ninths_of_may = [
+  "9 May",
+  "the 9th of May",
+  "May the 9th",
+  "Sunday, May the 9th",
+  "the ninth of May",
+  "May ninth",
+  "May the ninth",
+  "9May",
+  "09MAY27",
+  "9thMay",
+  "9-May-2027",
+  "9/5",
+  "9.5",
+  "9/5/27",
+  "9.5.2027",
+  "9-5-2027",
+  "09-05-27",
+  "the 9th",
+  "9th",
+  "Sunday the 9th",
+  "Sun 9th",
+  "the ninth",
+]
+
+test "however I write a booking's date, it's pinned there or I'm told that it isn't" {
+  booking = each(
+    "Fly to Rome on X.",
+    "Fly to Rome on X at 10.",
+    "On X, fly to Rome.",
+    "Two more nights until X.",
+    "Two more nights from X at the Ritz.",
+    "Two more nights, booked for X.",
+  )
+  date = each(ninths_of_may)
+
+  // After any other word than "on", 9.5 is likelier to be a time or a price.
+  if date == "9.5" and not booking.lower_ascii().contains("on x") { return }
+  text = booking.replace("X", date)
+  expect after_porto(text) == after_porto(booking.replace("X", "9 May")) or is_left_unpinned(text)
+}
+
+test "other numbers raise no doubt about a date" {
+  text = each(
+    "The walls date from the 12th century.",
+    "Shop on 5th Avenue.",
+    "Your room is on the third floor.",
+    "Rest on the first day.",
+    "The lodges are open from 9.30 until 5.30.",
+    "The desk is open 24/7, on 22-555-0100.",
+    "The second may be better.",
+  )
+  expect after_porto(text).problems == []
+}
