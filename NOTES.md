@@ -29,7 +29,7 @@
 - For an event, the traveler is in a place from the day that they get there to the day that they leave it, and in the place that they first leave from the departure day on. An event halfway between two visits is measured against the later.
 - An arrival that says both "the next day" and "+2" takes two nights. "One day later" is "a day later".
 - The trip ends when its last step does. A pinned booking or an event outside the trip is listed on its own date, and its nights aren't counted.
-- Days aren't nights: "three days in Porto" is flagged and not counted, as are "a few nights", "2-3 nights", "half a week", "a week and a half" and "two nights each in". A date such as 3/5/2027 is flagged and pins nothing. A weekday that doesn't match its date is flagged, and one with no date isn't read.
+- Days aren't nights: "three days in Porto" is flagged and not counted, as are "a few nights", "2-3 nights", "half a week", "a week and a half" and "two nights each in". A date such as 3/5/2027, 9-5-27, 09MAY, "the ninth of May" or "from the 9th" is flagged and pins nothing. A weekday that doesn't match its date is flagged, and one with no date isn't read.
 - A count may be followed by "more" or "extra" and one describing word, which may have hyphens. With up to three other words, as in "three very quiet nights", it's flagged and not counted. So are "3 nts", and a week, some days or "a night" that opens a clause or comes before a place without plainly being a stay, as in "a week relaxing in Crete".
 - "7 night cruise" reads as "7-night cruise" does, for 2 to 99 nights, but "two night tours" and "the 22 night bus" give no length. The number in "5-star" is never a count.
 - An overnight journey with no "to", as in "overnight train Porto-Madrid", is counted only if it says little else. Otherwise it's flagged, unless the last stay or journey before it is a night on the way, which it's taken to describe.

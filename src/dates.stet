@@ -1,6 +1,7 @@
 // Reads dates as people write them: 3 May, Monday the 3rd of May 2027, May 3, 2027-05-03, 3-6 May.
 import time { Date }
 import ./calendar { Day, half_year }
+import ./tokens
 import ./words { Word }
 
 // A date as it was written, which may not exist. Monday is weekday 1.
@@ -10,6 +11,13 @@ pub data Written { day: Int, month: time.Month, year: Int? = none, weekday: Int?
 pub data Found { first: Written, last: Written? = none, next: Size }
 
 pub const weekdays = ["monday", "tuesday", "wednesday", "thursday", "friday", "saturday", "sunday"]
+
+const ordinals = [
+  "first", "second", "third", "fourth", "fifth", "sixth", "seventh", "eighth", "ninth", "tenth",
+  "eleventh", "twelfth", "thirteenth", "fourteenth", "fifteenth", "sixteenth", "seventeenth",
+  "eighteenth", "nineteenth", "twentieth", "thirtieth",
+]
+
 const range_words = ["-", "–", "to", "until", "till"]
 
 // The date, or the range of dates, that begins at this word.
@@ -24,20 +32,67 @@ pub fn read(line: [Word], at: Size) -> Found? {
   found
 }
 
-// Whether this word looks like a date that can't be read for sure: 3/5/2027 is in March or in May,
-// and "on the 12th" has no month.
-pub fn is_unclear(line: [Word], at: Size) -> Bool {
-  word = line[at].lower
-  is_after_on = words.at(line, at - 1) == "on"
-  is_numeric = word[0].is_digit()
-    and (word.count("/") == 2 or word.count(".") == 2 or is_after_on and word.has('/'))
-  is_ordinal = day_of_month(word) is not none and word.to_int() is none
-  is_numeric
-    or is_ordinal
-      and words.at(line, at - 1) == "the"
-      and words.at(line, at - 2) == "on"
-      and words.at(line, at + 1) != "floor"
+// The position after the words that begin here, if they look like a date that can't be read for
+// sure: 3/5/2027 is in March or in May, and "on the 12th" has no month.
+pub fn after_unclear(line: [Word], at: Size) -> Size? {
+  (word, has_the) = (line[at].lower, words.at(line, at - 1) == "the")
+  lead = words.at(line, if has_the { at - 2 } else { at - 1 })
+  is_introduced =
+    lead is "on" | "from" | "until" | "till" | "for" or named(weekdays, lead) is not none
+  if word[0].is_digit() {
+    if word.count("/") == 2 or word.count(".") == 2 or is_run_together(word) { return at + 1 }
+    if has_two_hyphens(line, at) { return at + 5 }
+    if word.has('/') and (lead == "on" or is_introduced and can_follow_date(line, at + 1)) {
+      return at + 1
+    }
+
+    // After another word, 9.30 is a time.
+    if word.has('.') and lead == "on" and can_follow_date(line, at + 1) { return at + 1 }
+  }
+
+  next = try after_ordinal(line, at)
+  if words.at(line, next) == "of" and is_month(words.at(line, next + 1)) { return next + 2 }
+  if word[0].is_digit() and lead == "on" and has_the and words.at(line, next) != "floor" {
+    return next
+  }
+
+  is_day = is_month(lead) or is_introduced and (has_the or word[0].is_digit())
+  if is_day and can_follow_date(line, next) { next } else { none }
 }
+
+// The word at this position can't in "from the 12th century" or "for 1/2 day".
+fn can_follow_date(line: [Word], at: Size) -> Bool {
+  word = words.at(line, at)
+  word is "" | "at" | "in" | "to" | "for" | "from" | "until" | "by" | "with"
+    or tokens.is_divider(word)
+    or is_month(word)
+}
+
+// As in 09MAY and 9May27.
+fn is_run_together(word: Str) -> Bool {
+  name = word.trim_chars(words.digits)
+  ["", "st", "nd", "rd", "th"].any(suffix => is_month(name.trim_prefix(suffix)))
+}
+
+// As in 9-5-2027.
+fn has_two_hyphens(line: [Word], at: Size) -> Bool {
+  [day, first, month, second, year] = line[at..].first_items(5) else return false
+  first.lower == "-"
+    and second.lower == "-"
+    and day_of_month(day.lower) is not none
+    and day_of_month(month.lower) is not none
+    and (day_of_month(year.lower) else year_of(year.lower)) is not none
+}
+
+// The position after the "9th" or the "twenty-first" that begins here.
+fn after_ordinal(line: [Word], at: Size) -> Size? {
+  word = line[at].lower
+  if word is "twenty" | "thirty" and ordinals.has(words.at(line, at + 1)) { return at + 2 }
+  is_figure = day_of_month(word) is not none and word.to_int() is none
+  if is_figure or ordinals.has(word) { at + 1 } else { none }
+}
+
+fn is_month(word: Str) -> Bool { named(time.month_names, word) is not none }
 
 pub fn is_month_or_weekday(word: Str) -> Bool {
   weekdays.has(word) or time.month_names.any(name => name.equals_no_case_ascii(word))
@@ -95,10 +150,10 @@ fn worded_date(line: [Word], from: Size) -> Found? {
   }
 
   var month = read_month(line, edit at)
+  if month is not none and words.at(line, at + 1).to_int() is none { skip(line, edit at, "the") }
   day = try day_of_month(words.at(line, at))
   at += 1
-  ends_in_other_month =
-    month is not none and named(time.month_names, words.at(line, at + 2)) is not none
+  ends_in_other_month = month is not none and is_month(words.at(line, at + 2))
   last_day = if ends_in_other_month { none } else { read_last_day(line, edit at) }
   if month is none {
     skip(line, edit at, "of")

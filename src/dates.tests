@@ -53,6 +53,6 @@ test "a weekday is checked" {
 }
 
 test "dates that could be misread are noticed" {
-  expect is_unclear(words.split(each("fly on 3/5/2027", "fly on 3/5", "on the 12th")), 2)
-  expect not is_unclear(words.split(each("is open 24/7", "on the 3rd floor")), 2)
+  expect after_unclear(words.split(each("fly on 3/5/2027", "fly on 3/5", "on the 12th")), 2) == 3
+  expect after_unclear(words.split(each("is open 24/7", "on the 3rd floor")), 2) is none
 }

@@ -12,8 +12,6 @@ const small_numbers = [
   "twelve", "thirteen", "fourteen", "fifteen", "sixteen", "seventeen", "eighteen", "nineteen",
 ]
 
-const digits = ascii_set("0123456789")
-
 const tens = ["twenty", "thirty", "forty", "fifty", "sixty", "seventy", "eighty", "ninety"]
 
 // Words that show, before a length or after it, that it's about where the traveler sleeps.
@@ -74,7 +72,7 @@ pub fn read(line: [Word], at: Size) -> Found? {
   }
 
   // as in "3nights"
-  if word[0].is_digit() and word.trim_chars(digits) is "nights" | "nts" {
+  if word[0].is_digit() and word.trim_chars(words.digits) is "nights" | "nts" {
     return Found { nights: none, next: at + 1 }
   }
 

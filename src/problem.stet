@@ -75,7 +75,7 @@ pub fn Problem.message(self, departure: Day) -> Text {
     :uncounted_part(text) => "\"{text}\" isn't counted, since it's a part of the stay before it. To book it, write separate stays."
     :uncounted_night(text) => "\"{text}\" isn't counted. If it's a night of the trip, say where, as in \"overnight train to Madrid\" or \"overnight in Vigo\"."
     :unclear_date(text) =>
-      "\"{text}\" pins nothing. Write a date with its month's name, as in 12 May."
+      "\"{text}\" pins nothing. Write the day's number and the month's name, as in 12 May."
     :no_capital(word) => "If \"{word}\" is a place, give it a capital."
     :open_note => "This [ isn't closed on its line, so what follows is read, and isn't private."
   }

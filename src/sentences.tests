@@ -1287,6 +1287,8 @@ test "other numbers raise no doubt about a date" {
     "The lodges are open from 9.30 until 5.30.",
     "The desk is open 24/7, on 22-555-0100.",
     "The second may be better.",
+    "Hire bikes for 1/2 day.",
+    "Upgrade from second to first.",
   )
   expect after_porto(text).problems == []
 }

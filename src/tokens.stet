@@ -144,7 +144,7 @@ fn figure(line: [Word], at: Size) -> (Kind, Size)? {
     )
   }
 
-  if dates.is_unclear(line, at) { (:unclear_date, at + 1) } else { none }
+  (:unclear_date, try dates.after_unclear(line, at))
 }
 
 // The name that begins here, and the position after it. A capital alone doesn't make a name, since

@@ -5,6 +5,8 @@ import unicode
 // `is_hyphenated` means that a hyphen joins it to the word before.
 pub data Word { lower: Text, start: Size, end: Size, is_capital: Bool, is_hyphenated: Bool }
 
+pub const digits = ascii_set("0123456789")
+
 // A full stop after one of these doesn't end the sentence.
 const titles = ["st", "ste", "mt", "ft", "mr", "mrs", "ms", "dr"]
 
