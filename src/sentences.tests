@@ -1292,3 +1292,13 @@ test "other numbers raise no doubt about a date" {
   )
   expect after_porto(text).problems == []
 }
+
+test "a stay that's said to end on a date doesn't start on it" {
+  expect after_porto("Two more nights {each("ending", "to")} 8 May.").rows
+    == ["Porto Thu 6 May Sat 8 May 2 pinned"]
+}
+
+test "the year at the end of a range is its first date's too" {
+  expect sheet_of("Stay in Porto from 4 May to 6 May 2028.")
+    == Sheet { totals: "2 nights: 2 in stays", rows: ["Porto Thu 4 May Sat 6 May 2 pinned"] }
+}
