@@ -1302,3 +1302,27 @@ test "the year at the end of a range is its first date's too" {
   expect sheet_of("Stay in Porto from 4 May to 6 May 2028.")
     == Sheet { totals: "2 nights: 2 in stays", rows: ["Porto Thu 4 May Sat 6 May 2 pinned"] }
 }
+
+test "each way to say when a stay ends reads as \"until\" does" {
+  stay = each(
+    "Two more nights X 8 May.",
+    "A week at the Ritz, X Thu 13 May.",
+    "Two nights to be arranged X 9 May.",
+  )
+  cue = each("till", "to", "up to", "ending", "ending on", "checking out on")
+  expect after_porto(stay.replace("X", cue)) == after_porto(stay.replace("X", "until"))
+}
+
+type Span = Int where 1 <= it <= 150
+
+test "a range with its year only at the end has the dates that it would with both" (
+  days_on: u16,
+  nights: Span,
+) {
+  (first, last) =
+    (calendar.with_year(today + days_on), calendar.with_year(today + days_on + nights))
+  found = trip.read("Stay in Porto from {first.cut_last(' ').0} to {last}.", today)
+  expect (found.schedule.departure, found.schedule.end)
+    == (today + days_on, today + days_on + nights)
+  expect found.flags == []
+}
