@@ -22,7 +22,7 @@
 - A stay in a new place with no journey to it is counted, and the trip goes on from there, but the missing journey is flagged.
 - The departure day is the date of the first step that has one, if no nights come before it. With none, dates count from today. With no year, it's the next such day. Both are flagged.
 - Any other date with no year is the one within half a year of the date that gives the departure day, so that lengthening a first stay "until 5 May" can't change its year. A date shows its year only when it's over half a year from the departure day.
-- A date pins the step in its own clause, by its start or, after "until" or a journey's "arriving" or "landing", by its end. A stay with two dates needs no count of nights. A date by itself makes the trip go on from that day.
+- A date pins the step in its own clause, by its start or, after a stay's "until", "to" or "ending" or a journey's "arriving" or "landing", by its end. The year at the end of a range is its first date's too, unless the range runs over a new year. A stay with two dates needs no count of nights. A date by itself makes the trip go on from that day.
 - A journey's length in a part of a stay adds nothing, and is flagged: in "four nights in Lisbon, including one night on the train to Madrid", the journey is listed with no night.
 - A date in a part of a stay that isn't counted is an event, and doesn't pin the stay.
 - Any other date is an event. It takes no night and moves nothing. It's in the place that it names after "in", or else where the trip has got to in the text, and it clashes if the traveler isn't there that day.

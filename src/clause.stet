@@ -47,7 +47,7 @@ const small_words = [
   "a", "an", "the", "on", "in", "at", "to", "from", "for", "by", "until", "till", "back", "off",
   "out", "set", "home", "take", "catch", "overnight", "night", "red", "stay", "staying", "hotel",
   "check", "checking", "checkout", "is", "be", "already", "we", "you", "trip", "holiday", "morning",
-  "afternoon", "evening", "next", "am", "pm",
+  "afternoon", "evening", "next", "am", "pm", "ending", "up",
 ]
 
 pub fn read(paragraph: Str, line: [Token]) -> Clause {
@@ -216,11 +216,13 @@ fn Clause.classify(self, line: [Token]) -> Kind {
 
 fn read_dates(paragraph: Str, line: [Token], kind: Kind) -> List<Dated> {
   var found = List<Dated>(), is_end = false
-  for token in line {
+  for at, token in line {
     if is_end_cue(token.word, kind) { is_end = true }
     if is_start_cue(token.word, kind) { is_end = false }
     :date(first, last) = token.kind else continue
     text = token.text(paragraph)
+
+    if kind is :stay | :unbooked and last is none and runs_up_to(line, at) { is_end = true }
 
     // A journey leaves on the first date of a range, whatever comes before it.
     if kind is :journey and last is not none { is_end = false }
@@ -236,9 +238,17 @@ fn read_dates(paragraph: Str, line: [Token], kind: Kind) -> List<Dated> {
 fn is_end_cue(word: Str, kind: Kind) -> Bool {
   match kind {
     :journey => arriving_words.has(word)
-    :stay | :unbooked => leaving_words.has(word) or word is "until" | "till" | "checkout" | "out"
+    :stay | :unbooked =>
+      leaving_words.has(word) or word is "until" | "till" | "ending" | "checkout" | "out"
     :leave | :arrive | :outing | :other => false
   }
+}
+
+// Whether the date at this position is that of "two nights to 8 May", and not "pinned to 8 May".
+fn runs_up_to(line: [Token], at: Size) -> Bool {
+  verb = word_at(line, at - 2)
+  word_at(line, at - 1) == "to"
+    and not (booking_words.has(verb) or verb is "moved" | "changed" | "postponed")
 }
 
 fn is_start_cue(word: Str, kind: Kind) -> Bool {

@@ -25,11 +25,23 @@ pub fn read(line: [Word], at: Size) -> Found? {
   found = iso_date(line, at) else worded_date(line, at) else return none
   if found.last is none and range_words.has(words.at(line, found.next)) {
     if (iso_date(line, found.next + 1) else worded_date(line, found.next + 1)) is some(second) {
-      return Found { first: found.first, last: second.first, next: second.next }
+      first = Written {
+        ..found.first,
+        year: found.first.year else year_before(found.first, second.first),
+      }
+
+      return Found { first, last: second.first, next: second.next }
     }
   }
 
   found
+}
+
+// The year that a range's last date gives its first. Two dates that are out of order may be a slip,
+// so they're in different years only if that makes the range half a year at most.
+fn year_before(first: Written, last: Written) -> Int? {
+  year = try last.year
+  if first.month - last.month >= 6 { year - 1 } else { year }
 }
 
 // The position after the words that begin here, if they look like a date that can't be read for

@@ -1313,6 +1313,11 @@ test "each way to say when a stay ends reads as \"until\" does" {
   expect after_porto(stay.replace("X", cue)) == after_porto(stay.replace("X", "until"))
 }
 
+test "a stay that's pinned to a date starts on it" {
+  expect after_porto("Two more nights {each("pinned", "fixed", "moved")} to 8 May.")
+    == after_porto("Two more nights from 8 May.")
+}
+
 type Span = Int where 1 <= it <= 150
 
 test "a range with its year only at the end has the dates that it would with both" (
