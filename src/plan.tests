@@ -133,3 +133,8 @@ test "each day of the plan has its own date, words, bed and clashes" (drawn: Dra
   has_gap = days.any(day => meant.bed_at(day) == :nowhere)
   expect printed(found).contains("This is a draft") == (has_gap or not meant.problems.is_empty())
 }
+
+test "a heading is on the day of what it heads" {
+  page = plan_of(iberia.replace("Overnight train", "# Madrid\nOvernight train"))
+  expect page.contains("Check out of Infante in Porto.\n  Madrid\n  Overnight train to Madrid.")
+}
