@@ -138,3 +138,19 @@ test "a heading is on the day of what it heads" {
   page = plan_of(iberia.replace("Overnight train", "# Madrid\nOvernight train"))
   expect page.contains("Check out of Infante in Porto.\n  Madrid\n  Overnight train to Madrid.")
 }
+
+test "a heading comes just before the paragraph that follows it" (drawn: Drawn, place: u8) {
+  paragraphs = drawn.meant().text.lines()
+  at = place % paragraphs.size
+  heading = each("# Onward", "\n# Onward\n", "# Part two\n# Onward")
+  page = plan_of("{paragraphs[..at].join("\n")}\n{heading}\n{paragraphs[at..].join("\n")}")
+
+  // One that comes before the trip's first step is its title.
+  if paragraphs[..at].all(
+    text => text.split('.').all(said => said.is_blank() or said.contains("Opera"))
+  ) {
+    expect page.cut_text("Onward").0.count(": ") == 0
+  } else {
+    expect page.words().list().join(" ").contains("Onward {paragraphs[at].cut('.').0}")
+  }
+}
