@@ -38,5 +38,6 @@
 - A step that would run past the year 9999 is flagged and not counted.
 - F5 and F6 change a whole stay and never one of its parts. They keep the word "another". If the new words would be read as something else, as "two more nights out" would be with one night, they leave the text alone and say so.
 - A private note ends on its own line, and may have pairs of brackets in it. A [ that isn't closed there is flagged, and what follows it is read and printed.
+- In the plan, a heading goes with the paragraph after it, unless it comes before the trip's first step. A paragraph of plain prose goes with the last arrival or check-in.
 - A plan with problems says that it's a draft. Ctrl-P replaces the documents that it wrote before.
 - The text is saved within about half a second of a change, and on the way out. If the file was changed elsewhere, it's left alone until Ctrl-O says to overwrite it. Text that's still unsaved at the end is printed to the terminal, and the exit code is 1.

@@ -32,18 +32,8 @@ spec fn is_rising(days: [Day]) -> Bool {
 pub fn Plan.new(trip: Trip) -> Plan {
   claim trip.schedule.slots.is_empty() or lists_each_day(result.days, trip.schedule)
 
-  var plan = Plan {}, next = 0, latest: Day? = none
-  for number, paragraph in trip.paragraphs {
-    first = next
-    while trip.entries.get(next)?.paragraph == number { next += 1 }
-    entries = trip.entries[first..next]
-    plan.add_paragraph(paragraph, passage_days(trip, paragraph.passages.size, entries, latest))
-    for entry in entries {
-      if entry.slot.map(at => trip.schedule.slots[at]) is some(slot) {
-        latest = if slot.step.bed is :journey { slot.end } else { slot.start }
-      }
-    }
-  }
+  var plan = Plan {}
+  for number, days in paragraph_days(trip) { plan.add_paragraph(trip.paragraphs[number], days) }
 
   for flag in trip.flags {
     if flag.problem is :clash(_, pin, _) | :missed_event(_, pin, _, _) {
@@ -106,6 +96,35 @@ pub fn printed(trip: Trip) -> Text {
   var page = ""
   for index in 0..plan.section_count() { page.add(sheet.printed(plan.section(trip, index))) }
   page
+}
+
+// For each paragraph, the day of each of its passages. What comes before the trip has none.
+fn paragraph_days(trip: Trip) -> List<List<Day?>> {
+  var all = List<List<Day?>>(), next = 0, latest: Day? = none
+  for number, paragraph in trip.paragraphs {
+    first = next
+    while trip.entries.get(next)?.paragraph == number { next += 1 }
+    entries = trip.entries[first..next]
+    all.push(passage_days(trip, paragraph.passages.size, entries, latest))
+    for entry in entries {
+      if entry.slot.map(at => trip.schedule.slots[at]) is some(slot) {
+        latest = if slot.step.bed is :journey { slot.end } else { slot.start }
+      }
+    }
+  }
+
+  // A heading goes with what follows it, unless it's a title.
+  var following: Day? = none
+  for number, paragraph in reverse trip.paragraphs {
+    if all[number].is_empty() { continue }
+    if outline.is_heading(paragraph.text) and all[number][0] is not none {
+      all[number][0] = following else all[number][0]
+    }
+
+    following = all[number][0]
+  }
+
+  all
 }
 
 // The day of each passage. One with no day goes with its neighbors in the paragraph, or else with
