@@ -1331,3 +1331,7 @@ test "a range with its year only at the end has the dates that it would with bot
     == (today + days_on, today + days_on + nights)
   expect found.flags == []
 }
+
+test "a late-night dinner isn't a stay" {
+  expect after_porto("A late-night dinner at the Yeatman.") == after_porto("")
+}
