@@ -1335,3 +1335,15 @@ test "a range with its year only at the end has the dates that it would with bot
 test "a late-night dinner isn't a stay" {
   expect after_porto("A late-night dinner at the Yeatman.") == after_porto("")
 }
+
+test "a describing word that ends in a unit gives no length of its own" {
+  word = each("late-night", "all-night", "mid-week", "once-a-week", "Saturday-night")
+  expect after_porto("{each("A", "One", "Two")} {word} {each("dinner", "market")} at the Ritz.")
+    == after_porto("")
+  expect after_porto("Two {word} nights at the Ritz.") == after_porto("Two nights at the Ritz.")
+}
+
+test "a half or an extra that's joined to its unit still says how long" {
+  expect is_left_uncounted("A half{each("-", " ")}week at the Ritz.")
+  expect after_porto("An extra-night stay.") == after_porto("An extra night.")
+}
