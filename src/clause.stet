@@ -1,6 +1,7 @@
 // Works out what one clause says, such as "overnight train from Porto to Madrid on 6 May".
 import ./dates { Written }
 import ./tokens { Token, is_travel_word, leaving_words, word_at }
+import ./words
 
 // An outing is there and back in a day, and `other` is any clause that doesn't shape the trip.
 pub type Kind = stay | unbooked | journey | leave | arrive | outing | other
@@ -259,7 +260,7 @@ fn is_start_cue(word: Str, kind: Kind) -> Bool {
 // The word may be inside a length, as it is in "two more nights".
 fn says_more(paragraph: Str, token: Token) -> Bool {
   if token.kind is not :nights(_) { return more_words.has(token.word) }
-  token.text(paragraph).words().any(word => more_words.any(more => more.equals_no_case_ascii(word)))
+  words.split(token.text(paragraph)).any(word => more_words.has(word.lower))
 }
 
 fn is_way_home(line: [Token], at: Size) -> Bool {

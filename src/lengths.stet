@@ -154,6 +154,7 @@ fn with_unit(line: [Word], start: Size, count: Size?, next: Size) -> Found? {
   // a few nights
   is_vague = line[start].lower == "a" and next == start + 1 and line[at].lower.ends_with("s")
   is_partial = before == "half"
+    or words.at(line, at - 1) == "half"
     or (after, words.at(line, at + 2), words.at(line, at + 3)) is ("and", "a", "half")
       | ("each", "in" | "at", _)
   Found {
@@ -190,8 +191,12 @@ fn position_of_unit(line: [Word], next: Size) -> Size {
 fn after_description(line: [Word], at: Size) -> Size {
   if is_rating(line, at) { return at + 2 }
   if is_unit(words.at(line, at)) or not is_adjective(words.at(line, at)) { return at }
+
+  // The unit is a part of "late-night", but not of "two-more-night" or "half-week".
+  stops_at_unit = line[at].is_hyphenated or line[at].lower is "half" | "extra"
   var next = at + 1
-  while line.get(next) is some(word) and word.is_hyphenated and not is_unit(word.lower) {
+  while line.get(next) is some(word) and word.is_hyphenated {
+    if stops_at_unit and is_unit(word.lower) { break }
     next += 1
   }
 
