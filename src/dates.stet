@@ -68,7 +68,8 @@ pub fn after_unclear(line: [Word], at: Size) -> Size? {
     return next
   }
 
-  is_day = is_month(lead) or is_introduced and (has_the or word[0].is_digit())
+  is_day = is_month(lead) and day_of_month(words.at(line, at - 2)) is none
+    or is_introduced and (has_the or word[0].is_digit())
   if is_day and can_follow_date(line, next) { next } else { none }
 }
 
@@ -162,7 +163,14 @@ fn worded_date(line: [Word], from: Size) -> Found? {
   }
 
   var month = read_month(line, edit at)
-  if month is not none and words.at(line, at + 1).to_int() is none { skip(line, edit at, "the") }
+
+  // as in "May the 9th", but not "in May the 2nd week"
+  if month is not none
+      and words.at(line, from - 1) != "in"
+      and words.at(line, at + 1).to_int() is none {
+    skip(line, edit at, "the")
+  }
+
   day = try day_of_month(words.at(line, at))
   at += 1
   ends_in_other_month = month is not none and is_month(words.at(line, at + 2))
@@ -170,8 +178,9 @@ fn worded_date(line: [Word], from: Size) -> Found? {
   if month is none {
     skip(line, edit at, "of")
     month = read_month(line, edit at)
-  } else if words.at(line, at) is "night" | "nights" {
-    return none  // As in "in May 3 nights are enough".
+  } else if words.at(line, at) is "night" | "nights"
+      and not tokens.vehicles.has(words.at(line, at + 1)) {
+    return none  // As in "in May 3 nights are enough", but not "May 3 night train".
   }
 
   year = read_year(line, edit at)

@@ -45,6 +45,9 @@ const night_things = [
 const outings = ["tour", "walk", "safari", "cruise", "drive", "ride", "trip"]
 const links = ["with", "without", "including", "includes", "plus", "after", "until", "pre", "post"]
 
+// These go by numbers, as in "the 22 night bus".
+const services = ["bus", "tram", "train", "flight"]
+
 // A number after one of these is a name or a time, as in "Terminal 1 Friday night".
 const labels = ["terminal", "gate", "platform", "at"]
 
@@ -167,9 +170,8 @@ fn with_unit(line: [Word], start: Size, count: Size?, next: Size) -> Found? {
 // night bus".
 fn lacks_only_a_hyphen(line: [Word], start: Size, count: Size?, at: Size) -> Bool {
   (before, thing) = (words.at(line, start - 1), words.at(line, at + 1))
-  is_service = before == "the"
-    and line[start].lower[0].is_digit()
-    and thing is "bus" | "tram" | "train" | "flight"
+  is_service = line[start].lower[0].is_digit()
+    and (services.has(before) or before == "the" and services.has(thing))
   is_plural = thing.ends_with("s") and thing != "bus" and not line[at + 1].is_capital
     or outings.any(outing => words.at(line, at + 2) == "{outing}s")
   count is some(2..=99) and not (is_service or is_plural or labels.has(before) or before == "day")
@@ -223,6 +225,7 @@ fn doubtful(line: [Word], start: Size, next: Size) -> Found? {
     "night" => is_time_spent
       and (links.has(after) or after == "under" or line.get(at + 1)?.is_capital is some(true))
       and not is_night_thing(line, at + 1)
+    "night's" | "night’s" => is_time_spent and after == "stay"
     "day" => false
     // In "4 days and 3 nights", the nights are counted.
     "days" if after is "and" | "/" and words.at(line, at + 3).starts_with("night") => false

@@ -66,8 +66,10 @@ pub fn set_out_from(paragraph: Str, line: [Token], said: Clause) -> Text? {
 
   sets_out =
     clause.has_any(line, tokens.vehicles) or clause.has_any(line, ["return", "travel", "set"])
-  is_arriving = clause.has_any(line, clause.arriving_words)
-  if said.is_detail and sets_out and not is_arriving {
+
+  // A car comes from a firm, as in "take the car from Avis".
+  is_brought = clause.has_any(line, clause.arriving_words) or clause.has_any(line, ["car"])
+  if said.is_detail and sets_out and not is_brought {
     name_after(paragraph, line, "from")
   } else {
     none

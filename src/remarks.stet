@@ -71,7 +71,9 @@ fn night_on_the_way(words: [Token]) -> Mark? {
 // has cabins".
 fn is_night_on_the_way(words: [Token], at: Size) -> Bool {
   (before, after) = (word_at(words, at - 1), word_at(words, at + 1))
-  if after is "bag" | "bags" | "case" | "parking" | "is" | "has" { return false }
+  is_described = has_any(words[at + 1..].first_items(2), ["is", "has"])
+  if is_described or after is "bag" | "bags" | "case" | "parking" { return false }
+
   has_vehicle = has_any(words[max(at - 1, 0)..].first_items(5), tokens.vehicles)
   match words[at].word[..] {
     "overnight" => has_vehicle or at == 0 or tokens.is_divider(before)

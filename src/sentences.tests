@@ -1052,6 +1052,8 @@ test "a number of night trains, or the number of one, isn't a number of nights" 
     "Day 4 night train to Madrid.",
   )
   expect after_porto(text) == after_porto("Night train to Madrid.")
+  expect after_porto("Take bus 27 night service to Braga.") == after_porto("Bus to Braga.")
+  expect after_porto("May 7 night train to Madrid.") == after_porto("7 May night train to Madrid.")
   expect after_porto(each("Two night tours.", "Two night walking tours.")) == after_porto("")
 }
 
@@ -1135,6 +1137,7 @@ test "nights, days and weeks that aren't a stay's raise no doubt" {
     "The lodges open daily, 7 days a week.",
     "Have a wonderful week!",
     "A night of fado awaits.",
+    "Dinner and a good night's sleep.",
     "A night cruise with dinner is extra.",
     "The first two quiet, lazy nights include dinner.",
   )
@@ -1176,6 +1179,7 @@ test "a place that something else comes from isn't one that I leave" {
     "Your guide flies from Madrid.",
     "The train arrives from Lisbon at 10.",
     "Transfer from the Ritz.",
+    "Take the car from Avis.",
     "Board the boat at Ribeira for a river tour.",
   )
   expect after_porto(text) == after_porto("")
@@ -1220,6 +1224,7 @@ test "other things that are overnight raise no doubt" {
     "The bar is open overnight.",
     "Enjoy a night cruise with dinner.",
     "The sleeper has cabins.",
+    "The overnight train is comfortable.",
   )
   expect after_porto(text) == after_porto("")
 }
@@ -1287,6 +1292,8 @@ test "other numbers raise no doubt about a date" {
     "The lodges are open from 9.30 until 5.30.",
     "The desk is open 24/7, on 22-555-0100.",
     "The second may be better.",
+    "In May the 2nd week is busy.",
+    "Opera on 5 May first.",
     "Hire bikes for 1/2 day.",
     "Upgrade from second to first.",
   )

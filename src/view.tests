@@ -137,6 +137,7 @@ const vocabulary = """
   São Hotel Airport de May May 3 31 3rd 2027 9999 Monday opera board , , . . - ( ) [ ] # ¶ ¶
   arriving landing next morning after including : more check into by air B&B Express
   one 1 extra night's out land lands evening later + 07:15 noon
+  half each star * nts late 9th ninth 9May ending set eye red sleep
   """
 
 test "any jumble of phrases can be edited, shown and printed" (picks: List<u16>, cursor: u8) {
