@@ -3,6 +3,15 @@
 ## Open questions
 - **Is the traveler ever at a step that a pinned booking has overtaken?** In "Fly to Porto on 3 May 2027. Five nights. Fly to Madrid. Opera on 8 May. Fly to Rome on 6 May", the flight to Madrid keeps its date, 8 May, though the traveler has left for Rome. Here they count as in Madrid on that one day, so the clash is flagged and the opera isn't, until the clash is settled.
 - **Should "07:15 [+1]" give a night?** A "+1" may be in brackets, yet square ones hold a private note, which isn't read. Here only round brackets count, so that a note never changes a date.
+- **Should these be flagged too?** Each is wrong with no flag, as README.md warns, because the same words can be innocent:
+  - "Four nights in Lisbon (two nights at the Ritz and two nights at the Avenida)" is eight nights. With a colon it's four.
+  - "Fly to Tokyo 13:20-09:05+1" takes no night, and nor does an arrival that's two sentences later.
+  - "In Lisbon, train to Madrid" isn't checked against Lisbon, "3 nights, Lagos" isn't in Lagos, and "Fly to Rome on Friday" isn't pinned.
+  - "Transfer to the Ritz" goes to a place called Ritz, and "another night picnic" is a stay.
+- **Should these be read another way?** They have no flag either. "A night at the Opera" is a stay, as "a night at the Ritz" is. "Stay at the Ritz", with no length, is only prose, and so is "Fly Lisbon-Rome", since a hyphen may be a part of a name.
+- **Should a date with no year look further ahead than back?** It's now within half a year of the departure, so on a trip that leaves on 3 May, "fly home on 3 December" is the December before, and is flagged as a clash. So a long trip needs its years written.
+- **Should the editor watch its file?** It looks only when it saves. If the file is deleted or replaced after the last save, quitting says nothing, and the text is gone. Nor is unsaved text kept anywhere if the terminal is closed.
+- **Should Ctrl-P ask before it replaces a file?** It replaces any rossi.plan.txt in the working folder, even one from another trip that's also called rossi.txt.
 
 ## Rules that must always hold
 1. Every night of my trip is counted exactly once: as a stay, an overnight journey or a flagged gap.
@@ -36,7 +45,7 @@
 - A stay that names no place is where the traveler is. "Home" is the place that the trip first leaves, if it leaves one before going anywhere.
 - Two names are one place if they differ only in case, accents, hyphens, full stops or a final "Airport" or "Station".
 - A step that would run past the year 9999 is flagged and not counted.
-- F5 and F6 change a whole stay and never one of its parts. They keep the word "another". If the new words would be read as something else, as "two more nights out" would be with one night, they leave the text alone and say so.
+- F5 and F6 change a whole stay and never one of its parts. They keep the word "another", and any private note. If the new words would be read as something else, as "two more nights out" would be with one night, they leave the text alone and say so.
 - A private note ends on its own line, and may have pairs of brackets in it. A [ that isn't closed there is flagged, and what follows it is read and printed.
 - In the plan, a heading goes with the paragraph after it, unless it comes before the trip's first step. A paragraph of plain prose goes with the last arrival or check-in.
 - A plan with problems says that it's a draft. Ctrl-P replaces the documents that it wrote before.

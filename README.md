@@ -43,7 +43,7 @@ It reads English, and colors the words that it understood. Places need capitals.
 | Fly to Rome on 12 May. Two nights in Rome, from 12 May. | Bookings pinned to a date, which the margin marks with * |
 | Opera on 13 May. Day trip to Tivoli on 14 May. | Events, for which the traveler has to be there |
 | Two nights to be arranged. | A gap, which stays flagged |
-| `# A heading` and `[a private note]` | Text that isn't read. The plan leaves private notes out |
+| `# A heading` and `[a private note]` | Text that isn't read. The plan leaves private notes out. A note ends on its own line |
 
 ### A single night
 
@@ -103,7 +103,7 @@ The proofs begin once the text has been read as clauses, each with its kind, nig
 
 - A night with nowhere to sleep is in exactly one flagged gap, and any other night is in none.
 - A clash is flagged exactly when the trip has passed a step's pinned start, with the number of days. If two steps overlap, the clashes between them add up to at least the overlap.
-- Leaving from the wrong place is flagged exactly when the traveler is known to be somewhere else, and so is reaching a new place with no journey.
+- Leaving from the wrong place is flagged exactly when the traveler is known to be somewhere else, and so is reaching a new place with no journey. Whether the words speak of leaving is only tested.
 - The visits to a place are just the days on which the traveler is there. An event is flagged exactly when it's on another day, with the days to the nearest visit, or as in a place that the trip never reaches. In a trip with no clash, the traveler is in a stay's place from check-in to checkout, and in no other on the days between.
 - Each of these flags is listed under its own paragraph.
 
@@ -116,13 +116,14 @@ The proofs begin once the text has been read as clauses, each with its kind, nig
 
 ## What's checked as it runs
 
-That F5 and F6 change one stay by exactly one night is checked on every press, by reading the new text before it's kept. It's proved that a text which passes has the same kinds of clause and the same dates, and that only that stay's nights differ.
+That F5 and F6 change one stay by exactly one night is checked on every press, by reading the new text before it's kept. It's proved that a text which passes has the same kinds of clause and the same dates, and that only that stay's nights differ. That its names, notes and other words are kept is only tested.
 
 ## What's only tested
 
 - **Reading prose:** lengths, dates, arrivals and places, which end of a step a date is for, and nights that are mentioned twice. It goes by rules of thumb, so look at the colors and the margin. The flags about wording, such as "a few nights", are only tested too.
 - **What's worked out beside the proofs:** the departure day, the year of a date that has none, the nights between two dates, where "home" is and where the trip sets out from, which place an event is in, and whether two spellings are one place.
 - **The last step to the reader:** writing a day as "Mon 3 May", the words of a flag, and drawing the screen. In the bookings, that's the names, the remarks, the totals' wording and laying the rows out as tables. In the plan, it's which day the adviser's words and a clash go under, the checkout and arrival lines, and a night's lodging and its "2 of 3".
+- **Private notes:** that they aren't read, and reach neither document.
 - **Editing and saving.**
 
 Drawn trips (src/drawn.tests) test the whole way from the prose to the flags, the margin on the screen, each day of the plan and each row of the bookings, against a plain model. They leave on any day from the year 1001 to 9998, last a few weeks, and have events, gaps, clashes, wrong places and pins at either end.
