@@ -73,7 +73,7 @@ pub fn after_unclear(line: [Word], at: Size) -> Size? {
   if is_day and can_follow_date(line, next) { next } else { none }
 }
 
-// The word at this position can't in "from the 12th century" or "for 1/2 day".
+// Whether a date could end before this word. None does in "from the 12th century" or "for 1/2 day".
 fn can_follow_date(line: [Word], at: Size) -> Bool {
   word = words.at(line, at)
   word is "" | "at" | "in" | "to" | "for" | "from" | "until" | "by" | "with"

@@ -29,6 +29,10 @@ pub fn read(text: Str) -> Outline {
   var found = Outline { paragraphs: [], doubts: [] }, start = 0
   var lines = List<List<Token>>()
   for line in text.split('\n') {
+    invariant every flag in found.doubts {
+      flag.problem.is_doubt() and flag.paragraph < found.paragraphs.size
+    }
+
     paragraph = found.paragraphs.size
     var all_tokens = tokens_of(line)
     arrival_words.settle(edit all_tokens)
@@ -49,12 +53,19 @@ pub fn read(text: Str) -> Outline {
     start += line.size + 1
   }
 
-  parts = arrivals.parts_of(found.paragraphs, lines)
-  arrivals.join(edit found.paragraphs, parts)
-  remarks.drop_repeated_leavings(edit found.paragraphs, parts)
-  found.doubts += remarks.uncounted_nights(found.paragraphs, parts)
+  found.doubts += join_sentences(edit found.paragraphs, lines)
 
   found
+}
+
+// Settles what a sentence says about the journey before it. `lines` has each paragraph's tokens.
+fn join_sentences(edit paragraphs: [Paragraph], lines: [List<Token>]) -> List<Flag> {
+  claim every flag in result { flag.problem.is_doubt() and flag.paragraph < paragraphs.size }
+
+  parts = arrivals.parts_of(paragraphs, lines)
+  arrivals.join(edit paragraphs, parts)
+  remarks.drop_repeated_leavings(edit paragraphs, parts)
+  remarks.uncounted_nights(paragraphs, parts)
 }
 
 pub fn is_heading(line: Str) -> Bool { line.starts_with("#") }

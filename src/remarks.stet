@@ -1,4 +1,5 @@
-// Tells a remark on the journey before it from words about another, which name no destination.
+// Settles words about travel that name no destination. They may be a remark on the journey before
+// them, or a part of the trip that would otherwise be missed.
 import ./arrivals { Part, clause_of }
 import ./clause { has_any }
 import ./entry { place_named }
