@@ -117,16 +117,18 @@ test "Ctrl-N goes round the problems" {
   expect screen_after(iberia, "\x0e").contains("There are no problems.")
 }
 
-// Each key rereads the text, so the time grows with the square of their number.
+// Each key rereads the text, and a run of details in one sentence is reread as each is joined on.
+// test/large.sh has a longer run.
 type Keys = Text where it.size <= 400
+type ShortText = Text where it.size <= 800
 
 test "no key, text or size of screen makes it panic" (
-  text: Text,
+  text: ShortText,
   keys: Keys,
   columns: u8,
   rows: u8,
 ) {
-  set_time_limit(120s)  // The text may still be long.
+  set_time_limit(120s)  // The largest draws take several seconds.
   _ = after_keys("{iberia} {text}", keys, (Int(columns), rows % 30))
 }
 

@@ -23,3 +23,7 @@ yes "Fly to Tokyo, landing 06:10+2. One more night with Ann. Fly home, arriving 
 "$PROGRAM" later.txt --print bookings > bookings.txt
 grep -q "40,000 nights: 10000 in stays, 30000 traveling" bookings.txt
 test "$(grep -c '^Line' bookings.txt)" = 0
+
+yes "2027-05-03," | head -n 500 | tr '\n' ' ' > run.txt
+"$PROGRAM" run.txt --print plan > plan.txt
+grep -q "Day 1: Mon 3 May 2027" plan.txt
