@@ -23,9 +23,19 @@ test "the customer doesn't see a note that's inside a name, or has brackets of i
   expect documents(opening + stay) == documents("{opening}One night at the Hotel Infante.")
 }
 
-test "I'm told if a note isn't closed on its line" {
-  expect documents("{opening}One night. [A difficult client.\nThe markup is 40%.]")
-    .contains("Line 2: This [ isn't closed on its line")
+const porto = "{opening}Three nights in Porto.\n"
+
+test "a note runs to its closing bracket, on a later line" {
+  text = "{porto}[net rate 90,\ntwo nights free,\nmarkup 40%] Lovely views.\nFly home."
+  expect documents(text) == documents("{porto}Lovely views.\nFly home.")
+  expect documents(text).contains("Lovely views.") and trip.read(text, today).flags == []
+}
+
+test "a note that's never closed hides only the rest of its line, and I'm told" {
+  shown = documents("{porto}Two more nights. [markup 40%\nFly home. [seat 4A]")
+  expect not shown.contains("markup") and not shown.contains("seat")
+  expect shown.contains("5 nights: 5 in stays") and shown.contains("Porto to London  Sat 8 May")
+  expect shown.contains("with 1 problem") and shown.contains("Line 3: This [ isn't closed")
 }
 
 // Between them, these have each kind of name, length, date and flag that repeats what was typed.
