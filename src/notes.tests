@@ -61,6 +61,85 @@ test "a note between any two words changes neither document" {
   }
 }
 
+// What the documents say, whichever lines it's on.
+fn gist(text: Str) -> Text {
+  documents(text)
+    .lines()
+    .map(line => if line.starts_with("Line ") { line.cut(':').1 else line } else { line })
+    .flat_map(line => line.words().list())
+    .join(" ")
+}
+
+test "a note of several lines, between any two words, changes no date and no word" {
+  sentence = each(
+    sentences.filter(text => not text.starts_with("#"))
+      + ["Train to Madrid. Two nights in Madrid. Booked for Sept. 3."]
+  )
+  note = each("[40%\nnet]", "[\n\n# Two more nights.\n]", "[a [b\nc] d\n[e]]", "[a\nb] [c\nd]")
+  for at, byte in sentence.bytes {
+    if byte != ' ' { continue }
+    expect gist("{opening}{sentence[..at]} {note}{sentence[at..]}") == gist(opening + sentence)
+  }
+}
+
+table Scrap | text: Str {
+  word      | "WORD. "
+  open      | "["
+  close     | "]"
+  new_line  | "\n"
+  heading   | "\n# "
+}
+
+// Which scraps are private, and whether a [ is left over. It pairs the brackets from the inside
+// out.
+fn private_scraps(scraps: [Scrap]) -> (List<Bool>, Bool) {
+  var is_private = List.filled(scraps.size, false)
+  for close, scrap in scraps {
+    if scrap is not :close { continue }
+    for open in reverse 0..close {
+      if scraps[open] is not :open or is_private[open] { continue }
+      for at in open..=close { is_private[at] = true }
+      break
+    }
+  }
+
+  var has_leftover = false, is_hiding = false
+  for at, scrap in scraps {
+    if scrap is :new_line | :heading { is_hiding = false }
+    if scrap is :open and not is_private[at] { (has_leftover, is_hiding) = (true, true) }
+    if is_hiding { is_private[at] = true }
+  }
+
+  (is_private, has_leftover)
+}
+
+test "however the brackets fall, the customer sees just the words outside them" (
+  scraps: List<Scrap>,
+) {
+  (is_private, has_leftover) = private_scraps(scraps)
+  var text = copy porto
+  for at, scrap in scraps { text.add(scrap.text.replace("WORD", "W{at}")) }
+
+  shown = documents(text)
+  for at, scrap in scraps {
+    if scrap is :word { expect shown.contains("W{at}.") == not is_private[at] }
+  }
+
+  expect shown.contains("This [ isn't closed") == has_leftover
+}
+
+test "a problem keeps its own line's number, whatever note comes before it" {
+  (before, line) = each(
+    ("[a\nb]\n", 5),
+    ("[a\nb\nc] ", 5),
+    ("Rest. [a\nb] ", 4),
+    ("# Porto [a\nb] ", 4),
+    ("Two [a\nb] more nights.\n", 5),
+  )
+  expect documents("{porto}{before}{each("A few nights.", "Train from Faro to Vigo.", "[ask")}")
+    .contains("To settle\nLine {line}: ")
+}
+
 // The text, once F5 for -1 or F6 for 1 has been pressed at its end.
 fn stretched(text: Str, change: Int) -> Text {
   var editor = App.new(text, today)
@@ -80,7 +159,7 @@ test "F5 and F6 keep each note once, and change the rest as they would without i
     "A two week stay.",
     "Spend two weeks in Porto.",
   )
-  (note, change) = (each("[ask Ann]", "[or 3 [or 4] nights]", "[a] [b]"), each(-1, 1))
+  (note, change) = (each("[ask Ann]", "[ask\nAnn]", "[or 3 [or 4] nights]", "[a] [b]"), each(-1, 1))
   for at, byte in stay.bytes {
     if byte != ' ' { continue }
     text = stretched("{stay[..at]} {note}{stay[at..]}", change)
