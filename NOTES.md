@@ -24,6 +24,7 @@
 8. What I typed is never lost without my being told.
 9. F5 and F6 change a stay by exactly one night, however I worded it, or say why they can't.
 10. Every night that I describe is counted exactly once.
+11. The customer never sees a private note, and a note never changes a date.
 
 ## Other rules
 - A step with no date starts when the one before it ends, so the steps after a pinned booking stay with it when an earlier stay grows.
@@ -46,7 +47,8 @@
 - Two names are one place if they differ only in case, accents, hyphens, full stops or a final "Airport" or "Station".
 - A step that would run past the year 9999 is flagged and not counted.
 - F5 and F6 change a whole stay and never one of its parts. They keep the word "another", and any private note. If the new words would be read as something else, as "two more nights out" would be with one night, they leave the text alone and say so.
-- A private note ends on its own line, and may have pairs of brackets in it. A [ that isn't closed there is flagged, and what follows it is read and printed.
+- A private note runs to the ] that pairs with its [, on any line. In "[markup [code] 40%" the first [ has none, so it's never closed.
+- A sentence that a note breaks over lines is one paragraph, whose margin and flags go by its first line. A heading always ends with its line.
 - In the plan, a heading goes with the paragraph after it, unless it comes before the trip's first step. A paragraph of plain prose goes with the last arrival or check-in.
 - A plan with problems says that it's a draft. Ctrl-P replaces the documents that it wrote before.
 - The text is saved within about half a second of a change, and on the way out. If the file was changed elsewhere, it's left alone until Ctrl-O says to overwrite it. Text that's still unsaved at the end is printed to the terminal, and the exit code is 1.

@@ -43,7 +43,7 @@ It reads English, and colors the words that it understood. Places need capitals.
 | Fly to Rome on 12 May. Two nights in Rome, from 12 May. | Bookings pinned to a date, which the margin marks with * |
 | Opera on 13 May. Day trip to Tivoli on 14 May. | Events, for which the traveler has to be there |
 | Two nights to be arranged. | A gap, which stays flagged |
-| `# A heading` and `[a private note]` | Text that isn't read. The plan leaves private notes out. A note ends on its own line |
+| `# A heading` and `[a private note]` | Text that isn't read. The plan leaves private notes out. A note may run over several lines. One that's never closed hides only the rest of its line, and is flagged |
 
 ### A single night
 

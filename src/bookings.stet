@@ -1,6 +1,6 @@
 // The adviser's sheet: check-in and checkout dates, the journeys, and what's still wrong.
 import unicode
-import ./calendar { Day, short, with_year }
+import ./calendar { short, with_year }
 import ./entry { Entry }
 import ./problem { Flag }
 import ./route { Place }
@@ -12,7 +12,7 @@ pub fn lines(trip: Trip) -> List<Line> {
   // It ends with every problem.
   claim result.size > trip.flags.size
   claim every at, flag in trip.flags {
-    result[result.size - trip.flags.size + at] == flag_line(flag, trip.schedule.departure)
+    result[result.size - trip.flags.size + at] == flag_line(trip, flag)
   }
 
   var counted = List.filled(trip.schedule.slots.size, 0)
@@ -38,13 +38,14 @@ pub fn lines(trip: Trip) -> List<Line> {
     all += [sheet.blank, Line { text: "To settle", tone: :heading }]
   }
 
-  for flag in trip.flags { all.push(flag_line(flag, departure)) }
+  for flag in trip.flags { all.push(flag_line(trip, flag)) }
 
   all
 }
 
-fn flag_line(flag: Flag, departure: Day) -> Line {
-  Line { text: "Line {flag.paragraph + 1}: {flag.problem.message(departure)}", tone: :problem }
+fn flag_line(trip: Trip, flag: Flag) -> Line {
+  number = trip.paragraphs[flag.paragraph].line + 1
+  Line { text: "Line {number}: {flag.problem.message(trip.schedule.departure)}", tone: :problem }
 }
 
 // `counted` has, for each slot, how many of its nights the trip still spends there.

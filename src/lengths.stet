@@ -89,7 +89,7 @@ pub fn read(line: [Word], at: Size) -> Found? {
 // quiet nights". Any private notes in it are kept, after the number.
 pub fn reworded(typed: Str, nights: Size) -> Text {
   written = words.without_notes(typed)
-  notes = words.notes_in(typed).map(note => " {note}").join("")
+  notes = words.notes_of(typed).map(note => " {typed[note.start..note.end]}").join("")
   line = words.split(written)
   unit = line[line.size - 1]
   figure = if line[0].lower[0].is_digit() { "{nights}" } else { in_words(nights) }

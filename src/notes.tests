@@ -78,7 +78,11 @@ test "a note of several lines, between any two words, changes no date and no wor
   note = each("[40%\nnet]", "[\n\n# Two more nights.\n]", "[a [b\nc] d\n[e]]", "[a\nb] [c\nd]")
   for at, byte in sentence.bytes {
     if byte != ' ' { continue }
-    expect gist("{opening}{sentence[..at]} {note}{sentence[at..]}") == gist(opening + sentence)
+    (before, after) = (opening + sentence[..at], sentence[at..])
+
+    // Plain prose that's left on a line of its own goes with the last arrival, as any does.
+    plain_break = if before.ends_with("A few nights in Porto.") { "\n" } else { "" }
+    expect gist("{before} {note}{after}") == gist(before + plain_break + after)
   }
 }
 

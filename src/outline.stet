@@ -1,16 +1,24 @@
-// Reads a whole text. Each line is a paragraph, and one that begins with # is a heading.
+// Reads a whole text, a paragraph at a time. One that begins with # is a heading.
 import unicode
 import ./arrival_words
 import ./arrivals
 import ./clause { Clause }
+import ./line_breaks
 import ./problem { Flag, Problem }
 import ./prose { Passage }
 import ./remarks
 import ./tokens { Token, word_at }
 import ./words
 
-// `start` is its byte offset in the whole text.
-pub data Paragraph { start: Size, text: Text, passages: List<Passage> }
+pub data Paragraph {
+  // Its byte offset in the whole text, and the number of its first line, from 0.
+  start: Size,
+  line: Size,
+  typed: Text,
+  // What's read. It has spaces in place of the rest of a note that began in an earlier paragraph.
+  text: Text,
+  passages: List<Passage> = [],
+}
 
 // `doubts` are about words that may have been meant to count, and don't.
 pub data Outline { paragraphs: List<Paragraph>, doubts: List<Flag> }
@@ -26,14 +34,19 @@ pub fn read(text: Str) -> Outline {
     flag.problem.is_doubt() and flag.paragraph < result.paragraphs.size
   }
 
-  var found = Outline { paragraphs: [], doubts: [] }, start = 0
-  var lines = List<List<Token>>()
-  for line in text.split('\n') {
+  var found = Outline { paragraphs: [], doubts: [] }, lines = List<List<Token>>()
+  open_notes = words.notes_of(text).filter(note => not note.is_closed)
+  for unread in take line_breaks.paragraphs_of(text) {
     invariant every flag in found.doubts {
       flag.problem.is_doubt() and flag.paragraph < found.paragraphs.size
     }
 
-    paragraph = found.paragraphs.size
+    (paragraph, line) = (found.paragraphs.size, unread.text[..])
+    open_note = open_notes.get(open_notes.partition_point(note => note.start < unread.start))
+    if open_note is some(note) and note.start < unread.start + line.size {
+      found.doubts.push(Flag { paragraph, problem: :open_note })
+    }
+
     var all_tokens = tokens_of(line)
     arrival_words.settle(edit all_tokens)
     for problem in take doubts(line, all_tokens) { found.doubts.push(Flag { paragraph, problem }) }
@@ -48,9 +61,8 @@ pub fn read(text: Str) -> Outline {
       found.doubts.push(Flag { paragraph, problem: :uncounted_part(mark.text(line)) })
     }
 
-    found.paragraphs.push(Paragraph { start, text: line, passages })
+    found.paragraphs.push(Paragraph { ..unread, passages })
     lines.push(all_tokens)
-    start += line.size + 1
   }
 
   found.doubts += join_sentences(edit found.paragraphs, lines)
@@ -79,7 +91,6 @@ fn doubts(text: Str, line: [Token]) -> List<Problem> {
   claim every doubt in result { doubt.is_doubt() }
 
   var found = List<Problem>()
-  if words.without_notes(text).has('[') { found.push(:open_note) }
   for at, token in line {
     if token.kind is :vague_length { found.push(:vague_length(token.text(text))) }
     if token.kind is :unclear_date { found.push(:unclear_date(token.text(text))) }

@@ -77,7 +77,7 @@ fn draw_margin(edit frame: Frame, trip: Trip, paragraph: Size, y: Int) {
 fn block(trip: Trip, number: Size, columns: Size) -> Block {
   paragraph = trip.paragraphs[number]
   width = text_width(columns) - 1
-  var rows = tui.wrap(tui.styled_runs(paragraph.text, highlights(paragraph)), width)
+  var rows = tui.wrap(tui.styled_runs(paragraph.typed, highlights(paragraph)), width)
   if rows.is_empty() { rows.push([]) }
   text_rows = rows.size
   for flag in trip.flags_of(number) {
@@ -93,7 +93,7 @@ fn block(trip: Trip, number: Size, columns: Size) -> Block {
 // The cursor's row, and its column in that row.
 fn locate(trip: Trip, cursor: Size, columns: Size) -> (Spot, Size) {
   paragraph = trip.paragraph_at(cursor)
-  text = trip.paragraphs[paragraph].text[..]
+  text = trip.paragraphs[paragraph].typed[..]
   offset = cursor - trip.paragraphs[paragraph].start
   drawn = block(trip, paragraph, columns)
   var row = 0, start = 0

@@ -89,3 +89,15 @@ test "a length that isn't counted is colored as a problem" {
 test "a stay's place is colored, but not its board" {
   expect colored("3 nights São Miguel B&B.") == ["3 nights", "São", "Miguel"]
 }
+
+test "a note keeps its lines on the screen, and the cursor its place in them" {
+  text = "Fly to Porto on 3 May 2027. [net\n# 90] Two [ask\nAnn] nights.\nFly to Rome."
+  frame = frame_of(text, text.size - "nights.\nFly to Rome.".size, 80, 4)
+  expect frame.text().lines() == [
+    "*Mon 3 May  Porto           │ Fly to Porto on 3 May 2027. [net",
+    " Wed 5 May  Porto           │ # 90] Two [ask",
+    "                            │ Ann] nights.",
+    " Wed 5 May  Rome            │ Fly to Rome.",
+  ]
+  expect frame.cursor == (35, 2)
+}

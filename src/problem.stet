@@ -77,7 +77,7 @@ pub fn Problem.message(self, departure: Day) -> Text {
     :unclear_date(text) =>
       "\"{text}\" pins nothing. Write the day's number and the month's name, as in 12 May."
     :no_capital(word) => "If \"{word}\" is a place, give it a capital."
-    :open_note => "This [ isn't closed on its line, so what follows is read, and isn't private."
+    :open_note => "This [ isn't closed, so the rest of its line is private, and isn't read. Later lines aren't private."
   }
 }
 

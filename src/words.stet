@@ -5,6 +5,9 @@ import unicode
 // `is_hyphenated` means that a hyphen joins it to the word before.
 pub data Word { lower: Text, start: Size, end: Size, is_capital: Bool, is_hyphenated: Bool }
 
+// A [private note], by its byte offsets.
+pub data Note { start: Size, end: Size, is_closed: Bool }
+
 pub const digits = ascii_set("0123456789")
 
 // A full stop after one of these doesn't end the sentence.
@@ -17,17 +20,13 @@ const short_months = [
 
 // Leaves out spaces, hyphens inside words, the full stops of abbreviations, and [private notes].
 pub fn split(paragraph: Str) -> List<Word> {
-  chars = unicode.char_indices(paragraph).list()
+  chars = chars_outside_notes(paragraph)
   var words = List<Word>(), at = 0, is_hyphenated = false
   while at < chars.size {
     (start, char) = chars[at]
     first = at
     at += 1
     if char.is_space() { continue }
-    if char == '[' and note_size(paragraph[start..]) is some(size) {
-      at = chars.partition_point(each => each.0 < start + size)
-      continue
-    }
 
     if words.last() is some(last) and last.end == start {
       is_hyphenated = char == '-'
@@ -63,45 +62,64 @@ pub fn at(words: [Word], index: Int) -> Str {
 
 // The text without its [private notes].
 pub fn without_notes(text: Str) -> Text {
-  var kept = "", rest = text
-  while first_note(rest) is some((start, end)) {
-    kept.add(rest[..start].trim_end())
-    rest = rest[end..]
-    if rest.decode_char(0) is some((next, _)) and is_word_char(next) { kept.push(' ') }
+  var kept = "", from = 0
+  for note in notes_of(text) {
+    kept.add(text[from..note.start].trim_end())
+    from = note.end
+    if text.decode_char(from) is some((next, _)) and is_word_char(next) { kept.push(' ') }
   }
 
-  kept + rest
+  kept + text[from..]
 }
 
-// The text's [private notes], each with its brackets.
-pub fn notes_in(text: Str) -> List<Text> {
-  var notes = List<Text>(), rest = text
-  while first_note(rest) is some((start, end)) {
-    notes.push(rest[start..end])
-    rest = rest[end..]
+// The text's [private notes], in order. A note may have line breaks and brackets of its own. One
+// that's never closed ends with its line, so that it can't hide the rest of the trip.
+pub fn notes_of(text: Str) -> List<Note> {
+  var notes = List<Note>()
+  for (start, close) in brackets_of(text) {
+    if edit notes.last() is some(last) and start < last.end {
+      // A pair that opens in an unclosed note may close on a later line.
+      last.end = max(last.end, close else start)
+    } else {
+      end = close else (start + text[start..].find_or_end('\n'))
+      notes.push(Note { start, end, is_closed: close is not none })
+    }
   }
 
   notes
 }
 
-// The byte offsets at which the first note begins and ends.
-fn first_note(text: Str) -> (Size, Size)? {
-  start = try text.find('[')
-  (start, start + try note_size(text[start..]))
-}
-
-// The bytes in the note that opens this text. It may have brackets of its own, but if they don't
-// pair up it ends at the first ]. A bracket that's never closed is just a mark, so that it can't
-// hide the rest of the paragraph.
-fn note_size(text: Str) -> Size? {
-  var depth = 0
+// The offset of each [, and the one after the ] that pairs with it.
+fn brackets_of(text: Str) -> List<(Size, Size?)> {
+  var brackets = List<(Size, Size?)>(), open = List<Size>()
   for at, byte in text.bytes {
-    if byte == '[' { depth += 1 }
-    if byte == ']' { depth -= 1 }
-    if depth == 0 { return at + 1 }
+    if byte == '[' {
+      open.push(brackets.size)
+      brackets.push((at, none))
+    } else if byte == ']' and open.pop() is some(index) {
+      brackets[index].1 = at + 1
+    }
   }
 
-  try text.find(']') + 1
+  brackets
+}
+
+// Each character and its offset. A note and the spaces around it are one space, so that the words
+// on each side read as they would without it.
+fn chars_outside_notes(text: Str) -> List<(Size, Char)> {
+  notes = notes_of(text)
+  var chars = List<(Size, Char)>(), next = 0, is_hidden = false
+  for (offset, char) in unicode.char_indices(text) {
+    if next < notes.size and notes[next].end <= offset { next += 1 }
+    is_hidden = next < notes.size and notes[next].start <= offset or is_hidden and char == ' '
+    if not is_hidden {
+      chars.push((offset, char))
+    } else if char_at(chars, chars.size - 1) != ' ' {
+      chars.push((offset, ' '))
+    }
+  }
+
+  chars
 }
 
 fn char_at(chars: [(Size, Char)], index: Int) -> Char {

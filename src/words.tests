@@ -5,10 +5,10 @@ expect shown("a three-night stay - 12-15 May") == "a|three|night|stay|-|12|-|15|
 expect shown("St. Ives at 9.30 a.m. on Sept. 3.") == "st|ives|at|9.30|a|m|on|sept|3|."
 expect shown("L'Aquila's 'best' hotel") == "l'aquila's|'|best|'|hotel"
 expect shown("Porto [pay by 1 March] next") == "porto|next"
-expect shown("Porto [pay") == "porto|[|pay"
+expect shown("Porto [pay") == "porto"
 expect split("Aix-en-Provence now").map(word => word.is_hyphenated) == [false, true, true, false]
 expect split("Évora in 東京").map(word => word.is_capital) == [true, false, true]
-expect without_notes("Porto [10% commission], then [a] home [b") == "Porto, then home [b"
+expect without_notes("Porto [10% commission], then [a] home [b") == "Porto, then home"
 
 test "words are in order, and each is a part of the paragraph" (paragraph: Text) {
   var reached = 0
