@@ -2,7 +2,8 @@
 import tasks
 import extra/tui
 import server/scenarios {
-  HostProcess, becomes_true, main_host, read_file, run_command, start_command, write_file,
+  HostProcess, becomes_true, main_host, read_file, remove_file, run_command, start_command,
+  write_file,
 }
 
 const porto = "Fly to Porto on 3 May 2027."
@@ -78,6 +79,51 @@ test "a file that's only looked at isn't rewritten" with scenarios {
     editor = open_editor()
     editor.type_text(quit)
     expect editor.wait_for_exit(5s) == 0 and read_file("trip.txt") == "{porto}\r\nA night.\r\n"
+  })
+}
+
+const two_lines = "Leave London on 3 May 2027 and fly to Porto.\nThree nights in Porto."
+const three_lines = "{two_lines}\nFly home."
+
+// An editor that has added the third line, and saved it.
+fn editor_after_saving() -> HostProcess {
+  write_file("trip.txt", two_lines)
+  editor = open_editor()
+  editor.type_text("\rFly home.")
+  expect becomes_true(5s, () => read_file("trip.txt") == three_lines)
+  editor
+}
+
+// What it wrote to the terminal once it had given the screen back.
+fn last_words(editor: HostProcess) -> Text {
+  (editor.terminal_output().cut_text("\x1b[?1049l").1 else "").replace("\r\n", "\n")
+}
+
+test "a file that's deleted after my last change is saved again when I quit" with scenarios {
+  with_machine(() => {
+    editor = editor_after_saving()
+    remove_file("trip.txt")
+    editor.type_text(quit)
+    expect editor.wait_for_exit(5s) == 0 and read_file("trip.txt") == three_lines
+  })
+}
+
+test "a file that's replaced after my last change is kept, and my text printed" with scenarios {
+  with_machine(() => {
+    editor = editor_after_saving()
+    write_file("trip.txt", "other")
+    editor.type_text(quit)
+    expect editor.wait_for_exit(5s) == 1 and read_file("trip.txt") == "other"
+    expect last_words(editor).contains(three_lines)
+  })
+}
+
+test "a file that's only looked at isn't brought back" with scenarios {
+  with_machine(() => {
+    editor = open_editor()
+    remove_file("trip.txt")
+    editor.type_text(quit)
+    expect editor.wait_for_exit(5s) == 0 and read_file("trip.txt") is none
   })
 }
 
