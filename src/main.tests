@@ -127,6 +127,56 @@ test "a file that's only looked at isn't brought back" with scenarios {
   })
 }
 
+type Act = type_key | type_and_erase | lengthen | look | pause | delete | replace
+type Acts = List<Act> where it.size <= 6
+
+test "whatever becomes of the file, text that I changed ends up there or on the terminal" (
+  acts: Acts,
+  is_interrupted: Bool,
+) with scenarios {
+  with_machine(() => {
+    write_file("trip.txt", "{porto} 2 nights.")
+    editor = open_editor()
+    var nights = 2, typed = "", is_changed = false, is_replaced = false
+    for act in acts {
+      match act {
+        :type_key => {
+          editor.type_text("!")
+          typed.add("!")
+        }
+        :type_and_erase => editor.type_text("!\x7f")
+        :lengthen => {
+          editor.type_text("\x1b[17~")
+          nights += 1
+        }
+        :look => editor.type_text("\t\x1b[Z")
+        :pause => _ = tasks.sleep(1s)
+        :delete => if read_file("trip.txt") is not none { remove_file("trip.txt") }
+        :replace => write_file("trip.txt", "other")
+      }
+
+      if act is :type_key | :type_and_erase | :lengthen { is_changed = true }
+      if act is :delete | :replace { is_replaced = act is :replace }
+    }
+
+    (text, left) = ("{porto} {nights} nights.{typed}", read_file("trip.txt"))
+    editor.type_text(if is_interrupted { "\x03" } else { quit })
+    is_printed = is_changed and is_replaced
+    expect editor.wait_for_exit(5s) == if is_printed { 1 } else if is_interrupted { 130 } else { 0 }
+    expect read_file("trip.txt") == if is_changed and not is_replaced { text } else { left }
+    expect last_words(editor).contains(text) == is_printed
+  })
+}
+
+test "text that's safe in its file needs no room on the disk to quit" with scenarios {
+  with_machine(() => {
+    editor = editor_after_saving()
+    main_host().edit_disk(disk => disk.free_bytes = 0)
+    editor.type_text(quit)
+    expect editor.wait_for_exit(5s) == 0 and read_file("trip.txt") == three_lines
+  })
+}
+
 test "of two editors on one file, one saves and the other is told" with scenarios {
   with_machine(() => {
     (first, second) = (open_editor(), open_editor())
