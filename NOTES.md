@@ -10,7 +10,6 @@
   - "Transfer to the Ritz" goes to a place called Ritz, and "another night picnic" is a stay.
 - **Should these be read another way?** They have no flag either. "A night at the Opera" is a stay, as "a night at the Ritz" is. "Stay at the Ritz", with no length, is only prose, and so is "Fly Lisbon-Rome", since a hyphen may be a part of a name.
 - **Should a date with no year look further ahead than back?** It's now within half a year of the departure, so on a trip that leaves on 3 May, "fly home on 3 December" is the December before, and is flagged as a clash. So a long trip needs its years written.
-- **Should the editor watch its file?** It looks only when it saves. If the file is deleted or replaced after the last save, quitting says nothing, and the text is gone. Nor is unsaved text kept anywhere if the terminal is closed.
 - **Should Ctrl-P ask before it replaces a file?** It replaces any rossi.plan.txt in the working folder, even one from another trip that's also called rossi.txt.
 
 ## Rules that must always hold
@@ -51,4 +50,4 @@
 - A sentence that a note breaks over lines is one paragraph, whose margin and flags go by its first line. A heading always ends with its line.
 - In the plan, a heading goes with the paragraph after it, unless it comes before the trip's first step. A paragraph of plain prose goes with the last arrival or check-in.
 - A plan with problems says that it's a draft. Ctrl-P replaces the documents that it wrote before.
-- The text is saved within about half a second of a change, and on the way out. If the file was changed elsewhere, it's left alone until Ctrl-O says to overwrite it. Text that's still unsaved at the end is printed to the terminal, and the exit code is 1.
+- The text is saved within about half a second of a change, and on the way out. If the file was changed elsewhere, it's left alone until Ctrl-O says to overwrite it. On quitting after any change, even one that was undone, a missing file is saved again and a replaced one is left alone. Text that isn't in the file by then is printed to the terminal, and the exit code is 1.

@@ -19,7 +19,7 @@ A terminal editor for travel advisers. Write the trip as prose, and it works out
     tmp/main rossi.txt --print plan       # the customer's day-by-day plan
     tmp/main rossi.txt --print bookings   # check-in and checkout dates
 
-The file is plain text with a paragraph on each line, and is saved as you type.
+The file is plain text with a paragraph on each line, and is saved as you type. When you quit after changing anything, a file that has gone missing is saved again. One that was replaced is left alone, and your text is printed, with exit code 1. The file isn't watched in between, and text that couldn't be saved isn't kept anywhere if the terminal is closed.
 
 | Key | What it does |
 |-|-|

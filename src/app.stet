@@ -25,6 +25,8 @@ pub type App {
   today: Day,
   pub readonly text: Frozen<Text>,
   pub readonly trip: Frozen<Trip>,
+  // The text has been changed, even if that was undone.
+  pub readonly is_edited: Bool = false,
   pub readonly tab: Tab = :write,
   pub readonly content: Content = :text,
   pub top: Spot = Spot {},
@@ -97,7 +99,7 @@ pub fn App.stretch(edit self, change: Int) {
   }
 
   @replace(start, end, written)
-  (@text, @trip) = (Frozen.of(text), Frozen.of(stretched))
+  (@text, @trip, @is_edited) = (Frozen.of(text), Frozen.of(stretched), true)
   @editor.set_cursor(
     if cursor >= end { cursor + written.size - (end - start) } else { min(cursor, start) }
   )
@@ -148,6 +150,6 @@ fn App.reread(edit self) {
   text = @editor.text()
   if text[..] != @text[..] {
     @trip = Frozen.of(trip.read(text, @today))
-    @text = Frozen.of(text)
+    (@text, @is_edited) = (Frozen.of(text), true)
   }
 }

@@ -38,10 +38,14 @@ type Failure { message: LogLine }
 // `is_in_conflict` means that the last save found someone else's changes in the file.
 type State { app: App, file: TripFile, is_in_conflict: Bool = false }
 
-// The customer won't wait for a full disk, so editing goes on after a failure, with a warning.
 fn State.save(edit self, path: Path, overwrites: Bool = false) {
   (@app.warning, @is_in_conflict) = ("", false)
-  if @file.holds(@app.text) { return }
+  if not @file.holds(@app.text) { _ = @write(path, overwrites) }
+}
+
+// Returns false if it wasn't saved. The customer won't wait for a full disk, so editing goes on
+// after a failure, with a warning.
+fn State.write(edit self, path: Path, overwrites: Bool = false) -> Bool {
   @file.save(path, @app.text, overwrites) catch e {
     match e {
       Changed(_) => {
@@ -50,7 +54,11 @@ fn State.save(edit self, path: Path, overwrites: Bool = false) {
       }
       io.Error(reason) => @app.warning = "Not saved: {reason}."
     }
+
+    return false
   }
+
+  true
 }
 
 fn autosave(path: Path, edit state: State) {
@@ -113,9 +121,9 @@ fn run_editor(named: cli.File) -> u8 {
     none
   }
 
-  // The work is kept however the editor ended.
-  state.save(path)
-  if not state.file.holds(state.app.text) {
+  // The work is kept however the editor ended, and whatever became of the file since its last save.
+  is_safe = not state.app.is_edited or trip_file.has_text(path, state.app.text) or state.write(path)
+  if not is_safe {
     Console.print(state.app.text)
     fail Failure { message: "{system.unquoted_line(state.app.warning)} The text is printed above." }
   }

@@ -17,6 +17,13 @@ pub fn open(path: Path) -> TripFile {
   TripFile.of(io.read_text(path) catch io.Error { reason: :missing, .. } { "" })
 }
 
+// Whether the file has this text now. One that can't be read doesn't, and a save will say why.
+pub fn has_text(path: Path, text: Str) -> Bool {
+  contents = io.read_text(path) catch _ { return false }
+  contents == text or TripFile.of(contents).holds(text)
+}
+
+// Whether it had this text when it was last read or saved.
 pub fn TripFile.holds(self, text: Str) -> Bool { @text[..] == text }
 
 // Fails with Changed if the file has been edited elsewhere, unless it's told to overwrite that.
