@@ -1354,3 +1354,34 @@ test "a half or an extra that's joined to its unit still says how long" {
   expect is_left_uncounted("A half{each("-", " ")}week at the Ritz.")
   expect after_porto("An extra-night stay.") == after_porto("An extra night.")
 }
+
+test "the parts of a stay in round brackets aren't counted again" {
+  parts = "(two nights at the Ritz, then two nights at the Avenida)"
+  expect after_porto(
+    "Train to Lisbon.\nFour nights in Lisbon {parts}, then one more night.\nFly home."
+  )
+    == Sheet {
+      totals: "8 nights: 8 in stays",
+      rows: [
+        "Lisbon Thu 6 May Mon 10 May 4",
+        "Lisbon Mon 10 May Tue 11 May 1",
+        "Porto to Lisbon Thu 6 May Thu 6 May 0",
+        "Lisbon to London Tue 11 May Tue 11 May 0",
+      ],
+      problems: [uncounted(4, "two nights"), uncounted(4, "two nights")],
+    }
+}
+
+test "a bracket in another clause holds no parts of a stay" {
+  link = each(", then", ",", " and", ";", "", " (B&B)")
+  expect after_porto("Train to Lisbon.\nTwo nights in Lisbon{link} drive to Faro (three nights).")
+    == Sheet {
+      totals: "8 nights: 8 in stays",
+      rows: [
+        "Lisbon Thu 6 May Sat 8 May 2",
+        "Faro Sat 8 May Tue 11 May 3",
+        "Porto to Lisbon Thu 6 May Thu 6 May 0",
+        "Lisbon to Faro Sat 8 May Sat 8 May 0",
+      ],
+    }
+}
