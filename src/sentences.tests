@@ -1385,3 +1385,75 @@ test "a bracket in another clause holds no parts of a stay" {
       ],
     }
 }
+
+// Each has a place for its PARTS.
+const bracketed_stays = [
+  "Four nights in Lisbon PARTS",
+  "Four nights PARTS in Lisbon",
+  "4 nights Lisbon PARTS",
+  "Four nights in Lisbon, at the Tivoli PARTS",
+  "Four nights in Lisbon with breakfast PARTS",
+  "Four nights in Lisbon (B&B) PARTS",
+  "Four nights in Lisbon PARTS, from 7 May",
+  "Four nights in Lisbon PARTS. Booked for 7 May",
+  "Four nights to be arranged PARTS",
+  "Drive to Faro for a week PARTS",
+  "Drive to Faro (four nights PARTS)",
+]
+
+const sequels = [
+  "",
+  " and two more nights",
+  ", then two more nights",
+  ", drive to Lagos (three nights)",
+  ". Two more nights",
+]
+
+test "a stay with parts in brackets is booked as it is without them" (
+  parts: Parts,
+  lead: Pick,
+  sequel: Pick,
+) {
+  var inside = copy one_of(["", "including ", "as follows: "], lead)
+  for at, (nights, pick) in parts {
+    if at > 0 {
+      inside.add(one_of([" and ", ", ", "; ", " plus ", ", then ", ". "], pick / 5))
+    }
+
+    inside.add("{nights} nights")
+    inside.add(one_of([" at the Ritz", " in Belém", "", " on a boat", " (room only)"], pick))
+  }
+
+  text = "Train to Lisbon.\n{each(bracketed_stays)}{one_of(sequels, sequel)}.\nFly home."
+  (found, without) =
+    (after_porto(text.replace("PARTS", "({inside})")), after_porto(text.replace(" PARTS", "")))
+  expect found == Sheet {
+    ..without,
+    problems: parts.map(part => uncounted(4, "{part.0} nights")) + without.problems,
+  }
+}
+
+test "a bracket with no parts leaves the nights after it counted" {
+  aside = each("including breakfast", "board: none", "rest, then shop")
+  expect after_porto("Two nights at the Ritz ({aside}) and two nights at the Avenida.")
+    == after_porto("Two nights at the Ritz and two nights at the Avenida.")
+}
+
+test "a date that opens the bracket is the whole stay's, and a part's own isn't" {
+  flagged: List<Text> = [uncounted(3, "two nights")]
+  expect after_porto("Four more nights (6-10 May: two nights at the Ritz).")
+    == Sheet { ..after_porto("Four more nights, 6-10 May."), problems: flagged }
+  expect after_porto("Four more nights (two nights at the Ritz from 8 May).")
+    == Sheet { ..after_porto("Four more nights."), problems: flagged }
+}
+
+test "a bracket in a list of stays belongs to its own" {
+  expect after_porto(
+    "Drive to Faro (three nights){each("", ",", " and")} Lagos (two nights)."
+  ).totals == "8 nights: 8 in stays"
+}
+
+test "F6 lengthens a whole stay, and not a part in its brackets" {
+  var editor = editing_stay("Four more nights (two nights at the Ritz, then two nights in Gaia)")
+  expect check_stretch(edit editor, 1) and editor.text.contains("Five more nights (two nights")
+}
