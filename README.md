@@ -71,7 +71,8 @@ It reads English, and colors the words that it understood. Places need capitals.
 
 ### Nights that are mentioned twice
 
-- In "Four nights in Lisbon: two nights at the Ritz and two nights at the Avenida", only the four count. After a stay's length, the lengths that follow a colon or "including" add nothing, even a journey's, up to "then" or the end of the sentence. Each is flagged, so that you can write separate stays. After just a comma or a bracket, they count.
+- In "Four nights in Lisbon: two nights at the Ritz and two nights at the Avenida", only the four count. After a stay's length, the lengths that follow a colon or "including" add nothing, even a journey's, up to "then" or the end of the sentence. Each is flagged, so that you can write separate stays. After just a comma, they count.
+- A round bracket that opens in a stay's own clause, after its length, holds parts too: "Four nights in Lisbon (two nights at the Ritz, then two nights at the Avenida)". They end where it closes on that line, and one that isn't closed works as a colon does. Any other bracket's nights count, as in "Two nights in Lisbon, then drive to Faro (three nights)". A comma ends the stay's clause unless only its names and dates follow, so after "Four nights in Lisbon, half board" the parts are counted again, with no flag.
 - "Your three nights include breakfast" counts, but is flagged as perhaps repeating the nights before it. So is any stay that follows another in the same place with no journey or gap between, unless it has its own lodging or date, or says "more", "another" or "extra".
 
 ### Where a journey leaves from

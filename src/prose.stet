@@ -1,5 +1,7 @@
 // Reads a paragraph: cuts it into clauses, joins each detail to the clause that it belongs to, and
 // gives every clause its share of the text.
+part left_out
+
 import ./clause { Clause, Dated, has_any }
 import ./places
 import ./tokens { Token, has_name_after, word_at }
@@ -27,6 +29,19 @@ type Divider = sentence | conjunction | comma | implied
 type Piece { first: Size, next: Size, divider: Divider, clause: Clause, marks: List<Mark> = [] }
 
 pub fn passages(paragraph: Str, line: [Token]) -> List<Passage> {
+  var pieces = pieces_of(paragraph, line)
+  brackets = brackets_of_stays(line, pieces)
+  parts = brackets.filter_map(bracket => parts_in(line, pieces, bracket))
+
+  // A place or a date that follows a bracket is the whole stay's, and not its last part's.
+  if not parts.is_empty() { pieces = pieces_of(paragraph, blanked(line, parts)) }
+  leave_out_parts(blanked(line, brackets), edit pieces)
+  for span in parts { pieces += pieces_of_parts(paragraph, line, span) }
+  pieces.sort_by(piece => piece.first)
+  share_out(paragraph, line, pieces)
+}
+
+fn pieces_of(paragraph: Str, line: [Token]) -> List<Piece> {
   var pieces = List<Piece>()
   for piece in take cut(paragraph, line) {
     if owner_of(paragraph, line, pieces, piece) is some(at) {
@@ -54,8 +69,7 @@ pub fn passages(paragraph: Str, line: [Token]) -> List<Passage> {
   }
 
   add_leavings(paragraph, line, edit pieces)
-  leave_out_parts(line, edit pieces)
-  share_out(paragraph, line, pieces)
+  pieces
 }
 
 fn cut(paragraph: Str, line: [Token]) -> List<Piece> {
@@ -297,28 +311,6 @@ pub fn moves_on_in_time(line: [Token]) -> Bool {
   }
 
   false
-}
-
-// In "four nights in Lisbon: two nights at the Ritz and two nights at the Avenida", the later
-// lengths are parts of the first.
-fn leave_out_parts(line: [Token], edit pieces: [Piece]) {
-  var has_whole = false, is_in_parts = false, first = 0
-  for edit piece in pieces {
-    for token in line[first..piece.next] {
-      if token.word == "then" or tokens.ends_sentence(token.word) {
-        (has_whole, is_in_parts) = (false, false)
-      } else if token.word is ":" | "including" {
-        is_in_parts = has_whole
-      } else if token.kind is :nights(_) and is_in_parts {
-        piece.clause.drop_nights()
-        piece.marks = [Mark { start: token.start, end: token.end, is_uncounted: true }]
-      } else if token.kind is :nights(_) and piece.clause.kind is :stay | :unbooked {
-        has_whole = true
-      }
-    }
-
-    first = piece.next
-  }
 }
 
 // A passage begins with each sentence, and with each further clause that says something.

@@ -1,0 +1,125 @@
+// Finds the lengths that add no nights to the trip.
+part of prose
+
+// A run of tokens, by their positions.
+type Span { first: Size, next: Size }
+
+// In "four nights in Lisbon: two nights at the Ritz and two nights at the Avenida", the later
+// lengths are parts of the first.
+fn leave_out_parts(line: [Token], edit pieces: [Piece]) {
+  var has_whole = false, is_in_parts = false, first = 0
+  for edit piece in pieces {
+    for token in line[first..piece.next] {
+      if ends_parts(token) {
+        (has_whole, is_in_parts) = (false, false)
+      } else if token.word is ":" | "including" {
+        is_in_parts = has_whole
+      } else if token.kind is :nights(_) and is_in_parts {
+        piece.leave_out(token)
+      } else if token.kind is :nights(_) and piece.clause.kind is :stay | :unbooked {
+        has_whole = true
+      }
+    }
+
+    first = piece.next
+  }
+}
+
+fn ends_parts(token: Token) -> Bool { token.word == "then" or tokens.ends_sentence(token.word) }
+
+fn Piece.leave_out(edit self, length: Token) {
+  @clause.drop_nights()
+  @marks = [Mark { start: length.start, end: length.end, is_uncounted: true }]
+}
+
+// What's inside each round bracket that opens in a stay's own clause, after its length.
+fn brackets_of_stays(line: [Token], pieces: [Piece]) -> List<Span> {
+  var found = List<Span>()
+  for piece in pieces {
+    length = length_of_stay(line, piece) else continue
+    if found.last() is some(last) and length < last.next { continue }
+    for at in rest_of_clause(line, pieces, piece, length) {
+      if line[at].word == "(" {
+        found.push(Span { first: at + 1, next: end_of_bracket(line, at) })
+      }
+    }
+  }
+
+  found
+}
+
+fn length_of_stay(line: [Token], piece: Piece) -> Size? {
+  if piece.clause.kind is not :stay | :unbooked { return none }
+  piece.first + try line[piece.first..piece.next].find_where(token => token.kind is :nights(_))
+}
+
+// The positions that follow a stay's length in its own clause, leaving out what's in brackets. The
+// clause goes on past the stay's piece in "four nights in Lisbon with breakfast".
+fn rest_of_clause(line: [Token], pieces: [Piece], stay: Piece, length: Size) -> List<Size> {
+  var found = List<Size>(), at = length + 1
+  while at < line.size {
+    if line[at].word == "(" {
+      found.push(at)
+      at = end_of_bracket(line, at)
+      if word_at(line, at) != ")" { break }
+    } else if at < stay.next or not ends_clause(line, pieces, at) {
+      found.push(at)
+    } else {
+      break
+    }
+
+    at += 1
+  }
+
+  found
+}
+
+// Whether the token at this position is a divider, or is in a step.
+fn ends_clause(line: [Token], pieces: [Piece], at: Size) -> Bool {
+  tokens.is_divider(line[at].word)
+    or pieces[pieces.partition_point(piece => piece.next <= at)].clause.kind is not :other | :outing
+}
+
+// The position of the ")" that closes this "(". If none does, it ends where a colon's parts would.
+fn end_of_bracket(line: [Token], open: Size) -> Size {
+  var depth = 0
+  for at in open..line.size {
+    if line[at].word == "(" { depth += 1 }
+    if line[at].word == ")" { depth -= 1 }
+    if depth == 0 { return at }
+  }
+
+  open + (line[open..].find_where(token => ends_parts(token)) else line.size - open)
+}
+
+// It's none if the bracket has no length. Details that open it stay with the whole stay, as the
+// dates do in "four nights (6-10 May: two nights at the Ritz)".
+fn parts_in(line: [Token], pieces: [Piece], bracket: Span) -> Span? {
+  if not has_nights(line[bracket.first..bracket.next]) { return none }
+  piece = try pieces.get(pieces.partition_point(each => each.first < bracket.first))
+  if piece.first < bracket.next { Span { first: piece.first, next: bracket.next } } else { none }
+}
+
+// Reads the parts in a bracket, none of which takes a night.
+fn pieces_of_parts(paragraph: Str, line: [Token], parts: Span) -> List<Piece> {
+  var pieces = pieces_of(paragraph, line[parts.first..parts.next])
+  for edit piece in pieces {
+    (piece.first, piece.next) = (parts.first + piece.first, parts.first + piece.next)
+    piece.divider = :comma
+    for token in line[piece.first..piece.next] {
+      if token.kind is :nights(_) { piece.leave_out(token) }
+    }
+  }
+
+  pieces
+}
+
+// The tokens, with commas in place of those in the spans, so that the rest keep their positions.
+fn blanked(line: [Token], spans: [Span]) -> List<Token> {
+  var rest = copy line
+  for span in spans {
+    for edit token in rest[span.first..span.next] { (token.kind, token.word) = (:word, ",") }
+  }
+
+  rest
+}
