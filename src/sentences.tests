@@ -1457,3 +1457,32 @@ test "F6 lengthens a whole stay, and not a part in its brackets" {
   var editor = editing_stay("Four more nights (two nights at the Ritz, then two nights in Gaia)")
   expect check_stretch(edit editor, 1) and editor.text.contains("Five more nights (two nights")
 }
+
+fn offered(length: Str) -> Text {
+  "Line 3: \"{length}\" isn't counted, since it reads as an offer. To book it, give it a sentence of its own."
+}
+
+test "nights that are only offered aren't booked" {
+  (offer, length) = each(
+    ("An extra night at the Yeatman costs £180.", "An extra night"),
+    ("Two extra nights cost £360.", "Two extra nights"),
+    ("An extra night on request.", "An extra night"),
+    ("You can add an extra night.", "an extra night"),
+    ("Another night you might try the Time Out Market.", "Another night"),
+  )
+  expect after_porto("{offer}\nFly home.") == Sheet {
+    totals: "3 nights: 3 in stays",
+    rows: ["Porto to London Thu 6 May Thu 6 May 0"],
+    problems: [offered(length)],
+  }
+}
+
+test "a price or a \"can\" near a stay doesn't make it an offer" {
+  (text, leaves) = each(
+    ("Two more nights, so you can see the Douro.", "Sat 8 May"),
+    ("Two nights at the Yeatman cost £600.", "Sat 8 May"),
+    ("Extra nights cost £180.", "Thu 6 May"),
+  )
+  found = after_porto("{text}\nFly home.")
+  expect found.rows.last() == "Porto to London {leaves} {leaves} 0" and found.problems == []
+}
