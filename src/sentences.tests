@@ -1459,7 +1459,7 @@ test "F6 lengthens a whole stay, and not a part in its brackets" {
 }
 
 fn offered(length: Str) -> Text {
-  "Line 3: \"{length}\" isn't counted, since it reads as an offer. To book it, give it a sentence of its own."
+  "Line 3: \"{length}\" isn't counted, since it reads as an offer. To book it, leave out words such as \"costs\" and \"can\"."
 }
 
 test "nights that are only offered aren't booked" {
@@ -1485,4 +1485,65 @@ test "a price or a \"can\" near a stay doesn't make it an offer" {
   )
   found = after_porto("{text}\nFly home.")
   expect found.rows.last() == "Porto to London {leaves} {leaves} 0" and found.problems == []
+}
+
+const added_lengths = ["two more nights", "an extra night", "another night", "another week"]
+
+// Each has a place for its LENGTH, and a word that makes it an offer.
+const offers = [
+  "LENGTH costs £180",
+  "LENGTH would cost little",
+  "LENGTH can be arranged",
+  "We could add LENGTH at the Yeatman",
+  "You could leave later for LENGTH",
+  "You can (for £180) add LENGTH",
+  "LENGTH in Braga might suit you",
+  "LENGTH is on request",
+  "LENGTH at the Yeatman with breakfast costs £180",
+  "LENGTH at the Yeatman (B&B) costs £180",
+]
+
+test "an offer is flagged, and the trip is as it would be without it" {
+  (offer, length) = (each(offers), each(added_lengths))
+  for (before, after) in [
+    ("", ""),
+    ("Two nights at the Ritz, and ", ""),
+    ("", ", then two nights at the Ritz"),
+    ("Two nights at the Ritz. ", ". Train to Vigo"),
+  ] {
+    found = after_porto("{before}{offer.replace("LENGTH", length)}{after}.\nFly home.")
+    expect found
+      == Sheet { ..after_porto("{before}rest{after}.\nFly home."), problems: [offered(length)] }
+  }
+}
+
+test "a word that makes an offer has no effect from another clause" {
+  (length, cue) =
+    (each(added_lengths), each("it costs £9", "you can swim", "we might sail", "cots on request"))
+  for text in [
+    "LENGTH, so CUE.",
+    "LENGTH at the Ritz and CUE.",
+    "LENGTH at the Ritz (CUE).",
+    "LENGTH, CUE, from 6 May.",
+    "CUE, so LENGTH.",
+    "CUE. LENGTH.",
+    "CUE (LENGTH).",
+    "CUE on the train to Vigo for LENGTH.",
+  ] {
+    stay = text.replace("LENGTH", length)
+    expect after_porto(stay.replace("CUE", cue)) == after_porto(stay.replace("CUE", "rest"))
+  }
+}
+
+test "an offer leaves the stay beside it booked, and a name isn't an offer" {
+  expect after_porto("Two more nights at the Ritz with an extra night on request.")
+    == Sheet { ..after_porto("Two nights at the Ritz."), problems: [offered("an extra night")] }
+  expect after_porto("Fly to Palma. Two more nights {each("", "in ", "at ")}Can Picafort.").totals
+    == "5 nights: 5 in stays"
+}
+
+test "F6 lengthens the stay, and not the offer after it" {
+  var editor = editing_stay("Two nights at the Ritz. An extra night costs £180")
+  expect check_stretch(edit editor, 1)
+    and editor.text.contains("Three nights at the Ritz. An extra")
 }
