@@ -34,6 +34,7 @@
 - A date pins the step in its own clause, by its start or, after a stay's "until", "to" or "ending" or a journey's "arriving" or "landing", by its end. The year at the end of a range is its first date's too, unless the range runs over a new year. A stay with two dates needs no count of nights. A date by itself makes the trip go on from that day.
 - A journey's length in a part of a stay adds nothing, and is flagged: in "four nights in Lisbon, including one night on the train to Madrid", the journey is listed with no night.
 - A date in a part of a stay that isn't counted is an event, and doesn't pin the stay. One that comes after the parts' bracket does, and so does one that opens it, as in "(6-10 May: two nights at the Ritz".
+- Extra nights that "can be arranged" are an offer, and not a gap. A date in an offer is an event.
 - Any other date is an event. It takes no night and moves nothing. It's in the place that it names after "in", or else where the trip has got to in the text, and it clashes if the traveler isn't there that day.
 - For an event, the traveler is in a place from the day that they get there to the day that they leave it, and in the place that they first leave from the departure day on. An event halfway between two visits is measured against the later.
 - An arrival that says both "the next day" and "+2" takes two nights. "One day later" is "a day later".

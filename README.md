@@ -75,6 +75,11 @@ It reads English, and colors the words that it understood. Places need capitals.
 - A round bracket that opens in a stay's own clause, after its length, holds parts too: "Four nights in Lisbon (two nights at the Ritz, then two nights at the Avenida)". They end where it closes on that line, and one that isn't closed works as a colon does. Any other bracket's nights count, as in "Two nights in Lisbon, then drive to Faro (three nights)". A comma ends the stay's clause unless only its names and dates follow, so after "Four nights in Lisbon, half board" the parts are counted again, with no flag.
 - "Your three nights include breakfast" counts, but is flagged as perhaps repeating the nights before it. So is any stay that follows another in the same place with no journey or gap between, unless it has its own lodging or date, or says "more", "another" or "extra".
 
+### Nights that are only offered
+
+- A stay that says "another", "extra" or "more" is only an offer if its own clause says "cost", "costs", "can", "could", "might" or "on request": "An extra night at the Yeatman costs £180". It isn't counted, and is flagged.
+- That's the whole rule. "Two more nights so you can rest" is an offer until it has its comma. "Two nights at the Yeatman cost £600", "An extra night is £180" and "An extra night, on request" are booked, with no flag.
+
 ### Where a journey leaves from
 
 - "Board the train in Lisbon to Madrid" and "Catch the ferry at Santander to Plymouth" leave from Lisbon and Santander. The name is before the "to", in the journey's own clause, and no place comes after "from". Elsewhere in the sentence it takes the word "board": "Train to Madrid, boarding in Lisbon" and "In Lisbon, board the train to Madrid" leave from Lisbon, but "In Lisbon, train to Madrid" doesn't. A name with "Hotel" doesn't count but any other does, even in "Fly in Business Class to Rome".

@@ -4,6 +4,9 @@ part of prose
 // A run of tokens, by their positions.
 type Span { first: Size, next: Size }
 
+// With one of these, or "on request", added nights are only an offer.
+const offer_words = ["cost", "costs", "can", "could", "might"]
+
 // In "four nights in Lisbon: two nights at the Ritz and two nights at the Avenida", the later
 // lengths are parts of the first.
 fn leave_out_parts(line: [Token], edit pieces: [Piece]) {
@@ -15,7 +18,7 @@ fn leave_out_parts(line: [Token], edit pieces: [Piece]) {
       } else if token.word is ":" | "including" {
         is_in_parts = has_whole
       } else if token.kind is :nights(_) and is_in_parts {
-        piece.leave_out(token)
+        piece.leave_out(token, :part)
       } else if token.kind is :nights(_) and piece.clause.kind is :stay | :unbooked {
         has_whole = true
       }
@@ -27,9 +30,34 @@ fn leave_out_parts(line: [Token], edit pieces: [Piece]) {
 
 fn ends_parts(token: Token) -> Bool { token.word == "then" or tokens.ends_sentence(token.word) }
 
-fn Piece.leave_out(edit self, length: Token) {
+fn Piece.leave_out(edit self, length: Token, reason: Uncounted) {
   @clause.drop_nights()
-  @marks = [Mark { start: length.start, end: length.end, is_uncounted: true }]
+  @marks = [Mark { start: length.start, end: length.end, uncounted: reason }]
+}
+
+// As in "an extra night at the Yeatman costs £180".
+fn leave_out_offers(line: [Token], edit pieces: [Piece]) {
+  offers = pieces.map(piece => offered_length(line, pieces, piece))
+  for at, offer in offers {
+    if offer is some(length) { pieces[at].leave_out(line[length], :offer) }
+  }
+}
+
+fn offered_length(line: [Token], pieces: [Piece], stay: Piece) -> Size? {
+  if not stay.clause.says_more { return none }
+  length = try length_of_stay(line, stay)
+
+  // A piece may take in an aside, as in "two more nights, so you can swim, from 6 May".
+  rest = rest_of_clause(line, pieces, stay, length).filter(at => line[at].word != "(")
+  end = rest.find_where(at => tokens.is_divider(line[at].word)) else rest.size
+  own = start_of_clause(line, pieces, stay, length) + rest[..end]
+  if own.any(at => makes_an_offer(line, at, stay)) { length } else { none }
+}
+
+// The "Can" of "two more nights Can Picafort" is marked as a name.
+fn makes_an_offer(line: [Token], at: Size, stay: Piece) -> Bool {
+  (offer_words.has(line[at].word) or line[at].word == "on" and word_at(line, at + 1) == "request")
+    and not stay.marks.any(mark => mark.start <= line[at].start < mark.end)
 }
 
 // What's inside each round bracket that opens in a stay's own clause, after its length.
@@ -51,6 +79,23 @@ fn brackets_of_stays(line: [Token], pieces: [Piece]) -> List<Span> {
 fn length_of_stay(line: [Token], piece: Piece) -> Size? {
   if piece.clause.kind is not :stay | :unbooked { return none }
   piece.first + try line[piece.first..piece.next].find_where(token => token.kind is :nights(_))
+}
+
+// The positions that come before a stay's length in its own clause, leaving out what's in brackets.
+fn start_of_clause(line: [Token], pieces: [Piece], stay: Piece, length: Size) -> List<Size> {
+  var found = List<Size>(), depth = 0
+  for at in reverse 0..length {
+    word = line[at].word[..]
+    if word == ")" or depth > 0 {
+      depth += if word == ")" { 1 } else if word == "(" { -1 } else { 0 }
+    } else if tokens.is_divider(word) or at < stay.first and ends_clause(line, pieces, at) {
+      break
+    } else {
+      found.push(at)
+    }
+  }
+
+  found
 }
 
 // The positions that follow a stay's length in its own clause, leaving out what's in brackets. The
@@ -107,7 +152,7 @@ fn pieces_of_parts(paragraph: Str, line: [Token], parts: Span) -> List<Piece> {
     (piece.first, piece.next) = (parts.first + piece.first, parts.first + piece.next)
     piece.divider = :comma
     for token in line[piece.first..piece.next] {
-      if token.kind is :nights(_) { piece.leave_out(token) }
+      if token.kind is :nights(_) { piece.leave_out(token, :part) }
     }
   }
 

@@ -5,7 +5,7 @@ import ./arrivals
 import ./clause { Clause }
 import ./line_breaks
 import ./problem { Flag, Problem }
-import ./prose { Passage }
+import ./prose { Mark, Passage }
 import ./remarks
 import ./tokens { Token, word_at }
 import ./words
@@ -57,8 +57,8 @@ pub fn read(text: Str) -> Outline {
       prose.passages(line, all_tokens)
     }
 
-    for mark in passages.flat_map(passage => passage.marks).filter(mark => mark.is_uncounted) {
-      found.doubts.push(Flag { paragraph, problem: :uncounted_part(mark.text(line)) })
+    for mark in passages.flat_map(passage => passage.marks) {
+      if doubt_about(line, mark) is some(problem) { found.doubts.push(Flag { paragraph, problem }) }
     }
 
     found.paragraphs.push(Paragraph { ..unread, passages })
@@ -98,6 +98,15 @@ fn doubts(text: Str, line: [Token]) -> List<Problem> {
   }
 
   found
+}
+
+fn doubt_about(text: Str, mark: Mark) -> Problem? {
+  claim if result is some(doubt) { doubt.is_doubt() }
+
+  match try mark.uncounted {
+    :part => :uncounted_part(mark.text(text))
+    :offer => :offer(mark.text(text))
+  }
 }
 
 // Whether this is a word in lower case where a place belongs, as in "three nights in porto".

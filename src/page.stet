@@ -129,7 +129,7 @@ fn highlights(paragraph: Paragraph) -> List<StyledRange> {
 fn style_of(paragraph: Paragraph, token: Token, passage: read Passage?) -> Style? {
   if token.kind is :vague_length | :unclear_date { return problem_style }
   if passage?.mark_of(token) is some(mark) {
-    return if mark.is_uncounted { problem_style } else { phrase_style }
+    return if mark.uncounted is none { phrase_style } else { problem_style }
   }
 
   found = try passage?.clause

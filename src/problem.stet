@@ -19,6 +19,7 @@ pub type Problem =
   | past_calendar
   | vague_length(text: Text)
   | uncounted_part(text: Text)
+  | offer(text: Text)
   | uncounted_night(text: Text)
   | unclear_date(text: Text)
   | no_capital(word: Text)
@@ -73,6 +74,7 @@ pub fn Problem.message(self, departure: Day) -> Text {
     :past_calendar => "This runs off the calendar, so it isn't counted."
     :vague_length(text) => "\"{text}\" isn't counted. Say how many nights, as in \"three nights\"."
     :uncounted_part(text) => "\"{text}\" isn't counted, since it's a part of the stay before it. To book it, write separate stays."
+    :offer(text) => "\"{text}\" isn't counted, since it reads as an offer. To book it, leave out words such as \"costs\" and \"can\"."
     :uncounted_night(text) => "\"{text}\" isn't counted. If it's a night of the trip, say where, as in \"overnight train to Madrid\" or \"overnight in Vigo\"."
     :unclear_date(text) =>
       "\"{text}\" pins nothing. Write the day's number and the month's name, as in 12 May."

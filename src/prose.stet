@@ -11,9 +11,11 @@ import ./words { without_notes }
 // prose.
 pub data Passage { start: Size, end: Size, clause: Clause?, marks: List<Mark> = [] }
 
-// Words whose tokens don't show what was made of them: that they were understood, or that they're a
-// length which isn't counted. These are bytes of the paragraph.
-pub data Mark { start: Size, end: Size, is_uncounted: Bool = false }
+// Words whose tokens don't show what was made of them: that they were understood, or why they
+// aren't counted. These are bytes of the paragraph.
+pub data Mark { start: Size, end: Size, uncounted: Uncounted? = none }
+
+pub type Uncounted = part | offer
 
 pub fn Mark.text(self, paragraph: Str) -> Text { without_notes(paragraph[@start..@end]) }
 
@@ -36,6 +38,7 @@ pub fn passages(paragraph: Str, line: [Token]) -> List<Passage> {
   // A place or a date that follows a bracket is the whole stay's, and not its last part's.
   if not parts.is_empty() { pieces = pieces_of(paragraph, blanked(line, parts)) }
   leave_out_parts(blanked(line, brackets), edit pieces)
+  leave_out_offers(line, edit pieces)
   for span in parts { pieces += pieces_of_parts(paragraph, line, span) }
   pieces.sort_by(piece => piece.first)
   share_out(paragraph, line, pieces)

@@ -45,7 +45,7 @@ pub fn uncounted_nights(paragraphs: [Paragraph], parts: [Part]) -> List<Flag> {
     }
 
     paragraph = paragraphs[part.paragraph]
-    is_flagged = paragraph.passages[part.passage].marks.any(mark => mark.is_uncounted)
+    is_flagged = paragraph.passages[part.passage].marks.any(mark => mark.uncounted == :part)
     if is_on_the_way or is_flagged { continue }
     phrase = night_on_the_way(part.words) else continue
     flags.push(Flag {

@@ -1487,7 +1487,7 @@ test "a price or a \"can\" near a stay doesn't make it an offer" {
   expect found.rows.last() == "Porto to London {leaves} {leaves} 0" and found.problems == []
 }
 
-const added_lengths = ["two more nights", "an extra night", "another night", "another week"]
+const added_lengths = ["two more nights", "an extra night", "another night", "3 extra nights"]
 
 // Each has a place for its LENGTH, and a word that makes it an offer.
 const offers = [
@@ -1495,7 +1495,7 @@ const offers = [
   "LENGTH would cost little",
   "LENGTH can be arranged",
   "We could add LENGTH at the Yeatman",
-  "You could leave later for LENGTH",
+  "You could delay leaving for LENGTH",
   "You can (for £180) add LENGTH",
   "LENGTH in Braga might suit you",
   "LENGTH is on request",
