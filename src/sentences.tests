@@ -1547,3 +1547,31 @@ test "F6 lengthens the stay, and not the offer after it" {
   expect check_stretch(edit editor, 1)
     and editor.text.contains("Three nights at the Ritz. An extra")
 }
+
+test "a flight's times, as the airline gives them, take its night" {
+  (flight, remark) =
+    each(("Fly to Tokyo, dep 13:20 arr 09:05+1.", ""), ("Fly to Tokyo 13:20-09:05+1.", ""))
+  expect after_porto("{flight}\nTwo nights in Tokyo.") == Sheet {
+    totals: "6 nights: 5 in stays, 1 traveling",
+    rows: ["Tokyo Fri 7 May Sun 9 May 2", "Porto to Tokyo Thu 6 May Fri 7 May 1{remark}"],
+  }
+}
+
+test "of several days that follow a journey's times, the largest counts" {
+  expect after_porto("Fly to Sydney via Dubai, arriving Dubai 00:30+1, arriving Sydney 06:10+2.")
+    == Sheet {
+      totals: "5 nights: 3 in stays, 2 traveling",
+      rows: ["Porto to Sydney Thu 6 May Sat 8 May 2"],
+    }
+}
+
+test "a journey keeps its own nights, and is flagged if its times disagree" {
+  expect after_porto("Two-night ferry to Bilbao 20:00-08:00+1.")
+    == after_porto("Two-night ferry to Bilbao, arriving at 08:00+1.")
+}
+
+test "a phone number or a note after a time gives no night" {
+  expect after_porto(
+    each("Fly to Rome at 14:00, call +1 212 555 0100.", "Fly to Rome 13:20-09:05 [+1].")
+  ) == after_porto("Fly to Rome.")
+}
