@@ -1575,3 +1575,76 @@ test "a phone number or a note after a time gives no night" {
     each("Fly to Rome at 14:00, call +1 212 555 0100.", "Fly to Rome 13:20-09:05 [+1].")
   ) == after_porto("Fly to Rome.")
 }
+
+// The times of a leg, with a place for the days that it adds.
+const timetables = [
+  " 13:20-09:05PLUS",
+  " 1320-0905PLUS",
+  ", dep 13:20 arr 09:05PLUS",
+  ", dep. 13:20 arr. 09:05PLUS",
+  " (13.20 – 09.05PLUS)",
+  ", 1:20pm to 9:05amPLUS",
+  ", 1:20 p.m.-9:05 a.m.PLUS",
+  " 13h20-09h05PLUS 11h45",
+  ", flight JL44 noon-midnightPLUS",
+  " and change at 7PLUS",
+  ", arriving 06:10PLUS",
+  ", then on at 0230 hrsPLUS",
+]
+
+type Days = Int where 0 <= it <= 2
+data Leg { times: Pick, plus: Pick, days: Days }
+type Legs = List<Leg> where it.size <= 3
+type Flights = List<Legs> where 1 <= it.size <= 3
+
+test "each journey takes the most days that follow a time of its own" (
+  flights: Flights,
+  link: Pick,
+) {
+  var sentences = List<Text>(), expected = List<Text>(), day = 6, here = "Porto"
+  for at, legs in flights {
+    goal = one_of(["Tokyo", "Rio de Janeiro"], at)
+    times = legs.map(leg => {
+      plus = one_of(["+N", " +N", " (+N)"], leg.plus).replace("N", "{leg.days}")
+      one_of(timetables, leg.times).replace("PLUS", if leg.days == 0 { "" } else { plus })
+    })
+
+    sentences.push("fly to {goal}{times.join(",")}")
+    nights = legs.map(leg => leg.days).max() else 0
+    expected.push("{here} to {goal} {shown(day)} {shown(day + nights)} {nights}")
+    (day, here) = (day + nights, goal)
+  }
+
+  found = after_porto(sentences.join(one_of([", then ", " and ", "; ", ". ", ".\n"], link)))
+  expect found.rows == expected and found.problems == []
+}
+
+test "a +1 that follows no time, or no journey in its sentence, gives no night" {
+  text = each(
+    "Fly to Rome, 23kg +1 bag.",
+    "Fly to Rome, seat 14A +1.",
+    "Fly to Rome for £12.50 +1 bag.",
+    "Fly to Rome, room 101 +1.",
+    "Fly to Rome, code 7788 +2.",
+    "Fly to Rome 14:00 +1 212.555.0100.",
+    "Fly to Rome 14:00+3.",
+    "Fly to Rome. Dinner 21:00-00:30+1.",
+    "Dinner 21:00-00:30+1, then fly to Rome.",
+  )
+  expect after_porto(text).rows == ["Porto to Rome Thu 6 May Thu 6 May 0"]
+}
+
+test "a journey's times go with its other words as an arrival does" {
+  text = each(
+    "Overnight flight to Tokyo, X.",
+    "Fly to Tokyo on 6 May, X.",
+    "Fly to Tokyo, X, booked for 7 May.",
+    "Fly to Tokyo, X. Booked for 7 May.",
+    "Fly to Tokyo, X, one night on board.",
+    "Fly to Tokyo for two nights, X.",
+    "Fly to Tokyo, X. Arrive in Tokyo the next day.",
+  )
+  days = each("+1", "+2")
+  expect after_porto(text.replace("X", "{each("13:20-", "dep 13:20 arr ")}09:05{days}"))
+    == after_porto(text.replace("X", "arriving at 09:05{days}"))
+}
