@@ -58,11 +58,12 @@ It reads English, and colors the words that it understood. Places need capitals.
 | Fly to Tokyo, arriving the next day. Fly to Tokyo. Land the following morning. | One night on the way |
 | Fly to Tokyo, arriving the next afternoon (or evening, or night), a day later, or the day after. | The same |
 | Fly to Tokyo, arriving at 07:15+1. Fly to Sydney, landing at 06:10 (+2). | One night or two, even if it says "overnight" |
+| Fly to Tokyo 13:20-09:05+1. Fly to Tokyo, dep 13:20 arr 09:05+1. | The same |
 | Fly to Sydney on 6 May, arriving on 8 May. | The nights between the dates, even if it says "overnight" |
 | Two-night ferry to Bilbao on 6 May, arriving on 7 May. | The journey's own nights, and a flag because its arrival disagrees |
 
 - The arrival is in the journey's sentence or opens the next one, which may be on the next line. Any later, it gives no night. Nor does "the day after the wedding", "a day later than Ann" or "your luggage arrives the next day".
-- The "+1" or "+2" comes straight after the time, which goes with "arrive" or "land", so "13:20-09:05+1" by itself gives no night. Nor does a phone number, "+3", or "[+1]", which is a private note.
+- A "+1" or "+2" comes straight after a time of day. In the journey's sentence, any time that follows the journey will do, even a dinner's, up to the next journey, and the largest counts. In the next sentence, it takes "arrive" or "land". A phone number gives no night, and nor does "+3", "09:05 JST +1", or "[+1]", which is a private note.
 - The leaving date may come just before, as in "Leave Porto on 6 May and fly to Sydney", but not in an earlier sentence. An arrival date alone gives no nights: "Fly to Sydney, arriving on 8 May" is a journey by day, on 8 May.
 - "Landing on 8 May" reads just as "arriving on 8 May" does, with or without a leaving date. "The landing beaches" and "your guide lands on 8 May" aren't a journey's landing.
 - A range gives a journey no nights, since it could be the time on the way or the time there. The journey leaves on the first date, and is flagged unless its other words make it arrive on the second: "Two-night ferry to Bilbao, 6-8 May" agrees, and "Fly to Rome, 6-9 May" doesn't.

@@ -1,6 +1,7 @@
 // Settles what the words about an arrival mean, before their sentence is cut into clauses.
 import ./arrivals
 import ./clause
+import ./dates
 import ./tokens { Token, word_at }
 
 // After one of these "the day after" is complete, as it isn't in "the day after the wedding".
@@ -47,6 +48,16 @@ fn later_day(line: [Token], at: Size) -> (Size, Size)? {
   }
 }
 
+// The same as `time_with_plus`, for a time with no "arrive" beside it. Its figure has to be plainly
+// a time, as that of "room 101 +1" or "£12.50 +1 bag" isn't.
+pub fn plain_time_with_plus(line: [Token], at: Size) -> (Size, Size)? {
+  found = try time_with_plus(line, at)
+  (before, word, after) = (word_at(line, at - 1), line[at].word[..], word_at(line, at + 1))
+  is_hour = word.size <= 2 and (before == "at" or not after is "h" | "hrs" | "hours")
+  is_time = not is_figure(word) or is_hour or dates.is_time_of_day(word)
+  if is_time and not before is "£" | "€" | "$" { found } else { none }
+}
+
 // As in "07:15+1" and "6 am (+2)".
 fn time_with_plus(line: [Token], at: Size) -> (Size, Size)? {
   end = try end_of_time(line, at)
@@ -78,10 +89,11 @@ fn end_of_time(line: [Token], at: Size) -> Size? {
   }
 }
 
-// As it does after the "+1" of a phone number, or of "+1 hour".
+// As it does after the "+1" of a phone number, or of "+1 hour", but not in "09:05+1 11h45".
 fn figure_goes_on(line: [Token], at: Size) -> Bool {
   word = word_at(line, if word_at(line, at) is "-" | "(" { at + 1 } else { at })
-  is_figure(word) or word is "h" | "hr" | "hrs" | "hour" | "hours"
+  is_number = is_figure(word) and word.bytes.all(byte => byte.is_digit() or byte == '.')
+  is_number and not dates.is_time_of_day(word) or word is "h" | "hr" | "hrs" | "hour" | "hours"
 }
 
 fn is_figure(word: Str) -> Bool { word.size > 0 and word[0].is_digit() }

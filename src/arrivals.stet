@@ -1,5 +1,6 @@
 // Finds when each journey arrives. That may be said in the journey's sentence or open the next one,
 // which can be in the next paragraph.
+import ./arrival_words
 import ./clause { Clause, Dated, has_any }
 import ./dates { Written }
 import ./outline { Paragraph }
@@ -16,8 +17,9 @@ pub data Part {
   words: [Token],
 }
 
-// Words such as "next day" and "+2", and how many days after leaving they mean.
-type Later { days: Size, mark: Mark }
+// Words such as "next day" and "+2", the part that has them, and how many days after leaving they
+// mean.
+type Later { days: Size, part: Size, mark: Mark }
 
 // When the words in one part say that a journey arrives.
 type Arrival { part: Size, later: Later?, date: Text? }
@@ -33,7 +35,7 @@ const subject_words = [
 pub fn join(edit paragraphs: [Paragraph], parts: [Part]) {
   for at, part in parts {
     if clause_of(paragraphs, part)?.kind is not some(:journey) { continue }
-    arrival = find(paragraphs, parts, at) else continue
+    arrival = arrival_of(paragraphs, parts, at) else continue
     if arrival.date is some(date) {
       give_date(edit paragraphs, parts, at, arrival, date)
     } else {
@@ -41,7 +43,7 @@ pub fn join(edit paragraphs: [Paragraph], parts: [Part]) {
     }
 
     if arrival.later is some(later) {
-      said_in = parts[arrival.part]
+      said_in = parts[later.part]
       paragraphs[said_in.paragraph].passages[said_in.passage].marks.push(later.mark)
       edit journey = clause_of(edit paragraphs, part) else panic("a journey has a clause")
       journey.arrives_days_later = later.days
@@ -76,6 +78,35 @@ pub fn clause_of(paragraphs: [Paragraph], part: Part) -> edit Clause? {
   paragraphs[part.paragraph].passages[part.passage].clause
 }
 
+// When the journey in the part at `start` arrives, by its words or by its times.
+fn arrival_of(paragraphs: [Paragraph], parts: [Part], start: Size) -> Arrival? {
+  said = find(paragraphs, parts, start)
+  plus = largest_plus(paragraphs, parts, start) else return said
+  if (said?.later?.days else 0) >= plus.days { return said }
+  Arrival { part: max(said?.part else start, plus.part), later: plus, date: said?.date }
+}
+
+// The largest "+1" or "+2" after a time that follows this journey in its sentence, and comes before
+// the next journey.
+fn largest_plus(paragraphs: [Paragraph], parts: [Part], start: Size) -> Later? {
+  var found: Later? = none
+  for index in start..parts.size {
+    (part, is_own) = (parts[index], index == start)
+    if part.sentence != parts[start].sentence { break }
+    is_journey = clause_of(paragraphs, part)?.kind is some(:journey)
+    (from, to) = between_journeys(part.words, is_journey, is_own)
+    for at in from..to {
+      (next, days) = arrival_words.plain_time_with_plus(part.words, at) else continue
+      mark = Mark { start: part.words[at].start, end: part.words[next - 1].end }
+      if days > (found?.days else 0) { found = Later { days, part: index, mark } }
+    }
+
+    if is_journey and not is_own { break }
+  }
+
+  found
+}
+
 // The first arrival that belongs to the journey in the part at `start`.
 fn find(paragraphs: [Paragraph], parts: [Part], start: Size) -> Arrival? {
   goal = clause_of(paragraphs, parts[start])?.destination
@@ -88,8 +119,7 @@ fn find(paragraphs: [Paragraph], parts: [Part], start: Size) -> Arrival? {
     if said?.kind is some(:outing) { return none }
 
     is_journey = said?.kind is some(:journey)
-    sets_out = if is_journey { start_of_journey(part.words) } else { part.words.size }
-    (from, to) = if is_own { (sets_out, part.words.size) } else { (0, sets_out) }
+    (from, to) = between_journeys(part.words, is_journey, is_own)
     for at in from..to {
       if part.words[at].kind is :nights(_) and not is_own { has_stayed = true }
       if not is_travelers_arrival(part.words, at) { continue }
@@ -101,7 +131,7 @@ fn find(paragraphs: [Paragraph], parts: [Part], start: Size) -> Arrival? {
         not is_own and (goal, place) is (some(a), some(b)) and Place(a).key != Place(b).key
       if has_stayed and (is_elsewhere or has_any(phrase, ["home"])) { return none }
 
-      later = later_day_in(phrase)
+      later = later_day_in(phrase, index)
       date = if is_elsewhere { none } else { date_in(text, phrase) }
       if later is not none or date is not none { return Arrival { part: index, later, date } }
     }
@@ -110,6 +140,13 @@ fn find(paragraphs: [Paragraph], parts: [Part], start: Size) -> Arrival? {
   }
 
   none
+}
+
+// Where a part's words may be about a journey: from where it sets out, if the part is its own, or
+// else up to where the next one does.
+fn between_journeys(words: [Token], is_journey: Bool, is_own: Bool) -> (Size, Size) {
+  sets_out = if is_journey { start_of_journey(words) } else { words.size }
+  if is_own { (sets_out, words.size) } else { (0, sets_out) }
 }
 
 // In "arrive the next day and take the train to Kyoto", what comes before "train" is about an
@@ -182,12 +219,12 @@ fn date_in(text: Str, phrase: [Token]) -> Text? {
 }
 
 // In "the next morning at 06:10+2", the latest day counts.
-fn later_day_in(phrase: [Token]) -> Later? {
+fn later_day_in(phrase: [Token], part: Size) -> Later? {
   days = try phrase.filter_map(token => token.days_later).max()
   run = try phrase
     .chunks_by(token => token.days_later)
     .first_where(each => each[0].days_later == days)
-  Later { days, mark: Mark { start: run[0].start, end: run[run.size - 1].end } }
+  Later { days, part, mark: Mark { start: run[0].start, end: run[run.size - 1].end } }
 }
 
 // Makes the date that's written as `text` the arrival of the journey at `start`, if that says when

@@ -18,6 +18,8 @@ const ordinals = [
   "eighteenth", "nineteenth", "twentieth", "thirtieth",
 ]
 
+const time_marks = ascii_set(":.h")
+
 const range_words = ["-", "–", "to", "until", "till"]
 
 // The date, or the range of dates, that begins at this word.
@@ -52,7 +54,8 @@ pub fn after_unclear(line: [Word], at: Size) -> Size? {
   is_introduced =
     lead is "on" | "from" | "until" | "till" | "for" or named(weekdays, lead) is not none
   if word[0].is_digit() {
-    if word.count("/") == 2 or word.count(".") == 2 or is_run_together(word) { return at + 1 }
+    has_two_stops = word.count(".") == 2 and word.size <= 10  // A phone number is longer.
+    if word.count("/") == 2 or has_two_stops or is_run_together(word) { return at + 1 }
     if has_two_hyphens(line, at) { return at + 5 }
     if word.has('/') and (lead == "on" or is_introduced and can_follow_date(line, at + 1)) {
       return at + 1
@@ -109,6 +112,20 @@ fn is_month(word: Str) -> Bool { named(time.month_names, word) is not none }
 
 pub fn is_month_or_weekday(word: Str) -> Bool {
   weekdays.has(word) or time.month_names.any(name => name.equals_no_case_ascii(word))
+}
+
+// As in 09:05, 9.05pm, 09h05, 0905 and 9am.
+pub fn is_time_of_day(word: Str) -> Bool {
+  figure =
+    word.trim_suffix("m").trim_suffix("a").trim_suffix("p").trim_suffix("hrs").trim_suffix("h")
+  (hours, minutes) = match figure.split_in(time_marks).list() {
+    [first, second] => (first, second)
+    [only] if only.size == 4 => (only.first_bytes(2), only.last_bytes(2))
+    [only] if word.ends_with("m") => (only, "00")
+    else => return false
+  }
+
+  hours.to_int() is some(0..=23) and minutes.size == 2 and minutes.to_int() is some(0..=59)
 }
 
 spec fn Written.names(self, date: Date) -> Bool {

@@ -7,6 +7,7 @@ Overnight train from Porto to Madrid.    A night on the way
 Two-night ferry to Bilbao.               More than one
 Fly to Tokyo, arriving the next day.     A night on the way, too
 Fly to Sydney, landing at 06:10+2.       Two of them
+Fly to Tokyo 13:20-09:05+1.              One, as the airline writes it
 Catch the ferry at Vigo to Cork.         A journey, and where it's boarded
 3 nights Faro. A week on Crete.          Stays, in short
 Day trip to Sintra.                      There and back

@@ -771,7 +771,6 @@ test "words that only look like a later arrival give no night" {
     "arriving at 14:00 GMT+1",
     "arriving at 14:00+10",
     "arriving at gate 4 +1",
-    "departing at 13:20+1",
     "arriving the day after Easter",
     "arriving the day after tomorrow",
     "arriving half a day later",
@@ -856,7 +855,10 @@ test "a later day that isn't the journey's arrival gives no night, however it's 
     "Fly to Rome. Your guide arrives WHEN.",
     "Fly to Rome. Rest. Arrive WHEN.",
   ] {
-    expect after_porto(sentence.replace("WHEN", when)) == after_porto("Fly to Rome.")
+    // In the journey's own sentence, any time's "+1" is its arrival.
+    is_arrival = when.has('+') and sentence.contains("with dinner")
+    expect after_porto(sentence.replace("WHEN", when))
+      == after_porto(if is_arrival { "Fly to Rome, arriving {when}." } else { "Fly to Rome." })
   }
 }
 
@@ -1589,6 +1591,8 @@ const timetables = [
   ", flight JL44 noon-midnightPLUS",
   " and change at 7PLUS",
   ", arriving 06:10PLUS",
+  ", departing at 13:20PLUS",
+  " 1320-0905PLUS 1100-1400",
   ", then on at 0230 hrsPLUS",
 ]
 

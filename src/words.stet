@@ -148,4 +148,13 @@ fn is_abbreviation(word: Word, rest: [(Size, Char)]) -> Bool {
     or is_initial and (unicode.is_letter(char_at(rest, 0)) or unicode.is_lower(char_at(rest, 1)))
     or is_initial and char_at(rest, 0) == ','
     or word.lower == "m" and rest.first_items(3).any(each => each.1 == '+')  // as in 7 a.m. (+1)
+    or word.lower == "m" and char_at(rest, 0) is '-' | '–' and char_at(rest, 1).is_digit()
+    or word.lower is "dep" | "arr" and starts_with_time(rest)
+}
+
+// As " 13:20" and " 1320" do, and " 13 May" doesn't.
+fn starts_with_time(rest: [(Size, Char)]) -> Bool {
+  char_at(rest, 1).is_digit() and any at in 2..4 {
+    char_at(rest, at) is '0'..='9' | ':' | '.' and char_at(rest, at + 1).is_digit()
+  }
 }
