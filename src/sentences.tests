@@ -1551,8 +1551,11 @@ test "F6 lengthens the stay, and not the offer after it" {
 }
 
 test "a flight's times, as the airline gives them, take its night" {
-  (flight, remark) =
-    each(("Fly to Tokyo, dep 13:20 arr 09:05+1.", ""), ("Fly to Tokyo 13:20-09:05+1.", ""))
+  (flight, remark) = each(
+    ("Fly to Tokyo, dep 13:20 arr 09:05+1.", ""),
+    ("Fly to Tokyo 13:20-09:05+1.", ""),
+    ("Fly to Tokyo on 6 May 1320-0905+1.", " pinned"),
+  )
   expect after_porto("{flight}\nTwo nights in Tokyo.") == Sheet {
     totals: "6 nights: 5 in stays, 1 traveling",
     rows: ["Tokyo Fri 7 May Sun 9 May 2", "Porto to Tokyo Thu 6 May Fri 7 May 1{remark}"],
@@ -1651,4 +1654,18 @@ test "a journey's times go with its other words as an arrival does" {
   days = each("+1", "+2")
   expect after_porto(text.replace("X", "{each("13:20-", "dep 13:20 arr ")}09:05{days}"))
     == after_porto(text.replace("X", "arriving at 09:05{days}"))
+}
+
+test "a time after a date isn't its year" {
+  date = each("on 6 May 1430", "on 6 May, 0930", "on 6 May 2130", "May 6", "on 6 may")
+  expect after_porto("Fly to Rome {date}.") == Sheet {
+    totals: "3 nights: 3 in stays",
+    rows: ["Porto to Rome Thu 6 May Thu 6 May 0 pinned"],
+  }
+}
+
+test "four digits that begin with 20 are a date's year" {
+  found = after_porto("Fly to Rome on 6 May 2028.")
+  expect found.rows == ["Porto to Rome Sat 6 May 2028 Sat 6 May 2028 0 pinned"]
+  expect found.totals == "369 nights: 3 in stays, 366 with nowhere to sleep"
 }
