@@ -56,3 +56,19 @@ test "dates that could be misread are noticed" {
   expect after_unclear(words.split(each("fly on 3/5/2027", "fly on 3/5", "on the 12th")), 2) == 3
   expect after_unclear(words.split(each("is open 24/7", "on the 3rd floor")), 2) is none
 }
+
+test "any four digits after a date are its year, or else a time that's left out of it" {
+  date = each("6 May", "Thu 6th of May,", "May 6", "May 6,", "4-6 May")
+  for hours in 0..100 {
+    for minutes in [0, 1, 30, 59, 60, 99] {
+      figure = "{hours.zero_pad(2)}{minutes.zero_pad(2)}"
+      if hours < 24 and minutes < 60 and hours != 20 {
+        expect found("{date} {figure}") == found(date)
+      } else {
+        expect found("{date} {figure}")?.first.year == 100 * hours + minutes
+      }
+
+      expect found("{figure}-05-06")?.first.year == 100 * hours + minutes
+    }
+  }
+}
