@@ -70,6 +70,10 @@ It reads English, and colors the words that it understood. Places need capitals.
 - "Returning on 9 May" and "until 9 May" aren't arrivals, and nor is a date on which you go on to arrive somewhere else.
 - "Arriving the next day after a night on the plane" is one night, and so is "after an overnight flight". For another, write "then a night on the boat".
 
+### Dates
+
+- After a date, four digits from 0000 to 2359 that could be a time are one, as in "6 May 1430", unless they begin with 20. So write half past eight as 20:30, and the year 2130 as in 2130-05-06.
+
 ### Nights that are mentioned twice
 
 - In "Four nights in Lisbon: two nights at the Ritz and two nights at the Avenida", only the four count. After a stay's length, the lengths that follow a colon or "including" add nothing, even a journey's, up to "then" or the end of the sentence. Each is flagged, so that you can write separate stays. After just a comma, they count.

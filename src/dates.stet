@@ -230,9 +230,12 @@ fn read_last_day(line: [Word], edit at: Size) -> Int? {
   day
 }
 
+// The 1430 of "6 May 1430" is a time, though 2030 would be the year.
 fn read_year(line: [Word], edit at: Size) -> Int? {
   position = if words.at(line, at) == "," { at + 1 } else { at }
-  year = try year_of(words.at(line, position))
+  word = words.at(line, position)
+  year = try year_of(word)
+  if is_time_of_day(word) and not word.starts_with("20") { return none }
   at = position + 1
   year
 }

@@ -200,8 +200,13 @@ fn described(move: Move) -> (Text, Bed, Int, Town?, Town?) {
   }
 }
 
-fn written(day: Day, has_year: Bool) -> Text {
+// A year that would be taken for a time, as 1430 would, has to come first.
+pub fn written(day: Day, has_year: Bool) -> Text {
   date = Date.from_day_number(day)
+  if has_year and date.year < 2400 and date.year % 100 < 60 and date.year / 100 != 20 {
+    return "{date.year}-{date.month.zero_pad(2)}-{date.day.zero_pad(2)}"
+  }
+
   "{date.day} {time.month_names[date.month - 1]}{if has_year { " {date.year}" } else { "" }}"
 }
 

@@ -2,6 +2,7 @@
 import ./app { App }
 import ./bookings
 import ./calendar
+import ./drawn
 import ./helpers { may, today }
 import ./trip
 
@@ -720,7 +721,7 @@ test "F5 and F6 say why, if the new words would be read as something else" {
   (stay, change) = each(
     ("Two more nights out in Porto", -1),
     ("Overnight ferry to Palma (two nights)", -1),
-    ("From 6 May 999 nights", 1),
+    ("From 6 May 1059 nights", 1),
     ("Two nights from 29 Dec 9999", 1),
   )
   var editor = editing_stay(stay)
@@ -1334,7 +1335,7 @@ test "a range with its year only at the end has the dates that it would with bot
   nights: Span,
 ) {
   (first, last) =
-    (calendar.with_year(today + days_on), calendar.with_year(today + days_on + nights))
+    (calendar.with_year(today + days_on), drawn.written(today + days_on + nights, has_year: true))
   found = trip.read("Stay in Porto from {first.cut_last(' ').0} to {last}.", today)
   expect (found.schedule.departure, found.schedule.end)
     == (today + days_on, today + days_on + nights)
