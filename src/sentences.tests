@@ -1670,3 +1670,23 @@ test "four digits that begin with 20 are a date's year" {
   expect found.rows == ["Porto to Rome Sat 6 May 2028 Sat 6 May 2028 0 pinned"]
   expect found.totals == "369 nights: 3 in stays, 366 with nowhere to sleep"
 }
+
+fn needs_to(words: Str) -> Text {
+  "Line 3: \"{words}\" isn't counted. A journey needs \"to\", as in \"fly from Lisbon to Rome\"."
+}
+
+test "a journey between hyphenated names isn't ignored in silence" {
+  (text, words) = each(
+    ("Fly Lisbon-Rome.", "Fly Lisbon-Rome"),
+    ("Train Porto-Lisbon on 6 May.", "Train Porto-Lisbon"),
+  )
+  expect after_porto(text)
+    == Sheet { totals: "3 nights: 3 in stays", rows: [], problems: [needs_to(words)] }
+}
+
+test "a hyphen may be a part of a name" {
+  expect after_porto("Drive to Aix-en-Provence.") == Sheet {
+    totals: "3 nights: 3 in stays",
+    rows: ["Porto to Aix-en-Provence Thu 6 May Thu 6 May 0"],
+  }
+}
