@@ -1690,3 +1690,48 @@ test "a hyphen may be a part of a name" {
     rows: ["Porto to Aix-en-Provence Thu 6 May Thu 6 May 0"],
   }
 }
+
+const hyphenated_routes = [
+  "Lisbon-Rome",
+  "New York-São Paulo",
+  "Rio de Janeiro-Lima-Quito",
+  "LIS-FCO",
+  "Aix-en-Provence",
+]
+
+test "any way of traveling before hyphenated names is flagged, and changes nothing else" (
+  route: Pick,
+) {
+  words = "{each("Fly", "train", "Ferry", "drive", "flight", "Travel")} {one_of(hyphenated_routes, route)}"
+  for text in [
+    "X.",
+    "Take the early X on 6 May at 10.",
+    "Two more nights, then X.",
+    "X, train to Vigo.",
+    "X, overnight train to Vigo.",
+    "Train to Vigo and X.",
+    "X, arriving the next day.",
+    "Stay two nights at the Ritz (X).",
+  ] {
+    expect after_porto(text.replace("X", words))
+      == Sheet { ..after_porto(text.replace("X", "rest")), problems: [needs_to(words)] }
+  }
+}
+
+test "other hyphens, a clause with \"to\" and overnight journeys don't need a \"to\"" {
+  text = each(
+    "Fly business-class.",
+    "Fly Business-class.",
+    "Trains run Monday-Friday, and you can fly Monday-Friday.",
+    "Fly TAP.",
+    "The Lisbon-Rome flight is short.",
+    "Drive Aix-en-Provence to Nice.",
+    "Take the train Porto-Lisbon to see Ann.",
+    "Overnight train Porto-Madrid.",
+    "Sleeper Porto-Madrid.",
+    "Train Porto-Madrid, overnight.",
+    "Two-night ferry Porto-Bilbao.",
+    "Overnight train to Madrid. Board the night train Porto-Madrid.",
+  )
+  expect not after_porto(text).problems.any(problem => problem.contains("needs \"to\""))
+}
