@@ -89,6 +89,7 @@ It reads English, and colors the words that it understood. Places need capitals.
 
 - "Board the train in Lisbon to Madrid" and "Catch the ferry at Santander to Plymouth" leave from Lisbon and Santander. The name is before the "to", in the journey's own clause, and no place comes after "from". Elsewhere in the sentence it takes the word "board": "Train to Madrid, boarding in Lisbon" and "In Lisbon, board the train to Madrid" leave from Lisbon, but "In Lisbon, train to Madrid" doesn't. A name with "Hotel" doesn't count but any other does, even in "Fly in Business Class to Rome".
 - "Fly back from Lisbon" and "Board the train in Lisbon" have no destination, so they aren't journeys, but they're flagged if the traveler isn't in Lisbon. That takes a clause which says little else. Straight after a journey from Lisbon, they're only remarks on it.
+- "Fly Lisbon-Rome" isn't counted, since a hyphen may be a part of a name, and is flagged as needing "to". That takes a way of traveling straight before the names, in a clause with no "to". "Fly Lisbon - Rome", "Flight TP830 Lisbon-Rome" and "Fly Lisbon-Rome to see Ann" are only prose, with no flag.
 - "By air", "by road" and "by sea" work as "by plane" does. "By the sea" doesn't.
 
 ### Where a stay is

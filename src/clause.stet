@@ -268,7 +268,7 @@ fn is_way_home(line: [Token], at: Size) -> Bool {
   line[at].word == "home" and (at == 0 or before is "to" | "back" | "for" or is_travel_word(before))
 }
 
-fn is_overnight(line: [Token]) -> Bool {
+pub fn is_overnight(line: [Token]) -> Bool {
   has_any(line, ["overnight", "sleeper", "sleep", "couchette"])
     or has_pair(line, ["red"], ["eye"])
     or has_pair(line, ["night"], tokens.vehicles)

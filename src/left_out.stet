@@ -32,7 +32,8 @@ fn ends_parts(token: Token) -> Bool { token.word == "then" or tokens.ends_senten
 
 fn Piece.leave_out(edit self, length: Token, reason: Uncounted) {
   @clause.drop_nights()
-  @marks = [Mark { start: length.start, end: length.end, uncounted: reason }]
+  @marks.retain(mark => mark.uncounted is not none)
+  @marks.push(Mark { start: length.start, end: length.end, uncounted: reason })
 }
 
 // As in "an extra night at the Yeatman costs £180".

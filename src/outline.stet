@@ -106,6 +106,7 @@ fn doubt_about(text: Str, mark: Mark) -> Problem? {
   match try mark.uncounted {
     :part => :uncounted_part(mark.text(text))
     :offer => :offer(mark.text(text))
+    :route => :uncounted_route(mark.text(text))
   }
 }
 

@@ -76,6 +76,36 @@ pub fn set_out_from(paragraph: Str, line: [Token], said: Clause) -> Text? {
   }
 }
 
+// The words such as "fly Lisbon-Rome", which are no journey, since a hyphen may be a part of a
+// name. Overnight ones are left to `remarks`.
+pub fn hyphenated_routes(paragraph: Str, line: [Token]) -> List<Mark> {
+  if clause.is_overnight(line) and not clause.has_any(line, ["to"]) { return [] }
+  var found = List<Mark>()
+  for run in line.split_where(token => tokens.is_divider(token.word)) {
+    if clause.has_any(run, ["to"]) or clause.is_overnight(run) { continue }
+    for at in 0..run.size {
+      route = hyphenated_route(paragraph, run[at..]) else continue
+      if clause.read(paragraph, run).kind is not :journey { found.push(route) }
+      break
+    }
+  }
+
+  found
+}
+
+// The way of traveling that opens these tokens, if hyphenated names follow it.
+fn hyphenated_route(paragraph: Str, line: [Token]) -> Mark? {
+  [way, next, ..] = line else return none
+  if not (next.is_capital and tokens.is_travel_word(way.word)) { return none }
+  rest = words.split(paragraph[next.start..line[line.size - 1].end])
+  if not tokens.is_name_word(rest, 0) { return none }
+
+  names = rest[..tokens.end_of_name(rest, 0)]
+  hyphen = try names.find_where(word => word.is_hyphenated)
+  if not names[hyphen..].any(word => word.is_capital) { return none }
+  Mark { start: way.start, end: next.start + names[names.size - 1].end, uncounted: :route }
+}
+
 fn is_board_verb(line: [Token], at: Size) -> Bool {
   line[at].word is "board" | "boarding"
     and word_at(line, at + 1) is "in" | "at" | "the" | "a" | "an" | "your"

@@ -21,6 +21,7 @@ pub type Problem =
   | uncounted_part(text: Text)
   | offer(text: Text)
   | uncounted_night(text: Text)
+  | uncounted_route(text: Text)
   | unclear_date(text: Text)
   | no_capital(word: Text)
   | open_note
@@ -76,6 +77,8 @@ pub fn Problem.message(self, departure: Day) -> Text {
     :uncounted_part(text) => "\"{text}\" isn't counted, since it's a part of the stay before it. To book it, write separate stays."
     :offer(text) => "\"{text}\" isn't counted, since it reads as an offer. To book it, leave out words such as \"costs\" and \"can\"."
     :uncounted_night(text) => "\"{text}\" isn't counted. If it's a night of the trip, say where, as in \"overnight train to Madrid\" or \"overnight in Vigo\"."
+    :uncounted_route(text) =>
+      "\"{text}\" isn't counted. A journey needs \"to\", as in \"fly from Lisbon to Rome\"."
     :unclear_date(text) =>
       "\"{text}\" pins nothing. Write the day's number and the month's name, as in 12 May."
     :no_capital(word) => "If \"{word}\" is a place, give it a capital."

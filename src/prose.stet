@@ -15,7 +15,7 @@ pub data Passage { start: Size, end: Size, clause: Clause?, marks: List<Mark> = 
 // aren't counted. These are bytes of the paragraph.
 pub data Mark { start: Size, end: Size, uncounted: Uncounted? = none }
 
-pub type Uncounted = part | offer
+pub type Uncounted = part | offer | route
 
 pub fn Mark.text(self, paragraph: Str) -> Text { without_notes(paragraph[@start..@end]) }
 
@@ -60,6 +60,7 @@ fn pieces_of(paragraph: Str, line: [Token]) -> List<Piece> {
     words = line[piece.first..piece.next]
     if places.boarding(paragraph, words, piece.clause) is some(name) { piece.clause.origin = name }
     piece.marks = places.name_stay(paragraph, words, edit piece.clause)
+    piece.marks += places.hyphenated_routes(paragraph, words)
   }
 
   pass_dates_on(line, edit pieces)
