@@ -1735,3 +1735,8 @@ test "other hyphens, a clause with \"to\" and overnight journeys don't need a \"
   )
   expect not after_porto(text).problems.any(problem => problem.contains("needs \"to\""))
 }
+
+test "the verb \"may\" pins nothing" {
+  found = trip.read("{opening}Room 12 may be noisy.", today)
+  expect found.flags == [] and found.margins[2]?.is_pinned == false
+}
