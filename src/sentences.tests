@@ -1740,3 +1740,23 @@ test "the verb \"may\" pins nothing" {
   found = trip.read("{opening}Room 12 may be noisy.", today)
   expect found.flags == [] and found.margins[2]?.is_pinned == false
 }
+
+test "\"may\" before \"be\", \"have\" or \"not\" reads as \"will\" does" {
+  text = each(
+    "Room 12 VERB quiet.",
+    "Rooms 12-14 VERB quiet.",
+    "Tickets for the 2nd VERB sold.",
+    "Seats for the second VERB sold.",
+    "Two more nights in room 7 VERB quiet.",
+    "Fly to Rome at 10 VERB late.",
+    "Two more nights from May 6-8 VERB wet.",
+  )
+  verb = each("be", "have", "not")
+  (with_may, with_will) = (text.replace("VERB", "may {verb}"), text.replace("VERB", "will {verb}"))
+  expect after_porto(with_may) == after_porto(with_will)
+}
+
+test "any other May is a month" {
+  date = each("7 May be early", "7 MAY not later", "7 may, not later", "7 may before lunch")
+  expect after_porto("Fly to Rome on {date}.") == after_porto("Fly to Rome on 7 May.")
+}
