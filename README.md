@@ -73,6 +73,7 @@ It reads English, and colors the words that it understood. Places need capitals.
 ### Dates
 
 - After a date, four digits from 0000 to 2359 that could be a time are one, as in "6 May 1430", unless they begin with 20. So write half past eight as 20:30, and the year 2130 as in 2130-05-06.
+- A lower-case "may" before "be", "have" or "not" isn't a month. Any other is, so "Room 12 may suit you" is pinned to 12 May.
 
 ### Nights that are mentioned twice
 

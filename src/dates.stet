@@ -66,7 +66,7 @@ pub fn after_unclear(line: [Word], at: Size) -> Size? {
   }
 
   next = try after_ordinal(line, at)
-  if words.at(line, next) == "of" and is_month(words.at(line, next + 1)) { return next + 2 }
+  if words.at(line, next) == "of" and month_at(line, next + 1) is not none { return next + 2 }
   if word[0].is_digit() and lead == "on" and has_the and words.at(line, next) != "floor" {
     return next
   }
@@ -81,7 +81,7 @@ fn can_follow_date(line: [Word], at: Size) -> Bool {
   word = words.at(line, at)
   word is "" | "at" | "in" | "to" | "for" | "from" | "until" | "by" | "with"
     or tokens.is_divider(word)
-    or is_month(word)
+    or month_at(line, at) is not none
 }
 
 // As in 09MAY and 9May27.
@@ -109,6 +109,14 @@ fn after_ordinal(line: [Word], at: Size) -> Size? {
 }
 
 fn is_month(word: Str) -> Bool { named(time.month_names, word) is not none }
+
+// The "may" of "room 12 may be noisy" is a verb.
+fn month_at(line: [Word], at: Size) -> time.Month? {
+  word = try line.get(at)
+  is_verb = word.lower == "may" and words.at(line, at + 1) is "be" | "have" | "not"
+  if is_verb and not word.is_capital { return none }
+  try named(time.month_names, word.lower)
+}
 
 pub fn is_month_or_weekday(word: Str) -> Bool {
   weekdays.has(word) or time.month_names.any(name => name.equals_no_case_ascii(word))
@@ -190,7 +198,7 @@ fn worded_date(line: [Word], from: Size) -> Found? {
 
   day = try day_of_month(words.at(line, at))
   at += 1
-  ends_in_other_month = month is not none and is_month(words.at(line, at + 2))
+  ends_in_other_month = month is not none and month_at(line, at + 2) is not none
   last_day = if ends_in_other_month { none } else { read_last_day(line, edit at) }
   if month is none {
     skip(line, edit at, "of")
@@ -214,7 +222,7 @@ fn skip(line: [Word], edit at: Size, word: Str) {
 }
 
 fn read_month(line: [Word], edit at: Size) -> time.Month? {
-  month = try named(time.month_names, words.at(line, at))
+  month = try month_at(line, at)
   at += 1
   month
 }
