@@ -1760,3 +1760,10 @@ test "any other May is a month" {
   date = each("7 May be early", "7 MAY not later", "7 may, not later", "7 may before lunch")
   expect after_porto("Fly to Rome on {date}.") == after_porto("Fly to Rome on 7 May.")
 }
+
+test "a name keeps its last word" {
+  expect after_porto("Drive to Cape May.\nTwo nights in Cape May at the Only You.") == Sheet {
+    totals: "5 nights: 5 in stays",
+    rows: ["Cape May, Only You Thu 6 May Sat 8 May 2", "Porto to Cape May Thu 6 May Thu 6 May 0"],
+  }
+}
