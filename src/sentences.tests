@@ -1767,3 +1767,55 @@ test "a name keeps its last word" {
     rows: ["Cape May, Only You Thu 6 May Sat 8 May 2", "Porto to Cape May Thu 6 May Thu 6 May 0"],
   }
 }
+
+test "a name with a month or a \"You\" in it reads as any other name does" {
+  name = each("Cape May", "Cape May Point", "Villa June", "Only You", "Only YOU Boutique")
+  for text in [
+    "Drive to X.",
+    "Drive to X on 7 May.",
+    "Drive to X, 7 May.",
+    "Drive to X 7 May.",
+    "Drive to X May 7.",
+    "Drive to X Friday 7 May.",
+    "Drive to X 13:20-09:05+1.",
+    "Drive to X for two nights.",
+    "Drive to X 2 nights.",
+    "Drive from X to Vigo.",
+    "X to Vigo by train.",
+    "Board the ferry at X to Vigo.",
+    "3 nights X B&B.",
+    "Two nights at the X Hotel in Porto.",
+    "Opera in X on 5 May.",
+  ] {
+    other = after_porto(text.replace("X", "Zed Zed"))
+    expect (text, after_porto(text.replace("X", name)))
+      == (
+        text,
+        Sheet {
+          ..other,
+          rows: other.rows.map(row => row.replace("Zed Zed", name)),
+          problems: other.problems.map(problem => problem.replace("Zed Zed", name)),
+        },
+      )
+  }
+}
+
+test "a name still ends at a date, a weekday, a small word or \"and\"" {
+  rest = each(
+    "May 6",
+    "May 6-9",
+    "May 30 to 2 June",
+    "May the 6th",
+    "May the sixth",
+    "May sixth",
+    "May 2027",
+    "May to June",
+    "May-June",
+    "Thursday",
+    "may be best",
+    "you know",
+    "I think",
+    "and Herzegovina",
+  )
+  expect trip.read("Fly to Bosnia {rest}.", today).entries[0].clause.destination == "Bosnia"
+}
