@@ -97,6 +97,7 @@ It reads English, and colors the words that it understood. Places need capitals.
 
 - "3 nights Faro" and "Three nights on Santorini" are in Faro and Santorini, unless the stay names a place with "in". The name is straight after the length or the stay's "on", so "3 nights, Faro" names no place.
 - A name with "Hotel" is a lodging, and any other is a place, so write "3 nights at the Hilton". Board terms there, such as B&B, Half Board and All Inclusive, are neither. After "in" or "at" they're a part of the name, so write "in Faro, B&B".
+- A name may go on with "You", or with a month that has no day or year after it, as in "the Only You" and "Cape May". It can't begin with one, and it ends at "and", so "Bosnia and Herzegovina" is Bosnia.
 - A train or a ship isn't a place, if it's called one or has a name like the Orient Express, the Queen Mary or the MS Nordlys. Only "on the train", "on board" and the like make those nights a journey's.
 - "Check in to the Yeatman" and "check into the Yeatman" name a lodging. No other "to" does: "Transfer to the Ritz" is read as a journey to a place called Ritz, so write "to the Ritz Hotel" or "check in to the Ritz".
 

@@ -118,6 +118,20 @@ fn month_at(line: [Word], at: Size) -> time.Month? {
   try named(time.month_names, word.lower)
 }
 
+// Whether this word is a month that no day, year or second month goes with. In "Cape May 6 June",
+// the day has a month of its own.
+pub fn is_bare_month(line: [Word], at: Size) -> Bool {
+  if month_at(line, at) is none { return false }
+  next = line.get(at + 1) else return true
+  if month_at(line, at + 2) is not none { return not range_words.has(next.lower) }
+
+  day = if next.lower == "the" and at + 2 < line.size { at + 2 } else { at + 1 }
+  read(line, at) is none
+    and after_unclear(line, day) is none
+    and year_after_date(next.lower) is none
+    and not (next.is_hyphenated and month_at(line, at + 1) is not none)
+}
+
 pub fn is_month_or_weekday(word: Str) -> Bool {
   weekdays.has(word) or time.month_names.any(name => name.equals_no_case_ascii(word))
 }
@@ -238,12 +252,9 @@ fn read_last_day(line: [Word], edit at: Size) -> Int? {
   day
 }
 
-// The 1430 of "6 May 1430" is a time, though 2030 would be the year.
 fn read_year(line: [Word], edit at: Size) -> Int? {
   position = if words.at(line, at) == "," { at + 1 } else { at }
-  word = words.at(line, position)
-  year = try year_of(word)
-  if is_time_of_day(word) and not word.starts_with("20") { return none }
+  year = try year_after_date(words.at(line, position))
   at = position + 1
   year
 }
@@ -254,6 +265,11 @@ fn named(names: [Str], word: Str) -> Int? {
   names
     .find_where(name => name.first_bytes(word.size).equals_no_case_ascii(word))
     .map(index => index + 1)
+}
+
+// The 1430 of "6 May 1430" is a time, though 2030 would be the year.
+fn year_after_date(word: Str) -> Int? {
+  if is_time_of_day(word) and not word.starts_with("20") { none } else { year_of(word) }
 }
 
 fn year_of(word: Str) -> Int? {

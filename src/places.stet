@@ -197,7 +197,7 @@ fn name_opening(line: [Word]) -> (Size, Size)? {
   var limit = first
   while limit < end
       and board_term_size(line[limit..]) is none
-      and not is_remark(line[limit].lower) {
+      and not is_remark(line[..end], limit) {
     limit += 1
   }
 
@@ -217,8 +217,9 @@ fn board_term_size(line: [Word]) -> Size? {
   found
 }
 
-fn is_remark(word: Str) -> Bool {
-  remarks.has(word)
+fn is_remark(name: [Word], at: Size) -> Bool {
+  word = name[at].lower[..]
+  remarks.has(word) and words.at(name, at + 1) != "you"  // as in Only You
     or clause.booking_words.has(word)
     or clause.unbooked_words.has(word)
     or clause.arriving_words.has(word)

@@ -170,12 +170,19 @@ pub fn end_of_name(line: [Word], at: Size) -> Size {
 
 // Where a name goes on, perhaps after a particle or two.
 fn next_name_word(line: [Word], from: Size) -> Size? {
+  if continues_name(line, from) { return from }
   for at in from..min(from + 3, line.size) {
     if line[at].is_hyphenated or is_name_word(line, at) { return at }
     if not particles.has(line[at].lower) { return none }
   }
 
   none
+}
+
+// Whether it's a word that can't begin a name, but goes on with one, as in Cape May and Only You.
+fn continues_name(line: [Word], at: Size) -> Bool {
+  word = line.get(at) else return false
+  word.is_capital and (word.lower == "you" or dates.is_bare_month(line, at))
 }
 
 pub fn is_name_word(line: [Word], at: Size) -> Bool {
