@@ -163,3 +163,13 @@ test "any jumble of phrases can be edited, shown and printed" (picks: List<u16>,
     )
   }
 }
+
+test "F5 and F6 make \"a\" or \"an\" suit the new number" {
+  text = "Train to Lisbon.\nA seven-night stay in Lisbon."
+  eight = "Train to Lisbon.\nAn eight-night stay in Lisbon."
+  expect text_after(text, longer) == eight
+  expect text_after(text, longer + longer) == "Train to Lisbon.\nA nine-night stay in Lisbon."
+  expect text_after(text, longer + longer + shorter) == eight
+  expect text_after("Enjoy a 10-night stay in Lisbon.", longer)
+    == "Enjoy an 11-night stay in Lisbon."
+}
