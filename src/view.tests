@@ -1,5 +1,6 @@
 // A Session runs the view with no terminal.
 import ./helpers { iberia, today }
+import ./lengths
 import ./plan
 import ./trip_file
 
@@ -172,4 +173,39 @@ test "F5 and F6 make \"a\" or \"an\" suit the new number" {
   expect text_after(text, longer + longer + shorter) == eight
   expect text_after("Enjoy a 10-night stay in Lisbon.", longer)
     == "Enjoy an 11-night stay in Lisbon."
+}
+
+// The numbers here whose names begin with a vowel's sound.
+const after_an = [8, 11, 18, 80, 81, 82, 83, 84, 85, 86, 87, 88, 89, 800, 801, 8000, 11_000, 18_000]
+
+test "whatever number a stay reaches, the article before it is the one that's said" {
+  (lead, a, an) = each(("", "A", "An"), ("Enjoy ", "a", "an"), ("Day 4: ", "A", "An"))
+  (change, gap) = (each(-1, 1), each(" ", " [ask Ann] "))
+  for nights in List.filled_by(118, at => at + 2) + [180, 799, 800, 1100, 8000, 11_000, 18_000] {
+    for written in ["2-night", "two-night"] {
+      // From 100 on, a number is in figures, and stays so.
+      if nights - change >= 100 and written == "two-night" { continue }
+      stays = [nights - change, nights].map(count => {
+        length = lengths.reworded(written, count)
+        "{lead}{if after_an.has(count) { an } else { a }}{gap}{length} stay."
+      })
+
+      var app = App.new(stays[0], today)
+      app.stretch(change)
+      expect app.text[..] == stays[1]
+    }
+  }
+}
+
+test "F6 leaves any other \"a\" as it is" {
+  text = each("A lovely 7-night stay.", "Option A 7 nights.", "For a rest, 7 nights.")
+  expect text_after(text, longer) == text.replace("7", "8")
+}
+
+test "a new article is undone with its number, and leaves the cursor in its stay" {
+  text = "Two nights in Porto plus a seven-night stay"
+  expect text_after(text, "{longer}\x1a") == text
+  expect text_after(text, "{longer}_") == "Two nights in Porto plus an eight-night stay_"
+  expect text_after(text, "{"\x1b[D".repeat(8)}{longer}{longer}_")
+    == "Two nights in Porto plus a _nine-night stay"
 }
