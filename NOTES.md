@@ -46,7 +46,7 @@
 - A stay that names no place is where the traveler is. "Home" is the place that the trip first leaves, if it leaves one before going anywhere.
 - Two names are one place if they differ only in case, accents, hyphens, full stops or a final "Airport" or "Station".
 - A step that would run past the year 9999 is flagged and not counted.
-- F5 and F6 change a whole stay and never one of its parts. They keep the word "another", and any private note. If the new words would be read as something else, as "two more nights out" would be with one night, they leave the text alone and say so.
+- F5 and F6 change a whole stay and never one of its parts. They keep the word "another" and any private note, and make an "a" or "an" straight before the number suit it. The "A" of "Option A 7 nights" isn't one. If the new words would be read as something else, as "two more nights out" would be with one night, they leave the text alone and say so.
 - A private note runs to the ] that pairs with its [, on any line. In "[markup [code] 40%" the first [ has none, so it's never closed.
 - A sentence that a note breaks over lines is one paragraph, whose margin and flags go by its first line. A heading always ends with its line.
 - In the plan, a heading goes with the paragraph after it, unless it comes before the trip's first step. A paragraph of plain prose goes with the last arrival or check-in.

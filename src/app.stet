@@ -7,6 +7,7 @@ import ./outline
 import ./page { Spot }
 import ./plan { Plan }
 import ./sheet { Line }
+import ./tokens { Token, word_at }
 import ./trip { Trip }
 
 pub table Tab | title: Str {
@@ -18,6 +19,10 @@ pub table Tab | title: Str {
 
 // A document is made when its tab is opened, since the text can't change while it's shown.
 pub type Content = text | plan(Frozen<Plan>) | bookings(Frozen<List<Line>>) | help
+
+// Where a stay's length is in the text, and the "a" or "an" before it. With no article, that's an
+// empty range at the length's start.
+type Length { article: (Size, Size), start: Size, end: Size, nights: Size }
 
 // The state is copied for each key, so what's large is Frozen.
 pub type App {
@@ -85,12 +90,14 @@ pub fn App.handle(edit self, event: Event, columns: Size, rows: Size) -> Bool {
 
 // Makes the stay at the cursor a night longer, or a night shorter for -1, by rewriting its words.
 pub fn App.stretch(edit self, change: Int) {
-  (start, end, nights) =
+  Length { article: (from, to), start, end, nights } =
     @stay_at_cursor() else return @notice.add("This paragraph has no stay with a number of nights.")
   if nights + change < 1 { return @notice.add("A stay has at least one night.") }
 
   (cursor, written) = (@cursor(), lengths.reworded(@text[start..end], nights + change))
-  text = "{@text[..start]}{written}{@text[end..]}"
+  article = if from < to { lengths.article_for(@text[from..to], nights + change) } else { "" }
+  lead = article + @text[to..start]
+  text = "{@text[..from]}{lead}{written}{@text[end..]}"
   stretched = trip.read(text, @today)
   if not stretched.differs_by_one_stay(@trip, change) {
     return @notice.add(
@@ -98,11 +105,17 @@ pub fn App.stretch(edit self, change: Int) {
     )
   }
 
-  @replace(start, end, written)
+  moved = if cursor >= end {
+    cursor + text.size - @text.size
+  } else if cursor > from {
+    from + lead.size
+  } else {
+    cursor
+  }
+
+  @replace(from, end, lead + written)
   (@text, @trip, @is_edited) = (Frozen.of(text), Frozen.of(stretched), true)
-  @editor.set_cursor(
-    if cursor >= end { cursor + written.size - (end - start) } else { min(cursor, start) }
-  )
+  @editor.set_cursor(moved)
   @reread()
 }
 
@@ -117,22 +130,38 @@ pub fn App.go_to_problem(edit self) {
   @open(:write)
 }
 
-// Where the stay's length is in the text, and its nights. It's the last stay in the cursor's
-// paragraph that begins at or before the cursor, or else the first.
-fn App.stay_at_cursor(self) -> (Size, Size, Size)? {
+// It's the last stay in the cursor's paragraph that begins at or before the cursor, or else the
+// first.
+fn App.stay_at_cursor(self) -> Length? {
   paragraph = @trip.paragraphs[@trip.paragraph_at(@cursor())]
-  var found: (Size, Size, Size)? = none
-  for token in outline.tokens_of(paragraph.text) {
+  (line, offset) = (outline.tokens_of(paragraph.text), paragraph.start)
+  var found: Length? = none
+  for at, token in line {
     :nights(nights) = token.kind else continue
     passage = paragraph.passages.first_where(each => token.start < each.end)
       else panic("a length is in a passage")
     is_stay = passage.clause?.kind is some(:stay | :unbooked) and passage.mark_of(token) is none
-    if is_stay and (found is none or paragraph.start + passage.start <= @cursor()) {
-      found = (paragraph.start + token.start, paragraph.start + token.end, nights)
+    if is_stay and (found is none or offset + passage.start <= @cursor()) {
+      (start, end) = (offset + token.start, offset + token.end)
+      article = if has_article(paragraph.text, line, at) {
+        (offset + line[at - 1].start, offset + line[at - 1].end)
+      } else {
+        (start, start)
+      }
+
+      found = Length { article, start, end, nights }
     }
   }
 
   found
+}
+
+// Whether the length at this position has one. The "A" of "Option A 7 nights" is a label.
+fn has_article(paragraph: Str, line: [Token], at: Size) -> Bool {
+  if not word_at(line, at - 1) is "a" | "an" { return false }
+  opens_clause = at == 1 or tokens.is_divider(word_at(line, at - 2))
+  is_plural = line[at].text(paragraph).lower_ascii().ends_with("s")
+  line[at - 1].text(paragraph) != "A" or opens_clause or not is_plural
 }
 
 fn App.move_by_rows(edit self, rows: Int, columns: Size) {

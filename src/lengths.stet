@@ -111,6 +111,18 @@ pub fn reworded(typed: Str, nights: Size) -> Text {
   if line[0].is_capital { count[..1].upper_ascii() + count[1..] + rest } else { count + rest }
 }
 
+// Rewrites "a" or "an" to come before this number, which is said with a vowel if it begins with
+// eight, eleven or eighteen.
+pub fn article_for(typed: Str, number: Size) -> Text {
+  var leading = number
+  while leading >= 1000 { leading /= 1000 }
+  if leading is 8 | 11 | 18 | 80..=89 | 800..=899 {
+    if typed.size == 1 { "{typed}n" } else { typed }
+  } else {
+    typed[..1]
+  }
+}
+
 fn in_words(number: Size) -> Text {
   if number < 20 { return small_numbers[number] }
   if number >= 100 { return "{number}" }
