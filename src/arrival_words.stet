@@ -89,11 +89,12 @@ fn end_of_time(line: [Token], at: Size) -> Size? {
   }
 }
 
-// As it does after the "+1" of a phone number, or of "+1 hour", but not in "09:05+1 11h45".
+// As it does after the "+1" of a phone number, or of "+1 hour", but not in "09:05+1 (1 stop)".
 fn figure_goes_on(line: [Token], at: Size) -> Bool {
   word = word_at(line, if word_at(line, at) is "-" | "(" { at + 1 } else { at })
   is_number = is_figure(word) and word.bytes.all(byte => byte.is_digit() or byte == '.')
-  is_number and not dates.is_time_of_day(word) or word is "h" | "hr" | "hrs" | "hour" | "hours"
+  is_number and word.size >= 3 and not dates.is_time_of_day(word)
+    or word is "h" | "hr" | "hrs" | "hour" | "hours"
 }
 
 fn is_figure(word: Str) -> Bool { word.size > 0 and word[0].is_digit() }

@@ -1597,6 +1597,8 @@ const timetables = [
   ", arriving 06:10PLUS",
   ", departing at 13:20PLUS",
   " 1320-0905PLUS 1100-1400",
+  " 13:20-09:05PLUS (1 stop)",
+  " 13:20-09:05PLUS - 2 bags",
   ", then on at 0230 hrsPLUS",
 ]
 
