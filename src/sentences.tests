@@ -1789,6 +1789,7 @@ test "a name with a month or a \"You\" in it reads as any other name does" {
     "Two nights at the X Hotel in Porto.",
     "Opera in X on 5 May.",
   ] {
+    if text.starts_with("X") and name == "Only You" { continue }  // It's like "Thank You to Ann".
     other = after_porto(text.replace("X", "Zed Zed"))
     expect (text, after_porto(text.replace("X", name)))
       == (
@@ -1820,4 +1821,8 @@ test "a name still ends at a date, a weekday, a small word or \"and\"" {
     "and Herzegovina",
   )
   expect trip.read("Fly to Bosnia {rest}.", today).entries[0].clause.destination == "Bosnia"
+}
+
+test "a greeting that ends in \"You\" isn't a place that I leave" {
+  expect after_porto(each("Thank You to Ann.", "Taking You to Lisbon.")) == after_porto("")
 }

@@ -157,7 +157,9 @@ fn name(line: [Word], at: Size) -> (Kind, Size)? {
   next = end_of_name(line, at)
   before = words.at(line, if words.at(line, at - 1) == "the" { at - 2 } else { at - 1 })
   is_introduced = prepositions.has(before) or leaving_words.has(before)
-  is_origin = words.at(line, next) == "to" and not before is "with" | "on" | "by" | "via" | "aboard"
+  is_origin = words.at(line, next) == "to"
+    and not before is "with" | "on" | "by" | "via" | "aboard"
+    and line[next - 1].lower != "you"  // as in "Thank You to Ann"
   if is_introduced or is_origin or line[at].lower == "hotel" { (:name, next) } else { none }
 }
 
