@@ -97,7 +97,11 @@ pub fn hyphenated_routes(paragraph: Str, line: [Token]) -> List<Mark> {
 fn hyphenated_route(paragraph: Str, line: [Token]) -> Mark? {
   [way, next, ..] = line else return none
   if not (next.is_capital and tokens.is_travel_word(way.word)) { return none }
-  rest = words.split(paragraph[next.start..line[line.size - 1].end])
+
+  // Only the words up to the next way of traveling are split, so that none is split twice.
+  last = line[1..].find_where(token => tokens.is_travel_word(token.word)) else line.size - 1
+  if last == 0 { return none }
+  rest = words.split(paragraph[next.start..line[last].end])
   if not tokens.is_name_word(rest, 0) { return none }
 
   names = rest[..tokens.end_of_name(rest, 0)]
