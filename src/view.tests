@@ -141,6 +141,7 @@ const vocabulary = """
   arriving landing next morning after including : more check into by air B&B Express
   one 1 extra night's out land lands evening later + 07:15 noon
   half each star * nts late 9th ninth 9May ending set eye red sleep
+  ( ) costs can request may be You Lisbon-Rome 13:20-09:05+1 1430 dep. an seven-night
   """
 
 test "any jumble of phrases can be edited, shown and printed" (picks: List<u16>, cursor: u8) {

@@ -27,3 +27,17 @@ test "$(grep -c '^Line' bookings.txt)" = 0
 yes "2027-05-03," | head -n 500 | tr '\n' ' ' > run.txt
 "$PROGRAM" run.txt --print plan > plan.txt
 grep -q "Day 1: Mon 3 May 2027" plan.txt
+
+# A note of 10,000 lines, and then 10,000 paragraphs with an unclosed note each.
+{
+  echo "Leave Madrid on 3 May 2027. Fly to Porto. Two [markup"
+  yes "# markup: two nights free." | head -n 10000
+  echo "markup] nights."
+  yes "Fly to Tokyo 13:20-09:05+1. Three nights (one night at the Only You). An extra night costs £9. Fly Tokyo-Rome. [markup" | head -n 10000
+} > notes.txt
+"$PROGRAM" notes.txt --print bookings > bookings.txt
+grep -q "40,002 nights: 30002 in stays, 10000 traveling" bookings.txt
+test "$(grep -c '^Line' bookings.txt)" = 40000
+test "$(grep -c '^Line 20002:' bookings.txt)" = 4
+"$PROGRAM" notes.txt --print plan > plan.txt
+test "$(cat plan.txt bookings.txt | grep -c markup)" = 0
