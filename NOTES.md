@@ -1,16 +1,7 @@
 # Notes
 
 ## Open questions
-- **Is the traveler ever at a step that a pinned booking has overtaken?** In "Fly to Porto on 3 May 2027. Five nights. Fly to Madrid. Opera on 8 May. Fly to Rome on 6 May", the flight to Madrid keeps its date, 8 May, though the traveler has left for Rome. Here they count as in Madrid on that one day, so the clash is flagged and the opera isn't, until the clash is settled.
-- **Should "07:15 [+1]" give a night?** A "+1" may be in brackets, yet square ones hold a private note, which isn't read. Here only round brackets count, so that a note never changes a date.
-- **Should these be flagged too?** Each is wrong with no flag, as README.md warns, because the same words can be innocent:
-  - "Four nights in Lisbon (two nights at the Ritz and two nights at the Avenida)" is eight nights. With a colon it's four.
-  - "Fly to Tokyo 13:20-09:05+1" takes no night, and nor does an arrival that's two sentences later.
-  - "In Lisbon, train to Madrid" isn't checked against Lisbon, "3 nights, Lagos" isn't in Lagos, and "Fly to Rome on Friday" isn't pinned.
-  - "Transfer to the Ritz" goes to a place called Ritz, and "another night picnic" is a stay.
-- **Should these be read another way?** They have no flag either. "A night at the Opera" is a stay, as "a night at the Ritz" is. "Stay at the Ritz", with no length, is only prose, and so is "Fly Lisbon-Rome", since a hyphen may be a part of a name.
-- **Should a date with no year look further ahead than back?** It's now within half a year of the departure, so on a trip that leaves on 3 May, "fly home on 3 December" is the December before, and is flagged as a clash. So a long trip needs its years written.
-- **Should Ctrl-P ask before it replaces a file?** It replaces any rossi.plan.txt in the working folder, even one from another trip that's also called rossi.txt.
+None. README.md gives the limits of the rules that were settled.
 
 ## Rules that must always hold
 1. Every night of my trip is counted exactly once: as a stay, an overnight journey or a flagged gap.
@@ -37,9 +28,10 @@
 - Extra nights that "can be arranged" are an offer, and not a gap. A date in an offer is an event.
 - Any other date is an event. It takes no night and moves nothing. It's in the place that it names after "in", or else where the trip has got to in the text, and it clashes if the traveler isn't there that day.
 - For an event, the traveler is in a place from the day that they get there to the day that they leave it, and in the place that they first leave from the departure day on. An event halfway between two visits is measured against the later.
+- Away from "arrive" and "land", the figure before a "+1" has to be plainly a time, so "23kg +1 bag" and "room 101 +1" give no night. The full stops of "dep. 13:20" and "arr. 09:05" don't end the sentence.
 - An arrival that says both "the next day" and "+2" takes two nights. "One day later" is "a day later".
 - The trip ends when its last step does. A pinned booking or an event outside the trip is listed on its own date, and its nights aren't counted.
-- Days aren't nights: "three days in Porto" is flagged and not counted, as are "a few nights", "2-3 nights", "half a week", "a week and a half" and "two nights each in". A date such as 3/5/2027, 9-5-27, 09MAY, "the ninth of May" or "from the 9th" is flagged and pins nothing. A weekday that doesn't match its date is flagged, and one with no date isn't read.
+- Days aren't nights: "three days in Porto" is flagged and not counted, as are "a few nights", "2-3 nights", "half a week", "a week and a half" and "two nights each in". A date such as 3/5/2027, 9-5-27, 09MAY, "the ninth of May" or "from the 9th" is flagged and pins nothing. A weekday that doesn't match its date is flagged.
 - A count may be followed by "more" or "extra" and one describing word, which may have hyphens. With up to three other words, as in "three very quiet nights", it's flagged and not counted. So are "3 nts", and a week, some days or "a night" that opens a clause or comes before a place without plainly being a stay, as in "a week relaxing in Crete".
 - "7 night cruise" reads as "7-night cruise" does, for 2 to 99 nights, but "two night tours" and "the 22 night bus" give no length. The number in "5-star" is never a count.
 - An overnight journey with no "to", as in "overnight train Porto-Madrid", is counted only if it says little else. Otherwise it's flagged, unless the last stay or journey before it is a night on the way, which it's taken to describe.
@@ -47,8 +39,7 @@
 - Two names are one place if they differ only in case, accents, hyphens, full stops or a final "Airport" or "Station".
 - A step that would run past the year 9999 is flagged and not counted.
 - F5 and F6 change a whole stay and never one of its parts. They keep the word "another" and any private note, and make an "a" or "an" straight before the number suit it. The "A" of "Option A 7 nights" isn't one. If the new words would be read as something else, as "two more nights out" would be with one night, they leave the text alone and say so.
-- A private note runs to the ] that pairs with its [, on any line. In "[markup [code] 40%" the first [ has none, so it's never closed.
-- A sentence that a note breaks over lines is one paragraph, whose margin and flags go by its first line. A heading always ends with its line.
+- A heading ends with its line, even if a note runs on from it. A pair of brackets that opens in an unclosed note is still private up to its own ].
 - In the plan, a heading goes with the paragraph after it, unless it comes before the trip's first step. A paragraph of plain prose goes with the last arrival or check-in.
-- A plan with problems says that it's a draft. Ctrl-P replaces the documents that it wrote before.
+- A plan with problems says that it's a draft.
 - The text is saved within about half a second of a change, and on the way out. If the file was changed elsewhere, it's left alone until Ctrl-O says to overwrite it. On quitting after any change, even one that was undone, a missing file is saved again and a replaced one is left alone. Text that isn't in the file by then is printed to the terminal, and the exit code is 1.

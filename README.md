@@ -26,7 +26,7 @@ The file is plain text with a paragraph on each line, and is saved as you type. 
 | Tab, Shift-Tab | Goes round the text, the day-by-day plan, the bookings and the help |
 | F5, F6 | Makes the stay at the cursor a night shorter or longer |
 | Ctrl-N | Goes to the next problem |
-| Ctrl-P | Writes rossi.plan.txt and rossi.bookings.txt in the working folder |
+| Ctrl-P | Writes rossi.plan.txt and rossi.bookings.txt in the working folder. It replaces any that are there without asking, even those of another trip called rossi.txt |
 | Ctrl-Z, Ctrl-R | Undoes, redoes |
 | F1, Ctrl-Q | Shows the help, quits |
 
@@ -43,13 +43,19 @@ It reads English, and colors the words that it understood. Places need capitals.
 | Fly to Rome on 12 May. Two nights in Rome, from 12 May. | Bookings pinned to a date, which the margin marks with * |
 | Opera on 13 May. Day trip to Tivoli on 14 May. | Events, for which the traveler has to be there |
 | Two nights to be arranged. | A gap, which stays flagged |
-| `# A heading` and `[a private note]` | Text that isn't read. The plan leaves private notes out. A note may run over several lines. One that's never closed hides only the rest of its line, and is flagged |
+| `# A heading` and `[a private note]` | Text that isn't read. Both documents leave private notes out |
+
+### Private notes
+
+- A note runs to the ] that pairs with its [, even on a later line, and may have pairs of its own. So a stray ] further down closes a [ that was left open, and hides all that's between.
+- One that's never closed hides only the rest of its line, and is flagged. Its later lines are read and printed. In "[markup [code] 40%", the first [ is never closed.
+- A line break inside a note doesn't end a sentence, so put the full stop before the note. A sentence that goes on after it is one paragraph, whose margin and line number are its first line's.
 
 ### A single night
 
 - A night that's written with "one", "1", "another" or "an extra" counts wherever two nights would, with or without one describing word: "One more night with breakfast", "An extra quiet night B&B", "Another night's stay".
 - The exception is a phrase such as "night train", "night out" or "night tour", so "Another night out in Porto" isn't a stay. These are known from a list of vehicles and outings (src/lengths.stet), and one that isn't on it, such as "another night picnic", counts. A bare "one night" or "1 night" counts even before "out".
-- "A night" counts only where it's plainly a stay, as in "a night in Évora". "A night with breakfast" is flagged and not counted, so write "one night".
+- "A night" counts only where it's plainly a stay, as in "a night in Évora". "A night with breakfast" is flagged and not counted, so write "one night". "A night at the Opera" is a stay, as "a night at the Ritz" is, and "Stay at the Ritz", with no length or dates, is only prose.
 
 ### Arrivals
 
@@ -63,7 +69,7 @@ It reads English, and colors the words that it understood. Places need capitals.
 | Two-night ferry to Bilbao on 6 May, arriving on 7 May. | The journey's own nights, and a flag because its arrival disagrees |
 
 - The arrival is in the journey's sentence or opens the next one, which may be on the next line. Any later, it gives no night. Nor does "the day after the wedding", "a day later than Ann" or "your luggage arrives the next day".
-- A "+1" or "+2" comes straight after a time of day. In the journey's sentence, any time that follows the journey will do, even a dinner's, up to the next journey, and the largest counts. In the next sentence, it takes "arrive" or "land". A phone number gives no night, and nor does "+3", "09:05 JST +1", or "[+1]", which is a private note.
+- A "+1" or "+2" comes straight after a time of day. In the journey's sentence, any time that follows the journey will do, even a dinner's, up to the next journey, and the largest counts. A time before the journey doesn't, as in "the 22:00-06:00+1 train to Madrid". In the next sentence, it takes "arrive" or "land". A phone number gives no night, and nor does "+3", "09:05 JST +1", or "[+1]", which is a private note.
 - The leaving date may come just before, as in "Leave Porto on 6 May and fly to Sydney", but not in an earlier sentence. An arrival date alone gives no nights: "Fly to Sydney, arriving on 8 May" is a journey by day, on 8 May.
 - "Landing on 8 May" reads just as "arriving on 8 May" does, with or without a leaving date. "The landing beaches" and "your guide lands on 8 May" aren't a journey's landing.
 - A range gives a journey no nights, since it could be the time on the way or the time there. The journey leaves on the first date, and is flagged unless its other words make it arrive on the second: "Two-night ferry to Bilbao, 6-8 May" agrees, and "Fly to Rome, 6-9 May" doesn't.
@@ -74,6 +80,9 @@ It reads English, and colors the words that it understood. Places need capitals.
 
 - After a date, four digits from 0000 to 2359 that could be a time are one, as in "6 May 1430", unless they begin with 20. So write half past eight as 20:30, and the year 2130 as in 2130-05-06.
 - A lower-case "may" before "be", "have" or "not" isn't a month. Any other is, so "Room 12 may suit you" is pinned to 12 May.
+- A weekday alone isn't read, so "Fly to Rome on Friday" isn't pinned, and has no flag.
+- A date with no year is within half a year of the departure. On a trip that leaves on 3 May, "3 December" is the December before, and is flagged as a clash, so a long trip needs its years written.
+- A step that a pinned booking has overtaken keeps its date, and the traveler counts as there on that day. So the clash is flagged, but an event there on that day isn't, until the clash is settled.
 
 ### Nights that are mentioned twice
 
@@ -130,14 +139,14 @@ The proofs begin once the text has been read as clauses, each with its kind, nig
 
 ## What's checked as it runs
 
-That F5 and F6 change one stay by exactly one night is checked on every press, by reading the new text before it's kept. It's proved that a text which passes has the same kinds of clause and the same dates, and that only that stay's nights differ. That its names, notes and other words are kept is only tested.
+That F5 and F6 change one stay by exactly one night is checked on every press, by reading the new text before it's kept. It's proved that a text which passes has the same kinds of clause and the same dates, and that only that stay's nights differ. That its names, notes and other words are kept, and that its "a" or "an" suits the new number, is only tested. That's only an article straight before the number.
 
 ## What's only tested
 
-- **Reading prose:** lengths, dates, arrivals and places, which end of a step a date is for, and nights that are mentioned twice. It goes by rules of thumb, so look at the colors and the margin. The flags about wording, such as "a few nights", are only tested too.
+- **Reading prose:** lengths, dates, arrivals and places, which end of a step a date is for, and nights that are mentioned twice or only offered. It goes by rules of thumb, so look at the colors and the margin. The flags about wording, such as "a few nights", are only tested too.
 - **What's worked out beside the proofs:** the departure day, the year of a date that has none, the nights between two dates, where "home" is and where the trip sets out from, which place an event is in, and whether two spellings are one place.
-- **The last step to the reader:** writing a day as "Mon 3 May", the words of a flag, and drawing the screen. In the bookings, that's the names, the remarks, the totals' wording and laying the rows out as tables. In the plan, it's which day the adviser's words and a clash go under, the checkout and arrival lines, and a night's lodging and its "2 of 3".
-- **Private notes:** that they aren't read, and reach neither document.
-- **Editing and saving.**
+- **The last step to the reader:** writing a day as "Mon 3 May", the words of a flag, and drawing the screen. In the bookings, that's the names, the remarks, a flag's line number, the totals' wording and laying the rows out as tables. In the plan, it's which day the adviser's words and a clash go under, the checkout and arrival lines, and a night's lodging and its "2 of 3".
+- **Private notes:** where they end, that they aren't read, and that they reach neither document.
+- **Editing and saving,** including the last look at the file on quitting.
 
 Drawn trips (src/drawn.tests) test the whole way from the prose to the flags, the margin on the screen, each day of the plan and each row of the bookings, against a plain model. They leave on any day from the year 1001 to 9998, last a few weeks, and have events, gaps, clashes, wrong places and pins at either end.

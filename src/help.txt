@@ -20,7 +20,7 @@ Opera on 13 May.                         Checks that the traveler is there
 
 # Not read
 Begin a line with # for a heading.
-Put [private notes] in brackets. The customer's plan leaves them out.
+Put [private notes] in brackets, on one line or several. The plan omits them.
 Places need capitals. The words that were understood are colored.
 
 # Keys
