@@ -15,6 +15,8 @@ None. README.md gives the limits of the rules that were settled.
 9. F5 and F6 change a stay by exactly one night, however I worded it, or say why they can't.
 10. Every night that I describe is counted exactly once.
 11. The customer never sees a private note, and a note never changes a date.
+12. An activity is on the day of its stay that I named, however that stay moves or changes, or else I'm told.
+13. Naming a day never pins or moves a step, and never changes a count of nights.
 
 ## Other rules
 - A step with no date starts when the one before it ends, so the steps after a pinned booking stay with it when an earlier stay grows.
@@ -28,6 +30,11 @@ None. README.md gives the limits of the rules that were settled.
 - Extra nights that "can be arranged" are an offer, and not a gap. A date in an offer is an event.
 - Any other date is an event. It takes no night and moves nothing. It's in the place that it names after "in", or else where the trip has got to in the text, and it clashes if the traveler isn't there that day.
 - For an event, the traveler is in a place from the day that they get there to the day that they leave it, and in the place that they first leave from the departure day on. An event halfway between two visits is measured against the later.
+- A day can be named without a date: counted ("on the second day", "your last evening"), by its weekday ("on Tuesday"), or as "the next day". It makes an activity, which goes under that day of its stay in the plan, or is flagged if there's no such stay or day.
+- Where a date would pin a stay, a journey to somewhere or leaving a place, a named day only checks it. A step that's on another day is flagged once, with its real date.
+- The bookings list each activity that has a day, and each event, by date and then in the order written. An event with several dates is listed once, on the first, and "the next day" follows the last.
+- An arrival, or a date by itself, doesn't come between an activity and the stay after it. Nor does "Leave Porto" come between a journey and the stay that its day is counted in. An activity after a stay that isn't counted has no stay.
+- A day trip that leaves from the wrong place is flagged even if it's an activity, by rule 5.
 - Away from "arrive" and "land", the figure before a "+1" has to be plainly a time, so "23kg +1 bag" and "room 101 +1" give no night. The full stops of "dep. 13:20" and "arr. 09:05" don't end the sentence.
 - An arrival that says both "the next day" and "+2" takes two nights. "One day later" is "a day later".
 - The trip ends when its last step does. A pinned booking or an event outside the trip is listed on its own date, and its nights aren't counted.
@@ -40,6 +47,6 @@ None. README.md gives the limits of the rules that were settled.
 - A step that would run past the year 9999 is flagged and not counted.
 - F5 and F6 change a whole stay and never one of its parts. They keep the word "another" and any private note, and make an "a" or "an" straight before the number suit it. The "A" of "Option A 7 nights" isn't one. If the new words would be read as something else, as "two more nights out" would be with one night, they leave the text alone and say so.
 - A heading ends with its line, even if a note runs on from it. A pair of brackets that opens in an unclosed note is still private up to its own ].
-- In the plan, a heading goes with the paragraph after it, unless it comes before the trip's first step. A paragraph of plain prose goes with the last arrival or check-in.
+- In the plan, a heading goes with the paragraph after it, unless it comes before the trip's first step. A paragraph of plain prose goes with the last arrival or check-in, even after an activity.
 - A plan with problems says that it's a draft.
 - The text is saved within about half a second of a change, and on the way out. If the file was changed elsewhere, it's left alone until Ctrl-O says to overwrite it. On quitting after any change, even one that was undone, a missing file is saved again and a replaced one is left alone. Text that isn't in the file by then is printed to the terminal, and the exit code is 1.
