@@ -1,12 +1,15 @@
-// The adviser's sheet: check-in and checkout dates, the journeys, and what's still wrong.
+// The adviser's sheet: check-in and checkout dates, the journeys, the activities, and what's still
+// wrong.
 import unicode
 import ./calendar { short, with_year }
 import ./entry { Entry }
+import ./plan
 import ./problem { Flag }
 import ./route { Place }
 import ./schedule { Bed, Slot }
 import ./sheet { Line }
 import ./trip { Trip }
+import ./words
 
 pub fn lines(trip: Trip) -> List<Line> {
   // It ends with every problem.
@@ -34,6 +37,7 @@ pub fn lines(trip: Trip) -> List<Line> {
     ["Route", "Leaves", "Arrives", "Nights"],
     rows_of(trip, :journey, counted),
   )
+  add_table(edit all, "Activities", ["Date", "What"], activity_rows(trip))
   if not trip.flags.is_empty() {
     all += [sheet.blank, Line { text: "To settle", tone: :heading }]
   }
@@ -69,6 +73,22 @@ fn rows_of(trip: Trip, bed: Bed, counted: [Int]) -> List<List<Text>> {
       short(slot.end, trip.schedule.departure),
       "{slot.step.nights}",
       remarks(slot, counted[index]),
+    ])
+  }
+
+  rows
+}
+
+// They're by date, and then in the order written.
+fn activity_rows(trip: Trip) -> List<List<Text>> {
+  var rows = List<List<Text>>()
+  for activity in trip.activities.sorted_by(each => each.day else 0) {
+    day = activity.day else continue
+    typed = trip.paragraphs[activity.paragraph].text[activity.start..activity.end]
+    rows.push([
+      short(day, trip.schedule.departure),
+      plan.as_sentence(words.without_notes(typed)).words().list().join(" "),
+      if activity.pins.is_empty() { "" } else { "pinned" },
     ])
   }
 

@@ -39,6 +39,19 @@ test "gaps are in the totals" {
     .contains("6 nights: 3 in stays, 1 traveling, 2 with nowhere to sleep.")
 }
 
+test "events are listed by date, without their notes or the sentences that follow" {
+  text = "{iberia}\nOpera\tin Madrid [net 90] on 8 May. Dress up.\nFado in Porto on 4-5 May"
+  expect sheet_of(text).ends_with("""
+    Sun 9 May       0
+
+    Activities
+    Date       What
+    Tue 4 May  Fado in Porto on 4-5 May.  pinned
+    Sat 8 May  Opera in Madrid on 8 May.  pinned
+
+    """)
+}
+
 fn town_name(town: Town?) -> Text { town.map(found => copy found.text) else "?" }
 
 // The table of stays or of journeys, with one space between its columns.
@@ -72,12 +85,24 @@ fn table_of(meant: Meant, bed: schedule.Bed) -> List<Text> {
   rows
 }
 
+fn activities_of(meant: Meant) -> List<Text> {
+  var rows = List<Text>()
+  for day in meant.days_around() {
+    for event in meant.events {
+      if event.day == day { rows.push("{shown(day)} {event.words} pinned") }
+    }
+  }
+
+  if not rows.is_empty() { rows.insert(0, "Date What") }
+  rows
+}
+
 test "the sheet has each booking's own dates, the totals and every problem" (drawn: Drawn) {
   meant = drawn.meant()
   found = trip.read(meant.text, today)
   all = lines(found)
   expect all.filter(line => line.tone is :table).map(line => line.text.words().list().join(" "))
-    == table_of(meant, :stay) + table_of(meant, :journey)
+    == table_of(meant, :stay) + table_of(meant, :journey) + activities_of(meant)
 
   (bed, how) = each(
     (schedule.Bed.stay, "in stays"),

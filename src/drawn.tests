@@ -58,7 +58,7 @@ pub data Step {
   place: Town?,
 }
 
-pub data Event { paragraph: Size, day: Day, place: Town? }
+pub data Event { paragraph: Size, words: Text, day: Day, place: Town? }
 pub data Margin { day: Day, place: Town?, is_pinned: Bool }
 
 pub data Meant {
@@ -135,7 +135,7 @@ fn Meant.add(edit self, sentence: Sentence) {
     words = "Opera{after(" in", town)} on {written(day, sentence.has_year)}."
     @text.add(words)
     @sentences.push((day, words))
-    @events.push(Event { paragraph, day, place: town else here })
+    @events.push(Event { paragraph, words, day, place: town else here })
     @margins[paragraph].is_pinned = true
     return
   }

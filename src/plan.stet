@@ -170,7 +170,7 @@ fn Plan.add_paragraph(edit self, paragraph: outline.Paragraph, days: [Day?]) {
 const loose_ends = ascii_set(" \t\r,;-")
 
 // A passage may have been cut from the middle of a sentence.
-fn as_sentence(passage: Str) -> Text {
+pub fn as_sentence(passage: Str) -> Text {
   text = passage.trim_chars(loose_ends)
   (first, size) = text.decode_char(0) else return ""
   is_open = not ".!?:…\"”)".chars.any(mark => text.ends_with("{mark}"))

@@ -17,7 +17,7 @@ fn sheet_of(text: Str) -> Sheet {
   lines = bookings.lines(found)
   Sheet {
     totals: bookings.totals(found),
-    rows: lines
+    rows: lines[..lines.find_where(line => line.text == "Activities") else lines.size]
       .filter(line => line.tone is :table and not line.text.contains("Nights"))
       .map(line => line.text.words().list().join(" "))
       .filter(row => not row.contains("Mon 3 May")),

@@ -1,4 +1,5 @@
 // The trip that a text describes: every step with its dates and places, and every problem.
+import ./activities { Activity }
 import ./calendar { Day }
 import ./checks
 import ./clause { Clause }
@@ -21,6 +22,8 @@ pub type Trip {
   steps: List<Size>,
   // For each paragraph.
   pub readonly margins: List<Margin?>,
+  // The events among them too, in the order written.
+  pub readonly activities: List<Activity>,
   pub readonly flags: List<Flag>,
 }
   // Each clause of the text has one entry, which goes on from the place that the last one reached.
@@ -67,9 +70,10 @@ pub fn read(text: Str, today: Day) -> Trip {
   flags += checks.step_flags(entries, dated, steps)
   flags += checks.gap_flags(dated, steps.map(index => entries[index].paragraph))
   flags += events.flags(entries, events.course_of(entries, dated, steps))
+  planned = activities.all_in(paragraphs, entries)
   flags.sort_by(flag => flag.paragraph)
   margins = margin.for_each(paragraphs, entries, dated)
-  Trip { paragraphs, schedule: dated, near, entries, steps, margins, flags }
+  Trip { paragraphs, schedule: dated, near, entries, steps, margins, activities: planned, flags }
 }
 
 // A booking that has one date starts on it, or ends on it if it's given by "until" or "arriving",
