@@ -173,7 +173,7 @@ pub fn can_lead(token: Token) -> Bool {
 }
 
 fn is_time(token: Token) -> Bool {
-  token.kind is :date(..)
+  token.kind is :date(..) | :day(_)
     or token.days_later is not none
     or time_words.has(token.word)
     or token.word.bytes.any(byte => byte.is_digit())

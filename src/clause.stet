@@ -196,7 +196,7 @@ fn Clause.classify(self, line: [Token]) -> Kind {
 
   if is_outing(line) { return :outing }
   if has_goal and (travels or leaves or @is_detail or is_overnight(line)) { return :journey }
-  if @is_detail and travels and is_overnight(line) { return :journey }
+  if @is_detail and is_night_ride(line) { return :journey }
 
   has_end = line.any(token => token.kind is :date(_, some(_)))
     or has_date and has_any(line, ["until", "till"])
@@ -212,7 +212,21 @@ fn Clause.classify(self, line: [Token]) -> Kind {
   }
 
   // A date by itself says that the trip goes on from that day.
-  if @is_detail and has_date and (@place else @lodging) is none { :leave } else { :other }
+  is_ride = travels and line.any(token => token.kind is :day(_))
+  is_bare = @is_detail and not is_ride and (@place else @lodging) is none
+  if is_bare and has_date { :leave } else { :other }
+}
+
+// Whether it's a night on the way, though to nowhere. "Overnight train, on Thursday" is one before
+// its day is named, but "on Tuesday, a night cruise" is only something to do.
+fn is_night_ride(line: [Token]) -> Bool {
+  end = if line.find_where(token => token.kind is :day(_)) is some(day) {
+    line[..day].find_last_where(token => tokens.is_comma(token.word)) else 0
+  } else {
+    line.size
+  }
+
+  line[..end].any(token => is_travel_word(token.word)) and is_overnight(line[..end])
 }
 
 fn read_dates(paragraph: Str, line: [Token], kind: Kind) -> List<Dated> {
@@ -287,6 +301,11 @@ fn is_outing(line: [Token]) -> Bool {
   has_any(line, ["excursion", "outing"])
     or has_pair(line, ["day"], ["trip", "trips", "tour", "return", "out"])
     or has_pair(line, ["and"], ["back"])
+    or (any at in 1..line.size {
+      line[at].word is "trip" | "tour" | "out"
+        and line[at - 1].kind is :day(name)
+        and name.unit is :day
+    })
     or any at in 0..line.size {
       line[at..].first_items(3).map(token => token.word) == ["for", "the", "day"]
     }

@@ -12,7 +12,7 @@ pub data Found { first: Written, last: Written? = none, next: Size }
 
 pub const weekdays = ["monday", "tuesday", "wednesday", "thursday", "friday", "saturday", "sunday"]
 
-const ordinals = [
+pub const ordinals = [
   "first", "second", "third", "fourth", "fifth", "sixth", "seventh", "eighth", "ninth", "tenth",
   "eleventh", "twelfth", "thirteenth", "fourteenth", "fifteenth", "sixteenth", "seventeenth",
   "eighteenth", "nineteenth", "twentieth", "thirtieth",

@@ -135,6 +135,7 @@ fn style_of(paragraph: Paragraph, token: Token, passage: read Passage?) -> Style
   found = try passage?.clause
   is_understood = match token.kind {
     :date(..) => return pin_style
+    :day(_) => false
     :name => found.kind is not :other and found.names(token.text(paragraph.text))
     :word => found.kind is :journey
       and (tokens.is_travel_word(token.word) or token.word is "overnight" | "night" | "home")

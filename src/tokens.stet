@@ -1,5 +1,6 @@
-// Groups a paragraph's words into the dates, lengths and names that its phrases are made of.
+// Groups a paragraph's words into the dates, days, lengths and names that its phrases are made of.
 import ./dates { Written }
+import ./day_names { DayName }
 import ./lengths
 import ./words { Word }
 
@@ -10,6 +11,7 @@ pub type Kind =
   | vague_length
   | date(Written, Written?)  // and the end of its range
   | unclear_date
+  | day(DayName)
 
 // `word` is the word's meaning in lower case, and is empty unless the kind is `:word`.
 pub data Token {
@@ -126,7 +128,7 @@ fn meaning(line: [Word], at: Size) -> Str {
   }
 }
 
-// The date or the length that begins here, and the position after it.
+// The date, the day or the length that begins here, and the position after it.
 fn figure(line: [Word], at: Size) -> (Kind, Size)? {
   // The 1 of "23:15+1 Friday night" or "23:15+1 May 7" goes with the time.
   is_added = words.at(line, at - 1) == "+" and line[at - 1].end == line[at].start
@@ -137,6 +139,7 @@ fn figure(line: [Word], at: Size) -> (Kind, Size)? {
   }
 
   if dates.read(line, at) is some(found) { return (:date(found.first, found.last), found.next) }
+  if day_names.read(line, at) is some((day, next)) { return (:day(day), next) }
   if lengths.read(line, at) is some(found) {
     return (
       if found.nights is some(nights) { Kind.nights(nights) } else { Kind.vague_length },
@@ -144,7 +147,8 @@ fn figure(line: [Word], at: Size) -> (Kind, Size)? {
     )
   }
 
-  (:unclear_date, try dates.after_unclear(line, at))
+  next = try dates.after_unclear(line, at)
+  if day_names.is_count_of_something(line, at) { none } else { (:unclear_date, next) }
 }
 
 // The name that begins here, and the position after it. A capital alone doesn't make a name, since
