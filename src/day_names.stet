@@ -2,8 +2,10 @@
 import ./dates
 import ./words { Word }
 
-// An afternoon or a night is on the same days as an evening. Monday is weekday 1.
-pub type Unit = day | full_day | morning | evening | weekday(Int)
+pub type Weekday = Int where 1 <= it <= 7  // from Monday
+
+// An afternoon or a night is on the same days as an evening.
+pub type Unit = day | full_day | morning | evening | weekday(Weekday)
 
 // A weekday may have no count.
 pub type Count = nth(Size) | last | uncounted
