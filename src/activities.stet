@@ -1,25 +1,132 @@
-// What's booked for a day and takes no night.
+// What's booked for a day and takes no night: an activity, on the day of its stay that it names, or
+// an event, on its date.
 import ./calendar { Day }
 import ./entry { Entry }
+import ./mentions { NamedDay }
 import ./outline { Paragraph }
+import ./problem { Flag, Problem }
+import ./schedule { Schedule, Slot }
+import ./stay_days
 
-// `start` and `end` are its words, as bytes of its paragraph. An event has `pins`.
-pub data Activity { paragraph: Size, start: Size, end: Size, pins: List<Day>, day: Day? }
+pub data Activity {
+  paragraph: Size,
+  // Its words, as bytes of its paragraph.
+  start: Size,
+  end: Size,
+  stay: Slot?,
+  names: List<NamedDay>,
+  // Only an event has these.
+  pins: List<Day> = [],
+  day: Day? = none,
+}
 
-// They're in the order written.
-pub fn all_in(paragraphs: [Paragraph], entries: [Entry]) -> List<Activity> {
+// They're in the order written. One that has no day is flagged.
+pub fn all_in(
+  paragraphs: [Paragraph],
+  entries: [Entry],
+  trip: Schedule,
+  edit flags: List<Flag>,
+) -> List<Activity> {
+  var all = undated(paragraphs, entries, trip)
+  for edit activity in all {
+    if activity.find_day() is some(problem) {
+      flags.push(Flag { paragraph: activity.paragraph, problem })
+    }
+  }
+
+  all
+}
+
+// Returns what's wrong with its day, if anything is.
+fn Activity.find_day(edit self) -> Problem? {
+  @day = @pins.first()
+  if @day is not none { return none }
+
+  // In "on Thursday, your last day", it needn't be the first Thursday.
+  named = @names.first_where(each => each.name.count is not :uncounted) else @names[0]
+  stay = @stay else return :no_stay(named.text)
+  @day = stay_days.day_of(named.name, stay)
+  if @day is none { :no_such_day(named.text, stay.start, stay.end) } else { none }
+}
+
+fn undated(paragraphs: [Paragraph], entries: [Entry], trip: Schedule) -> List<Activity> {
+  stays = stays_of(entries, trip)
   var found = List<Activity>()
-  for each in entries {
-    day = each.event_days.first() else continue
-    passage = paragraphs[each.paragraph].passages[each.passage]
+  for at, each in entries {
+    if each.event_days.is_empty() { continue }
+    (start, end) = words_of(paragraphs, each)
     found.push(Activity {
       paragraph: each.paragraph,
-      start: passage.start,
-      end: passage.end,
+      start,
+      end,
+      stay: stays[at],
+      names: [],
       pins: each.event_days,
-      day,
     })
   }
 
+  for number, paragraph in paragraphs {
+    for mention in paragraph.mentions {
+      if mention.subject is not :activity { continue }
+      count = entries.partition_point(
+        each => (each.paragraph, words_of(paragraphs, each).0) <= (number, mention.start)
+      )
+      found.push(Activity {
+        paragraph: number,
+        start: mention.start,
+        end: mention.end,
+        stay: stays[count],
+        names: mention.days,
+      })
+    }
+  }
+
+  found.sort_by(activity => (activity.paragraph, activity.start))
   found
+}
+
+fn words_of(paragraphs: [Paragraph], each: Entry) -> (Size, Size) {
+  paragraph = paragraphs[each.paragraph]
+  mentions.own_words(paragraph.passages[each.passage], paragraph.mentions)
+}
+
+// The stay that an activity belongs to, for each number of entries that can come before it. That's
+// the last stay or, if a journey has come since, the next step.
+fn stays_of(entries: [Entry], trip: Schedule) -> List<Slot?> {
+  var stays: List<Slot?> = [none], has_traveled = false
+  for each in entries {
+    stay = stay_of(each, trip)
+    if has_traveled and each.is_step() and not is_only_a_day(each) {
+      for at in reverse 0..stays.size {
+        stays[at] = stay
+        if entries[at - 1].clause.kind is :journey { break }
+      }
+
+      has_traveled = false
+    }
+
+    if each.clause.kind is :stay | :unbooked | :journey {
+      has_traveled = each.clause.kind is :journey and stay is none
+      stays.push(stay)
+    } else {
+      stays.push(stays[stays.size - 1])
+    }
+  }
+
+  stays
+}
+
+// A gap that was written, or a journey of two nights or more, serves as a stay.
+fn stay_of(each: Entry, trip: Schedule) -> Slot? {
+  slot = trip.slots[try each.slot]
+  match each.clause.kind {
+    :stay | :unbooked => slot
+    :journey if slot.step.nights >= 2 => slot
+    else => none
+  }
+}
+
+// An arrival or a date by itself has a slot, but leaves no place.
+fn is_only_a_day(each: Entry) -> Bool {
+  each.clause.kind is :arrive or each.clause.kind is :leave and each.clause.origin is none
 }

@@ -1,5 +1,7 @@
 // Days that are named without a date, judged by the plan and the sheet.
-import ./helpers { today }
+import ./app { App }
+import ./bookings
+import ./helpers { may, today }
 import ./schedule
 import ./trip
 
@@ -60,4 +62,178 @@ test "the last night train still takes a night" {
 test "the figure of a counted day isn't flagged as a date" {
   text = each("On the 2nd morning, a walk.", "Fireworks on the 2nd day of the festival.")
   expect trip.read(opening + text, today).flags == []
+}
+
+// The rows of "Activities", with one space between their columns, and the problems.
+data Sheet { rows: List<Text> = [], problems: List<Text> = [] }
+
+fn sheet_of(text: Str) -> Sheet {
+  lines = bookings.lines(trip.read(text, today))
+  first = lines.find_where(line => line.text == "Activities").map(at => at + 2) else lines.size
+  Sheet {
+    rows: lines[first..]
+      .filter(line => line.tone is :table)
+      .map(line => line.text.words().list().join(" ")),
+    problems: lines.filter(line => line.tone is :problem).map(line => line.text),
+  }
+}
+
+fn after_porto(text: Str) -> Sheet { sheet_of(opening + text) }
+
+const tasting = "Porto is lovely. On the second day, a port tasting in Gaia. Bring a hat. On your last evening, dinner at the Yeatman [net 90].\nFly home."
+
+test "an activity is listed with its date and its own words" {
+  expect after_porto(tasting) == Sheet {
+    rows: [
+      "Tue 4 May On the second day, a port tasting in Gaia.",
+      "Wed 5 May On your last evening, dinner at the Yeatman.",
+    ],
+  }
+}
+
+const days_in_porto = [
+  ("Mon 3 May", "On the first night, fado."),
+  ("Tue 4 May", "On your first morning, a walk."),
+  ("Tue 4 May", "On your first full day, golf."),
+  ("Tue 4 May", "Boat trip on Tuesday."),
+  ("Wed 5 May", "On the 2nd morning, a walk."),
+  ("Wed 5 May", "Your last full day is free."),
+  ("Thu 6 May", "On your last morning, coffee."),
+  ("Thu 6 May", "Shopping on the fourth day."),
+  ("Tue 4 May", "Day trip to Braga on the Tuesday."),
+  ("Tue 4 May", "On the second day trip to Braga."),
+  ("Tue 4 May", "Night cruise on Tuesday."),
+  ("Tue 4 May", "On the second day, leave at 9 for a wine tour."),
+  ("Tue 4 May", "On Tuesday, stay at the beach until sunset."),
+  ("Tue 4 May", "On the second day, arrive at the lodges by ten."),
+  ("Tue 4 May", "Day trip to Braga. Booked on Tuesday."),
+]
+
+test "each form names its own day" {
+  (day, text) = each(days_in_porto)
+  expect after_porto(text) == Sheet { rows: ["{day} {text}"] }
+}
+
+const days_not_in_porto = [
+  ("the fourth evening", "On the fourth evening, fado."),
+  ("the fifth day", "On the fifth day, golf."),
+  ("Friday", "Flamenco on Friday."),
+  ("the 0th day", "Golf on the 0th [net 90] day."),
+]
+
+test "a day that the stay doesn't have is flagged with the stay's dates" {
+  (name, text) = each(days_not_in_porto)
+  expect after_porto(text) == Sheet {
+    problems: ["Line 3: \"{name}\" isn't in this stay, which is from Mon 3 May to Thu 6 May."],
+  }
+}
+
+const plain_prose = [
+  "Fireworks on the last day of the festival.",
+  "Shut on Tuesdays.",
+  "Day 2: a walk.",
+  "The pool is shut from Tuesday until Friday.",
+]
+
+test "other words about days make no activity" { expect after_porto(each(plain_prose)) == Sheet {} }
+
+// The text, once F5 for -1 or F6 for 1 has been pressed in the first paragraph that has `words`.
+fn stretched(text: Str, words: Str, change: Int) -> Text {
+  var editor = App.new(text, today)
+  _ = editor.handle(:key(:home, :ctrl), 200, 24)
+  for _ in 0..text.cut_text(words).0.count("\n") { _ = editor.handle(:key(:down, :plain), 200, 24) }
+  editor.stretch(change)
+  editor.text[..]
+}
+
+const lisbon = "Train to Lisbon.\nTwo nights in Lisbon. On the second evening, fado. On your last morning, coffee. Market on Saturday."
+
+test "activities move with their stay, and one that loses its day is flagged" {
+  (fado, coffee) = ("On the second evening, fado.", "On your last morning, coffee.")
+  market = "Sat 8 May Market on Saturday."
+  expect after_porto(lisbon) == Sheet { rows: ["Fri 7 May {fado}", "Sat 8 May {coffee}", market] }
+  margin = trip.read(opening + lisbon, today).margins[3] else panic("it has no margin")
+  expect margin.day == may(8) and margin.place?.name == "Lisbon" and not margin.is_pinned
+
+  later = stretched(opening + lisbon, "Three nights", 1)
+  expect sheet_of(later) == Sheet { rows: ["Sat 8 May {fado}", market, "Sun 9 May {coffee}"] }
+  expect sheet_of(stretched(later, "Two nights", -1)) == Sheet {
+    rows: ["Sat 8 May {coffee}", market],
+    problems: [
+      "Line 4: \"the second evening\" isn't in this stay, which is from Fri 7 May to Sat 8 May.",
+    ],
+  }
+}
+
+test "an activity in a pinned stay stays with it" {
+  text =
+    "{opening}Train to Lisbon.\nTwo nights in Lisbon, from 8 May, with fado on your last evening."
+  rows: List<Text> = ["Sun 9 May With fado on your last evening."]
+  expect sheet_of(text) == Sheet {
+    rows,
+    problems: ["Line 4: 2 nights with nowhere to sleep, between Thu 6 May and Sat 8 May."],
+  }
+
+  expect sheet_of(stretched(text, "Three nights", 1)) == Sheet {
+    rows,
+    problems: ["Line 4: 1 night with nowhere to sleep, between Fri 7 May and Sat 8 May."],
+  }
+}
+
+test "after a journey, an activity belongs to the next step" {
+  text = "Train to Lisbon. On your first evening, fado.{each("", " Arrive in Lisbon.", "\n6 May")}\nTwo weeks in Lisbon. On Thursday, a tram ride. On the second Thursday, golf. On the final Sunday, a picnic."
+  expect after_porto(text) == Sheet {
+    rows: [
+      "Thu 6 May On your first evening, fado.",
+      "Thu 6 May On Thursday, a tram ride.",
+      "Thu 13 May On the second Thursday, golf.",
+      "Sun 16 May On the final Sunday, a picnic.",
+    ],
+  }
+}
+
+test "a gap or a long journey serves as a stay" {
+  stay = each(
+    "Three-night ferry to Bergen.",
+    "Fly to Bergen on 6 May, arriving on 8 May.",
+    "Three nights to be arranged.",
+  )
+  expect after_porto("{stay} On the third day, a whale watch. Two more nights.").rows
+    == ["Sat 8 May On the third day, a whale watch."]
+}
+
+test "an activity with no stay is flagged" {
+  text = each(
+    "{opening}Fly home. GOLF",
+    "{opening}Overnight train to Madrid. GOLF Fly to Rome. Three nights in Rome.",
+    "{opening}Fly to Rome. GOLF Leave Rome. Three nights at the Ritz.",
+    "\n\nGOLF {opening}",
+  )
+  expect sheet_of(text.replace("GOLF", "On the second day, golf.")) == Sheet {
+    problems: [
+      "Line 3: \"the second day\" has no stay to be counted in. Write it after the stay that it's in.",
+    ],
+  }
+}
+
+test "an activity isn't given to an earlier stay if its own isn't counted" {
+  found = after_porto("Stay at the Ritz until 9 May. On the second day, golf.")
+  expect found.rows == [] and found.problems.any(told => told.contains("has no stay"))
+}
+
+test "activities, events and steps can share a sentence" {
+  text = "Golf on Tuesday, opera on 5 May and tea on your last day, then two more nights."
+  expect after_porto(text).rows == [
+    "Tue 4 May Golf on Tuesday.",
+    "Wed 5 May Opera on 5 May. pinned",
+    "Thu 6 May And tea on your last day.",
+  ]
+}
+
+test "an activity's place isn't checked, but leaving from the wrong one is still flagged" {
+  expect after_porto("On Tuesday, lunch in Oslo.").problems == []
+  expect after_porto("Day trip from Lisbon to Sintra on Tuesday.") == Sheet {
+    rows: ["Tue 4 May Day trip from Lisbon to Sintra on Tuesday."],
+    problems: ["Line 3: This leaves from Lisbon, but the traveler is in Porto."],
+  }
 }

@@ -4,6 +4,7 @@ import ./arrival_words
 import ./arrivals
 import ./clause { Clause }
 import ./line_breaks
+import ./mentions { Mention }
 import ./problem { Flag, Problem }
 import ./prose { Mark, Passage }
 import ./remarks
@@ -18,6 +19,7 @@ pub data Paragraph {
   // What's read. It has spaces in place of the rest of a note that began in an earlier paragraph.
   text: Text,
   passages: List<Passage> = [],
+  mentions: List<Mention> = [],
 }
 
 // `doubts` are about words that may have been meant to count, and don't.
@@ -61,7 +63,8 @@ pub fn read(text: Str) -> Outline {
       if doubt_about(line, mark) is some(problem) { found.doubts.push(Flag { paragraph, problem }) }
     }
 
-    found.paragraphs.push(Paragraph { ..unread, passages })
+    named = mentions.read(line, all_tokens, passages)
+    found.paragraphs.push(Paragraph { ..unread, passages, mentions: named })
     lines.push(all_tokens)
   }
 

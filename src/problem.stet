@@ -14,6 +14,8 @@ pub type Problem =
   | wrong_weekday(text: Text, day: Day)
   | dates_disagree(nights: Size, start: Day, end: Day)
   | arrival_disagrees(days_later: Size, nights: Size)
+  | no_stay(text: Text)
+  | no_such_day(text: Text, check_in: Day, checkout: Day)
   | may_repeat
   | no_length
   | past_calendar
@@ -70,6 +72,9 @@ pub fn Problem.message(self, departure: Day) -> Text {
       day = if later == 1 { "the next day" } else { "{days(later)} later" }
       "The dates here don't agree. It arrives {day}, but it's counted as {nights(count)}."
     }
+    :no_stay(text) =>
+      "\"{text}\" has no stay to be counted in. Write it after the stay that it's in."
+    :no_such_day(text, check_in, checkout) => "\"{text}\" isn't in this stay, which is from {short(check_in, departure)} to {short(checkout, departure)}."
     :may_repeat => "This may repeat the nights before it, and is counted. If they're new nights, say \"more\" or name the lodging."
     :no_length => "Say how many nights this stay is. It isn't counted."
     :past_calendar => "This runs off the calendar, so it isn't counted."

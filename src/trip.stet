@@ -70,7 +70,7 @@ pub fn read(text: Str, today: Day) -> Trip {
   flags += checks.step_flags(entries, dated, steps)
   flags += checks.gap_flags(dated, steps.map(index => entries[index].paragraph))
   flags += events.flags(entries, events.course_of(entries, dated, steps))
-  planned = activities.all_in(paragraphs, entries)
+  planned = activities.all_in(paragraphs, entries, dated, edit flags)
   flags.sort_by(flag => flag.paragraph)
   margins = margin.for_each(paragraphs, entries, dated)
   Trip { paragraphs, schedule: dated, near, entries, steps, margins, activities: planned, flags }
