@@ -2,6 +2,7 @@
 import ./app { App }
 import ./bookings
 import ./helpers { may, today }
+import ./plan { Plan }
 import ./schedule
 import ./trip
 
@@ -236,4 +237,53 @@ test "an activity's place isn't checked, but leaving from the wrong one is still
     rows: ["Tue 4 May Day trip from Lisbon to Sintra on Tuesday."],
     problems: ["Line 3: This leaves from Lisbon, but the traveler is in Porto."],
   }
+}
+
+// The adviser's words in the plan, each after its day of May. The opening's are left out.
+fn planned(text: Str) -> List<Text> {
+  found = trip.read(opening + text, today)
+  days = Plan(found)
+  var said = List<Text>()
+  for index in 1..days.section_count() {
+    for line in days.section(found, index)[1..] {
+      if line.tone is not :plain | :heading or opening.contains(line.text) { continue }
+      said.push("{index + 2}: {line.text}")
+    }
+  }
+
+  said
+}
+
+test "an activity goes under its day, with the plain sentences that follow it" {
+  expect planned(tasting) == [
+    "3: Porto is lovely.",
+    "4: On the second day, a port tasting in Gaia. Bring a hat.",
+    "5: On your last evening, dinner at the Yeatman.",
+    "6: Fly home.",
+  ]
+
+  (day, text) = each(days_in_porto)
+  expect planned(text) == ["{day[4..5]}: {text}"]
+}
+
+test "an activity with no day is placed as plain prose is" {
+  text = each(days_not_in_porto.map(case => case.1) + plain_prose.map(prose => prose))
+  expect planned(text) == ["3: {text.replace(" [net 90]", "")}"]
+  expect planned("Golf on Tuesday. Flamenco on Friday.")
+    == ["4: Golf on Tuesday. Flamenco on Friday."]
+  expect planned("Golf on Tuesday. Flamenco on Friday, then fly home.")
+    == ["4: Golf on Tuesday.", "6: Flamenco on Friday, then fly home."]
+}
+
+test "an activity takes no words from a step, an event or another paragraph" {
+  expect planned("Rest. Golf on Tuesday, then fly home. Sleep.")
+    == ["4: Golf on Tuesday.", "6: Rest.", "6: Then fly home. Sleep."]
+  expect planned("Golf on Tuesday and opera on 5 May. Dress up.\nRest.")
+    == ["3: Rest.", "4: Golf on Tuesday.", "5: And opera on 5 May. Dress up."]
+  expect planned("Two more nights, with fado on your last evening. Dress up.")
+    == ["6: Two more nights.", "7: With fado on your last evening. Dress up."]
+}
+
+test "a heading goes with the activity that it heads" {
+  expect planned("# Sport\nGolf on Tuesday.") == ["4: Sport", "4: Golf on Tuesday."]
 }

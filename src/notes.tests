@@ -46,6 +46,7 @@ const sentences = [
   "Fly to Hong Kong on 3 May, landing on 5 May.",
   "Four nights: two quiet nights at the Ritz. Two lazy nights.",
   "A few nights in Porto. Opera on 31 June or Friday 4 May.",
+  "Two nights. Tea on the ninth day. Golf on your first full day, and fado on Tuesday.",
   "# The Rossis in Iberia",
 ]
 

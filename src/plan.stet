@@ -1,9 +1,11 @@
 // The customer's day-by-day plan: the adviser's own words on their days, and where each night is
 // spent.
 import unicode
+import ./activities { Activity }
 import ./calendar { Day }
 import ./entry { Entry }
 import ./outline
+import ./prose { Passage }
 import ./schedule { Bed, Night, Schedule }
 import ./sheet { Line }
 import ./trip { Trip }
@@ -17,6 +19,10 @@ pub type Plan {
   // The days of the trip, and any day outside it to which something is pinned.
   days: List<Day> = [],
 }
+
+// Some of a paragraph's words, in bytes, and their day. What comes before the trip has none. A step
+// or an event `is_dated` by itself, and not by the words around it.
+type Span { start: Size, end: Size, day: Day?, is_dated: Bool = false }
 
 // Each day from the departure to the end is there, once and in order.
 spec fn lists_each_day(days: [Day], dated: Schedule) -> Bool {
@@ -33,7 +39,7 @@ pub fn Plan.new(trip: Trip) -> Plan {
   claim trip.schedule.slots.is_empty() or lists_each_day(result.days, trip.schedule)
 
   var plan = Plan {}
-  for number, days in paragraph_days(trip) { plan.add_paragraph(trip.paragraphs[number], days) }
+  for number, spans in paragraph_spans(trip) { plan.add_paragraph(trip.paragraphs[number], spans) }
 
   for flag in trip.flags {
     if flag.problem is :clash(_, pin, _) | :missed_event(_, pin, _, _) {
@@ -98,14 +104,15 @@ pub fn printed(trip: Trip) -> Text {
   page
 }
 
-// For each paragraph, the day of each of its passages. What comes before the trip has none.
-fn paragraph_days(trip: Trip) -> List<List<Day?>> {
-  var all = List<List<Day?>>(), next = 0, latest: Day? = none
+// Each paragraph's words, with their days.
+fn paragraph_spans(trip: Trip) -> List<List<Span>> {
+  var all = List<List<Span>>(), next = 0, latest: Day? = none
   for number, paragraph in trip.paragraphs {
     first = next
     while trip.entries.get(next)?.paragraph == number { next += 1 }
     entries = trip.entries[first..next]
-    all.push(passage_days(trip, paragraph.passages.size, entries, latest))
+    spans = passage_spans(trip, paragraph.passages, entries, latest)
+    all.push(with_activities(spans, trip.activities_of(number)))
     for entry in entries {
       if entry.slot.map(at => trip.schedule.slots[at]) is some(slot) {
         latest = if slot.step.bed is :journey { slot.end } else { slot.start }
@@ -117,11 +124,11 @@ fn paragraph_days(trip: Trip) -> List<List<Day?>> {
   var following: Day? = none
   for number, paragraph in reverse trip.paragraphs {
     if all[number].is_empty() { continue }
-    if outline.is_heading(paragraph.text) and all[number][0] is not none {
-      all[number][0] = following else all[number][0]
+    if outline.is_heading(paragraph.text) and all[number][0].day is not none {
+      all[number][0].day = following else all[number][0].day
     }
 
-    following = all[number][0]
+    following = all[number][0].day
   }
 
   all
@@ -129,37 +136,59 @@ fn paragraph_days(trip: Trip) -> List<List<Day?>> {
 
 // The day of each passage. One with no day goes with its neighbors in the paragraph, or else with
 // the `latest` arrival or check-in before it.
-fn passage_days(trip: Trip, count: Size, entries: [Entry], latest: Day?) -> List<Day?> {
-  var days = List<Day?>()
-  days.grow_to(count, none)
+fn passage_spans(trip: Trip, passages: [Passage], entries: [Entry], latest: Day?) -> List<Span> {
+  var spans = passages.map(passage => Span { start: passage.start, end: passage.end, day: none })
   for entry in entries {
-    days[entry.passage] =
-      entry.slot.map(at => trip.schedule.slots[at].start) else entry.event_days.first()
+    edit span = spans[entry.passage]
+    span.day = entry.slot.map(at => trip.schedule.slots[at].start) else entry.event_days.first()
+    span.is_dated = span.day is not none
   }
 
-  var current = days.filter_map(day => day).first() else latest
-  for edit day in days {
-    current = day else current
-    day = current
+  var current = spans.filter_map(span => span.day).first() else latest
+  for edit span in spans {
+    current = span.day else current
+    span.day = current
   }
 
-  days
+  spans
 }
 
-// Passages on one day are kept together, as they were written.
-fn Plan.add_paragraph(edit self, paragraph: outline.Paragraph, days: [Day?]) {
-  var first = 0
-  for run in days.chunks_by(day => day) {
-    (start, end) = (paragraph.passages[first].start, paragraph.passages[first + run.size - 1].end)
-    first += run.size
-    shown = words.without_notes(paragraph.text[start..end])
+// Moves each activity that has a day to that day, along with the plain prose that follows it.
+fn with_activities(take spans: List<Span>, all: [Activity]) -> List<Span> {
+  moved = all.filter(activity => activity.pins.is_empty() and activity.day is not none)
+  if moved.is_empty() { return spans }
+
+  var found = List<Span>(), next = 0, current: Day? = none
+  for span in spans {
+    var start = span.start
+    while start < span.end {
+      var end = min(moved.get(next)?.start else span.end, span.end)
+      if end <= start {
+        (end, current) = (min(moved[next].end, span.end), moved[next].day)
+        if end == moved[next].end { next += 1 }
+      } else if span.is_dated {
+        current = none
+      }
+
+      found.push(Span { start, end, day: current else span.day })
+      start = end
+    }
+  }
+
+  found
+}
+
+// Words on one day are kept together, as they were written.
+fn Plan.add_paragraph(edit self, paragraph: outline.Paragraph, spans: [Span]) {
+  for run in spans.chunks_by(span => span.day) {
+    shown = words.without_notes(paragraph.text[run[0].start..run[run.size - 1].end])
     line = if outline.is_heading(paragraph.text) {
       Line { text: shown.trim_chars("#").trim(), tone: :heading }
     } else {
       Line { text: as_sentence(shown) }
     }
 
-    if run[0] is some(day) {
+    if run[0].day is some(day) {
       @said.get_or_insert(day, []).push(Line { ..line, indent: 2 })
     } else {
       @introduction.push(line)

@@ -142,6 +142,11 @@ pub fn Trip.flags_of(self, paragraph: Size) -> [Flag] {
   ]
 }
 
+pub fn Trip.activities_of(self, paragraph: Size) -> [Activity] {
+  first = @activities.partition_point(activity => activity.paragraph < paragraph)
+  @activities[first..@activities.partition_point(activity => activity.paragraph <= paragraph)]
+}
+
 // They're the same kind of clause with the same dates, and only a stay has `change` more nights.
 pub spec fn is_stretched(now: Clause, was: Clause, change: Int) -> Bool {
   now.kind == was.kind
