@@ -8,15 +8,20 @@ import ./problem { Flag, Problem }
 import ./schedule { Schedule, Slot }
 import ./stay_days
 
+// Two stays may have the same dates, so each has its position in the schedule.
+pub data Stay { position: Size, slot: Slot }
+
 pub data Activity {
   paragraph: Size,
   // Its words, as bytes of its paragraph.
   start: Size,
   end: Size,
-  stay: Slot?,
+  stay: Stay?,
   names: List<NamedDay>,
   // Only an event has these.
   pins: List<Day> = [],
+  // The day of the stay's activity or event before it, or the check-in if there's none.
+  previous: Day? = none,
   day: Day? = none,
 }
 
@@ -27,11 +32,18 @@ pub fn all_in(
   trip: Schedule,
   edit flags: List<Flag>,
 ) -> List<Activity> {
-  var all = undated(paragraphs, entries, trip)
+  var all = undated(paragraphs, entries, trip), stay: Stay? = none, previous: Day? = none
   for edit activity in all {
+    if activity.stay != stay {
+      (stay, previous) = (activity.stay, activity.stay?.slot.start)
+    }
+
+    activity.previous = previous
     if activity.find_day() is some(problem) {
       flags.push(Flag { paragraph: activity.paragraph, problem })
     }
+
+    previous = activity.pins.max() else activity.day
   }
 
   all
@@ -44,8 +56,8 @@ fn Activity.find_day(edit self) -> Problem? {
 
   // In "on Thursday, your last day", it needn't be the first Thursday.
   named = @names.first_where(each => each.name.count is not :uncounted) else @names[0]
-  stay = @stay else return :no_stay(named.text)
-  @day = stay_days.day_of(named.name, stay)
+  stay = @stay?.slot else return :no_stay(named.text)
+  @day = stay_days.day_of(named.name, stay, @previous)
   if @day is none { :no_such_day(named.text, stay.start, stay.end) } else { none }
 }
 
@@ -92,8 +104,8 @@ fn words_of(paragraphs: [Paragraph], each: Entry) -> (Size, Size) {
 
 // The stay that an activity belongs to, for each number of entries that can come before it. That's
 // the last stay or, if a journey has come since, the next step.
-fn stays_of(entries: [Entry], trip: Schedule) -> List<Slot?> {
-  var stays: List<Slot?> = [none], has_traveled = false
+fn stays_of(entries: [Entry], trip: Schedule) -> List<Stay?> {
+  var stays: List<Stay?> = [none], has_traveled = false
   for each in entries {
     stay = stay_of(each, trip)
     if has_traveled and each.is_step() and not is_only_a_day(each) {
@@ -117,11 +129,12 @@ fn stays_of(entries: [Entry], trip: Schedule) -> List<Slot?> {
 }
 
 // A gap that was written, or a journey of two nights or more, serves as a stay.
-fn stay_of(each: Entry, trip: Schedule) -> Slot? {
-  slot = trip.slots[try each.slot]
+fn stay_of(each: Entry, trip: Schedule) -> Stay? {
+  position = try each.slot
+  stay = Stay { position, slot: trip.slots[position] }
   match each.clause.kind {
-    :stay | :unbooked => slot
-    :journey if slot.step.nights >= 2 => slot
+    :stay | :unbooked => stay
+    :journey if stay.slot.step.nights >= 2 => stay
     else => none
   }
 }

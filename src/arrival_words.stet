@@ -118,7 +118,7 @@ fn reword_landings(edit sentence: [Token]) {
 
 // Whether the landing at this position ends a journey, unlike "glacier landing" and "your guide
 // lands".
-fn is_journeys(sentence: [Token], at: Size) -> Bool {
+pub fn is_journeys(sentence: [Token], at: Size) -> Bool {
   divider = sentence[..at].find_last_where(token => tokens.is_divider(token.word))
   before = sentence[(divider.map(found => found + 1) else 0)..at]
   last = before.last() else return true

@@ -157,7 +157,7 @@ fn start_of_journey(words: [Token]) -> Size {
   first + (words[first..goal].find_where(token => is_travel_word(token.word)) else goal - first)
 }
 
-fn is_travelers_arrival(words: [Token], at: Size) -> Bool {
+pub fn is_travelers_arrival(words: [Token], at: Size) -> Bool {
   if not clause.is_arrival(words, at) { return false }
   if at == 0 or words[at].word is "arriving" | "landing" | "arrival" { return true }
   before = words[at - 1]

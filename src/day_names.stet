@@ -8,7 +8,7 @@ pub type Weekday = Int where 1 <= it <= 7  // from Monday
 pub type Unit = day | full_day | morning | evening | weekday(Weekday)
 
 // A weekday may have no count.
-pub type Count = nth(Size) | last | uncounted
+pub type Count = nth(Size) | last | next | uncounted
 
 pub data DayName { count: Count, unit: Unit }
 
@@ -40,6 +40,12 @@ fn begins_date(line: [Word], at: Size) -> Bool {
 // Whether this is the figure of "on the 2nd day of the festival", which is no date.
 pub fn is_count_of_something(line: [Word], at: Size) -> Bool {
   at > 0 and counted(line, at - 1) is some((_, next)) and words.at(line, next) == "of"
+}
+
+// The name in "the next morning", which is one only where it opens a sentence.
+pub fn following(first: Str, second: Str, third: Str) -> DayName? {
+  if (first, second) is not ("the", "next" | "following") { return none }
+  DayName { count: :next, unit: try unit_of(third) }
 }
 
 fn counted(line: [Word], at: Size) -> (DayName, Size)? {

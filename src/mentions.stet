@@ -1,11 +1,14 @@
 // Works out what each named day in a paragraph is about. It goes where a date would, so the
 // paragraph is read again with a date in its place. No step is ever taken from that reading.
+import unicode
+import ./arrival_words
+import ./arrivals
 import ./clause { Clause }
 import ./dates { Written }
 import ./day_names { DayName }
 import ./entry { bed_of }
 import ./prose { Passage }
-import ./tokens { Token, word_before }
+import ./tokens { Token, word_at, word_before }
 
 // `text` is the name as it was typed.
 pub data NamedDay { name: DayName, text: Text }
@@ -17,8 +20,12 @@ pub type Subject = activity | passage(Size)
 pub data Mention { start: Size, end: Size, subject: Subject, days: List<NamedDay> }
 
 // They're in order, and don't overlap.
-pub fn read(paragraph: Str, line: [Token], passages: [Passage]) -> List<Mention> {
-  if not line.any(token => token.kind is :day(_)) { return [] }
+pub fn read(paragraph: Str, written: [Token], passages: [Passage]) -> List<Mention> {
+  if not written.any(token => token.kind is :day(_) or token.word is "next" | "following") {
+    return []
+  }
+
+  line = with_next_days(written, passages)
   var found = List<Mention>()
   for reading in prose.passages(paragraph, with_dates(line)) {
     said = reading.clause else continue
@@ -58,6 +65,57 @@ pub fn own_words(passage: Passage, all: [Mention]) -> (Size, Size) {
   (if start < passage.end { start } else { passage.start }, passage.end)
 }
 
+// The tokens, with one named day in place of each "the next day" that is one.
+fn with_next_days(line: [Token], passages: [Passage]) -> List<Token> {
+  var found = List<Token>(), first = 0
+  for last, token in line {
+    if not tokens.ends_sentence(token.word) and last + 1 < line.size { continue }
+    sentence = line[first..=last]
+    first = last + 1
+
+    // A bullet or a quotation mark may come first.
+    at = sentence.find_where(each => not is_mark(each)) else 0
+    name = day_names.following(
+      word_at(sentence, at),
+      word_at(sentence, at + 1),
+      word_at(sentence, at + 2),
+    )
+    if name is some(day) and not has_step_or_arrival(sentence[at..], passages) {
+      found.extend(sentence[..at])
+      found.push(Token { ..sentence[at], kind: :day(day), word: "", end: sentence[at + 2].end })
+      found.extend(sentence[at + 3..])
+    } else {
+      found.extend(sentence)
+    }
+  }
+
+  found
+}
+
+fn is_mark(token: Token) -> Bool {
+  token.kind is :word
+    and not token.word.chars.any(char => unicode.is_letter(char) or char.is_digit())
+}
+
+fn has_step_or_arrival(sentence: [Token], passages: [Passage]) -> Bool {
+  (first, next) = overlapping(passages, sentence[0].start, sentence[sentence.size - 1].end)
+  passages[first..next].any(
+    passage => passage.clause is some(said) and bed_of(said.kind) is not none
+  )
+    or any at in 0..sentence.size {
+      arrivals.is_travelers_arrival(sentence, at)
+        and (sentence[at].word != "landing" or arrival_words.is_journeys(sentence, at))
+    }
+}
+
+// The position of the first passage that has some of these bytes, and the one after the last.
+fn overlapping(passages: [Passage], start: Size, end: Size) -> (Size, Size) {
+  (
+    passages.partition_point(passage => passage.end <= start),
+    passages.partition_point(passage => passage.start < end),
+  )
+}
+
 // The date that stands in for a named day has its position, as a day that no one can write.
 fn with_dates(line: [Token]) -> List<Token> {
   var dated = copy line
@@ -83,8 +141,8 @@ fn is_limit(line: [Token], at: Size) -> Bool {
 // that only such a date makes, as in "boat trip on 4 May", isn't among the true `passages`.
 fn subject_of(reading: Passage, said: Clause, passages: [Passage]) -> Subject {
   has_date = said.dates.any(dated => position_of(dated.date) is none)
-  for at in passages.partition_point(passage => passage.end <= reading.start)..passages.size {
-    if passages[at].start >= reading.end { break }
+  (first, next) = overlapping(passages, reading.start, reading.end)
+  for at in first..next {
     own = passages[at].clause else continue
     is_same = if bed_of(own.kind) is none { has_date } else { own.kind == said.kind }
     if is_same { return :passage(at) }

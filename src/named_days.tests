@@ -287,3 +287,47 @@ test "an activity takes no words from a step, an event or another paragraph" {
 test "a heading goes with the activity that it heads" {
   expect planned("# Sport\nGolf on Tuesday.") == ["4: Sport", "4: Golf on Tuesday."]
 }
+
+test "the next day follows the stay's previous activity or event" {
+  text = "Opera on 4 May.{each(" ", "\n", " Rest.\n- ")}The next day, golf. The following morning, coffee."
+  expect after_porto(text) == Sheet {
+    rows: [
+      "Tue 4 May Opera on 4 May. pinned",
+      "Wed 5 May The next day, golf.",
+      "Thu 6 May The following morning, coffee.",
+    ],
+  }
+
+  expect after_porto("Festival 3-4 May. The next day, golf.").rows[1]
+    == "Wed 5 May The next day, golf."
+}
+
+test "with nothing before it in its own stay, the next day follows the check-in" {
+  text = each(
+    "The next day, golf.",
+    "The next day, a glacier landing.",
+    "The next day Ann's car arrives.",
+  )
+  expect after_porto(text) == Sheet { rows: ["Tue 4 May {text}"] }
+  expect planned(text) == ["4: {text}"]
+  expect after_porto("Golf on Tuesday. Two more nights. {text}").rows[1] == "Fri 7 May {text}"
+}
+
+test "the next day is flagged if it's past the stay, or follows an activity that has no day" {
+  found = after_porto("On the fifth day, golf. The next day, tennis.")
+  expect found.rows == [] and found.problems.size == 2
+  expect after_porto("On the third day, golf. The next evening, fado.").problems
+    == ["Line 3: \"The next evening\" isn't in this stay, which is from Mon 3 May to Thu 6 May."]
+}
+
+test "the next day makes no activity beside a step or an arrival, or inside a sentence" {
+  (text, end) = each(
+    ("The next morning, fly to Rome.", 6),
+    ("The next day, pack, then fly to Rome.", 6),
+    ("Fly to Tokyo. The next day you arrive in Tokyo.", 7),
+    ("Fly to Tokyo. The next morning, you land.", 7),
+    ("Rest the next day.", 6),
+  )
+  expect after_porto(text) == Sheet {}
+  expect trip.read(opening + text, today).schedule.end == may(end)
+}

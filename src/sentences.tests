@@ -779,8 +779,10 @@ test "words that only look like a later arrival give no night" {
     "arriving at noon. The day after you land, see the Forum",
     "and your luggage arrives the day after",
   )
-  expect after_porto("Fly to Rome, {rest}.")
-    == Sheet { totals: "3 nights: 3 in stays", rows: ["Porto to Rome Thu 6 May Thu 6 May 0"] }
+  expect after_porto("Fly to Rome, {rest}.\nTwo nights in Rome.") == Sheet {
+    totals: "5 nights: 5 in stays",
+    rows: ["Rome Thu 6 May Sat 8 May 2", "Porto to Rome Thu 6 May Thu 6 May 0"],
+  }
 }
 
 // Ways to say when a journey arrives, and how many days that is after it leaves.
@@ -858,8 +860,9 @@ test "a later day that isn't the journey's arrival gives no night, however it's 
   ] {
     // In the journey's own sentence, any time's "+1" is its arrival.
     is_arrival = when.has('+') and sentence.contains("with dinner")
-    expect after_porto(sentence.replace("WHEN", when))
-      == after_porto(if is_arrival { "Fly to Rome, arriving {when}." } else { "Fly to Rome." })
+    flight = if is_arrival { "Fly to Rome, arriving {when}." } else { "Fly to Rome." }
+    expect after_porto("{sentence.replace("WHEN", when)}\nTwo nights in Rome.")
+      == after_porto("{flight}\nTwo nights in Rome.")
   }
 }
 

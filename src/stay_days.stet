@@ -16,30 +16,32 @@ pub spec fn has(stay: Slot, unit: Unit, day: Int) -> Bool {
 }
 
 // Whether the name stands for this day. The third of a kind has two before it, and no more.
-pub spec fn is_named(name: DayName, stay: Slot, day: Int) -> Bool {
+pub spec fn is_named(name: DayName, stay: Slot, previous: Day?, day: Int) -> Bool {
   apart = if name.unit is :weekday(_) { 7 } else { 1 }
   has(stay, name.unit, day) and match name.count {
     :nth(number) => number > 0
       and has(stay, name.unit, day - (number - 1) * apart)
       and not has(stay, name.unit, day - number * apart)
     :last => not has(stay, name.unit, day + apart)
+    :next => previous is some(before) and day == before + 1
     :uncounted => not has(stay, name.unit, day - apart)
   }
 }
 
-// It's none if the stay has no such day.
-pub fn day_of(name: DayName, stay: Slot) -> Day? {
-  claim every day: Day { (result == day) == is_named(name, stay, day) }
+// It's none if the stay has no such day. "The next day" is the one after `previous`.
+pub fn day_of(name: DayName, stay: Slot, previous: Day?) -> Day? {
+  claim every day: Day { (result == day) == is_named(name, stay, previous, day) }
 
   (first, last) = bounds(name.unit, stay)
   apart = if name.unit is :weekday(_) { 7 } else { 1 }
   day = match name.count {
     :nth(number) => first + (number - 1) * apart
     :last => last
+    :next => 1 + try previous
     :uncounted => first
   }
 
-  if first <= day <= last { day } else { none }
+  if first <= day <= last and (day - first) % apart == 0 { day } else { none }
 }
 
 // The stay's first and last days of this kind. If it has none, the last comes before the first.

@@ -22,10 +22,13 @@ test "a name picks its day from the stay's days of that kind" {
   for nights in 0..23 {
     stay = Slot { step: Step { nights, bed: :stay }, reached: start, start, end: start + nights }
     days = listed(unit, start, nights)
-    expect day_of(DayName { count: :last, unit }, stay) == days.last()
-    expect day_of(DayName { count: :uncounted, unit }, stay) == days.first()
+    expect day_of(DayName { count: :last, unit }, stay, none) == days.last()
+    expect day_of(DayName { count: :uncounted, unit }, stay, none) == days.first()
     for number in 0..26 {
-      expect day_of(DayName { count: Count.nth(number), unit }, stay) == days.get(number - 1)
+      expect day_of(DayName { count: Count.nth(number), unit }, stay, none) == days.get(number - 1)
+      previous = start + number - 3
+      expect day_of(DayName { count: :next, unit }, stay, previous)
+        == days.first_where(day => day == previous + 1)
     }
   }
 }
