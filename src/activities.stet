@@ -2,7 +2,7 @@
 // an event, on its date.
 import ./calendar { Day }
 import ./entry { Entry }
-import ./mentions { NamedDay }
+import ./mentions { Mention, NamedDay }
 import ./outline { Paragraph }
 import ./problem { Flag, Problem }
 import ./schedule { Schedule, Slot }
@@ -25,14 +25,16 @@ pub data Activity {
   day: Day? = none,
 }
 
-// They're in the order written. One that has no day is flagged.
+// They're in the order written. One that has no day is flagged. `steps` has the position of each
+// slot's entry.
 pub fn all_in(
   paragraphs: [Paragraph],
   entries: [Entry],
   trip: Schedule,
+  steps: [Size],
   edit flags: List<Flag>,
 ) -> List<Activity> {
-  var all = undated(paragraphs, entries, trip), stay: Stay? = none, previous: Day? = none
+  var all = undated(paragraphs, entries, trip, steps), stay: Stay? = none, previous: Day? = none
   for edit activity in all {
     if activity.stay != stay {
       (stay, previous) = (activity.stay, activity.stay?.slot.start)
@@ -61,7 +63,12 @@ fn Activity.find_day(edit self) -> Problem? {
   if @day is none { :no_such_day(named.text, stay.start, stay.end) } else { none }
 }
 
-fn undated(paragraphs: [Paragraph], entries: [Entry], trip: Schedule) -> List<Activity> {
+fn undated(
+  paragraphs: [Paragraph],
+  entries: [Entry],
+  trip: Schedule,
+  steps: [Size],
+) -> List<Activity> {
   stays = stays_of(entries, trip)
   var found = List<Activity>()
   for at, each in entries {
@@ -79,10 +86,9 @@ fn undated(paragraphs: [Paragraph], entries: [Entry], trip: Schedule) -> List<Ac
 
   for number, paragraph in paragraphs {
     for mention in paragraph.mentions {
-      if mention.subject is not :activity { continue }
-      count = entries.partition_point(
-        each => (each.paragraph, words_of(paragraphs, each).0) <= (number, mention.start)
-      )
+      if mention.subject is :passage(_) { continue }
+      if step_of(paragraphs, entries, steps, number, mention) is not none { continue }
+      count = entries_up_to(paragraphs, entries, number, mention)
       found.push(Activity {
         paragraph: number,
         start: mention.start,
@@ -97,6 +103,37 @@ fn undated(paragraphs: [Paragraph], entries: [Entry], trip: Schedule) -> List<Ac
   found
 }
 
+// The slot of the step that a mention in this paragraph checks, if it checks one.
+pub fn step_of(
+  paragraphs: [Paragraph],
+  entries: [Entry],
+  steps: [Size],
+  number: Size,
+  mention: Mention,
+) -> Size? {
+  :passage(passage) = mention.subject else return none
+  count = entries_up_to(paragraphs, entries, number, mention)
+  last = try entries.get(count - 1)
+  if (last.paragraph, last.passage) == (number, passage) { return last.slot }
+
+  // Its words turned out to be a remark on the journey before them.
+  Size.of(steps.partition_point(index => index < count) - 1)
+}
+
+// How many entries come before a mention in this paragraph, counting the one that it's about.
+fn entries_up_to(
+  paragraphs: [Paragraph],
+  entries: [Entry],
+  number: Size,
+  mention: Mention,
+) -> Size {
+  entries.partition_point(each => if mention.subject is :passage(passage) {
+    (each.paragraph, each.passage) <= (number, passage)
+  } else {
+    (each.paragraph, words_of(paragraphs, each).0) <= (number, mention.start)
+  })
+}
+
 fn words_of(paragraphs: [Paragraph], each: Entry) -> (Size, Size) {
   paragraph = paragraphs[each.paragraph]
   mentions.own_words(paragraph.passages[each.passage], paragraph.mentions)
@@ -104,7 +141,7 @@ fn words_of(paragraphs: [Paragraph], each: Entry) -> (Size, Size) {
 
 // The stay that an activity belongs to, for each number of entries that can come before it. That's
 // the last stay or, if a journey has come since, the next step.
-fn stays_of(entries: [Entry], trip: Schedule) -> List<Stay?> {
+pub fn stays_of(entries: [Entry], trip: Schedule) -> List<Stay?> {
   var stays: List<Stay?> = [none], has_traveled = false
   for each in entries {
     stay = stay_of(each, trip)

@@ -212,7 +212,7 @@ fn Clause.classify(self, line: [Token]) -> Kind {
   }
 
   // A date by itself says that the trip goes on from that day.
-  is_ride = travels and line.any(token => token.kind is :day(_))
+  is_ride = travels and tokens.has_named_day(line)
   is_bare = @is_detail and not is_ride and (@place else @lodging) is none
   if is_bare and has_date { :leave } else { :other }
 }

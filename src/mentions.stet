@@ -3,15 +3,15 @@
 import unicode
 import ./arrival_words
 import ./arrivals
-import ./clause { Clause }
+import ./clause { Clause, has_any }
 import ./dates { Written }
 import ./day_names { DayName }
 import ./entry { bed_of }
 import ./prose { Passage }
 import ./tokens { Token, word_at, word_before }
 
-// `text` is the name as it was typed.
-pub data NamedDay { name: DayName, text: Text }
+// `text` is the name as it was typed, and `is_end` marks a checkout or an arrival.
+pub data NamedDay { name: DayName, text: Text, is_end: Bool }
 
 // A `passage`, by its position in the paragraph, is a step or an event.
 pub type Subject = activity | passage(Size)
@@ -42,7 +42,13 @@ pub fn read(paragraph: Str, written: [Token], passages: [Passage]) -> List<Menti
 
       if not is_step and is_limit(line, at) { continue }
       :day(name) = line[at].kind else panic("a date stands in only for a day")
-      days.push(NamedDay { name, text: line[at].text(paragraph) })
+
+      // A second date is taken for an end, but not the "your last day" of "on Friday, your last
+      // day".
+      is_end = dated.is_end
+        and (name.count is :uncounted
+          or has_any(tokens_in(line, reading.start, line[at].start), clause.arriving_words))
+      days.push(NamedDay { name, text: line[at].text(paragraph), is_end })
     }
 
     if days.is_empty() { continue }
@@ -114,6 +120,13 @@ fn overlapping(passages: [Passage], start: Size, end: Size) -> (Size, Size) {
     passages.partition_point(passage => passage.end <= start),
     passages.partition_point(passage => passage.start < end),
   )
+}
+
+fn tokens_in(line: [Token], start: Size, end: Size) -> [Token] {
+  from line
+
+  rest = line[line.partition_point(token => token.start < start)..]
+  rest[..rest.partition_point(token => token.start < end)]
 }
 
 // The date that stands in for a named day has its position, as a day that no one can write.

@@ -48,6 +48,7 @@ test "naming a day leaves the steps as they are without it" {
 test "a ride or a day trip on a named day is no step" {
   text = each(
     "Night cruise on Tuesday.",
+    "Night cruise from Gaia on Tuesday.",
     "On the second day, a night cruise.",
     "On your last night, the night boat.",
     "Boat trip on the second day, 4 May.",
@@ -330,4 +331,73 @@ test "the next day makes no activity beside a step or an arrival, or inside a se
   )
   expect after_porto(text) == Sheet {}
   expect trip.read(opening + text, today).schedule.end == may(end)
+}
+
+// Each is right as it is, and wrong with the second word in place of the first.
+const checked_steps = [
+  ("Fly to Rome on Thursday.", "Thursday", "Friday"),
+  ("Leave Porto on Thursday and fly to Rome.", "Thursday", "Tuesday"),
+  ("On your last day, drive to Lisbon.", "your last day", "your second day"),
+  ("On the fourth day, take the train to Braga.", "the fourth day", "the second day"),
+  ("Leave Porto and fly to Rome on your last morning.", "your last morning", "your ninth morning"),
+  ("Two more nights, from Thursday.", "Thursday", "Friday"),
+  ("Two more nights with breakfast from Thursday.", "Thursday", "Friday"),
+  ("Two more nights. Booked from Thursday.", "Thursday", "Friday"),
+  ("Porto to Lisbon on the Thursday.", "the Thursday", "the Friday"),
+  ("Fly to Rome, business class, on Thursday.", "Thursday", "Friday"),
+  ("On Thursday, pack and fly to Rome.", "Thursday", "Friday"),
+  ("On Thursday, your last day, fly to Rome.", "your last day", "your first day"),
+  ("Sleeper to Madrid for two nights on Thursday.", "Thursday", "Friday"),
+  ("Overnight train to Madrid on Thursday, arriving on Friday.", "Thursday", "Monday"),
+  ("Two-night cruise on Thursday.", "Thursday", "Friday"),
+  ("Train to Madrid. Fly from Porto on Thursday.", "Thursday", "Friday"),
+]
+
+test "a named day checks a step, and doesn't move it" {
+  (text, right, wrong) = each(checked_steps)
+  expect after_porto(text) == Sheet {}
+  expect steps_of(text)[3..].all(step => step.0.step.pin is none)
+  expect steps_of(text)[3].0.start == may(6)
+
+  slip = text.replace(right, wrong)
+  expect after_porto(slip)
+    == Sheet { problems: ["Line 3: This starts on Thu 6 May, which isn't \"{wrong}\"."] }
+  expect steps_of(slip) == steps_of(text) and planned(slip)[0].starts_with("6: ")
+}
+
+const checked_ends = [
+  ("Overnight train to Madrid, arriving on Friday.", "Friday", "Fri 7 May"),
+  ("Two more nights until Saturday.", "Saturday", "Sat 8 May"),
+  ("Two more nights from Thursday until Saturday.", "Saturday", "Sat 8 May"),
+  ("Two more nights until noon on Saturday.", "Saturday", "Sat 8 May"),
+]
+
+test "a weekday is checked against the end that a date would pin" {
+  (text, right, day) = each(checked_ends)
+  expect after_porto(text) == Sheet {} and steps_of(text)[3].0.start == may(6)
+  expect after_porto(text.replace(right, "Monday"))
+    == Sheet { problems: ["Line 3: This ends on {day}, which isn't \"Monday\"."] }
+}
+
+test "two weekdays give a journey no night" {
+  text = "Fly to Tokyo on Thursday, arriving on Friday."
+  expect steps_of(text) == steps_of("Fly to Tokyo.")
+  expect after_porto(text)
+    == Sheet { problems: ["Line 3: This ends on Thu 6 May, which isn't \"Friday\"."] }
+}
+
+test "a step with two wrong days is flagged once" {
+  expect after_porto("Two more nights from Friday until Sunday.").problems.size == 1
+}
+
+const unchecked = [
+  "Fly to Rome. On the second day, train to Naples.",
+  "Fly to Rome. On the second day, a three-night ferry to Tunis.",
+  "Overnight train to Madrid, arriving on the second day.",
+  "Fly to Rome. Arrive in Rome on the second day.",
+  "Two more nights, from your second day.",
+]
+
+test "a counted day is only prose on an arrival or a stay, or with no stay before it" {
+  expect after_porto(each(unchecked)) == Sheet {}
 }

@@ -69,7 +69,10 @@ pub fn set_out_from(paragraph: Str, line: [Token], said: Clause) -> Text? {
 
   // A car comes from a firm, as in "take the car from Avis".
   is_brought = clause.has_any(line, clause.arriving_words) or clause.has_any(line, ["car"])
-  if said.is_detail and sets_out and not is_brought {
+
+  // "Night cruise from Gaia on Tuesday" is an activity.
+  is_ride = clause.is_overnight(line) and tokens.has_named_day(line)
+  if said.is_detail and sets_out and not (is_brought or is_ride) {
     name_after(paragraph, line, "from")
   } else {
     none

@@ -16,6 +16,7 @@ pub type Problem =
   | arrival_disagrees(days_later: Size, nights: Size)
   | no_stay(text: Text)
   | no_such_day(text: Text, check_in: Day, checkout: Day)
+  | other_day(text: Text, day: Day, is_end: Bool)
   | may_repeat
   | no_length
   | past_calendar
@@ -75,6 +76,7 @@ pub fn Problem.message(self, departure: Day) -> Text {
     :no_stay(text) =>
       "\"{text}\" has no stay to be counted in. Write it after the stay that it's in."
     :no_such_day(text, check_in, checkout) => "\"{text}\" isn't in this stay, which is from {short(check_in, departure)} to {short(checkout, departure)}."
+    :other_day(text, day, is_end) => "This {if is_end { "ends" } else { "starts" }} on {short(day, departure)}, which isn't \"{text}\"."
     :may_repeat => "This may repeat the nights before it, and is counted. If they're new nights, say \"more\" or name the lodging."
     :no_length => "Say how many nights this stay is. It isn't counted."
     :past_calendar => "This runs off the calendar, so it isn't counted."

@@ -44,6 +44,12 @@ pub fn day_of(name: DayName, stay: Slot, previous: Day?) -> Day? {
   if first <= day <= last and (day - first) % apart == 0 { day } else { none }
 }
 
+// Whether something that's on this day agrees with the name. A bare weekday may be any such day.
+pub fn fits(name: DayName, stay: Slot?, previous: Day?, day: Day) -> Bool {
+  if name.count is :uncounted and name.unit is :weekday(number) { return number == weekday(day) }
+  stay is some(own) and day_of(name, own, previous) == day
+}
+
 // The stay's first and last days of this kind. If it has none, the last comes before the first.
 fn bounds(unit: Unit, stay: Slot) -> (Int, Int) {
   match unit {

@@ -4,6 +4,7 @@ import ./calendar { Day }
 import ./checks
 import ./clause { Clause }
 import ./dating
+import ./day_checks { Check }
 import ./entry { Entry }
 import ./events
 import ./margin { Margin }
@@ -24,6 +25,7 @@ pub type Trip {
   pub readonly margins: List<Margin?>,
   // The events among them too, in the order written.
   pub readonly activities: List<Activity>,
+  pub readonly day_checks: List<Check>,
   pub readonly flags: List<Flag>,
 }
   // Each clause of the text has one entry, which goes on from the place that the last one reached.
@@ -70,10 +72,22 @@ pub fn read(text: Str, today: Day) -> Trip {
   flags += checks.step_flags(entries, dated, steps)
   flags += checks.gap_flags(dated, steps.map(index => entries[index].paragraph))
   flags += events.flags(entries, events.course_of(entries, dated, steps))
-  planned = activities.all_in(paragraphs, entries, dated, edit flags)
+  planned = activities.all_in(paragraphs, entries, dated, steps, edit flags)
+  checked = day_checks.all_in(paragraphs, entries, dated, steps)
+  flags += day_checks.flags(checked)
   flags.sort_by(flag => flag.paragraph)
   margins = margin.for_each(paragraphs, entries, dated)
-  Trip { paragraphs, schedule: dated, near, entries, steps, margins, activities: planned, flags }
+  Trip {
+    paragraphs,
+    schedule: dated,
+    near,
+    entries,
+    steps,
+    margins,
+    activities: planned,
+    day_checks: checked,
+    flags,
+  }
 }
 
 // A booking that has one date starts on it, or ends on it if it's given by "until" or "arriving",
