@@ -111,13 +111,14 @@ pub fn step_of(
   number: Size,
   mention: Mention,
 ) -> Size? {
-  :passage(passage) = mention.subject else return none
+  if mention.subject is :activity { return none }
   count = entries_up_to(paragraphs, entries, number, mention)
   last = try entries.get(count - 1)
-  if (last.paragraph, last.passage) == (number, passage) { return last.slot }
+  if last.paragraph == number and mention.subject == :passage(last.passage) { return last.slot }
 
-  // Its words turned out to be a remark on the journey before them.
-  Size.of(steps.partition_point(index => index < count) - 1)
+  // Words that have no entry of their own are about the journey before them.
+  slot = try Size.of(steps.partition_point(index => index < count) - 1)
+  if entries[steps[slot]].clause.kind is :journey | :arrive { slot } else { none }
 }
 
 // How many entries come before a mention in this paragraph, counting the one that it's about.

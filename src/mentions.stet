@@ -13,8 +13,9 @@ import ./tokens { Token, word_at, word_before }
 // `text` is the name as it was typed, and `is_end` marks a checkout or an arrival.
 pub data NamedDay { name: DayName, text: Text, is_end: Bool }
 
-// A `passage`, by its position in the paragraph, is a step or an event.
-pub type Subject = activity | passage(Size)
+// A `passage`, by its position in the paragraph, is a step or an event. An `arrival` is a journey's
+// if the last step was one, and otherwise an activity.
+pub type Subject = activity | arrival | passage(Size)
 
 // Words that name one day or more, as bytes of their paragraph.
 pub data Mention { start: Size, end: Size, subject: Subject, days: List<NamedDay> }
@@ -26,14 +27,16 @@ pub fn read(paragraph: Str, written: [Token], passages: [Passage]) -> List<Menti
   }
 
   line = with_next_days(written, passages)
+  dated = with_dates(line)
+  readings = prose.passages(paragraph, dated)
   var found = List<Mention>()
-  for reading in prose.passages(paragraph, with_dates(line)) {
+  for index, reading in readings {
     said = reading.clause else continue
-    subject = subject_of(reading, said, passages)
+    subject = subject_of(dated, readings, index, passages)
     is_step = subject is :passage(_) and bed_of(said.kind) is not none
     var days = List<NamedDay>()
-    for dated in said.dates {
-      at = position_of(dated.date) else continue
+    for each in said.dates {
+      at = position_of(each.date) else continue
       if line[at].start < reading.start {
         // In "on Thursday, pack and fly to Rome", the day is only the flight's.
         if not is_step { continue }
@@ -43,11 +46,10 @@ pub fn read(paragraph: Str, written: [Token], passages: [Passage]) -> List<Menti
       if not is_step and is_limit(line, at) { continue }
       :day(name) = line[at].kind else panic("a date stands in only for a day")
 
-      // A second date is taken for an end, but not the "your last day" of "on Friday, your last
-      // day".
-      is_end = dated.is_end
-        and (name.count is :uncounted
-          or has_any(tokens_in(line, reading.start, line[at].start), clause.arriving_words))
+      // A second date is taken for an end, but "on Friday, your last day" names one day twice.
+      before = tokens_in(dated, reading.start, line[at].start)
+      is_end = subject is :arrival
+        or each.is_end and (name.count is :uncounted or has_any(before, clause.arriving_words))
       days.push(NamedDay { name, text: line[at].text(paragraph), is_end })
     }
 
@@ -136,9 +138,18 @@ fn with_dates(line: [Token]) -> List<Token> {
     if token.kind is :day(_) {
       dated[at].kind = :date(Written { day: -1 - at, month: 1 }, none)
     }
+
+    // These would make the date the stay's in "two nights, with fado from 9pm on Friday".
+    is_time = token.word is "from" | "until" and line.get(at + 1)?.kind is some(:word)
+    if is_time and line.get(at - 1) is some(before) and is_doing(before) { dated[at].word = "at" }
   }
 
+  arrival_words.settle(edit dated)
   dated
+}
+
+fn is_doing(token: Token) -> Bool {
+  token.kind is :day(_) or token.kind is :word and not clause.is_small(token)
 }
 
 fn position_of(date: Written) -> Size? { Size.of(-1 - date.day) }
@@ -150,16 +161,52 @@ fn is_limit(line: [Token], at: Size) -> Bool {
     and word_before(line, at) is "from" | "until"
 }
 
-// `reading` is a passage of the paragraph with dates for its days, and `said` is its clause. A step
-// that only such a date makes, as in "boat trip on 4 May", isn't among the true `passages`.
-fn subject_of(reading: Passage, said: Clause, passages: [Passage]) -> Subject {
+// `readings` are the paragraph's passages when it has dates for its days, and `line` its tokens
+// then. A step that only such a date makes, as in "boat trip on 4 May", isn't among the true
+// `passages`.
+fn subject_of(line: [Token], readings: [Passage], at: Size, passages: [Passage]) -> Subject {
+  reading = readings[at]
+  said = reading.clause else return :activity
+  words = tokens_in(line, reading.start, reading.end)
+  if is_on_board(words, said) { return :activity }
+
   has_date = said.dates.any(dated => position_of(dated.date) is none)
   (first, next) = overlapping(passages, reading.start, reading.end)
-  for at in first..next {
-    own = passages[at].clause else continue
+  for index in first..next {
+    own = passages[index].clause else continue
     is_same = if bed_of(own.kind) is none { has_date } else { own.kind == said.kind }
-    if is_same { return :passage(at) }
+    if is_same { return :passage(index) }
+  }
+
+  if is_arrival(words) { return :arrival }
+
+  // as in "check out on Thursday and fly to Rome"
+  if said.kind is :leave
+      and readings.get(at + 1) is some(after)
+      and after.clause?.kind == :journey {
+    is_apart = words.any(
+      token => tokens.is_travel_word(token.word) or tokens.ends_sentence(token.word)
+    ) or prose.moves_on_in_time(tokens_in(line, after.start, after.end))
+    if not is_apart and subject_of(line, readings, at + 1, passages) is :passage(index) {
+      return :passage(index)
+    }
   }
 
   :activity
+}
+
+// As in "seven nights at sea with a gala on Saturday".
+fn is_on_board(words: [Token], said: Clause) -> Bool {
+  day = words.find_where(token => token.kind is :date(..)) else return false
+  said.kind is :journey
+    and said.destination is none
+    and not said.goes_home
+    and has_any(words[..day], ["with", "including"])
+}
+
+// As in "on Friday, you land", but not "drinks on arrival on Friday".
+fn is_arrival(words: [Token]) -> Bool {
+  at = words.find_where(token => clause.arriving_words.has(token.word)) else return false
+  words[..at].all(token => arrivals.can_lead(token) or tokens.is_conjunction(token.word))
+    and arrivals.phrase_around(words, at).any(token => token.kind is :date(..))
 }

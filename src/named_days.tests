@@ -343,6 +343,8 @@ const checked_steps = [
   ("Two more nights, from Thursday.", "Thursday", "Friday"),
   ("Two more nights with breakfast from Thursday.", "Thursday", "Friday"),
   ("Two more nights. Booked from Thursday.", "Thursday", "Friday"),
+  ("Leave on Thursday and fly to Rome.", "Thursday", "Tuesday"),
+  ("On your last day, check out, then fly to Rome.", "your last day", "your first day"),
   ("Porto to Lisbon on the Thursday.", "the Thursday", "the Friday"),
   ("Fly to Rome, business class, on Thursday.", "Thursday", "Friday"),
   ("On Thursday, pack and fly to Rome.", "Thursday", "Friday"),
@@ -367,6 +369,10 @@ test "a named day checks a step, and doesn't move it" {
 
 const checked_ends = [
   ("Overnight train to Madrid, arriving on Friday.", "Friday", "Fri 7 May"),
+  ("Overnight flight to Tokyo, landing on Friday.", "Friday", "Fri 7 May"),
+  ("Overnight flight to Tokyo. On Friday, you land.", "Friday", "Fri 7 May"),
+  ("Overnight flight to Tokyo and arrive late on Friday.", "Friday", "Fri 7 May"),
+  ("Sleeper to Madrid. Arrive on Friday and take the sleeper to Paris.", "Friday", "Fri 7 May"),
   ("Two more nights until Saturday.", "Saturday", "Sat 8 May"),
   ("Two more nights from Thursday until Saturday.", "Saturday", "Sat 8 May"),
   ("Two more nights until noon on Saturday.", "Saturday", "Sat 8 May"),
@@ -395,9 +401,25 @@ const unchecked = [
   "Fly to Rome. On the second day, a three-night ferry to Tunis.",
   "Overnight train to Madrid, arriving on the second day.",
   "Fly to Rome. Arrive in Rome on the second day.",
+  "Fly to Rome. Land on the second day.",
   "Two more nights, from your second day.",
 ]
 
 test "a counted day is only prose on an arrival or a stay, or with no stay before it" {
   expect after_porto(each(unchecked)) == Sheet {}
+}
+
+test "what's done during a step, or beside one, is still an activity" {
+  (text, row) = each(
+    ("Two more nights, with fado from 9pm on Friday.", "Fri 7 May With fado from 9pm on Friday."),
+    (
+      "Two more nights, with fado on Friday until late.",
+      "Fri 7 May With fado on Friday until late.",
+    ),
+    ("Fly to Rome for the opera on Friday. Two nights.", "Fri 7 May For the opera on Friday."),
+    ("Boat trip on Tuesday, then fly to Rome.", "Tue 4 May Boat trip on Tuesday."),
+    ("Fly to Rome. Tea on arrival on Thursday. A night.", "Thu 6 May Tea on arrival on Thursday."),
+    ("3 nights at sea with a gala on Friday.", "Fri 7 May 3 nights at sea with a gala on Friday."),
+  )
+  expect after_porto(text) == Sheet { rows: [row] }
 }
