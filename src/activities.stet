@@ -54,13 +54,26 @@ pub fn all_in(
 // Returns what's wrong with its day, if anything is.
 fn Activity.find_day(edit self) -> Problem? {
   @day = @pins.first()
-  if @day is not none { return none }
+  if @day is none {
+    named = @main_name() else panic("an activity names a day")
+    stay = @stay?.slot else return :no_stay(named.text)
+    @day = stay_days.day_of(named.name, stay, @previous)
+      else return :no_such_day(named.text, stay.start, stay.end)
+  }
 
-  // In "on Thursday, your last day", it needn't be the first Thursday.
-  named = @names.first_where(each => each.name.count is not :uncounted) else @names[0]
-  stay = @stay?.slot else return :no_stay(named.text)
-  @day = stay_days.day_of(named.name, stay, @previous)
-  if @day is none { :no_such_day(named.text, stay.start, stay.end) } else { none }
+  // Any other name only checks it.
+  day = try @day
+  wrong = try @names.first_where(
+    named => not ([day] + @pins).any(
+      each => stay_days.fits(named.name, @stay?.slot, @previous, each)
+    )
+  )
+  :other_day(wrong.text, day, false)
+}
+
+// The name that gives its day. In "on Thursday, your last day", it needn't be the first Thursday.
+pub fn Activity.main_name(self) -> NamedDay? {
+  @names.first_where(each => each.name.count is not :uncounted) else @names.first()
 }
 
 fn undated(
@@ -79,7 +92,7 @@ fn undated(
       start,
       end,
       stay: stays[at],
-      names: [],
+      names: names_of_event(paragraphs[each.paragraph], each.passage),
       pins: each.event_days,
     })
   }
@@ -132,6 +145,14 @@ fn entries_up_to(
     (each.paragraph, each.passage) <= (number, passage)
   } else {
     (each.paragraph, words_of(paragraphs, each).0) <= (number, mention.start)
+  })
+}
+
+fn names_of_event(paragraph: Paragraph, passage: Size) -> List<NamedDay> {
+  paragraph.mentions.flat_map(mention => if mention.subject == :passage(passage) {
+    mention.days
+  } else {
+    []
   })
 }
 

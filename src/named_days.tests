@@ -423,3 +423,26 @@ test "what's done during a step, or beside one, is still an activity" {
   )
   expect after_porto(text) == Sheet { rows: [row] }
 }
+
+test "an event keeps its date, and is flagged if its named day is another" {
+  text = each(
+    "On the second day, opera on 4 May.",
+    "Opera on Tuesday evening, 4 May.",
+    "The next day, opera on 4 May.",
+  )
+  expect after_porto(text) == Sheet { rows: ["Tue 4 May {text} pinned"] }
+
+  slip = text.replace("4 May", "5 May")
+  found = after_porto(slip)
+  expect found.rows == ["Wed 5 May {slip} pinned"]
+  expect found.problems is [told] and told.contains("This starts on Wed 5 May")
+}
+
+test "an activity that names two days is flagged unless they're one" {
+  text = "On Thursday, your last day, coffee."
+  expect after_porto("Seven more nights. {text}") == Sheet { rows: ["Thu 13 May {text}"] }
+  expect after_porto("Golf on Tuesday or on Wednesday.") == Sheet {
+    rows: ["Tue 4 May Golf on Tuesday or on Wednesday."],
+    problems: ["Line 3: This starts on Tue 4 May, which isn't \"Wednesday\"."],
+  }
+}
