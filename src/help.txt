@@ -18,6 +18,17 @@ Fly to Rome on 12 May.                   A journey that never moves
 Two nights in Rome, from 12 May.         A stay that never moves
 Opera on 13 May.                         Checks that the traveler is there
 
+# Days with no date, which move with their stay
+On the second day, a port tasting.       An activity, on that day of the stay
+On your last evening, fado.              Or morning, afternoon or night
+Your first full day is free.             Neither check-in nor checkout
+Flamenco on Tuesday.                     The stay's first Tuesday
+Golf on the 2nd Thursday.                A later one
+The next day, golf.                      After the last activity or event
+Fly to Rome on Friday.                   Checks a step, and doesn't move it
+Two more nights until Saturday.          The same, for a checkout
+On your last day, drive to Lisbon.       The same, for the day of leaving
+
 # Not read
 Begin a line with # for a heading.
 Put [private notes] in brackets, on one line or several. The plan omits them.

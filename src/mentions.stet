@@ -7,11 +7,12 @@ import ./clause { Clause, has_any }
 import ./dates { Written }
 import ./day_names { DayName }
 import ./entry { bed_of }
-import ./prose { Passage }
+import ./prose { Mark, Passage }
 import ./tokens { Token, word_at, word_before }
 
-// `text` is the name as it was typed, and `is_end` marks a checkout or an arrival.
-pub data NamedDay { name: DayName, text: Text, is_end: Bool }
+// `text` is the name as it was typed, `mark` is where it is, and `is_end` marks a checkout or an
+// arrival.
+pub data NamedDay { name: DayName, text: Text, mark: Mark, is_end: Bool }
 
 // A `passage`, by its position in the paragraph, is a step or an event. An `arrival` is a journey's
 // if the last step was one, and otherwise an activity.
@@ -50,7 +51,8 @@ pub fn read(paragraph: Str, written: [Token], passages: [Passage]) -> List<Menti
       before = tokens_in(dated, reading.start, line[at].start)
       is_end = subject is :arrival
         or each.is_end and (name.count is :uncounted or has_any(before, clause.arriving_words))
-      days.push(NamedDay { name, text: line[at].text(paragraph), is_end })
+      mark = Mark { start: line[at].start, end: line[at].end }
+      days.push(NamedDay { name, text: mark.text(paragraph), mark, is_end })
     }
 
     if days.is_empty() { continue }

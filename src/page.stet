@@ -1,6 +1,7 @@
 // Draws the text beside its margin, with each paragraph's problems below it.
 import extra/tui { Frame, Run, Style, StyledRange }
 import ./calendar
+import ./mentions { NamedDay }
 import ./outline { Paragraph }
 import ./prose { Passage }
 import ./tokens { Token }
@@ -77,7 +78,8 @@ fn draw_margin(edit frame: Frame, trip: Trip, paragraph: Size, y: Int) {
 fn block(trip: Trip, number: Size, columns: Size) -> Block {
   paragraph = trip.paragraphs[number]
   width = text_width(columns) - 1
-  var rows = tui.wrap(tui.styled_runs(paragraph.typed, highlights(paragraph)), width)
+  ranges = highlights(paragraph, trip.named_days_of(number))
+  var rows = tui.wrap(tui.styled_runs(paragraph.typed, ranges), width)
   if rows.is_empty() { rows.push([]) }
   text_rows = rows.size
   for flag in trip.flags_of(number) {
@@ -107,7 +109,7 @@ fn locate(trip: Trip, cursor: Size, columns: Size) -> (Spot, Size) {
 }
 
 // The words that were understood are colored, so that a phrase that wasn't stands out.
-fn highlights(paragraph: Paragraph) -> List<StyledRange> {
+fn highlights(paragraph: Paragraph, days: [NamedDay] = []) -> List<StyledRange> {
   if outline.is_heading(paragraph.text) {
     return [StyledRange { start: 0, end: paragraph.text.size, style: Style { bold: true } }]
   }
@@ -118,7 +120,14 @@ fn highlights(paragraph: Paragraph) -> List<StyledRange> {
       passage += 1
     }
 
-    if style_of(paragraph, token, paragraph.passages.get(passage)) is some(style) {
+    is_named = days.any(day => day.mark.start <= token.start < day.mark.end)
+    found = if is_named {
+      phrase_style
+    } else {
+      style_of(paragraph, token, paragraph.passages.get(passage))
+    }
+
+    if found is some(style) {
       ranges.push(StyledRange { start: token.start, end: token.end, style })
     }
   }

@@ -73,7 +73,16 @@ test "the cursor is always in view, on its own character" (
 }
 
 fn colored(text: Str) -> List<Text> {
-  highlights(outline.read(text).paragraphs[0]).map(range => copy text[range.start..range.end])
+  found = trip.read(text, today)
+  highlights(found.paragraphs[0], found.named_days_of(0))
+    .map(range => copy text[range.start..range.end])
+}
+
+test "a named day is colored, unless it's only prose" {
+  expect colored("Two nights. Golf on your last day. The next day, tea. Fly home on Friday.")
+    == ["Two nights", "your last day", "The", "next", "day", "Fly", "home", "Friday"]
+  expect colored("Fly home on the second day. Shut from Monday. A night on your first day.")
+    .all(words => not words.contains("day"))
 }
 
 test "the next day is colored when it's a journey's arrival" {

@@ -8,6 +8,7 @@ import ./day_checks { Check }
 import ./entry { Entry }
 import ./events
 import ./margin { Margin }
+import ./mentions { NamedDay }
 import ./outline { Paragraph }
 import ./problem { Flag }
 import ./route { Place }
@@ -159,6 +160,14 @@ pub fn Trip.flags_of(self, paragraph: Size) -> [Flag] {
 pub fn Trip.activities_of(self, paragraph: Size) -> [Activity] {
   first = @activities.partition_point(activity => activity.paragraph < paragraph)
   @activities[first..@activities.partition_point(activity => activity.paragraph <= paragraph)]
+}
+
+// The paragraph's named days that make an activity or check something, and aren't only prose.
+pub fn Trip.named_days_of(self, paragraph: Size) -> List<NamedDay> {
+  first = @day_checks.partition_point(check => check.paragraph < paragraph)
+  next = @day_checks.partition_point(check => check.paragraph <= paragraph)
+  @activities_of(paragraph).flat_map(activity => activity.names)
+    + @day_checks[first..next].flat_map(check => check.names)
 }
 
 // They're the same kind of clause with the same dates, and only a stay has `change` more nights.

@@ -84,7 +84,9 @@ test "the plan is up to date each time that it's opened" {
 test "each phrase in the help is understood" {
   for line in help.lines().filter(line => line.contains(".  ")) {
     found = App.new(line.cut_text("  ").0, today).trip
-    expect found.paragraphs[0].passages.all(passage => passage.clause is not none)
+    passages = found.paragraphs[0].passages
+    expect passages.all(passage => passage.clause is not none)
+      or passages.size == 1 and found.activities.size == 1
   }
 }
 
@@ -142,6 +144,7 @@ const vocabulary = """
   one 1 extra night's out land lands evening later + 07:15 noon
   half each star * nts late 9th ninth 9May ending set eye red sleep
   ( ) costs can request may be You Lisbon-Rome 13:20-09:05+1 1430 dep. an seven-night
+  on on your first 2nd last final full evening Friday Friday following of
   """
 
 test "any jumble of phrases can be edited, shown and printed" (picks: List<u16>, cursor: u8) {
