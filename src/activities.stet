@@ -63,10 +63,9 @@ fn Activity.find_day(edit self) -> Problem? {
 
   // Any other name only checks it.
   day = try @day
+  days = @pins + [day]
   wrong = try @names.first_where(
-    named => not ([day] + @pins).any(
-      each => stay_days.fits(named.name, @stay?.slot, @previous, each)
-    )
+    named => not days.any(each => stay_days.fits(named.name, @stay?.slot, @previous, each))
   )
   :other_day(wrong.text, day, false)
 }
