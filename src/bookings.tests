@@ -88,8 +88,9 @@ fn table_of(meant: Meant, bed: schedule.Bed) -> List<Text> {
 fn activities_of(meant: Meant) -> List<Text> {
   var rows = List<Text>()
   for day in meant.days_around() {
-    for event in meant.events {
-      if event.day == day { rows.push("{shown(day)} {event.words} pinned") }
+    for said in meant.said {
+      if not said.is_listed() or said.day != day { continue }
+      rows.push("{shown(day)} {said.words}{if said.move is :event(_) { " pinned" } else { "" }}")
     }
   }
 

@@ -13,6 +13,23 @@ pub table Town | text: Str {
 
 pub type Count = Int where 1 <= it <= 4
 
+pub table Which | text: Str {
+  first         | "the first"
+  second        | "your second"
+  third         | "the 3rd"
+  last          | "your last"
+}
+
+pub table Part | text: Str {
+  day          | "day"
+  full_day     | "full day"
+  morning      | "morning"
+  evening      | "evening"
+  tuesday      | "Tuesday"
+}
+
+pub type Named = counted(Which, Part) | tuesday
+
 pub type Move =
   | stay(Count, Town?, has_lodging: Bool)
   | unbooked(Count)
@@ -21,6 +38,8 @@ pub type Move =
   | ferry(Count, Town)
   | leave(Town?)
   | event(Town?)
+  | activity(Named)
+  | next_evening
 
 // Which of a step's dates are written. An event or a leaving always has its one date.
 pub type Pin = loose | start | end | both
@@ -34,6 +53,8 @@ pub data Sentence {
   offset: Offset = 0,
   has_year: Bool = false,
   shares_line: Bool = false,
+  // The day that a step names, if it has no date.
+  named: Named? = none,
 }
 
 pub type Sentences = List<Sentence> where it.size <= 24
@@ -47,7 +68,10 @@ pub data Drawn { year: Year, month: time.Month, days_before: DaysBefore, sentenc
 
 // `origin` is the place that it says it leaves, and `before` and `place` are where the traveler is.
 pub data Step {
+  paragraph: Size,
   sentence: Text,
+  named: Named?,
+  move: Move,
   bed: Bed,
   start: Day,
   end: Day,
@@ -58,7 +82,11 @@ pub data Step {
   place: Town?,
 }
 
-pub data Event { paragraph: Size, words: Text, day: Day, place: Town? }
+pub data Event { paragraph: Size, day: Day, place: Town? }
+
+// A sentence, and how many steps come before it. `day` is none if it's placed as plain prose is.
+pub data Said { paragraph: Size, move: Move, words: Text, steps: Size, day: Day? }
+
 pub data Margin { day: Day, place: Town?, is_pinned: Bool }
 
 pub data Meant {
@@ -68,6 +96,7 @@ pub data Meant {
   steps: List<Step> = [],
   events: List<Event> = [],
   margins: List<Margin> = [],
+  said: List<Said> = [],
   // Each sentence, and the day on which it happens.
   sentences: List<(Day, Text)> = [],
   // Each with its paragraph. These are all the problems but the gaps.
@@ -88,6 +117,9 @@ pub fn Drawn.meant(self, ending: [Sentence] = []) -> Meant {
     if meant.event_problem(event) is some(found) { meant.problems.push((event.paragraph, found)) }
   }
 
+  meant.date_activities()
+  meant.check_steps()
+  meant.place_sentences()
   meant.problems.sort_by(problem => problem.0)
   meant
 }
@@ -121,6 +153,9 @@ pub fn shown(day: Day) -> Text {
 pub fn after(word: Str, town: Town?) -> Text { town.map(found => "{word} {found.text}") else "" }
 
 fn Meant.add(edit self, sentence: Sentence) {
+  is_activity = sentence.move is :activity(_) | :next_evening
+  if is_activity and @steps.is_empty() { return }  // Plain prose there has no margin and no day.
+
   here = @margins.last()?.place
   if @margins.is_empty() or not sentence.shares_line {
     if not @margins.is_empty() { @text.add("\n") }
@@ -130,12 +165,24 @@ fn Meant.add(edit self, sentence: Sentence) {
   }
 
   paragraph = @margins.size - 1
+  var said = Said { paragraph, move: sentence.move, words: "", steps: @steps.size, day: none }
+  if is_activity {
+    said.words = if sentence.move is :activity(named) {
+      "Golf on {named.text()}."
+    } else {
+      "The next evening, fado."
+    }
+
+    @text.add(said.words)
+    return @said.push(said)
+  }
+
   if sentence.move is :event(town) {
     day = @departure + sentence.offset
     words = "Opera{after(" in", town)} on {written(day, sentence.has_year)}."
     @text.add(words)
-    @sentences.push((day, words))
-    @events.push(Event { paragraph, words, day, place: town else here })
+    @said.push(Said { ..said, words, day })
+    @events.push(Event { paragraph, day, place: town else here })
     @margins[paragraph].is_pinned = true
     return
   }
@@ -143,7 +190,7 @@ fn Meant.add(edit self, sentence: Sentence) {
   step = @next_step(sentence, here)
   for problem in take @step_problems(step) { @problems.push((paragraph, problem)) }
   @text.add(step.sentence)
-  @sentences.push((step.start, step.sentence))
+  @said.push(Said { ..said, words: step.sentence, day: step.start })
   @margins[paragraph] = Margin {
     day: step.end,
     place: step.place,
@@ -163,7 +210,7 @@ fn Meant.next_step(self, sentence: Sentence, here: Town?) -> Step {
   has_year = is_first or sentence.has_year
   (first, last) = (written(start, has_year), written(start + nights, has_year))
   dates = match (pin, bed) {
-    (:loose, _) => ""
+    (:loose, _) => sentence.named.map(named => " on {named.text()}") else ""
     (:start, _) => " on {first}"
     (:end, :journey) => ", landing on {last}"
     (:end, _) => " until {last}"
@@ -172,7 +219,10 @@ fn Meant.next_step(self, sentence: Sentence, here: Town?) -> Step {
   }
 
   Step {
+    paragraph: @margins.size - 1,
     sentence: "{phrase}{dates}.",
+    named: if pin is :loose { sentence.named } else { none },
+    move: sentence.move,
     bed,
     start,
     end: start + nights,
@@ -196,7 +246,7 @@ fn described(move: Move) -> (Text, Bed, Int, Town?, Town?) {
     :sleeper(to) => ("Overnight train to {to.text}", :journey, 1, none, to)
     :ferry(count, to) => ("A {count}-night ferry to {to.text}", :journey, count, none, to)
     :leave(town) => ("Leave{after("", town)}", :nowhere, 0, town, none)
-    :event(_) => panic("an event isn't a step")
+    :event(_) | :activity(_) | :next_evening => panic("it isn't a step")
   }
 }
 
@@ -264,4 +314,112 @@ fn Meant.event_problem(self, event: Event) -> Problem? {
   nearest = days.min_by(day => ((day - event.day).abs(), -day)) else return :never_visited(try name)
   if nearest == event.day { return none }
   :missed_event((nearest - event.day).abs(), event.day, nearest, name)
+}
+
+fn Named.text(self) -> Text {
+  if self is :counted(which, part) { "{which.text} {part.text}" } else { "Tuesday" }
+}
+
+fn Step.serves_as_stay(self) -> Bool {
+  @move is :stay(..) | :unbooked(_) or @bed is :journey and @end - @start >= 2
+}
+
+// Each day of the stay that has this part.
+fn Step.days_with(self, part: Part) -> List<Day> {
+  all: List<Day> = List.filled_by(@end - @start + 1, index => @start + index)
+  all.filter(day => match part {
+    :day => true
+    :full_day => day != @start and day != @end
+    :morning => day != @start
+    :evening => day != @end
+    :tuesday => shown(day).starts_with("Tue")
+  })
+}
+
+fn Step.day_named(self, named: Named) -> Day? {
+  :counted(which, part) = named else return @days_with(:tuesday).first()
+  if which is :last { @days_with(part).last() } else { @days_with(part).get(Int(which)) }
+}
+
+// The last stay among this many steps, unless a journey has come since.
+fn Meant.stay_behind(self, count: Size) -> Size? {
+  last = try @steps[..count].find_last_where(step => step.move is not :leave(_))
+  if @steps[last].serves_as_stay() { last } else { none }
+}
+
+// The stay that what's written after this many steps belongs to.
+fn Meant.stay_after(self, count: Size) -> Size? {
+  if @stay_behind(count) is some(stay) { return stay }
+  if not @steps[..count].any(step => step.bed is :journey) { return none }
+
+  // A place that has been left since the journey is no longer waiting for its stay.
+  last = try @steps[..count].find_last_where(step => step.move is not :leave(none))
+  next = count + try @steps[count..].find_where(step => step.move is not :leave(none))
+  if @steps[last].bed is :journey and @steps[next].serves_as_stay() { next } else { none }
+}
+
+fn Meant.date_activities(edit self) {
+  for at in 0..@said.size {
+    said = copy @said[at]
+    name = match said.move {
+      :activity(named) => named.text()
+      :next_evening => "The next evening"
+      else => continue
+    }
+
+    index = @stay_after(said.steps) else {
+      @problems.push((said.paragraph, :no_stay(name)))
+      continue
+    }
+
+    stay = copy @steps[index]
+    day = if said.move is :activity(named) {
+      stay.day_named(named)
+    } else {
+      before = @said[..at].last_where(each => each.is_listed() and @stay_after(each.steps) == index)
+      previous = if before is some(found) { found.day } else { stay.start }
+      stay.days_with(:evening).first_where(evening => evening - 1 == previous)
+    }
+
+    @said[at].day = day
+    if day is none {
+      @problems.push((said.paragraph, :no_such_day(name, stay.start, stay.end)))
+    }
+  }
+}
+
+pub fn Said.is_listed(self) -> Bool { @move is :event(_) | :activity(_) | :next_evening }
+
+fn Meant.check_steps(edit self) {
+  for index, step in copy @steps {
+    named = step.named else continue
+    is_right = if named is :tuesday {
+      shown(step.start).starts_with("Tue")
+    } else {
+      if step.bed is not :journey { continue }
+      @steps[@stay_behind(index) else continue].day_named(named) == step.start
+    }
+
+    if not is_right {
+      @problems.push((step.paragraph, :other_day(named.text(), step.start, false)))
+    }
+  }
+}
+
+// One with no day goes with the sentence before it in its paragraph. If it's the first, it goes
+// with the paragraph's first step or event, or else with the last arrival or check-in.
+fn Meant.place_sentences(edit self) {
+  for at, said in copy @said {
+    day = said.day
+      else if @said.get(at - 1)?.paragraph == said.paragraph {
+        @sentences[at - 1].0
+      } else {
+        step = @steps[said.steps - 1]
+        @said[at..].first_where(
+          each => each.paragraph == said.paragraph and each.move is not :activity(_) | :next_evening
+        )?.day else if step.bed is :journey { step.end } else { step.start }
+      }
+
+    @sentences.push((day, said.words))
+  }
 }
