@@ -163,16 +163,15 @@ fn words_of(paragraphs: [Paragraph], each: Entry) -> (Size, Size) {
 // The stay that an activity belongs to, for each number of entries that can come before it. That's
 // the last stay or, if a journey has come since, the next step.
 pub fn stays_of(entries: [Entry], trip: Schedule) -> List<Stay?> {
-  var stays: List<Stay?> = [none], has_traveled = false
+  var stays: List<Stay?> = [none], has_traveled = false, after_step = 0
   for each in entries {
     stay = stay_of(each, trip)
-    if has_traveled and each.is_step() and not is_only_a_day(each) {
-      for at in reverse 0..stays.size {
-        stays[at] = stay
-        if entries[at - 1].clause.kind is :journey { break }
+    if each.is_step() and not is_only_a_day(each) {
+      if has_traveled {
+        for edit waiting in stays[after_step..] { waiting = stay }
       }
 
-      has_traveled = false
+      after_step = stays.size
     }
 
     if each.clause.kind is :stay | :unbooked | :journey {

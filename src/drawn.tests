@@ -351,11 +351,8 @@ fn Meant.stay_behind(self, count: Size) -> Size? {
 fn Meant.stay_after(self, count: Size) -> Size? {
   if @stay_behind(count) is some(stay) { return stay }
   if not @steps[..count].any(step => step.bed is :journey) { return none }
-
-  // A place that has been left since the journey is no longer waiting for its stay.
-  last = try @steps[..count].find_last_where(step => step.move is not :leave(none))
   next = count + try @steps[count..].find_where(step => step.move is not :leave(none))
-  if @steps[last].bed is :journey and @steps[next].serves_as_stay() { next } else { none }
+  if @steps[next].serves_as_stay() { next } else { none }
 }
 
 fn Meant.date_activities(edit self) {

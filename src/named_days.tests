@@ -194,6 +194,11 @@ test "after a journey, an activity belongs to the next step" {
   }
 }
 
+test "leaving a place after a journey doesn't part a later activity from its stay" {
+  expect after_porto("Fly to Faro. Leave Faro. Golf on Friday. Two nights at the Ritz.")
+    == Sheet { rows: ["Fri 7 May Golf on Friday."] }
+}
+
 test "a gap or a long journey serves as a stay" {
   stay = each(
     "Three-night ferry to Bergen.",
