@@ -25,6 +25,27 @@ pub data Activity {
   day: Day? = none,
 }
 
+// An event is on its first date. An activity is on the day of its stay that it names, and has no
+// day only if there's none.
+pub spec fn Activity.is_placed(self) -> Bool {
+  if @pins.size > 0 { return @day == @pins[0] }
+  (some(named), some(stay)) = (@main_name(), @stay) else return @day is none
+  every day: Day {
+    (@day == day) == stay_days.is_named(named.name, stay.slot, @previous, day)
+  }
+}
+
+pub spec fn Activity.is_told_in(self, flags: [Flag]) -> Bool {
+  @day is not none
+    or flags.any(flag => flag.paragraph == @paragraph and @lacks_day_by(flag.problem))
+}
+
+// Whether the problem says that it has no stay, or gives the dates of the one that it has.
+pub spec fn Activity.lacks_day_by(self, told: Problem) -> Bool {
+  stay = @stay?.slot else return told is :no_stay(_)
+  told is :no_such_day(_, check_in, checkout) and check_in == stay.start and checkout == stay.end
+}
+
 // They're in the order written. One that has no day is flagged. `steps` has the position of each
 // slot's entry.
 pub fn all_in(
@@ -32,9 +53,13 @@ pub fn all_in(
   entries: [Entry],
   trip: Schedule,
   steps: [Size],
-  edit flags: List<Flag>,
-) -> List<Activity> {
-  var all = undated(paragraphs, entries, trip, steps), stay: Stay? = none, previous: Day? = none
+) -> (List<Activity>, List<Flag>) {
+  proved require every each in entries { each.paragraph < paragraphs.size }
+  claim every activity in result.0 { activity.is_placed() and activity.is_told_in(result.1) }
+  claim every flag in result.1 { flag.problem.is_doubt() and flag.paragraph < paragraphs.size }
+
+  var all = undated(paragraphs, entries, trip, steps), flags = List<Flag>()
+  var stay: Stay? = none, previous: Day? = none
   for edit activity in all {
     if activity.stay != stay {
       (stay, previous) = (activity.stay, activity.stay?.slot.start)
@@ -48,11 +73,15 @@ pub fn all_in(
     previous = activity.pins.max() else activity.day
   }
 
-  all
+  (all, flags)
 }
 
 // Returns what's wrong with its day, if anything is.
 fn Activity.find_day(edit self) -> Problem? {
+  claim @is_placed() and @paragraph == old @paragraph
+  claim @day is not none or result is some(told) and @lacks_day_by(told)
+  claim if result is some(told) { told.is_doubt() }
+
   @day = @pins.first()
   if @day is none {
     named = @main_name() else panic("an activity names a day")
@@ -81,6 +110,9 @@ fn undated(
   trip: Schedule,
   steps: [Size],
 ) -> List<Activity> {
+  proved require every each in entries { each.paragraph < paragraphs.size }
+  claim every activity in result { activity.paragraph < paragraphs.size }
+
   stays = stays_of(entries, trip)
   var found = List<Activity>()
   for at, each in entries {

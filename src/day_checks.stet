@@ -11,6 +11,27 @@ import ./stay_days
 // `stay` is the one that the step leaves, in which a day is counted.
 pub data Check { paragraph: Size, step: Slot, stay: Slot?, names: List<NamedDay> }
 
+// Whether the problem gives the real date of an end of the step that isn't on its named day.
+pub spec fn Check.is_wrong_by(self, told: Problem) -> Bool {
+  told is :other_day(text, day, is_end)
+    and day == (if is_end { @step.end } else { @step.start })
+    and @names.any(
+      named => named.text == text
+        and named.is_end == is_end
+        and not stay_days.agrees(named.name, @stay, none, day)
+    )
+}
+
+pub spec fn Check.is_right(self) -> Bool {
+  every named in @names {
+    stay_days.agrees(named.name, @stay, none, if named.is_end { @step.end } else { @step.start })
+  }
+}
+
+pub spec fn Check.is_told_in(self, found: [Flag]) -> Bool {
+  @is_right() or found.any(flag => flag.paragraph == @paragraph and @is_wrong_by(flag.problem))
+}
+
 // They're in the order written. `steps` has the position of each slot's entry.
 pub fn all_in(
   paragraphs: [Paragraph],
@@ -18,6 +39,10 @@ pub fn all_in(
   trip: Schedule,
   steps: [Size],
 ) -> List<Check> {
+  claim every check in result {
+    check.paragraph < paragraphs.size and trip.slots.has(check.step)
+  }
+
   stays = activities.stays_of(entries, trip)
   var found = List<Check>()
   for number, paragraph in paragraphs {
@@ -39,12 +64,20 @@ pub fn all_in(
 }
 
 pub fn flags(checks: [Check]) -> List<Flag> {
+  claim every check in checks { check.is_told_in(result) }
+  claim every flag in result {
+    checks.any(check => check.paragraph == flag.paragraph and check.is_wrong_by(flag.problem))
+  }
+
   checks.filter_map(check => check.problem()
     .map(problem => Flag { paragraph: check.paragraph, problem }))
 }
 
 // The step is flagged once, for the first day that's wrong.
 fn Check.problem(self) -> Problem? {
+  claim (result is none) == @is_right()
+  claim if result is some(told) { @is_wrong_by(told) }
+
   wrong =
     try @names.first_where(named => not stay_days.fits(named.name, @stay, none, @real_day(named)))
   :other_day(wrong.text, @real_day(wrong), wrong.is_end)

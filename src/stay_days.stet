@@ -4,6 +4,9 @@ import ./calendar { Day }
 import ./day_names { DayName, Unit }
 import ./schedule { Slot }
 
+// Day 0 was a Thursday.
+spec fn is_weekday(number: Int, day: Int) -> Bool { number == (day + 3).floor_mod(7) + 1 }
+
 // Whether the stay has a day, a morning or the like on this date.
 pub spec fn has(stay: Slot, unit: Unit, day: Int) -> Bool {
   stay.start <= day <= stay.end and match unit {
@@ -11,7 +14,7 @@ pub spec fn has(stay: Slot, unit: Unit, day: Int) -> Bool {
     :full_day => day != stay.start and day != stay.end
     :morning => day != stay.start
     :evening => day != stay.end
-    :weekday(number) => number == (day + 3).floor_mod(7) + 1  // Day 0 was a Thursday.
+    :weekday(number) => is_weekday(number, day)
   }
 }
 
@@ -45,7 +48,14 @@ pub fn day_of(name: DayName, stay: Slot, previous: Day?) -> Day? {
 }
 
 // Whether something that's on this day agrees with the name. A bare weekday may be any such day.
+pub spec fn agrees(name: DayName, stay: Slot?, previous: Day?, day: Int) -> Bool {
+  if name.count is :uncounted and name.unit is :weekday(number) { return is_weekday(number, day) }
+  stay is some(own) and is_named(name, own, previous, day)
+}
+
 pub fn fits(name: DayName, stay: Slot?, previous: Day?, day: Day) -> Bool {
+  claim result == agrees(name, stay, previous, day)
+
   if name.count is :uncounted and name.unit is :weekday(number) { return number == weekday(day) }
   stay is some(own) and day_of(name, own, previous) == day
 }

@@ -51,6 +51,12 @@ pub type Trip {
   // An event is flagged just when the traveler isn't there for it.
   claim events.flag_events(@flags, @entries, events.course_of(@entries, @schedule, @steps))
 
+  // An activity is on the day of its stay that it names, or else it's flagged.
+  claim every activity in @activities { activity.is_placed() and activity.is_told_in(@flags) }
+
+  // A step that isn't on a day that's named for it is flagged, with its real date.
+  claim every check in @day_checks { check.is_told_in(@flags) }
+
   // Each paragraph's margin has the day and the place that the trip has reached.
   claim @margins.size == @paragraphs.size
   claim every number, paragraph in @paragraphs {
@@ -73,9 +79,14 @@ pub fn read(text: Str, today: Day) -> Trip {
   flags += checks.step_flags(entries, dated, steps)
   flags += checks.gap_flags(dated, steps.map(index => entries[index].paragraph))
   flags += events.flags(entries, events.course_of(entries, dated, steps))
-  planned = activities.all_in(paragraphs, entries, dated, steps, edit flags)
+  (planned, unplaced) = activities.all_in(paragraphs, entries, dated, steps)
   checked = day_checks.all_in(paragraphs, entries, dated, steps)
-  flags += day_checks.flags(checked)
+  day_flags = unplaced + day_checks.flags(checked)
+  prove every flag in day_flags { flag.problem.is_doubt() }
+  prove every day: Day { day_flags.count(flag => checks.is_gap_on(flag, day)) == 0 }
+  prove checks.flag_gaps(flags, dated)
+  flags += day_flags
+  prove checks.flag_gaps(flags, dated)
   flags.sort_by(flag => flag.paragraph)
   margins = margin.for_each(paragraphs, entries, dated)
   Trip {
