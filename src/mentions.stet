@@ -23,11 +23,10 @@ pub data Mention { start: Size, end: Size, subject: Subject, days: List<NamedDay
 
 // They're in order, and don't overlap.
 pub fn read(paragraph: Str, written: [Token], passages: [Passage]) -> List<Mention> {
-  if not written.any(token => token.kind is :day(_) or token.word is "next" | "following") {
-    return []
-  }
-
+  if not (tokens.has_named_day(written) or has_any(written, ["next", "following"])) { return [] }
   line = with_next_days(written, passages)
+  if not tokens.has_named_day(line) { return [] }
+
   dated = with_dates(line)
   readings = prose.passages(paragraph, dated)
   var found = List<Mention>()

@@ -39,6 +39,7 @@ pub fn read(text: Str) -> Outline {
   var found = Outline { paragraphs: [], doubts: [] }, lines = List<List<Token>>()
   open_notes = words.notes_of(text).filter(note => not note.is_closed)
   for unread in take line_breaks.paragraphs_of(text) {
+    // Each doubt so far is under a paragraph that has been added.
     invariant every flag in found.doubts {
       flag.problem.is_doubt() and flag.paragraph < found.paragraphs.size
     }

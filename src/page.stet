@@ -120,7 +120,8 @@ fn highlights(paragraph: Paragraph, days: [NamedDay] = []) -> List<StyledRange> 
       passage += 1
     }
 
-    is_named = days.any(day => day.mark.start <= token.start < day.mark.end)
+    day = days.get(days.partition_point(each => each.mark.end <= token.start))
+    is_named = day is some(named) and named.mark.start <= token.start
     found = if is_named {
       phrase_style
     } else {

@@ -82,6 +82,8 @@ pub fn read(text: Str, today: Day) -> Trip {
   (planned, unplaced) = activities.all_in(paragraphs, entries, dated, steps)
   checked = day_checks.all_in(paragraphs, entries, dated, steps)
   day_flags = unplaced + day_checks.flags(checked)
+
+  // None of these is a gap, so each night with no bed is still in just one.
   prove every flag in day_flags { flag.problem.is_doubt() }
   prove every day: Day { day_flags.count(flag => checks.is_gap_on(flag, day)) == 0 }
   prove checks.flag_gaps(flags, dated)
@@ -174,11 +176,13 @@ pub fn Trip.activities_of(self, paragraph: Size) -> [Activity] {
 }
 
 // The paragraph's named days that make an activity or check something, and aren't only prose.
+// They're in order.
 pub fn Trip.named_days_of(self, paragraph: Size) -> List<NamedDay> {
   first = @day_checks.partition_point(check => check.paragraph < paragraph)
   next = @day_checks.partition_point(check => check.paragraph <= paragraph)
-  @activities_of(paragraph).flat_map(activity => activity.names)
+  all = @activities_of(paragraph).flat_map(activity => activity.names)
     + @day_checks[first..next].flat_map(check => check.names)
+  all.sorted_by(named => named.mark.start)
 }
 
 // They're the same kind of clause with the same dates, and only a stay has `change` more nights.

@@ -41,3 +41,17 @@ test "$(grep -c '^Line' bookings.txt)" = 40000
 test "$(grep -c '^Line 20002:' bookings.txt)" = 4
 "$PROGRAM" notes.txt --print plan > plan.txt
 test "$(cat plan.txt bookings.txt | grep -c markup)" = 0
+
+# 10,000 stays with three activities and a checked step each, and then one stay with 20,000.
+echo "Leave Madrid on 3 May 2027." > days.txt
+yes "Fly to Porto. On your first night, fado. Three nights in Porto. The next day, golf. Tea on the last morning. On your last day, overnight train to Madrid." | head -n 10000 >> days.txt
+"$PROGRAM" days.txt --print bookings > bookings.txt
+grep -q "40,000 nights: 30000 in stays, 10000 traveling" bookings.txt
+test "$(grep -c -e 'fado.$' -e 'golf.$' -e 'morning.$' bookings.txt)" = 30000
+test "$(grep -c '^Line' bookings.txt)" = 0
+
+{
+  echo "Leave Madrid on 3 May 2027. Fly to Porto. 20000 nights in Porto."
+  yes "The next day, golf." | head -n 20000 | tr '\n' ' '
+} > golf.txt
+test "$("$PROGRAM" golf.txt --print plan | grep -c '^  The next day, golf.$')" = 20000
