@@ -1,7 +1,9 @@
 # Notes
 
 ## Open questions
-None. README.md gives the limits of the rules that were settled.
+- Should "Overnight train on Thursday", with no destination, take a night? Without its day it does. The ticket for named days checks only "a journey to somewhere", and "Night cruise on Tuesday" has to be an activity with no night. So for now it's an activity, and is flagged as a night that isn't counted, as it was before.
+
+README.md gives the limits of the rules that were settled.
 
 ## Rules that must always hold
 1. Every night of my trip is counted exactly once: as a stay, an overnight journey or a flagged gap.
@@ -34,6 +36,10 @@ None. README.md gives the limits of the rules that were settled.
 - Where a date would pin a stay, a journey to somewhere or leaving a place, a named day only checks it. A step that's on another day is flagged once, with its real date.
 - The bookings list each activity that has a day, and each event, by date and then in the order written. An event with several dates is listed once, on the first, and "the next day" follows the last.
 - An arrival, or a date by itself, doesn't come between an activity and the stay after it. Nor does "Leave Porto" come between a journey and the stay that its day is counted in. An activity after a stay that isn't counted has no stay.
+- A journey with no destination that's counted anyway, as "Two-night cruise on Thursday" is, is checked as any journey is. After a "with" or an "including", its day makes an activity on board.
+- A weekday on an arrival checks the journey before it, even from a later sentence. The day in "Leave on Thursday and fly to Rome" checks the flight.
+- In "two nights, with fado from 9pm on Friday", the day is the fado's, though a date would be the stay's.
+- An activity that names a weekday and a counted day is on the counted one, and is flagged if they disagree.
 - A day trip that leaves from the wrong place is flagged even if it's an activity, by rule 5.
 - Away from "arrive" and "land", the figure before a "+1" has to be plainly a time, so "23kg +1 bag" and "room 101 +1" give no night. The full stops of "dep. 13:20" and "arr. 09:05" don't end the sentence.
 - An arrival that says both "the next day" and "+2" takes two nights. "One day later" is "a day later".

@@ -17,7 +17,7 @@ A terminal editor for travel advisers. Write the trip as prose, and it works out
     stet build
     tmp/main rossi.txt                    # edit a trip, which is made if it's new
     tmp/main rossi.txt --print plan       # the customer's day-by-day plan
-    tmp/main rossi.txt --print bookings   # check-in and checkout dates
+    tmp/main rossi.txt --print bookings   # the dates of the stays, journeys and activities
 
 The file is plain text with a paragraph on each line, and is saved as you type. When you quit after changing anything, a file that has gone missing is saved again. One that was replaced is left alone, and your text is printed, with exit code 1. The file isn't watched in between, and text that couldn't be saved isn't kept anywhere if the terminal is closed.
 
@@ -42,6 +42,8 @@ It reads English, and colors the words that it understood. Places need capitals.
 | Overnight train to Madrid. Two-night ferry to Bilbao. | Nights on the way |
 | Fly to Rome on 12 May. Two nights in Rome, from 12 May. | Bookings pinned to a date, which the margin marks with * |
 | Opera on 13 May. Day trip to Tivoli on 14 May. | Events, for which the traveler has to be there |
+| On the second day, golf. Fado on Tuesday. The next day, a walk. | Activities, which move with their stay |
+| Fly to Rome on Friday. On your last day, drive to Lisbon. | Steps that are checked, and not pinned |
 | Two nights to be arranged. | A gap, which stays flagged |
 | `# A heading` and `[a private note]` | Text that isn't read. Both documents leave private notes out |
 
@@ -80,9 +82,30 @@ It reads English, and colors the words that it understood. Places need capitals.
 
 - After a date, four digits from 0000 to 2359 that could be a time are one, as in "6 May 1430", unless they begin with 20. So write half past eight as 20:30, and the year 2130 as in 2130-05-06.
 - A lower-case "may" before "be", "have" or "not" isn't a month. Any other is, so "Room 12 may suit you" is pinned to 12 May.
-- A weekday alone isn't read, so "Fly to Rome on Friday" isn't pinned, and has no flag.
 - A date with no year is within half a year of the departure. On a trip that leaves on 3 May, "3 December" is the December before, and is flagged as a clash, so a long trip needs its years written.
 - A step that a pinned booking has overtaken keeps its date, and the traveler counts as there on that day. So the clash is flagged, but an event there on that day isn't, until the clash is settled.
+
+### Days with no date
+
+| Write | For |
+|-|-|
+| On the second day. Your 2nd day. On the final day. | A day of the stay, from check-in to checkout |
+| On your first afternoon (or evening, or night). | The same, leaving out the checkout day |
+| On your last morning. | The same, leaving out the check-in day |
+| Your first full day. | The same, leaving out both |
+| On Tuesday. On the Tuesday. On the second Tuesday. | The stay's first Tuesday, or a later one |
+| The next day. The following morning (or afternoon, evening or night). | The day after the stay's previous activity or event, or after check-in |
+
+A named day makes an activity, which belongs to the last stay before it. If a journey has come since, it belongs to the next step, if that's a stay. A gap that you wrote, or a journey of two nights or more, serves as a stay. In the plan, its words go under its day, with the plain sentences that follow them in the paragraph. The bookings list it under "Activities", along with the events. If it has no stay, or its stay has no such day, it's flagged and placed as plain prose is.
+
+Where a date would pin a stay, a journey to somewhere or leaving a place, a named day only checks it, and the step is flagged if it's on another day. A weekday checks the end that a date would pin, and may follow "from" or "until" there. A counted day checks the day of leaving, in the stay before. With no such stay, or on an arrival or a stay, it's only prose, and isn't colored.
+
+- A count is "first" to "twentieth", a figure such as "21st", "last" or "final". These are only prose, with no flag: "Day 2", "on Mondays", "on Tue", "till Friday", "the second day" with no "on", "on the twenty-first day", "on the last day of the festival", and "on the last night train", which is a night train.
+- "The next day" has to open a sentence that has no step or arrival, so "On the next day" and "Rest the next day" are prose. After an activity that has no day, it's flagged too.
+- A named day goes with the words that a date would. So "On Tuesday, golf, then fly to Rome" and "Boat trip from Gaia on Tuesday" are checked as leavings, and make no activity. In "Three nights in Porto: on the second day, golf", the day is the stay's, and is only prose. Give the activity its own sentence. Straight after a journey, "On the second day, arrive early at the castle" is taken for its arrival.
+- An activity has one day. "Golf on Tuesday or on Wednesday" and "On Tuesday, golf, on Wednesday, tennis" are on Tuesday, and flagged, so divide them with a full stop, a semicolon or "and". "On Tuesday and Wednesday" is just on Tuesday, with no flag. An event keeps its date, and is flagged if it names another day.
+- An activity's place isn't checked, but "Day trip from Lisbon on Tuesday" is still flagged if the traveler isn't in Lisbon. Any words can be one, even "Shut on Monday".
+- With no destination and no number of nights, "Night cruise on Tuesday" is an activity, and takes no night. So is "Overnight train on Thursday", which is flagged as not counted, so say where it goes.
 
 ### Nights that are mentioned twice
 
@@ -130,6 +153,11 @@ The proofs begin once the text has been read as clauses, each with its kind, nig
 - The visits to a place are just the days on which the traveler is there. An event is flagged exactly when it's on another day, with the days to the nearest visit, or as in a place that the trip never reaches. In a trip with no clash, the traveler is in a stay's place from check-in to checkout, and in no other on the days between.
 - Each of these flags is listed under its own paragraph.
 
+**Days with no date**
+
+- Given its stay and the name that was read, an activity is on just the day that the name stands for. If there's no such day it's flagged with the stay's dates, and if it has no stay it's flagged for that. Finding its stay, and the activity or event that "the next day" follows, is only tested.
+- A step that isn't on a day that checks it is flagged, with its real date. Finding which step and which end a day checks, and the stay that it's counted in, is only tested.
+
 **What's shown**
 
 - A paragraph's margin has the end of the last step so far, the place that the traveler is in by then, and a pin just when it has a pinned step or an event.
@@ -144,9 +172,10 @@ That F5 and F6 change one stay by exactly one night is checked on every press, b
 ## What's only tested
 
 - **Reading prose:** lengths, dates, arrivals and places, which end of a step a date is for, and nights that are mentioned twice or only offered. It goes by rules of thumb, so look at the colors and the margin. The flags about wording, such as "a few nights", are only tested too.
+- **Named days:** reading them, whether one makes an activity or a check, that an activity with two different days is flagged, and that naming a day changes no step's dates or nights. So are the table of activities, and an activity's place in the plan.
 - **What's worked out beside the proofs:** the departure day, the year of a date that has none, the nights between two dates, where "home" is and where the trip sets out from, which place an event is in, and whether two spellings are one place.
 - **The last step to the reader:** writing a day as "Mon 3 May", the words of a flag, and drawing the screen. In the bookings, that's the names, the remarks, a flag's line number, the totals' wording and laying the rows out as tables. In the plan, it's which day the adviser's words and a clash go under, the checkout and arrival lines, and a night's lodging and its "2 of 3".
 - **Private notes:** where they end, that they aren't read, and that they reach neither document.
 - **Editing and saving,** including the last look at the file on quitting.
 
-Drawn trips (src/drawn.tests) test the whole way from the prose to the flags, the margin on the screen, each day of the plan and each row of the bookings, against a plain model. They leave on any day from the year 1001 to 9998, last a few weeks, and have events, gaps, clashes, wrong places and pins at either end.
+Drawn trips (src/drawn.tests) test the whole way from the prose to the flags, the margin on the screen, each day of the plan and each row of the bookings, against a plain model. They leave on any day from the year 1001 to 9998, last a few weeks, and have events, activities, checked steps, gaps, clashes, wrong places and pins at either end.

@@ -89,6 +89,7 @@ test "a note of several lines, between any two words, changes no date and no wor
 
 table Scrap | text: Str {
   word      | "WORD. "
+  day       | "on Tuesday "
   open      | "["
   close     | "]"
   new_line  | "\n"
