@@ -1,7 +1,8 @@
 # Notes
 
 ## Open questions
-- Should "Overnight train on Thursday", with no destination, take a night? Without its day it does. The ticket for named days checks only "a journey to somewhere", and "Night cruise on Tuesday" has to be an activity with no night. So for now it's an activity, and is flagged as a night that isn't counted, as it was before.
+- Which flags are false alarms? The ticket for [ok] gives examples, and no list. For now the mark dismisses each guess about wording, and no flag that says the trip doesn't add up, since rules 1, 2, 4, 5, 7, 11 and 12 need those. So "Deposit due on 1 March. [ok]" is still a clash, and "Shut on Sunday. [ok]" is still not in its stay. Should there be a way to say that such words aren't a booking?
+- Should [ok] dismiss words that may be real nights? The program can't tell "Three days in Lisbon" from "Hire a car for five days", or "Overnight train on Thursday" from "The night train museum". For now the mark is taken to say that they describe no night, so they're neither counted nor flagged.
 
 README.md gives the limits of the rules that were settled.
 
@@ -18,7 +19,9 @@ README.md gives the limits of the rules that were settled.
 10. Every night that I describe is counted exactly once.
 11. The customer never sees a private note, and a note never changes a date.
 12. An activity is on the day of its stay that I named, however that stay moves or changes, or else I'm told.
-13. Naming a day never pins or moves a step, and never changes a count of nights.
+13. Naming a day never pins or moves a step, and never changes a count of nights. The exception is a night's ride with no destination, which its day makes an activity with no night: "Night cruise on Tuesday", and "Overnight train on Thursday", which is flagged as not counted.
+14. The mark [ok] changes no date, no count of nights, and no row of the bookings' tables.
+15. The customer never sees the mark.
 
 ## Other rules
 - A step with no date starts when the one before it ends, so the steps after a pinned booking stay with it when an earlier stay grows.
@@ -54,5 +57,7 @@ README.md gives the limits of the rules that were settled.
 - F5 and F6 change a whole stay and never one of its parts. They keep the word "another" and any private note, and make an "a" or "an" straight before the number suit it. The "A" of "Option A 7 nights" isn't one. If the new words would be read as something else, as "two more nights out" would be with one night, they leave the text alone and say so.
 - A heading ends with its line, even if a note runs on from it. A pair of brackets that opens in an unclosed note is still private up to its own ].
 - In the plan, a heading goes with the paragraph after it, unless it comes before the trip's first step. A paragraph of plain prose goes with the last arrival or check-in, even after an activity.
+- A private note that says just "ok" dismisses the false alarms under its own paragraph. They aren't shown, colored or counted anywhere, and Ctrl-N passes them by. For the mark, lines that a note joins are one paragraph.
+- A false alarm says that words aren't counted, pin nothing, may repeat nights or may need a capital, or that an event is in a place that the trip never reaches. Such an event still clashes if it's outside the trip's days.
 - A plan with problems says that it's a draft.
 - The text is saved within about half a second of a change, and on the way out. If the file was changed elsewhere, it's left alone until Ctrl-O says to overwrite it. On quitting after any change, even one that was undone, a missing file is saved again and a replaced one is left alone. Text that isn't in the file by then is printed to the terminal, and the exit code is 1.
