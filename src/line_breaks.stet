@@ -22,6 +22,7 @@ pub fn paragraphs_of(text: Str) -> List<Paragraph> {
 // Every line break in `lines` is inside a note. They begin at `offset` in the whole text.
 fn add_lines(edit found: List<Paragraph>, lines: Str, offset: Size) {
   all = if lines.has('\n') { words.split(lines) } else { [] }
+  is_ok = words.has_ok(lines)
   var start = 0, end = -1, first = 0
   for line in lines.split('\n') {
     end += line.size + 1
@@ -35,6 +36,7 @@ fn add_lines(edit found: List<Paragraph>, lines: Str, offset: Size) {
       line: found.last().map(last => last.line + last.typed.count("\n") + 1) else 0,
       typed: lines[start..end],
       text: " ".repeat(hidden) + lines[start + hidden..end],
+      is_ok,
     })
 
     (start, first) = (end + 1, next)

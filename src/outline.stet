@@ -18,6 +18,8 @@ pub data Paragraph {
   typed: Text,
   // What's read. It has spaces in place of the rest of a note that began in an earlier paragraph.
   text: Text,
+  // It has the mark [ok], or a note joins it to a line that has.
+  is_ok: Bool,
   passages: List<Passage> = [],
   mentions: List<Mention> = [],
 }

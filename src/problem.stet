@@ -43,6 +43,23 @@ pub spec fn Problem.is_of_step(self) -> Bool {
 
 pub spec fn Problem.is_of_event(self) -> Bool { self is :missed_event(..) | :never_visited(_) }
 
+// Whether it's a guess about words that may be innocent, which [ok] dismisses.
+pub fn Problem.may_be_false_alarm(self) -> Bool {
+  match self {
+    :vague_length(_) | :no_length | :uncounted_part(_) | :offer(_) | :may_repeat => true
+    :uncounted_night(_) | :uncounted_route(_) | :no_capital(_) => true
+    :unclear_date(_) | :no_such_date(_) => true
+
+    // The trip doesn't add up, however its words are meant.
+    :gap(..) | :clash(..) | :missed_event(..) | :never_visited(_) | :past_calendar => false
+    :not_reached(..) | :no_journey(..) | :no_stay(_) | :no_such_day(..) | :other_day(..) => false
+    :wrong_weekday(..) | :dates_disagree(..) | :arrival_disagrees(..) => false
+
+    // The dates depend on today's, or the rest of a note may reach the customer.
+    :no_departure(_) | :no_year(_) | :open_note => false
+  }
+}
+
 pub fn flag_all(edit flags: List<Flag>, paragraph: Size, take problems: List<Problem>) {
   claim every flag: Flag {
     flags.has(flag)

@@ -37,7 +37,8 @@ pub type Trip {
   claim dating.are_linked(@entries, @schedule, @steps)
   claim every each in @entries { dating.is_dated(each, @schedule, @near) }
 
-  // Each gap, clash and wrong place is flagged, and only those. So is each doubt about a date.
+  // Each gap, clash and wrong place is flagged, and only those. So is each doubt about a date,
+  // unless it's dismissed.
   claim checks.flag_gaps(@flags, @schedule)
   claim checks.flag_steps(@flags, @entries, @schedule)
   claim every flag in @flags {
@@ -46,7 +47,12 @@ pub type Trip {
         and @entries.any(each => each.slot == night.slot and each.paragraph == flag.paragraph)
     }
   }
-  claim every each in @entries { each.has_doubts_in(@flags) }
+  claim every each in @entries {
+    every told in each.date_problems {
+      @flags.has(Flag { paragraph: each.paragraph, problem: told })
+        or @paragraphs[each.paragraph].is_ok and told.may_be_false_alarm()
+    }
+  }
 
   // An event is flagged just when the traveler isn't there for it.
   claim events.flag_events(@flags, @entries, events.course_of(@entries, @schedule, @steps))
@@ -89,6 +95,7 @@ pub fn read(text: Str, today: Day) -> Trip {
   prove checks.flag_gaps(flags, dated)
   flags += day_flags
   prove checks.flag_gaps(flags, dated)
+  flags.retain(flag => not is_dismissed(flag, paragraphs))
   flags.sort_by(flag => flag.paragraph)
   margins = margin.for_each(paragraphs, entries, dated)
   Trip {
@@ -102,6 +109,10 @@ pub fn read(text: Str, today: Day) -> Trip {
     day_checks: checked,
     flags,
   }
+}
+
+fn is_dismissed(flag: Flag, paragraphs: [Paragraph]) -> Bool {
+  paragraphs[flag.paragraph].is_ok and flag.problem.may_be_false_alarm()
 }
 
 // A booking that has one date starts on it, or ends on it if it's given by "until" or "arriving",

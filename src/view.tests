@@ -120,6 +120,23 @@ test "Ctrl-N goes round the problems" {
   expect screen_after(iberia, "\x0e").contains("There are no problems.")
 }
 
+test "a dismissed flag isn't shown or counted, and is back once its mark is deleted" {
+  text = """
+    Leave London on 3 May 2027 and fly to Porto.
+    Three nights in Porto.
+    Booking ref 12-34-56. [ok]
+    Hire a car for five days.
+    """
+  screen = screen_after(text, "")
+  expect screen.lines()[0].ends_with("1 problem") and not screen.contains("pins nothing")
+  expect text_after(text, "\x1b[1;5H\x0e_").contains("\n_Hire")
+
+  delete_mark = "\x01\x1b[D{"\x7f".repeat(4)}"
+  deleted = screen_after(text, delete_mark)
+  expect deleted.lines()[0].ends_with("2 problems") and deleted.contains("pins nothing")
+  expect screen_after(text, delete_mark + "\x1a".repeat(4)) == screen
+}
+
 // Each key rereads the text, and a run of details in one sentence is reread as each is joined on.
 // test/large.sh has a longer run.
 type Keys = Text where it.size <= 400
@@ -144,7 +161,7 @@ const vocabulary = """
   one 1 extra night's out land lands evening later + 07:15 noon
   half each star * nts late 9th ninth 9May ending set eye red sleep
   ( ) costs can request may be You Lisbon-Rome 13:20-09:05+1 1430 dep. an seven-night
-  on on your first 2nd last final full evening Friday Friday following of
+  on on your first 2nd last final full evening Friday Friday following of [ok]
   """
 
 test "any jumble of phrases can be edited, shown and printed" (picks: List<u16>, cursor: u8) {

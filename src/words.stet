@@ -89,6 +89,16 @@ pub fn notes_of(text: Str) -> List<Note> {
   notes
 }
 
+// Whether one of its notes is the mark [ok], which says that its words are as they're meant.
+pub fn has_ok(text: Str) -> Bool {
+  notes_of(text).any(note => is_ok(text[note.start..note.end]))
+}
+
+fn is_ok(note: Str) -> Bool {
+  inside = note.strip_prefix("[")?.strip_suffix("]") else return false
+  unicode.trim(inside).equals_no_case_ascii("ok")
+}
+
 // The offset of each [, and the one after the ] that pairs with it.
 fn brackets_of(text: Str) -> List<(Size, Size?)> {
   var brackets = List<(Size, Size?)>(), open = List<Size>()

@@ -9,6 +9,11 @@ expect shown("Porto [pay") == "porto"
 expect split("Aix-en-Provence now").map(word => word.is_hyphenated) == [false, true, true, false]
 expect split("Évora in 東京").map(word => word.is_capital) == [true, false, true]
 expect without_notes("Porto [10% commission], then [a] home [b") == "Porto, then home"
+expect has_ok("Porto {each("[ok]", "[ OK ]", "[a][Ok]", "[\u{a0}ok\n]", "[ok] [a", "] [ok]")} next")
+
+expect not has_ok(
+  each("ok", "[ok", "[]", "[o k]", "[ok.]", "[okay]", "[[ok]]", "[a [ok]", "[ [ok]")
+)
 
 test "words are in order, and each is a part of the paragraph" (paragraph: Text) {
   var reached = 0

@@ -1,0 +1,149 @@
+// The mark [ok] dismisses the false alarms under its paragraph, and hides nothing else.
+import ./app { App }
+import ./bookings
+import ./helpers { today }
+import ./plan
+import ./sheet
+import ./trip { Trip }
+
+// These two lines put the traveler in Porto from Mon 3 to Thu 6 May.
+const opening = "Leave London on 3 May 2027 and fly to Porto.\nThree nights in Porto.\n"
+
+fn after_porto(text: Str) -> Trip { trip.read(opening + text, today) }
+
+fn documents(found: Trip) -> Text { plan.printed(found) + sheet.printed(bookings.lines(found)) }
+
+// The line number of each problem.
+fn flagged_lines(text: Str) -> List<Int> {
+  found = after_porto(text)
+  found.flags.map(flag => found.paragraphs[flag.paragraph].line + 1)
+}
+
+// The totals, and each row of the bookings' tables with one space between its columns.
+fn tables(found: Trip) -> List<Text> {
+  rows = bookings.lines(found).filter(line => line.tone is :table)
+  [bookings.totals(found)] + rows.map(line => line.text.words().list().join(" "))
+}
+
+// The plan's words for the day with this heading.
+fn plan_for(found: Trip, day: Str) -> Text {
+  from_day = plan.printed(found).cut_text(day).1 else panic("the plan has no such day")
+  from_day.cut_text("\n\n").0
+}
+
+test "with its only flag dismissed, the plan isn't a draft and there's nothing to settle" {
+  found = after_porto("Booking ref 12-34-56. [ok]")
+  expect found.flags == [] and plan_for(found, "Mon 3 May").contains("  Booking ref 12-34-56.\n")
+  expect not documents(found).contains(each("draft", "To settle", "pins nothing", "[ok]"))
+}
+
+test "the mark may be anywhere in its paragraph, in any case" {
+  found = after_porto(
+    each(
+      "[ OK ] Hire a car for five days. Booking ref 12-34-56.",
+      "Booking ref 12-34-56 [Ok] covers the car.",
+      "Booking ref 12-34-56. [net 90] [ok]",
+      "An extra night at the Yeatman costs £180. [ok]",
+    )
+  )
+  expect found.flags == [] and found.schedule.nights.size == 3
+  expect plan.printed(after_porto("Booking ref 12-34-56 [Ok] covers the car."))
+    .contains("Booking ref 12-34-56 covers the car.")
+}
+
+test "nothing else is the mark" {
+  rest = each("[ok with the hotel]", "[price [ok] by phone]", "ok", "\n[ok]", "[net\n[ok]\n90]")
+  expect flagged_lines("Booking ref 12-34-56. {rest}") == [3]
+}
+
+test "the mark dismisses nothing under another paragraph" {
+  text = "Booking ref 12-34-56. [ok]\nHire a car for five days."
+  expect flagged_lines(text) == [4] and flagged_lines("A few nights.\n{text}") == [3, 5]
+  expect documents(after_porto(text)).contains("a draft, with 1 problem to settle")
+  expect documents(after_porto(text)).cut_text("To settle\n").1 is some(rest)
+    and rest.starts_with("Line 4: ")
+    and rest.count("Line ") == 1
+}
+
+test "for the mark, lines that a note joins are one paragraph" {
+  text = each(
+    "Booking ref 12-34-56. [net\n90] [ok]",
+    "[ok] [net\n90] Booking ref 12-34-56.",
+    "Rest. [net\n90] [ok] Booking ref 12-34-56.",
+    "Booking ref 12-34-56. [net\n90] Hire a car [ok] for five days.",
+    "Booking [net\n90] ref 12-34-56. [ok]",
+  )
+  expect flagged_lines(text) == [] and flagged_lines("{text}\nA few nights.") == [5]
+}
+
+test "F6 keeps the mark, and its flags stay dismissed" {
+  text = "Train to Lisbon. [ok]\nTwo nights in Lisbon. Hire a car for five days. [ok]"
+  var editor = App.new(opening + text, today)
+  expect editor.trip.flags == [] and tables(editor.trip).has("Lisbon Thu 6 May Sat 8 May 2")
+  editor.stretch(1)
+  expect editor.text.ends_with("\nThree nights in Lisbon. Hire a car for five days. [ok]")
+  expect editor.trip.flags == [] and tables(editor.trip).has("Lisbon Thu 6 May Sun 9 May 3")
+}
+
+// There's one for each kind of flag that's dismissed.
+const false_alarms = [
+  "Booking ref 12-34-56.",
+  "Room 45 may suit you.",
+  "Hire a car for five days.",
+  "The pools stay open until 8 May.",
+  "An extra night at the Yeatman costs £180.",
+  "Four more nights: two nights at the Ritz.",
+  "Two nights in Porto.",
+  "The night train museum is good.",
+  "Others fly Lisbon-Rome.",
+  "Drive to wineries.",
+]
+
+test "the mark dismisses each guess about wording, and changes no table" {
+  text = each(false_alarms)
+  expect flagged_lines(text) == [3]
+  for at, byte in " {text} ".bytes {
+    if byte != ' ' { continue }
+    found = after_porto(" {text} "[..at] + " [ok]" + " {text} "[at..])
+    expect found.flags == [] and tables(found) == tables(after_porto(text))
+    expect not documents(found).contains("[")
+  }
+}
+
+// There's one for each kind of flag that's kept, but for those about the departure day.
+const true_alarms = [
+  "Two nights to be arranged.",
+  "Fly to Rome on 9 May.",
+  "Fly to Rome on 4 May.",
+  "Opera on 9 May.",
+  "Fly from Lisbon to Rome.",
+  "Board the train in Lisbon to Madrid.",
+  "Two nights in Lisbon.",
+  "Golf on the ninth day.",
+  "Fly to Rome. Golf on Tuesday.",
+  "Golf on Tuesday or on Wednesday.",
+  "Fly to Rome on Friday.",
+  "Opera on Friday 4 May.",
+  "Two more nights from 6 May until 9 May.",
+  "Two-night ferry to Bilbao, arriving the next day.",
+  "9999999 more nights.",
+  "Rest. [markup 40%",
+]
+
+test "the mark leaves a true alarm, even as it dismisses a false one beside it" {
+  text = each(true_alarms)
+  expect flagged_lines(text) == [3]
+  expect documents(after_porto("[ok] {text}")) == documents(after_porto(text))
+  expect after_porto("Booking ref 12-34-56. [ok] {text}").flags == after_porto(text).flags
+}
+
+test "the mark doesn't hide that the dates depend on today's" {
+  text = each("Leave on 3 May.", "Three nights in Porto.")
+  flags = trip.read("{text} [ok]", today).flags
+  expect flags.size == 1 and flags == trip.read(text, today).flags
+}
+
+test "in a paragraph with no flags, the mark does nothing" {
+  text = each("", "Fly home.", "Golf on Tuesday.", "Opera on 4 May.", "# Porto")
+  expect documents(after_porto("{text} [ok]")) == documents(after_porto(text))
+}
