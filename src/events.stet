@@ -27,6 +27,13 @@ pub spec fn Course.is_there(self, place: Place?, day: Int) -> Bool {
   visits.is_in(@trip, @start, @places, there.key, day)
 }
 
+// Where the traveler has to be for an event. With [ok], a place that the trip never reaches is
+// taken to be nearby, so any day of the trip will do.
+pub spec fn Course.place_for(self, event: Entry) -> Place? {
+  place = place_of(event)
+  if event.is_ok and every day: Day { not @is_there(place, day) } { none } else { place }
+}
+
 // Whether this problem says that an event in this place is missed on this day.
 pub spec fn is_about(told: Problem, place: Place?, day: Day) -> Bool {
   told is :missed_event(_, pin, _, name) and pin == day and name == place?.name
@@ -47,17 +54,18 @@ pub spec fn Course.bears_out(self, told: Problem, place: Place?) -> Bool {
 // Each day of the event on which the traveler isn't there is flagged under its paragraph.
 pub spec fn is_checked(event: Entry, course: Course, found: [Flag]) -> Bool {
   every day in event.event_days {
-    course.is_there(place_of(event), day)
+    course.is_there(course.place_for(event), day)
       or found.any(
-        flag => flag.paragraph == event.paragraph and is_about(flag.problem, place_of(event), day)
+        flag => flag.paragraph == event.paragraph
+          and is_about(flag.problem, course.place_for(event), day)
       )
   }
 }
 
 // The problem is about one of the event's days, and is right.
 pub spec fn is_fair(told: Problem, event: Entry, course: Course) -> Bool {
-  event.event_days.any(day => is_about(told, place_of(event), day))
-    and course.bears_out(told, place_of(event))
+  event.event_days.any(day => is_about(told, course.place_for(event), day))
+    and course.bears_out(told, course.place_for(event))
 }
 
 // An event is flagged just when the traveler isn't there for it, with the days that it's out by.
@@ -117,18 +125,22 @@ fn problems_of(event: Entry, course: Course, known: Map<Text, List<Visit>>) -> L
   }
 
   claim every day in event.event_days {
-    course.is_there(place_of(event), day)
-      or result.any(told => is_about(told, place_of(event), day))
+    course.is_there(course.place_for(event), day)
+      or result.any(told => is_about(told, course.place_for(event), day))
   }
 
+  place = place_to_check(event, known)
   var problems = copy event.date_problems
   for day in event.event_days {
-    if problem_on(day, place_of(event), course, known) is some(missed) {
-      problems.push_unique(missed)
-    }
+    if problem_on(day, place, course, known) is some(missed) { problems.push_unique(missed) }
   }
 
   problems
+}
+
+fn place_to_check(event: Entry, known: Map<Text, List<Visit>>) -> Place? {
+  place = try place_of(event)
+  if event.is_ok and (known.get(place.key) else []).is_empty() { none } else { place }
 }
 
 fn problem_on(day: Day, place: Place?, course: Course, known: Map<Text, List<Visit>>) -> Problem? {

@@ -1,7 +1,7 @@
 // The mark [ok] dismisses the false alarms under its paragraph, and hides nothing else.
 import ./app { App }
 import ./bookings
-import ./helpers { today }
+import ./helpers { may, today }
 import ./plan
 import ./sheet
 import ./trip { Trip }
@@ -76,6 +76,22 @@ test "for the mark, lines that a note joins are one paragraph" {
   expect flagged_lines(text) == [] and flagged_lines("{text}\nA few nights.") == [5]
 }
 
+test "an event in a place that the trip never reaches is still pinned to its day" {
+  found = after_porto("Port tasting in Gaia on 4 May. [ok]")
+  expect found.flags == [] and found.margins[2]?.is_pinned == true
+  expect plan_for(found, "Tue 4 May").contains("Port tasting in Gaia on 4 May.")
+  expect tables(found).has("Tue 4 May Port tasting in Gaia on 4 May. pinned")
+}
+
+test "such an event clashes once the trip no longer has its day" {
+  text = "{opening}Port tasting in Gaia on 6 May. [ok]"
+  expect trip.read(text, today).flags == []
+  expect trip.read(text.replace("3 May", "10 May"), today).flags.map(flag => flag.problem)
+    == [:missed_event(4, may(6), may(10), none)]
+  expect after_porto("Port tasting in Gaia on 7 May. [ok]").flags.map(flag => flag.problem)
+    == [:missed_event(1, may(7), may(6), none)]
+}
+
 test "F6 keeps the mark, and its flags stay dismissed" {
   text = "Train to Lisbon. [ok]\nTwo nights in Lisbon. Hire a car for five days. [ok]"
   var editor = App.new(opening + text, today)
@@ -97,6 +113,7 @@ const false_alarms = [
   "The night train museum is good.",
   "Others fly Lisbon-Rome.",
   "Drive to wineries.",
+  "Port tasting in Gaia on 4 May.",
 ]
 
 test "the mark dismisses each guess about wording, and changes no table" {
@@ -116,6 +133,7 @@ const true_alarms = [
   "Fly to Rome on 9 May.",
   "Fly to Rome on 4 May.",
   "Opera on 9 May.",
+  "Lunch in London on 4 May.",
   "Fly from Lisbon to Rome.",
   "Board the train in Lisbon to Madrid.",
   "Two nights in Lisbon.",

@@ -50,8 +50,11 @@ pub fn Problem.may_be_false_alarm(self) -> Bool {
     :uncounted_night(_) | :uncounted_route(_) | :no_capital(_) => true
     :unclear_date(_) | :no_such_date(_) => true
 
+    // With [ok], events doesn't raise this, and checks the day against the whole trip instead.
+    :never_visited(_) => false
+
     // The trip doesn't add up, however its words are meant.
-    :gap(..) | :clash(..) | :missed_event(..) | :never_visited(_) | :past_calendar => false
+    :gap(..) | :clash(..) | :missed_event(..) | :past_calendar => false
     :not_reached(..) | :no_journey(..) | :no_stay(_) | :no_such_day(..) | :other_day(..) => false
     :wrong_weekday(..) | :dates_disagree(..) | :arrival_disagrees(..) => false
 
