@@ -34,6 +34,11 @@ Begin a line with # for a heading.
 Put [private notes] in brackets, on one line or several. The plan omits them.
 Places need capitals. The words that were understood are colored.
 
+# False alarms
+Put [ok] anywhere in a paragraph to say that its words are as you mean them.
+It dismisses the flags about its wording, or an event's unknown place.
+Gaps, clashes, wrong places and wrong days stay flagged.
+
 # Keys
 Tab, Shift-Tab     The next or the previous screen
 F5, F6             Make the stay at the cursor a night shorter or longer

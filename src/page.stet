@@ -137,9 +137,10 @@ fn highlights(paragraph: Paragraph, days: [NamedDay] = []) -> List<StyledRange> 
 }
 
 fn style_of(paragraph: Paragraph, token: Token, passage: read Passage?) -> Style? {
-  if token.kind is :vague_length | :unclear_date { return problem_style }
+  doubt_style: Style? = if paragraph.is_ok { none } else { problem_style }
+  if token.kind is :vague_length | :unclear_date { return doubt_style }
   if passage?.mark_of(token) is some(mark) {
-    return if mark.uncounted is none { phrase_style } else { problem_style }
+    return if mark.uncounted is none { phrase_style } else { doubt_style }
   }
 
   found = try passage?.clause

@@ -95,6 +95,12 @@ test "a length that isn't counted is colored as a problem" {
   expect ranges.map(range => range.style) == [phrase_style, problem_style]
 }
 
+test "words whose flag is dismissed are drawn as plain prose" {
+  text = "Ref 12-34-56. A car for five days. An extra night costs £180. Others fly Lisbon-Rome."
+  expect colored(text).size >= 4 and colored("{text} [ok]") == []
+  expect colored("Four nights: two nights at the Ritz. [ok]") == ["Four nights"]
+}
+
 test "a stay's place is colored, but not its board" {
   expect colored("3 nights São Miguel B&B.") == ["3 nights", "São", "Miguel"]
 }

@@ -90,6 +90,10 @@ test "each phrase in the help is understood" {
   }
 }
 
+test "the help gives the mark" {
+  expect after_keys("", "\x1bOP", (80, 60)).1.contains("Put [ok] anywhere in a paragraph")
+}
+
 test "F5 and F6 rewrite the stay at the cursor, and undo puts it back" {
   text = "Three nights in Porto, then 2 nights."
   expect text_after(text, "{longer}_") == "Three nights in Porto, then 3 nights._"
