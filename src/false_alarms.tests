@@ -165,3 +165,9 @@ test "in a paragraph with no flags, the mark does nothing" {
   text = each("", "Fly home.", "Golf on Tuesday.", "Opera on 4 May.", "# Porto")
   expect documents(after_porto("{text} [ok]")) == documents(after_porto(text))
 }
+
+test "a heading is still one with the mark before it" {
+  text = "# Two weeks in Spain\nFly home."
+  mark = each("[ok]", "[ OK ] ", "[ok] [ok] ")
+  expect documents(after_porto(mark + text)) == documents(after_porto(text))
+}

@@ -94,6 +94,16 @@ pub fn has_ok(text: Str) -> Bool {
   notes_of(text).any(note => is_ok(text[note.start..note.end]))
 }
 
+// What follows any [ok] that opens the line.
+pub fn after_ok(line: Str) -> Str {
+  var rest = line
+  while rest.starts_with("[") and rest.find(']') is some(close) and is_ok(rest[..=close]) {
+    rest = rest[close + 1..].trim_start()
+  }
+
+  rest
+}
+
 fn is_ok(note: Str) -> Bool {
   inside = note.strip_prefix("[")?.strip_suffix("]") else return false
   unicode.trim(inside).equals_no_case_ascii("ok")
