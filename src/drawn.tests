@@ -55,6 +55,8 @@ pub data Sentence {
   shares_line: Bool = false,
   // The day that a step names, if it has no date.
   named: Named? = none,
+  // The mark [ok] comes before it.
+  has_ok: Bool = false,
 }
 
 pub type Sentences = List<Sentence> where it.size <= 24
@@ -101,6 +103,8 @@ pub data Meant {
   sentences: List<(Day, Text)> = [],
   // Each with its paragraph. These are all the problems but the gaps.
   problems: List<(Size, Problem)> = [],
+  // The paragraphs that have the mark.
+  marked: List<Size> = [],
 }
 
 // `ending` is written after the drawn sentences.
@@ -120,6 +124,8 @@ pub fn Drawn.meant(self, ending: [Sentence] = []) -> Meant {
   meant.date_activities()
   meant.check_steps()
   meant.place_sentences()
+  marked = copy meant.marked
+  meant.problems.retain(((paragraph, told)) => not (told is :may_repeat and marked.has(paragraph)))
   meant.problems.sort_by(problem => problem.0)
   meant
 }
@@ -165,6 +171,11 @@ fn Meant.add(edit self, sentence: Sentence) {
   }
 
   paragraph = @margins.size - 1
+  if sentence.has_ok {
+    @text.add("[ok] ")
+    @marked.push(paragraph)
+  }
+
   var said = Said { paragraph, move: sentence.move, words: "", steps: @steps.size, day: none }
   if is_activity {
     said.words = if sentence.move is :activity(named) {
@@ -309,6 +320,11 @@ fn Meant.event_problem(self, event: Event) -> Problem? {
   } else {
     day == @departure or @departure < day <= @end
   })
+
+  // The mark excuses a place that's never reached, but not a day that's outside the trip.
+  if days.is_empty() and @marked.has(event.paragraph) {
+    return @event_problem(Event { ..event, place: none })
+  }
 
   name = event.place.map(town => copy town.text)
   nearest = days.min_by(day => ((day - event.day).abs(), -day)) else return :never_visited(try name)

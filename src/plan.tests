@@ -151,6 +151,7 @@ test "a heading comes just before the paragraph that follows it" (drawn: Drawn, 
   ) {
     expect page.cut_text("Onward").0.count(": ") == 0
   } else {
-    expect page.words().list().join(" ").contains("Onward {paragraphs[at].cut('.').0}")
+    opening = paragraphs[at].trim_prefix("[ok] ").cut('.').0
+    expect page.words().list().join(" ").contains("Onward {opening}")
   }
 }
