@@ -78,6 +78,14 @@ pub spec fn flag_events(found: [Flag], entries: [Entry], course: Course) -> Bool
   }
 }
 
+// Dropping doubts from the flags leaves each event rightly flagged.
+pub proof fn doubts_dont_matter(all: [Flag], kept: [Flag], entries: [Entry], course: Course) {
+  require flag_events(all, entries, course)
+  require every flag in kept { all.has(flag) }
+  require every flag in all { flag.problem.is_doubt() or kept.has(flag) }
+  claim flag_events(kept, entries, course)
+}
+
 pub fn flags(entries: [Entry], course: Course) -> List<Flag> {
   proved require every each in entries {
     each.date_problems.all(told => told.is_doubt())

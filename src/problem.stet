@@ -45,6 +45,13 @@ pub spec fn Problem.is_of_event(self) -> Bool { self is :missed_event(..) | :nev
 
 // Whether it's a guess about words that may be innocent, which [ok] dismisses.
 pub fn Problem.may_be_false_alarm(self) -> Bool {
+  // The mark never hides a date that may be wrong, or a private note that may be printed.
+  claim if result {
+    @is_doubt()
+      and self is not :dates_disagree(..) | :arrival_disagrees(..) | :wrong_weekday(..)
+      and self is not :no_departure(_) | :no_year(_) | :open_note
+  }
+
   match self {
     :vague_length(_) | :no_length | :uncounted_part(_) | :offer(_) | :may_repeat => true
     :uncounted_night(_) | :uncounted_route(_) | :no_capital(_) => true

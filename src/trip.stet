@@ -63,6 +63,13 @@ pub type Trip {
   // A step that isn't on a day that's named for it is flagged, with its real date.
   claim every check in @day_checks { check.is_told_in(@flags) }
 
+  // A paragraph with the mark [ok] has no false alarms. The claims above hold whatever is marked.
+  claim every flag in @flags {
+    @paragraphs.get(flag.paragraph) is some(paragraph)
+      and not (paragraph.is_ok
+        and (flag.problem.may_be_false_alarm() or flag.problem is :never_visited(_)))
+  }
+
   // Each paragraph's margin has the day and the place that the trip has reached.
   claim @margins.size == @paragraphs.size
   claim every number, paragraph in @paragraphs {
@@ -95,8 +102,11 @@ pub fn read(text: Str, today: Day) -> Trip {
   prove checks.flag_gaps(flags, dated)
   flags += day_flags
   prove checks.flag_gaps(flags, dated)
-  flags.retain(flag => not is_dismissed(flag, paragraphs))
+  spec raised = flags
+  dismiss_false_alarms(edit flags, paragraphs)
   flags.sort_by(flag => flag.paragraph)
+  prove every flag in flags { raised.has(flag) }
+  proof events.doubts_dont_matter(raised, flags, entries, events.course_of(entries, dated, steps))
   margins = margin.for_each(paragraphs, entries, dated)
   Trip {
     paragraphs,
@@ -111,8 +121,21 @@ pub fn read(text: Str, today: Day) -> Trip {
   }
 }
 
-fn is_dismissed(flag: Flag, paragraphs: [Paragraph]) -> Bool {
-  paragraphs[flag.paragraph].is_ok and flag.problem.may_be_false_alarm()
+fn dismiss_false_alarms(edit flags: List<Flag>, paragraphs: [Paragraph]) {
+  proved require every flag in flags { flag.paragraph < paragraphs.size }
+  claim every flag: Flag {
+    flags.has(flag)
+      == ((old flags).has(flag)
+        and not (paragraphs[flag.paragraph].is_ok and flag.problem.may_be_false_alarm()))
+  }
+
+  // No night without a bed is hidden.
+  claim every day: Day {
+    flags.count(flag => checks.is_gap_on(flag, day))
+      == (old flags).count(flag => checks.is_gap_on(flag, day))
+  }
+
+  flags.retain(flag => not (paragraphs[flag.paragraph].is_ok and flag.problem.may_be_false_alarm()))
 }
 
 // A booking that has one date starts on it, or ends on it if it's given by "until" or "arriving",
