@@ -49,7 +49,7 @@ pub fn Problem.may_be_false_alarm(self) -> Bool {
   claim if result {
     @is_doubt()
       and self is not :dates_disagree(..) | :arrival_disagrees(..) | :wrong_weekday(..)
-      and self is not :no_departure(_) | :no_year(_) | :open_note
+      and self is not :past_calendar | :no_departure(_) | :no_year(_) | :open_note
   }
 
   match self {
