@@ -55,3 +55,16 @@ test "$(grep -c '^Line' bookings.txt)" = 0
   yes "The next day, golf." | head -n 20000 | tr '\n' ' '
 } > golf.txt
 test "$("$PROGRAM" golf.txt --print plan | grep -c '^  The next day, golf.$')" = 20000
+
+# 10,000 paragraphs whose false alarms are dismissed, between 10,000 whose aren't.
+{
+  echo "Leave Madrid on 3 May 2027. Fly to Porto. Three nights in Porto."
+  yes "Ref 12-34-56. Hire a car for five days. Port in Gaia on 4 May. [ok]
+Ref 12-34-56. [ok by phone]" | head -n 20000
+} > marks.txt
+"$PROGRAM" marks.txt --print bookings > bookings.txt
+test "$(grep -c 'pinned$' bookings.txt)" = 10000
+test "$(grep -c '^Line' bookings.txt)" = 10000
+"$PROGRAM" marks.txt --print plan > plan.txt
+grep -q "a draft, with 10,000 problems" plan.txt
+test "$(cat plan.txt bookings.txt | grep -c -F '[ok')" = 0
