@@ -46,12 +46,27 @@ It reads English, and colors the words that it understood. Places need capitals.
 | Fly to Rome on Friday. On your last day, drive to Lisbon. | Steps that are checked, and not pinned |
 | Two nights to be arranged. | A gap, which stays flagged |
 | `# A heading` and `[a private note]` | Text that isn't read. Both documents leave private notes out |
+| `[ok]` | A private note that dismisses its paragraph's false alarms |
 
 ### Private notes
 
 - A note runs to the ] that pairs with its [, even on a later line, and may have pairs of its own. So a stray ] further down closes a [ that was left open, and hides all that's between.
 - One that's never closed hides only the rest of its line, and is flagged. Its later lines are read and printed. In "[markup [code] 40%", the first [ is never closed.
 - A line break inside a note doesn't end a sentence, so put the full stop before the note. A sentence that goes on after it is one paragraph, whose margin and line number are its first line's.
+
+### False alarms
+
+Put `[ok]` anywhere in a paragraph to say that its words are as you mean them, as in "Booking ref 12-34-56. [ok]". Its false alarms are then gone from the screen, the count, Ctrl-N and both documents, until you delete the mark. It changes no date, night or booking.
+
+| The mark | Flags |
+|-|-|
+| Dismisses | Words that aren't counted or pin nothing, a stay that may repeat the nights before it, a word that may need a capital, and an event in a place that the trip never reaches |
+| Leaves | Gaps, clashes, leaving from the wrong place, a missing journey, a named day or a weekday that doesn't fit, dates that disagree or run off the calendar, a departure with no day or year, and a [ that isn't closed |
+
+- The note says just "ok", in any case, with or without spaces around it. "[ok with the hotel]" and "[price [ok] by phone]" are ordinary notes. As any note does, it divides a word that it's put inside.
+- For the mark, lines that a note joins are one paragraph, even where each has its own margin.
+- It covers what you add to the paragraph later, too. "A few nights in Lisbon. [ok]" has no nights, and no flag.
+- "Port tasting in Gaia on 4 May. [ok]" may be on any day of the trip, wherever the traveler is. On a day outside the trip, it's flagged as a clash.
 
 ### A single night
 
@@ -152,6 +167,7 @@ The proofs begin once the text has been read as clauses, each with its kind, nig
 - Leaving from the wrong place is flagged exactly when the traveler is known to be somewhere else, and so is reaching a new place with no journey. Whether the words speak of leaving is only tested.
 - The visits to a place are just the days on which the traveler is there. An event is flagged exactly when it's on another day, with the days to the nearest visit, or as in a place that the trip never reaches. In a trip with no clash, the traveler is in a stay's place from check-in to checkout, and in no other on the days between.
 - Each of these flags is listed under its own paragraph.
+- A paragraph that has the mark [ok] has no false alarms, and dismissing them removes no other flag. All that's said here holds whatever is marked, with two exceptions in a marked paragraph. A stay that gives no length is left out with no flag. An event in a place that the trip never reaches is flagged exactly when it's outside the trip's days.
 
 **Days with no date**
 
@@ -172,10 +188,11 @@ That F5 and F6 change one stay by exactly one night is checked on every press, b
 ## What's only tested
 
 - **Reading prose:** lengths, dates, arrivals and places, which end of a step a date is for, and nights that are mentioned twice or only offered. It goes by rules of thumb, so look at the colors and the margin. The flags about wording, such as "a few nights", are only tested too.
-- **Named days:** reading them, whether one makes an activity or a check, that an activity with two different days is flagged, and that naming a day changes no step's dates or nights. So are the table of activities, and an activity's place in the plan.
+- **Named days:** reading them, whether one makes an activity or a check, that an activity with two different days is flagged, and that naming a day changes no step's dates or nights, except for a night's ride with no destination. So are the table of activities, and an activity's place in the plan.
 - **What's worked out beside the proofs:** the departure day, the year of a date that has none, the nights between two dates, where "home" is and where the trip sets out from, which place an event is in, and whether two spellings are one place.
 - **The last step to the reader:** writing a day as "Mon 3 May", the words of a flag, and drawing the screen. In the bookings, that's the names, the remarks, a flag's line number, the totals' wording and laying the rows out as tables. In the plan, it's which day the adviser's words and a clash go under, the checkout and arrival lines, and a night's lodging and its "2 of 3".
 - **Private notes:** where they end, that they aren't read, and that they reach neither document.
+- **The mark [ok]:** finding it and its paragraph, that it changes no date or booking, and that dismissed words lose their color.
 - **Editing and saving,** including the last look at the file on quitting.
 
-Drawn trips (src/drawn.tests) test the whole way from the prose to the flags, the margin on the screen, each day of the plan and each row of the bookings, against a plain model. They leave on any day from the year 1001 to 9998, last a few weeks, and have events, activities, checked steps, gaps, clashes, wrong places and pins at either end.
+Drawn trips (src/drawn.tests) test the whole way from the prose to the flags, the margin on the screen, each day of the plan and each row of the bookings, against a plain model. They leave on any day from the year 1001 to 9998, last a few weeks, and have events, activities, checked steps, gaps, clashes, wrong places, marks and pins at either end.
