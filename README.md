@@ -150,24 +150,31 @@ Where a date would pin a stay, a journey to somewhere or leaving a place, a name
 
 ## What's proved
 
-The proofs begin once the text has been read as clauses, each with its kind, nights, dates and names. They hold for any such clauses, and for the calls that return: nothing proves that the program never panics. Most are gathered under `Trip` in src/trip.stet.
+The proofs are about the trip as the program read it. Reading your words is only tested, so a misread sentence can still lose a night, count one twice or leave a booking unpinned, with no flag. REVIEWS.md has examples. Nor is it proved that the program never crashes.
+
+Below, a step is a stay, a journey, a gap that you wrote, or a leaving or an arrival. Most of the claims are under `Trip` in src/trip.stet.
 
 **Dates**
 
-- Each clause that's a step is in the schedule once, in the text's order, or else it's flagged as not counted. One with nights and no date is left out only if it would run past the year 9999. A step has the nights that it gives, unless those may be left to a date on which it arrives.
+- Each step is counted once, in the order written, or else it's flagged as not counted. One with nights and no date is left out only if it would run past the year 9999.
+- A step has the number of nights that it gives. For a journey with an arrival date and no number of nights, the count is only tested.
 - A step is on the first date that it gives, whatever comes before or after it. It starts on that date, or ends on it if it's an end, as in "until 8 May" and "landing on 8 May". It's on its other dates too, or else that's flagged. A step with no date starts when the one before it ends.
-- A date is given the day, the month and any year that are written.
+- A date keeps the day, the month and any year that are written. One that doesn't exist, such as 31 April, is passed over by all these rules.
 - Each night from the departure day to the end of the last step is counted exactly once, as a stay, an overnight journey or a gap, and the three totals add up. In a trip with no clash, every night that's booked is counted as that booking's.
-- Of two schedules with the same departure and pinned starts, lengthening a step moves each later one by as many days, up to the next pinned step, and no other step's start.
+- Lengthening a step moves each later one by as many days, up to the next pinned step. No other step starts on a new day. This leaves out lengthening a step that's pinned by its end, as in "until 8 May", which then starts earlier.
 
 **Flags**
 
 - A night with nowhere to sleep is in exactly one flagged gap, and any other night is in none.
 - A clash is flagged exactly when the trip has passed a step's pinned start, with the number of days. If two steps overlap, the clashes between them add up to at least the overlap.
 - Leaving from the wrong place is flagged exactly when the traveler is known to be somewhere else, and so is reaching a new place with no journey. Whether the words speak of leaving is only tested.
-- The visits to a place are just the days on which the traveler is there. An event is flagged exactly when it's on another day, with the days to the nearest visit, or as in a place that the trip never reaches. In a trip with no clash, the traveler is in a stay's place from check-in to checkout, and in no other on the days between.
+- An event is flagged exactly when the traveler isn't in its place that day. The flag says by how many days it's missed, or that the trip never goes there. In a trip with no clash, the traveler is in a stay's place from check-in to checkout, and in no other on the days between.
 - Each of these flags is listed under its own paragraph.
-- A paragraph that has the mark [ok] has no false alarms, and dismissing them removes no other flag. All that's said here holds whatever is marked, with two exceptions in a marked paragraph. A stay that gives no length is left out with no flag. An event in a place that the trip never reaches is flagged exactly when it's outside the trip's days.
+
+**The mark [ok]**
+
+- A marked paragraph has none of the flags that the mark [dismisses](#false-alarms), and no other flag is removed. It goes by the kind of flag, so it can hide one that was right, and leave one that's wrong.
+- The other proved rules hold whatever is marked, with two exceptions in a marked paragraph. A stay that gives no length is left out with no flag. An event in a place that the trip never reaches is flagged exactly when it's outside the trip's days.
 
 **Days with no date**
 
@@ -179,15 +186,15 @@ The proofs begin once the text has been read as clauses, each with its kind, nig
 - A paragraph's margin has the end of the last step so far, the place that the traveler is in by then, and a pin just when it has a pinned step or an event.
 - The bookings have a row for each stay and each journey, in order, with the step's first day, last day and nights. They end with a line for every flag.
 - The plan has each day of the trip once, in order and under its date. A day that has a night ends with it, as a stay in the step's place, a night on the way, or "Nowhere to sleep".
-- The editor's dates and flags are always those of the text that it keeps and saves.
+- The dates and flags beside the text are always those of the text that the editor holds. That the file and the other tabs keep up with it is only tested.
 
 ## What's checked as it runs
 
-That F5 and F6 change one stay by exactly one night is checked on every press, by reading the new text before it's kept. It's proved that a text which passes has the same kinds of clause and the same dates, and that only that stay's nights differ. That its names, notes and other words are kept, and that its "a" or "an" suits the new number, is only tested. That's only an article straight before the number.
+That F5 and F6 change one stay by exactly one night is checked on every press, by reading the new text before it's kept. It's proved that a text which passes has the same kinds of step and the same written dates, and that just one stay's nights differ. The rest is only tested: that it's the stay at the cursor, that names, notes and other words are kept, and that an "a" or "an" straight before the number suits it.
 
 ## What's only tested
 
-- **Reading prose:** lengths, dates, arrivals and places, which end of a step a date is for, and nights that are mentioned twice or only offered. It goes by rules of thumb, so look at the colors and the margin. The flags about wording, such as "a few nights", are only tested too.
+- **Reading prose:** lengths, dates, arrivals and places, which end of a step a date is for, and nights that are mentioned twice or only offered. It goes by rules of thumb, so look at the colors and the margin. The flags for wording such as "a few nights", a date that doesn't exist, a date's wrong weekday, and a departure with no day or year are only tested too.
 - **Named days:** reading them, whether one makes an activity or a check, that an activity with two different days is flagged, and that naming a day changes no step's dates or nights, except for a night's ride with no destination. So are the table of activities, and an activity's place in the plan.
 - **What's worked out beside the proofs:** the departure day, the year of a date that has none, the nights between two dates, where "home" is and where the trip sets out from, which place an event is in, and whether two spellings are one place.
 - **The last step to the reader:** writing a day as "Mon 3 May", the words of a flag, and drawing the screen. In the bookings, that's the names, the remarks, a flag's line number, the totals' wording and laying the rows out as tables. In the plan, it's which day the adviser's words and a clash go under, the checkout and arrival lines, and a night's lodging and its "2 of 3".
