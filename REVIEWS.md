@@ -86,3 +86,98 @@ README.md or NOTES.md gives each of these, so they aren't counted as bugs. I tri
 - **Steps that are missed, with no flag.** "Fly Porto - Rome" is no journey, "Stay at the Ritz" is no stay, and "Fly to Tokyo, arriving 09:05 JST +1" takes no night.
 - **Brackets.** If "[net 90" isn't closed, "commission 12%" on the next line reaches the customer, in a plan that says it's a draft. If a stray ] comes later, the stays and journeys between them vanish, with no flag.
 - **Files.** Ctrl-P replaces another customer's plan of the same name without asking. If the file was changed elsewhere and the terminal is then closed, what was typed since is lost.
+
+## 7 January 2027, a second review, at f0a94fa
+
+The code is the same as in the review above, so I looked where that one didn't. I printed about 400 more trips: nights that aren't booked yet, prices and small print, outings, cruises, journeys that aren't worded "to Lisbon", date ranges, the new year, and text from a word processor. In a terminal I tried F5 and F6 on 20 wordings, the editing keys, two editors on one file, signals, a closed terminal, a missing folder and a private file. No text was lost without warning, and nothing panicked. A paragraph of 40 KB, or a year mistyped as 9027, takes about 60 ms a key.
+
+The inputs follow the same two lines as above, and the bugs are numbered on from there. Bugs 10 to 17 give a wrong answer with no flag.
+
+### Bugs, worst first
+
+**10. Nights that are said to have no bed count as booked.**
+
+- Input: "Train to Lisbon. / Two nights in Lisbon, accommodation to be arranged."
+- Right: a flagged gap of two nights, since noticing these is what the program is for (SPEC.md, and rule 1). That's the answer with "hotel" in place of "accommodation".
+- Did: a stay in Lisbon from 6 to 8 May, **with no problems**. The plan isn't a draft.
+- The same if the comma is followed by "still to be arranged", "accommodation TBC", "not booked" or "no hotel yet". Also "Two nights in Lisbon to be booked." and "Two nights in Lisbon. Hotel to be arranged."
+
+**11. A second stay is lost if it doesn't repeat the word "nights".**
+
+- Input: "Train to Lisbon. / Two nights at the Ritz and three at the Avenida. / Fly home."
+- Right: five nights in Lisbon and home on 11 May, or a flag (rule 10). "And two in Sintra" is flagged.
+- Did: no stay at the Avenida, and home on **8 May, with no problems**.
+- The same for "Two nights in Lisbon, three in Sintra.", "Two nights in Lisbon, followed by three in Sintra." and "Two nights in Lisbon, then three more at the Avenida."
+
+**12. A price, a time of day or a number of guests is booked as nights.**
+
+- Input: "Fly home. / Price for 3 nights: £900."
+- Right: the trip has 3 nights, and ends on 6 May (rules 1 and 10).
+- Did: **6 nights, with no problems**. The plan has three of "Night in London" after the flight home. "Total: 3 nights." does the same, and "Insurance covers trips of up to 30 nights." adds 30.
+- Input: "Train to Lisbon. / Four nights at the Ritz. Dinner for two each night at Belcanto. / Fly home."
+- Right: home on 10 May. Did: two nights at "Lisbon, Belcanto", and home on **12 May, with no problems**.
+- In its place, "Dinner at 8 Friday night at Belcanto." adds **eight** nights, and "Fado starts at 9 every night at the Clube." adds **nine**. Neither is flagged.
+
+**13. A journey is lost, and the next hotel is put in the town that was left.**
+
+- Input: "Drive to Lisbon with an excursion to Fatima on the way. / Two nights at the Ritz. / Fly home."
+- Right: a journey to Lisbon, the Ritz in Lisbon, and a flight from there, or else a flag.
+- Did: no drive, a stay at "**Porto**, Ritz", and a flight "**Porto** to London", with no problems. A "Train from Porto to Vigo" straight after the drive isn't flagged (rule 5).
+- The hotel is in Porto too after "Your driver takes you to Lisbon.", "Take a taxi to Lisbon.", "Drive to the capital, Lisbon.", "Fly to the island of Madeira." and "Take the ferry for Tangier."
+- So it is in "Fly to A Coruña. / Two nights in A Coruña at the Finisterre.", which names the town twice.
+
+**14. An outing or a description moves the traveler for good.**
+
+- Input: "Drive to Braga for lunch and return in the evening. / Two nights at the Yeatman. / Fly home."
+- Right: the Yeatman is in Porto, and so is the flight. That's the answer for "Drive to Braga and back."
+- Did: a stay at "**Braga**, Yeatman", and a flight "**Braga** to London", with no problems. After the outing, a train from Porto is flagged and one from Braga isn't (rule 5).
+- "Drive to Braga, returning the same day." does the same. "Train to Lisbon, home to Belém Tower." puts the next hotel in "Belém Tower", and "Go to Mass at the cathedral." puts it in "Mass".
+- Input: "Train to Lisbon. / Two nights with a day trip by train to Sintra. / Fly home." Right: a stay in Lisbon. Did: **no stay to book**, and two nights traveling to Sintra, with no problems.
+
+**15. More bookings aren't pinned, as in bug 1, but by other wordings.**
+
+- Input: "Train to Lisbon. / Two nights at the Ritz, Friday 7 to Sunday 9 May. / Two nights at the Avenida."
+- Right: the Ritz from 7 to 9 May, after a flagged gap (rules 1 and 2). That's the answer for "Friday 7 May to Sunday 9 May".
+- Did: the Ritz from **6 to 8 May, with no problems**, and the range is a pinned activity. "May 7 through May 9" does the same.
+- Input: "Fly to Rome. Your flight is booked for 7 May. / Two nights in Rome." Right: it flies on 7 May, as it does with "The flight". Did: it flies on **6 May, with no problems**. Write 6 May and press F6 in Porto's stay: a clash is shown, but the flight moves to 7 May.
+- In Lisbon, "Two nights at the Ritz. Your room is booked from 7 May." and "Check in to the Ritz on 7 May and stay for two nights." check in on **6 May**, with no problems.
+
+**16. A night that's described on the way isn't counted.**
+
+- Input: "Fly through the night to Tokyo. / Two nights in Tokyo."
+- Right: one night traveling and Tokyo from 7 May, or a flag (rule 6).
+- Did: a journey by day, and Tokyo from **6 May, with no problems**.
+- The same for "Take the train to Madrid, traveling through the night." and "Night-time ferry to Plymouth."
+
+**17. A word processor's hyphens and line breaks lose nights.**
+
+- Input: "Train to Lisbon. / A three‑night stay in Lisbon. / Fly home.", with a non-breaking hyphen (U+2011), which looks like any other.
+- Right: three nights, or a flag (rule 10). Did: **no stay, with no problems**.
+- With that hyphen, "Twenty‑one nights in Lisbon" and "Two‑night ferry to Bilbao" are **one** night each, with no flag.
+- Input: paste "# Lisbon", "Train to Lisbon." and "Two nights in Lisbon." with soft line breaks (U+2028) between them.
+- Right: a heading, a journey and a stay, since the screen shows three lines. Did: **neither step is counted** or flagged, and the plan prints one line with "�" for each break.
+
+**18. The date of an occasion pins the stay or the flight.**
+
+- Input: "Fly to Rome for your sister's wedding on 8 May. / Three nights in Rome."
+- Right: it flies on 6 May, and the wedding is an event. That's the answer for "for the wedding on 8 May".
+- Did: the flight is pinned to **8 May**, after a flagged gap of two nights.
+- In Lisbon, "Two nights at the Ritz for your anniversary on 7 May." checks in on 7 May, after a gap.
+
+**19. An airline or a vehicle is taken for the place that's left.**
+
+- Input: "Fly British Airways to Rome. / Two nights in Rome."
+- Right: a journey from Porto to Rome, with no problems.
+- Did: a journey "**British Airways** to Rome", flagged as leaving from British Airways. [ok] doesn't dismiss that, so the plan stays a draft.
+- "Hydrofoil to Capri.", "Flights to Rome on 8 May.", "Proceed to Lisbon." and "Take the Alfa Pendular to Lisbon." leave from Hydrofoil, Flights, Proceed and Alfa Pendular.
+
+### For the owner to decide
+
+These follow from README.md or NOTES.md, so they aren't counted as bugs. I tried them, and each could hurt.
+
+- **"The next day" beside a journey is ignored, with no flag.** In "Train to Lisbon. / The next morning, fly to Rome.", both are on 6 May, and nobody notices that the night in Lisbon has no bed. Should it check the journey, as "on Friday" does?
+- **Stays and night journeys that are missed, with no flag.** "Stay at the Ritz until Sunday" has no nights. "Fly to Tokyo at 13:20, arriving at 09:05" takes none, so Tokyo is booked a day early.
+- **A named lodging hides a repeat.** After "Three nights in Lisbon at the Ritz", each day's "Overnight at the Ritz" adds a night. "Two nights at the Ritz or two nights at the Avenida" is four. Neither is flagged.
+- **A town is ignored without its "in".** "Two nights at the Ritz, Lisbon" and "Lisbon: two nights at the Ritz" are booked in Porto, so the missing journey isn't flagged.
+- **Words go under a day that they contradict.** After "Overnight train to Madrid.", the paragraph "Dinner is served on board at 8pm." is under the day of arrival. The heading "# Tue 4 May" and its prose are under Mon 3 May.
+- **An event on board always clashes.** After "Seven-night cruise to Barcelona.", "Gala dinner on 8 May." is a clash of 5 days, even with [ok]. "On Saturday" works.
