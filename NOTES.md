@@ -1,8 +1,7 @@
 # Notes
 
 ## Open questions
-- Which flags are false alarms? The ticket for [ok] gives examples, and no list. For now the mark dismisses each guess about wording, and no flag that says the trip doesn't add up, since rules 1, 2, 4, 5, 7, 11 and 12 need those. So "Deposit due on 1 March. [ok]" is still a clash, and "Shut on Sunday. [ok]" is still not in its stay. Should there be a way to say that such words aren't a booking?
-- Should [ok] dismiss words that may be real nights? The program can't tell "Three days in Lisbon" from "Hire a car for five days", or "Overnight train on Thursday" from "The night train museum". For now the mark is taken to say that they describe no night, so they're neither counted nor flagged.
+None.
 
 README.md gives the limits of the rules that were settled.
 
@@ -59,5 +58,6 @@ README.md gives the limits of the rules that were settled.
 - In the plan, a heading goes with the paragraph after it, unless it comes before the trip's first step. A paragraph of plain prose goes with the last arrival or check-in, even after an activity.
 - A private note that says just "ok" dismisses the false alarms under its own paragraph. They aren't shown, colored or counted anywhere, and Ctrl-N passes them by. For the mark, lines that a note joins are one paragraph.
 - A false alarm says that words aren't counted, pin nothing, may repeat nights or may need a capital, or that an event is in a place that the trip never reaches. Such an event still clashes if it's outside the trip's days.
+- The mark dismisses no flag that says the trip doesn't add up, so "Deposit due on 1 March. [ok]" is still a clash, and "Shut on Sunday. [ok]" is still not in its stay. Words that may be real nights, as in "Three days in Lisbon. [ok]", are taken to describe none, and are neither counted nor flagged.
 - A plan with problems says that it's a draft.
 - The text is saved within about half a second of a change, and on the way out. If the file was changed elsewhere, it's left alone until Ctrl-O says to overwrite it. On quitting after any change, even one that was undone, a missing file is saved again and a replaced one is left alone. Text that isn't in the file by then is printed to the terminal, and the exit code is 1.
