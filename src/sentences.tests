@@ -1829,3 +1829,42 @@ test "a name still ends at a date, a weekday, a small word or \"and\"" {
 test "a greeting that ends in \"You\" isn't a place that I leave" {
   expect after_porto(each("Thank You to Ann.", "Taking You to Lisbon.")) == after_porto("")
 }
+
+const to_lisbon = "Porto to Lisbon Thu 6 May Thu 6 May 0"
+
+fn in_lisbon(text: Str) -> Sheet { after_porto("Train to Lisbon.\n{text}\nFly home.") }
+
+// The flight home from Lisbon, on this day of May.
+fn home_on(day: Int) -> Text { "Lisbon to London {shown(day)} {shown(day)} 0" }
+
+fn gap(line: Int, first: Int, morning: Int) -> Text {
+  nights = (morning - first).with_noun("night", "nights")
+  "Line {line}: {nights} with nowhere to sleep, between {shown(first)} and {shown(morning)}."
+}
+
+test "nights whose accommodation isn't booked are a gap" {
+  rest = each(
+    ", accommodation to be arranged.",
+    ", accommodation to be arranged. [ok]",
+    ", still to be arranged.",
+    ", accommodation TBC.",
+    ", not booked.",
+    " with no hotel yet.",
+    " to be booked.",
+    ". The hotel is not yet booked.",
+  )
+  expect in_lisbon("Two nights in Lisbon{rest}") == Sheet {
+    totals: "5 nights: 3 in stays, 2 with nowhere to sleep",
+    rows: [to_lisbon, home_on(8)],
+    problems: [gap(4, 6, 8)],
+  }
+}
+
+test "a stay is booked though something else isn't" {
+  rest =
+    each(", transfers to be arranged.", " with dinner to be booked.", ". Dinner is not booked.")
+  expect in_lisbon("Two nights in Lisbon{rest}") == Sheet {
+    totals: "5 nights: 5 in stays",
+    rows: ["Lisbon Thu 6 May Sat 8 May 2", to_lisbon, home_on(8)],
+  }
+}
