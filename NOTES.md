@@ -21,6 +21,7 @@ README.md gives the limits of the rules that were settled.
 13. Naming a day never pins or moves a step, and never changes a count of nights. The exception is a night's ride with no destination, which its day makes an activity with no night: "Night cruise on Tuesday", and "Overnight train on Thursday", which is flagged as not counted.
 14. The mark [ok] changes no date, no count of nights, and no row of the bookings' tables.
 15. The customer never sees the mark.
+16. Nights that I say have no bed are flagged, and never listed as booked.
 
 ## Other rules
 - A step with no date starts when the one before it ends, so the steps after a pinned booking stay with it when an earlier stay grows.

@@ -44,7 +44,7 @@ It reads English, and colors the words that it understood. Places need capitals.
 | Opera on 13 May. Day trip to Tivoli on 14 May. | Events, for which the traveler has to be there |
 | On the second day, golf. Fado on Tuesday. The next day, a walk. | Activities, which move with their stay |
 | Fly to Rome on Friday. On your last day, drive to Lisbon. | Steps that are checked, and not pinned |
-| Two nights to be arranged. | A gap, which stays flagged |
+| Two nights to be arranged. Two nights in Rome, not booked. | A gap, which stays flagged |
 | `# A heading` and `[a private note]` | Text that isn't read. Both documents leave private notes out |
 | `[ok]` | A private note that dismisses its paragraph's false alarms |
 
@@ -67,6 +67,16 @@ Put `[ok]` anywhere in a paragraph to say that its words are as you mean them, a
 - For the mark, lines that a note joins are one paragraph, even where each has its own margin.
 - It covers what you add to the paragraph later, too. "A few nights in Lisbon. [ok]" has no nights, and no flag.
 - "Port tasting in Gaia on 4 May. [ok]" may be on any day of the trip, wherever the traveler is. On a day outside the trip, it's flagged as a clash.
+
+### Nights with no bed
+
+A stay is a gap if it says "to be arranged", "to be booked", "not booked", "not yet booked", "no hotel yet", "TBC" or "TBA". [ok] doesn't dismiss it.
+
+- The phrase is in the stay's own clause, which a "with" or an "including" ends. Or it follows in that sentence or the paragraph's next one, with no step between, in a clause that adds only "accommodation", "hotel", "room", "still", "with", "the" or "is". After a comma, the stay's own names and dates may come with it, as in "Two nights in Lisbon, hotel to be booked from 7 May".
+- Any other word leaves the stay booked, with no flag. That's right for "Dinner is not booked", and wrong for "Your hotel is not booked" and "Hotel and dinner to be booked". So do other wordings, such as "to be confirmed", and a phrase in an earlier sentence or a later paragraph.
+- A phrase by itself is taken to be about the last stay, even in "Two nights in Lisbon. Opera on 7 May, TBC", so write "Opera TBC on 7 May". Before a colon and a step, it's about that step: "Not booked: two nights in Lisbon".
+- "Arranged", "unbooked", "TBC" and "TBA" make a gap anywhere among a stay's own words, even in "Two more nights with dinner TBC".
+- A name ends where a phrase begins, so "Fly to Rome TBC" goes to Rome.
 
 ### A single night
 

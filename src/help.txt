@@ -12,6 +12,7 @@ Catch the ferry at Vigo to Cork.         A journey, and where it's boarded
 3 nights Faro. A week on Crete.          Stays, in short
 Day trip to Sintra.                      There and back
 Two nights to be arranged.               A gap, which stays flagged
+Two nights in Rome, not booked.          The same, or "hotel TBC"
 
 # Pins, which the margin marks with *
 Fly to Rome on 12 May.                   A journey that never moves

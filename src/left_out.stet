@@ -47,11 +47,7 @@ fn leave_out_offers(line: [Token], edit pieces: [Piece]) {
 fn offered_length(line: [Token], pieces: [Piece], stay: Piece) -> Size? {
   if not stay.clause.says_more { return none }
   length = try length_of_stay(line, stay)
-
-  // A piece may take in an aside, as in "two more nights, so you can swim, from 6 May".
-  rest = rest_of_clause(line, pieces, stay, length).filter(at => line[at].word != "(")
-  end = rest.find_where(at => tokens.is_divider(line[at].word)) else rest.size
-  own = start_of_clause(line, pieces, stay, length) + rest[..end]
+  own = start_of_clause(line, pieces, stay, length) + up_to_divider(line, pieces, stay, length)
   if own.any(at => makes_an_offer(line, at, stay)) { length } else { none }
 }
 
@@ -118,6 +114,13 @@ fn rest_of_clause(line: [Token], pieces: [Piece], stay: Piece, length: Size) -> 
   }
 
   found
+}
+
+// The same, without any aside that the piece takes in, as in "two more nights, so you can swim,
+// from 6 May".
+fn up_to_divider(line: [Token], pieces: [Piece], stay: Piece, length: Size) -> List<Size> {
+  rest = rest_of_clause(line, pieces, stay, length).filter(at => line[at].word != "(")
+  rest[..rest.find_where(at => tokens.is_divider(line[at].word)) else rest.size]
 }
 
 // Whether the token at this position is a divider, or is in a step.

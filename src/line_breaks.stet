@@ -44,10 +44,11 @@ fn add_lines(edit found: List<Paragraph>, lines: Str, offset: Size) {
 }
 
 // Whether the words after a note have to be read with those before it, or the note could change a
-// date. "Booked for 12 May." goes with the sentence before it.
+// date or hide a gap. "Booked for 12 May." and "Hotel TBC." go with the sentence before them.
 fn reads_on(before: [Word], after: [Word]) -> Bool {
   last = before.last() else return false
   end = after.find_where(word => tokens.ends_sentence(word.lower)) else after.size
   not after.is_empty() and not tokens.ends_sentence(last.lower)
     or after[..end].any(word => clause.booking_words.has(word.lower))
+    or any at in 0..end { tokens.after_no_bed(after, at) is not none }
 }

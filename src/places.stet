@@ -199,6 +199,7 @@ fn name_opening(line: [Word]) -> (Size, Size)? {
   if words.at(line, first) == "the" { first += 1 }
 
   if first >= line.size or not tokens.is_name_word(line, first) { return none }
+  if tokens.after_no_bed(line, first) is not none { return none }
 
   end = tokens.end_of_name(line, first)
   var limit = first

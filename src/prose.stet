@@ -1,8 +1,9 @@
 // Reads a paragraph: cuts it into clauses, joins each detail to the clause that it belongs to, and
 // gives every clause its share of the text.
-part left_out
+part left_out, no_bed
 
 import ./clause { Clause, Dated, has_any }
+import ./entry { bed_of }
 import ./places
 import ./tokens { Token, has_name_after, word_at }
 import ./words { without_notes }
@@ -39,6 +40,7 @@ pub fn passages(paragraph: Str, line: [Token]) -> List<Passage> {
   if not parts.is_empty() { pieces = pieces_of(paragraph, blanked(line, parts)) }
   leave_out_parts(blanked(line, brackets), edit pieces)
   leave_out_offers(line, edit pieces)
+  open_gaps(paragraph, line, edit pieces)
   for span in parts { pieces += pieces_of_parts(paragraph, line, span) }
   pieces.sort_by(piece => piece.first)
   share_out(paragraph, line, pieces)

@@ -64,7 +64,7 @@ pub fn of_step(said: Clause, near: Day, edit problems: List<Problem>) -> Timing?
   days = resolve(said.dates, near, edit problems)
   length = nights_until_arrival(said, near)
     else said.nights
-    else if said.kind is :stay { nights_between(days) } else { 0 }
+    else if said.kind is :stay | :unbooked { nights_between(days) } else { 0 }
   nights = length else {
     problems.push(:no_length)
     return none
