@@ -1943,3 +1943,58 @@ test "each way to say that there's no bed works with each way to write a stay" {
     check_beds([Lodged { stay, remark, phrase, has_ok: false }])
   }
 }
+
+fn activities_in(text: Str) -> Size { trip.read(opening + text, today).activities.size }
+
+test "a stay is pinned by its \"from\", though other words come between" {
+  stay = each(
+    "Two nights in Lisbon with breakfast, booked from 7 May.",
+    "Two nights bed and breakfast in Lisbon from 7 May.",
+    "Two nights in Lisbon, commencing 7 May.",
+  )
+  expect activities_in("Train to Lisbon.\n{stay}") == 0
+  expect in_lisbon(stay) == Sheet {
+    totals: "6 nights: 5 in stays, 1 with nowhere to sleep",
+    rows: ["Lisbon Fri 7 May Sun 9 May 2 pinned", to_lisbon, home_on(9)],
+    problems: [gap(4, 6, 7)],
+  }
+
+  text = "{opening}Train to Lisbon.\n{stay.replace("7", "6")}\nFly home."
+  var editor = App.new(text, today)
+  _ = editor.handle(:key(:home, :ctrl), 200, 24)
+  _ = editor.handle(:key(:down, :plain), 200, 24)
+  editor.stretch(1)
+  longer = sheet_of(editor.text)
+  expect sheet_of(text).problems == [] and longer.rows[0] == "Lisbon Thu 6 May Sat 8 May 2 pinned"
+  expect longer.problems is [told] and told.starts_with("Line 4: Clash of 1 day")
+}
+
+fn unpinned_journey(line: Int, date: Str) -> Text {
+  "Line {line}: \"{date}\" doesn't pin the journey. To pin it, put the date straight after the place, as in \"fly to Rome on {date}\"."
+}
+
+fn unpinned_stay(line: Int, date: Str) -> Text {
+  "Line {line}: \"{date}\" doesn't pin the stay. To pin it, say \"from\" after the stay, as in \"two nights in Rome from {date}\"."
+}
+
+test "I'm told of a date that doesn't pin the booking beside it" {
+  flight = each("Fly to Paris, France on 7 May.", "Fly to Paris with Ann and Bob on 7 May.")
+  loose = after_porto("Fly to Paris.\nThree nights in Paris.")
+  expect after_porto("{flight}\nThree nights in Paris.")
+    == Sheet { ..loose, problems: [unpinned_journey(3, "7 May")] }
+  expect after_porto("{flight} [ok]\nThree nights in Paris.") == loose
+  expect in_lisbon("Two nights at the Ritz, moved to 7 May.")
+    == Sheet { ..in_lisbon("Two nights at the Ritz."), problems: [unpinned_stay(4, "7 May")] }
+}
+
+test "a date that's plainly something else's pins nothing, and raises no doubt" {
+  text = each(
+    "Fly to Paris for the wedding on 8 May.\nThree nights in Paris.",
+    "Train to Lisbon.\nTwo nights in Lisbon, with a car from 7 May.",
+    "Train to Lisbon.\nTwo nights in Lisbon. Opera on 7 May.",
+    "Opera on 5 May, then train to Lisbon.",
+  )
+  found = after_porto(text)
+  expect found.problems == [] and not found.rows.any(row => row.contains("pinned"))
+  expect activities_in(text) == 1
+}
