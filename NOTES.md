@@ -34,6 +34,7 @@ README.md gives the limits of the rules that were settled.
 - A date in a part of a stay that isn't counted is an event, and doesn't pin the stay. One that comes after the parts' bracket does, and so does one that opens it, as in "(6-10 May: two nights at the Ritz".
 - Extra nights that "can be arranged" are an offer, and not a gap. A date in an offer is an event.
 - Any other date is an event. It takes no night and moves nothing. It's in the place that it names after "in", or else where the trip has got to in the text, and it clashes if the traveler isn't there that day.
+- An event's date in the sentence of a stay, a gap or a journey that has no date pins a stay before it, if it's straight after "from" or "commencing". Otherwise it's flagged as not pinning the booking, unless it doesn't exist, or it opens the sentence and pins a journey. If a sentence has several such bookings, the flag names the last before the date.
 - For an event, the traveler is in a place from the day that they get there to the day that they leave it, and in the place that they first leave from the departure day on. An event halfway between two visits is measured against the later.
 - A day can be named without a date: counted ("on the second day", "your last evening"), by its weekday ("on Tuesday"), or as "the next day". It makes an activity, which goes under that day of its stay in the plan, or is flagged if there's no such stay or day.
 - Where a date would pin a stay, a journey to somewhere or leaving a place, a named day only checks it. A step that's on another day is flagged once, with its real date.

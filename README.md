@@ -110,6 +110,22 @@ A stay is a gap if it says "to be arranged", "to be booked", "not booked", "not 
 - A date with no year is within half a year of the departure. On a trip that leaves on 3 May, "3 December" is the December before, and is flagged as a clash, so a long trip needs its years written.
 - A step that a pinned booking has overtaken keeps its date, and the traveler counts as there on that day. So the clash is flagged, but an event there on that day isn't, until the clash is settled.
 
+### Dates beside a booking
+
+Words between a booking and its date can make the date an event. If a stay or a journey in that sentence has no date, then:
+
+| Write | And the date |
+|-|-|
+| Two nights in Lisbon with breakfast, booked from 7 May. Two nights in Lisbon, commencing 7 May. | Pins the stay, since it's after the stay and straight after "from" or "commencing" |
+| Fly to Paris, France on 7 May. Two nights at the Ritz, moved to 7 May. Opera on 5 May, train to Lisbon. | Is still an event, and is flagged as not pinning the booking |
+| Fly to Paris for the wedding on 8 May. Two nights in Lisbon, with a car from 7 May. | Is only an event, since its clause begins with "with", "for" or "including" |
+| Opera on 5 May, then train to Lisbon. | Is only an event, since a "then" comes between. So is a date in a stay's parts or in an offer |
+
+- "From" pins the last stay before it, whatever the words between. So "Two nights in Lisbon and golf from 7 May" pins the stay, and the golf needs its own sentence. A stay that names no place or lodging takes the place that's named with the date.
+- A true event is flagged too, as in "Two nights in Lisbon, opera on 7 May". Give it its own sentence, or mark it [ok].
+- A date in another sentence raises no flag, so "Fly to Rome. Your flight is booked for 7 May" isn't pinned. Nor is "Fly to Rome, with Ann on 7 May".
+- A stay's colon, bracket or "including" holds parts from its first length or count on, so the date in "Two nights in Lisbon (moved to 7 May)" is flagged.
+
 ### Days with no date
 
 | Write | For |

@@ -229,7 +229,7 @@ fn is_night_ride(line: [Token]) -> Bool {
   line[..end].any(token => is_travel_word(token.word)) and is_overnight(line[..end])
 }
 
-fn read_dates(paragraph: Str, line: [Token], kind: Kind) -> List<Dated> {
+pub fn read_dates(paragraph: Str, line: [Token], kind: Kind) -> List<Dated> {
   var found = List<Dated>(), is_end = false
   for at, token in line {
     if is_end_cue(token.word, kind) { is_end = true }

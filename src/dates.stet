@@ -176,6 +176,9 @@ pub fn Written.upcoming(self, today: Day) -> Day? {
   [this_year, this_year + 1].filter_map(year => @in_year(year)).first_where(day => day >= today)
 }
 
+// With no year, it's tried in a leap year.
+pub fn Written.may_exist(self) -> Bool { @in_year(@year else 2000) is not none }
+
 pub fn Written.has_wrong_weekday(self, day: Day) -> Bool {
   @weekday is some(weekday) and weekday != Date.from_day_number(day).weekday()
 }

@@ -8,14 +8,19 @@ type Span { first: Size, next: Size }
 const offer_words = ["cost", "costs", "can", "could", "might"]
 
 // In "four nights in Lisbon: two nights at the Ritz and two nights at the Avenida", the later
-// lengths are parts of the first.
-fn leave_out_parts(line: [Token], edit pieces: [Piece]) {
-  var has_whole = false, is_in_parts = false, first = 0
+// lengths are parts of the first. Returns what follows each such colon or "including".
+fn leave_out_parts(line: [Token], edit pieces: [Piece]) -> List<Span> {
+  var has_whole = false, is_in_parts = false, first = 0, lists = List<Span>()
   for edit piece in pieces {
-    for token in line[first..piece.next] {
+    for at in first..piece.next {
+      token = line[at]
       if ends_parts(token) {
         (has_whole, is_in_parts) = (false, false)
       } else if token.word is ":" | "including" {
+        if has_whole and not is_in_parts {
+          lists.push(Span { first: at + 1, next: end_of_parts(line, at) })
+        }
+
         is_in_parts = has_whole
       } else if token.kind is :nights(_) and is_in_parts {
         piece.leave_out(token, :part)
@@ -26,6 +31,33 @@ fn leave_out_parts(line: [Token], edit pieces: [Piece]) {
 
     first = piece.next
   }
+
+  lists
+}
+
+fn end_of_parts(line: [Token], open: Size) -> Size {
+  open + (line[open..].find_where(token => ends_parts(token)) else line.size - open)
+}
+
+// What follows a stay's colon, bracket or "including" has parts from its first length or count on.
+// There are none in "including breakfast, and three at the Avenida".
+fn from_first_part(line: [Token], list: Span) -> Span? {
+  var takes_counts = line[list.first - 1].word != "including"
+  for at in list.first..list.next {
+    takes_counts = takes_counts or line[at].word == ":"
+    is_count = (takes_counts or at == list.first) and after_count(line, at) is not none
+    if is_count or line[at].kind is :nights(_) { return Span { first: at, next: list.next } }
+  }
+
+  none
+}
+
+// The position after the number that begins here, if it's that of "three more at the Avenida".
+fn after_count(line: [Token], at: Size) -> Size? {
+  lead = at + try line[at..].first_items(6).find_where(token => token.word is "at" | "in")
+  name = try line.get(if word_at(line, lead + 1) == "the" { lead + 2 } else { lead + 1 })
+  next = if lead > at and line[lead - 1].word == "more" { lead - 1 } else { lead }
+  if name.kind is :name and lengths.is_count(line[at..next]) { next } else { none }
 }
 
 fn ends_parts(token: Token) -> Bool { token.word == "then" or tokens.ends_sentence(token.word) }
@@ -138,7 +170,7 @@ fn end_of_bracket(line: [Token], open: Size) -> Size {
     if depth == 0 { return at }
   }
 
-  open + (line[open..].find_where(token => ends_parts(token)) else line.size - open)
+  end_of_parts(line, open)
 }
 
 // It's none if the bracket has no length. Details that open it stay with the whole stay, as the

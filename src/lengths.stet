@@ -1,6 +1,6 @@
 // Reads how long something lasts: three nights, 2 more nights, a week, overnight in.
 import ./dates
-import ./tokens
+import ./tokens { Token }
 import ./words { Word }
 
 // `nights` is none if the words don't give one number of nights, as "a few days" doesn't. `next` is
@@ -83,6 +83,20 @@ pub fn read(line: [Word], at: Size) -> Found? {
   is_elliptic = before is "and" | "then" and words.at(line, next) == "in"
   if is_elliptic { return Found { nights: none, next } }  // As in "and two in Lisbon".
   with_unit(line, at, count, next) else doubtful(line, at, next)
+}
+
+// Whether these are a count and nothing else, as "three" and "2-3" are, and "7.30" isn't.
+pub fn is_count(run: [Token]) -> Bool {
+  if run.is_empty() or run.any(token => token.kind is not :word) { return false }
+  line = run.map(token => Word {
+    lower: token.word,
+    start: token.start,
+    end: token.end,
+    is_capital: token.is_capital,
+    is_hyphenated: false,
+  })
+
+  quantity(line, 0)?.1 == line.size and not dates.is_time_of_day(line[0].lower)
 }
 
 // Rewrites a length that `read` has found, in the same style: "Three quiet nights" may become "Four

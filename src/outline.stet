@@ -83,7 +83,43 @@ fn join_sentences(edit paragraphs: [Paragraph], lines: [List<Token>]) -> List<Fl
   parts = arrivals.parts_of(paragraphs, lines)
   arrivals.join(edit paragraphs, parts)
   remarks.drop_repeated_leavings(edit paragraphs, parts)
-  remarks.uncounted_nights(paragraphs, parts)
+  var flags = remarks.uncounted_nights(paragraphs, parts)
+  for number, paragraph in paragraphs {
+    for stage in paragraph.passages.chunks_by(passage => passage.stage) {
+      problem.flag_all(edit flags, number, loose_dates_in(stage))
+    }
+  }
+
+  flags
+}
+
+// An event's date is flagged beside a booking that has none, even now that arrivals are settled.
+fn loose_dates_in(stage: [Passage]) -> List<Problem> {
+  claim every doubt in result { doubt.is_doubt() }
+
+  var nearest = stage.find_where(passage => is_undated_booking(passage)) else return []
+  var found = List<Problem>()
+  for at, passage in stage {
+    if is_undated_booking(passage) { nearest = at }
+    if passage.clause?.kind is not some(:other | :outing) { continue }
+    for text in passage.loose_dates {
+      // In "on 6 May, pack and fly to Rome for two nights", the date does pin a booking.
+      is_passed_on = stage.get(at + 1)?.clause is some(next)
+        and next.kind is :journey
+        and next.dates.any(dated => dated.text == text)
+      if not is_passed_on {
+        found.push(:loose_date(text, stage[nearest].clause?.kind == :journey))
+      }
+    }
+  }
+
+  found
+}
+
+fn is_undated_booking(passage: Passage) -> Bool {
+  passage.clause is some(said)
+    and said.kind is :stay | :unbooked | :journey
+    and said.dates.is_empty()
 }
 
 // The mark may come before its #, or else the mark would make a stay of "# Two weeks in Spain".

@@ -26,6 +26,7 @@ pub type Problem =
   | uncounted_night(text: Text)
   | uncounted_route(text: Text)
   | unclear_date(text: Text)
+  | loose_date(text: Text, is_journey: Bool)
   | no_capital(word: Text)
   | open_note
 
@@ -55,7 +56,7 @@ pub fn Problem.may_be_false_alarm(self) -> Bool {
   match self {
     :vague_length(_) | :no_length | :uncounted_part(_) | :offer(_) | :may_repeat => true
     :uncounted_night(_) | :uncounted_route(_) | :no_capital(_) => true
-    :unclear_date(_) | :no_such_date(_) => true
+    :unclear_date(_) | :no_such_date(_) | :loose_date(..) => true
 
     // With [ok], events doesn't raise this, and checks the day against the whole trip instead.
     :never_visited(_) => false
@@ -115,6 +116,8 @@ pub fn Problem.message(self, departure: Day) -> Text {
       "\"{text}\" isn't counted. A journey needs \"to\", as in \"fly from Lisbon to Rome\"."
     :unclear_date(text) =>
       "\"{text}\" pins nothing. Write the day's number and the month's name, as in 12 May."
+    :loose_date(text, true) => "\"{text}\" doesn't pin the journey. To pin it, put the date straight after the place, as in \"fly to Rome on {text}\"."
+    :loose_date(text, false) => "\"{text}\" doesn't pin the stay. To pin its check-in, say \"from\", as in \"two nights in Rome from {text}\"."
     :no_capital(word) => "If \"{word}\" is a place, give it a capital."
     :open_note => "This [ isn't closed, so the rest of its line is private, and isn't read. Later lines aren't private."
   }

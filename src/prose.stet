@@ -1,16 +1,26 @@
 // Reads a paragraph: cuts it into clauses, joins each detail to the clause that it belongs to, and
 // gives every clause its share of the text.
-part left_out, no_bed
+part left_out, loose_dates, no_bed
 
 import ./clause { Clause, Dated, has_any }
 import ./entry { bed_of }
+import ./lengths
 import ./places
 import ./tokens { Token, has_name_after, word_at }
 import ./words { without_notes }
 
 // A part of the paragraph, in bytes. The passages are in order, and one with no clause is only
 // prose.
-pub data Passage { start: Size, end: Size, clause: Clause?, marks: List<Mark> = [] }
+pub data Passage {
+  start: Size,
+  end: Size,
+  clause: Clause?,
+  marks: List<Mark> = [],
+  // Clauses are in the same stage if they're in one sentence, with no "then" between them.
+  stage: Size = 0,
+  // An event's dates, as they were typed, that could have been meant for a booking in its stage.
+  loose_dates: List<Text> = [],
+}
 
 // Words whose tokens don't show what was made of them: that they were understood, or why they
 // aren't counted. These are bytes of the paragraph.
@@ -29,7 +39,15 @@ pub fn Passage.mark_of(self, token: Token) -> Mark? {
 type Divider = sentence | conjunction | comma | implied
 
 // A run of tokens, by their positions.
-type Piece { first: Size, next: Size, divider: Divider, clause: Clause, marks: List<Mark> = [] }
+type Piece {
+  first: Size,
+  next: Size,
+  divider: Divider,
+  clause: Clause,
+  marks: List<Mark> = [],
+  stage: Size = 0,
+  loose_dates: List<Text> = [],
+}
 
 pub fn passages(paragraph: Str, line: [Token]) -> List<Passage> {
   var pieces = pieces_of(paragraph, line)
@@ -38,11 +56,15 @@ pub fn passages(paragraph: Str, line: [Token]) -> List<Passage> {
 
   // A place or a date that follows a bracket is the whole stay's, and not its last part's.
   if not parts.is_empty() { pieces = pieces_of(paragraph, blanked(line, parts)) }
-  leave_out_parts(blanked(line, brackets), edit pieces)
+  lists = leave_out_parts(blanked(line, brackets), edit pieces)
   leave_out_offers(line, edit pieces)
   open_gaps(paragraph, line, edit pieces)
   for span in parts { pieces += pieces_of_parts(paragraph, line, span) }
   pieces.sort_by(piece => piece.first)
+
+  outside =
+    blanked(line, parts + (brackets + lists).filter_map(span => from_first_part(line, span)))
+  settle_loose_dates(paragraph, outside, edit pieces)
   share_out(paragraph, line, pieces)
 }
 
@@ -179,8 +201,11 @@ fn owner_of(paragraph: Str, line: [Token], earlier: [Piece], piece: Piece) -> Si
 fn is_aside(line: [Token], piece: Piece) -> Bool {
   piece.divider is :comma
     and says_nothing(piece.clause)
-    and not line[piece.first].word is "with" | "for" | "including"
+    and not begins_own_subject(line[piece.first].word)
 }
+
+// A clause that begins with one of these may have a date of its own.
+fn begins_own_subject(word: Str) -> Bool { word is "with" | "for" | "including" }
 
 fn says_nothing(said: Clause) -> Bool { said.kind is :other and said.dates.is_empty() }
 
@@ -327,7 +352,10 @@ fn share_out(paragraph: Str, line: [Token], pieces: [Piece]) -> List<Passage> {
     var start = 0
     if edit found.last() is some(last) {
       if piece.divider is not :sentence and (said is none or last.clause is none) {
-        last.clause = last.clause.take() else said
+        if said is not none {
+          (last.clause, last.stage, last.loose_dates) = (said, piece.stage, piece.loose_dates)
+        }
+
         last.marks += piece.marks
         continue
       }
@@ -336,7 +364,14 @@ fn share_out(paragraph: Str, line: [Token], pieces: [Piece]) -> List<Passage> {
       last.end = start
     }
 
-    found.push(Passage { start, end: paragraph.size, clause: said, marks: piece.marks })
+    found.push(Passage {
+      start,
+      end: paragraph.size,
+      clause: said,
+      marks: piece.marks,
+      stage: piece.stage,
+      loose_dates: piece.loose_dates,
+    })
   }
 
   found

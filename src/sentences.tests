@@ -1974,7 +1974,7 @@ fn unpinned_journey(line: Int, date: Str) -> Text {
 }
 
 fn unpinned_stay(line: Int, date: Str) -> Text {
-  "Line {line}: \"{date}\" doesn't pin the stay. To pin it, say \"from\" after the stay, as in \"two nights in Rome from {date}\"."
+  "Line {line}: \"{date}\" doesn't pin the stay. To pin its check-in, say \"from\", as in \"two nights in Rome from {date}\"."
 }
 
 test "I'm told of a date that doesn't pin the booking beside it" {
@@ -2051,7 +2051,7 @@ test "a date that comes before its booking isn't ignored in silence" {
 test "a \"from\" pins a stay as it would with no words between" {
   stay = each("Two nights at the Ritz", "Two more nights, not booked")
   date = each("7 May", "7-9 May", "7 May until 10 May", "31 April", "Thursday", "Friday")
-  expect after_porto("{stay} with breakfast, booked from {date}.")
+  expect after_porto("{stay}, with breakfast, booked from {date}.")
     == after_porto("{stay}, from {date}.")
 }
 
