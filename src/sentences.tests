@@ -2090,3 +2090,26 @@ test "a date that belongs elsewhere neither pins a booking nor raises a doubt ab
 test "a counted day after \"from\" is still an activity" {
   expect activities_in("Two nights at the Ritz and golf from your second day.") == 1
 }
+
+fn no_unit(line: Int, count: Str) -> Text {
+  "Line {line}: \"{count}\" isn't counted. Say how many nights, as in \"three nights\"."
+}
+
+test "a second stay that doesn't say \"nights\" is flagged" {
+  rest = each(
+    " and three at the Avenida.",
+    ", three in Sintra.",
+    ", followed by three in Sintra.",
+    ", then three more at the Avenida.",
+  )
+  expect in_lisbon("Two nights at the Ritz{rest}") == Sheet {
+    totals: "5 nights: 5 in stays",
+    rows: ["Lisbon, Ritz Thu 6 May Sat 8 May 2", to_lisbon, home_on(8)],
+    problems: [no_unit(4, "three")],
+  }
+}
+
+test "other numbers after a stay raise no doubt" {
+  rest = each(", one in a suite.", ", with dinner for two at Belcanto.")
+  expect in_lisbon("Two nights at the Ritz{rest}") == in_lisbon("Two nights at the Ritz.")
+}
