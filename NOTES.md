@@ -15,7 +15,7 @@ README.md gives the limits of the rules that were settled.
 7. A journey that says where I board is flagged if I'm not there.
 8. What I typed is never lost without my being told.
 9. F5 and F6 change a stay by exactly one night, however I worded it, or say why they can't.
-10. Every night that I describe is counted exactly once.
+10. Every night that I describe is counted exactly once, or I'm told.
 11. The customer never sees a private note, and a note never changes a date.
 12. An activity is on the day of its stay that I named, however that stay moves or changes, or else I'm told.
 13. Naming a day never pins or moves a step, and never changes a count of nights. The exception is a night's ride with no destination, which its day makes an activity with no night: "Night cruise on Tuesday", and "Overnight train on Thursday", which is flagged as not counted.

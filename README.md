@@ -154,6 +154,13 @@ Where a date would pin a stay, a journey to somewhere or leaving a place, a name
 - A round bracket that opens in a stay's own clause, after its length, holds parts too: "Four nights in Lisbon (two nights at the Ritz, then two nights at the Avenida)". They end where it closes on that line, and one that isn't closed works as a colon does. Any other bracket's nights count, as in "Two nights in Lisbon, then drive to Faro (three nights)". A comma ends the stay's clause unless only its names and dates follow, so after "Four nights in Lisbon, half board" the parts are counted again, with no flag.
 - "Your three nights include breakfast" counts, but is flagged as perhaps repeating the nights before it. So is any stay that follows another in the same place with no journey or gap between, unless it has its own lodging or date, or says "more", "another" or "extra".
 
+### A second stay with no "nights"
+
+- In "Two nights at the Ritz and three at the Avenida", the "three" isn't counted, and is flagged, so write "three nights". Such a count follows a stay in its sentence, outside its parts, straight after a comma, "and", "then" or "followed by". It comes before "at" or "in" and a name, with or without "more".
+- It's flagged even if it counts something else, as in "Two nights in Lisbon, with two dinners here and one at Belcanto", which needs [ok].
+- Any other count is lost with no flag: "; three at the Avenida", "plus three at the Avenida", "and three on Madeira", "and three at the lovely Avenida", or "Three at the Avenida" in a sentence of its own.
+- After a stay's colon or in its bracket, a count is a part of the stay, and isn't flagged. After "including", that takes a count straight away or a length before it.
+
 ### Nights that are only offered
 
 - A stay that says "another", "extra" or "more" is only an offer if its own clause says "cost", "costs", "can", "could", "might" or "on request": "An extra night at the Yeatman costs £180". It isn't counted, and is flagged.

@@ -150,6 +150,7 @@ fn doubt_about(text: Str, mark: Mark) -> Problem? {
     :part => :uncounted_part(mark.text(text))
     :offer => :offer(mark.text(text))
     :route => :uncounted_route(mark.text(text))
+    :count => :vague_length(mark.text(text))
   }
 }
 

@@ -26,7 +26,7 @@ pub data Passage {
 // aren't counted. These are bytes of the paragraph.
 pub data Mark { start: Size, end: Size, uncounted: Uncounted? = none }
 
-pub type Uncounted = part | offer | route
+pub type Uncounted = part | offer | route | count
 
 pub fn Mark.text(self, paragraph: Str) -> Text { without_notes(paragraph[@start..@end]) }
 
@@ -65,6 +65,7 @@ pub fn passages(paragraph: Str, line: [Token]) -> List<Passage> {
   outside =
     blanked(line, parts + (brackets + lists).filter_map(span => from_first_part(line, span)))
   settle_loose_dates(paragraph, outside, edit pieces)
+  mark_counts(outside, edit pieces)
   share_out(paragraph, line, pieces)
 }
 
@@ -218,6 +219,9 @@ fn belong_together(line: [Token], before: Piece, after: Piece) -> Bool {
   words = line[after.first..after.next]
   is_stay = before.clause.kind is :stay | :unbooked
   if is_stay and has_any(words, tokens.vehicles) { return false }
+
+  // In "two nights at the Ritz, 3 in Sintra", the Ritz isn't in Sintra.
+  if is_stay and after_further_count(line, after.first) is not none { return false }
 
   has_date = not after.clause.dates.is_empty()
   match after.divider {
