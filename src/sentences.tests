@@ -2168,3 +2168,17 @@ test "a count after a stay's parts is flagged" {
   expect in_lisbon("Four nights in Lisbon{parts} three at the Avenida.").problems
     == [no_unit(4, "three")]
 }
+
+test "a number of guests or a time of day is no length" {
+  evening = each(
+    "Dinner for two each night at Belcanto.",
+    "Dinner at 8 Friday night at Belcanto.",
+    "Fado starts at 9 every night at the Clube.",
+  )
+  expect in_lisbon("Four nights at the Ritz. {evening}") == Sheet {
+    totals: "7 nights: 7 in stays",
+    rows: ["Lisbon, Ritz Thu 6 May Mon 10 May 4", to_lisbon, home_on(10)],
+  }
+
+  expect in_lisbon("One Friday night at the Ritz.") == in_lisbon("One night at the Ritz.")
+}
