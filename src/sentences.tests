@@ -2182,3 +2182,29 @@ test "a number of guests or a time of day is no length" {
 
   expect in_lisbon("One Friday night at the Ritz.") == in_lisbon("One night at the Ritz.")
 }
+
+const small_figures = ["one", "two", "1", "8", "8.30", "twenty one", "8 or 9", "7-8"]
+
+// Each has a place for a NUMBER that doesn't count nights.
+const not_lengths = [
+  "Dinner for NUMBER each night",
+  "A table for NUMBER every night",
+  "Fado at NUMBER every night",
+  "Room for NUMBER more each night",
+  "Lunch for NUMBER each week",
+  "Dinner at NUMBER Friday night",
+  "Dinner at NUMBER Sat night",
+  "Fado at NUMBER Saturday nights",
+]
+
+test "a number that doesn't count nights leaves the trip as it is without it" {
+  text = each(not_lengths).replace("NUMBER", each(small_figures))
+  for tail in ["", " at Belcanto", " in Alfama", ", with wine", " on the boat"] {
+    expect in_lisbon("Four nights at the Ritz. {text}{tail}.").rows
+      == in_lisbon("Four nights at the Ritz.").rows
+  }
+
+  for tail in ["", " at Belcanto", " in Alfama"] {
+    expect in_lisbon("Four nights at the Ritz. {text}{tail}.").problems == []
+  }
+}
