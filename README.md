@@ -84,6 +84,10 @@ A stay is a gap if it says "to be arranged", "to be booked", "not booked", "not 
 - The exception is a phrase such as "night train", "night out" or "night tour", so "Another night out in Porto" isn't a stay. These are known from a list of vehicles and outings (src/lengths.stet), and one that isn't on it, such as "another night picnic", counts. A bare "one night" or "1 night" counts even before "out".
 - "A night" counts only where it's plainly a stay, as in "a night in Évora". "A night with breakfast" is flagged and not counted, so write "one night". "A night at the Opera" is a stay, as "a night at the Ritz" is, and "Stay at the Ritz", with no length or dates, is only prose.
 
+### Words that book no bed
+
+- A number before "each" or "every", or between "at" and a weekday, is no length, and isn't flagged: "Dinner for two each night", "Dinner at 8 Friday night". Any other number before a weekday's night counts, so "One Friday night at the Ritz" is a stay, and so is "Dinner for two Friday night at Belcanto". Write "on Friday night".
+
 ### Arrivals
 
 | Write | For |

@@ -51,8 +51,7 @@ fn year_before(first: Written, last: Written) -> Int? {
 pub fn after_unclear(line: [Word], at: Size) -> Size? {
   (word, has_the) = (line[at].lower, words.at(line, at - 1) == "the")
   lead = words.at(line, if has_the { at - 2 } else { at - 1 })
-  is_introduced =
-    lead is "on" | "from" | "until" | "till" | "for" or named(weekdays, lead) is not none
+  is_introduced = lead is "on" | "from" | "until" | "till" | "for" or is_weekday(lead)
   if word[0].is_digit() {
     has_two_stops = word.count(".") == 2 and word.size <= 10  // A phone number is longer.
     if word.count("/") == 2 or has_two_stops or is_run_together(word) { return at + 1 }
@@ -107,6 +106,9 @@ fn after_ordinal(line: [Word], at: Size) -> Size? {
   is_figure = day_of_month(word) is not none and word.to_int() is none
   if is_figure or ordinals.has(word) { at + 1 } else { none }
 }
+
+// It may be short, as "Fri" is.
+pub fn is_weekday(word: Str) -> Bool { named(weekdays, word) is not none }
 
 fn is_month(word: Str) -> Bool { named(time.month_names, word) is not none }
 

@@ -70,7 +70,8 @@ pub fn read(line: [Word], at: Size) -> Found? {
   if word is "nights" | "weekend"
       and after == "in"
       and not pointers.has(before)
-      and before != "the" {
+      and before != "the"
+      and not is_after_hour(line, at - 1) {
     return Found { nights: none, next: at + 1 }
   }
 
@@ -82,7 +83,20 @@ pub fn read(line: [Word], at: Size) -> Found? {
   (count, next) = try quantity(line, at)
   is_elliptic = before is "and" | "then" and words.at(line, next) == "in"
   if is_elliptic { return Found { nights: none, next } }  // As in "and two in Lisbon".
+
+  // as in "dinner for two each night"
+  says_how_often = words.at(line, position_of_unit(line, next) - 1) is "each" | "every"
+  if says_how_often or is_after_hour(line, next) { return none }
   with_unit(line, at, count, next) else doubtful(line, at, next)
+}
+
+// Whether this is the weekday of "at 8 Friday night" or "at 8 or 9 Friday night".
+fn is_after_hour(line: [Word], at: Int) -> Bool {
+  dates.is_weekday(words.at(line, at)) and any hour in max(at - 5, 1)..at {
+    line[hour - 1].lower == "at"
+      and number(line, hour) is not none
+      and quantity(line, hour)?.1 == at
+  }
 }
 
 // Whether these are a count and nothing else, as "three" and "2-3" are, and "7.30" isn't.
