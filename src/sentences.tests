@@ -2208,3 +2208,29 @@ test "a number that doesn't count nights leaves the trip as it is without it" {
     expect in_lisbon("Four nights at the Ritz. {text}{tail}.").problems == []
   }
 }
+
+fn after_home(line: Int, length: Str) -> Text {
+  "Line {line}: \"{length}\" isn't counted, since it comes after the journey home. To book it, say where, as in \"two nights at home\"."
+}
+
+test "a price or a total after the journey home books no nights" {
+  (text, length) = each(
+    ("Price for 3 nights: £900.", "3 nights"),
+    ("Total: five nights.", "five nights"),
+    ("Insurance covers trips of up to 30 nights.", "30 nights"),
+  )
+  home = Sheet { totals: "3 nights: 3 in stays", rows: ["Porto to London Thu 6 May Thu 6 May 0"] }
+  expect after_porto("Fly home.\n{text}") == Sheet { ..home, problems: [after_home(4, length)] }
+  expect after_porto("Fly home.\n{text} [ok]") == home
+}
+
+test "a stay after the journey home is counted if it says where or when" {
+  (text, row) = each(
+    ("Two nights at home.", "London Thu 6 May Sat 8 May 2"),
+    ("Two nights at the Sofitel.", "London, Sofitel Thu 6 May Sat 8 May 2"),
+    ("Two nights in London.", "London Thu 6 May Sat 8 May 2"),
+    ("Two nights from 6 May.", "London Thu 6 May Sat 8 May 2 pinned"),
+  )
+  found = after_porto("Fly home.\n{text}")
+  expect found.rows[0] == row and found.problems == []
+}
