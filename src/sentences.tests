@@ -2234,3 +2234,52 @@ test "a stay after the journey home is counted if it says where or when" {
   found = after_porto("Fly home.\n{text}")
   expect found.rows[0] == row and found.problems == []
 }
+
+const ways_home = [
+  "Fly home.",
+  "Overnight train home.",
+  "Drive back home to London.",
+  "Fly home, arriving in London the next day.",
+  "Fly home on 6 May. Land on 7 May.",
+]
+
+// Each has a place for its LENGTH.
+const small_print = [
+  "Price for LENGTH: £900.",
+  "Total: LENGTH.",
+  "Insurance covers LENGTH, and golf.",
+  "That makes LENGTH in all.",
+  "Parking for LENGTH until Saturday.",
+  "LENGTH with breakfast.",
+]
+
+const printed_lengths = ["3 nights", "one night", "two more nights", "twenty-one nights"]
+
+data SmallPrint { words: Pick, length: Pick, shares_line: Bool }
+type SmallPrints = List<SmallPrint> where it.size <= 5
+
+test "small print after the journey home never lengthens the trip, and each length in it is flagged" (
+  way: Pick,
+  prints: SmallPrints,
+) {
+  home = one_of(ways_home, way)
+  var text = copy home, told = List<Text>()
+  for print in prints {
+    length = one_of(printed_lengths, print.length)
+    text.add(if print.shares_line { " " } else { "\n" })
+    text.add(one_of(small_print, print.words).replace("LENGTH", length))
+    told.push(after_home(3 + text.count("\n"), length))
+  }
+
+  expect (text, after_porto(text)) == (text, Sheet { ..after_porto(home), problems: told })
+}
+
+test "nights with no bed are a gap even after the journey home" {
+  expect after_porto("Fly home. Two nights{each(" to be arranged", ", not booked")}. [ok]").problems
+    == [gap(3, 6, 8)]
+}
+
+test "once another step follows the journey home, a stay needn't say where it is" {
+  step = each("Train to Bath.", "A night at home.", "6 May.", "Fly to London.")
+  expect after_porto("Fly home. {step} Two more nights.").rows.any(row => row.ends_with("May 2"))
+}
