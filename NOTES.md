@@ -52,7 +52,7 @@ README.md gives the limits of the rules that were settled.
 - A count may be followed by "more" or "extra" and one describing word, which may have hyphens. With up to three other words, as in "three very quiet nights", it's flagged and not counted. So are "3 nts", and a week, some days or "a night" that opens a clause or comes before a place without plainly being a stay, as in "a week relaxing in Crete".
 - "7 night cruise" reads as "7-night cruise" does, for 2 to 99 nights, but "two night tours" and "the 22 night bus" give no length. The number in "5-star" is never a count.
 - An overnight journey with no "to", as in "overnight train Porto-Madrid", is counted only if it says little else. Otherwise it's flagged, unless the last stay or journey before it is a night on the way, which it's taken to describe.
-- A stay that names no place is where the traveler is. "Home" is the place that the trip first leaves, if it leaves one before going anywhere.
+- A stay that names no place is where the traveler is, but straight after a journey "home" it needs a lodging, a date or "at home" to be counted. A day that's named with one that isn't counted checks nothing. "Home" is the place that the trip first leaves, if it leaves one before going anywhere.
 - Two names are one place if they differ only in case, accents, hyphens, full stops or a final "Airport" or "Station".
 - A step that would run past the year 9999 is flagged and not counted.
 - F5 and F6 change a whole stay and never one of its parts. They keep the word "another" and any private note, and make an "a" or "an" straight before the number suit it. The "A" of "Option A 7 nights" isn't one. If the new words would be read as something else, as "two more nights out" would be with one night, they leave the text alone and say so.

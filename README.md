@@ -86,6 +86,8 @@ A stay is a gap if it says "to be arranged", "to be booked", "not booked", "not 
 
 ### Words that book no bed
 
+- When the last step is a journey that says "home", a stay with no place, lodging, date or "at home" isn't counted, and is flagged: "Fly home. Price for 3 nights: £900." So is a true stay, such as "Two more nights". A gap is still a gap.
+- That's the whole rule. The price is booked as nights, with no flag, after "Fly to London", after a further step such as "Arrive in London", or if it says "3 nights in London". An arrival isn't a further step if it's in the journey's sentence, or gives its day as [Arrivals](#arrivals) says.
 - A number before "each" or "every", or between "at" and a weekday, is no length, and isn't flagged: "Dinner for two each night", "Dinner at 8 Friday night". Any other number before a weekday's night counts, so "One Friday night at the Ritz" is a stay, and so is "Dinner for two Friday night at Belcanto". Write "on Friday night".
 
 ### Arrivals

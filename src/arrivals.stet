@@ -78,6 +78,12 @@ pub fn clause_of(paragraphs: [Paragraph], part: Part) -> edit Clause? {
   paragraphs[part.paragraph].passages[part.passage].clause
 }
 
+// Whether the arrival in the part at `at` is the journey's own, and so no step after it. That's one
+// in its sentence, or one that says when it arrives.
+pub fn is_own(paragraphs: [Paragraph], parts: [Part], start: Size, at: Size) -> Bool {
+  parts[at].sentence == parts[start].sentence or arrival_of(paragraphs, parts, start)?.part == at
+}
+
 // When the journey in the part at `start` arrives, by its words or by its times.
 fn arrival_of(paragraphs: [Paragraph], parts: [Part], start: Size) -> Arrival? {
   said = find(paragraphs, parts, start)

@@ -311,6 +311,6 @@ fn is_outing(line: [Token]) -> Bool {
     }
 }
 
-fn has_pair(line: [Token], firsts: [Str], seconds: [Str]) -> Bool {
+pub fn has_pair(line: [Token], firsts: [Str], seconds: [Str]) -> Bool {
   any at in 1..line.size { firsts.has(line[at - 1].word) and seconds.has(line[at].word) }
 }

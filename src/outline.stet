@@ -62,10 +62,6 @@ pub fn read(text: Str) -> Outline {
       prose.passages(line, all_tokens)
     }
 
-    for mark in passages.flat_map(passage => passage.marks) {
-      if doubt_about(line, mark) is some(problem) { found.doubts.push(Flag { paragraph, problem }) }
-    }
-
     named = mentions.read(line, all_tokens, passages)
     found.paragraphs.push(Paragraph { ..unread, passages, mentions: named })
     lines.push(all_tokens)
@@ -76,21 +72,28 @@ pub fn read(text: Str) -> Outline {
   found
 }
 
-// Settles what a sentence says about the journey before it. `lines` has each paragraph's tokens.
+// Settles what a sentence says about the journey before it, and flags the words that are then left
+// uncounted. `lines` has each paragraph's tokens.
 fn join_sentences(edit paragraphs: [Paragraph], lines: [List<Token>]) -> List<Flag> {
   claim every flag in result { flag.problem.is_doubt() and flag.paragraph < paragraphs.size }
 
   parts = arrivals.parts_of(paragraphs, lines)
   arrivals.join(edit paragraphs, parts)
-  remarks.drop_repeated_leavings(edit paragraphs, parts)
-  var flags = remarks.uncounted_nights(paragraphs, parts)
+  remarks.drop_false_steps(edit paragraphs, parts)
+  var flags = List<Flag>()
   for number, paragraph in paragraphs {
+    marks = paragraph.passages.flat_map(passage => passage.marks)
+    problem.flag_all(
+      edit flags,
+      number,
+      marks.filter_map(mark => doubt_about(paragraph.text, mark)),
+    )
     for stage in paragraph.passages.chunks_by(passage => passage.stage) {
       problem.flag_all(edit flags, number, loose_dates_in(stage))
     }
   }
 
-  flags
+  flags + remarks.uncounted_nights(paragraphs, parts)
 }
 
 // An event's date is flagged beside a booking that has none, even now that arrivals are settled.
@@ -151,6 +154,7 @@ fn doubt_about(text: Str, mark: Mark) -> Problem? {
     :offer => :offer(mark.text(text))
     :route => :uncounted_route(mark.text(text))
     :count => :vague_length(mark.text(text))
+    :after_home => :after_home(mark.text(text))
   }
 }
 

@@ -23,6 +23,7 @@ pub type Problem =
   | vague_length(text: Text)
   | uncounted_part(text: Text)
   | offer(text: Text)
+  | after_home(text: Text)
   | uncounted_night(text: Text)
   | uncounted_route(text: Text)
   | unclear_date(text: Text)
@@ -55,7 +56,7 @@ pub fn Problem.may_be_false_alarm(self) -> Bool {
 
   match self {
     :vague_length(_) | :no_length | :uncounted_part(_) | :offer(_) | :may_repeat => true
-    :uncounted_night(_) | :uncounted_route(_) | :no_capital(_) => true
+    :uncounted_night(_) | :uncounted_route(_) | :no_capital(_) | :after_home(_) => true
     :unclear_date(_) | :no_such_date(_) | :loose_date(..) => true
 
     // With [ok], events doesn't raise this, and checks the day against the whole trip instead.
@@ -111,6 +112,7 @@ pub fn Problem.message(self, departure: Day) -> Text {
     :vague_length(text) => "\"{text}\" isn't counted. Say how many nights, as in \"three nights\"."
     :uncounted_part(text) => "\"{text}\" isn't counted, since it's a part of the stay before it. To book it, write separate stays."
     :offer(text) => "\"{text}\" isn't counted, since it reads as an offer. To book it, leave out words such as \"costs\" and \"can\"."
+    :after_home(text) => "\"{text}\" isn't counted, since it comes after the journey home. To book it, say where, as in \"two nights at home\"."
     :uncounted_night(text) => "\"{text}\" isn't counted. If it's a night of the trip, say where, as in \"overnight train to Madrid\" or \"overnight in Vigo\"."
     :uncounted_route(text) =>
       "\"{text}\" isn't counted. A journey needs \"to\", as in \"fly from Lisbon to Rome\"."

@@ -26,7 +26,7 @@ pub data Passage {
 // aren't counted. These are bytes of the paragraph.
 pub data Mark { start: Size, end: Size, uncounted: Uncounted? = none }
 
-pub type Uncounted = part | offer | route | count
+pub type Uncounted = part | offer | route | count | after_home
 
 pub fn Mark.text(self, paragraph: Str) -> Text { without_notes(paragraph[@start..@end]) }
 

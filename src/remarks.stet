@@ -1,5 +1,6 @@
 // Settles words about travel that name no destination. They may be a remark on the journey before
 // them, or a part of the trip that would otherwise be missed.
+import ./after_journey
 import ./arrivals { Part, clause_of }
 import ./clause { has_any }
 import ./entry { place_named }
@@ -9,20 +10,31 @@ import ./prose { Mark }
 import ./route { Place }
 import ./tokens { Token, word_at }
 
-// In "Train to Madrid. Board the train in Porto", the traveler leaves Porto only once.
-pub fn drop_repeated_leavings(edit paragraphs: [Paragraph], parts: [Part]) {
-  var here: Place? = none, just_left: Place? = none
-  for part in parts {
+// Drops the clauses that only seem to be steps, given the journey before them. In "Train to Madrid.
+// Board the train in Porto", the traveler leaves Porto only once.
+pub fn drop_false_steps(edit paragraphs: [Paragraph], parts: [Part]) {
+  // `journey` is the position of the last step's part, if that's a journey.
+  var here: Place? = none, just_left: Place? = none, journey: Size? = none
+  for at, part in parts {
+    if journey is some(start) { after_journey.settle(edit paragraphs, parts[start], part) }
     said = copy clause_of(paragraphs, part) else continue
     origin = place_named(said.origin)
     match said.kind {
-      :journey => (just_left, here) = (origin else here, place_named(said.destination))
-      :stay | :unbooked => (just_left, here) = (none, place_named(said.place) else here)
-      :arrive => here = place_named(said.place) else here
+      :journey => (just_left, here, journey) = (origin else here, place_named(said.destination), at)
+      :stay | :unbooked =>
+        (just_left, here, journey) = (none, place_named(said.place) else here, none)
+      :arrive => {
+        here = place_named(said.place) else here
+        if journey is some(start) and not arrivals.is_own(paragraphs, parts, start, at) {
+          journey = none
+        }
+      }
       :leave => {
         is_repeat = just_left is some(left) and origin?.key == left.key and said.dates.is_empty()
         if is_repeat and not has_any(part.words, tokens.leaving_words) {
           paragraphs[part.paragraph].passages[part.passage].clause = none
+        } else {
+          journey = none
         }
 
         here = here else origin

@@ -44,9 +44,9 @@ test "up and down move through wrapped rows" {
 }
 
 test "undo and redo change the dates back and forth" {
-  expect screen_after(iberia, " A week.").contains("13 nights")
-  expect screen_after(iberia, " A week.\x1a").contains("6 nights")
-  expect screen_after(iberia, " A week.\x1a\x12").contains("13 nights")
+  expect screen_after(iberia, " A week at home.").contains("13 nights")
+  expect screen_after(iberia, " A week at home.\x1a").contains("6 nights")
+  expect screen_after(iberia, " A week at home.\x1a\x12").contains("13 nights")
 }
 
 test "a paste keeps its paragraphs" {
@@ -78,7 +78,7 @@ test "typing doesn't change the text while it's hidden" {
 }
 
 test "the plan is up to date each time that it's opened" {
-  expect screen_after(iberia, "\t\x1b[Z A night.\t\x1b[F").contains("Day 8")
+  expect screen_after(iberia, "\t\x1b[Z A night at home.\t\x1b[F").contains("Day 8")
 }
 
 test "each phrase in the help is understood" {
