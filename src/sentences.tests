@@ -4,6 +4,7 @@ import ./bookings
 import ./calendar
 import ./drawn
 import ./helpers { may, today }
+import ./plan
 import ./problem { Problem }
 import ./trip
 
@@ -2282,4 +2283,45 @@ test "nights with no bed are a gap even after the journey home" {
 test "once another step follows the journey home, a stay needn't say where it is" {
   step = each("Train to Bath.", "A night at home.", "6 May.", "Fly to London.")
   expect after_porto("Fly home. {step} Two more nights.").rows.any(row => row.ends_with("May 2"))
+}
+
+fn repeated(line: Int, words: Str) -> Text {
+  "Line {line}: \"{words}\" isn't counted, since it reads as a part of the journey before it. To add it, say \"then\" or \"more\"."
+}
+
+fn to_madrid(text: Str) -> Sheet {
+  after_porto("Overnight train to Madrid.{text}\nTwo nights in Madrid.")
+}
+
+test "words that describe a night on the way don't add another" {
+  remark = each(
+    "Spend the night on board.",
+    "One night on the train.",
+    "A sleeper is booked.",
+    "The sleeper to Madrid has cabins.",
+  )
+  expect to_madrid(" {remark}") == Sheet {
+    totals: "6 nights: 5 in stays, 1 traveling",
+    rows: ["Madrid Fri 7 May Sun 9 May 2", "Porto to Madrid Thu 6 May Fri 7 May 1"],
+  }
+
+  found = trip.read("{opening}Overnight train to Madrid. {remark}", today)
+  expect plan.printed(found).contains("Overnight train to Madrid. {remark}")
+  expect after_porto(
+    "Fly to Tokyo, arriving the next day. The flight is overnight.\nTwo nights in Tokyo."
+  ) == after_porto("Overnight flight to Tokyo.\nTwo nights in Tokyo.")
+}
+
+test "they're flagged if they're in a later paragraph, or give more nights" {
+  (text, told) = each(
+    ("\nSpend the night on board.", repeated(4, "Spend the night on board")),
+    (" Two nights on board.", repeated(3, "Two nights on board")),
+  )
+  expect to_madrid(text) == Sheet { ..to_madrid(""), problems: [told] }
+  expect to_madrid("{text} [ok]") == to_madrid("")
+}
+
+test "another night on board is counted" {
+  found = to_madrid(" Another night on board.")
+  expect found.rows[0] == "Madrid Sat 8 May Mon 10 May 2" and found.problems == []
 }
