@@ -103,6 +103,8 @@ pub data Meant {
   sentences: List<(Day, Text)> = [],
   // Each with its paragraph. These are all the problems but the gaps.
   problems: List<(Size, Problem)> = [],
+  // The days that are named with words that only repeat a journey, each after that step's position.
+  repeated_days: List<(Size, Named)> = [],
   // The paragraphs that have the mark.
   marked: List<Size> = [],
 }
@@ -125,8 +127,10 @@ pub fn Drawn.meant(self, ending: [Sentence] = []) -> Meant {
   meant.check_steps()
   meant.place_sentences()
   marked = copy meant.marked
-  meant.problems.retain(((paragraph, told)) => not (told is :may_repeat and marked.has(paragraph)))
-  meant.problems.sort_by(problem => problem.0)
+  meant.problems.retain(
+    ((paragraph, told)) => not (told is :may_repeat | :repeated_night(_) and marked.has(paragraph))
+  )
+  meant.problems.sort_by(problem => (problem.0, problem.1 is not :repeated_night(_)))
   meant
 }
 
@@ -199,6 +203,17 @@ fn Meant.add(edit self, sentence: Sentence) {
   }
 
   step = @next_step(sentence, here)
+  if @steps.last() is some(last) and step.repeats(last) {
+    if paragraph > last.paragraph or step.end - step.start > last.end - last.start {
+      @problems.push((paragraph, :repeated_night(step.sentence.trim_suffix("."))))
+    } else if step.named is some(named) {
+      @repeated_days.push((@steps.size - 1, named))
+    }
+
+    @text.add(step.sentence)
+    return @said.push(Said { ..said, words: step.sentence })
+  }
+
   for problem in take @step_problems(step) { @problems.push((paragraph, problem)) }
   @text.add(step.sentence)
   @said.push(Said { ..said, words: step.sentence, day: step.start })
@@ -210,6 +225,13 @@ fn Meant.add(edit self, sentence: Sentence) {
 
   @end = step.end
   @steps.push(step)
+}
+
+// After nights on the way to a town, more on the way there with no date only describe them.
+fn Step.repeats(self, last: Step) -> Bool {
+  [self, last].all(step => step.bed is :journey and step.start < step.end)
+    and @place == last.place
+    and not @is_pinned
 }
 
 fn Meant.next_step(self, sentence: Sentence, here: Town?) -> Step {
@@ -405,17 +427,24 @@ pub fn Said.is_listed(self) -> Bool { @move is :event(_) | :activity(_) | :next_
 
 fn Meant.check_steps(edit self) {
   for index, step in copy @steps {
-    named = step.named else continue
-    is_right = if named is :tuesday {
-      shown(step.start).starts_with("Tue")
-    } else {
-      if step.bed is not :journey { continue }
-      @steps[@stay_behind(index) else continue].day_named(named) == step.start
+    if step.named is some(named) { @check_step(index, named) }
+    for (repeated, named) in copy @repeated_days {
+      if repeated == index { @check_step(index, named) }
     }
+  }
+}
 
-    if not is_right {
-      @problems.push((step.paragraph, :other_day(named.text(), step.start, false)))
-    }
+fn Meant.check_step(edit self, index: Size, named: Named) {
+  step = copy @steps[index]
+  is_right = if named is :tuesday {
+    shown(step.start).starts_with("Tue")
+  } else {
+    if step.bed is not :journey { return }
+    @steps[@stay_behind(index) else return].day_named(named) == step.start
+  }
+
+  if not is_right {
+    @problems.push((step.paragraph, :other_day(named.text(), step.start, false)))
   }
 }
 
@@ -429,7 +458,9 @@ fn Meant.place_sentences(edit self) {
       } else {
         step = @steps[said.steps - 1]
         @said[at..].first_where(
-          each => each.paragraph == said.paragraph and each.move is not :activity(_) | :next_evening
+          each => each.paragraph == said.paragraph
+            and each.day is not none
+            and each.move is not :activity(_) | :next_evening
         )?.day else if step.bed is :journey { step.end } else { step.start }
       }
 

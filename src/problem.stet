@@ -24,6 +24,7 @@ pub type Problem =
   | uncounted_part(text: Text)
   | offer(text: Text)
   | after_home(text: Text)
+  | repeated_night(text: Text)
   | uncounted_night(text: Text)
   | uncounted_route(text: Text)
   | unclear_date(text: Text)
@@ -56,7 +57,8 @@ pub fn Problem.may_be_false_alarm(self) -> Bool {
 
   match self {
     :vague_length(_) | :no_length | :uncounted_part(_) | :offer(_) | :may_repeat => true
-    :uncounted_night(_) | :uncounted_route(_) | :no_capital(_) | :after_home(_) => true
+    :after_home(_) | :repeated_night(_) => true
+    :uncounted_night(_) | :uncounted_route(_) | :no_capital(_) => true
     :unclear_date(_) | :no_such_date(_) | :loose_date(..) => true
 
     // With [ok], events doesn't raise this, and checks the day against the whole trip instead.
@@ -113,6 +115,7 @@ pub fn Problem.message(self, departure: Day) -> Text {
     :uncounted_part(text) => "\"{text}\" isn't counted, since it's a part of the stay before it. To book it, write separate stays."
     :offer(text) => "\"{text}\" isn't counted, since it reads as an offer. To book it, leave out words such as \"costs\" and \"can\"."
     :after_home(text) => "\"{text}\" isn't counted, since it comes after the journey home. To book it, say where, as in \"two nights at home\"."
+    :repeated_night(text) => "\"{text}\" isn't counted, since it reads as a part of the journey before it. To add it, say \"then\" or \"more\"."
     :uncounted_night(text) => "\"{text}\" isn't counted. If it's a night of the trip, say where, as in \"overnight train to Madrid\" or \"overnight in Vigo\"."
     :uncounted_route(text) =>
       "\"{text}\" isn't counted. A journey needs \"to\", as in \"fly from Lisbon to Rome\"."
