@@ -1,7 +1,8 @@
 # Notes
 
 ## Open questions
-None.
+- Should a night on a different vehicle be flagged? The ticket says that nights on the way add nothing straight after an overnight journey, with no flag in the same paragraph. So "Overnight flight to Cairo. One night on the boat." loses the boat's night, which goes against rules 6 and 10. It's built as the ticket says.
+- Is a bare arrival a step? For now it is, as README.md defines one, unless it's in the journey's sentence or gives the journey's day of arrival. So "Fly home. Arrive in London. Total: 3 nights." still books three nights, and "Overnight train to Madrid. Arrive in Madrid. A sleeper is booked." still takes two, with no flag.
 
 README.md gives the limits of the rules that were settled.
 
@@ -52,6 +53,7 @@ README.md gives the limits of the rules that were settled.
 - A count may be followed by "more" or "extra" and one describing word, which may have hyphens. With up to three other words, as in "three very quiet nights", it's flagged and not counted. So are "3 nts", and a week, some days or "a night" that opens a clause or comes before a place without plainly being a stay, as in "a week relaxing in Crete".
 - "7 night cruise" reads as "7-night cruise" does, for 2 to 99 nights, but "two night tours" and "the 22 night bus" give no length. The number in "5-star" is never a count.
 - An overnight journey with no "to", as in "overnight train Porto-Madrid", is counted only if it says little else. Otherwise it's flagged, unless the last stay or journey before it is a night on the way, which it's taken to describe.
+- A day that's named with words which only describe a journey's nights checks that journey, unless the words are flagged.
 - A stay that names no place is where the traveler is, but straight after a journey "home" it needs a lodging, a date or "at home" to be counted. A day that's named with one that isn't counted checks nothing. "Home" is the place that the trip first leaves, if it leaves one before going anywhere.
 - Two names are one place if they differ only in case, accents, hyphens, full stops or a final "Airport" or "Station".
 - A step that would run past the year 9999 is flagged and not counted.

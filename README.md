@@ -160,6 +160,15 @@ Where a date would pin a stay, a journey to somewhere or leaving a place, a name
 - A round bracket that opens in a stay's own clause, after its length, holds parts too: "Four nights in Lisbon (two nights at the Ritz, then two nights at the Avenida)". They end where it closes on that line, and one that isn't closed works as a colon does. Any other bracket's nights count, as in "Two nights in Lisbon, then drive to Faro (three nights)". A comma ends the stay's clause unless only its names and dates follow, so after "Four nights in Lisbon, half board" the parts are counted again, with no flag.
 - "Your three nights include breakfast" counts, but is flagged as perhaps repeating the nights before it. So is any stay that follows another in the same place with no journey or gap between, unless it has its own lodging or date, or says "more", "another" or "extra".
 
+### A night on the way that's described again
+
+When the last step is a journey to somewhere that has nights, further nights on the way add nothing, unless they have a date or another destination. So "Overnight train to Madrid. Spend the night on board." is one night, and so it is with "A sleeper is booked" or "The sleeper to Madrid has cabins".
+
+- The words are flagged as not counted if they're in a later paragraph, give more nights than the journey has, or leave from where it ends. If they leave from some third place, that's flagged.
+- They count if their clause says "more", "another" or "extra", or a "then" comes before them in their sentence and after the journey. That goes even for "The sleeper to Madrid has extra cabins".
+- **A new night needs one of those words.** In "Overnight flight to Cairo. One night on the boat.", the boat's night is lost, with no flag. "Followed by" and "a second night" don't help.
+- After a further step, such as "Arrive in Madrid", the words count again. An arrival isn't a further step if it's in the journey's sentence, or gives its day as [Arrivals](#arrivals) says. "One night in a couchette" is a stay, and counts.
+
 ### A second stay with no "nights"
 
 - In "Two nights at the Ritz and three at the Avenida", the "three" isn't counted, and is flagged, so write "three nights". Such a count follows a stay in its sentence, outside its parts, straight after a comma, "and", "then" or "followed by". It comes before "at" or "in" and a name, with or without "more".

@@ -146,22 +146,25 @@ fn positions_of(clauses: [Clause]) -> List<Position> {
       and is_placed(clauses[at], position)
   }
 
-  // Home is where the trip sets out from, if it leaves a place before it goes to one.
-  first = clauses.first_where(
-    said => said.kind is not :other
-      and (said.origin else said.destination else said.place) is not none
-  )
-  home = first?.origin else "home"
+  home = clauses.filter_map(said => home_by(said)).first() else "home"
   route.follow(clauses.map(said => leg_of(said, home)))
+}
+
+// Home is where the trip sets out from, if it leaves a place before it goes to one. So the first
+// clause that names a place settles it, and this is none for one that doesn't.
+pub fn home_by(said: Clause) -> Text? {
+  names_a_place = (said.origin else said.destination else said.place) is not none
+  if names_a_place and said.kind is not :other { said.origin else "home" } else { none }
+}
+
+pub fn goal_of(journey: Clause, home: Text) -> Place? {
+  place_named(journey.destination else if journey.goes_home { home } else { none })
 }
 
 fn leg_of(said: Clause, home: Text) -> Leg {
   from = place_named(said.origin)
   match said.kind {
-    :journey => {
-      goal = said.destination else if said.goes_home { home } else { none }
-      Leg { from, to: place_named(goal), is_journey: true }
-    }
+    :journey => Leg { from, to: goal_of(said, home), is_journey: true }
     :stay | :unbooked | :arrive => Leg { from, to: place_named(said.place else said.destination) }
     :leave | :outing => Leg { from }
     :other => Leg {}

@@ -113,6 +113,7 @@ const false_alarms = [
   "The night train museum is good.",
   "Others fly Lisbon-Rome.",
   "Drive to wineries.",
+  "Sleeper to Madrid. Two nights on board.",
   "Fly home. Price for 3 nights: £900.",
   "Two more nights, opera on 7 May.",
   "Port tasting in Gaia on 4 May.",

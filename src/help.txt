@@ -5,6 +5,7 @@ A week in Crete. Two more nights.        Other lengths
 Train to Lisbon. Fly home.               A journey by day
 Overnight train from Porto to Madrid.    A night on the way
 Two-night ferry to Bilbao.               More than one
+Then one night on board.                 A new one needs "then" or "more"
 Fly to Tokyo, arriving the next day.     A night on the way, too
 Fly to Sydney, landing at 06:10+2.       Two of them
 Fly to Tokyo 13:20-09:05+1.              One, as the airline writes it

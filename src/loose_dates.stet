@@ -3,12 +3,9 @@ part of prose
 
 // `line` has the stays' parts blanked out.
 fn settle_loose_dates(paragraph: Str, line: [Token], edit pieces: [Piece]) {
-  var undated_stay: Size? = none, stage = 0, passed = 0
+  var undated_stay: Size? = none
   for at in 0..pieces.size {
-    ends = line[passed..pieces[at].first].count(token => ends_parts(token))
-    if ends > 0 { undated_stay = none }
-    (stage, passed) = (stage + ends, pieces[at].first)
-    pieces[at].stage = stage
+    if at > 0 and pieces[at].stage != pieces[at - 1].stage { undated_stay = none }
     if pieces[at].clause.kind is :stay | :unbooked {
       undated_stay = if pieces[at].clause.dates.is_empty() { at } else { none }
     }

@@ -155,6 +155,7 @@ fn doubt_about(text: Str, mark: Mark) -> Problem? {
     :route => :uncounted_route(mark.text(text))
     :count => :vague_length(mark.text(text))
     :after_home => :after_home(mark.text(text))
+    :repeat => :repeated_night(mark.text(text))
   }
 }
 

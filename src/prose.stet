@@ -16,17 +16,21 @@ pub data Passage {
   end: Size,
   clause: Clause?,
   marks: List<Mark> = [],
-  // Clauses are in the same stage if they're in one sentence, with no "then" between them.
-  stage: Size = 0,
+  // The clause's own words, without the prose around them.
+  own: Mark = Mark { start: 0, end: 0 },
+  stage: Stage = Stage {},
   // An event's dates, as they were typed, that could have been meant for a booking in its stage.
   loose_dates: List<Text> = [],
 }
+
+// A paragraph's clauses are in one stage if they're in one sentence, with no "then" between them.
+pub data Stage { number: Size = 0, follows_then: Bool = false }
 
 // Words whose tokens don't show what was made of them: that they were understood, or why they
 // aren't counted. These are bytes of the paragraph.
 pub data Mark { start: Size, end: Size, uncounted: Uncounted? = none }
 
-pub type Uncounted = part | offer | route | count | after_home
+pub type Uncounted = part | offer | route | count | after_home | repeat
 
 pub fn Mark.text(self, paragraph: Str) -> Text { without_notes(paragraph[@start..@end]) }
 
@@ -45,7 +49,7 @@ type Piece {
   divider: Divider,
   clause: Clause,
   marks: List<Mark> = [],
-  stage: Size = 0,
+  stage: Stage = Stage {},
   loose_dates: List<Text> = [],
 }
 
@@ -64,6 +68,7 @@ pub fn passages(paragraph: Str, line: [Token]) -> List<Passage> {
 
   outside =
     blanked(line, parts + (brackets + lists).filter_map(span => from_first_part(line, span)))
+  number_stages(outside, edit pieces)
   settle_loose_dates(paragraph, outside, edit pieces)
   mark_counts(outside, edit pieces)
   share_out(paragraph, line, pieces)
@@ -348,34 +353,48 @@ pub fn moves_on_in_time(line: [Token]) -> Bool {
   false
 }
 
+fn number_stages(line: [Token], edit pieces: [Piece]) {
+  var stage = Stage {}, passed = 0
+  for edit piece in pieces {
+    for token in line[passed..piece.first] {
+      if ends_parts(token) {
+        stage = Stage { number: stage.number + 1, follows_then: token.word == "then" }
+      }
+    }
+
+    (piece.stage, passed) = (stage, piece.first)
+  }
+}
+
 // A passage begins with each sentence, and with each further clause that says something.
 fn share_out(paragraph: Str, line: [Token], pieces: [Piece]) -> List<Passage> {
   var found = List<Passage>()
   for piece in pieces {
-    said: Clause? = if says_nothing(piece.clause) { none } else { piece.clause }
-    var start = 0
+    var next = Passage {
+      start: 0,
+      end: paragraph.size,
+      clause: if says_nothing(piece.clause) { none } else { piece.clause },
+      marks: piece.marks,
+      own: Mark { start: line[piece.first].start, end: line[piece.next - 1].end },
+      stage: piece.stage,
+      loose_dates: piece.loose_dates,
+    }
+
     if edit found.last() is some(last) {
-      if piece.divider is not :sentence and (said is none or last.clause is none) {
-        if said is not none {
-          (last.clause, last.stage, last.loose_dates) = (said, piece.stage, piece.loose_dates)
+      if piece.divider is not :sentence and (next.clause is none or last.clause is none) {
+        last.marks += piece.marks
+        if next.clause is not none {
+          last = Passage { ..next, start: last.start, marks: last.marks }
         }
 
-        last.marks += piece.marks
         continue
       }
 
-      start = line[lead_in(line, piece)].start
-      last.end = start
+      next.start = line[lead_in(line, piece)].start
+      last.end = next.start
     }
 
-    found.push(Passage {
-      start,
-      end: paragraph.size,
-      clause: said,
-      marks: piece.marks,
-      stage: piece.stage,
-      loose_dates: piece.loose_dates,
-    })
+    found.push(next)
   }
 
   found

@@ -1,6 +1,6 @@
 // Settles words about travel that name no destination. They may be a remark on the journey before
 // them, or a part of the trip that would otherwise be missed.
-import ./after_journey
+import ./after_journey { Journey }
 import ./arrivals { Part, clause_of }
 import ./clause { has_any }
 import ./entry { place_named }
@@ -13,19 +13,25 @@ import ./tokens { Token, word_at }
 // Drops the clauses that only seem to be steps, given the journey before them. In "Train to Madrid.
 // Board the train in Porto", the traveler leaves Porto only once.
 pub fn drop_false_steps(edit paragraphs: [Paragraph], parts: [Part]) {
-  // `journey` is the position of the last step's part, if that's a journey.
-  var here: Place? = none, just_left: Place? = none, journey: Size? = none
+  outset = after_journey.outset_of(paragraphs, parts)
+  var here: Place? = none, just_left: Place? = none, journey: Journey? = none
   for at, part in parts {
-    if journey is some(start) { after_journey.settle(edit paragraphs, parts[start], part) }
+    if journey is some(last) {
+      after_journey.settle(edit paragraphs, parts, last, part, outset)
+    }
+
     said = copy clause_of(paragraphs, part) else continue
     origin = place_named(said.origin)
     match said.kind {
-      :journey => (just_left, here, journey) = (origin else here, place_named(said.destination), at)
+      :journey => {
+        (just_left, here) = (origin else here, place_named(said.destination))
+        journey = Journey { part: at, left: just_left }
+      }
       :stay | :unbooked =>
         (just_left, here, journey) = (none, place_named(said.place) else here, none)
       :arrive => {
         here = place_named(said.place) else here
-        if journey is some(start) and not arrivals.is_own(paragraphs, parts, start, at) {
+        if journey is some(last) and not arrivals.is_own(paragraphs, parts, last.part, at) {
           journey = none
         }
       }

@@ -252,15 +252,23 @@ test "a night on the way is counted once, though it's described twice" {
 test "nights that come after an arrival are counted too" {
   nights = each(
     ", then one night on the boat.",
-    ", and one night on the boat.",
+    ", and one more night on the boat.",
     ". Then one night on the boat.",
-    ". One-night cruise.",
+    ". Then a one-night cruise.",
     ". One night.",
     ", overnight in Giza.",
   )
   expect after_porto("Fly to Cairo, arriving the next day{nights}").totals.starts_with("5 nights")
-  expect after_porto("Fly to Miami, arriving the next day. Seven nights at sea.").totals
+  expect after_porto("Fly to Miami, arriving the next day. Then seven nights at sea.").totals
     == "11 nights: 3 in stays, 8 traveling"
+}
+
+test "with no \"then\" or \"more\", nights on the way after an arrival are taken for the journey's" {
+  flight = "Fly to Miami, arriving the next day"
+  expect after_porto(flight + each(", and one night on the boat.", ". One-night cruise."))
+    == after_porto(flight)
+  expect after_porto("{flight}. Seven nights at sea.")
+    == Sheet { ..after_porto(flight), problems: [repeated(3, "Seven nights at sea")] }
 }
 
 fn uncounted(line: Int, length: Str) -> Text {
