@@ -2420,3 +2420,10 @@ test "a remark that leaves from somewhere else adds no night, and I'm told" {
     == Sheet { ..to_madrid(""), problems: [repeated(3, "Sleeper from Madrid")] }
   expect to_madrid(" A sleeper is booked. Board the train in Porto.") == to_madrid("")
 }
+
+test "a boat trip on a date is an event" {
+  text = "Boat trip on 4 May.\nFly home."
+  expect after_porto(text) == after_porto("Fly home.")
+  expect bookings.lines(trip.read(opening + text, today)).last()?.text
+    == "Tue 4 May  Boat trip on 4 May.  pinned"
+}
