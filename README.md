@@ -114,6 +114,7 @@ A stay is a gap if it says "to be arranged", "to be booked", "not booked", "not 
 - After a date, four digits from 0000 to 2359 that could be a time are one, as in "6 May 1430", unless they begin with 20. So write half past eight as 20:30, and the year 2130 as in 2130-05-06.
 - A lower-case "may" before "be", "have" or "not" isn't a month. Any other is, so "Room 12 may suit you" is pinned to 12 May.
 - A date with no year is within half a year of the departure. On a trip that leaves on 3 May, "3 December" is the December before, and is flagged as a clash, so a long trip needs its years written.
+- "Boat trip on 4 May" is an event, as "Boat tour on 4 May" is, and so is any way of traveling before "trip", except "return". It's still a journey if it has a destination or is overnight, and a place that it leaves from is checked. Without "trip", "Cruise on 4 May" and "Hike on 4 May" read as a date by itself, from which the trip goes on.
 - A step that a pinned booking has overtaken keeps its date, and the traveler counts as there on that day. So the clash is flagged, but an event there on that day isn't, until the clash is settled.
 
 ### Dates beside a booking

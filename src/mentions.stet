@@ -163,7 +163,7 @@ fn is_limit(line: [Token], at: Size) -> Bool {
 }
 
 // `readings` are the paragraph's passages when it has dates for its days, and `line` its tokens
-// then. A step that only such a date makes, as in "boat trip on 4 May", isn't among the true
+// then. A step that only such a date makes, as in "cruise on 4 May", isn't among the true
 // `passages`.
 fn subject_of(line: [Token], readings: [Passage], at: Size, passages: [Passage]) -> Subject {
   reading = readings[at]
@@ -175,7 +175,14 @@ fn subject_of(line: [Token], readings: [Passage], at: Size, passages: [Passage])
   (first, next) = overlapping(passages, reading.start, reading.end)
   for index in first..next {
     own = passages[index].clause else continue
-    is_same = if bed_of(own.kind) is none { has_date } else { own.kind == said.kind }
+
+    // "Boat trip from Gaia" is a leaving, which only a date makes an outing.
+    is_same = if bed_of(own.kind) is none {
+      has_date
+    } else {
+      own.kind == said.kind or own.kind is :leave and said.kind is :outing
+    }
+
     if is_same { return :passage(index) }
   }
 
