@@ -172,3 +172,9 @@ test "F5 and F6 keep each note once, and change the rest as they would without i
     expect text.count(note) == 1 and words.without_notes(text) == stretched(stay, change)
   }
 }
+
+test "a heading is still one with a note before it" {
+  heading = "# Two weeks in Spain\nFly home."
+  expect documents("{porto}[net 90] {heading}") == documents(porto + heading)
+  expect trip.read("{porto}[net 90] {heading}", today).schedule.nights.size == 3
+}
