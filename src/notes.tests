@@ -178,3 +178,19 @@ test "a heading is still one with a note before it" {
   expect documents("{porto}[net 90] {heading}") == documents(porto + heading)
   expect trip.read("{porto}[net 90] {heading}", today).schedule.nights.size == 3
 }
+
+test "notes that open a line change neither document, whatever the line is" {
+  line = each(
+    sentences[..]
+      + ["# Two weeks in Spain", "## Fly to Rome [a\nb] Two more nights.", "Rest. # Two nights."]
+  )
+  note = each("[40%]", "[# 40%]", "[ref #12 [a]] [b]", "[40%\nnet]", "[a\n# b] [c\n\nd]")
+  for space in ["", " "] {
+    expect gist("{porto}{note}{space}{line}\nFly home.") == gist("{porto}{line}\nFly home.")
+  }
+}
+
+test "a note doesn't make a heading of a # in mid-line" {
+  note = each("[40%]", "[40%\nnet]")
+  expect trip.read("{porto}Rest. {note} # Two more nights.", today).schedule.nights.size == 5
+}
