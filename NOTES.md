@@ -58,7 +58,7 @@ README.md gives the limits of the rules that were settled.
 - Two names are one place if they differ only in case, accents, hyphens, full stops or a final "Airport" or "Station".
 - A step that would run past the year 9999 is flagged and not counted.
 - F5 and F6 change a whole stay and never one of its parts. They keep the word "another" and any private note, and make an "a" or "an" straight before the number suit it. The "A" of "Option A 7 nights" isn't one. If the new words would be read as something else, as "two more nights out" would be with one night, they leave the text alone and say so.
-- A heading ends with its line, even if a note runs on from it. A pair of brackets that opens in an unclosed note is still private up to its own ].
+- Private notes may come before a heading's #, even on earlier lines. A heading ends with its line, even if a note runs on from it. A pair of brackets that opens in an unclosed note is still private up to its own ].
 - In the plan, a heading goes with the paragraph after it, unless it comes before the trip's first step. A paragraph of plain prose goes with the last arrival or check-in, even after an activity.
 - A private note that says just "ok" dismisses the false alarms under its own paragraph. They aren't shown, colored or counted anywhere, and Ctrl-N passes them by. For the mark, lines that a note joins are one paragraph.
 - A false alarm says that words aren't counted, pin nothing, may repeat nights or may need a capital, or that an event is in a place that the trip never reaches. Such an event still clashes if it's outside the trip's days.

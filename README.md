@@ -52,6 +52,7 @@ It reads English, and colors the words that it understood. Places need capitals.
 
 - A note runs to the ] that pairs with its [, even on a later line, and may have pairs of its own. So a stray ] further down closes a [ that was left open, and hides all that's between.
 - One that's never closed hides only the rest of its line, and is flagged. Its later lines are read and printed. In "[markup [code] 40%", the first [ is never closed.
+- Notes may come before a heading's #, as in "[net 90] # Two weeks in Spain", but a space or a word at the start of the line makes it prose.
 - A line break inside a note doesn't end a sentence, so put the full stop before the note. A sentence that goes on after it is one paragraph, whose margin and line number are its first line's.
 
 ### False alarms

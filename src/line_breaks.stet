@@ -22,13 +22,20 @@ pub fn paragraphs_of(text: Str) -> List<Paragraph> {
 // Every line break in `lines` is inside a note. They begin at `offset` in the whole text.
 fn add_lines(edit found: List<Paragraph>, lines: Str, offset: Size) {
   all = if lines.has('\n') { words.split(lines) } else { [] }
-  is_ok = words.has_ok(lines)
+  (is_ok, is_heading) = (words.has_ok(lines), outline.is_heading(lines))
   var start = 0, end = -1, first = 0
   for line in lines.split('\n') {
     end += line.size + 1
     next = all.partition_point(word => word.start < end)
-    is_heading = start == 0 and outline.is_heading(lines)
-    if not is_heading and reads_on(all[first..next], all[next..]) { continue }
+
+    // A heading takes in the notes before its #, and ends with that line.
+    goes_on = if is_heading and start == 0 {
+      next == 0 and end < lines.size
+    } else {
+      reads_on(all[first..next], all[next..])
+    }
+
+    if goes_on { continue }
 
     hidden = if start == 0 { 0 } else { min(all.get(first)?.start else end, end) - start }
     found.push(Paragraph {

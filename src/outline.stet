@@ -57,7 +57,7 @@ pub fn read(text: Str) -> Outline {
     for problem in take doubts(line, all_tokens) { found.doubts.push(Flag { paragraph, problem }) }
 
     passages = if is_heading(line) {
-      [Passage { start: line.find_or_end('#') + 1, end: line.size, clause: none }]
+      [Passage { start: words.after_notes(line) + 1, end: line.size, clause: none }]
     } else {
       prose.passages(line, all_tokens)
     }
@@ -125,8 +125,8 @@ fn is_undated_booking(passage: Passage) -> Bool {
     and said.dates.is_empty()
 }
 
-// The mark may come before its #, or else the mark would make a stay of "# Two weeks in Spain".
-pub fn is_heading(line: Str) -> Bool { words.after_ok(line).starts_with("#") }
+// Notes may come before its #, or else a note would make a stay of "# Two weeks in Spain".
+pub fn is_heading(line: Str) -> Bool { line[words.after_notes(line)..].starts_with("#") }
 
 // A heading isn't read, so "# Two weeks in Spain" isn't a stay.
 pub fn tokens_of(line: Str) -> List<Token> {

@@ -94,14 +94,16 @@ pub fn has_ok(text: Str) -> Bool {
   notes_of(text).any(note => is_ok(text[note.start..note.end]))
 }
 
-// What follows any [ok] that opens the line.
-pub fn after_ok(line: Str) -> Str {
-  var rest = line
-  while rest.starts_with("[") and rest.find(']') is some(close) and is_ok(rest[..=close]) {
-    rest = rest[close + 1..].trim_start()
+// The offset of what follows any notes that open the text, and the spaces after them.
+pub fn after_notes(text: Str) -> Size {
+  if not text.starts_with("[") { return 0 }
+  var at = 0
+  for note in notes_of(text) {
+    if note.start > at { break }
+    at = text.size - text[note.end..].trim_start().size
   }
 
-  rest
+  at
 }
 
 fn is_ok(note: Str) -> Bool {
