@@ -1,5 +1,5 @@
-// Leaves out the nights that follow a journey and are none of their own: a price after the way
-// home, or words that describe the journey's nights again.
+// Leaves out the nights after a journey that aren't new ones: those of a price after the way home,
+// and those of words that describe the journey's nights again.
 import ./arrivals { Part, clause_of }
 import ./calendar { Day }
 import ./clause { Clause }

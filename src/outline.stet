@@ -83,14 +83,12 @@ fn join_sentences(edit paragraphs: [Paragraph], lines: [List<Token>]) -> List<Fl
   var flags = List<Flag>()
   for number, paragraph in paragraphs {
     marks = paragraph.passages.flat_map(passage => passage.marks)
-    problem.flag_all(
-      edit flags,
-      number,
-      marks.filter_map(mark => doubt_about(paragraph.text, mark)),
-    )
+    var found = marks.filter_map(mark => doubt_about(paragraph.text, mark))
     for stage in paragraph.passages.chunks_by(passage => passage.stage) {
-      problem.flag_all(edit flags, number, loose_dates_in(stage))
+      found += loose_dates_in(stage)
     }
+
+    problem.flag_all(edit flags, number, found)
   }
 
   flags + remarks.uncounted_nights(paragraphs, parts)

@@ -60,14 +60,18 @@ pub fn passages(paragraph: Str, line: [Token]) -> List<Passage> {
 
   // A place or a date that follows a bracket is the whole stay's, and not its last part's.
   if not parts.is_empty() { pieces = pieces_of(paragraph, blanked(line, parts)) }
-  lists = leave_out_parts(blanked(line, brackets), edit pieces)
+  lists = leave_out_parts(
+    if brackets.is_empty() { line } else { blanked(line, brackets)[..] },
+    edit pieces,
+  )
   leave_out_offers(line, edit pieces)
   open_gaps(paragraph, line, edit pieces)
   for span in parts { pieces += pieces_of_parts(paragraph, line, span) }
   pieces.sort_by(piece => piece.first)
 
-  outside =
-    blanked(line, parts + (brackets + lists).filter_map(span => from_first_part(line, span)))
+  // A date or a count among a stay's parts isn't the whole stay's, or a further one's.
+  all_parts = parts + (brackets + lists).filter_map(span => from_first_part(line, span))
+  outside = if all_parts.is_empty() { line } else { blanked(line, all_parts)[..] }
   number_stages(outside, edit pieces)
   settle_loose_dates(paragraph, outside, edit pieces)
   mark_counts(outside, edit pieces)
