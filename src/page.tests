@@ -101,6 +101,18 @@ test "words whose flag is dismissed are drawn as plain prose" {
   expect colored("Four nights: two nights at the Ritz. [ok]") == ["Four nights"]
 }
 
+test "a count, a price or a repeated night that's flagged is colored as a problem" {
+  (text, flagged) = each(
+    ("Two nights and three at the Ritz.", "three"),
+    ("Fly home. Total: 3 nights.", "3 nights"),
+    ("Sleeper to Rome. Two nights aboard.", "Two nights aboard"),
+  )
+  ranges =
+    highlights(outline.read(text).paragraphs[0]).filter(range => range.style == problem_style)
+  expect ranges.map(range => text[range.start..range.end]).join(" ") == flagged
+  expect not colored("{text} [ok]").any(words => flagged.contains(words))
+}
+
 test "a stay's place is colored, but not its board" {
   expect colored("3 nights São Miguel B&B.") == ["3 nights", "São", "Miguel"]
 }

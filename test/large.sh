@@ -68,3 +68,20 @@ test "$(grep -c '^Line' bookings.txt)" = 10000
 "$PROGRAM" marks.txt --print plan > plan.txt
 grep -q "a draft, with 10,000 problems" plan.txt
 test "$(cat plan.txt bookings.txt | grep -c -F '[ok')" = 0
+
+# 10,000 paragraphs each with a gap, a lost count, a loose date, a night that's described again and
+# a price after the way home, and then one sentence with 5,000 counts.
+{
+  echo "Leave Madrid on 3 May 2027."
+  yes "[net] # Two weeks
+Fly to Porto, Portugal on 3 May. Two nights, hotel TBC. A night at the Ritz and three at the Avenida. Sleeper home. A sleeper is booked. Total: 4 nights." | head -n 20000
+  printf 'Fly to Porto. Two nights'
+  yes " and three at the Avenida" | head -n 5000 | tr -d '\n'
+} > doubts.txt
+"$PROGRAM" doubts.txt --print bookings > bookings.txt
+grep -q "40,002 nights: 10002 in stays, 10000 traveling, 20000$" bookings.txt
+test "$(grep -c "doesn't pin the journey" bookings.txt)" = 10000
+test "$(grep -c "after the journey" bookings.txt)" = 10000
+test "$(grep -c '"three" isn' bookings.txt)" = 15000
+"$PROGRAM" doubts.txt --print plan > plan.txt
+test "$(grep -c '^  Two weeks$' plan.txt)" = 10000
