@@ -82,16 +82,22 @@ fn join_sentences(edit paragraphs: [Paragraph], lines: [List<Token>]) -> List<Fl
   remarks.drop_false_steps(edit paragraphs, parts)
   var flags = List<Flag>()
   for number, paragraph in paragraphs {
-    marks = paragraph.passages.flat_map(passage => passage.marks)
-    var found = marks.filter_map(mark => doubt_about(paragraph.text, mark))
-    for stage in paragraph.passages.chunks_by(passage => passage.stage) {
-      found += loose_dates_in(stage)
-    }
-
-    problem.flag_all(edit flags, number, found)
+    problem.flag_all(edit flags, number, doubts_of_passages(paragraph))
   }
 
   flags + remarks.uncounted_nights(paragraphs, parts)
+}
+
+fn doubts_of_passages(paragraph: Paragraph) -> List<Problem> {
+  claim every doubt in result { doubt.is_doubt() }
+
+  marks = paragraph.passages.flat_map(passage => passage.marks)
+  var found = marks.filter_map(mark => doubt_about(paragraph.text, mark))
+  for stage in paragraph.passages.chunks_by(passage => passage.stage) {
+    found += loose_dates_in(stage)
+  }
+
+  found
 }
 
 // An event's date is flagged beside a booking that has none, even now that arrivals are settled.
