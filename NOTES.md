@@ -34,7 +34,7 @@ README.md gives the limits of the rules that were settled.
 - A journey's length in a part of a stay adds nothing, and is flagged: in "four nights in Lisbon, including one night on the train to Madrid", the journey is listed with no night.
 - A date in a part of a stay that isn't counted is an event, and doesn't pin the stay. One that comes after the parts' bracket does, and so does one that opens it, as in "(6-10 May: two nights at the Ritz".
 - Extra nights that "can be arranged" are an offer, and not a gap. A date in an offer is an event.
-- Any other date is an event. It takes no night and moves nothing. It's in the place that it names after "in", or else where the trip has got to in the text, and it clashes if the traveler isn't there that day.
+- Any other date is an event, unless a "from" gives it to a stay, as below. It takes no night and moves nothing. It's in the place that it names after "in", or else where the trip has got to in the text, and it clashes if the traveler isn't there that day.
 - An event's date in the sentence of a stay, a gap or a journey that has no date pins a stay before it, if it's straight after "from" or "commencing". Otherwise it's flagged as not pinning the booking, unless it doesn't exist, or it opens the sentence and pins a journey. If a sentence has several such bookings, the flag names the last before the date.
 - For an event, the traveler is in a place from the day that they get there to the day that they leave it, and in the place that they first leave from the departure day on. An event halfway between two visits is measured against the later.
 - A day can be named without a date: counted ("on the second day", "your last evening"), by its weekday ("on Tuesday"), or as "the next day". It makes an activity, which goes under that day of its stay in the plan, or is flagged if there's no such stay or day.
@@ -52,7 +52,7 @@ README.md gives the limits of the rules that were settled.
 - Days aren't nights: "three days in Porto" is flagged and not counted, as are "a few nights", "2-3 nights", "half a week", "a week and a half" and "two nights each in". A date such as 3/5/2027, 9-5-27, 09MAY, "the ninth of May" or "from the 9th" is flagged and pins nothing. A weekday that doesn't match its date is flagged.
 - A count may be followed by "more" or "extra" and one describing word, which may have hyphens. With up to three other words, as in "three very quiet nights", it's flagged and not counted. So are "3 nts", and a week, some days or "a night" that opens a clause or comes before a place without plainly being a stay, as in "a week relaxing in Crete".
 - "7 night cruise" reads as "7-night cruise" does, for 2 to 99 nights, but "two night tours" and "the 22 night bus" give no length. The number in "5-star" is never a count.
-- An overnight journey with no "to", as in "overnight train Porto-Madrid", is counted only if it says little else. Otherwise it's flagged, unless the last stay or journey before it is a night on the way, which it's taken to describe.
+- An overnight journey with no "to", as in "overnight train Porto-Madrid", is counted only if it says little else, and doesn't just describe the journey before it. With more words, it's flagged, unless the last stay or journey before it is a night on the way, which it's taken to describe.
 - A day that's named with words which only describe a journey's nights checks that journey, unless the words are flagged.
 - A stay that names no place is where the traveler is, but straight after a journey "home" it needs a lodging, a date or "at home" to be counted. A day that's named with one that isn't counted checks nothing. "Home" is the place that the trip first leaves, if it leaves one before going anywhere.
 - Two names are one place if they differ only in case, accents, hyphens, full stops or a final "Airport" or "Station".
@@ -61,7 +61,7 @@ README.md gives the limits of the rules that were settled.
 - Private notes may come before a heading's #, even on earlier lines. A heading ends with its line, even if a note runs on from it. A pair of brackets that opens in an unclosed note is still private up to its own ].
 - In the plan, a heading goes with the paragraph after it, unless it comes before the trip's first step. A paragraph of plain prose goes with the last arrival or check-in, even after an activity.
 - A private note that says just "ok" dismisses the false alarms under its own paragraph. They aren't shown, colored or counted anywhere, and Ctrl-N passes them by. For the mark, lines that a note joins are one paragraph.
-- A false alarm says that words aren't counted, pin nothing, may repeat nights or may need a capital, or that an event is in a place that the trip never reaches. Such an event still clashes if it's outside the trip's days.
+- A false alarm says that words aren't counted, pin nothing, don't pin their booking, may repeat nights or may need a capital, or that an event is in a place that the trip never reaches. Such an event still clashes if it's outside the trip's days.
 - The mark dismisses no flag that says the trip doesn't add up, so "Deposit due on 1 March. [ok]" is still a clash, and "Shut on Sunday. [ok]" is still not in its stay. Words that may be real nights, as in "Three days in Lisbon. [ok]", are taken to describe none, and are neither counted nor flagged.
 - A plan with problems says that it's a draft.
 - The text is saved within about half a second of a change, and on the way out. If the file was changed elsewhere, it's left alone until Ctrl-O says to overwrite it. On quitting after any change, even one that was undone, a missing file is saved again and a replaced one is left alone. Text that isn't in the file by then is printed to the terminal, and the exit code is 1.

@@ -61,7 +61,7 @@ Put `[ok]` anywhere in a paragraph to say that its words are as you mean them, a
 
 | The mark | Flags |
 |-|-|
-| Dismisses | Words that aren't counted or pin nothing, a stay that may repeat the nights before it, a word that may need a capital, and an event in a place that the trip never reaches |
+| Dismisses | Words that aren't counted or pin nothing, a date that doesn't pin the booking beside it, a stay that may repeat the nights before it, a word that may need a capital, and an event in a place that the trip never reaches |
 | Leaves | Gaps, clashes, leaving from the wrong place, a missing journey, a named day or a weekday that doesn't fit, dates that disagree or run off the calendar, a departure with no day or year, and a [ that isn't closed |
 
 - The note says just "ok", in any case, with or without spaces around it. "[ok with the hotel]" and "[price [ok] by phone]" are ordinary notes. As any note does, it divides a word that it's put inside.
@@ -73,7 +73,7 @@ Put `[ok]` anywhere in a paragraph to say that its words are as you mean them, a
 
 A stay is a gap if it says "to be arranged", "to be booked", "not booked", "not yet booked", "no hotel yet", "TBC" or "TBA". [ok] doesn't dismiss it.
 
-- The phrase is in the stay's own clause, which a "with" or an "including" ends. Or it follows in that sentence or the paragraph's next one, with no step between, in a clause that adds only "accommodation", "hotel", "room", "still", "with", "the" or "is". After a comma, the stay's own names and dates may come with it, as in "Two nights in Lisbon, hotel to be booked from 7 May".
+- The phrase is in the stay's own clause, which a "with" or an "including" ends. Or it follows in that sentence or the paragraph's next one, with no step between, in a clause that adds only "accommodation", "hotel", "room", "still", "with", "the" or "is". It may also be in a clause that gives the stay its date or its lodging, as in "Two nights in Lisbon, hotel to be booked from 7 May".
 - Any other word leaves the stay booked, with no flag. That's right for "Dinner is not booked", and wrong for "Your hotel is not booked" and "Hotel and dinner to be booked". So do other wordings, such as "to be confirmed", and a phrase in an earlier sentence or a later paragraph.
 - A phrase by itself is taken to be about the last stay, even in "Two nights in Lisbon. Opera on 7 May, TBC", so write "Opera TBC on 7 May". Before a colon and a step, it's about that step: "Not booked: two nights in Lisbon".
 - "Arranged", "unbooked", "TBC" and "TBA" make a gap anywhere among a stay's own words, even in "Two more nights with dinner TBC".
@@ -244,7 +244,7 @@ That F5 and F6 change one stay by exactly one night is checked on every press, b
 
 ## What's only tested
 
-- **Reading prose:** lengths, dates, arrivals and places, which end of a step a date is for, and nights that are mentioned twice or only offered. It goes by rules of thumb, so look at the colors and the margin. The flags for wording such as "a few nights", a date that doesn't exist, a date's wrong weekday, and a departure with no day or year are only tested too.
+- **Reading prose:** lengths, dates, arrivals and places, which end of a step a date is for, and nights that are mentioned twice or only offered. So are whether a stay has no bed, whether a date beside a booking pins it or is flagged, a count with no "nights", and the nights that are left out after a journey. It goes by rules of thumb, so look at the colors and the margin. The flags for wording such as "a few nights", a date that doesn't exist, a date's wrong weekday, and a departure with no day or year are only tested too.
 - **Named days:** reading them, whether one makes an activity or a check, that an activity with two different days is flagged, and that naming a day changes no step's dates or nights, except for a night's ride with no destination. So are the table of activities, and an activity's place in the plan.
 - **What's worked out beside the proofs:** the departure day, the year of a date that has none, the nights between two dates, where "home" is and where the trip sets out from, which place an event is in, and whether two spellings are one place.
 - **The last step to the reader:** writing a day as "Mon 3 May", the words of a flag, and drawing the screen. In the bookings, that's the names, the remarks, a flag's line number, the totals' wording and laying the rows out as tables. In the plan, it's which day the adviser's words and a clash go under, the checkout and arrival lines, and a night's lodging and its "2 of 3".
@@ -252,4 +252,4 @@ That F5 and F6 change one stay by exactly one night is checked on every press, b
 - **The mark [ok]:** finding it and its paragraph, that it changes no date or booking, and that dismissed words lose their color.
 - **Editing and saving,** including the last look at the file on quitting.
 
-Drawn trips (src/drawn.tests) test the whole way from the prose to the flags, the margin on the screen, each day of the plan and each row of the bookings, against a plain model. They leave on any day from the year 1001 to 9998, last a few weeks, and have events, activities, checked steps, gaps, clashes, wrong places, marks and pins at either end.
+Drawn trips (src/drawn.tests) test the whole way from the prose to the flags, the margin on the screen, each day of the plan and each row of the bookings, against a plain model. They leave on any day from the year 1001 to 9998, last a few weeks, and have events, activities, checked steps, gaps, clashes, wrong places, repeated night journeys, marks and pins at either end.

@@ -1,5 +1,7 @@
 # Reviews
 
+Each review is of the program as it was then. Since these two, bugs 1, 2, 10, 11 and 12 have been fixed or flagged, within the limits that README.md gives. So has the boat trip in bug 7, and bug 15's dates are flagged when they're in their booking's sentence. The others are open.
+
 ## 7 January 2027, at f793c1f
 
 I printed about 400 hand-written trips with the built program, and drove the editor in a terminal: F6, undo and redo, pasting, printing twice, a tiny window, and a file that was linked, replaced, deleted or not UTF-8. I also ran 20,000 scrambled texts, and put a note or [ok] into them. Nothing panicked, no closed note reached a document, and [ok] changed no table in those texts. Saving held up, and a trip of 300 paragraphs takes about 10 ms a key. All the bugs are in reading the prose or printing it.
