@@ -1,7 +1,10 @@
 // What several modules' tests share.
 import time { Date }
+import ./bookings
 import ./calendar { Day }
 import ./clause { Clause }
+import ./sheet
+import ./trip
 
 // What the clause says, in short.
 pub fn summary(said: Clause) -> Text {
@@ -25,6 +28,8 @@ pub fn day(iso: Str) -> Day { (Date.parse(iso) else panic("not a date")).day_num
 pub fn may(number: Int) -> Day { day("2027-04-30") + number }
 
 pub const today = day("2027-01-07")
+
+pub fn printed_bookings(text: Str) -> Text { sheet.printed(bookings.lines(trip.read(text, today))) }
 
 pub const iberia = """
   # The Rossis in Iberia

@@ -6,28 +6,10 @@ import ./drawn
 import ./helpers { may, today }
 import ./plan
 import ./problem { Problem }
-import ./trip
-
-// These two lines reach Thu 6 May in Porto.
-const opening = "Leave London on 3 May 2027 and fly to Porto.\nThree nights in Porto.\n"
-
-// `rows` are the stays and then the journeys, without those of the opening.
-data Sheet { totals: Text, rows: List<Text>, problems: List<Text> = [] }
-
-fn sheet_of(text: Str) -> Sheet {
-  found = trip.read(text, today)
-  lines = bookings.lines(found)
-  Sheet {
-    totals: bookings.totals(found),
-    rows: lines[..lines.find_where(line => line.text == "Activities") else lines.size]
-      .filter(line => line.tone is :table and not line.text.contains("Nights"))
-      .map(line => line.text.words().list().join(" "))
-      .filter(row => not row.contains("Mon 3 May")),
-    problems: lines.filter(line => line.tone is :problem).map(line => line.text),
-  }
+import ./sentences/support {
+  Sheet, after_porto, date_of, opening, sheet_of, stretched, trip_after_porto,
 }
-
-fn after_porto(text: Str) -> Sheet { sheet_of(opening + text) }
+import ./trip
 
 test "a journey that arrives the next day takes a night" {
   flight = each(
@@ -72,9 +54,6 @@ test "a journey keeps its own number of nights" {
   }
 }
 
-// A day of May 2027, as the sheet shows it.
-fn shown(day: Int) -> Text { calendar.short(may(day), may(3)) }
-
 type Pick = Int where 0 <= it < 120
 type FewNights = Int where 1 <= it <= 3
 
@@ -117,9 +96,9 @@ test "each hotel starts on the day that I say I arrive" (hauls: LongHauls) {
 
     text.add("{way} to {goal}{leaves}{link}{detail} {arrives}.\n{haul.stay} nights in {goal}.\n")
     pinned = if haul.dated_nights is none { "" } else { " pinned" }
-    journeys.push("{here} to {goal} {shown(day)} {shown(day + nights)} {nights}{pinned}")
+    journeys.push("{here} to {goal} {date_of(day)} {date_of(day + nights)} {nights}{pinned}")
     day += nights
-    stays.push("{goal} {shown(day)} {shown(day + haul.stay)} {haul.stay}")
+    stays.push("{goal} {date_of(day)} {date_of(day + haul.stay)} {haul.stay}")
     (day, here) = (day + haul.stay, goal)
   }
 
@@ -482,7 +461,7 @@ test "however I say where I board, I'm flagged just when I'm not there" (
 
   found = after_porto("{said}{if is_pinned { " on 6 May" } else { "" }}.")
   remark = if is_pinned { " pinned" } else { "" }
-  expect found.rows == ["{origin} to Rome Thu 6 May {shown(6 + nights)} {nights}{remark}"]
+  expect found.rows == ["{origin} to Rome Thu 6 May {date_of(6 + nights)} {nights}{remark}"]
   expect found.problems == if origin == "Porto" { [] } else { [not_reached(3, origin)] }
 }
 
@@ -612,7 +591,7 @@ test "F5 leaves a stay of one night, and F6 brings back the second" {
     editing("{opening}Train to Lisbon.\nTwo relaxing nights with dinner at the Ritz.\nFly home.")
   for (change, nights) in [(-1, 1), (1, 2)] {
     editor.stretch(change)
-    checkout = shown(6 + nights)
+    checkout = date_of(6 + nights)
     expect sheet_of(editor.text[..]) == Sheet {
       totals: "{3 + nights} nights: {3 + nights} in stays",
       rows: [
@@ -672,8 +651,8 @@ test "a single night is counted wherever two would be" (
   number = one_of(["one", "1", "another", "an extra", "One", "Another"], count)
   described = one_of(["", " more", " relaxing", " last"], adjective)
   (one, two) = if is_possessive { ("night's stay", "nights' stay") } else { ("night", "nights") }
-  single = trip.read("{opening}{before}{number}{described} {one}{after}.", today)
-  double = trip.read("{opening}{before}two{described} {two}{after}.", today)
+  single = trip_after_porto("{before}{number}{described} {one}{after}.")
+  double = trip_after_porto("{before}two{described} {two}{after}.")
   expect double.entries.last()?.clause.nights == 2
   expect single.entries.map(entry => helpers.summary(entry.clause))
     == double.entries.map(entry => helpers.summary(entry.clause).replace(" 2", " 1"))
@@ -852,8 +831,8 @@ test "however I say that I arrive on a later day, the hotel starts on that day" 
         Sheet {
           totals: "{5 + nights} nights: 5 in stays, {nights} traveling",
           rows: [
-            "Tokyo {shown(6 + nights)} {shown(8 + nights)} 2",
-            "Porto to Tokyo Thu 6 May {shown(6 + nights)} {nights}{remark}",
+            "Tokyo {date_of(6 + nights)} {date_of(8 + nights)} 2",
+            "Porto to Tokyo Thu 6 May {date_of(6 + nights)} {nights}{remark}",
           ],
         },
       )
@@ -879,7 +858,7 @@ test "a later day that isn't the journey's arrival gives no night, however it's 
 test "a journey's own nights are flagged just when its arrival disagrees" {
   ((when, days), own) = (each(later_arrivals), each(1, 2, 3))
   found = after_porto("{own}-night ferry to Bilbao, arriving {when}.")
-  expect found.rows == ["Porto to Bilbao Thu 6 May {shown(6 + own)} {own}"]
+  expect found.rows == ["Porto to Bilbao Thu 6 May {date_of(6 + own)} {own}"]
   expect found.problems.map(problem => problem.contains("don't agree"))
     == if own == days { [] } else { [true] }
 }
@@ -897,7 +876,7 @@ test "a journey of one night that arrives +2 is told so" {
 }
 
 fn disagree(start: Int, nights: Int) -> Text {
-  "Line 3: The dates here don't agree. It's counted as {nights.with_noun("night", "nights")}, from {shown(start)} to {shown(start + nights)}."
+  "Line 3: The dates here don't agree. It's counted as {nights.with_noun("night", "nights")}, from {date_of(start)} to {date_of(start + nights)}."
 }
 
 test "a range of dates gives a journey no nights" {
@@ -941,8 +920,8 @@ test "a journey leaves on a range's first date, and is flagged unless it arrives
   for range in ["6-{last} May", "from 6 to {last} May", "6 May – {last} May", "May 6-{last}"] {
     found = after_porto("{journey.replace("RANGE", range)}\nThree nights in Rome.")
     expect found.rows == [
-      "Rome {shown(6 + nights)} {shown(9 + nights)} 3",
-      "Porto to Rome Thu 6 May {shown(6 + nights)} {nights} pinned",
+      "Rome {date_of(6 + nights)} {date_of(9 + nights)} 3",
+      "Porto to Rome Thu 6 May {date_of(6 + nights)} {nights} pinned",
     ]
     expect found.problems == if span == nights { [] } else { [disagree(6, nights)] }
   }
@@ -1079,7 +1058,7 @@ test "a hotel's stars don't change the number of nights" {
   expect after_porto("{count} {stars} {if nights == 1 { "night" } else { "nights" }} at the Ritz.")
     == Sheet {
       totals: "{3 + nights} nights: {3 + nights} in stays",
-      rows: ["Porto, Ritz Thu 6 May {shown(6 + nights)} {nights}"],
+      rows: ["Porto, Ritz Thu 6 May {date_of(6 + nights)} {nights}"],
     }
 }
 
@@ -1634,7 +1613,7 @@ test "each journey takes the most days that follow a time of its own" (
 
     sentences.push("fly to {goal}{times.join(",")}")
     nights = legs.map(leg => leg.days).max() else 0
-    expected.push("{here} to {goal} {shown(day)} {shown(day + nights)} {nights}")
+    expected.push("{here} to {goal} {date_of(day)} {date_of(day + nights)} {nights}")
     (day, here) = (day + nights, goal)
   }
 
@@ -1752,7 +1731,7 @@ test "other hyphens, a clause with \"to\" and overnight journeys don't need a \"
 }
 
 test "the verb \"may\" pins nothing" {
-  found = trip.read("{opening}Room 12 may be noisy.", today)
+  found = trip_after_porto("Room 12 may be noisy.")
   expect found.flags == [] and found.margins[2]?.is_pinned == false
 }
 
@@ -1845,11 +1824,11 @@ const to_lisbon = "Porto to Lisbon Thu 6 May Thu 6 May 0"
 fn in_lisbon(text: Str) -> Sheet { after_porto("Train to Lisbon.\n{text}\nFly home.") }
 
 // The flight home from Lisbon, on this day of May.
-fn home_on(day: Int) -> Text { "Lisbon to London {shown(day)} {shown(day)} 0" }
+fn home_on(day: Int) -> Text { "Lisbon to London {date_of(day)} {date_of(day)} 0" }
 
 fn gap(line: Int, first: Int, morning: Int) -> Text {
   nights = (morning - first).with_noun("night", "nights")
-  "Line {line}: {nights} with nowhere to sleep, between {shown(first)} and {shown(morning)}."
+  "Line {line}: {nights} with nowhere to sleep, between {date_of(first)} and {date_of(morning)}."
 }
 
 test "nights whose accommodation isn't booked are a gap" {
@@ -1953,7 +1932,7 @@ test "each way to say that there's no bed works with each way to write a stay" {
   }
 }
 
-fn activities_in(text: Str) -> Size { trip.read(opening + text, today).activities.size }
+fn activities_in(text: Str) -> Size { trip_after_porto(text).activities.size }
 
 test "a stay is pinned by its \"from\", though other words come between" {
   stay = each(
@@ -1969,11 +1948,7 @@ test "a stay is pinned by its \"from\", though other words come between" {
   }
 
   text = "{opening}Train to Lisbon.\n{stay.replace("7", "6")}\nFly home."
-  var editor = App.new(text, today)
-  _ = editor.handle(:key(:home, :ctrl), 200, 24)
-  _ = editor.handle(:key(:down, :plain), 200, 24)
-  editor.stretch(1)
-  longer = sheet_of(editor.text)
+  longer = sheet_of(stretched(text, 1, at: "Three nights"))
   expect sheet_of(text).problems == [] and longer.rows[0] == "Lisbon Thu 6 May Sat 8 May 2 pinned"
   expect longer.problems is [told] and told.starts_with("Line 4: Clash of 1 day")
 }
@@ -2313,7 +2288,7 @@ test "words that describe a night on the way don't add another" {
     rows: ["Madrid Fri 7 May Sun 9 May 2", "Porto to Madrid Thu 6 May Fri 7 May 1"],
   }
 
-  found = trip.read("{opening}Overnight train to Madrid. {remark}", today)
+  found = trip_after_porto("Overnight train to Madrid. {remark}")
   expect plan.printed(found).contains("Overnight train to Madrid. {remark}")
   expect after_porto(
     "Fly to Tokyo, arriving the next day. The flight is overnight.\nTwo nights in Tokyo."
@@ -2378,7 +2353,7 @@ test "however often I describe a journey's nights, the hotel starts when it ends
 
   hotel = ".\nTwo nights in Tokyo."
   found = after_porto(text + link.trim_suffix(" and ") + hotel)
-  expect found.rows[0] == "Tokyo {shown(6 + nights)} {shown(8 + nights)} 2"
+  expect found.rows[0] == "Tokyo {date_of(6 + nights)} {date_of(8 + nights)} 2"
   expect (text, found) == (text, Sheet { ..after_porto(journey + hotel), problems: told })
 }
 
@@ -2424,7 +2399,7 @@ test "a remark that leaves from somewhere else adds no night, and I'm told" {
 test "a boat trip on a date is an event" {
   text = "Boat trip on 4 May.\nFly home."
   expect after_porto(text) == after_porto("Fly home.")
-  expect bookings.lines(trip.read(opening + text, today)).last()?.text
+  expect bookings.lines(trip_after_porto(text)).last()?.text
     == "Tue 4 May  Boat trip on 4 May.  pinned"
 }
 

@@ -1,38 +1,25 @@
 // A [private note] is the adviser's alone, and is never lost.
-import ./app { App }
-import ./bookings
-import ./helpers { today }
-import ./plan
-import ./sheet
-import ./trip
-import ./words
-
-const opening = "Leave London on 3 May 2027 and fly to Porto.\n"
-
-// The plan and then the bookings, as they're printed.
-fn documents(text: Str) -> Text {
-  found = trip.read(text, today)
-  plan.printed(found) + sheet.printed(bookings.lines(found))
-}
+import ../helpers { today }
+import ../trip
+import ../words
+import ./support { documents, first_line, opening, stretched }
 
 test "the customer doesn't see a note that's inside a name, or has brackets of its own" {
   stay = each(
     "One night at the Hotel [markup 40%] Infante.",
     "One night at the Hotel Infante. [Net rate [code X1] is 80. Offer two nights in Faro.]",
   )
-  expect documents(opening + stay) == documents("{opening}One night at the Hotel Infante.")
+  expect documents(first_line + stay) == documents("{first_line}One night at the Hotel Infante.")
 }
 
-const porto = "{opening}Three nights in Porto.\n"
-
 test "a note runs to its closing bracket, on a later line" {
-  text = "{porto}[net rate 90,\ntwo nights free,\nmarkup 40%] Lovely views.\nFly home."
-  expect documents(text) == documents("{porto}Lovely views.\nFly home.")
+  text = "{opening}[net rate 90,\ntwo nights free,\nmarkup 40%] Lovely views.\nFly home."
+  expect documents(text) == documents("{opening}Lovely views.\nFly home.")
   expect documents(text).contains("Lovely views.") and trip.read(text, today).flags == []
 }
 
 test "a note that's never closed hides only the rest of its line, and I'm told" {
-  shown = documents("{porto}Two more nights. [markup 40%\nFly home. [seat 4A]")
+  shown = documents("{opening}Two more nights. [markup 40%\nFly home. [seat 4A]")
   expect not shown.contains("markup") and not shown.contains("seat")
   expect shown.contains("5 nights: 5 in stays") and shown.contains("Porto to London  Sat 8 May")
   expect shown.contains("with 1 problem") and shown.contains("Line 3: This [ isn't closed")
@@ -56,8 +43,8 @@ test "a note between any two words changes neither document" {
   for at, byte in sentence.bytes {
     if byte != ' ' { continue }
     for after in [" ", ""] {
-      expect documents("{opening}{sentence[..at]} {note}{after}{sentence[at + 1..]}")
-        == documents(opening + sentence)
+      expect documents("{first_line}{sentence[..at]} {note}{after}{sentence[at + 1..]}")
+        == documents(first_line + sentence)
     }
   }
 }
@@ -79,7 +66,7 @@ test "a note of several lines, between any two words, changes no date and no wor
   note = each("[40%\nnet]", "[\n\n# Two more nights.\n]", "[a [b\nc] d\n[e]]", "[a\nb] [c\nd]")
   for at, byte in sentence.bytes {
     if byte != ' ' { continue }
-    (before, after) = (opening + sentence[..at], sentence[at..])
+    (before, after) = (first_line + sentence[..at], sentence[at..])
 
     // Plain prose that's left on a line of its own goes with the last arrival, as any does.
     plain_break = if before.ends_with("A few nights in Porto.") { "\n" } else { "" }
@@ -123,7 +110,7 @@ test "however the brackets fall, the customer sees just the words outside them" 
   scraps: List<Scrap>,
 ) {
   (is_private, has_leftover) = private_scraps(scraps)
-  var text = copy porto
+  var text = copy opening
   for at, scrap in scraps { text.add(scrap.text.replace("WORD", "W{at}")) }
 
   shown = documents(text)
@@ -142,15 +129,8 @@ test "a problem keeps its own line's number, whatever note comes before it" {
     ("# Porto [a\nb] ", 4),
     ("Two [a\nb] more nights.\n", 5),
   )
-  expect documents("{porto}{before}{each("A few nights.", "Train from Faro to Vigo.", "[ask")}")
+  expect documents("{opening}{before}{each("A few nights.", "Train from Faro to Vigo.", "[ask")}")
     .contains("To settle\nLine {line}: ")
-}
-
-// The text, once F5 for -1 or F6 for 1 has been pressed at its end.
-fn stretched(text: Str, change: Int) -> Text {
-  var editor = App.new(text, today)
-  editor.stretch(change)
-  editor.text[..]
 }
 
 test "F6 keeps a note that's inside a stay's length" {
@@ -175,8 +155,8 @@ test "F5 and F6 keep each note once, and change the rest as they would without i
 
 test "a heading is still one with a note before it" {
   heading = "# Two weeks in Spain\nFly home."
-  expect documents("{porto}[net 90] {heading}") == documents(porto + heading)
-  expect trip.read("{porto}[net 90] {heading}", today).schedule.nights.size == 3
+  expect documents("{opening}[net 90] {heading}") == documents(opening + heading)
+  expect trip.read("{opening}[net 90] {heading}", today).schedule.nights.size == 3
 }
 
 test "notes that open a line change neither document, whatever the line is" {
@@ -186,11 +166,11 @@ test "notes that open a line change neither document, whatever the line is" {
   )
   note = each("[40%]", "[# 40%]", "[ref #12 [a]] [b]", "[40%\nnet]", "[a\n# b] [c\n\nd]")
   for space in ["", " "] {
-    expect gist("{porto}{note}{space}{line}\nFly home.") == gist("{porto}{line}\nFly home.")
+    expect gist("{opening}{note}{space}{line}\nFly home.") == gist("{opening}{line}\nFly home.")
   }
 }
 
 test "a note doesn't make a heading of a # in mid-line" {
   note = each("[40%]", "[40%\nnet]")
-  expect trip.read("{porto}Rest. {note} # Two more nights.", today).schedule.nights.size == 5
+  expect trip.read("{opening}Rest. {note} # Two more nights.", today).schedule.nights.size == 5
 }

@@ -1,29 +1,19 @@
 // The mark [ok] dismisses the false alarms under its paragraph, and hides nothing else.
-import ./app { App }
-import ./bookings
-import ./helpers { may, today }
-import ./plan
-import ./sheet
-import ./trip { Trip }
-
-// These two lines put the traveler in Porto from Mon 3 to Thu 6 May.
-const opening = "Leave London on 3 May 2027 and fly to Porto.\nThree nights in Porto.\n"
-
-fn after_porto(text: Str) -> Trip { trip.read(opening + text, today) }
-
-fn documents(found: Trip) -> Text { plan.printed(found) + sheet.printed(bookings.lines(found)) }
+import ../app { App }
+import ../bookings
+import ../helpers { may, today }
+import ../plan
+import ../trip { Trip }
+import ./support { documents, opening, rows_in, trip_after_porto }
 
 // The line number of each problem.
 fn flagged_lines(text: Str) -> List<Int> {
-  found = after_porto(text)
+  found = trip_after_porto(text)
   found.flags.map(flag => found.paragraphs[flag.paragraph].line + 1)
 }
 
 // The totals, and each row of the bookings' tables with one space between its columns.
-fn tables(found: Trip) -> List<Text> {
-  rows = bookings.lines(found).filter(line => line.tone is :table)
-  [bookings.totals(found)] + rows.map(line => line.text.words().list().join(" "))
-}
+fn tables(found: Trip) -> List<Text> { [bookings.totals(found)] + rows_in(bookings.lines(found)) }
 
 // The plan's words for the day with this heading.
 fn plan_for(found: Trip, day: Str) -> Text {
@@ -32,13 +22,14 @@ fn plan_for(found: Trip, day: Str) -> Text {
 }
 
 test "with its only flag dismissed, the plan isn't a draft and there's nothing to settle" {
-  found = after_porto("Booking ref 12-34-56. [ok]")
+  text = "Booking ref 12-34-56. [ok]"
+  found = trip_after_porto(text)
   expect found.flags == [] and plan_for(found, "Mon 3 May").contains("  Booking ref 12-34-56.\n")
-  expect not documents(found).contains(each("draft", "To settle", "pins nothing", "[ok]"))
+  expect not documents(opening + text).contains(each("draft", "To settle", "pins nothing", "[ok]"))
 }
 
 test "the mark may be anywhere in its paragraph, in any case" {
-  found = after_porto(
+  found = trip_after_porto(
     each(
       "[ OK ] Hire a car for five days. Booking ref 12-34-56.",
       "Booking ref 12-34-56 [Ok] covers the car.",
@@ -47,7 +38,7 @@ test "the mark may be anywhere in its paragraph, in any case" {
     )
   )
   expect found.flags == [] and found.schedule.nights.size == 3
-  expect plan.printed(after_porto("Booking ref 12-34-56 [Ok] covers the car."))
+  expect plan.printed(trip_after_porto("Booking ref 12-34-56 [Ok] covers the car."))
     .contains("Booking ref 12-34-56 covers the car.")
 }
 
@@ -59,8 +50,8 @@ test "nothing else is the mark" {
 test "the mark dismisses nothing under another paragraph" {
   text = "Booking ref 12-34-56. [ok]\nHire a car for five days."
   expect flagged_lines(text) == [4] and flagged_lines("A few nights.\n{text}") == [3, 5]
-  expect documents(after_porto(text)).contains("a draft, with 1 problem to settle")
-  expect documents(after_porto(text)).cut_text("To settle\n").1 is some(rest)
+  expect documents(opening + text).contains("a draft, with 1 problem to settle")
+  expect documents(opening + text).cut_text("To settle\n").1 is some(rest)
     and rest.starts_with("Line 4: ")
     and rest.count("Line ") == 1
 }
@@ -77,7 +68,7 @@ test "for the mark, lines that a note joins are one paragraph" {
 }
 
 test "an event in a place that the trip never reaches is still pinned to its day" {
-  found = after_porto("Port tasting in Gaia on 4 May. [ok]")
+  found = trip_after_porto("Port tasting in Gaia on 4 May. [ok]")
   expect found.flags == [] and found.margins[2]?.is_pinned == true
   expect plan_for(found, "Tue 4 May").contains("Port tasting in Gaia on 4 May.")
   expect tables(found).has("Tue 4 May Port tasting in Gaia on 4 May. pinned")
@@ -88,7 +79,7 @@ test "such an event clashes once the trip no longer has its day" {
   expect trip.read(text, today).flags == []
   expect trip.read(text.replace("3 May", "10 May"), today).flags.map(flag => flag.problem)
     == [:missed_event(4, may(6), may(10), none)]
-  expect after_porto("Port tasting in Gaia on 7 May. [ok]").flags.map(flag => flag.problem)
+  expect trip_after_porto("Port tasting in Gaia on 7 May. [ok]").flags.map(flag => flag.problem)
     == [:missed_event(1, may(7), may(6), none)]
 }
 
@@ -124,9 +115,10 @@ test "the mark dismisses each guess about wording, and changes no table" {
   expect flagged_lines(text) == [3]
   for at, byte in " {text} ".bytes {
     if byte != ' ' { continue }
-    found = after_porto(" {text} "[..at] + " [ok]" + " {text} "[at..])
-    expect found.flags == [] and tables(found) == tables(after_porto(text))
-    expect not documents(found).contains("[")
+    marked = " {text} "[..at] + " [ok]" + " {text} "[at..]
+    found = trip_after_porto(marked)
+    expect found.flags == [] and tables(found) == tables(trip_after_porto(text))
+    expect not documents(opening + marked).contains("[")
   }
 }
 
@@ -154,8 +146,8 @@ const true_alarms = [
 test "the mark leaves a true alarm, even as it dismisses a false one beside it" {
   text = each(true_alarms)
   expect flagged_lines(text) == [3]
-  expect documents(after_porto("[ok] {text}")) == documents(after_porto(text))
-  expect after_porto("Booking ref 12-34-56. [ok] {text}").flags == after_porto(text).flags
+  expect documents("{opening}[ok] {text}") == documents(opening + text)
+  expect trip_after_porto("Booking ref 12-34-56. [ok] {text}").flags == trip_after_porto(text).flags
 }
 
 test "the mark doesn't hide that the dates depend on today's" {
@@ -166,11 +158,11 @@ test "the mark doesn't hide that the dates depend on today's" {
 
 test "in a paragraph with no flags, the mark does nothing" {
   text = each("", "Fly home.", "Golf on Tuesday.", "Opera on 4 May.", "# Porto")
-  expect documents(after_porto("{text} [ok]")) == documents(after_porto(text))
+  expect documents("{opening}{text} [ok]") == documents(opening + text)
 }
 
 test "a heading is still one with the mark before it" {
   text = "# Two weeks in Spain\nFly home."
   mark = each("[ok]", "[ OK ] ", "[ok] [ok] ")
-  expect documents(after_porto(mark + text)) == documents(after_porto(text))
+  expect documents(opening + mark + text) == documents(opening + text)
 }

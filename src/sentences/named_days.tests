@@ -1,17 +1,12 @@
 // Days that are named without a date, judged by the plan and the sheet.
-import ./app { App }
-import ./bookings
-import ./helpers { may, today }
-import ./plan { Plan }
-import ./schedule
-import ./trip
-
-// These two lines put the traveler in Porto from Mon 3 to Thu 6 May.
-const opening = "Leave London on 3 May 2027 and fly to Porto.\nThree nights in Porto.\n"
+import ../helpers { may }
+import ../plan { Plan }
+import ../schedule
+import ./support { Agenda, agenda_after_porto, agenda_of, opening, stretched, trip_after_porto }
 
 // Each step's dates, pin, bed and place.
 fn steps_of(text: Str) -> List<(schedule.Slot, Text?)> {
-  found = trip.read(opening + text, today)
+  found = trip_after_porto(text)
   List.filled_by(
     found.schedule.slots.size,
     at => (found.schedule.slots[at], found.step(at).position.after?.name),
@@ -63,29 +58,13 @@ test "the last night train still takes a night" {
 
 test "the figure of a counted day isn't flagged as a date" {
   text = each("On the 2nd morning, a walk.", "Fireworks on the 2nd day of the festival.")
-  expect trip.read(opening + text, today).flags == []
+  expect trip_after_porto(text).flags == []
 }
-
-// The rows of "Activities", with one space between their columns, and the problems.
-data Sheet { rows: List<Text> = [], problems: List<Text> = [] }
-
-fn sheet_of(text: Str) -> Sheet {
-  lines = bookings.lines(trip.read(text, today))
-  first = lines.find_where(line => line.text == "Activities").map(at => at + 2) else lines.size
-  Sheet {
-    rows: lines[first..]
-      .filter(line => line.tone is :table)
-      .map(line => line.text.words().list().join(" ")),
-    problems: lines.filter(line => line.tone is :problem).map(line => line.text),
-  }
-}
-
-fn after_porto(text: Str) -> Sheet { sheet_of(opening + text) }
 
 const tasting = "Porto is lovely. On the second day, a port tasting in Gaia. Bring a hat. On your last evening, dinner at the Yeatman [net 90].\nFly home."
 
 test "an activity is listed with its date and its own words" {
-  expect after_porto(tasting) == Sheet {
+  expect agenda_after_porto(tasting) == Agenda {
     rows: [
       "Tue 4 May On the second day, a port tasting in Gaia.",
       "Wed 5 May On your last evening, dinner at the Yeatman.",
@@ -113,7 +92,7 @@ const days_in_porto = [
 
 test "each form names its own day" {
   (day, text) = each(days_in_porto)
-  expect after_porto(text) == Sheet { rows: ["{day} {text}"] }
+  expect agenda_after_porto(text) == Agenda { rows: ["{day} {text}"] }
 }
 
 const days_not_in_porto = [
@@ -125,7 +104,7 @@ const days_not_in_porto = [
 
 test "a day that the stay doesn't have is flagged with the stay's dates" {
   (name, text) = each(days_not_in_porto)
-  expect after_porto(text) == Sheet {
+  expect agenda_after_porto(text) == Agenda {
     problems: ["Line 3: \"{name}\" isn't in this stay, which is from Mon 3 May to Thu 6 May."],
   }
 }
@@ -137,15 +116,8 @@ const plain_prose = [
   "The pool is shut from Tuesday until Friday.",
 ]
 
-test "other words about days make no activity" { expect after_porto(each(plain_prose)) == Sheet {} }
-
-// The text, once F5 for -1 or F6 for 1 has been pressed in the first paragraph that has `words`.
-fn stretched(text: Str, words: Str, change: Int) -> Text {
-  var editor = App.new(text, today)
-  _ = editor.handle(:key(:home, :ctrl), 200, 24)
-  for _ in 0..text.cut_text(words).0.count("\n") { _ = editor.handle(:key(:down, :plain), 200, 24) }
-  editor.stretch(change)
-  editor.text[..]
+test "other words about days make no activity" {
+  expect agenda_after_porto(each(plain_prose)) == Agenda {}
 }
 
 const lisbon = "Train to Lisbon.\nTwo nights in Lisbon. On the second evening, fado. On your last morning, coffee. Market on Saturday."
@@ -153,13 +125,14 @@ const lisbon = "Train to Lisbon.\nTwo nights in Lisbon. On the second evening, f
 test "activities move with their stay, and one that loses its day is flagged" {
   (fado, coffee) = ("On the second evening, fado.", "On your last morning, coffee.")
   market = "Sat 8 May Market on Saturday."
-  expect after_porto(lisbon) == Sheet { rows: ["Fri 7 May {fado}", "Sat 8 May {coffee}", market] }
-  margin = trip.read(opening + lisbon, today).margins[3] else panic("it has no margin")
+  expect agenda_after_porto(lisbon)
+    == Agenda { rows: ["Fri 7 May {fado}", "Sat 8 May {coffee}", market] }
+  margin = trip_after_porto(lisbon).margins[3] else panic("it has no margin")
   expect margin.day == may(8) and margin.place?.name == "Lisbon" and not margin.is_pinned
 
-  later = stretched(opening + lisbon, "Three nights", 1)
-  expect sheet_of(later) == Sheet { rows: ["Sat 8 May {fado}", market, "Sun 9 May {coffee}"] }
-  expect sheet_of(stretched(later, "Two nights", -1)) == Sheet {
+  later = stretched(opening + lisbon, 1, at: "Three nights")
+  expect agenda_of(later) == Agenda { rows: ["Sat 8 May {fado}", market, "Sun 9 May {coffee}"] }
+  expect agenda_of(stretched(later, -1, at: "Two nights")) == Agenda {
     rows: ["Sat 8 May {coffee}", market],
     problems: [
       "Line 4: \"the second evening\" isn't in this stay, which is from Fri 7 May to Sat 8 May.",
@@ -171,12 +144,12 @@ test "an activity in a pinned stay stays with it" {
   text =
     "{opening}Train to Lisbon.\nTwo nights in Lisbon, from 8 May, with fado on your last evening."
   rows: List<Text> = ["Sun 9 May With fado on your last evening."]
-  expect sheet_of(text) == Sheet {
+  expect agenda_of(text) == Agenda {
     rows,
     problems: ["Line 4: 2 nights with nowhere to sleep, between Thu 6 May and Sat 8 May."],
   }
 
-  expect sheet_of(stretched(text, "Three nights", 1)) == Sheet {
+  expect agenda_of(stretched(text, 1, at: "Three nights")) == Agenda {
     rows,
     problems: ["Line 4: 1 night with nowhere to sleep, between Fri 7 May and Sat 8 May."],
   }
@@ -184,7 +157,7 @@ test "an activity in a pinned stay stays with it" {
 
 test "after a journey, an activity belongs to the next step" {
   text = "Train to Lisbon. On your first evening, fado.{each("", " Arrive in Lisbon.", "\n6 May")}\nTwo weeks in Lisbon. On Thursday, a tram ride. On the second Thursday, golf. On the final Sunday, a picnic."
-  expect after_porto(text) == Sheet {
+  expect agenda_after_porto(text) == Agenda {
     rows: [
       "Thu 6 May On your first evening, fado.",
       "Thu 6 May On Thursday, a tram ride.",
@@ -195,8 +168,8 @@ test "after a journey, an activity belongs to the next step" {
 }
 
 test "leaving a place after a journey doesn't part a later activity from its stay" {
-  expect after_porto("Fly to Faro. Leave Faro. Golf on Friday. Two nights at the Ritz.")
-    == Sheet { rows: ["Fri 7 May Golf on Friday."] }
+  expect agenda_after_porto("Fly to Faro. Leave Faro. Golf on Friday. Two nights at the Ritz.")
+    == Agenda { rows: ["Fri 7 May Golf on Friday."] }
 }
 
 test "a gap or a long journey serves as a stay" {
@@ -205,7 +178,7 @@ test "a gap or a long journey serves as a stay" {
     "Fly to Bergen on 6 May, arriving on 8 May.",
     "Three nights to be arranged.",
   )
-  expect after_porto("{stay} On the third day, a whale watch. Two more nights.").rows
+  expect agenda_after_porto("{stay} On the third day, a whale watch. Two more nights.").rows
     == ["Sat 8 May On the third day, a whale watch."]
 }
 
@@ -216,7 +189,7 @@ test "an activity with no stay is flagged" {
     "{opening}Fly to Rome. GOLF Leave Rome. Three nights at the Ritz.",
     "\n\nGOLF {opening}",
   )
-  expect sheet_of(text.replace("GOLF", "On the second day, golf.")) == Sheet {
+  expect agenda_of(text.replace("GOLF", "On the second day, golf.")) == Agenda {
     problems: [
       "Line 3: \"the second day\" has no stay to be counted in. Write it after the stay that it's in.",
     ],
@@ -224,13 +197,13 @@ test "an activity with no stay is flagged" {
 }
 
 test "an activity isn't given to an earlier stay if its own isn't counted" {
-  found = after_porto("Stay at the Ritz until 9 May. On the second day, golf.")
+  found = agenda_after_porto("Stay at the Ritz until 9 May. On the second day, golf.")
   expect found.rows == [] and found.problems.any(told => told.contains("has no stay"))
 }
 
 test "activities, events and steps can share a sentence" {
   text = "Golf on Tuesday, opera on 5 May and tea on your last day, then two more nights."
-  expect after_porto(text).rows == [
+  expect agenda_after_porto(text).rows == [
     "Tue 4 May Golf on Tuesday.",
     "Wed 5 May Opera on 5 May. pinned",
     "Thu 6 May And tea on your last day.",
@@ -238,8 +211,8 @@ test "activities, events and steps can share a sentence" {
 }
 
 test "an activity's place isn't checked, but leaving from the wrong one is still flagged" {
-  expect after_porto("On Tuesday, lunch in Oslo.").problems == []
-  expect after_porto("Day trip from Lisbon to Sintra on Tuesday.") == Sheet {
+  expect agenda_after_porto("On Tuesday, lunch in Oslo.").problems == []
+  expect agenda_after_porto("Day trip from Lisbon to Sintra on Tuesday.") == Agenda {
     rows: ["Tue 4 May Day trip from Lisbon to Sintra on Tuesday."],
     problems: ["Line 3: This leaves from Lisbon, but the traveler is in Porto."],
   }
@@ -247,7 +220,7 @@ test "an activity's place isn't checked, but leaving from the wrong one is still
 
 // The adviser's words in the plan, each after its day of May. The opening's are left out.
 fn planned(text: Str) -> List<Text> {
-  found = trip.read(opening + text, today)
+  found = trip_after_porto(text)
   days = Plan(found)
   var said = List<Text>()
   for index in 1..days.section_count() {
@@ -296,7 +269,7 @@ test "a heading goes with the activity that it heads" {
 
 test "the next day follows the stay's previous activity or event" {
   text = "Opera on 4 May.{each(" ", "\n", " Rest.\n- ")}The next day, golf. The following morning, coffee."
-  expect after_porto(text) == Sheet {
+  expect agenda_after_porto(text) == Agenda {
     rows: [
       "Tue 4 May Opera on 4 May. pinned",
       "Wed 5 May The next day, golf.",
@@ -304,7 +277,7 @@ test "the next day follows the stay's previous activity or event" {
     ],
   }
 
-  expect after_porto("Festival 3-4 May. The next day, golf.").rows[1]
+  expect agenda_after_porto("Festival 3-4 May. The next day, golf.").rows[1]
     == "Wed 5 May The next day, golf."
 }
 
@@ -314,15 +287,16 @@ test "with nothing before it in its own stay, the next day follows the check-in"
     "The next day, a glacier landing.",
     "The next day Ann's car arrives.",
   )
-  expect after_porto(text) == Sheet { rows: ["Tue 4 May {text}"] }
+  expect agenda_after_porto(text) == Agenda { rows: ["Tue 4 May {text}"] }
   expect planned(text) == ["4: {text}"]
-  expect after_porto("Golf on Tuesday. Two more nights. {text}").rows[1] == "Fri 7 May {text}"
+  expect agenda_after_porto("Golf on Tuesday. Two more nights. {text}").rows[1]
+    == "Fri 7 May {text}"
 }
 
 test "the next day is flagged if it's past the stay, or follows an activity that has no day" {
-  found = after_porto("On the fifth day, golf. The next day, tennis.")
+  found = agenda_after_porto("On the fifth day, golf. The next day, tennis.")
   expect found.rows == [] and found.problems.size == 2
-  expect after_porto("On the third day, golf. The next evening, fado.").problems
+  expect agenda_after_porto("On the third day, golf. The next evening, fado.").problems
     == ["Line 3: \"The next evening\" isn't in this stay, which is from Mon 3 May to Thu 6 May."]
 }
 
@@ -334,8 +308,8 @@ test "the next day makes no activity beside a step or an arrival, or inside a se
     ("Fly to Tokyo. The next morning, you land.", 7),
     ("Rest the next day.", 6),
   )
-  expect after_porto(text) == Sheet {}
-  expect trip.read(opening + text, today).schedule.end == may(end)
+  expect agenda_after_porto(text) == Agenda {}
+  expect trip_after_porto(text).schedule.end == may(end)
 }
 
 // Each is right as it is, and wrong with the second word in place of the first.
@@ -362,13 +336,13 @@ const checked_steps = [
 
 test "a named day checks a step, and doesn't move it" {
   (text, right, wrong) = each(checked_steps)
-  expect after_porto(text) == Sheet {}
+  expect agenda_after_porto(text) == Agenda {}
   expect steps_of(text)[3..].all(step => step.0.step.pin is none)
   expect steps_of(text)[3].0.start == may(6)
 
   slip = text.replace(right, wrong)
-  expect after_porto(slip)
-    == Sheet { problems: ["Line 3: This starts on Thu 6 May, which isn't \"{wrong}\"."] }
+  expect agenda_after_porto(slip)
+    == Agenda { problems: ["Line 3: This starts on Thu 6 May, which isn't \"{wrong}\"."] }
   expect steps_of(slip) == steps_of(text) and planned(slip)[0].starts_with("6: ")
 }
 
@@ -385,20 +359,20 @@ const checked_ends = [
 
 test "a weekday is checked against the end that a date would pin" {
   (text, right, day) = each(checked_ends)
-  expect after_porto(text) == Sheet {} and steps_of(text)[3].0.start == may(6)
-  expect after_porto(text.replace(right, "Monday"))
-    == Sheet { problems: ["Line 3: This ends on {day}, which isn't \"Monday\"."] }
+  expect agenda_after_porto(text) == Agenda {} and steps_of(text)[3].0.start == may(6)
+  expect agenda_after_porto(text.replace(right, "Monday"))
+    == Agenda { problems: ["Line 3: This ends on {day}, which isn't \"Monday\"."] }
 }
 
 test "two weekdays give a journey no night" {
   text = "Fly to Tokyo on Thursday, arriving on Friday."
   expect steps_of(text) == steps_of("Fly to Tokyo.")
-  expect after_porto(text)
-    == Sheet { problems: ["Line 3: This ends on Thu 6 May, which isn't \"Friday\"."] }
+  expect agenda_after_porto(text)
+    == Agenda { problems: ["Line 3: This ends on Thu 6 May, which isn't \"Friday\"."] }
 }
 
 test "a step with two wrong days is flagged once" {
-  expect after_porto("Two more nights from Friday until Sunday.").problems.size == 1
+  expect agenda_after_porto("Two more nights from Friday until Sunday.").problems.size == 1
 }
 
 const unchecked = [
@@ -411,7 +385,7 @@ const unchecked = [
 ]
 
 test "a counted day is only prose on an arrival or a stay, or with no stay before it" {
-  expect after_porto(each(unchecked)) == Sheet {}
+  expect agenda_after_porto(each(unchecked)) == Agenda {}
 }
 
 test "what's done during a step, or beside one, is still an activity" {
@@ -426,7 +400,7 @@ test "what's done during a step, or beside one, is still an activity" {
     ("Fly to Rome. Tea on arrival on Thursday. A night.", "Thu 6 May Tea on arrival on Thursday."),
     ("3 nights at sea with a gala on Friday.", "Fri 7 May 3 nights at sea with a gala on Friday."),
   )
-  expect after_porto(text) == Sheet { rows: [row] }
+  expect agenda_after_porto(text) == Agenda { rows: [row] }
 }
 
 test "an event keeps its date, and is flagged if its named day is another" {
@@ -435,18 +409,18 @@ test "an event keeps its date, and is flagged if its named day is another" {
     "Opera on Tuesday evening, 4 May.",
     "The next day, opera on 4 May.",
   )
-  expect after_porto(text) == Sheet { rows: ["Tue 4 May {text} pinned"] }
+  expect agenda_after_porto(text) == Agenda { rows: ["Tue 4 May {text} pinned"] }
 
   slip = text.replace("4 May", "5 May")
-  found = after_porto(slip)
+  found = agenda_after_porto(slip)
   expect found.rows == ["Wed 5 May {slip} pinned"]
   expect found.problems is [told] and told.contains("This starts on Wed 5 May")
 }
 
 test "an activity that names two days is flagged unless they're one" {
   text = "On Thursday, your last day, coffee."
-  expect after_porto("Seven more nights. {text}") == Sheet { rows: ["Thu 13 May {text}"] }
-  expect after_porto("Golf on Tuesday or on Wednesday.") == Sheet {
+  expect agenda_after_porto("Seven more nights. {text}") == Agenda { rows: ["Thu 13 May {text}"] }
+  expect agenda_after_porto("Golf on Tuesday or on Wednesday.") == Agenda {
     rows: ["Tue 4 May Golf on Tuesday or on Wednesday."],
     problems: ["Line 3: This starts on Tue 4 May, which isn't \"Wednesday\"."],
   }
