@@ -6,10 +6,16 @@ import ./drawn
 import ./helpers { may, today }
 import ./plan
 import ./problem { Problem }
-import ./sentences/support {
-  Sheet, after_porto, date_of, opening, sheet_of, stretched, trip_after_porto,
-}
 import ./trip
+import ./sentences/messages {
+  after_home, disagree, gap, may_repeat, needs_to, no_unit, not_reached, offered, repeated,
+  uncounted, unpinned_journey, unpinned_stay,
+}
+import ./sentences/support {
+  FewNights, Pick, Sheet, activities_in, after_porto, date_of, home_on, in_lisbon,
+  is_left_uncounted, one_of, opening, sheet_of, stay_leads, stay_tails, stretched, to_lisbon,
+  trip_after_porto,
+}
 
 test "a journey that arrives the next day takes a night" {
   flight = each(
@@ -53,11 +59,6 @@ test "a journey keeps its own number of nights" {
     ],
   }
 }
-
-type Pick = Int where 0 <= it < 120
-type FewNights = Int where 1 <= it <= 3
-
-fn one_of(choices: [Str], pick: Pick) -> Str { choices[pick % choices.size] }
 
 // A journey that takes nights, and the stay after it. An undated one takes one night.
 data LongHaul { dated_nights: FewNights?, way: Pick, link: Pick, time: Pick, stay: FewNights }
@@ -250,14 +251,6 @@ test "with no \"then\" or \"more\", nights on the way after an arrival are taken
     == Sheet { ..after_porto(flight), problems: [repeated(3, "Seven nights at sea")] }
 }
 
-fn uncounted(line: Int, length: Str) -> Text {
-  "Line {line}: \"{length}\" isn't counted, since it's a part of the stay before it. To book it, write separate stays."
-}
-
-fn may_repeat(line: Int) -> Text {
-  "Line {line}: This may repeat the nights before it, and is counted. If they're new nights, say \"more\" or name the lodging."
-}
-
 test "the parts of a stay aren't counted again" {
   parts = "Four nights in Lisbon: two nights at the Ritz and two nights at the Avenida."
   expect after_porto("Train to Lisbon.\n{parts}\nFly home.") == Sheet {
@@ -362,10 +355,6 @@ test "nights that may be the same as those before are never added in silence" (
   found = sheet_of(text)
   expect found.problems.filter(problem => not problem.contains("nowhere to sleep")) == expected
   expect found.rows.size == mentions.count(mention => mention.is_stay or mention is :journey)
-}
-
-fn not_reached(line: Int, origin: Str) -> Text {
-  "Line {line}: This leaves from {origin}, but the traveler is in Porto."
 }
 
 test "a journey leaves from where I board it" {
@@ -612,34 +601,6 @@ test "a night out, a night tour or a night train isn't a stay" {
   }
 }
 
-// What may come before a stay's length, and after it.
-const stay_leads = ["", "Then ", "Train to Lisbon for ", "Enjoy ", "At the Yeatman, ", "We add "]
-
-const stay_tails = [
-  "",
-  " with breakfast at the Yeatman",
-  " B&B in Porto",
-  " Faro",
-  " half board",
-  " all-inclusive",
-  " until 9 May",
-  " by the river",
-  " including dinner",
-  " for shopping",
-  " exploring Gaia",
-  " booked from 6 May",
-  " (room only)",
-  ": the Yeatman",
-  " - no car",
-  "!",
-  " to be arranged",
-  " without car",
-  " checking out on 9 May",
-  " on the boat",
-  " walking in the hills",
-  " please",
-]
-
 test "a single night is counted wherever two would be" (
   lead: Pick,
   count: Pick,
@@ -875,10 +836,6 @@ test "a journey of one night that arrives +2 is told so" {
     == ["Line 3: The dates here don't agree. It arrives 2 days later, but it's counted as 1 night."]
 }
 
-fn disagree(start: Int, nights: Int) -> Text {
-  "Line 3: The dates here don't agree. It's counted as {nights.with_noun("night", "nights")}, from {date_of(start)} to {date_of(start + nights)}."
-}
-
 test "a range of dates gives a journey no nights" {
   flight = each("Fly to Rome, 6-9 May.", "Fly to Rome from 6 to 9 May.")
   expect after_porto("{flight}\nThree nights in Rome.") == Sheet {
@@ -1004,13 +961,6 @@ test "a length has the number of nights that I wrote" {
     == ["Porto to Madeira Thu 6 May Thu 13 May 7"]
   expect after_porto("Three 5-star nights at the Ritz.").rows
     == ["Porto, Ritz Thu 6 May Sun 9 May 3"]
-}
-
-// Whether the sheet has no nights but the opening's, and says that some aren't counted.
-fn is_left_uncounted(text: Str) -> Bool {
-  found = after_porto(text)
-  found.totals == "3 nights: 3 in stays"
-    and found.problems.any(problem => problem.contains("isn't counted"))
 }
 
 test "a part of a length isn't taken for the whole" {
@@ -1453,10 +1403,6 @@ test "F6 lengthens a whole stay, and not a part in its brackets" {
   expect check_stretch(edit editor, 1) and editor.text.contains("Five more nights (two nights")
 }
 
-fn offered(length: Str) -> Text {
-  "Line 3: \"{length}\" isn't counted, since it reads as an offer. To book it, leave out words such as \"costs\" and \"can\"."
-}
-
 test "nights that are only offered aren't booked" {
   (offer, length) = each(
     ("An extra night at the Yeatman costs £180.", "An extra night"),
@@ -1665,10 +1611,6 @@ test "four digits that begin with 20 are a date's year" {
   expect found.totals == "369 nights: 3 in stays, 366 with nowhere to sleep"
 }
 
-fn needs_to(words: Str) -> Text {
-  "Line 3: \"{words}\" isn't counted. A journey needs \"to\", as in \"fly from Lisbon to Rome\"."
-}
-
 test "a journey between hyphenated names isn't ignored in silence" {
   (text, words) = each(
     ("Fly Lisbon-Rome.", "Fly Lisbon-Rome"),
@@ -1819,18 +1761,6 @@ test "a greeting that ends in \"You\" isn't a place that I leave" {
   expect after_porto(each("Thank You to Ann.", "Taking You to Lisbon.")) == after_porto("")
 }
 
-const to_lisbon = "Porto to Lisbon Thu 6 May Thu 6 May 0"
-
-fn in_lisbon(text: Str) -> Sheet { after_porto("Train to Lisbon.\n{text}\nFly home.") }
-
-// The flight home from Lisbon, on this day of May.
-fn home_on(day: Int) -> Text { "Lisbon to London {date_of(day)} {date_of(day)} 0" }
-
-fn gap(line: Int, first: Int, morning: Int) -> Text {
-  nights = (morning - first).with_noun("night", "nights")
-  "Line {line}: {nights} with nowhere to sleep, between {date_of(first)} and {date_of(morning)}."
-}
-
 test "nights whose accommodation isn't booked are a gap" {
   rest = each(
     ", accommodation to be arranged.",
@@ -1932,8 +1862,6 @@ test "each way to say that there's no bed works with each way to write a stay" {
   }
 }
 
-fn activities_in(text: Str) -> Size { trip_after_porto(text).activities.size }
-
 test "a stay is pinned by its \"from\", though other words come between" {
   stay = each(
     "Two nights in Lisbon with breakfast, booked from 7 May.",
@@ -1951,14 +1879,6 @@ test "a stay is pinned by its \"from\", though other words come between" {
   longer = sheet_of(stretched(text, 1, at: "Three nights"))
   expect sheet_of(text).problems == [] and longer.rows[0] == "Lisbon Thu 6 May Sat 8 May 2 pinned"
   expect longer.problems is [told] and told.starts_with("Line 4: Clash of 1 day")
-}
-
-fn unpinned_journey(line: Int, date: Str) -> Text {
-  "Line {line}: \"{date}\" doesn't pin the journey. To pin it, put the date straight after the place, as in \"fly to Rome on {date}\"."
-}
-
-fn unpinned_stay(line: Int, date: Str) -> Text {
-  "Line {line}: \"{date}\" doesn't pin the stay. To pin its check-in, say \"from\", as in \"two nights in Rome from {date}\"."
 }
 
 test "I'm told of a date that doesn't pin the booking beside it" {
@@ -2075,10 +1995,6 @@ test "a counted day after \"from\" is still an activity" {
   expect activities_in("Two nights at the Ritz and golf from your second day.") == 1
 }
 
-fn no_unit(line: Int, count: Str) -> Text {
-  "Line {line}: \"{count}\" isn't counted. Say how many nights, as in \"three nights\"."
-}
-
 test "a second stay that doesn't say \"nights\" is flagged" {
   rest = each(
     " and three at the Avenida.",
@@ -2193,10 +2109,6 @@ test "a number that doesn't count nights leaves the trip as it is without it" {
   }
 }
 
-fn after_home(line: Int, length: Str) -> Text {
-  "Line {line}: \"{length}\" isn't counted, since it comes after the journey home. To book it, say where, as in \"two nights at home\"."
-}
-
 test "a price or a total after the journey home books no nights" {
   (text, length) = each(
     ("Price for 3 nights: £900.", "3 nights"),
@@ -2266,10 +2178,6 @@ test "nights with no bed are a gap even after the journey home" {
 test "once another step follows the journey home, a stay needn't say where it is" {
   step = each("Train to Bath.", "A night at home.", "6 May.", "Fly to London.")
   expect after_porto("Fly home. {step} Two more nights.").rows.any(row => row.ends_with("May 2"))
-}
-
-fn repeated(line: Int, words: Str) -> Text {
-  "Line {line}: \"{words}\" isn't counted, since it reads as a part of the journey before it. To add it, say \"then\" or \"more\"."
 }
 
 fn to_madrid(text: Str) -> Sheet {

@@ -77,3 +77,60 @@ pub fn stretched(text: Str, change: Int, at: Str? = none) -> Text {
   editor.stretch(change)
   editor.text[..]
 }
+
+// Whether the sheet has no nights but the opening's, and says that some aren't counted.
+pub fn is_left_uncounted(text: Str) -> Bool {
+  found = after_porto(text)
+  found.totals == "3 nights: 3 in stays"
+    and found.problems.any(problem => problem.contains("isn't counted"))
+}
+
+pub fn activities_in(text: Str) -> Size { trip_after_porto(text).activities.size }
+
+pub fn in_lisbon(text: Str) -> Sheet { after_porto("Train to Lisbon.\n{text}\nFly home.") }
+
+pub const to_lisbon = "Porto to Lisbon Thu 6 May Thu 6 May 0"
+
+// The flight home from Lisbon, on this day of May.
+pub fn home_on(day: Int) -> Text { "Lisbon to London {date_of(day)} {date_of(day)} 0" }
+
+pub type Pick = Int where 0 <= it < 120
+
+pub type FewNights = Int where 1 <= it <= 3
+
+pub fn one_of(choices: [Str], pick: Pick) -> Str { choices[pick % choices.size] }
+
+// What may come before a stay's length, and after it.
+pub const stay_leads = [
+  "",
+  "Then ",
+  "Train to Lisbon for ",
+  "Enjoy ",
+  "At the Yeatman, ",
+  "We add ",
+]
+
+pub const stay_tails = [
+  "",
+  " with breakfast at the Yeatman",
+  " B&B in Porto",
+  " Faro",
+  " half board",
+  " all-inclusive",
+  " until 9 May",
+  " by the river",
+  " including dinner",
+  " for shopping",
+  " exploring Gaia",
+  " booked from 6 May",
+  " (room only)",
+  ": the Yeatman",
+  " - no car",
+  "!",
+  " to be arranged",
+  " without car",
+  " checking out on 9 May",
+  " on the boat",
+  " walking in the hills",
+  " please",
+]
