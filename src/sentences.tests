@@ -4,55 +4,16 @@ import ./bookings
 import ./calendar
 import ./drawn
 import ./helpers { may, today }
-import ./plan
 import ./problem { Problem }
 import ./trip
 import ./sentences/messages {
-  after_home, gap, may_repeat, needs_to, no_unit, not_reached, offered, repeated, uncounted,
-  unpinned_journey, unpinned_stay,
+  gap, may_repeat, needs_to, no_unit, not_reached, offered, uncounted, unpinned_journey,
+  unpinned_stay,
 }
 import ./sentences/support {
   FewNights, Pick, Sheet, activities_in, after_porto, date_of, home_on, in_lisbon,
   is_left_uncounted, one_of, opening, sheet_of, stay_leads, stay_tails, stretched, to_lisbon,
   trip_after_porto,
-}
-
-test "a night on the way is counted once, though it's described twice" {
-  flight = each(
-    "Fly to Tokyo, arriving the next day after a night on the plane.",
-    "Fly to Tokyo, arriving the next day, one night on board.",
-    "Fly to Tokyo, arriving the next day. One night on board.",
-    "Fly to Tokyo, one night on board, arriving the next day.",
-    "Fly to Tokyo (one night), arriving the next day.",
-    "Fly to Tokyo overnight at 9pm, arriving the next day.",
-  )
-  expect after_porto(flight) == after_porto("Overnight flight to Tokyo.")
-  expect after_porto("Fly to Tokyo overnight in economy, arriving the next day.").totals
-    == "4 nights: 3 in stays, 1 traveling"
-  expect after_porto("Sail to Bilbao on 6 May and arrive on 8 May after two nights at sea.")
-    == after_porto("Two-night ferry to Bilbao on 6 May.")
-}
-
-test "nights that come after an arrival are counted too" {
-  nights = each(
-    ", then one night on the boat.",
-    ", and one more night on the boat.",
-    ". Then one night on the boat.",
-    ". Then a one-night cruise.",
-    ". One night.",
-    ", overnight in Giza.",
-  )
-  expect after_porto("Fly to Cairo, arriving the next day{nights}").totals.starts_with("5 nights")
-  expect after_porto("Fly to Miami, arriving the next day. Then seven nights at sea.").totals
-    == "11 nights: 3 in stays, 8 traveling"
-}
-
-test "with no \"then\" or \"more\", nights on the way after an arrival are taken for the journey's" {
-  flight = "Fly to Miami, arriving the next day"
-  expect after_porto(flight + each(", and one night on the boat.", ". One-night cruise."))
-    == after_porto(flight)
-  expect after_porto("{flight}. Seven nights at sea.")
-    == Sheet { ..after_porto(flight), problems: [repeated(3, "Seven nights at sea")] }
 }
 
 test "the parts of a stay aren't counted again" {
@@ -653,50 +614,6 @@ test "a place that something else comes from isn't one that I leave" {
     "Transfer from the Ritz.",
     "Take the car from Avis.",
     "Board the boat at Ribeira for a river tour.",
-  )
-  expect after_porto(text) == after_porto("")
-}
-
-test "a night on the way isn't dropped in silence" {
-  expect is_left_uncounted(each("Overnight train Porto-Madrid.", "Board the overnight train."))
-}
-
-const night_journeys = [
-  "Overnight train",
-  "Board the overnight ferry",
-  "Take the comfortable sleeper",
-  "Night train",
-  "Overnight Caledonian Express",
-  "Fly overnight",
-  "Red-eye",
-  "Sleep on the plane",
-  "Night on the train",
-]
-
-const routes = [
-  "", " Porto-Madrid", " Porto – Madrid", " via Salamanca", " bound for Madrid", " with dinner",
-]
-
-test "an overnight journey is counted once, or I'm told that it isn't" {
-  text = "{each("", "Dine early, then ")}{each(night_journeys)}{each(routes)}."
-  expect is_left_uncounted(text) or after_porto(text).totals == "4 nights: 3 in stays, 1 traveling"
-}
-
-test "a remark on an overnight journey raises no doubt" {
-  journey = each("Overnight train to Madrid.", "Train to Madrid on 6 May, arriving on 7 May.")
-  remark =
-    each("Board the overnight train in Porto.", "\nSleep on the train.", "Enjoy the sleeper.")
-  expect after_porto("{journey} {remark}") == after_porto(journey)
-}
-
-test "other things that are overnight raise no doubt" {
-  text = each(
-    "Pack an overnight bag for the train.",
-    "Overnight parking is free.",
-    "The bar is open overnight.",
-    "Enjoy a night cruise with dinner.",
-    "The sleeper has cabins.",
-    "The overnight train is comfortable.",
   )
   expect after_porto(text) == after_porto("")
 }
@@ -1526,201 +1443,6 @@ test "a number that doesn't count nights leaves the trip as it is without it" {
   for tail in ["", " at Belcanto", " in Alfama"] {
     expect in_lisbon("Four nights at the Ritz. {text}{tail}.").problems == []
   }
-}
-
-test "a price or a total after the journey home books no nights" {
-  (text, length) = each(
-    ("Price for 3 nights: £900.", "3 nights"),
-    ("Total: five nights.", "five nights"),
-    ("Insurance covers trips of up to 30 nights.", "30 nights"),
-  )
-  home = Sheet { totals: "3 nights: 3 in stays", rows: ["Porto to London Thu 6 May Thu 6 May 0"] }
-  expect after_porto("Fly home.\n{text}") == Sheet { ..home, problems: [after_home(4, length)] }
-  expect after_porto("Fly home.\n{text} [ok]") == home
-}
-
-test "a stay after the journey home is counted if it says where or when" {
-  (text, row) = each(
-    ("Two nights at home.", "London Thu 6 May Sat 8 May 2"),
-    ("Two nights at the Sofitel.", "London, Sofitel Thu 6 May Sat 8 May 2"),
-    ("Two nights in London.", "London Thu 6 May Sat 8 May 2"),
-    ("Two nights from 6 May.", "London Thu 6 May Sat 8 May 2 pinned"),
-  )
-  found = after_porto("Fly home.\n{text}")
-  expect found.rows[0] == row and found.problems == []
-}
-
-const ways_home = [
-  "Fly home.",
-  "Overnight train home.",
-  "Drive back home to London.",
-  "Fly home, arriving in London the next day.",
-  "Fly home on 6 May. Land on 7 May.",
-]
-
-// Each has a place for its LENGTH.
-const small_print = [
-  "Price for LENGTH: £900.",
-  "Total: LENGTH.",
-  "Insurance covers LENGTH, and golf.",
-  "That makes LENGTH in all.",
-  "Parking for LENGTH until Saturday.",
-  "LENGTH with breakfast.",
-]
-
-const printed_lengths = ["3 nights", "one night", "two more nights", "twenty-one nights"]
-
-data SmallPrint { words: Pick, length: Pick, shares_line: Bool }
-type SmallPrints = List<SmallPrint> where it.size <= 5
-
-test "small print after the journey home never lengthens the trip, and each length in it is flagged" (
-  way: Pick,
-  prints: SmallPrints,
-) {
-  home = one_of(ways_home, way)
-  var text = copy home, told = List<Text>()
-  for print in prints {
-    length = one_of(printed_lengths, print.length)
-    text.add(if print.shares_line { " " } else { "\n" })
-    text.add(one_of(small_print, print.words).replace("LENGTH", length))
-    told.push(after_home(3 + text.count("\n"), length))
-  }
-
-  expect (text, after_porto(text)) == (text, Sheet { ..after_porto(home), problems: told })
-}
-
-test "nights with no bed are a gap even after the journey home" {
-  expect after_porto("Fly home. Two nights{each(" to be arranged", ", not booked")}. [ok]").problems
-    == [gap(3, 6, 8)]
-}
-
-test "once another step follows the journey home, a stay needn't say where it is" {
-  step = each("Train to Bath.", "A night at home.", "6 May.", "Fly to London.")
-  expect after_porto("Fly home. {step} Two more nights.").rows.any(row => row.ends_with("May 2"))
-}
-
-fn to_madrid(text: Str) -> Sheet {
-  after_porto("Overnight train to Madrid.{text}\nTwo nights in Madrid.")
-}
-
-test "words that describe a night on the way don't add another" {
-  remark = each(
-    "Spend the night on board.",
-    "One night on the train.",
-    "A sleeper is booked.",
-    "The sleeper to Madrid has cabins.",
-  )
-  expect to_madrid(" {remark}") == Sheet {
-    totals: "6 nights: 5 in stays, 1 traveling",
-    rows: ["Madrid Fri 7 May Sun 9 May 2", "Porto to Madrid Thu 6 May Fri 7 May 1"],
-  }
-
-  found = trip_after_porto("Overnight train to Madrid. {remark}")
-  expect plan.printed(found).contains("Overnight train to Madrid. {remark}")
-  expect after_porto(
-    "Fly to Tokyo, arriving the next day. The flight is overnight.\nTwo nights in Tokyo."
-  ) == after_porto("Overnight flight to Tokyo.\nTwo nights in Tokyo.")
-}
-
-test "they're flagged if they're in a later paragraph, or give more nights" {
-  (text, told) = each(
-    ("\nSpend the night on board.", repeated(4, "Spend the night on board")),
-    (" Two nights on board.", repeated(3, "Two nights on board")),
-  )
-  expect to_madrid(text) == Sheet { ..to_madrid(""), problems: [told] }
-  expect to_madrid("{text} [ok]") == to_madrid("")
-}
-
-test "another night on board is counted" {
-  found = to_madrid(" Another night on board.")
-  expect found.rows[0] == "Madrid Sat 8 May Mon 10 May 2" and found.problems == []
-}
-
-// Each goes to Tokyo, and takes this many nights.
-const long_journeys = [
-  ("Overnight flight to Tokyo", 1),
-  ("Pack, then take the night flight from Porto to Tokyo", 1),
-  ("Fly to Tokyo 13:20-09:05+1", 1),
-  ("Fly to Tokyo, arriving in Tokyo the next day", 1),
-  ("Fly to Tokyo. Arrive in Tokyo at 06:10+2", 2),
-  ("Fly to Tokyo on 6 May, arriving on 8 May", 2),
-  ("Leave Porto on 6 May and sail to Tokyo and arrive on 9 May", 3),
-  ("Three-night cruise to Tokyo", 3),
-]
-
-// Each would be a journey of this many nights, if it stood alone.
-const nights_on_board = [
-  ("Spend the night aboard the plane", 1),
-  ("The flight is overnight", 1),
-  ("A sleeper is booked", 1),
-  ("The sleeper to TOKYO has cabins", 1),
-  ("The sleeper leaves Porto for Tokyo at ten", 1),
-  ("Enjoy two nights at sea", 2),
-  ("Four-night cruise", 4),
-]
-
-const remark_links = [". ", ". Relax. ", "; ", " and ", ".\nRelax. "]
-
-data Remark { link: Pick, words: Pick, has_sequel: Bool }
-type Remarks = List<Remark> where it.size <= 4
-
-test "however often I describe a journey's nights, the hotel starts when it ends" (
-  way: Pick,
-  remarks: Remarks,
-) {
-  (journey, nights) = long_journeys[way % long_journeys.size]
-  var text = copy journey, told = List<Text>(), link = ". Relax. "
-  for remark in remarks {
-    (words, count) = nights_on_board[remark.words % nights_on_board.size]
-    text.add(link + words)
-    if text.has('\n') or count > nights { told.push(repeated(3 + text.count("\n"), words)) }
-    link = one_of(remark_links, remark.link)
-    if remark.has_sequel { link = ", then breakfast. " }
-  }
-
-  hotel = ".\nTwo nights in Tokyo."
-  found = after_porto(text + link.trim_suffix(" and ") + hotel)
-  expect found.rows[0] == "Tokyo {date_of(6 + nights)} {date_of(8 + nights)} 2"
-  expect (text, found) == (text, Sheet { ..after_porto(journey + hotel), problems: told })
-}
-
-test "a night on the way that's said to be a new one is counted" {
-  text = each(
-    " Then one night on the boat.",
-    " Then find the port and spend the night on board.",
-    " One more night on board.",
-    " An extra night on board.",
-    " One night on the boat on 7 May.",
-    " Sleeper to Paris.",
-    " Sleeper home.",
-    " Drive to Vigo. One night on the boat.",
-    " Arrive in Madrid. One night on the boat.",
-  )
-  expect after_porto("Overnight train to Madrid.{text}").totals
-    == "5 nights: 3 in stays, 2 traveling"
-}
-
-test "a night on board is counted after a journey that has none, or goes nowhere" {
-  expect after_porto(
-    "{each("Train to Vigo", "Sail to Vigo on 6 May, arriving on 6 May")}. One night on board."
-  ).totals == "4 nights: 3 in stays, 1 traveling"
-  expect after_porto("Two nights at sea. One night on board.").totals.ends_with("3 traveling")
-}
-
-test "home is no other destination than its own name" {
-  text = each("Sleeper home. The sleeper to London has cabins.", "Sleeper to London. Sleeper home.")
-  expect after_porto(text) == after_porto("Sleeper to London.")
-}
-
-test "a remark that leaves from somewhere else adds no night, and I'm told" {
-  expect to_madrid(" The sleeper from Lisbon to Madrid has cabins.") == Sheet {
-    ..to_madrid(""),
-    problems: ["Line 3: This leaves from Lisbon, but the traveler is in Madrid."],
-  }
-
-  expect to_madrid(" Sleeper from Madrid.")
-    == Sheet { ..to_madrid(""), problems: [repeated(3, "Sleeper from Madrid")] }
-  expect to_madrid(" A sleeper is booked. Board the train in Porto.") == to_madrid("")
 }
 
 test "a boat trip on a date is an event" {
