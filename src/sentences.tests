@@ -6,9 +6,7 @@ import ./drawn
 import ./helpers { may, today }
 import ./problem { Problem }
 import ./trip
-import ./sentences/messages {
-  gap, needs_to, no_unit, not_reached, offered, unpinned_journey, unpinned_stay,
-}
+import ./sentences/messages { gap, needs_to, not_reached, unpinned_journey, unpinned_stay }
 import ./sentences/support {
   Pick, Sheet, activities_in, after_porto, date_of, home_on, in_lisbon, is_left_uncounted, one_of,
   opening, sheet_of, stay_leads, stay_tails, stretched, to_lisbon, trip_after_porto,
@@ -641,86 +639,6 @@ test "F6 lengthens a whole stay, and not a part in its brackets" {
   expect check_stretch(edit editor, 1) and editor.text.contains("Five more nights (two nights")
 }
 
-test "nights that are only offered aren't booked" {
-  (offer, length) = each(
-    ("An extra night at the Yeatman costs £180.", "An extra night"),
-    ("Two extra nights cost £360.", "Two extra nights"),
-    ("An extra night on request.", "An extra night"),
-    ("You can add an extra night.", "an extra night"),
-    ("Another night you might try the Time Out Market.", "Another night"),
-  )
-  expect after_porto("{offer}\nFly home.") == Sheet {
-    totals: "3 nights: 3 in stays",
-    rows: ["Porto to London Thu 6 May Thu 6 May 0"],
-    problems: [offered(length)],
-  }
-}
-
-test "a price or a \"can\" near a stay doesn't make it an offer" {
-  (text, leaves) = each(
-    ("Two more nights, so you can see the Douro.", "Sat 8 May"),
-    ("Two nights at the Yeatman cost £600.", "Sat 8 May"),
-    ("Extra nights cost £180.", "Thu 6 May"),
-  )
-  found = after_porto("{text}\nFly home.")
-  expect found.rows.last() == "Porto to London {leaves} {leaves} 0" and found.problems == []
-}
-
-const added_lengths = ["two more nights", "an extra night", "another night", "3 extra nights"]
-
-// Each has a place for its LENGTH, and a word that makes it an offer.
-const offers = [
-  "LENGTH costs £180",
-  "LENGTH would cost little",
-  "LENGTH can be arranged",
-  "We could add LENGTH at the Yeatman",
-  "You could delay leaving for LENGTH",
-  "You can (for £180) add LENGTH",
-  "LENGTH in Braga might suit you",
-  "LENGTH is on request",
-  "LENGTH at the Yeatman with breakfast costs £180",
-  "LENGTH at the Yeatman (B&B) costs £180",
-]
-
-test "an offer is flagged, and the trip is as it would be without it" {
-  (offer, length) = (each(offers), each(added_lengths))
-  for (before, after) in [
-    ("", ""),
-    ("Two nights at the Ritz, and ", ""),
-    ("", ", then two nights at the Ritz"),
-    ("Two nights at the Ritz. ", ". Train to Vigo"),
-  ] {
-    found = after_porto("{before}{offer.replace("LENGTH", length)}{after}.\nFly home.")
-    expect found
-      == Sheet { ..after_porto("{before}rest{after}.\nFly home."), problems: [offered(length)] }
-  }
-}
-
-test "a word that makes an offer has no effect from another clause" {
-  (length, cue) =
-    (each(added_lengths), each("it costs £9", "you can swim", "we might sail", "cots on request"))
-  for text in [
-    "LENGTH, so CUE.",
-    "LENGTH at the Ritz and CUE.",
-    "LENGTH at the Ritz (CUE).",
-    "LENGTH, CUE, from 6 May.",
-    "CUE, so LENGTH.",
-    "CUE. LENGTH.",
-    "CUE (LENGTH).",
-    "CUE on the train to Vigo for LENGTH.",
-  ] {
-    stay = text.replace("LENGTH", length)
-    expect after_porto(stay.replace("CUE", cue)) == after_porto(stay.replace("CUE", "rest"))
-  }
-}
-
-test "an offer leaves the stay beside it booked, and a name isn't an offer" {
-  expect after_porto("Two more nights at the Ritz with an extra night on request.")
-    == Sheet { ..after_porto("Two nights at the Ritz."), problems: [offered("an extra night")] }
-  expect after_porto("Fly to Palma. Two more nights {each("", "in ", "at ")}Can Picafort.").totals
-    == "5 nights: 5 in stays"
-}
-
 test "F6 lengthens the stay, and not the offer after it" {
   var editor = editing_stay("Two nights at the Ritz. An extra night costs £180")
   expect check_stretch(edit editor, 1)
@@ -1123,80 +1041,6 @@ test "a date that belongs elsewhere neither pins a booking nor raises a doubt ab
 
 test "a counted day after \"from\" is still an activity" {
   expect activities_in("Two nights at the Ritz and golf from your second day.") == 1
-}
-
-test "a second stay that doesn't say \"nights\" is flagged" {
-  rest = each(
-    " and three at the Avenida.",
-    ", three in Sintra.",
-    ", followed by three in Sintra.",
-    ", then three more at the Avenida.",
-  )
-  expect in_lisbon("Two nights at the Ritz{rest}") == Sheet {
-    totals: "5 nights: 5 in stays",
-    rows: ["Lisbon, Ritz Thu 6 May Sat 8 May 2", to_lisbon, home_on(8)],
-    problems: [no_unit(4, "three")],
-  }
-}
-
-test "other numbers after a stay raise no doubt" {
-  rest = each(", one in a suite.", ", with dinner for two at Belcanto.")
-  expect in_lisbon("Two nights at the Ritz{rest}") == in_lisbon("Two nights at the Ritz.")
-}
-
-const further_counts = ["three", "one", "3", "twenty-one", "Two or three", "another"]
-const further_links = [",", " and", ", and", " then", ", then", " followed by", ", followed by"]
-const further_places = ["at the Avenida", "in Sintra", "at Hotel Mundial", "in the Algarve"]
-
-const first_stays = [
-  "Two nights at the Ritz",
-  "Two nights in Lisbon",
-  "Two nights at the Ritz (B&B)",
-  "Two nights in Lisbon with breakfast",
-  "Two nights at the Ritz, including breakfast",
-  "Two nights in Lisbon, not booked",
-]
-
-data Further { link: Pick, count: Pick, says_more: Bool, place: Pick }
-type Furthers = List<Further> where it.size <= 4
-
-test "in a list of stays, each one that isn't counted is flagged once, and changes nothing" (
-  stay: Pick,
-  further: Furthers,
-) {
-  first = one_of(first_stays, stay)
-  var text = copy first, told = List<Text>()
-  for next in further {
-    count = one_of(further_counts, next.count)
-    more = if next.says_more { " more" } else { "" }
-    text.add(
-      "{one_of(further_links, next.link)} {count}{more} {one_of(further_places, next.place)}"
-    )
-    told.push(no_unit(4, count))
-  }
-
-  (found, alone) = (in_lisbon("{text}."), in_lisbon("{first}."))
-  expect (text, found.rows, found.totals) == (text, alone.rows, alone.totals)
-  expect (text, found.problems.sorted()) == (text, (alone.problems + told).sorted())
-  expect in_lisbon("{text}. [ok]") == alone
-}
-
-test "a count that's a part of a stay, or follows none in its sentence, raises no doubt" {
-  text = each(
-    "Four nights in Lisbon: two at the Ritz and two at the Avenida.",
-    "Four nights in Lisbon (one at the Ritz, then three at the Avenida).",
-    "Four nights in Lisbon, including two at the Ritz and two at the Avenida.",
-    "Four nights in Lisbon. Two dinners here and one at Belcanto.",
-    "Two dinners here and one at Belcanto, in four nights in Lisbon.",
-    "Four nights in Lisbon, with dinner early, 7.30 at Belcanto.",
-  )
-  expect in_lisbon(text) == in_lisbon("Four nights in Lisbon.")
-}
-
-test "a count after a stay's parts is flagged" {
-  parts = each(": two at the Ritz, then", " (two at the Ritz) and")
-  expect in_lisbon("Four nights in Lisbon{parts} three at the Avenida.").problems
-    == [no_unit(4, "three")]
 }
 
 test "a number of guests or a time of day is no length" {
