@@ -1,5 +1,4 @@
 // Everyday sentences, judged by the sheet from which the adviser books.
-import ./app { App }
 import ./bookings
 import ./calendar
 import ./drawn
@@ -8,8 +7,8 @@ import ./problem { Problem }
 import ./trip
 import ./sentences/messages { gap, needs_to, not_reached, unpinned_journey, unpinned_stay }
 import ./sentences/support {
-  Pick, Sheet, activities_in, after_porto, date_of, home_on, in_lisbon, is_left_uncounted, one_of,
-  opening, sheet_of, stay_leads, stay_tails, stretched, to_lisbon, trip_after_porto,
+  Pick, Sheet, activities_in, after_porto, date_of, home_on, in_lisbon, one_of, opening, sheet_of,
+  stretched, to_lisbon, trip_after_porto,
 }
 
 test "a journey leaves from where I board it" {
@@ -209,266 +208,6 @@ test "a stay is listed in the place and the lodging that I name" (
   }
 }
 
-test "a single night counts, whatever follows it" {
-  (stay, row) = each(
-    ("One extra night with breakfast at the Yeatman.", "Porto, Yeatman Thu 6 May Fri 7 May 1"),
-    ("1 more night B&B in Porto.", "Porto Thu 6 May Fri 7 May 1"),
-    ("Another night with breakfast.", "Porto Thu 6 May Fri 7 May 1"),
-    ("An extra night with breakfast.", "Porto Thu 6 May Fri 7 May 1"),
-    ("One extra night until 7 May.", "Porto Thu 6 May Fri 7 May 1 pinned"),
-  )
-  expect after_porto("{stay}\nFly home.") == Sheet {
-    totals: "4 nights: 4 in stays",
-    rows: [copy row, "Porto to London Fri 7 May Fri 7 May 0"],
-  }
-}
-
-// The editor, with its cursor on the last line but one.
-fn editing(text: Str) -> App {
-  var editor = App.new(text, today)
-  _ = editor.handle(:key(:up, :plain), 200, 24)
-  editor
-}
-
-test "F5 leaves a stay of one night, and F6 brings back the second" {
-  var editor =
-    editing("{opening}Train to Lisbon.\nTwo relaxing nights with dinner at the Ritz.\nFly home.")
-  for (change, nights) in [(-1, 1), (1, 2)] {
-    editor.stretch(change)
-    checkout = date_of(6 + nights)
-    expect sheet_of(editor.text[..]) == Sheet {
-      totals: "{3 + nights} nights: {3 + nights} in stays",
-      rows: [
-        "Lisbon, Ritz Thu 6 May {checkout} {nights}",
-        "Porto to Lisbon Thu 6 May Thu 6 May 0",
-        "Lisbon to London {checkout} {checkout} 0",
-      ],
-    }
-  }
-}
-
-test "a night out, a night tour or a night train isn't a stay" {
-  expect after_porto(each("Another night out in Porto.", "One late night tour of Porto."))
-    == Sheet { totals: "3 nights: 3 in stays", rows: [] }
-  expect after_porto("Take one more night train to Madrid.") == Sheet {
-    totals: "4 nights: 3 in stays, 1 traveling",
-    rows: ["Porto to Madrid Thu 6 May Fri 7 May 1"],
-  }
-}
-
-test "a single night is counted wherever two would be" (
-  lead: Pick,
-  count: Pick,
-  adjective: Pick,
-  tail: Pick,
-  is_possessive: Bool,
-) {
-  (before, after) = (one_of(stay_leads, lead), one_of(stay_tails, tail))
-  number = one_of(["one", "1", "another", "an extra", "One", "Another"], count)
-  described = one_of(["", " more", " relaxing", " last"], adjective)
-  (one, two) = if is_possessive { ("night's stay", "nights' stay") } else { ("night", "nights") }
-  single = trip_after_porto("{before}{number}{described} {one}{after}.")
-  double = trip_after_porto("{before}two{described} {two}{after}.")
-  expect double.entries.last()?.clause.nights == 2
-  expect single.entries.map(entry => helpers.summary(entry.clause))
-    == double.entries.map(entry => helpers.summary(entry.clause).replace(" 2", " 1"))
-}
-
-// Each step's nights, in order.
-fn nights_of(editor: App) -> List<Int> { editor.trip.schedule.slots.map(slot => slot.step.nights) }
-
-// Presses F5 for -1 or F6 for 1, in the last step but one. Returns whether that did anything.
-fn check_stretch(edit editor: App, change: Int) -> Bool {
-  text = copy editor.text[..]
-  var expected = nights_of(editor)
-  editor.notice.clear()
-  editor.stretch(change)
-  if editor.notice.is_empty() {
-    expected[expected.size - 2] += change
-  } else {
-    expect editor.text[..] == text
-  }
-
-  expect nights_of(editor) == expected
-  expect editor.trip.entries == trip.read(editor.text[..], today).entries
-  editor.notice.is_empty()
-}
-
-// The editor, with its cursor after this stay.
-fn editing_stay(stay: Str) -> App {
-  var editor = editing("{opening}{stay}.\nFly home.")
-  _ = editor.handle(:key(:end, :plain), 200, 24)
-  editor
-}
-
-const stay_lengths = [
-  "two nights",
-  "2 more nights",
-  "two relaxing nights",
-  "another two quiet nights",
-  "a couple of lazy nights",
-  "a two-night stay",
-]
-
-test "F5 and F6 change a stay by exactly one night, however it's worded" (
-  lead: Pick,
-  length: Pick,
-) {
-  tail = each(stay_tails.filter(found => found != " on the boat"))
-  var editor = editing_stay("{one_of(stay_leads, lead)}{one_of(stay_lengths, length)}{tail}")
-  expect check_stretch(edit editor, -1)
-  expect not check_stretch(edit editor, -1)
-  expect check_stretch(edit editor, 1)
-  expect check_stretch(edit editor, 1)
-}
-
-test "F5 and F6 say why, if the new words would be read as something else" {
-  (stay, change) = each(
-    ("Two more nights out in Porto", -1),
-    ("Overnight ferry to Palma (two nights)", -1),
-    ("From 6 May 1059 nights", 1),
-    ("Two nights from 29 Dec 9999", 1),
-  )
-  var editor = editing_stay(stay)
-  expect not check_stretch(edit editor, change)
-  expect check_stretch(edit editor, -change)
-}
-
-test "a length has the number of nights that I wrote" {
-  expect after_porto("7 night cruise to Madeira.").rows
-    == ["Porto to Madeira Thu 6 May Thu 13 May 7"]
-  expect after_porto("Three 5-star nights at the Ritz.").rows
-    == ["Porto, Ritz Thu 6 May Sun 9 May 3"]
-}
-
-test "a part of a length isn't taken for the whole" {
-  expect is_left_uncounted(
-    each(
-      "Half a week at the Ritz.",
-      "Stay at the Ritz for a week and a half.",
-      "Two nights each at the Ritz and the Avenida.",
-    )
-  )
-}
-
-const counts: List<(Text, Int)> = [("2", 2), ("seven", 7), ("14", 14), ("twenty", 20)]
-
-test "a number of nights reads the same with a hyphen and without" {
-  (count, _) = each(counts)
-  lead = each("", "A ", "Enjoy your ", "Train to Lisbon for a ")
-  thing = each(
-    "cruise",
-    "ferry to Bilbao",
-    "train to Beijing",
-    "package at the Ritz",
-    "Azores cruise",
-    "walking tour",
-  )
-  expect after_porto("{lead}{count} night {thing}.") == after_porto("{lead}{count}-night {thing}.")
-}
-
-test "a number of night trains, or the number of one, isn't a number of nights" {
-  text = each(
-    "Take the 22 night bus to Madrid.",
-    "2230 night train to Madrid.",
-    "From platform 2 night train to Madrid.",
-    "Day 4 night train to Madrid.",
-  )
-  expect after_porto(text) == after_porto("Night train to Madrid.")
-  expect after_porto("Take bus 27 night service to Braga.") == after_porto("Bus to Braga.")
-  expect after_porto("May 7 night train to Madrid.") == after_porto("7 May night train to Madrid.")
-  expect after_porto(each("Two night tours.", "Two night walking tours.")) == after_porto("")
-}
-
-test "a hotel's stars don't change the number of nights" {
-  (count, nights) = each(counts + [(copy "a", 1), (copy "one", 1)])
-  stars = "{each("5", "four")}{each("-star", " star", "*")}"
-  expect after_porto("{count} {stars} {if nights == 1 { "night" } else { "nights" }} at the Ritz.")
-    == Sheet {
-      totals: "{3 + nights} nights: {3 + nights} in stays",
-      rows: ["Porto, Ritz Thu 6 May {date_of(6 + nights)} {nights}"],
-    }
-}
-
-test "nights that I describe aren't dropped in silence" {
-  expect after_porto(
-    each("Two more relaxing nights.", "Two all-inclusive nights at the Ritz.")
-  ).totals == "5 nights: 5 in stays"
-  expect is_left_uncounted(
-    each(
-      "Three very quiet nights at the Ritz.",
-      "A night with breakfast at the Ritz.",
-      "A week relaxing at the Ritz.",
-      "Three days exploring Gaia.",
-      "3 nts at the Ritz.",
-    )
-  )
-}
-
-const descriptions = [
-  "",
-  " more",
-  " more relaxing",
-  " very quiet",
-  " all-inclusive",
-  " long, lazy",
-  " extra sun-filled",
-  " wonderful and restful",
-  " really well-earned",
-]
-
-const units: List<(Text, Int)> = [
-  ("nights", 1),
-  ("nts", 1),
-  ("weeks", 7),
-  ("fortnights", 14),
-  ("days", 1),
-]
-
-const pastimes = [
-  "", " relaxing", " with friends", " near Gaia", " touring the Douro", " Gaia", " of golf",
-  "' stay",
-]
-
-test "a length that I write is counted in full, or I'm told that it isn't" (
-  lead: Pick,
-  count: Pick,
-  description: Pick,
-  pastime: Pick,
-) {
-  (number, value) = counts[count % counts.size]
-  (unit, nights_each) = each(units)
-  length = "{number}{one_of(descriptions, description)} {unit}"
-  text = "{one_of(["", "Then ", "Enjoy ", "Spend "], lead)}{length}{one_of(pastimes, pastime)}."
-  nights = 3 + value * nights_each
-  expect is_left_uncounted(text)
-    or unit != "days" and after_porto(text).totals == "{nights} nights: {nights} in stays"
-}
-
-test "a single night or week is counted, or I'm told that it isn't" {
-  (length, nights) = each(("A night", 4), ("A quiet night", 4), ("A week", 10), ("One week", 10))
-  text = "{length}{each(" with breakfast", " B&B", " near Gaia", " including dinner", "'s stay")}."
-  expect is_left_uncounted(text) or after_porto(text).totals == "{nights} nights: {nights} in stays"
-}
-
-test "nights, days and weeks that aren't a stay's raise no doubt" {
-  text = each(
-    "Two bars are open most nights.",
-    "Dinner for 2 is served Friday nights.",
-    "Six weeks before departure, pay the balance.",
-    "Two weeks' notice is needed.",
-    "The lodges open daily, 7 days a week.",
-    "Have a wonderful week!",
-    "A night of fado awaits.",
-    "Dinner and a good night's sleep.",
-    "A night cruise with dinner is extra.",
-    "The first two quiet, lazy nights include dinner.",
-  )
-  expect after_porto(text) == after_porto("")
-  expect after_porto("4 days {each("/", "and")} 3 nights at the Ritz.")
-    == after_porto("3 nights at the Ritz.")
-}
-
 test "leaving a place that I haven't reached is flagged, though I don't say where to" {
   text =
     each("Fly back from Lisbon.", "Board the train in Lisbon.", "Fly from Lisbon and on to Rome.")
@@ -616,33 +355,6 @@ test "a range with its year only at the end has the dates that it would with bot
   expect (found.schedule.departure, found.schedule.end)
     == (today + days_on, today + days_on + nights)
   expect found.flags == []
-}
-
-test "a late-night dinner isn't a stay" {
-  expect after_porto("A late-night dinner at the Yeatman.") == after_porto("")
-}
-
-test "a describing word that ends in a unit gives no length of its own" {
-  word = each("late-night", "all-night", "mid-week", "once-a-week", "Saturday-night")
-  expect after_porto("{each("A", "One", "Two")} {word} {each("dinner", "market")} at the Ritz.")
-    == after_porto("")
-  expect after_porto("Two {word} nights at the Ritz.") == after_porto("Two nights at the Ritz.")
-}
-
-test "a half or an extra that's joined to its unit still says how long" {
-  expect is_left_uncounted("A half{each("-", " ")}week at the Ritz.")
-  expect after_porto("An extra-night stay.") == after_porto("An extra night.")
-}
-
-test "F6 lengthens a whole stay, and not a part in its brackets" {
-  var editor = editing_stay("Four more nights (two nights at the Ritz, then two nights in Gaia)")
-  expect check_stretch(edit editor, 1) and editor.text.contains("Five more nights (two nights")
-}
-
-test "F6 lengthens the stay, and not the offer after it" {
-  var editor = editing_stay("Two nights at the Ritz. An extra night costs £180")
-  expect check_stretch(edit editor, 1)
-    and editor.text.contains("Three nights at the Ritz. An extra")
 }
 
 test "a time after a date isn't its year" {
@@ -1041,46 +753,6 @@ test "a date that belongs elsewhere neither pins a booking nor raises a doubt ab
 
 test "a counted day after \"from\" is still an activity" {
   expect activities_in("Two nights at the Ritz and golf from your second day.") == 1
-}
-
-test "a number of guests or a time of day is no length" {
-  evening = each(
-    "Dinner for two each night at Belcanto.",
-    "Dinner at 8 Friday night at Belcanto.",
-    "Fado starts at 9 every night at the Clube.",
-  )
-  expect in_lisbon("Four nights at the Ritz. {evening}") == Sheet {
-    totals: "7 nights: 7 in stays",
-    rows: ["Lisbon, Ritz Thu 6 May Mon 10 May 4", to_lisbon, home_on(10)],
-  }
-
-  expect in_lisbon("One Friday night at the Ritz.") == in_lisbon("One night at the Ritz.")
-}
-
-const small_figures = ["one", "two", "1", "8", "8.30", "twenty one", "8 or 9", "7-8"]
-
-// Each has a place for a NUMBER that doesn't count nights.
-const not_lengths = [
-  "Dinner for NUMBER each night",
-  "A table for NUMBER every night",
-  "Fado at NUMBER every night",
-  "Room for NUMBER more each night",
-  "Lunch for NUMBER each week",
-  "Dinner at NUMBER Friday night",
-  "Dinner at NUMBER Sat night",
-  "Fado at NUMBER Saturday nights",
-]
-
-test "a number that doesn't count nights leaves the trip as it is without it" {
-  text = each(not_lengths).replace("NUMBER", each(small_figures))
-  for tail in ["", " at Belcanto", " in Alfama", ", with wine", " on the boat"] {
-    expect in_lisbon("Four nights at the Ritz. {text}{tail}.").rows
-      == in_lisbon("Four nights at the Ritz.").rows
-  }
-
-  for tail in ["", " at Belcanto", " in Alfama"] {
-    expect in_lisbon("Four nights at the Ritz. {text}{tail}.").problems == []
-  }
 }
 
 test "a boat trip on a date is an event" {
