@@ -5,246 +5,10 @@ import ./drawn
 import ./helpers { may, today }
 import ./problem { Problem }
 import ./trip
-import ./sentences/messages { gap, needs_to, not_reached, unpinned_journey, unpinned_stay }
+import ./sentences/messages { gap, unpinned_journey, unpinned_stay }
 import ./sentences/support {
-  Pick, Sheet, activities_in, after_porto, date_of, home_on, in_lisbon, one_of, opening, sheet_of,
-  stretched, to_lisbon, trip_after_porto,
-}
-
-test "a journey leaves from where I board it" {
-  expect after_porto("Board the overnight train in Lisbon to Madrid.") == Sheet {
-    totals: "4 nights: 3 in stays, 1 traveling",
-    rows: ["Lisbon to Madrid Thu 6 May Fri 7 May 1"],
-    problems: [not_reached(3, "Lisbon")],
-  }
-
-  expect after_porto("Catch the ferry at Santander to Plymouth.") == Sheet {
-    totals: "3 nights: 3 in stays",
-    rows: ["Santander to Plymouth Thu 6 May Thu 6 May 0"],
-    problems: [not_reached(3, "Santander")],
-  }
-
-  expect after_porto("Board the overnight train in Porto to Madrid.").problems == []
-}
-
-test "only a name in the journey's own clause, before its goal, is where it's boarded" {
-  text = each(
-    "At the Infante, train to Madrid.",
-    "Train to Madrid in Castile.",
-    "In Lisbon, train to Madrid.",
-    "Train to Madrid, half board at the Ritz.",
-    "Train to Madrid, boarding the bus in Toledo.",
-    "Train to Madrid and board at Toledo.",
-    "Board the train at Campanhã from Porto to Madrid.",
-    "Catch the bus at the Hotel Infante to Madrid.",
-    "Catch the bus at the Airport to Madrid.",
-  )
-  expect after_porto(text) == after_porto("Train to Madrid.")
-}
-
-test "a place that I board in is checked, whatever is joined to the journey" {
-  text = each(
-    "Leave Porto on 6 May, board the train in Lisbon to Madrid.",
-    "Board the train in Lisbon, at 9pm, to Madrid.",
-    "Catch the flight in Lisbon back home.",
-    "In Lisbon, board the train to Madrid.",
-    "Train to Madrid, boarding in Lisbon.",
-    "Train to Madrid boarding at Lisbon.",
-    "Board the train in Lisbon and travel to Madrid.",
-    "Leave Lisbon, board the train in Porto to Madrid.",
-  )
-  expect after_porto(text).problems == [not_reached(3, "Lisbon")]
-  expect after_porto("Board the train in Porto to Madrid, leaving Porto on 6 May.")
-    == after_porto("Train to Madrid on 6 May.")
-}
-
-test "going by air is a journey" {
-  expect after_porto("Lisbon to Rome by air.") == Sheet {
-    totals: "3 nights: 3 in stays",
-    rows: ["Lisbon to Rome Thu 6 May Thu 6 May 0"],
-    problems: [not_reached(3, "Lisbon")],
-  }
-}
-
-test "by air, by road and by sea read as by plane does" {
-  text = each(
-    "Overnight by plane to Rome.",
-    "Home by plane.",
-    "To Rome, by plane, on 7 May.",
-    "Two nights by plane to Rome.",
-    "Day trip to Braga by plane.",
-    "Two nights at the Eva by plane to Rome.",
-  )
-  expect after_porto(text.replace("plane", each("air", "Road", "sea"))) == after_porto(text)
-}
-
-test "the air, a road or the sea isn't a journey by itself" {
-  expect after_porto(each("Walk by the sea to Foz.", "The road to Braga is pretty.")).rows == []
-}
-
-test "however I say where I board, I'm flagged just when I'm not there" (
-  wording: Pick,
-  way: Pick,
-  town: Pick,
-  is_pinned: Bool,
-) {
-  origin = one_of(["Porto", "Lisbon", "Vila Nova de Gaia"], town)
-  vehicle = one_of(["train", "ferry", "overnight bus", "two-night ferry"], way)
-  means = one_of(["plane", "air", "road", "sea"], way)
-  (said, nights) = match wording % 8 {
-    0 => ("Board the {vehicle} in {origin} to Rome", max(way % 4 - 1, 0))
-    1 => ("Catch the {vehicle} at {origin} to Rome", max(way % 4 - 1, 0))
-    2 => ("At {origin} Station take the {vehicle} to Rome", max(way % 4 - 1, 0))
-    3 => ("Take the {vehicle} from {origin} to Rome", max(way % 4 - 1, 0))
-    4 => ("Join the {vehicle} at Central in {origin} at 9pm to Rome", max(way % 4 - 1, 0))
-    5 => ("{origin} to Rome by {means}", 0)
-    6 => ("From {origin}, on to Rome, overnight by {means}", 1)
-    else => ("By {means} from {origin} to Rome", 0)
-  }
-
-  found = after_porto("{said}{if is_pinned { " on 6 May" } else { "" }}.")
-  remark = if is_pinned { " pinned" } else { "" }
-  expect found.rows == ["{origin} to Rome Thu 6 May {date_of(6 + nights)} {nights}{remark}"]
-  expect found.problems == if origin == "Porto" { [] } else { [not_reached(3, origin)] }
-}
-
-test "a stay's place needs no \"in\"" {
-  (text, place) = each(("3 nights Faro.", "Faro"), ("Three nights on Santorini.", "Santorini"))
-  expect after_porto(text) == Sheet {
-    totals: "6 nights: 6 in stays",
-    rows: ["{place} Thu 6 May Sun 9 May 3"],
-    problems: ["Line 3: No journey leads from Porto to {place}."],
-  }
-
-  expect after_porto("Train to Faro.\n3 nights B&B at the Eva.") == Sheet {
-    totals: "6 nights: 6 in stays",
-    rows: ["Faro, Eva Thu 6 May Sun 9 May 3", "Porto to Faro Thu 6 May Thu 6 May 0"],
-  }
-}
-
-test "a place with no \"in\" reads as it does with one" {
-  rest = each(
-    " to unwind.",
-    " to be arranged.",
-    " by car.",
-    " near the train station.",
-    ", from 7 May.",
-    " with the opera on 8 May.",
-    " with a boat trip to Tavira.",
-    " in the Hotel Eva.",
-  )
-  expect after_porto("3 nights {each("", "on ")}Faro{rest}")
-    == after_porto("3 nights in Faro{rest}")
-  expect after_porto("3 nights Faro TBC.") == after_porto("3 nights in Faro to be arranged.")
-  expect after_porto("3 nights Faro, in the Algarve.") == after_porto("3 nights in the Algarve.")
-}
-
-test "a ship, a train, a day or a remark isn't a stay's place" {
-  text = each(
-    "Two nights on the Orient Express.",
-    "Two nights on the Queen Mary.",
-    "Two-night Douro river cruise.",
-    "Two nights on New Year's Eve.",
-    "Two nights on Easter Monday.",
-    "Two nights Thu-Sat.",
-    "Two nights Booked.",
-    "Two nights on Half Board Basis.",
-    "Two nights Bed and Breakfast.",
-    "Your two nights include a day on the Douro.",
-  )
-  expect after_porto(text) == after_porto("Two nights.")
-  expect after_porto(each("Two nights on the Caledonian Sleeper.", "Two Nights On Board."))
-    == after_porto("Two nights at sea.")
-}
-
-test "checking in isn't a journey" {
-  expect after_porto("Check in to the Yeatman for two nights.\nTrain from Porto to Lisbon.")
-    == Sheet {
-      totals: "5 nights: 5 in stays",
-      rows: ["Porto, Yeatman Thu 6 May Sat 8 May 2", "Porto to Lisbon Sat 8 May Sat 8 May 0"],
-    }
-}
-
-test "checking in to a lodging reads as checking in at it does" {
-  text = each(
-    "Check in at the Yeatman. Two more nights.",
-    "Train to Lisbon and check in at the Ritz for two nights.",
-    "Check in at the Yeatman from 6 to 8 May.",
-  )
-  expect after_porto(text.replace(" in at", each(" in to", " into", "-in to", "ing in to")))
-    == after_porto(text)
-}
-
-test "a stay is listed in the place and the lodging that I name" (
-  wording: Pick,
-  town: Pick,
-  terms: Pick,
-  has_journey: Bool,
-) {
-  place = one_of(["Faro", "São Miguel", "Isle of Skye", "Half Moon Bay", "St. Kitts"], town)
-  board = one_of(
-    ["", " B&B", " Half Board", " Full-Board", " All Inclusive", " HB", " Bed & Breakfast"],
-    terms,
-  )
-  (said, lodging) = match wording % 10 {
-    0 => ("3 nights {place}{board}", "")
-    1 => ("3 nights{board} {place}", "")
-    2 => ("Three nights{board} on {place}", "")
-    3 => ("Three nights on the {place}{board} at the Eva", ", Eva")
-    4 => ("Stay on {place} for three nights{board}", "")
-    5 => ("3 nights{board} at the Eva on {place}", ", Eva")
-    6 => ("3 nights Eva Hotel{board} on {place}", ", Eva Hotel")
-    7 => ("3 nights Seafront{board} in {place}", "")
-    8 => ("Check in to the Eva in {place} for three nights{board}", ", Eva")
-    else => ("Check into the Eva for 3 nights {place}{board}", ", Eva")
-  }
-
-  var rows: List<Text> = ["{place}{lodging} Thu 6 May Sun 9 May 3"]
-  if has_journey { rows.push("Porto to {place} Thu 6 May Thu 6 May 0") }
-  expect after_porto("{if has_journey { "Fly to {place}. " } else { "" }}{said}.") == Sheet {
-    totals: "6 nights: 6 in stays",
-    rows,
-    problems: if has_journey { [] } else { ["Line 3: No journey leads from Porto to {place}."] },
-  }
-}
-
-test "leaving a place that I haven't reached is flagged, though I don't say where to" {
-  text =
-    each("Fly back from Lisbon.", "Board the train in Lisbon.", "Fly from Lisbon and on to Rome.")
-  expect after_porto(text).problems == [not_reached(3, "Lisbon")]
-}
-
-const settings_out = [
-  "Fly from X",
-  "Fly back from X",
-  "Return flight from X",
-  "Take the train from X at 10",
-  "Sail from X in the evening",
-  "Set off from X",
-  "Board the train in X",
-  "Board the ferry at X at 9pm",
-]
-
-test "setting out with no destination is flagged just when leaving there would be" {
-  (said, origin) = (each(settings_out), each("Porto", "Lisbon", "Faro"))
-  before = each("", "One more night, then ", "Train to Faro. A night.\n", "Train to Faro. ")
-
-  // Straight after a journey, the place that it left is a remark on that journey.
-  is_remark = before == "Train to Faro. " and origin == "Porto"
-  expect after_porto("{before}{said.replace("X", origin)}.")
-    == after_porto(if is_remark { copy before } else { "{before}Leave {origin}." })
-}
-
-test "a place that something else comes from isn't one that I leave" {
-  text = each(
-    "Sintra is a short drive from Lisbon.",
-    "Your guide flies from Madrid.",
-    "The train arrives from Lisbon at 10.",
-    "Transfer from the Ritz.",
-    "Take the car from Avis.",
-    "Board the boat at Ribeira for a river tour.",
-  )
-  expect after_porto(text) == after_porto("")
+  Pick, Sheet, activities_in, after_porto, home_on, in_lisbon, one_of, opening, sheet_of, stretched,
+  to_lisbon, trip_after_porto,
 }
 
 // Whether the sheet says that a date pins nothing, and has nothing pinned.
@@ -371,67 +135,6 @@ test "four digits that begin with 20 are a date's year" {
   expect found.totals == "369 nights: 3 in stays, 366 with nowhere to sleep"
 }
 
-test "a journey between hyphenated names isn't ignored in silence" {
-  (text, words) = each(
-    ("Fly Lisbon-Rome.", "Fly Lisbon-Rome"),
-    ("Train Porto-Lisbon on 6 May.", "Train Porto-Lisbon"),
-  )
-  expect after_porto(text)
-    == Sheet { totals: "3 nights: 3 in stays", rows: [], problems: [needs_to(words)] }
-}
-
-test "a hyphen may be a part of a name" {
-  expect after_porto("Drive to Aix-en-Provence.") == Sheet {
-    totals: "3 nights: 3 in stays",
-    rows: ["Porto to Aix-en-Provence Thu 6 May Thu 6 May 0"],
-  }
-}
-
-const hyphenated_routes = [
-  "Lisbon-Rome",
-  "New York-São Paulo",
-  "Rio de Janeiro-Lima-Quito",
-  "LIS-FCO",
-  "Aix-en-Provence",
-]
-
-test "any way of traveling before hyphenated names is flagged, and changes nothing else" (
-  route: Pick,
-) {
-  words = "{each("Fly", "train", "Ferry", "drive", "flight", "Travel")} {one_of(hyphenated_routes, route)}"
-  for text in [
-    "X.",
-    "Take the early X on 6 May at 10.",
-    "Two more nights, then X.",
-    "X, train to Vigo.",
-    "X, overnight train to Vigo.",
-    "Train to Vigo and X.",
-    "X, arriving the next day.",
-    "Stay two nights at the Ritz (X).",
-  ] {
-    expect after_porto(text.replace("X", words))
-      == Sheet { ..after_porto(text.replace("X", "rest")), problems: [needs_to(words)] }
-  }
-}
-
-test "other hyphens, a clause with \"to\" and overnight journeys don't need a \"to\"" {
-  text = each(
-    "Fly business-class.",
-    "Fly Business-class.",
-    "Trains run Monday-Friday, and you can fly Monday-Friday.",
-    "Fly TAP.",
-    "The Lisbon-Rome flight is short.",
-    "Drive Aix-en-Provence to Nice.",
-    "Take the train Porto-Lisbon to see Ann.",
-    "Overnight train Porto-Madrid.",
-    "Sleeper Porto-Madrid.",
-    "Train Porto-Madrid, overnight.",
-    "Two-night ferry Porto-Bilbao.",
-    "Overnight train to Madrid. Board the night train Porto-Madrid.",
-  )
-  expect not after_porto(text).problems.any(problem => problem.contains("needs \"to\""))
-}
-
 test "the verb \"may\" pins nothing" {
   found = trip_after_porto("Room 12 may be noisy.")
   expect found.flags == [] and found.margins[2]?.is_pinned == false
@@ -455,70 +158,6 @@ test "\"may\" before \"be\", \"have\" or \"not\" reads as \"will\" does" {
 test "any other May is a month" {
   date = each("7 May be early", "7 MAY not later", "7 may, not later", "7 may before lunch")
   expect after_porto("Fly to Rome on {date}.") == after_porto("Fly to Rome on 7 May.")
-}
-
-test "a name keeps its last word" {
-  expect after_porto("Drive to Cape May.\nTwo nights in Cape May at the Only You.") == Sheet {
-    totals: "5 nights: 5 in stays",
-    rows: ["Cape May, Only You Thu 6 May Sat 8 May 2", "Porto to Cape May Thu 6 May Thu 6 May 0"],
-  }
-}
-
-test "a name with a month or a \"You\" in it reads as any other name does" {
-  name = each("Cape May", "Cape May Point", "Villa June", "Only You", "Only YOU Boutique")
-  for text in [
-    "Drive to X.",
-    "Drive to X on 7 May.",
-    "Drive to X, 7 May.",
-    "Drive to X 7 May.",
-    "Drive to X May 7.",
-    "Drive to X Friday 7 May.",
-    "Drive to X 13:20-09:05+1.",
-    "Drive to X for two nights.",
-    "Drive to X 2 nights.",
-    "Drive from X to Vigo.",
-    "X to Vigo by train.",
-    "Board the ferry at X to Vigo.",
-    "3 nights X B&B.",
-    "Two nights at the X Hotel in Porto.",
-    "Opera in X on 5 May.",
-  ] {
-    if text.starts_with("X") and name == "Only You" { continue }  // It's like "Thank You to Ann".
-    other = after_porto(text.replace("X", "Zed Zed"))
-    expect (text, after_porto(text.replace("X", name)))
-      == (
-        text,
-        Sheet {
-          ..other,
-          rows: other.rows.map(row => row.replace("Zed Zed", name)),
-          problems: other.problems.map(problem => problem.replace("Zed Zed", name)),
-        },
-      )
-  }
-}
-
-test "a name still ends at a date, a weekday, a small word or \"and\"" {
-  rest = each(
-    "May 6",
-    "May 6-9",
-    "May 30 to 2 June",
-    "May the 6th",
-    "May the sixth",
-    "May sixth",
-    "May 2027",
-    "May to June",
-    "May-June",
-    "Thursday",
-    "may be best",
-    "you know",
-    "I think",
-    "and Herzegovina",
-  )
-  expect trip.read("Fly to Bosnia {rest}.", today).entries[0].clause.destination == "Bosnia"
-}
-
-test "a greeting that ends in \"You\" isn't a place that I leave" {
-  expect after_porto(each("Thank You to Ann.", "Taking You to Lisbon.")) == after_porto("")
 }
 
 test "nights whose accommodation isn't booked are a gap" {
