@@ -1,9 +1,9 @@
-// Everyday sentences, judged by the sheet from which the adviser books.
-import ./helpers { may, today }
-import ./problem { Problem }
-import ./trip
-import ./sentences/messages { gap }
-import ./sentences/support { Pick, Sheet, home_on, in_lisbon, one_of, opening, to_lisbon }
+// Nights that are said to have no bed are a gap.
+import ../helpers { may, today }
+import ../problem { Problem }
+import ../trip
+import ./messages { gap }
+import ./support { Pick, Sheet, home_on, in_lisbon, one_of, opening, to_lisbon }
 
 test "nights whose accommodation isn't booked are a gap" {
   rest = each(
