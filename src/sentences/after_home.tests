@@ -72,3 +72,11 @@ test "once another step follows the journey home, a stay needn't say where it is
   step = each("Train to Bath.", "A night at home.", "6 May.", "Fly to London.")
   expect after_porto("Fly home. {step} Two more nights.").rows.any(row => row.ends_with("May 2"))
 }
+
+test "a remark on the night of the journey home is no step before a total" {
+  expect after_porto("Overnight flight home. Spend the night on board. Total: 4 nights.") == Sheet {
+    totals: "4 nights: 3 in stays, 1 traveling",
+    rows: ["Porto to London Thu 6 May Fri 7 May 1"],
+    problems: [after_home(3, "4 nights")],
+  }
+}

@@ -3,8 +3,8 @@ import ../helpers { may, today }
 import ../trip
 import ./messages { gap, unpinned_journey, unpinned_stay }
 import ./support {
-  Pick, Sheet, activities_in, after_porto, home_on, in_lisbon, one_of, opening, sheet_of, stretched,
-  to_lisbon,
+  Pick, Sheet, activities_in, after_porto, agenda_after_porto, home_on, in_lisbon, one_of, opening,
+  sheet_of, stretched, to_lisbon,
 }
 
 test "a stay is pinned by its \"from\", though other words come between" {
@@ -138,4 +138,15 @@ test "a date that belongs elsewhere neither pins a booking nor raises a doubt ab
 
 test "a counted day after \"from\" is still an activity" {
   expect activities_in("Two nights at the Ritz and golf from your second day.") == 1
+}
+
+test "a date in a stay's bracket that has no parts is an event, and I'm told" {
+  text = "Train to Lisbon.\nTwo nights in Lisbon (moved to 7 May)."
+  expect after_porto(text) == Sheet {
+    totals: "5 nights: 5 in stays",
+    rows: ["Lisbon Thu 6 May Sat 8 May 2", to_lisbon],
+    problems: [unpinned_stay(4, "7 May")],
+  }
+
+  expect agenda_after_porto(text).rows == ["Fri 7 May (moved to 7 May). pinned"]
 }

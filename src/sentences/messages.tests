@@ -18,8 +18,8 @@ pub fn disagree(start: Int, nights: Int) -> Text {
   "Line 3: The dates here don't agree. It's counted as {nights.with_noun("night", "nights")}, from {date_of(start)} to {date_of(start + nights)}."
 }
 
-pub fn offered(length: Str) -> Text {
-  "Line 3: \"{length}\" isn't counted, since it reads as an offer. To book it, leave out words such as \"costs\" and \"can\"."
+pub fn offered(line: Int, length: Str) -> Text {
+  "Line {line}: \"{length}\" isn't counted, since it reads as an offer. To book it, leave out words such as \"costs\" and \"can\"."
 }
 
 pub fn needs_to(words: Str) -> Text {
@@ -49,4 +49,8 @@ pub fn after_home(line: Int, length: Str) -> Text {
 
 pub fn repeated(line: Int, words: Str) -> Text {
   "Line {line}: \"{words}\" isn't counted, since it reads as a part of the journey before it. To add it, say \"then\" or \"more\"."
+}
+
+pub fn no_destination(line: Int, words: Str) -> Text {
+  "Line {line}: \"{words}\" isn't counted. If it's a night of the trip, say where, as in \"overnight train to Madrid\" or \"overnight in Vigo\"."
 }

@@ -1,5 +1,6 @@
 // Words about a night on the way that has no destination are counted, flagged or innocent.
-import ./support { after_porto, is_left_uncounted }
+import ./messages { no_destination }
+import ./support { Agenda, after_porto, agenda_after_porto, is_left_uncounted }
 
 test "a night on the way isn't dropped in silence" {
   expect is_left_uncounted(each("Overnight train Porto-Madrid.", "Board the overnight train."))
@@ -36,4 +37,13 @@ test "other things that are overnight raise no doubt" {
     "The overnight train is comfortable.",
   )
   expect after_porto(text) == after_porto("")
+}
+
+test "a night train with a day and no destination is an activity, and is flagged as not counted" {
+  text = "Overnight train on Thursday."
+  rows: List<Text> = ["Thu 6 May {text}"]
+  expect agenda_after_porto(text)
+    == Agenda { rows, problems: [no_destination(3, "Overnight train")] }
+  expect agenda_after_porto("{text} [ok]") == Agenda { rows }
+  expect after_porto(text + each("", " [ok]")).totals == "3 nights: 3 in stays"
 }

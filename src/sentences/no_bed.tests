@@ -3,7 +3,7 @@ import ../helpers { may, today }
 import ../problem { Problem }
 import ../trip
 import ./messages { gap }
-import ./support { Pick, Sheet, home_on, in_lisbon, one_of, opening, to_lisbon }
+import ./support { Pick, Sheet, after_porto, home_on, in_lisbon, one_of, opening, to_lisbon }
 
 test "nights whose accommodation isn't booked are a gap" {
   rest = each(
@@ -103,5 +103,50 @@ test "each way to say that there's no bed works with each way to write a stay" {
   (stay, remark) = (each(0..two_nights.size), each(0..remarks_on_a_stay.size))
   for phrase in 0..no_bed_phrases.size {
     check_beds([Lodged { stay, remark, phrase, has_ok: false }])
+  }
+}
+
+test "one word makes a gap anywhere among a stay's own, but a phrase doesn't after a \"with\"" {
+  rest = each(", unbooked", " with nowhere to stay", " with dinner TBC")
+  expect after_porto("Two more nights{rest}.") == Sheet {
+    totals: "5 nights: 3 in stays, 2 with nowhere to sleep",
+    rows: [],
+    problems: [gap(3, 6, 8)],
+  }
+
+  expect after_porto("Two more nights with dinner to be booked.")
+    == Sheet { totals: "5 nights: 5 in stays", rows: ["Porto Thu 6 May Sat 8 May 2"] }
+}
+
+test "a phrase makes a gap from before a colon, or from the clause that dates the stay" {
+  (stay, nights) = each(
+    ("Not booked: two nights in Lisbon.", 2),
+    ("Two nights in Lisbon, hotel to be booked from 7 May.", 3),
+  )
+  expect after_porto("Train to Lisbon.\n{stay}") == Sheet {
+    totals: "{3 + nights} nights: 3 in stays, {nights} with nowhere to sleep",
+    rows: [to_lisbon],
+    problems: [gap(4, 6, 6 + nights)],
+  }
+}
+
+test "a journey's TBC is no part of its destination, and leaves the next stay booked" {
+  expect after_porto("Fly to Rome TBC.\nTwo nights in Rome.") == Sheet {
+    totals: "5 nights: 5 in stays",
+    rows: ["Rome Thu 6 May Sat 8 May 2", "Porto to Rome Thu 6 May Thu 6 May 0"],
+  }
+}
+
+test "a TBC by itself is about the last stay in its paragraph" {
+  stay = "Train to Lisbon.\nTwo nights at the Ritz."
+  expect after_porto("{stay} Price: TBC.") == Sheet {
+    totals: "5 nights: 3 in stays, 2 with nowhere to sleep",
+    rows: [to_lisbon],
+    problems: [gap(4, 6, 8)],
+  }
+
+  expect after_porto(stay + each(" Price TBC.", "\nPrice: TBC.")) == Sheet {
+    totals: "5 nights: 5 in stays",
+    rows: ["Lisbon, Ritz Thu 6 May Sat 8 May 2", to_lisbon],
   }
 }

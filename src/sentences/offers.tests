@@ -13,7 +13,7 @@ test "nights that are only offered aren't booked" {
   expect after_porto("{offer}\nFly home.") == Sheet {
     totals: "3 nights: 3 in stays",
     rows: ["Porto to London Thu 6 May Thu 6 May 0"],
-    problems: [offered(length)],
+    problems: [offered(3, length)],
   }
 }
 
@@ -53,7 +53,7 @@ test "an offer is flagged, and the trip is as it would be without it" {
   ] {
     found = after_porto("{before}{offer.replace("LENGTH", length)}{after}.\nFly home.")
     expect found
-      == Sheet { ..after_porto("{before}rest{after}.\nFly home."), problems: [offered(length)] }
+      == Sheet { ..after_porto("{before}rest{after}.\nFly home."), problems: [offered(3, length)] }
   }
 }
 
@@ -77,7 +77,7 @@ test "a word that makes an offer has no effect from another clause" {
 
 test "an offer leaves the stay beside it booked, and a name isn't an offer" {
   expect after_porto("Two more nights at the Ritz with an extra night on request.")
-    == Sheet { ..after_porto("Two nights at the Ritz."), problems: [offered("an extra night")] }
+    == Sheet { ..after_porto("Two nights at the Ritz."), problems: [offered(3, "an extra night")] }
   expect after_porto("Fly to Palma. Two more nights {each("", "in ", "at ")}Can Picafort.").totals
     == "5 nights: 5 in stays"
 }

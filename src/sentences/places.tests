@@ -166,3 +166,11 @@ test "a name still ends at a date, a weekday, a small word or \"and\"" {
 test "a greeting that ends in \"You\" isn't a place that I leave" {
   expect after_porto(each("Thank You to Ann.", "Taking You to Lisbon.")) == after_porto("")
 }
+
+test "sailing for a place goes there, and a stay close to another is in that one" {
+  expect after_porto("Sail for Cork.\nTwo nights close to Kinsale.") == Sheet {
+    totals: "5 nights: 5 in stays",
+    rows: ["Kinsale Thu 6 May Sat 8 May 2", "Porto to Cork Thu 6 May Thu 6 May 0"],
+    problems: ["Line 4: No journey leads from Cork to Kinsale."],
+  }
+}

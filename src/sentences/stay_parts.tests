@@ -1,6 +1,8 @@
 // The lengths after a stay's colon or "including", or in its brackets, are its parts.
-import ./messages { uncounted }
-import ./support { FewNights, Pick, Sheet, after_porto, one_of }
+import ./messages { gap, no_unit, offered, uncounted }
+import ./support {
+  FewNights, Pick, Sheet, activities_in, after_porto, home_on, in_lisbon, one_of, to_lisbon,
+}
 
 test "the parts of a stay aren't counted again" {
   parts = "Four nights in Lisbon: two nights at the Ritz and two nights at the Avenida."
@@ -158,4 +160,20 @@ test "a bracket in a list of stays belongs to its own" {
   expect after_porto(
     "Drive to Faro (three nights){each("", ",", " and")} Lagos (two nights)."
   ).totals == "8 nights: 8 in stays"
+}
+
+test "a part, a later date, a count and an offer in one paragraph are each settled, in order" {
+  text = "Four nights in Lisbon (two nights at the Ritz) with breakfast, booked from 7 May, and three in Sintra. An extra night costs £90."
+  expect in_lisbon(text) == Sheet {
+    totals: "8 nights: 7 in stays, 1 with nowhere to sleep",
+    rows: ["Lisbon Fri 7 May Tue 11 May 4 pinned", to_lisbon, home_on(11)],
+    problems: [
+      no_unit(4, "three"),
+      uncounted(4, "two nights"),
+      offered(4, "An extra night"),
+      gap(4, 6, 7),
+    ],
+  }
+
+  expect activities_in("Train to Lisbon.\n{text}\nFly home.") == 0
 }
