@@ -3,26 +3,18 @@
 import ./arrival_words
 import ./clause { Clause, Dated, has_any }
 import ./dates { Written }
+import ./excerpts { Excerpt, clause_of, journey_of, passage_of }
 import ./outline { Paragraph }
 import ./prose { Mark }
 import ./route { Place }
 import ./tokens { Token, is_comma, is_conjunction, is_travel_word, word_at }
 
-// A passage with its tokens. Sentences are numbered through the whole text.
-pub data Part {
-  paragraph: Size,
-  passage: Size,
-  sentence: Size,
-  opens_sentence: Bool,
-  words: [Token],
-}
+// Words such as "next day" and "+2", the excerpt that has them, and how many days after leaving
+// they mean.
+type Later { days: Size, excerpt: Size, mark: Mark }
 
-// Words such as "next day" and "+2", the part that has them, and how many days after leaving they
-// mean.
-type Later { days: Size, part: Size, mark: Mark }
-
-// When the words in one part say that a journey arrives.
-type Arrival { part: Size, later: Later?, date: Text? }
+// When the words in one excerpt say that a journey arrives.
+type Arrival { excerpt: Size, later: Later?, date: Text? }
 
 const time_words = ["on", "the", "at", "next", "following", "day", "morning", "early", "am", "pm"]
 
@@ -32,79 +24,55 @@ const subject_words = [
   "then", "finally", "due", "to",
 ]
 
-pub fn join(edit paragraphs: [Paragraph], parts: [Part]) {
-  for at, part in parts {
-    if clause_of(paragraphs, part)?.kind is not some(:journey) { continue }
-    arrival = arrival_of(paragraphs, parts, at) else continue
+pub fn join(edit paragraphs: [Paragraph], excerpts: [Excerpt]) {
+  for at, excerpt in excerpts {
+    if clause_of(paragraphs, excerpt)?.kind is not some(:journey) { continue }
+    arrival = arrival_of(paragraphs, excerpts, at) else continue
     if arrival.date is some(date) {
-      give_date(edit paragraphs, parts, at, arrival, date)
+      give_date(edit paragraphs, excerpts, at, arrival, date)
     } else {
-      give_booking(edit paragraphs, parts, at, arrival)
+      give_booking(edit paragraphs, excerpts, at, arrival)
     }
 
     if arrival.later is some(later) {
-      said_in = parts[later.part]
-      paragraphs[said_in.paragraph].passages[said_in.passage].marks.push(later.mark)
-      edit journey = clause_of(edit paragraphs, part) else panic("a journey has a clause")
+      passage_of(edit paragraphs, excerpts[later.excerpt]).marks.push(later.mark)
+      edit journey = journey_of(edit paragraphs, excerpt)
       journey.arrives_days_later = later.days
       if not journey.has_own_length { journey.nights = later.days }
     }
 
-    join_length(edit paragraphs, parts, at, arrival)
+    join_length(edit paragraphs, excerpts, at, arrival)
   }
 }
 
-// `lines` has each paragraph's tokens.
-pub fn parts_of(paragraphs: [Paragraph], lines: [List<Token>]) -> List<Part> {
-  from lines
-
-  var parts = List<Part>(), sentence = 0
-  for paragraph, line in lines {
-    var first = 0
-    for passage, found in paragraphs[paragraph].passages {
-      next = line.partition_point(token => token.start < found.end)
-      if first == next { continue }
-      opens_sentence = first == 0 or tokens.ends_sentence(line[first - 1].word)
-      if opens_sentence { sentence += 1 }
-      parts.push(Part { paragraph, passage, sentence, opens_sentence, words: line[first..next] })
-      first = next
-    }
-  }
-
-  parts
+// Whether the arrival in the excerpt at `at` is the journey's own, and so no step after it. That's
+// one in its sentence, or one that says when it arrives.
+pub fn is_own(paragraphs: [Paragraph], excerpts: [Excerpt], start: Size, at: Size) -> Bool {
+  excerpts[at].sentence == excerpts[start].sentence
+    or arrival_of(paragraphs, excerpts, start)?.excerpt == at
 }
 
-pub fn clause_of(paragraphs: [Paragraph], part: Part) -> edit Clause? {
-  paragraphs[part.paragraph].passages[part.passage].clause
-}
-
-// Whether the arrival in the part at `at` is the journey's own, and so no step after it. That's one
-// in its sentence, or one that says when it arrives.
-pub fn is_own(paragraphs: [Paragraph], parts: [Part], start: Size, at: Size) -> Bool {
-  parts[at].sentence == parts[start].sentence or arrival_of(paragraphs, parts, start)?.part == at
-}
-
-// When the journey in the part at `start` arrives, by its words or by its times.
-fn arrival_of(paragraphs: [Paragraph], parts: [Part], start: Size) -> Arrival? {
-  said = find(paragraphs, parts, start)
-  plus = largest_plus(paragraphs, parts, start) else return said
+// When the journey in the excerpt at `start` arrives, by its words or by its times.
+fn arrival_of(paragraphs: [Paragraph], excerpts: [Excerpt], start: Size) -> Arrival? {
+  said = find(paragraphs, excerpts, start)
+  plus = largest_plus(paragraphs, excerpts, start) else return said
   if (said?.later?.days else 0) >= plus.days { return said }
-  Arrival { part: max(said?.part else start, plus.part), later: plus, date: said?.date }
+  Arrival { excerpt: max(said?.excerpt else start, plus.excerpt), later: plus, date: said?.date }
 }
 
 // The largest "+1" or "+2" after a time that follows this journey in its sentence, and comes before
 // the next journey.
-fn largest_plus(paragraphs: [Paragraph], parts: [Part], start: Size) -> Later? {
+fn largest_plus(paragraphs: [Paragraph], excerpts: [Excerpt], start: Size) -> Later? {
   var found: Later? = none
-  for index in start..parts.size {
-    (part, is_own) = (parts[index], index == start)
-    if part.sentence != parts[start].sentence { break }
-    is_journey = clause_of(paragraphs, part)?.kind is some(:journey)
-    (from, to) = between_journeys(part.words, is_journey, is_own)
+  for index in start..excerpts.size {
+    (excerpt, is_own) = (excerpts[index], index == start)
+    if excerpt.sentence != excerpts[start].sentence { break }
+    is_journey = clause_of(paragraphs, excerpt)?.kind is some(:journey)
+    (from, to) = between_journeys(excerpt.words, is_journey, is_own)
     for at in from..to {
-      (next, days) = arrival_words.plain_time_with_plus(part.words, at) else continue
-      mark = Mark { start: part.words[at].start, end: part.words[next - 1].end }
-      if days > (found?.days else 0) { found = Later { days, part: index, mark } }
+      (next, days) = arrival_words.plain_time_with_plus(excerpt.words, at) else continue
+      mark = Mark { start: excerpt.words[at].start, end: excerpt.words[next - 1].end }
+      if days > (found?.days else 0) { found = Later { days, excerpt: index, mark } }
     }
 
     if is_journey and not is_own { break }
@@ -113,25 +81,25 @@ fn largest_plus(paragraphs: [Paragraph], parts: [Part], start: Size) -> Later? {
   found
 }
 
-// The first arrival that belongs to the journey in the part at `start`.
-fn find(paragraphs: [Paragraph], parts: [Part], start: Size) -> Arrival? {
-  goal = clause_of(paragraphs, parts[start])?.destination
+// The first arrival that belongs to the journey in the excerpt at `start`.
+fn find(paragraphs: [Paragraph], excerpts: [Excerpt], start: Size) -> Arrival? {
+  goal = clause_of(paragraphs, excerpts[start])?.destination
   var has_stayed = false
-  for index in start..parts.size {
-    (part, is_own) = (parts[index], index == start)
-    said: read Clause? = clause_of(paragraphs, part)
-    text = paragraphs[part.paragraph].text[..]
-    is_next_sentence = part.sentence != parts[start].sentence
+  for index in start..excerpts.size {
+    (excerpt, is_own) = (excerpts[index], index == start)
+    said: read Clause? = clause_of(paragraphs, excerpt)
+    text = paragraphs[excerpt.paragraph].text[..]
+    is_next_sentence = excerpt.sentence != excerpts[start].sentence
     if said?.kind is some(:outing) { return none }
 
     is_journey = said?.kind is some(:journey)
-    (from, to) = between_journeys(part.words, is_journey, is_own)
+    (from, to) = between_journeys(excerpt.words, is_journey, is_own)
     for at in from..to {
-      if part.words[at].kind is :nights(_) and not is_own { has_stayed = true }
-      if not is_travelers_arrival(part.words, at) { continue }
-      if is_next_sentence and not part.words[..at].all(token => can_lead(token)) { return none }
+      if excerpt.words[at].kind is :nights(_) and not is_own { has_stayed = true }
+      if not is_travelers_arrival(excerpt.words, at) { continue }
+      if is_next_sentence and not excerpt.words[..at].all(token => can_lead(token)) { return none }
 
-      phrase = phrase_around(part.words, at)
+      phrase = phrase_around(excerpt.words, at)
       place = place_in(text, phrase) else if is_journey { none } else { said?.place }
       is_elsewhere =
         not is_own and (goal, place) is (some(a), some(b)) and Place(a).key != Place(b).key
@@ -139,7 +107,7 @@ fn find(paragraphs: [Paragraph], parts: [Part], start: Size) -> Arrival? {
 
       later = later_day_in(phrase, index)
       date = if is_elsewhere { none } else { date_in(text, phrase) }
-      if later is not none or date is not none { return Arrival { part: index, later, date } }
+      if later is not none or date is not none { return Arrival { excerpt: index, later, date } }
     }
 
     if is_next_sentence or is_journey and not is_own { return none }
@@ -148,8 +116,8 @@ fn find(paragraphs: [Paragraph], parts: [Part], start: Size) -> Arrival? {
   none
 }
 
-// Where a part's words may be about a journey: from where it sets out, if the part is its own, or
-// else up to where the next one does.
+// Where an excerpt's words may be about a journey: from where it sets out, if the excerpt is its
+// own, or else up to where the next one does.
 fn between_journeys(words: [Token], is_journey: Bool, is_own: Bool) -> (Size, Size) {
   sets_out = if is_journey { start_of_journey(words) } else { words.size }
   if is_own { (sets_out, words.size) } else { (0, sets_out) }
@@ -225,62 +193,64 @@ fn date_in(text: Str, phrase: [Token]) -> Text? {
 }
 
 // In "the next morning at 06:10+2", the latest day counts.
-fn later_day_in(phrase: [Token], part: Size) -> Later? {
+fn later_day_in(phrase: [Token], excerpt: Size) -> Later? {
   days = try phrase.filter_map(token => token.days_later).max()
   run = try phrase
     .chunks_by(token => token.days_later)
     .first_where(each => each[0].days_later == days)
-  Later { days, part, mark: Mark { start: run[0].start, end: run[run.size - 1].end } }
+  Later { days, excerpt, mark: Mark { start: run[0].start, end: run[run.size - 1].end } }
 }
 
 // Makes the date that's written as `text` the arrival of the journey at `start`, if that says when
 // it leaves.
 fn give_date(
   edit paragraphs: [Paragraph],
-  parts: [Part],
+  excerpts: [Excerpt],
   start: Size,
   arrival: Arrival,
   text: Str,
 ) {
-  is_own = arrival.part == start
-  var holder = copy clause_of(paragraphs, parts[arrival.part]) else return
+  is_own = arrival.excerpt == start
+  var holder = copy clause_of(paragraphs, excerpts[arrival.excerpt]) else return
   dated = holder.dates.remove(holder.dates.find_last_where(each => each.text == text) else return)
   var dates = if is_own {
     copy holder.dates
   } else {
-    clause_of(paragraphs, parts[start])?.dates else []
+    clause_of(paragraphs, excerpts[start])?.dates else []
   }
 
-  if dates.is_empty() { dates = dates_of_leaving(paragraphs, parts, start) }
+  if dates.is_empty() { dates = dates_of_leaving(paragraphs, excerpts, start) }
   if dates.all(each => each.is_end) and not (is_own and arrival.later is not none) { return }
 
-  edit journey = clause_of(edit paragraphs, parts[start]) else panic("a journey has a clause")
+  edit journey = journey_of(edit paragraphs, excerpts[start])
   journey.dates = dates + [Dated { ..dated, is_end: true, is_arrival: true }]
 
   // A booking keeps its date too, but a bare arrival now just follows its journey.
   if holder.kind is :arrive | :other and holder.dates.is_empty() {
-    part = parts[arrival.part]
-    paragraphs[part.paragraph].passages[part.passage].clause = Clause { ..holder, kind: :arrive }
+    passage_of(edit paragraphs, excerpts[arrival.excerpt]).clause = Clause {
+      ..holder,
+      kind: :arrive,
+    }
   }
 }
 
 // In "fly to Tokyo, arriving the next day, booked for 6 May", the date is the day that it leaves.
-fn give_booking(edit paragraphs: [Paragraph], parts: [Part], start: Size, arrival: Arrival) {
-  for index in arrival.part..min(arrival.part + 2, parts.size) {
-    part = parts[index]
-    at = part.words.find_where(token => clause.booking_words.has(token.word)) else continue
-    if at > 0 and not tokens.is_divider(part.words[at - 1].word) { return }
-    if index != start and clause_of(paragraphs, parts[start])?.dates.is_empty() is some(false) {
+fn give_booking(edit paragraphs: [Paragraph], excerpts: [Excerpt], start: Size, arrival: Arrival) {
+  for index in arrival.excerpt..min(arrival.excerpt + 2, excerpts.size) {
+    excerpt = excerpts[index]
+    at = excerpt.words.find_where(token => clause.booking_words.has(token.word)) else continue
+    if at > 0 and not tokens.is_divider(excerpt.words[at - 1].word) { return }
+    if index != start and clause_of(paragraphs, excerpts[start])?.dates.is_empty() is some(false) {
       return
     }
 
-    edit holder = clause_of(edit paragraphs, part) else return
+    edit holder = clause_of(edit paragraphs, excerpt) else return
     is_bare = holder.kind is :arrive | :leave
       and holder.origin is none
-      and part.paragraph == parts[arrival.part].paragraph
+      and excerpt.paragraph == excerpts[arrival.excerpt].paragraph
     if holder.dates.size != 1 or not (index == start or is_bare) { return }
     dated = holder.dates.remove(0)
-    edit journey = clause_of(edit paragraphs, parts[start]) else panic("a journey has a clause")
+    edit journey = journey_of(edit paragraphs, excerpts[start])
     journey.dates = [Dated { ..dated, is_end: false }]
     return
   }
@@ -288,37 +258,37 @@ fn give_booking(edit paragraphs: [Paragraph], parts: [Part], start: Size, arriva
 
 // In "leave Porto on 6 May and fly to Sydney", the flight leaves on 6 May. A wrong weekday is
 // flagged where it's written.
-fn dates_of_leaving(paragraphs: [Paragraph], parts: [Part], start: Size) -> List<Dated> {
-  if parts[start].opens_sentence { return [] }
-  before = clause_of(paragraphs, parts[start - 1]) else return []
-  is_later =
-    prose.moves_on_in_time(parts[start - 1].words) or prose.moves_on_in_time(parts[start].words)
+fn dates_of_leaving(paragraphs: [Paragraph], excerpts: [Excerpt], start: Size) -> List<Dated> {
+  if excerpts[start].opens_sentence { return [] }
+  before = clause_of(paragraphs, excerpts[start - 1]) else return []
+  is_later = prose.moves_on_in_time(excerpts[start - 1].words)
+    or prose.moves_on_in_time(excerpts[start].words)
   if before.kind is not :leave or is_later { return [] }
   before.dates.map(dated => Dated { ..dated, date: Written { ..dated.date, weekday: none } })
 }
 
 // In "fly to Tokyo, arriving the next day after a night on the plane", there's only the one night.
-fn join_length(edit paragraphs: [Paragraph], parts: [Part], start: Size, arrival: Arrival) {
-  if clause_of(paragraphs, parts[start])?.has_own_length is some(true) { return }
-  for index in start + 1..min(arrival.part + 2, parts.size) {
-    part = parts[index]
-    said = copy clause_of(paragraphs, part) else continue
+fn join_length(edit paragraphs: [Paragraph], excerpts: [Excerpt], start: Size, arrival: Arrival) {
+  if clause_of(paragraphs, excerpts[start])?.has_own_length is some(true) { return }
+  for index in start + 1..min(arrival.excerpt + 2, excerpts.size) {
+    excerpt = excerpts[index]
+    said = copy clause_of(paragraphs, excerpt) else continue
     nights = said.nights else continue
-    text = paragraphs[part.paragraph].text[..]
+    text = paragraphs[excerpt.paragraph].text[..]
     is_that_night =
       arrival.later is some(later) and (nights == later.days or not said.has_own_length)
-    is_same = if is_on_board(part.words, said) {
-      is_that_night or not part.opens_sentence
+    is_same = if is_on_board(excerpt.words, said) {
+      is_that_night or not excerpt.opens_sentence
     } else {
       is_that_night
-        and (is_bare_length(text, part, parts[index - 1]) or is_that_journey(part, said))
+        and (is_bare_length(text, excerpt, excerpts[index - 1]) or is_that_journey(excerpt, said))
     }
 
     if not is_same or not said.says_only_its_length() { return }
-    paragraphs[part.paragraph].passages[part.passage].clause = none
+    passage_of(edit paragraphs, excerpt).clause = none
     if is_that_night and not said.has_own_length { return }  // "Overnight" may be two nights.
 
-    edit journey = clause_of(edit paragraphs, parts[start]) else panic("a journey has a clause")
+    edit journey = journey_of(edit paragraphs, excerpts[start])
     journey.nights = nights
     journey.has_own_length = true
     return
@@ -334,14 +304,14 @@ fn is_on_board(words: [Token], said: Clause) -> Bool {
 }
 
 // As in "fly to Tokyo (one night)" and "fly to Tokyo overnight in economy".
-fn is_bare_length(text: Str, part: Part, before: Part) -> Bool {
-  word_at(part.words, 0) == "(" and word_at(part.words, 2) == ")"
-    or not part.opens_sentence
+fn is_bare_length(text: Str, excerpt: Excerpt, before: Excerpt) -> Bool {
+  word_at(excerpt.words, 0) == "(" and word_at(excerpt.words, 2) == ")"
+    or not excerpt.opens_sentence
       and before.words.last()?.kind is some(:name)
-      and clause.is_overnight_stop(text, part.words[0])
+      and clause.is_overnight_stop(text, excerpt.words[0])
 }
 
 // As in "arriving the next day after an overnight flight".
-fn is_that_journey(part: Part, said: Clause) -> Bool {
-  said.kind is :journey and not part.opens_sentence and word_at(part.words, 0) == "after"
+fn is_that_journey(excerpt: Excerpt, said: Clause) -> Bool {
+  said.kind is :journey and not excerpt.opens_sentence and word_at(excerpt.words, 0) == "after"
 }

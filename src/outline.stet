@@ -3,6 +3,7 @@ import unicode
 import ./arrival_words
 import ./arrivals
 import ./clause { Clause }
+import ./excerpts
 import ./line_breaks
 import ./mentions { Mention }
 import ./problem { Flag, Problem }
@@ -77,15 +78,15 @@ pub fn read(text: Str) -> Outline {
 fn join_sentences(edit paragraphs: [Paragraph], lines: [List<Token>]) -> List<Flag> {
   claim every flag in result { flag.problem.is_doubt() and flag.paragraph < paragraphs.size }
 
-  parts = arrivals.parts_of(paragraphs, lines)
-  arrivals.join(edit paragraphs, parts)
-  remarks.drop_false_steps(edit paragraphs, parts)
+  all = excerpts.all_in(paragraphs, lines)
+  arrivals.join(edit paragraphs, all)
+  remarks.drop_false_steps(edit paragraphs, all)
   var flags = List<Flag>()
   for number, paragraph in paragraphs {
     problem.flag_all(edit flags, number, doubts_of_passages(paragraph))
   }
 
-  flags + remarks.uncounted_nights(paragraphs, parts)
+  flags + remarks.uncounted_nights(paragraphs, all)
 }
 
 fn doubts_of_passages(paragraph: Paragraph) -> List<Problem> {

@@ -1,9 +1,10 @@
 // Settles words about travel that name no destination. They may be a remark on the journey before
 // them, or a part of the trip that would otherwise be missed.
 import ./after_journey { Journey }
-import ./arrivals { Part, clause_of }
+import ./arrivals
 import ./clause { has_any }
 import ./entry { place_named }
+import ./excerpts { Excerpt, clause_of, passage_of }
 import ./outline { Paragraph }
 import ./problem { Flag }
 import ./prose { Mark }
@@ -12,33 +13,33 @@ import ./tokens { Token, word_at }
 
 // Drops the clauses that only seem to be steps, given the journey before them. In "Train to Madrid.
 // Board the train in Porto", the traveler leaves Porto only once.
-pub fn drop_false_steps(edit paragraphs: [Paragraph], parts: [Part]) {
-  outset = after_journey.outset_of(paragraphs, parts)
+pub fn drop_false_steps(edit paragraphs: [Paragraph], excerpts: [Excerpt]) {
+  outset = after_journey.outset_of(paragraphs, excerpts)
   var here: Place? = none, just_left: Place? = none, journey: Journey? = none
-  for at, part in parts {
+  for at, excerpt in excerpts {
     if journey is some(last) {
-      after_journey.settle(edit paragraphs, parts, last, part, outset)
+      after_journey.settle(edit paragraphs, excerpts, last, excerpt, outset)
     }
 
-    said = copy clause_of(paragraphs, part) else continue
+    said = copy clause_of(paragraphs, excerpt) else continue
     origin = place_named(said.origin)
     match said.kind {
       :journey => {
         (just_left, here) = (origin else here, place_named(said.destination))
-        journey = Journey { part: at, left: just_left }
+        journey = Journey { excerpt: at, left: just_left }
       }
       :stay | :unbooked =>
         (just_left, here, journey) = (none, place_named(said.place) else here, none)
       :arrive => {
         here = place_named(said.place) else here
-        if journey is some(last) and not arrivals.is_own(paragraphs, parts, last.part, at) {
+        if journey is some(last) and not arrivals.is_own(paragraphs, excerpts, last.excerpt, at) {
           journey = none
         }
       }
       :leave => {
         is_repeat = just_left is some(left) and origin?.key == left.key and said.dates.is_empty()
-        if is_repeat and not has_any(part.words, tokens.leaving_words) {
-          paragraphs[part.paragraph].passages[part.passage].clause = none
+        if is_repeat and not has_any(excerpt.words, tokens.leaving_words) {
+          passage_of(edit paragraphs, excerpt).clause = none
         } else {
           journey = none
         }
@@ -52,23 +53,22 @@ pub fn drop_false_steps(edit paragraphs: [Paragraph], parts: [Part]) {
 
 // Flags words such as "overnight train via Burgos" that gave no night. They aren't counted, since
 // they may be about something else.
-pub fn uncounted_nights(paragraphs: [Paragraph], parts: [Part]) -> List<Flag> {
+pub fn uncounted_nights(paragraphs: [Paragraph], excerpts: [Excerpt]) -> List<Flag> {
   claim every flag in result { flag.problem.is_doubt() and flag.paragraph < paragraphs.size }
 
   var flags = List<Flag>(), is_on_the_way = false
-  for part in parts {
-    if clause_of(paragraphs, part) is some(said) and said.kind is :journey | :stay | :unbooked {
+  for excerpt in excerpts {
+    if clause_of(paragraphs, excerpt) is some(said) and said.kind is :journey | :stay | :unbooked {
       is_on_the_way =
         said.kind is :journey and (said.nights != 0 or said.dates.any(dated => dated.is_arrival))
     }
 
-    paragraph = paragraphs[part.paragraph]
-    is_flagged = paragraph.passages[part.passage].marks.any(mark => mark.uncounted == :part)
+    is_flagged = passage_of(paragraphs, excerpt).marks.any(mark => mark.uncounted == :part)
     if is_on_the_way or is_flagged { continue }
-    phrase = night_on_the_way(part.words) else continue
+    phrase = night_on_the_way(excerpt.words) else continue
     flags.push(Flag {
-      paragraph: part.paragraph,
-      problem: :uncounted_night(phrase.text(paragraph.text)),
+      paragraph: excerpt.paragraph,
+      problem: :uncounted_night(phrase.text(paragraphs[excerpt.paragraph].text)),
     })
   }
 
