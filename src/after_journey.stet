@@ -1,24 +1,76 @@
-// Leaves out the nights after a journey that aren't new ones: those of a price after the way home,
-// and those of words that describe the journey's nights again.
+// Drops the clauses that only seem to be steps, given the journey before them. There are three
+// kinds: a price after the way home, a remark on the journey's nights, and a second leaving of the
+// place that it left.
+import ./after_home
+import ./arrivals
 import ./calendar { Day }
 import ./clause { Clause }
 import ./entry { goal_of, place_named }
-import ./excerpts { Excerpt, clause_of, journey_of, passage_of }
+import ./excerpts { Excerpt, clause_of, journey_of, leave_out, passage_of }
 import ./outline { Paragraph }
 import ./problem { Problem }
 import ./prose { Mark }
 import ./route { Place }
 import ./timing
+import ./tokens
 
 // The last step, by the position of its excerpt, and the place that it left.
-pub data Journey { excerpt: Size, left: Place? }
+type Journey { excerpt: Size, left: Place? }
+
+// Goes through the text in order, since a clause that's dropped is no step before the next.
+pub fn settle(edit paragraphs: [Paragraph], excerpts: [Excerpt]) {
+  outset = outset_of(paragraphs, excerpts)
+  var here: Place? = none, just_left: Place? = none, journey: Journey? = none
+  for at, excerpt in excerpts {
+    if journey is some(last) {
+      start = excerpts[last.excerpt]
+      after_home.leave_out_price(edit paragraphs, start, excerpt)
+      drop_remark(edit paragraphs, start, last.left, excerpt, outset)
+    }
+
+    said = copy clause_of(paragraphs, excerpt) else continue
+    origin = place_named(said.origin)
+    match said.kind {
+      :journey => {
+        (just_left, here) = (origin else here, place_named(said.destination))
+        journey = Journey { excerpt: at, left: just_left }
+      }
+      :stay | :unbooked =>
+        (just_left, here, journey) = (none, place_named(said.place) else here, none)
+      :arrive => {
+        here = place_named(said.place) else here
+        if journey is some(last) and not arrivals.is_own(paragraphs, excerpts, last.excerpt, at) {
+          journey = none
+        }
+      }
+      :leave => {
+        if repeats_leaving(said, excerpt, just_left) {
+          passage_of(edit paragraphs, excerpt).clause = none
+        } else {
+          journey = none
+        }
+
+        here = here else origin
+      }
+      :outing | :other => {}
+    }
+  }
+}
+
+// In "Train to Madrid. Board the train in Porto", the traveler leaves Porto only once.
+fn repeats_leaving(said: Clause, excerpt: Excerpt, just_left: Place?) -> Bool {
+  just_left is some(left)
+    and place_named(said.origin)?.key == left.key
+    and said.dates.is_empty()
+    and not clause.has_any(excerpt.words, tokens.leaving_words)
+}
 
 // Where "home" is, and the day from which a date with no year takes one.
 pub data Outset { home: Text, near: Day }
 
 // Today isn't known here, so a departure with no year, which is flagged, is taken to be in 1970.
 // That matters only to the length of a journey over the end of February.
-pub fn outset_of(paragraphs: [Paragraph], excerpts: [Excerpt]) -> Outset {
+fn outset_of(paragraphs: [Paragraph], excerpts: [Excerpt]) -> Outset {
   var home: Text? = none, near: Day? = none
   for excerpt in excerpts {
     said = clause_of(paragraphs, excerpt) else continue
@@ -30,24 +82,17 @@ pub fn outset_of(paragraphs: [Paragraph], excerpts: [Excerpt]) -> Outset {
   Outset { home: home else "home", near: near else 0 }
 }
 
-// Settles the clause in `excerpt`, which has no step between it and the journey.
-pub fn settle(
+// Drops the clause in `excerpt` if it only describes the nights of the last step, which is the
+// journey at `start` and left the place `left`.
+fn drop_remark(
   edit paragraphs: [Paragraph],
-  excerpts: [Excerpt],
-  last: Journey,
+  start: Excerpt,
+  left: Place?,
   excerpt: Excerpt,
   outset: Outset,
 ) {
-  start = excerpts[last.excerpt]
   journey = journey_of(paragraphs, start)
   said = clause_of(paragraphs, excerpt) else return
-  if journey.goes_home and is_only_a_length(said, excerpt) {
-    length = excerpt.words.first_where(token => token.kind is :nights(_))
-      else panic("a stay with no dates has a length")
-    mark = Mark { start: length.start, end: length.end, uncounted: :after_home }
-    return leave_out(edit paragraphs, excerpt, mark)
-  }
-
   if not may_describe(said, journey, outset.home) or follows_then(paragraphs, start, excerpt) {
     return
   }
@@ -62,7 +107,7 @@ pub fn settle(
     or origin is not none and origin?.key == goal_of(journey, outset.home)?.key
 
   // The place that it leaves is still checked, unless the journey left it too.
-  leaving: Clause? = if origin is none or origin?.key == last.left?.key {
+  leaving: Clause? = if origin is none or origin?.key == left?.key {
     none
   } else {
     Clause { ..said, kind: :leave, nights: none, arrives_days_later: none }
@@ -74,14 +119,6 @@ pub fn settle(
   }
 
   passage_of(edit paragraphs, excerpt).clause = leaving
-}
-
-// As in "price for 3 nights", which says neither where nor when.
-fn is_only_a_length(said: Clause, excerpt: Excerpt) -> Bool {
-  said.kind is :stay
-    and (said.place else said.destination else said.lodging) is none
-    and said.dates.is_empty()
-    and not clause.has_pair(excerpt.words, ["at"], ["home"])
 }
 
 // Whether it's a night on the way that nothing sets apart from this journey to somewhere.
@@ -103,14 +140,4 @@ fn follows_then(paragraphs: [Paragraph], journey: Excerpt, excerpt: Excerpt) -> 
 fn nights_of(journey: Clause, near: Day) -> Size {
   var reported_later = List<Problem>()
   timing.of_step(journey, near, edit reported_later)?.nights else 0
-}
-
-// A day that was named with the words would otherwise be checked against the journey.
-fn leave_out(edit paragraphs: [Paragraph], excerpt: Excerpt, mark: Mark) {
-  edit passage = passage_of(edit paragraphs, excerpt)
-  passage.clause = none
-  passage.marks.push(mark)
-  paragraphs[excerpt.paragraph].mentions.retain(
-    mention => mention.subject != :passage(excerpt.passage)
-  )
 }

@@ -1,7 +1,7 @@
 // The passages of a whole text in one list, for the rules that look from a sentence to the next.
 import ./clause { Clause }
 import ./outline { Paragraph }
-import ./prose { Passage }
+import ./prose { Mark, Passage }
 import ./tokens { Token }
 
 // Where a passage is, and its tokens. Sentences are numbered through the whole text.
@@ -44,4 +44,15 @@ pub fn clause_of(paragraphs: [Paragraph], excerpt: Excerpt) -> edit Clause? {
 // The clause of an excerpt that's known to be a journey.
 pub fn journey_of(paragraphs: [Paragraph], excerpt: Excerpt) -> edit Clause {
   clause_of(edit paragraphs, excerpt) else panic("a journey has a clause")
+}
+
+// Drops its clause, and flags the words. A day that was named with them goes too, since it would
+// otherwise be checked against the journey.
+pub fn leave_out(edit paragraphs: [Paragraph], excerpt: Excerpt, mark: Mark) {
+  edit passage = passage_of(edit paragraphs, excerpt)
+  passage.clause = none
+  passage.marks.push(mark)
+  paragraphs[excerpt.paragraph].mentions.retain(
+    mention => mention.subject != :passage(excerpt.passage)
+  )
 }

@@ -1,5 +1,6 @@
 // Reads a whole text, a paragraph at a time. One that begins with # is a heading.
 import unicode
+import ./after_journey
 import ./arrival_words
 import ./arrivals
 import ./clause { Clause }
@@ -80,7 +81,7 @@ fn join_sentences(edit paragraphs: [Paragraph], lines: [List<Token>]) -> List<Fl
 
   all = excerpts.all_in(paragraphs, lines)
   arrivals.join(edit paragraphs, all)
-  remarks.drop_false_steps(edit paragraphs, all)
+  after_journey.settle(edit paragraphs, all)
   var flags = List<Flag>()
   for number, paragraph in paragraphs {
     problem.flag_all(edit flags, number, doubts_of_passages(paragraph))

@@ -1,55 +1,10 @@
-// Settles words about travel that name no destination. They may be a remark on the journey before
-// them, or a part of the trip that would otherwise be missed.
-import ./after_journey { Journey }
-import ./arrivals
+// Flags the words about a night on the way that gave none.
 import ./clause { has_any }
-import ./entry { place_named }
 import ./excerpts { Excerpt, clause_of, passage_of }
 import ./outline { Paragraph }
 import ./problem { Flag }
 import ./prose { Mark }
-import ./route { Place }
 import ./tokens { Token, word_at }
-
-// Drops the clauses that only seem to be steps, given the journey before them. In "Train to Madrid.
-// Board the train in Porto", the traveler leaves Porto only once.
-pub fn drop_false_steps(edit paragraphs: [Paragraph], excerpts: [Excerpt]) {
-  outset = after_journey.outset_of(paragraphs, excerpts)
-  var here: Place? = none, just_left: Place? = none, journey: Journey? = none
-  for at, excerpt in excerpts {
-    if journey is some(last) {
-      after_journey.settle(edit paragraphs, excerpts, last, excerpt, outset)
-    }
-
-    said = copy clause_of(paragraphs, excerpt) else continue
-    origin = place_named(said.origin)
-    match said.kind {
-      :journey => {
-        (just_left, here) = (origin else here, place_named(said.destination))
-        journey = Journey { excerpt: at, left: just_left }
-      }
-      :stay | :unbooked =>
-        (just_left, here, journey) = (none, place_named(said.place) else here, none)
-      :arrive => {
-        here = place_named(said.place) else here
-        if journey is some(last) and not arrivals.is_own(paragraphs, excerpts, last.excerpt, at) {
-          journey = none
-        }
-      }
-      :leave => {
-        is_repeat = just_left is some(left) and origin?.key == left.key and said.dates.is_empty()
-        if is_repeat and not has_any(excerpt.words, tokens.leaving_words) {
-          passage_of(edit paragraphs, excerpt).clause = none
-        } else {
-          journey = none
-        }
-
-        here = here else origin
-      }
-      :outing | :other => {}
-    }
-  }
-}
 
 // Flags words such as "overnight train via Burgos" that gave no night. They aren't counted, since
 // they may be about something else.
