@@ -6,15 +6,16 @@ import ./dates { Written }
 import ./excerpts { Excerpt, clause_of, journey_of, passage_of }
 import ./outline { Paragraph }
 import ./prose { Mark }
+import ./repeated_nights
 import ./route { Place }
 import ./tokens { Token, is_comma, is_conjunction, is_travel_word, word_at }
 
 // Words such as "next day" and "+2", the excerpt that has them, and how many days after leaving
 // they mean.
-type Later { days: Size, excerpt: Size, mark: Mark }
+pub data Later { days: Size, excerpt: Size, mark: Mark }
 
 // When the words in one excerpt say that a journey arrives.
-type Arrival { excerpt: Size, later: Later?, date: Text? }
+pub data Arrival { excerpt: Size, later: Later?, date: Text? }
 
 const time_words = ["on", "the", "at", "next", "following", "day", "morning", "early", "am", "pm"]
 
@@ -41,7 +42,7 @@ pub fn join(edit paragraphs: [Paragraph], excerpts: [Excerpt]) {
       if not journey.has_own_length { journey.nights = later.days }
     }
 
-    join_length(edit paragraphs, excerpts, at, arrival)
+    repeated_nights.join_to_arrival(edit paragraphs, excerpts, at, arrival)
   }
 }
 
@@ -265,53 +266,4 @@ fn dates_of_leaving(paragraphs: [Paragraph], excerpts: [Excerpt], start: Size) -
     or prose.moves_on_in_time(excerpts[start].words)
   if before.kind is not :leave or is_later { return [] }
   before.dates.map(dated => Dated { ..dated, date: Written { ..dated.date, weekday: none } })
-}
-
-// In "fly to Tokyo, arriving the next day after a night on the plane", there's only the one night.
-fn join_length(edit paragraphs: [Paragraph], excerpts: [Excerpt], start: Size, arrival: Arrival) {
-  if clause_of(paragraphs, excerpts[start])?.has_own_length is some(true) { return }
-  for index in start + 1..min(arrival.excerpt + 2, excerpts.size) {
-    excerpt = excerpts[index]
-    said = copy clause_of(paragraphs, excerpt) else continue
-    nights = said.nights else continue
-    text = paragraphs[excerpt.paragraph].text[..]
-    is_that_night =
-      arrival.later is some(later) and (nights == later.days or not said.has_own_length)
-    is_same = if is_on_board(excerpt.words, said) {
-      is_that_night or not excerpt.opens_sentence
-    } else {
-      is_that_night
-        and (is_bare_length(text, excerpt, excerpts[index - 1]) or is_that_journey(excerpt, said))
-    }
-
-    if not is_same or not said.says_only_its_length() { return }
-    passage_of(edit paragraphs, excerpt).clause = none
-    if is_that_night and not said.has_own_length { return }  // "Overnight" may be two nights.
-
-    edit journey = journey_of(edit paragraphs, excerpts[start])
-    journey.nights = nights
-    journey.has_own_length = true
-    return
-  }
-}
-
-// As in "after a night on the plane", but not "then a night on the boat" or "a one-night cruise".
-fn is_on_board(words: [Token], said: Clause) -> Bool {
-  at = words.find_where(token => token.kind is :nights(_)) else return false
-  said.kind is :journey
-    and word_at(words, at + 1) is "on" | "aboard" | "at"
-    and words[..at].all(token => token.word is "after" | "with" | "spending" | "(")
-}
-
-// As in "fly to Tokyo (one night)" and "fly to Tokyo overnight in economy".
-fn is_bare_length(text: Str, excerpt: Excerpt, before: Excerpt) -> Bool {
-  word_at(excerpt.words, 0) == "(" and word_at(excerpt.words, 2) == ")"
-    or not excerpt.opens_sentence
-      and before.words.last()?.kind is some(:name)
-      and clause.is_overnight_stop(text, excerpt.words[0])
-}
-
-// As in "arriving the next day after an overnight flight".
-fn is_that_journey(excerpt: Excerpt, said: Clause) -> Bool {
-  said.kind is :journey and not excerpt.opens_sentence and word_at(excerpt.words, 0) == "after"
 }

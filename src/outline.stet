@@ -9,7 +9,7 @@ import ./line_breaks
 import ./mentions { Mention }
 import ./problem { Flag, Problem }
 import ./prose { Mark, Passage }
-import ./remarks
+import ./repeated_nights
 import ./tokens { Token, word_at }
 import ./words
 
@@ -87,7 +87,7 @@ fn join_sentences(edit paragraphs: [Paragraph], lines: [List<Token>]) -> List<Fl
     problem.flag_all(edit flags, number, doubts_of_passages(paragraph))
   }
 
-  flags + remarks.uncounted_nights(paragraphs, all)
+  flags + repeated_nights.flag_uncounted(paragraphs, all)
 }
 
 fn doubts_of_passages(paragraph: Paragraph) -> List<Problem> {

@@ -80,7 +80,7 @@ pub fn set_out_from(paragraph: Str, line: [Token], said: Clause) -> Text? {
 }
 
 // The words such as "fly Lisbon-Rome", which are no journey, since a hyphen may be a part of a
-// name. Overnight ones are left to `remarks`.
+// name. Overnight ones are left to `repeated_nights`.
 pub fn hyphenated_routes(paragraph: Str, line: [Token]) -> List<Mark> {
   if clause.is_overnight(line) and not clause.has_any(line, ["to"]) { return [] }
   var found = List<Mark>()

@@ -6,7 +6,8 @@ import ./clause { Clause, Dated, has_any }
 import ./entry { bed_of }
 import ./lengths
 import ./places
-import ./tokens { Token, has_name_after, word_at }
+import ./repeated_nights
+import ./tokens { Token, has_name_after, has_nights, word_at }
 import ./words { without_notes }
 
 // A part of the paragraph, in bytes. The passages are in order, and one with no clause is only
@@ -179,8 +180,6 @@ fn divider_at(paragraph: Str, line: [Token], first: Size, at: Size) -> Divider? 
   }
 }
 
-fn has_nights(line: [Token]) -> Bool { line.any(token => token.kind is :nights(_)) }
-
 fn has_goal(line: [Token]) -> Bool {
   has_name_after(line, ["to"])
     or has_any(line, ["home"]) and line.any(token => tokens.is_travel_word(token.word))
@@ -220,7 +219,7 @@ fn begins_own_subject(word: Str) -> Bool { word is "with" | "for" | "including" 
 fn says_nothing(said: Clause) -> Bool { said.kind is :other and said.dates.is_empty() }
 
 fn belong_together(line: [Token], before: Piece, after: Piece) -> Bool {
-  if gives_journey_length(line, before, after) { return true }
+  if is_journeys_length(line, before, after) { return true }
   if conflict(before.clause, after.clause) or conflict(after.clause, before.clause) { return false }
   is_event = before.clause.kind is :other | :outing and not before.clause.dates.is_empty()
   if is_event and after.clause.kind is :journey { return false }
@@ -246,21 +245,11 @@ fn belong_together(line: [Token], before: Piece, after: Piece) -> Bool {
   }
 }
 
-// In "overnight ferry to Palma, one night on board", there's only the one night.
-fn gives_journey_length(line: [Token], before: Piece, after: Piece) -> Bool {
-  if before.clause.kind is not :journey or has_nights(line[before.first..before.next]) {
-    return false
-  }
-
-  if after.divider is :sentence | :conjunction or not has_nights(line[after.first..after.next]) {
-    return false
-  }
-
-  lead = word_at(line, after.first - 1)
-  after.clause.kind is :journey and after.clause.destination is none
-    or after.clause.place is none
-      and has_any(line[after.first - 1..after.next], ["takes", "taking", "lasts", "lasting"])
-    or lead == "(" and after.next == after.first + 1 and after.clause.nights == before.clause.nights
+fn is_journeys_length(line: [Token], before: Piece, after: Piece) -> Bool {
+  before.clause.kind is :journey
+    and after.divider is :comma | :implied
+    and not has_nights(line[before.first..before.next])
+    and repeated_nights.gives_length(before.clause, after.clause, line[after.first - 1..after.next])
 }
 
 // Whether one clause that said both would lose something. It's asked both ways round.

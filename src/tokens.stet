@@ -108,6 +108,8 @@ pub fn has_name_after(tokens: [Token], leads: [Str]) -> Bool {
   }
 }
 
+pub fn has_nights(tokens: [Token]) -> Bool { tokens.any(token => token.kind is :nights(_)) }
+
 pub fn has_named_day(tokens: [Token]) -> Bool { tokens.any(token => token.kind is :day(_)) }
 
 pub fn is_travel_word(word: Str) -> Bool { vehicles.has(word) or moves.has(word) }
