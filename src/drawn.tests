@@ -128,9 +128,10 @@ pub fn Drawn.meant(self, ending: [Sentence] = []) -> Meant {
   meant.place_sentences()
   marked = copy meant.marked
   meant.problems.retain(
-    ((paragraph, told)) => not (told is :may_repeat | :repeated_night(_) and marked.has(paragraph))
+    ((paragraph, told)) => not (told is :may_repeat | :uncounted(:repeated_night, _)
+      and marked.has(paragraph))
   )
-  meant.problems.sort_by(problem => (problem.0, problem.1 is not :repeated_night(_)))
+  meant.problems.sort_by(problem => (problem.0, problem.1 is not :uncounted(:repeated_night, _)))
   meant
 }
 
@@ -205,7 +206,7 @@ fn Meant.add(edit self, sentence: Sentence) {
   step = @next_step(sentence, here)
   if @steps.last() is some(last) and step.repeats(last) {
     if paragraph > last.paragraph or step.end - step.start > last.end - last.start {
-      @problems.push((paragraph, :repeated_night(step.sentence.trim_suffix("."))))
+      @problems.push((paragraph, :uncounted(:repeated_night, step.sentence.trim_suffix("."))))
     } else if step.named is some(named) {
       @repeated_days.push((@steps.size - 1, named))
     }

@@ -60,7 +60,11 @@ fn mark_counts(line: [Token], edit pieces: [Piece]) {
     if piece.divider is :sentence { follows_stay = false }
     for at in piece.first..piece.next {
       if follows_stay and after_further_count(line, at) is some(next) {
-        piece.marks.push(Mark { start: line[at].start, end: line[next - 1].end, uncounted: :count })
+        piece.marks.push(Mark {
+          start: line[at].start,
+          end: line[next - 1].end,
+          uncounted: :vague_length,
+        })
       }
 
       if piece.clause.kind is :stay | :unbooked and line[at].kind is :nights(_) | :date(..) {

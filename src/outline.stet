@@ -144,7 +144,7 @@ fn doubts(text: Str, line: [Token]) -> List<Problem> {
 
   var found = List<Problem>()
   for at, token in line {
-    if token.kind is :vague_length { found.push(:vague_length(token.text(text))) }
+    if token.kind is :vague_length { found.push(:uncounted(:vague_length, token.text(text))) }
     if token.kind is :unclear_date { found.push(:unclear_date(token.text(text))) }
     if at > 0 and may_be_a_place(line, at) { found.push(:no_capital(token.text(text))) }
   }
@@ -155,14 +155,7 @@ fn doubts(text: Str, line: [Token]) -> List<Problem> {
 fn doubt_about(text: Str, mark: Mark) -> Problem? {
   claim if result is some(doubt) { doubt.is_doubt() }
 
-  match try mark.uncounted {
-    :part => :uncounted_part(mark.text(text))
-    :offer => :offer(mark.text(text))
-    :route => :uncounted_route(mark.text(text))
-    :count => :vague_length(mark.text(text))
-    :after_home => :after_home(mark.text(text))
-    :repeat => :repeated_night(mark.text(text))
-  }
+  :uncounted(try mark.uncounted, mark.text(text))
 }
 
 // Whether this is a word in lower case where a place belongs, as in "three nights in porto".

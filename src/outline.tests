@@ -9,7 +9,7 @@ test "each line is a paragraph" {
 }
 
 test "words that might have been meant to count are never skipped in silence" {
-  expect doubts_in("Three days in Porto.") == [:vague_length("Three days")]
+  expect doubts_in("Three days in Porto.") == [:uncounted(:vague_length, "Three days")]
   expect doubts_in("Fly to Rome on 3/5/2027.") == [:unclear_date("3/5/2027")]
   expect doubts_in(each("three nights in porto", "train to porto", "leave porto on 3 May"))
     == [:no_capital("porto")]

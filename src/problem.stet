@@ -20,17 +20,22 @@ pub type Problem =
   | may_repeat
   | no_length
   | past_calendar
-  | vague_length(text: Text)
-  | uncounted_part(text: Text)
-  | offer(text: Text)
-  | after_home(text: Text)
-  | repeated_night(text: Text)
-  | uncounted_night(text: Text)
-  | uncounted_route(text: Text)
+  | uncounted(reason: Uncounted, text: Text)
   | unclear_date(text: Text)
   | loose_date(text: Text, is_journey: Bool)
   | no_capital(word: Text)
   | open_note
+
+// Why some words add nothing to the trip. A `vague_length` doesn't say how many nights, as "a few
+// days" and the "three" of "and three at the Avenida" don't.
+pub type Uncounted =
+  | vague_length
+  | part
+  | offer
+  | after_home
+  | repeated_night
+  | night_journey
+  | route
 
 // A problem, and the paragraph under which it's shown.
 pub data Flag { paragraph: Size, problem: Problem }
@@ -56,9 +61,7 @@ pub fn Problem.may_be_false_alarm(self) -> Bool {
   }
 
   match self {
-    :vague_length(_) | :no_length | :uncounted_part(_) | :offer(_) | :may_repeat => true
-    :after_home(_) | :repeated_night(_) => true
-    :uncounted_night(_) | :uncounted_route(_) | :no_capital(_) => true
+    :uncounted(..) | :no_length | :may_repeat | :no_capital(_) => true
     :unclear_date(_) | :no_such_date(_) | :loose_date(..) => true
 
     // With [ok], events doesn't raise this, and checks the day against the whole trip instead.
@@ -111,20 +114,25 @@ pub fn Problem.message(self, departure: Day) -> Text {
     :may_repeat => "This may repeat the nights before it, and is counted. If they're new nights, say \"more\" or name the lodging."
     :no_length => "Say how many nights this stay is. It isn't counted."
     :past_calendar => "This runs off the calendar, so it isn't counted."
-    :vague_length(text) => "\"{text}\" isn't counted. Say how many nights, as in \"three nights\"."
-    :uncounted_part(text) => "\"{text}\" isn't counted, since it's a part of the stay before it. To book it, write separate stays."
-    :offer(text) => "\"{text}\" isn't counted, since it reads as an offer. To book it, leave out words such as \"costs\" and \"can\"."
-    :after_home(text) => "\"{text}\" isn't counted, since it comes after the journey home. To book it, say where, as in \"two nights at home\"."
-    :repeated_night(text) => "\"{text}\" isn't counted, since it reads as a part of the journey before it. To add it, say \"then\" or \"more\"."
-    :uncounted_night(text) => "\"{text}\" isn't counted. If it's a night of the trip, say where, as in \"overnight train to Madrid\" or \"overnight in Vigo\"."
-    :uncounted_route(text) =>
-      "\"{text}\" isn't counted. A journey needs \"to\", as in \"fly from Lisbon to Rome\"."
+    :uncounted(reason, text) => reason.message(text)
     :unclear_date(text) =>
       "\"{text}\" pins nothing. Write the day's number and the month's name, as in 12 May."
     :loose_date(text, true) => "\"{text}\" doesn't pin the journey. To pin it, put the date straight after the place, as in \"fly to Rome on {text}\"."
     :loose_date(text, false) => "\"{text}\" doesn't pin the stay. To pin its check-in, say \"from\", as in \"two nights in Rome from {text}\"."
     :no_capital(word) => "If \"{word}\" is a place, give it a capital."
     :open_note => "This [ isn't closed, so the rest of its line is private, and isn't read. Later lines aren't private."
+  }
+}
+
+fn Uncounted.message(self, text: Str) -> Text {
+  match self {
+    :vague_length => "\"{text}\" isn't counted. Say how many nights, as in \"three nights\"."
+    :part => "\"{text}\" isn't counted, since it's a part of the stay before it. To book it, write separate stays."
+    :offer => "\"{text}\" isn't counted, since it reads as an offer. To book it, leave out words such as \"costs\" and \"can\"."
+    :after_home => "\"{text}\" isn't counted, since it comes after the journey home. To book it, say where, as in \"two nights at home\"."
+    :repeated_night => "\"{text}\" isn't counted, since it reads as a part of the journey before it. To add it, say \"then\" or \"more\"."
+    :night_journey => "\"{text}\" isn't counted. If it's a night of the trip, say where, as in \"overnight train to Madrid\" or \"overnight in Vigo\"."
+    :route => "\"{text}\" isn't counted. A journey needs \"to\", as in \"fly from Lisbon to Rome\"."
   }
 }
 

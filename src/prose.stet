@@ -6,6 +6,7 @@ import ./clause { Clause, Dated, has_any }
 import ./entry { bed_of }
 import ./lengths
 import ./places
+import ./problem { Uncounted }
 import ./repeated_nights
 import ./tokens { Token, has_name_after, has_nights, word_at }
 import ./words { without_notes }
@@ -30,8 +31,6 @@ pub data Stage { number: Size = 0, follows_then: Bool = false }
 // Words whose tokens don't show what was made of them: that they were understood, or why they
 // aren't counted. These are bytes of the paragraph.
 pub data Mark { start: Size, end: Size, uncounted: Uncounted? = none }
-
-pub type Uncounted = part | offer | route | count | after_home | repeat
 
 pub fn Mark.text(self, paragraph: Str) -> Text { without_notes(paragraph[@start..@end]) }
 

@@ -138,7 +138,7 @@ pub fn drop_remark(
 
   if may_be_new {
     own = passage_of(paragraphs, excerpt).own
-    leave_out(edit paragraphs, excerpt, Mark { ..own, uncounted: :repeat })
+    leave_out(edit paragraphs, excerpt, Mark { ..own, uncounted: :repeated_night })
   }
 
   passage_of(edit paragraphs, excerpt).clause = leaving
@@ -182,7 +182,7 @@ pub fn flag_uncounted(paragraphs: [Paragraph], excerpts: [Excerpt]) -> List<Flag
     phrase = night_on_the_way(excerpt.words) else continue
     flags.push(Flag {
       paragraph: excerpt.paragraph,
-      problem: :uncounted_night(phrase.text(paragraphs[excerpt.paragraph].text)),
+      problem: :uncounted(:night_journey, phrase.text(paragraphs[excerpt.paragraph].text)),
     })
   }
 
