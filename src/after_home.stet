@@ -2,7 +2,7 @@
 import ./clause { Clause }
 import ./excerpts { Excerpt, clause_of, journey_of, leave_out }
 import ./outline { Paragraph }
-import ./prose { Mark }
+import ./prose { Tag }
 
 // No step comes between the journey and `excerpt`.
 pub fn leave_out_price(edit paragraphs: [Paragraph], journey: Excerpt, excerpt: Excerpt) {
@@ -10,8 +10,7 @@ pub fn leave_out_price(edit paragraphs: [Paragraph], journey: Excerpt, excerpt: 
   if not (journey_of(paragraphs, journey).goes_home and is_only_a_length(said, excerpt)) { return }
   length = excerpt.words.first_where(token => token.kind is :nights(_))
     else panic("a stay with no dates has a length")
-  mark = Mark { start: length.start, end: length.end, uncounted: :after_home }
-  leave_out(edit paragraphs, excerpt, mark)
+  leave_out(edit paragraphs, excerpt, Tag { range: length.range(), uncounted: :after_home })
 }
 
 // As in "price for 3 nights", which says neither where nor when.

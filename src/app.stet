@@ -140,7 +140,7 @@ fn App.stay_at_cursor(self) -> Length? {
     :nights(nights) = token.kind else continue
     passage = paragraph.passages.first_where(each => token.start < each.end)
       else panic("a length is in a passage")
-    is_stay = passage.clause?.kind is some(:stay | :unbooked) and passage.mark_of(token) is none
+    is_stay = passage.clause?.kind is some(:stay | :unbooked) and passage.tag_of(token) is none
     if is_stay and (found is none or offset + passage.start <= @cursor()) {
       (start, end) = (offset + token.start, offset + token.end)
       article = if has_article(paragraph.text, line, at) {

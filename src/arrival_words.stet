@@ -17,7 +17,7 @@ pub fn settle(edit line: [Token]) {
     has_arrival = has_arrival or clause.arriving_words.has(word) or clause.landing_verbs.has(word)
     if tokens.ends_sentence(word) or at + 1 == line.size {
       if has_arrival {
-        mark_later_days(edit line[first..=at])
+        set_days_later(edit line[first..=at])
         reword_landings(edit line[first..=at])
       }
 
@@ -26,7 +26,7 @@ pub fn settle(edit line: [Token]) {
   }
 }
 
-fn mark_later_days(edit sentence: [Token]) {
+fn set_days_later(edit sentence: [Token]) {
   for at in 0..sentence.size {
     (next, days) = later_day(sentence, at) else continue
     for edit token in sentence[at..next] {

@@ -5,14 +5,14 @@ import ./clause { Clause, Dated, has_any }
 import ./dates { Written }
 import ./excerpts { Excerpt, clause_of, journey_of, passage_of }
 import ./outline { Paragraph }
-import ./prose { Mark }
+import ./prose { Tag }
 import ./repeated_nights
 import ./route { Place }
-import ./tokens { Token, is_comma, is_conjunction, is_travel_word, word_at }
+import ./tokens { ByteRange, Token, is_comma, is_conjunction, is_travel_word, word_at }
 
 // Words such as "next day" and "+2", the excerpt that has them, and how many days after leaving
 // they mean.
-pub data Later { days: Size, excerpt: Size, mark: Mark }
+pub data Later { days: Size, excerpt: Size, range: ByteRange }
 
 // When the words in one excerpt say that a journey arrives.
 pub data Arrival { excerpt: Size, later: Later?, date: Text? }
@@ -36,7 +36,7 @@ pub fn join(edit paragraphs: [Paragraph], excerpts: [Excerpt]) {
     }
 
     if arrival.later is some(later) {
-      passage_of(edit paragraphs, excerpts[later.excerpt]).marks.push(later.mark)
+      passage_of(edit paragraphs, excerpts[later.excerpt]).tags.push(Tag { range: later.range })
       edit journey = journey_of(edit paragraphs, excerpt)
       journey.arrives_days_later = later.days
       if not journey.has_own_length { journey.nights = later.days }
@@ -72,8 +72,8 @@ fn largest_plus(paragraphs: [Paragraph], excerpts: [Excerpt], start: Size) -> La
     (from, to) = between_journeys(excerpt.words, is_journey, is_own)
     for at in from..to {
       (next, days) = arrival_words.plain_time_with_plus(excerpt.words, at) else continue
-      mark = Mark { start: excerpt.words[at].start, end: excerpt.words[next - 1].end }
-      if days > (found?.days else 0) { found = Later { days, excerpt: index, mark } }
+      range = tokens.range_of(excerpt.words[at..next])
+      if days > (found?.days else 0) { found = Later { days, excerpt: index, range } }
     }
 
     if is_journey and not is_own { break }
@@ -199,7 +199,7 @@ fn later_day_in(phrase: [Token], excerpt: Size) -> Later? {
   run = try phrase
     .chunks_by(token => token.days_later)
     .first_where(each => each[0].days_later == days)
-  Later { days, excerpt, mark: Mark { start: run[0].start, end: run[run.size - 1].end } }
+  Later { days, excerpt, range: tokens.range_of(run) }
 }
 
 // Makes the date that's written as `text` the arrival of the journey at `start`, if that says when

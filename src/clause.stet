@@ -6,7 +6,7 @@ import ./words
 // An outing is there and back in a day, and `other` is any clause that doesn't shape the trip.
 pub type Kind = stay | unbooked | journey | leave | arrive | outing | other
 
-// `is_end` marks the day of a checkout or an arrival, which any second date is taken for, and
+// `is_end` means the day of a checkout or an arrival, which any second date is taken for, and
 // `is_arrival` one that a journey is said to arrive on. `text` is the date as it was typed.
 pub data Dated { date: Written, is_end: Bool, is_arrival: Bool = false, text: Text }
 

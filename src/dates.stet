@@ -18,7 +18,7 @@ pub const ordinals = [
   "eighteenth", "nineteenth", "twentieth", "thirtieth",
 ]
 
-const time_marks = ascii_set(":.h")
+const time_separators = ascii_set(":.h")
 
 const range_words = ["-", "–", "to", "until", "till"]
 
@@ -142,7 +142,7 @@ pub fn is_month_or_weekday(word: Str) -> Bool {
 pub fn is_time_of_day(word: Str) -> Bool {
   figure =
     word.trim_suffix("m").trim_suffix("a").trim_suffix("p").trim_suffix("hrs").trim_suffix("h")
-  (hours, minutes) = match figure.split_in(time_marks).list() {
+  (hours, minutes) = match figure.split_in(time_separators).list() {
     [first, second] => (first, second)
     [only] if only.size == 4 => (only.first_bytes(2), only.last_bytes(2))
     [only] if word.ends_with("m") => (only, "00")

@@ -1,7 +1,7 @@
 // The passages of a whole text in one list, for the rules that look from a sentence to the next.
 import ./clause { Clause }
 import ./outline { Paragraph }
-import ./prose { Mark, Passage }
+import ./prose { Tag, Passage }
 import ./tokens { Token }
 
 // Where a passage is, and its tokens. Sentences are numbered through the whole text.
@@ -48,10 +48,10 @@ pub fn journey_of(paragraphs: [Paragraph], excerpt: Excerpt) -> edit Clause {
 
 // Drops its clause, and flags the words. A day that was named with them goes too, since it would
 // otherwise be checked against the journey.
-pub fn leave_out(edit paragraphs: [Paragraph], excerpt: Excerpt, mark: Mark) {
+pub fn leave_out(edit paragraphs: [Paragraph], excerpt: Excerpt, tag: Tag) {
   edit passage = passage_of(edit paragraphs, excerpt)
   passage.clause = none
-  passage.marks.push(mark)
+  passage.tags.push(tag)
   paragraphs[excerpt.paragraph].mentions.retain(
     mention => mention.subject != :passage(excerpt.passage)
   )

@@ -52,19 +52,15 @@ fn from_first_part(line: [Token], list: Span) -> Span? {
   none
 }
 
-// Marks the "three" of "two nights at the Ritz and three at the Avenida". `line` has the stays'
+// Tags the "three" of "two nights at the Ritz and three at the Avenida". `line` has the stays'
 // parts blanked out.
-fn mark_counts(line: [Token], edit pieces: [Piece]) {
+fn tag_counts(line: [Token], edit pieces: [Piece]) {
   var follows_stay = false
   for edit piece in pieces {
     if piece.divider is :sentence { follows_stay = false }
     for at in piece.first..piece.next {
       if follows_stay and after_further_count(line, at) is some(next) {
-        piece.marks.push(Mark {
-          start: line[at].start,
-          end: line[next - 1].end,
-          uncounted: :vague_length,
-        })
+        piece.tags.push(Tag { range: tokens.range_of(line[at..next]), uncounted: :vague_length })
       }
 
       if piece.clause.kind is :stay | :unbooked and line[at].kind is :nights(_) | :date(..) {
@@ -93,8 +89,8 @@ fn ends_parts(token: Token) -> Bool { token.word == "then" or tokens.ends_senten
 
 fn Piece.leave_out(edit self, length: Token, reason: Uncounted) {
   @clause.drop_nights()
-  @marks.retain(mark => mark.uncounted is not none)
-  @marks.push(Mark { start: length.start, end: length.end, uncounted: reason })
+  @tags.retain(tag => tag.uncounted is not none)
+  @tags.push(Tag { range: length.range(), uncounted: reason })
 }
 
 // As in "an extra night at the Yeatman costs £180".
@@ -112,10 +108,10 @@ fn offered_length(line: [Token], pieces: [Piece], stay: Piece) -> Size? {
   if own.any(at => makes_an_offer(line, at, stay)) { length } else { none }
 }
 
-// The "Can" of "two more nights Can Picafort" is marked as a name.
+// The "Can" of "two more nights Can Picafort" is tagged as a name.
 fn makes_an_offer(line: [Token], at: Size, stay: Piece) -> Bool {
   (offer_words.has(line[at].word) or line[at].word == "on" and word_at(line, at + 1) == "request")
-    and not stay.marks.any(mark => mark.start <= line[at].start < mark.end)
+    and not stay.tags.any(tag => tag.range.covers(line[at]))
 }
 
 // What's inside each round bracket that opens in a stay's own clause, after its length.

@@ -26,7 +26,7 @@ fn settle_loose_dates(paragraph: Str, line: [Token], edit pieces: [Piece]) {
 // The positions of an event's dates, but for those that are plainly its own, as in "with a car from
 // 7 May".
 fn loose_dates_in(line: [Token], piece: Piece) -> List<Size> {
-  is_left_out = piece.marks.any(mark => mark.uncounted is some(:part | :offer))
+  is_left_out = piece.tags.any(tag => tag.uncounted is some(:part | :offer))
   if piece.clause.kind is not :other | :outing or is_left_out { return [] }
 
   var found = List<Size>(), opening = piece.first

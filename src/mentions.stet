@@ -7,12 +7,12 @@ import ./clause { Clause, has_any }
 import ./dates { Written }
 import ./day_names { DayName }
 import ./entry { bed_of }
-import ./prose { Mark, Passage }
-import ./tokens { Token, word_at, word_before }
+import ./prose { Passage }
+import ./tokens { ByteRange, Token, word_at, word_before }
 
-// `text` is the name as it was typed, `mark` is where it is, and `is_end` marks a checkout or an
+// `text` is the name as it was typed, `range` is where it is, and `is_end` means a checkout or an
 // arrival.
-pub data NamedDay { name: DayName, text: Text, mark: Mark, is_end: Bool }
+pub data NamedDay { name: DayName, text: Text, range: ByteRange, is_end: Bool }
 
 // A `passage`, by its position in the paragraph, is a step or an event. An `arrival` is a journey's
 // if the last step was one, and otherwise an activity.
@@ -50,8 +50,8 @@ pub fn read(paragraph: Str, written: [Token], passages: [Passage]) -> List<Menti
       before = tokens_in(dated, reading.start, line[at].start)
       is_end = subject is :arrival
         or each.is_end and (name.count is :uncounted or has_any(before, clause.arriving_words))
-      mark = Mark { start: line[at].start, end: line[at].end }
-      days.push(NamedDay { name, text: mark.text(paragraph), mark, is_end })
+      range = line[at].range()
+      days.push(NamedDay { name, text: range.text(paragraph), range, is_end })
     }
 
     if days.is_empty() { continue }
@@ -83,7 +83,7 @@ fn with_next_days(line: [Token], passages: [Passage]) -> List<Token> {
     first = last + 1
 
     // A bullet or a quotation mark may come first.
-    at = sentence.find_where(each => not is_mark(each)) else 0
+    at = sentence.find_where(each => not is_punctuation(each)) else 0
     name = day_names.following(
       word_at(sentence, at),
       word_at(sentence, at + 1),
@@ -101,7 +101,7 @@ fn with_next_days(line: [Token], passages: [Passage]) -> List<Token> {
   found
 }
 
-fn is_mark(token: Token) -> Bool {
+fn is_punctuation(token: Token) -> Bool {
   token.kind is :word
     and not token.word.chars.any(char => unicode.is_letter(char) or char.is_digit())
 }

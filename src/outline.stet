@@ -8,7 +8,7 @@ import ./excerpts
 import ./line_breaks
 import ./mentions { Mention }
 import ./problem { Flag, Problem }
-import ./prose { Mark, Passage }
+import ./prose { Tag, Passage }
 import ./repeated_nights
 import ./tokens { Token, word_at }
 import ./words
@@ -93,8 +93,8 @@ fn join_sentences(edit paragraphs: [Paragraph], lines: [List<Token>]) -> List<Fl
 fn doubts_of_passages(paragraph: Paragraph) -> List<Problem> {
   claim every doubt in result { doubt.is_doubt() }
 
-  marks = paragraph.passages.flat_map(passage => passage.marks)
-  var found = marks.filter_map(mark => doubt_about(paragraph.text, mark))
+  tags = paragraph.passages.flat_map(passage => passage.tags)
+  var found = tags.filter_map(tag => doubt_about(paragraph.text, tag))
   for stage in paragraph.passages.chunks_by(passage => passage.stage) {
     found += loose_dates_in(stage)
   }
@@ -152,10 +152,10 @@ fn doubts(text: Str, line: [Token]) -> List<Problem> {
   found
 }
 
-fn doubt_about(text: Str, mark: Mark) -> Problem? {
+fn doubt_about(text: Str, tag: Tag) -> Problem? {
   claim if result is some(doubt) { doubt.is_doubt() }
 
-  :uncounted(try mark.uncounted, mark.text(text))
+  :uncounted(try tag.uncounted, tag.range.text(text))
 }
 
 // Whether this is a word in lower case where a place belongs, as in "three nights in porto".

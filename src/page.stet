@@ -120,8 +120,8 @@ fn highlights(paragraph: Paragraph, days: [NamedDay] = []) -> List<StyledRange> 
       passage += 1
     }
 
-    day = days.get(days.partition_point(each => each.mark.end <= token.start))
-    is_named = day is some(named) and named.mark.start <= token.start
+    day = days.get(days.partition_point(each => each.range.end <= token.start))
+    is_named = day is some(named) and named.range.start <= token.start
     found = if is_named {
       phrase_style
     } else {
@@ -139,8 +139,8 @@ fn highlights(paragraph: Paragraph, days: [NamedDay] = []) -> List<StyledRange> 
 fn style_of(paragraph: Paragraph, token: Token, passage: read Passage?) -> Style? {
   doubt_style: Style? = if paragraph.is_ok { none } else { problem_style }
   if token.kind is :vague_length | :unclear_date { return doubt_style }
-  if passage?.mark_of(token) is some(mark) {
-    return if mark.uncounted is none { phrase_style } else { doubt_style }
+  if passage?.tag_of(token) is some(tag) {
+    return if tag.uncounted is none { phrase_style } else { doubt_style }
   }
 
   found = try passage?.clause

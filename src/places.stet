@@ -1,8 +1,8 @@
 // Finds the places that only a whole clause shows, once it's known what kind of step it is.
 import ./clause { Clause, place_name }
 import ./dates
-import ./prose { Mark }
-import ./tokens { Token, word_at, word_before }
+import ./prose { Tag }
+import ./tokens { ByteRange, Token, word_at, word_before }
 import ./words { Word }
 
 // Each is split into words as a paragraph is. "And" ends a clause, which leaves "bed" by itself.
@@ -81,14 +81,17 @@ pub fn set_out_from(paragraph: Str, line: [Token], said: Clause) -> Text? {
 
 // The words such as "fly Lisbon-Rome", which are no journey, since a hyphen may be a part of a
 // name. Overnight ones are left to `repeated_nights`.
-pub fn hyphenated_routes(paragraph: Str, line: [Token]) -> List<Mark> {
+pub fn hyphenated_routes(paragraph: Str, line: [Token]) -> List<Tag> {
   if clause.is_overnight(line) and not clause.has_any(line, ["to"]) { return [] }
-  var found = List<Mark>()
+  var found = List<Tag>()
   for run in line.split_where(token => tokens.is_divider(token.word)) {
     if clause.has_any(run, ["to"]) or clause.is_overnight(run) { continue }
     for at in 0..run.size {
       route = hyphenated_route(paragraph, run[at..]) else continue
-      if clause.read(paragraph, run).kind is not :journey { found.push(route) }
+      if clause.read(paragraph, run).kind is not :journey {
+        found.push(Tag { range: route, uncounted: :route })
+      }
+
       break
     }
   }
@@ -97,7 +100,7 @@ pub fn hyphenated_routes(paragraph: Str, line: [Token]) -> List<Mark> {
 }
 
 // The way of traveling that opens these tokens, if hyphenated names follow it.
-fn hyphenated_route(paragraph: Str, line: [Token]) -> Mark? {
+fn hyphenated_route(paragraph: Str, line: [Token]) -> ByteRange? {
   [way, next, ..] = line else return none
   if not (next.is_capital and tokens.is_travel_word(way.word)) { return none }
 
@@ -110,7 +113,7 @@ fn hyphenated_route(paragraph: Str, line: [Token]) -> Mark? {
   names = rest[..tokens.end_of_name(rest, 0)]
   hyphen = try names.find_where(word => word.is_hyphenated)
   if not names[hyphen..].any(word => word.is_capital) { return none }
-  Mark { start: way.start, end: next.start + names[names.size - 1].end, uncounted: :route }
+  ByteRange { start: way.start, end: next.start + names[names.size - 1].end }
 }
 
 fn is_board_verb(line: [Token], at: Size) -> Bool {
@@ -141,12 +144,12 @@ fn name_after(paragraph: Str, line: [Token], lead: Str) -> Text? {
 
 // Gives a stay the place in "3 nights Faro" or "three nights on Santorini", or the hotel in "3
 // nights Eva Hotel". Returns the names that it took.
-pub fn name_stay(paragraph: Str, line: [Token], edit said: Clause) -> List<Mark> {
+pub fn name_stay(paragraph: Str, line: [Token], edit said: Clause) -> List<Tag> {
   if said.kind is not :stay | :unbooked { return [] }
-  var needs_place = name_after(paragraph, line, "in") is none, taken = List<Mark>()
+  var needs_place = name_after(paragraph, line, "in") is none, taken = List<Tag>()
   has_lodging = tokens.has_name_after(line, ["at"])
-  for mark in names_of_stay(paragraph, line) {
-    name = place_name(mark.text(paragraph)) else continue
+  for range in names_of_stay(paragraph, line) {
+    name = place_name(range.text(paragraph)) else continue
     if name.contains("Hotel") {
       if has_lodging { continue }
       said.lodging = name
@@ -158,14 +161,14 @@ pub fn name_stay(paragraph: Str, line: [Token], edit said: Clause) -> List<Mark>
 
     // In "3 nights Faro to unwind", it was taken for an origin.
     if said.origin is some(origin) and origin.starts_with(name) { said.origin = none }
-    taken.push(mark)
+    taken.push(Tag { range })
   }
 
   taken
 }
 
 // The names that come straight after the length or after an "on", if the nights are spent ashore.
-pub fn names_of_stay(paragraph: Str, clause_line: [Token]) -> List<Mark> {
+pub fn names_of_stay(paragraph: Str, clause_line: [Token]) -> List<ByteRange> {
   length = clause_line.find_where(token => token.kind is :nights(_))
   aside = clause_line[length else 0..].find_where(token => asides.has(token.word))
   line = clause_line.first_items(aside.map(at => at + (length else 0)) else clause_line.size)
@@ -174,14 +177,14 @@ pub fn names_of_stay(paragraph: Str, clause_line: [Token]) -> List<Mark> {
 
   base = line[0].start
   all = words.split(paragraph[base..line[line.size - 1].end])
-  var found = List<Mark>()
+  var found = List<ByteRange>()
   for at, token in line {
     if not may_lead_to_name(line, at) { continue }
     rest = all[all.partition_point(word => base + word.start < token.end)..]
     (first, next) = name_opening(rest) else continue
     if is_vessel_name(rest[first..next]) or leads_to_place(rest, next) { continue }
     if token.word == "on" and is_holiday(rest, next) { continue }
-    found.push(Mark { start: base + rest[first].start, end: base + rest[next - 1].end })
+    found.push(ByteRange { start: base + rest[first].start, end: base + rest[next - 1].end })
   }
 
   found

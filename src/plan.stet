@@ -202,7 +202,7 @@ const loose_ends = ascii_set(" \t\r,;-")
 pub fn as_sentence(passage: Str) -> Text {
   text = passage.trim_chars(loose_ends)
   (first, size) = text.decode_char(0) else return ""
-  is_open = not ".!?:…\"”)".chars.any(mark => text.ends_with("{mark}"))
+  is_open = not ".!?:…\"”)".chars.any(last => text.ends_with("{last}"))
   "{unicode.upper_char(first)}{text[size..]}{if is_open { "." } else { "" }}"
 }
 

@@ -8,8 +8,7 @@ import ./lengths
 import ./places
 import ./problem { Uncounted }
 import ./repeated_nights
-import ./tokens { Token, has_name_after, has_nights, word_at }
-import ./words { without_notes }
+import ./tokens { ByteRange, Token, has_name_after, has_nights, word_at }
 
 // A part of the paragraph, in bytes. The passages are in order, and one with no clause is only
 // prose.
@@ -17,9 +16,9 @@ pub data Passage {
   start: Size,
   end: Size,
   clause: Clause?,
-  marks: List<Mark> = [],
+  tags: List<Tag> = [],
   // The clause's own words, without the prose around them.
-  own: Mark = Mark { start: 0, end: 0 },
+  own: ByteRange = ByteRange { start: 0, end: 0 },
   stage: Stage = Stage {},
   // An event's dates, as they were typed, that could have been meant for a booking in its stage.
   loose_dates: List<Text> = [],
@@ -29,13 +28,11 @@ pub data Passage {
 pub data Stage { number: Size = 0, follows_then: Bool = false }
 
 // Words whose tokens don't show what was made of them: that they were understood, or why they
-// aren't counted. These are bytes of the paragraph.
-pub data Mark { start: Size, end: Size, uncounted: Uncounted? = none }
+// aren't counted.
+pub data Tag { range: ByteRange, uncounted: Uncounted? = none }
 
-pub fn Mark.text(self, paragraph: Str) -> Text { without_notes(paragraph[@start..@end]) }
-
-pub fn Passage.mark_of(self, token: Token) -> Mark? {
-  @marks.first_where(mark => mark.start <= token.start < mark.end)
+pub fn Passage.tag_of(self, token: Token) -> Tag? {
+  @tags.first_where(tag => tag.range.covers(token))
 }
 
 // What divides a clause from the one before it. A clause is `implied` where nothing does, as the
@@ -48,7 +45,7 @@ type Piece {
   next: Size,
   divider: Divider,
   clause: Clause,
-  marks: List<Mark> = [],
+  tags: List<Tag> = [],
   stage: Stage = Stage {},
   loose_dates: List<Text> = [],
 }
@@ -74,7 +71,7 @@ pub fn passages(paragraph: Str, line: [Token]) -> List<Passage> {
   outside = if all_parts.is_empty() { line } else { blanked(line, all_parts)[..] }
   number_stages(outside, edit pieces)
   settle_loose_dates(paragraph, outside, edit pieces)
-  mark_counts(outside, edit pieces)
+  tag_counts(outside, edit pieces)
   share_out(paragraph, line, pieces)
 }
 
@@ -93,8 +90,8 @@ fn pieces_of(paragraph: Str, line: [Token]) -> List<Piece> {
   for edit piece in pieces {
     words = line[piece.first..piece.next]
     if places.boarding(paragraph, words, piece.clause) is some(name) { piece.clause.origin = name }
-    piece.marks = places.name_stay(paragraph, words, edit piece.clause)
-    piece.marks += places.hyphenated_routes(paragraph, words)
+    piece.tags = places.name_stay(paragraph, words, edit piece.clause)
+    piece.tags += places.hyphenated_routes(paragraph, words)
   }
 
   pass_dates_on(line, edit pieces)
@@ -366,17 +363,17 @@ fn share_out(paragraph: Str, line: [Token], pieces: [Piece]) -> List<Passage> {
       start: 0,
       end: paragraph.size,
       clause: if says_nothing(piece.clause) { none } else { piece.clause },
-      marks: piece.marks,
-      own: Mark { start: line[piece.first].start, end: line[piece.next - 1].end },
+      tags: piece.tags,
+      own: tokens.range_of(line[piece.first..piece.next]),
       stage: piece.stage,
       loose_dates: piece.loose_dates,
     }
 
     if edit found.last() is some(last) {
       if piece.divider is not :sentence and (next.clause is none or last.clause is none) {
-        last.marks += piece.marks
+        last.tags += piece.tags
         if next.clause is not none {
-          last = Passage { ..next, start: last.start, marks: last.marks }
+          last = Passage { ..next, start: last.start, tags: last.tags }
         }
 
         continue

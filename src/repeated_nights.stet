@@ -17,10 +17,10 @@ import ./entry { goal_of, place_named }
 import ./excerpts { Excerpt, clause_of, journey_of, leave_out, passage_of }
 import ./outline { Paragraph }
 import ./problem { Flag, Problem }
-import ./prose { Mark }
+import ./prose { Tag }
 import ./route { Place }
 import ./timing
-import ./tokens { Token, has_nights, word_at }
+import ./tokens { ByteRange, Token, has_nights, word_at }
 
 // In "overnight ferry to Palma, one night on board", there's only the one night. `words` are those
 // of the clause `said`, after the token that leads into them.
@@ -138,7 +138,7 @@ pub fn drop_remark(
 
   if may_be_new {
     own = passage_of(paragraphs, excerpt).own
-    leave_out(edit paragraphs, excerpt, Mark { ..own, uncounted: :repeated_night })
+    leave_out(edit paragraphs, excerpt, Tag { range: own, uncounted: :repeated_night })
   }
 
   passage_of(edit paragraphs, excerpt).clause = leaving
@@ -177,7 +177,7 @@ pub fn flag_uncounted(paragraphs: [Paragraph], excerpts: [Excerpt]) -> List<Flag
         said.kind is :journey and (said.nights != 0 or said.dates.any(dated => dated.is_arrival))
     }
 
-    is_flagged = passage_of(paragraphs, excerpt).marks.any(mark => mark.uncounted == :part)
+    is_flagged = passage_of(paragraphs, excerpt).tags.any(tag => tag.uncounted == :part)
     if is_on_the_way or is_flagged { continue }
     phrase = night_on_the_way(excerpt.words) else continue
     flags.push(Flag {
@@ -190,11 +190,11 @@ pub fn flag_uncounted(paragraphs: [Paragraph], excerpts: [Excerpt]) -> List<Flag
 }
 
 // The first words that speak of one, as far as their vehicle.
-fn night_on_the_way(words: [Token]) -> Mark? {
+fn night_on_the_way(words: [Token]) -> ByteRange? {
   for at, token in words {
     if not is_night_on_the_way(words, at) { continue }
     vehicle = words[at..].first_items(4).first_where(each => tokens.vehicles.has(each.word))
-    return Mark { start: token.start, end: vehicle?.end else token.end }
+    return ByteRange { start: token.start, end: vehicle?.end else token.end }
   }
 
   none

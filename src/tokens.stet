@@ -27,8 +27,16 @@ pub data Token {
   says_no_bed: Bool = false,
 }
 
+pub fn Token.range(self) -> ByteRange { ByteRange { start: @start, end: @end } }
+
 // Its words as they were typed. A private note may come between them, and is left out.
-pub fn Token.text(self, paragraph: Str) -> Text { words.without_notes(paragraph[@start..@end]) }
+pub fn Token.text(self, paragraph: Str) -> Text { @range().text(paragraph) }
+
+// Some of a paragraph's words, by their byte offsets.
+pub data ByteRange { start: Size, end: Size }
+
+pub fn ByteRange.text(self, paragraph: Str) -> Text { words.without_notes(paragraph[@start..@end]) }
+pub fn ByteRange.covers(self, token: Token) -> Bool { @start <= token.start < @end }
 
 // The ways to travel, and the verbs that say no more than that the traveler moves.
 pub const vehicles = [
@@ -92,6 +100,11 @@ pub fn read(paragraph: Str) -> List<Token> {
   tokens
 }
 
+// From the first of these tokens to the last.
+pub fn range_of(run: [Token]) -> ByteRange {
+  ByteRange { start: run[0].start, end: run[run.size - 1].end }
+}
+
 // The plain word at this position, or "" if there's something else there or nothing.
 pub fn word_at(tokens: [Token], index: Int) -> Str {
   if 0 <= index < tokens.size { tokens[index].word } else { "" }
@@ -120,7 +133,7 @@ pub fn is_conjunction(word: Str) -> Bool {
   word is ";" | "then" | "and" | "before" | "after" | "followed" | "but"
 }
 
-// A comma, or a mark that divides as lightly.
+// A comma, or other punctuation that divides as lightly.
 pub fn is_comma(word: Str) -> Bool { word is "," | ":" | "(" | ")" | "-" | "–" | "—" }
 
 pub fn is_divider(word: Str) -> Bool {

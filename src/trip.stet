@@ -216,7 +216,7 @@ pub fn Trip.named_days_of(self, paragraph: Size) -> List<NamedDay> {
   next = @day_checks.partition_point(check => check.paragraph <= paragraph)
   all = @activities_of(paragraph).flat_map(activity => activity.names)
     + @day_checks[first..next].flat_map(check => check.names)
-  all.sorted_by(named => named.mark.start)
+  all.sorted_by(named => named.range.start)
 }
 
 // They're the same kind of clause with the same dates, and only a stay has `change` more nights.

@@ -97,20 +97,20 @@ fn sheet_line(line: Line) {
   ui.column(padding: (1 + line.indent, 0), () => ui.text(line.text, style: tone_style(line.tone)))
 }
 
-table night_mark(bed: Bed) -> (Str, Style) {
+table night_symbol(bed: Bed) -> (Str, Style) {
   :stay    => ("■", Style { color: :green })
   :journey => (">", Style { color: :cyan, bold: true })
   :nowhere => ("!", page.problem_style)
 }
 
-// A mark for each night, with a space between steps.
+// A symbol for each night, with a space between steps.
 fn draw_nights(edit frame: Frame, nights: [Night]) {
   var x = 0
   for index, night in nights {
     if index > 0 and night != nights[index - 1] { x += 1 }
     if x >= frame.columns { return frame.put(frame.columns - 1, 0, "…", muted) }
-    (mark, style) = night_mark(night.bed)
-    frame.put(x, 0, mark, style)
+    (symbol, style) = night_symbol(night.bed)
+    frame.put(x, 0, symbol, style)
     x += 1
   }
 }

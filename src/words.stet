@@ -1,8 +1,8 @@
 // Splits a paragraph into words and punctuation.
 import unicode
 
-// A word, a number or one mark. `start` and `end` are byte offsets in the paragraph, and
-// `is_hyphenated` means that a hyphen joins it to the word before.
+// A word, a number or one character of punctuation. `start` and `end` are byte offsets in the
+// paragraph, and `is_hyphenated` means that a hyphen joins it to the word before.
 pub data Word { lower: Text, start: Size, end: Size, is_capital: Bool, is_hyphenated: Bool }
 
 // A [private note], by its byte offsets.
