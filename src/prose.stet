@@ -1,6 +1,6 @@
 // Reads a paragraph: cuts it into clauses, joins each detail to the clause that it belongs to, and
 // gives every clause its share of the text.
-part left_out, loose_dates, no_bed
+part counts, loose_dates, no_bed, offers, own_clause, stay_parts
 
 import ./clause { Clause, Dated, has_any }
 import ./entry { bed_of }
@@ -48,6 +48,12 @@ type Piece {
   tags: List<Tag> = [],
   stage: Stage = Stage {},
   loose_dates: List<Text> = [],
+}
+
+fn Piece.leave_out(edit self, length: Token, reason: Uncounted) {
+  @clause.drop_nights()
+  @tags.retain(tag => tag.uncounted is not none)
+  @tags.push(Tag { range: length.range(), uncounted: reason })
 }
 
 pub fn passages(paragraph: Str, line: [Token]) -> List<Passage> {
