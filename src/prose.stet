@@ -58,23 +58,22 @@ fn Piece.leave_out(edit self, length: Token, reason: Uncounted) {
 
 pub fn passages(paragraph: Str, line: [Token]) -> List<Passage> {
   var pieces = pieces_of(paragraph, line)
-  brackets = brackets_of_stays(line, pieces)
-  parts = brackets.filter_map(bracket => parts_in(line, pieces, bracket))
 
-  // A place or a date that follows a bracket is the whole stay's, and not its last part's.
-  if not parts.is_empty() { pieces = pieces_of(paragraph, blanked(line, parts)) }
-  lists = leave_out_parts(
-    if brackets.is_empty() { line } else { blanked(line, brackets)[..] },
-    edit pieces,
-  )
+  // Parts come first, since setting some aside makes the pieces anew. It also means that a part
+  // with a price is flagged as a part, and not as an offer.
+  parts = leave_out_parts(paragraph, line, edit pieces)
   leave_out_offers(line, edit pieces)
-  open_gaps(paragraph, line, edit pieces)
-  for span in parts { pieces += pieces_of_parts(paragraph, line, span) }
-  pieces.sort_by(piece => piece.first)
 
-  // A date or a count among a stay's parts isn't the whole stay's, or a further one's.
-  all_parts = parts + (brackets + lists).filter_map(span => from_first_part(line, span))
-  outside = if all_parts.is_empty() { line } else { blanked(line, all_parts)[..] }
+  // "Hotel TBC" reaches back to the last step, and by now no part or offer is taken for a stay.
+  open_gaps(paragraph, line, edit pieces)
+
+  // The passes above look a token up among pieces that don't overlap, and these may be inside
+  // their stay's.
+  add_pieces_set_aside(paragraph, line, parts, edit pieces)
+
+  // The rest need to know which pieces are still stays. They don't see the parts, since a "then",
+  // a date or a count among those isn't the whole stay's. A date pins only within its stage.
+  outside = if parts.everywhere.is_empty() { line } else { blanked(line, parts.everywhere)[..] }
   number_stages(outside, edit pieces)
   settle_loose_dates(paragraph, outside, edit pieces)
   tag_counts(outside, edit pieces)

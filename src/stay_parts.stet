@@ -4,6 +4,36 @@ part of prose
 // A run of tokens, by their positions.
 type Span { first: Size, next: Size }
 
+// Where a paragraph's stays have parts.
+type Parts {
+  // The ones in brackets that have a length, which have no pieces until `add_pieces_set_aside`.
+  set_aside: List<Span>,
+  // Those and all the others, even bare counts, as in "four nights: two at the Ritz".
+  everywhere: List<Span>,
+}
+
+fn leave_out_parts(paragraph: Str, line: [Token], edit pieces: List<Piece>) -> Parts {
+  in_brackets = brackets_of_stays(line, pieces)
+  set_aside = in_brackets.filter_map(bracket => parts_in(line, pieces, bracket))
+
+  // A place or a date that follows a bracket is the whole stay's, and not its last part's.
+  if not set_aside.is_empty() { pieces = pieces_of(paragraph, blanked(line, set_aside)) }
+
+  // A colon in a bracket, as in "(board: none)", makes no parts of what follows the bracket.
+  after_colons = leave_out_after_colons(
+    if in_brackets.is_empty() { line } else { blanked(line, in_brackets)[..] },
+    edit pieces,
+  )
+
+  others = (in_brackets + after_colons).filter_map(span => from_first_part(line, span))
+  Parts { everywhere: set_aside + others, set_aside }
+}
+
+fn add_pieces_set_aside(paragraph: Str, line: [Token], parts: Parts, edit pieces: List<Piece>) {
+  for span in parts.set_aside { pieces += pieces_of_parts(paragraph, line, span) }
+  pieces.sort_by(piece => piece.first)
+}
+
 // What's inside each round bracket that opens in a stay's own clause, after its length.
 fn brackets_of_stays(line: [Token], pieces: [Piece]) -> List<Span> {
   var found = List<Span>()
@@ -30,8 +60,8 @@ fn parts_in(line: [Token], pieces: [Piece], bracket: Span) -> Span? {
 
 // In "four nights in Lisbon: two nights at the Ritz and two nights at the Avenida", the later
 // lengths are parts of the first. Returns what follows each such colon or "including".
-fn leave_out_parts(line: [Token], edit pieces: [Piece]) -> List<Span> {
-  var has_whole = false, is_in_parts = false, first = 0, lists = List<Span>()
+fn leave_out_after_colons(line: [Token], edit pieces: [Piece]) -> List<Span> {
+  var has_whole = false, is_in_parts = false, first = 0, found = List<Span>()
   for edit piece in pieces {
     for at in first..piece.next {
       token = line[at]
@@ -39,7 +69,7 @@ fn leave_out_parts(line: [Token], edit pieces: [Piece]) -> List<Span> {
         (has_whole, is_in_parts) = (false, false)
       } else if token.word is ":" | "including" {
         if has_whole and not is_in_parts {
-          lists.push(Span { first: at + 1, next: end_of_parts(line, at) })
+          found.push(Span { first: at + 1, next: end_of_parts(line, at) })
         }
 
         is_in_parts = has_whole
@@ -53,7 +83,7 @@ fn leave_out_parts(line: [Token], edit pieces: [Piece]) -> List<Span> {
     first = piece.next
   }
 
-  lists
+  found
 }
 
 fn end_of_parts(line: [Token], open: Size) -> Size {
@@ -64,12 +94,12 @@ fn ends_parts(token: Token) -> Bool { token.word == "then" or tokens.ends_senten
 
 // What follows a stay's colon, bracket or "including" has parts from its first length or count on.
 // There are none in "including breakfast, and three at the Avenida".
-fn from_first_part(line: [Token], list: Span) -> Span? {
-  var takes_counts = line[list.first - 1].word != "including"
-  for at in list.first..list.next {
+fn from_first_part(line: [Token], span: Span) -> Span? {
+  var takes_counts = line[span.first - 1].word != "including"
+  for at in span.first..span.next {
     takes_counts = takes_counts or line[at].word == ":"
-    is_count = (takes_counts or at == list.first) and after_count(line, at) is not none
-    if is_count or line[at].kind is :nights(_) { return Span { first: at, next: list.next } }
+    is_count = (takes_counts or at == span.first) and after_count(line, at) is not none
+    if is_count or line[at].kind is :nights(_) { return Span { first: at, next: span.next } }
   }
 
   none
