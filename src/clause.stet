@@ -1,5 +1,6 @@
 // Works out what one clause says, such as "overnight train from Porto to Madrid on 6 May".
 import ./dates { Written }
+import ./no_bed
 import ./tokens { Token, is_travel_word, leaving_words, word_at }
 import ./words
 
@@ -36,7 +37,6 @@ pub const arriving_words = ["arrive", "arrives", "arriving", "arrival"]
 pub const landing_verbs = ["land", "lands", "landing"]
 const starting_words = ["start", "starts", "starting", "begin", "begins", "beginning"]
 pub const more_words = ["more", "another", "extra"]
-pub const unbooked_words = ["unbooked", "arranged", "tbc", "tba", "nowhere"]
 
 // These can follow "land" when it's a verb, as small words can.
 const landing_words = [
@@ -148,7 +148,7 @@ pub fn is_small(token: Token) -> Bool {
     or booking_words.has(word)
     or arriving_words.has(word)
     or starting_words.has(word)
-    or unbooked_words.has(word)
+    or no_bed.single_words.has(word)
     or leaving_words.has(word) and word != "leaves"
     or is_travel_word(word)
     or word.size == 1
@@ -192,7 +192,7 @@ fn Clause.classify(self, line: [Token]) -> Kind {
   leaves = has_any(line, leaving_words)
   if @nights is not none {
     if has_goal and travels or is_aboard(line) { return :journey }
-    return if has_any(line, unbooked_words) { :unbooked } else { :stay }
+    return if has_any(line, no_bed.single_words) { :unbooked } else { :stay }
   }
 
   if is_outing(line) { return :outing }

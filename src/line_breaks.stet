@@ -1,5 +1,6 @@
 // Cuts a text into paragraphs. Each line is one, unless a private note breaks it in mid-sentence.
 import ./clause
+import ./no_bed
 import ./outline { Paragraph }
 import ./tokens
 import ./words { Word }
@@ -57,5 +58,5 @@ fn reads_on(before: [Word], after: [Word]) -> Bool {
   end = after.find_where(word => tokens.ends_sentence(word.lower)) else after.size
   not after.is_empty() and not tokens.ends_sentence(last.lower)
     or after[..end].any(word => clause.booking_words.has(word.lower))
-    or any at in 0..end { tokens.after_no_bed(after, at) is not none }
+    or any at in 0..end { no_bed.after_phrase(after, at) is not none }
 }

@@ -1,6 +1,7 @@
 // Finds the places that only a whole clause shows, once it's known what kind of step it is.
 import ./clause { Clause, place_name }
 import ./dates
+import ./no_bed
 import ./prose { Tag }
 import ./tokens { ByteRange, Token, word_at, word_before }
 import ./words { Word }
@@ -202,7 +203,7 @@ fn name_opening(line: [Word]) -> (Size, Size)? {
   if words.at(line, first) == "the" { first += 1 }
 
   if first >= line.size or not tokens.is_name_word(line, first) { return none }
-  if tokens.after_no_bed(line, first) is not none { return none }
+  if no_bed.after_phrase(line, first) is not none { return none }
 
   end = tokens.end_of_name(line, first)
   var limit = first
@@ -232,7 +233,7 @@ fn is_remark(name: [Word], at: Size) -> Bool {
   word = name[at].lower[..]
   remarks.has(word) and words.at(name, at + 1) != "you"  // as in Only You
     or clause.booking_words.has(word)
-    or clause.unbooked_words.has(word)
+    or no_bed.single_words.has(word)
     or clause.arriving_words.has(word)
     or clause.more_words.has(word)
 }

@@ -1,6 +1,6 @@
 // Reads a paragraph: cuts it into clauses, joins each detail to the clause that it belongs to, and
 // gives every clause its share of the text.
-part counts, loose_dates, no_bed, offers, own_clause, stay_parts
+part counts, gaps, loose_dates, offers, own_clause, stay_parts
 
 import ./clause { Clause, Dated, has_any }
 import ./entry { bed_of }

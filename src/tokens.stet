@@ -2,6 +2,7 @@
 import ./dates { Written }
 import ./day_names { DayName }
 import ./lengths
+import ./no_bed
 import ./words { Word }
 
 pub type Kind =
@@ -23,7 +24,7 @@ pub data Token {
   // In a sentence about an arrival, each token of "next evening" has 1, and each of "06:10+2"
   // has 2.
   days_later: Size? = none,
-  // It's in a phrase such as "not booked" or "TBC".
+  // It's in one of `no_bed`'s phrases, such as "not booked" or "TBC".
   says_no_bed: Bool = false,
 }
 
@@ -83,7 +84,7 @@ pub fn read(paragraph: Str) -> List<Token> {
     (kind, next) = figure(line, at)
       else (if at < phrase_end { none } else { name(line, at) })
       else (Kind.word, at + 1)
-    phrase_end = after_no_bed(line, at) else phrase_end
+    phrase_end = no_bed.after_phrase(line, at) else phrase_end
     word = if kind is :word { meaning(line, at) } else { "" }
     tokens.push(Token {
       kind,
@@ -138,17 +139,6 @@ pub fn is_comma(word: Str) -> Bool { word is "," | ":" | "(" | ")" | "-" | "–"
 
 pub fn is_divider(word: Str) -> Bool {
   ends_sentence(word) or is_conjunction(word) or is_comma(word)
-}
-
-// The position after the phrase that begins here, if it's one that can say that there's no bed.
-pub fn after_no_bed(line: [Word], at: Size) -> Size? {
-  match (line[at].lower[..], words.at(line, at + 1), words.at(line, at + 2)) {
-    ("tbc" | "tba", _, _) => at + 1
-    ("not", "booked", _) => at + 2
-    ("to", "be", "arranged" | "booked") | ("not", "yet", "booked") | ("no", "hotel", "yet") =>
-      at + 3
-    else => none
-  }
 }
 
 // The word at this position, or a commoner one that means what it does here.
@@ -211,7 +201,7 @@ pub fn end_of_name(line: [Word], at: Size) -> Size {
 
 // Where a name goes on, perhaps after a particle or two. It doesn't in "the Ritz TBC".
 fn next_name_word(line: [Word], from: Size) -> Size? {
-  if from < line.size and after_no_bed(line, from) is not none { return none }
+  if from < line.size and no_bed.after_phrase(line, from) is not none { return none }
   if continues_name(line, from) { return from }
   for at in from..min(from + 3, line.size) {
     if line[at].is_hyphenated or is_name_word(line, at) { return at }
