@@ -69,7 +69,6 @@ spec fn is_same_clause(a: Entry, b: Entry) -> Bool {
     and a.passage == b.passage
     and a.clause == b.clause
     and a.position == b.position
-    and a.is_ok == b.is_ok
 }
 
 // Returns the schedule and, for each of its slots, the position of its entry. `near` is the day

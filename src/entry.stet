@@ -14,8 +14,6 @@ pub data Entry {
   passage: Size,
   clause: Clause,
   position: Position,
-  // Its paragraph has the mark [ok].
-  is_ok: Bool,
   // Its position in the schedule, if it's a step that was counted.
   slot: Size? = none,
   // An event has dates but isn't a step: it takes no night and moves nothing.
@@ -47,7 +45,6 @@ pub table bed_of(kind: Kind) -> Bed? {
 pub spec fn are_from(entries: [Entry], paragraphs: [Paragraph]) -> Bool {
   every at, each in entries {
     paragraphs.get(each.paragraph)?.passages.get(each.passage)?.clause == each.clause
-      and paragraphs.get(each.paragraph)?.is_ok == each.is_ok
       and every earlier in 0..at {
         (entries[earlier].paragraph, entries[earlier].passage) < (each.paragraph, each.passage)
       }
@@ -102,11 +99,9 @@ pub fn all_in(paragraphs: [Paragraph]) -> List<Entry> {
     invariant entries.size == at and every done, each in entries {
       (each.paragraph, each.passage, each.clause) == all_said[done]
         and each.position == positions[done]
-        and paragraphs.get(each.paragraph)?.is_ok == each.is_ok
     }
 
-    is_ok = paragraphs[paragraph].is_ok
-    entries.push(Entry { paragraph, passage, clause: found, position: positions[at], is_ok })
+    entries.push(Entry { paragraph, passage, clause: found, position: positions[at] })
   }
 
   entries

@@ -1,23 +1,36 @@
 // Flags each event for which the traveler isn't there.
 import ./calendar { Day }
 import ./entry { Entry, place_named }
+import ./outline { Paragraph }
 import ./problem { Flag, Problem }
 import ./route { Place }
 import ./schedule { Schedule }
 import ./visits { Visit }
 
 // The trip sets out from `start`, and `places` has the one in which each slot leaves the traveler.
-pub data Course { trip: read Schedule, start: Place?, places: List<Place?> }
+// The paragraphs say which events have the mark [ok].
+pub data Course {
+  paragraphs: [Paragraph],
+  trip: read Schedule,
+  start: Place?,
+  places: List<Place?>,
+}
 
 // `steps` has the position of each slot's entry.
-pub fn course_of(entries: [Entry], trip: Schedule, steps: [Size]) -> Course {
-  from trip
+pub fn course_of(
+  paragraphs: [Paragraph],
+  entries: [Entry],
+  trip: Schedule,
+  steps: [Size],
+) -> Course {
+  from paragraphs, trip
+  claim result.paragraphs == paragraphs
   claim result.trip == trip and result.places.size == steps.size
   claim every at, index in steps { result.places[at] == entries[index].position.after }
 
   first = entries.first_where(each => each.slot is not none and each.position.after is not none)
   start = first?.position.before else place_named(first?.clause.origin)
-  Course { trip, start, places: steps.map(at => entries[at].position.after) }
+  Course { paragraphs, trip, start, places: steps.map(at => entries[at].position.after) }
 }
 
 // Whether the traveler spends a part of this day in this place. With no place, any day of the trip
@@ -31,7 +44,8 @@ pub spec fn Course.is_there(self, place: Place?, day: Int) -> Bool {
 // taken to be nearby, so any day of the trip will do.
 pub spec fn Course.place_for(self, event: Entry) -> Place? {
   place = place_of(event)
-  if event.is_ok and every day: Day { not @is_there(place, day) } { none } else { place }
+  is_ok = @paragraphs.get(event.paragraph)?.is_ok == true
+  if is_ok and every day: Day { not @is_there(place, day) } { none } else { place }
 }
 
 // Whether this problem says that an event in this place is missed on this day.
@@ -137,7 +151,7 @@ fn problems_of(event: Entry, course: Course, known: Map<Text, List<Visit>>) -> L
       or result.any(told => is_about(told, course.place_for(event), day))
   }
 
-  place = place_to_check(event, known)
+  place = place_to_check(event, course, known)
   var problems = copy event.date_problems
   for day in event.event_days {
     if problem_on(day, place, course, known) is some(missed) { problems.push_unique(missed) }
@@ -146,9 +160,10 @@ fn problems_of(event: Entry, course: Course, known: Map<Text, List<Visit>>) -> L
   problems
 }
 
-fn place_to_check(event: Entry, known: Map<Text, List<Visit>>) -> Place? {
+fn place_to_check(event: Entry, course: Course, known: Map<Text, List<Visit>>) -> Place? {
   place = try place_of(event)
-  if event.is_ok and (known.get(place.key) else []).is_empty() { none } else { place }
+  is_ok = course.paragraphs.get(event.paragraph)?.is_ok == true
+  if is_ok and (known.get(place.key) else []).is_empty() { none } else { place }
 }
 
 fn problem_on(day: Day, place: Place?, course: Course, known: Map<Text, List<Visit>>) -> Problem? {

@@ -55,7 +55,11 @@ pub type Trip {
   }
 
   // An event is flagged just when the traveler isn't there for it.
-  claim events.flag_events(@flags, @entries, events.course_of(@entries, @schedule, @steps))
+  claim events.flag_events(
+    @flags,
+    @entries,
+    events.course_of(@paragraphs, @entries, @schedule, @steps),
+  )
 
   // An activity is on the day of its stay that it names, or else it's flagged.
   claim every activity in @activities { activity.is_placed() and activity.is_told_in(@flags) }
@@ -91,7 +95,7 @@ pub fn read(text: Str, today: Day) -> Trip {
   (dated, steps) = dating.date_all(edit entries, departure, near)
   flags += checks.step_flags(entries, dated, steps)
   flags += checks.gap_flags(dated, steps.map(index => entries[index].paragraph))
-  flags += events.flags(entries, events.course_of(entries, dated, steps))
+  flags += events.flags(entries, events.course_of(paragraphs, entries, dated, steps))
   (planned, unplaced) = activities.all_in(paragraphs, entries, dated, steps)
   checked = day_checks.all_in(paragraphs, entries, dated, steps)
   day_flags = unplaced + day_checks.flags(checked)
@@ -106,7 +110,12 @@ pub fn read(text: Str, today: Day) -> Trip {
   dismiss_false_alarms(edit flags, paragraphs)
   flags.sort_by(flag => flag.paragraph)
   prove every flag in flags { raised.has(flag) }
-  proof events.doubts_dont_matter(raised, flags, entries, events.course_of(entries, dated, steps))
+  proof events.doubts_dont_matter(
+    raised,
+    flags,
+    entries,
+    events.course_of(paragraphs, entries, dated, steps),
+  )
   margins = margin.for_each(paragraphs, entries, dated)
   Trip {
     paragraphs,
