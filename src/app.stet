@@ -2,10 +2,10 @@
 import extra/tui { Editor, Event }
 import ./bookings
 import ./calendar { Day }
-import ./lengths
 import ./outline
 import ./page { Spot }
 import ./plan { Plan }
+import ./rewording
 import ./sheet { Line }
 import ./tokens { Token, word_at }
 import ./trip { Trip }
@@ -94,8 +94,8 @@ pub fn App.stretch(edit self, change: Int) {
     @stay_at_cursor() else return @notice.add("This paragraph has no stay with a number of nights.")
   if nights + change < 1 { return @notice.add("A stay has at least one night.") }
 
-  (cursor, written) = (@cursor(), lengths.reworded(@text[start..end], nights + change))
-  article = if from < to { lengths.article_for(@text[from..to], nights + change) } else { "" }
+  (cursor, written) = (@cursor(), rewording.reworded(@text[start..end], nights + change))
+  article = if from < to { rewording.article_for(@text[from..to], nights + change) } else { "" }
   lead = article + @text[to..start]
   text = "{@text[..from]}{lead}{written}{@text[end..]}"
   stretched = trip.read(text, @today)

@@ -31,5 +31,5 @@ fn after_count(line: [Token], at: Size) -> Size? {
   lead = at + try line[at..].first_items(6).find_where(token => token.word is "at" | "in")
   name = try line.get(if word_at(line, lead + 1) == "the" { lead + 2 } else { lead + 1 })
   next = if lead > at and line[lead - 1].word == "more" { lead - 1 } else { lead }
-  if name.kind is :name and lengths.is_count(line[at..next]) { next } else { none }
+  if name.kind is :name and numbers.is_count(line[at..next]) { next } else { none }
 }

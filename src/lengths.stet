@@ -1,18 +1,12 @@
 // Reads how long something lasts: three nights, 2 more nights, a week, overnight in.
 import ./dates
-import ./tokens { Token }
+import ./numbers
+import ./tokens
 import ./words { Word }
 
 // `nights` is none if the words don't give one number of nights, as "a few days" doesn't. `next` is
 // the position of the word that follows.
 pub data Found { nights: Size?, next: Size }
-
-const small_numbers = [
-  "zero", "one", "two", "three", "four", "five", "six", "seven", "eight", "nine", "ten", "eleven",
-  "twelve", "thirteen", "fourteen", "fifteen", "sixteen", "seventeen", "eighteen", "nineteen",
-]
-
-const tens = ["twenty", "thirty", "forty", "fifty", "sixty", "seventy", "eighty", "ninety"]
 
 // Words that show, before a length or after it, that it's about where the traveler sleeps.
 const leading_cues = ["for", "stay", "staying", "spend", "spending", "another"]
@@ -80,7 +74,7 @@ pub fn read(line: [Word], at: Size) -> Found? {
     return Found { nights: none, next: at + 1 }
   }
 
-  (count, next) = try quantity(line, at)
+  (count, next) = try numbers.quantity(line, at)
   is_elliptic = before is "and" | "then" and words.at(line, next) == "in"
   if is_elliptic { return Found { nights: none, next } }  // As in "and two in Lisbon".
 
@@ -94,70 +88,8 @@ pub fn read(line: [Word], at: Size) -> Found? {
 fn is_after_hour(line: [Word], at: Int) -> Bool {
   dates.is_weekday(words.at(line, at)) and any hour in max(at - 5, 1)..at {
     line[hour - 1].lower == "at"
-      and number(line, hour) is not none
-      and quantity(line, hour)?.1 == at
-  }
-}
-
-// Whether these are a count and nothing else, as "three" and "2-3" are, and "7.30" isn't.
-pub fn is_count(run: [Token]) -> Bool {
-  if run.is_empty() or run.any(token => token.kind is not :word) { return false }
-  line = run.map(token => Word {
-    lower: token.word,
-    start: token.start,
-    end: token.end,
-    is_capital: token.is_capital,
-    is_hyphenated: false,
-  })
-
-  quantity(line, 0)?.1 == line.size and not dates.is_time_of_day(line[0].lower)
-}
-
-// Rewrites a length that `read` has found, in the same style: "Three quiet nights" may become "Four
-// quiet nights". Any private notes in it are kept, after the number.
-pub fn reworded(typed: Str, nights: Size) -> Text {
-  written = words.without_notes(typed)
-  notes = words.notes_of(typed).map(note => " {typed[note.start..note.end]}").join("")
-  line = words.split(written)
-  unit = line[line.size - 1]
-  figure = if line[0].lower[0].is_digit() { "{nights}" } else { in_words(nights) }
-
-  // Without its "another", the stay would be flagged as repeating the one before it.
-  count = if line[0].lower == "another" { "another {figure}" } else { figure }
-  adjective = if quantity(line, 0) is some((_, next)) and next + 1 < line.size {
-    "{written[line[next].start..line[line.size - 2].end]} "
-  } else {
-    ""
-  }
-
-  rest = if unit.is_hyphenated {
-    "-night{notes}"
-  } else {
-    "{notes} {adjective}{if nights == 1 { "night" } else { "nights" }}"
-  }
-
-  if line[0].is_capital { count[..1].upper_ascii() + count[1..] + rest } else { count + rest }
-}
-
-// Rewrites "a" or "an" to come before this number, which is said with a vowel if it begins with
-// eight, eleven or eighteen.
-pub fn article_for(typed: Str, number: Size) -> Text {
-  var leading = number
-  while leading >= 1000 { leading /= 1000 }
-  if leading is 8 | 11 | 18 | 80..=89 | 800..=899 {
-    if typed.size == 1 { "{typed}n" } else { typed }
-  } else {
-    typed[..1]
-  }
-}
-
-fn in_words(number: Size) -> Text {
-  if number < 20 { return small_numbers[number] }
-  if number >= 100 { return "{number}" }
-  if number % 10 == 0 {
-    tens[number / 10 - 2]
-  } else {
-    "{tens[number / 10 - 2]}-{small_numbers[number % 10]}"
+      and numbers.number(line, hour) is not none
+      and numbers.quantity(line, hour)?.1 == at
   }
 }
 
@@ -231,7 +163,7 @@ fn position_of_unit(line: [Word], next: Size) -> Size {
 
 // The position after the describing word that's here, if there is one. It may have hyphens.
 fn after_description(line: [Word], at: Size) -> Size {
-  if is_rating(line, at) { return at + 2 }
+  if numbers.is_rating(line, at) { return at + 2 }
   if is_unit(words.at(line, at)) or not is_adjective(words.at(line, at)) { return at }
 
   // The unit is a part of "late-night", but not of "two-more-night" or "half-week".
@@ -327,58 +259,9 @@ fn is_unit(word: Str) -> Bool {
   word.trim_suffix("s") is "night" | "night'" | "night’" | "week" | "fortnight" | "day" | "month"
 }
 
-// As in "five-star" and "4*", whose number isn't a count.
-fn is_rating(line: [Word], at: Size) -> Bool {
-  word = words.at(line, at)
-  words.at(line, at + 1) is "star" | "*" and (word.to_int() else number_word(word)) is some(1..=7)
-}
-
 fn is_adjective(word: Str) -> Bool {
-  word.size > 1 and word[0].is_letter() and not joiners.has(word) and number_word(word) is none
-}
-
-// A count, which is none if it's vague, and the position after it.
-fn quantity(line: [Word], at: Size) -> (Size?, Size)? {
-  (word, after) = (line[at].lower, words.at(line, at + 1))
-  if word == "a" and after == "couple" and words.at(line, at + 2) == "of" { return (2, at + 3) }
-  if word is "hundred" | "thousand" {
-    rest = if after == "and" { at + 2 } else { at + 1 }
-    return (none, number(line, rest).map(found => found.1) else rest)
-  }
-
-  if word is "few" | "several" | "some" | "dozen" { return (none, at + 1) }
-  if word is "a" | "an" | "another" { return (1, at + 1) }
-
-  (count, next) = try number(line, at)
-  is_range = words.at(line, next) is "or" | "to"
-    or words.at(line, next) is "-" | "–" and line[next].start == line[at].end
-  if is_range and number(line, next + 1) is some((_, end)) { return (none, end) }
-  (count, next)
-}
-
-// The count is none for 2.5, and for a number too large to hold.
-fn number(line: [Word], at: Size) -> (Size?, Size)? {
-  if is_rating(line, at) { return none }
-  word = words.at(line, at)
-  if word.size > 0
-      and word.bytes.all(byte => byte.is_digit() or byte is ',' | '.')
-      and word[0].is_digit() {
-    return (whole_number(word), at + 1)
-  }
-
-  value = try number_word(word)
-  if value >= 20
-      and number_word(words.at(line, at + 1)) is some(units)
-      and 1 <= units <= 9
-      and not is_rating(line, at + 1) {
-    return (value + units, at + 2)
-  }
-
-  (value, at + 1)
-}
-
-fn whole_number(word: Str) -> Size? { Size.of(try word.to_int()) }
-
-fn number_word(word: Str) -> Size? {
-  small_numbers.find(word) else tens.find(word).map(index => 20 + 10 * index)
+  word.size > 1
+    and word[0].is_letter()
+    and not joiners.has(word)
+    and numbers.number_word(word) is none
 }

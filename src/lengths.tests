@@ -1,3 +1,5 @@
+import ./rewording { reworded }
+
 // The first length in the text: its nights, "?" if it's vague, or "" if there's none.
 fn length_in(text: Str) -> Text {
   line = words.split(text)
@@ -75,16 +77,6 @@ test "other mentions of nights aren't stays" {
     "a day in Toledo",
   )
   expect length_in(text) == ""
-}
-
-test "a length is reworded in its own style" {
-  expect reworded("Three quiet nights", 4) == "Four quiet nights"
-  expect reworded("3-night", 4) == "4-night"
-  expect reworded("three weeks", 22) == "twenty-two nights"
-  expect reworded("a couple of nights", 1) == "one night"
-  expect reworded(each("overnight", "the night", "a night"), 2) == "two nights"
-  expect reworded("An extra quiet night", 2) == "Two extra quiet nights"
-  expect reworded("Another night", 2) == "Another two nights"
 }
 
 test "a reworded length reads back" {

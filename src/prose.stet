@@ -4,7 +4,7 @@ part counts, gaps, loose_dates, offers, own_clause, stay_parts
 
 import ./clause { Clause, Dated, has_any }
 import ./entry { bed_of }
-import ./lengths
+import ./numbers
 import ./places
 import ./problem { Uncounted }
 import ./repeated_nights

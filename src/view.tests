@@ -1,7 +1,7 @@
 // A Session runs the view with no terminal.
 import ./helpers { iberia, today }
-import ./lengths
 import ./plan
+import ./rewording
 import ./trip_file
 
 const up = "\x1b[A"
@@ -211,7 +211,7 @@ test "whatever number a stay reaches, the article before it is the one that's sa
       // From 100 on, a number is in figures, and stays so.
       if nights - change >= 100 and written == "two-night" { continue }
       stays = [nights - change, nights].map(count => {
-        length = lengths.reworded(written, count)
+        length = rewording.reworded(written, count)
         "{lead}{if after_an.has(count) { an } else { a }}{gap}{length} stay."
       })
 
