@@ -45,43 +45,59 @@ const services = ["bus", "tram", "train", "flight"]
 // A number after one of these is a name or a time, as in "Terminal 1 Friday night".
 const labels = ["terminal", "gate", "platform", "at"]
 
+// A count and the word that may be its unit, by their positions. In "two more quiet nights",
+// `start` is at "two", `next` at "more" and `unit` at "nights".
+type Counted { line: [Word], count: Size?, start: Size, next: Size, unit: Size }
+
+fn Counted.word(self, at: Int) -> Str { words.at(@line, at) }
+fn Counted.before(self) -> Str { @word(@start - 1) }
+fn Counted.after(self) -> Str { @word(@unit + 1) }
+
 // The length that begins at this word, if it's meant as a part of the trip.
 pub fn read(line: [Word], at: Size) -> Found? {
-  (before, word, after) = (words.at(line, at - 1), line[at].lower, words.at(line, at + 1))
-  if word == "overnight"
-      and (trailing_cues.has(after) and after != "on" or before is "stay" | "staying") {
-    return Found { nights: 1, next: at + 1 }
-  }
-
-  if word == "night" and after == "in" and before is "" | "." | "," | "then" {
-    return Found { nights: 1, next: at + 1 }
-  }
-
-  if word == "the" and after == "night" and leading_cues.has(before) and ends_a_stay(line, at + 2) {
-    return Found { nights: 1, next: at + 2 }
-  }
-
-  if word is "nights" | "weekend"
-      and after == "in"
-      and not pointers.has(before)
-      and before != "the"
-      and not is_after_hour(line, at - 1) {
-    return Found { nights: none, next: at + 1 }
-  }
-
-  // as in "3nights"
-  if word[0].is_digit() and word.trim_chars(words.digits) is "nights" | "nts" {
-    return Found { nights: none, next: at + 1 }
-  }
-
+  if with_no_count(line, at) is some(found) { return found }
   (count, next) = try numbers.quantity(line, at)
-  is_elliptic = before is "and" | "then" and words.at(line, next) == "in"
-  if is_elliptic { return Found { nights: none, next } }  // As in "and two in Lisbon".
 
-  // as in "dinner for two each night"
-  says_how_often = words.at(line, position_of_unit(line, next) - 1) is "each" | "every"
+  // "And two in Lisbon" leaves its unit unsaid.
+  if words.at(line, at - 1) is "and" | "then" and words.at(line, next) == "in" {
+    return Found { nights: none, next }
+  }
+
+  counted = Counted { line, count, start: at, next, unit: position_of_unit(line, next) }
+
+  // The number is of guests in "dinner for two each night", and is an hour in "at 8 Friday night".
+  says_how_often = counted.word(counted.unit - 1) is "each" | "every"
   if says_how_often or is_after_hour(line, next) { return none }
-  with_unit(line, at, count, next) else doubtful(line, at, next)
+  with_unit(counted) else doubtful(line, at, next)
+}
+
+// The lengths that don't begin with a count as a word of its own.
+fn with_no_count(line: [Word], at: Size) -> Found? {
+  (before, after) = (words.at(line, at - 1), words.at(line, at + 1))
+  (one_night, the_night) = (Found { nights: 1, next: at + 1 }, Found { nights: 1, next: at + 2 })
+  vague = Found { nights: none, next: at + 1 }
+  match line[at].lower[..] {
+    // "Overnight in Évora" and "stay overnight", but not "fly overnight on 6 May".
+    "overnight" if trailing_cues.has(after) and after != "on" or before is "stay" | "staying" =>
+      one_night
+
+    // "Night in Vigo" opens its clause, as that of "fado at night in Alfama" doesn't.
+    "night" if after == "in" and before is "" | "." | "," | "then" => one_night
+
+    // "Spend the night at the airport", but not "tickets for the night train".
+    "the" if after == "night" and leading_cues.has(before) and ends_a_stay(line, at + 2) =>
+      the_night
+
+    // "A weekend in Paris" doesn't say how many nights. "Those nights in Porto" are counted
+    // already, and "at 8 Friday nights in Alfama" are no stay.
+    "nights" | "weekend"
+      if after == "in"
+        and not (pointers.has(before) or before == "the" or is_after_hour(line, at - 1)) => vague
+
+    // "3nights" lacks its space.
+    word if word[0].is_digit() and word.trim_chars(words.digits) is "nights" | "nts" => vague
+    else => none
+  }
 }
 
 // Whether this is the weekday of "at 8 Friday night" or "at 8 or 9 Friday night".
@@ -93,60 +109,88 @@ fn is_after_hour(line: [Word], at: Int) -> Bool {
   }
 }
 
-// `count` was read from the words between `start` and `next`.
-fn with_unit(line: [Word], start: Size, count: Size?, next: Size) -> Found? {
-  at = position_of_unit(line, next)
-  (before, after) = (words.at(line, start - 1), words.at(line, at + 1))
-  if is_rate(line, start, after) or pointers.has(before) and not after is "in" | "at" {
-    return none
-  }
-
-  is_time = before == "at" and words.at(line, next) is "next" | "following"  // at 10 next night
-  if is_time and words.at(line, at) == "night" { return none }
-
-  stands_alone = before is "" | "." | "," | ":" | "(" and after is "" | "." | "," | ")"
-  is_stay = (leading_cues.has(before) or trailing_cues.has(after) or stands_alone)
-    and not after is "later" | "ago"
-  is_single = count == 1
-    and (line[start].lower is "one" | "1" | "another" or words.at(line, next) == "extra")
-    and not words.at(line, at - 1) is "each" | "every" | "that" | "this"
-    and not (line[start].lower == "1" and labels.has(before))
-  nights_each = match words.at(line, at) {
+fn with_unit(counted: Counted) -> Found? {
+  nights_each = match counted.word(counted.unit) {
     "nights" => 1
-    "night"
-      if line[at].is_hyphenated
-        or ends_a_stay(line, at + 1)
-        or line[start].lower is "one" | "1" and at == next
-        or is_single and not is_night_thing(line, at + 1)
-        or at == next and lacks_only_a_hyphen(line, start, count, at) => 1
-    "night's" | "night’s" if is_single => 1
-    "week" | "weeks" if is_stay or line[at].is_hyphenated => 7
-    "fortnight" | "fortnights" if is_stay => 14
-    "days" | "weeks" | "month" | "months" if is_stay and after != "and" or after == "later" => none
+    "night" if counted.is_night_of_stay() => 1
+    "night's" | "night’s" if counted.is_single() => 1  // as in "another night's stay"
+    "week" | "weeks" if counted.has_cue() or counted.line[counted.unit].is_hyphenated => 7
+    "fortnight" | "fortnights" if counted.has_cue() => 14
+    "days" | "weeks" | "month" | "months" if counted.takes_time_but_no_nights() => none
     else => return none
   }
 
-  // a few nights
-  is_vague = line[start].lower == "a" and next == start + 1 and line[at].lower.ends_with("s")
-  is_partial = before == "half"
-    or words.at(line, at - 1) == "half"
-    or (after, words.at(line, at + 2), words.at(line, at + 3)) is ("and", "a", "half")
-      | ("each", "in" | "at", _)
+  if counted.adds_no_nights() { return none }
   Found {
-    nights: if is_vague or is_partial { none } else { times(count, nights_each) },
-    next: at + 1,
+    nights: if counted.is_inexact() { none } else { times(counted.count, nights_each) },
+    next: counted.unit + 1,
   }
 }
 
-// Whether the "night" at `at` is that of "7 night cruise", and not of "two night tours" or "the 22
-// night bus".
-fn lacks_only_a_hyphen(line: [Word], start: Size, count: Size?, at: Size) -> Bool {
-  (before, thing) = (words.at(line, start - 1), words.at(line, at + 1))
-  is_service = line[start].lower[0].is_digit()
+// Whether it's a rate, as in "£90 a night", a time, as in "at 10 next night", or nights that are
+// counted already, as in "the first two nights include dinner". "The last two nights in Rome" say
+// where they are, so they're a stay.
+fn Counted.adds_no_nights(self) -> Bool {
+  is_time = @before() == "at" and @word(@next) is "next" | "following" and @word(@unit) == "night"
+  points_back = pointers.has(@before()) and not @after() is "in" | "at"
+  is_rate(@line, @start, @after()) or is_time or points_back
+}
+
+// Whether the words around it show that it's where the traveler sleeps, as in "for a week", "a week
+// in Crete" and "Crete. A week." Weeks need that, since they measure much else.
+fn Counted.has_cue(self) -> Bool {
+  stands_alone = @before() is "" | "." | "," | ":" | "(" and @after() is "" | "." | "," | ")"
+  (leading_cues.has(@before()) or trailing_cues.has(@after()) or stands_alone)
+    and not @after() is "later" | "ago"  // as in "booked for a week later"
+}
+
+// "Three days in Porto" and "two weeks later" take time, but don't say how many nights. In "for 4
+// days and 3 nights", the nights do.
+fn Counted.takes_time_but_no_nights(self) -> Bool {
+  @has_cue() and @after() != "and" or @after() == "later"
+}
+
+// Whether a unit of "night", with no "s", is spent in a bed or on the way. It is in "two-night
+// ferry", "a night in Évora", "one night out" and "another night with breakfast", but not in "a
+// night out" or "another night tour".
+fn Counted.is_night_of_stay(self) -> Bool {
+  follows_count = @unit == @next
+  @line[@unit].is_hyphenated
+    or ends_a_stay(@line, @unit + 1)
+    or follows_count and @word(@start) is "one" | "1"
+    or @is_single() and not is_night_thing(@line, @unit + 1)
+    or follows_count and @lacks_only_a_hyphen()
+}
+
+// Whether it's plainly one night, by "one", "1", "another" or "an extra", as "a night" isn't. Nor
+// are "a table for one that night" and "Terminal 1 Friday night".
+fn Counted.is_single(self) -> Bool {
+  @count == 1
+    and (@word(@start) is "one" | "1" | "another" or @word(@next) == "extra")
+    and not @word(@unit - 1) is "each" | "every" | "that" | "this"
+    and not (@word(@start) == "1" and labels.has(@before()))
+}
+
+// Whether its "night" is that of "7 night cruise", and not of "two night tours", "the 22 night bus"
+// or "day 4 night train".
+fn Counted.lacks_only_a_hyphen(self) -> Bool {
+  (before, thing) = (@before(), @after())
+  is_service = @word(@start)[0].is_digit()
     and (services.has(before) or before == "the" and services.has(thing))
-  is_plural = thing.ends_with("s") and thing != "bus" and not line[at + 1].is_capital
-    or outings.any(outing => words.at(line, at + 2) == "{outing}s")
-  count is some(2..=99) and not (is_service or is_plural or labels.has(before) or before == "day")
+  is_plural = thing.ends_with("s") and thing != "bus" and not @line[@unit + 1].is_capital
+    or outings.any(outing => @word(@unit + 2) == "{outing}s")
+  @count is some(2..=99) and not (is_service or is_plural or labels.has(before) or before == "day")
+}
+
+// Whether its count doesn't give all of its nights, as in "a few nights", "half a week", "a half
+// week", "a week and a half" and "two nights each in Porto and Lisbon".
+fn Counted.is_inexact(self) -> Bool {
+  is_vague = @word(@start) == "a" and @next == @start + 1 and @word(@unit).ends_with("s")
+  is_vague
+    or @before() == "half"
+    or @word(@unit - 1) == "half"
+    or (@after(), @word(@unit + 2), @word(@unit + 3)) is ("and", "a", "half")
+      | ("each", "in" | "at", _)
 }
 
 // A count ends at `next`. A "more" or an "extra" may follow it, and so may a describing word, as in
