@@ -1,4 +1,6 @@
 // Works out what one clause says, such as "overnight train from Porto to Madrid on 6 May".
+part dated_rides
+
 import ./dates { Written }
 import ./no_bed
 import ./tokens { Token, is_travel_word, leaving_words, word_at }
@@ -74,8 +76,12 @@ pub fn read(paragraph: Str, line: [Token]) -> Clause {
     if token.kind is :name { clause.add_name(token.text(paragraph), line, at) }
   }
 
-  if clause.is_dated_ride(line) { clause.is_detail = false }
-  clause.kind = clause.classify(line)
+  if clause.is_dated_ride(line) {
+    clause.classify_ride(line)
+  } else {
+    clause.kind = clause.classify(line)
+  }
+
   clause.dates = read_dates(paragraph, line, clause.kind)
   if clause.kind is :journey and clause.nights is none {
     clause.nights = if is_overnight(line) { 1 } else { 0 }
@@ -212,24 +218,10 @@ fn Clause.classify(self, line: [Token]) -> Kind {
     return :arrive
   }
 
-  // An outing is an event whose origin is checked.
-  if @origin is not none and @is_dated_ride(line) { return :outing }
-
   // A date by itself says that the trip goes on from that day.
   is_ride = travels and tokens.has_named_day(line)
   is_bare = @is_detail and not is_ride and (@place else @lodging) is none
   if is_bare and has_date { :leave } else { :other }
-}
-
-// "Boat trip on 4 May" has only small words, but it's something to do, as "boat tour" is.
-fn Clause.is_dated_ride(self, line: [Token]) -> Bool {
-  is_ride = any at in 1..line.size {
-    line[at].word == "trip" and is_travel_word(line[at - 1].word) and line[at - 1].word != "return"
-  }
-
-  is_ride
-    and line.any(token => token.kind is :date(..))
-    and not (@destination is not none or @goes_home or is_overnight(line))
 }
 
 // Whether it's a night on the way, though to nowhere. "Overnight train, on Thursday" is one before

@@ -175,14 +175,7 @@ fn subject_of(line: [Token], readings: [Passage], at: Size, passages: [Passage])
   (first, next) = overlapping(passages, reading.start, reading.end)
   for index in first..next {
     own = passages[index].clause else continue
-
-    // "Boat trip from Gaia" is a leaving, which only a date makes an outing.
-    is_same = if bed_of(own.kind) is none {
-      has_date
-    } else {
-      own.kind == said.kind or own.kind is :leave and said.kind is :outing
-    }
-
+    is_same = if bed_of(own.kind) is none { has_date } else { said.is_dated_form_of(own) }
     if is_same { return :passage(index) }
   }
 
