@@ -170,7 +170,7 @@ pub fn place_name(written: Str) -> Str? {
 
 // The first name in each role is the one that counts.
 fn Clause.add_name(edit self, written: Str, line: [Token], at: Size) {
-  lead = if word_at(line, at - 1) == "the" { at - 2 } else { at - 1 }
+  lead = words.position_of_lead(at, word_at(line, at - 1))
   before = word_at(line, lead)
   name = place_name(written) else return
 

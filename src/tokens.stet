@@ -113,7 +113,7 @@ pub fn word_at(tokens: [Token], index: Int) -> Str {
 
 // The plain word before this position, passing over a "the".
 pub fn word_before(tokens: [Token], index: Int) -> Str {
-  word_at(tokens, if word_at(tokens, index - 1) == "the" { index - 2 } else { index - 1 })
+  word_at(tokens, words.position_of_lead(index, word_at(tokens, index - 1)))
 }
 
 pub fn has_name_after(tokens: [Token], leads: [Str]) -> Bool {
@@ -184,7 +184,7 @@ fn name(line: [Word], at: Size) -> (Kind, Size)? {
   if is_inside_name or check_words.has(line[at].lower) { return none }
 
   next = end_of_name(line, at)
-  before = words.at(line, if words.at(line, at - 1) == "the" { at - 2 } else { at - 1 })
+  before = words.at(line, words.position_of_lead(at, words.at(line, at - 1)))
   is_introduced = prepositions.has(before) or leaving_words.has(before)
   is_origin = words.at(line, next) == "to"
     and not before is "with" | "on" | "by" | "via" | "aboard"

@@ -60,6 +60,12 @@ pub fn at(words: [Word], index: Int) -> Str {
   if 0 <= index < words.size { words[index].lower } else { "" }
 }
 
+// The position of the word that leads into the one at `index`, passing over a "the", as "at" does
+// in "at the Ritz". `previous` is the word straight before it, so this serves for tokens too.
+pub fn position_of_lead(index: Int, previous: Str) -> Int {
+  if previous == "the" { index - 2 } else { index - 1 }
+}
+
 // The text without its [private notes].
 pub fn without_notes(text: Str) -> Text {
   var kept = "", from = 0
