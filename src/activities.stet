@@ -56,7 +56,9 @@ pub fn all_in(
 ) -> (List<Activity>, List<Flag>) {
   proved require every each in entries { each.paragraph < paragraphs.size }
   claim every activity in result.0 { activity.is_placed() and activity.is_told_in(result.1) }
-  claim every flag in result.1 { flag.problem.is_doubt() and flag.paragraph < paragraphs.size }
+  claim every flag in result.1 {
+    flag.problem.is_of_other_kind() and flag.paragraph < paragraphs.size
+  }
 
   var all = undated(paragraphs, entries, trip, steps), flags = List<Flag>()
   var stay: Stay? = none, previous: Day? = none
@@ -80,7 +82,7 @@ pub fn all_in(
 fn Activity.find_day(edit self) -> Problem? {
   claim @is_placed() and @paragraph == old @paragraph
   claim @day is not none or result is some(told) and @lacks_day_by(told)
-  claim if result is some(told) { told.is_doubt() }
+  claim if result is some(told) { told.is_of_other_kind() }
 
   @day = @pins.first()
   if @day is none {

@@ -33,11 +33,11 @@ pub spec fn flag_steps(flags: [Flag], entries: [Entry], trip: Schedule) -> Bool 
 
 // `steps` has the position of each slot's entry.
 pub fn step_flags(entries: [Entry], trip: Schedule, steps: [Size]) -> List<Flag> {
-  proved require every each in entries { each.date_problems.all(told => told.is_doubt()) }
+  proved require every each in entries { each.date_problems.all(told => told.is_of_other_kind()) }
   claim flag_steps(result, entries, trip)
-  claim every each in entries { not each.is_step() or each.has_doubts_in(result) }
+  claim every each in entries { not each.is_step() or each.has_date_problems_in(result) }
   claim every flag in result {
-    (flag.problem.is_of_step() or flag.problem.is_doubt())
+    (flag.problem.is_of_step() or flag.problem.is_of_other_kind())
       and entries.any(each => each.paragraph == flag.paragraph)
   }
 

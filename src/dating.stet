@@ -10,7 +10,7 @@ import ./timing
 pub fn departure_day(entries: [Entry], today: Day, edit flags: List<Flag>) -> (Day, Day) {
   claim every flag in flags {
     (old flags).has(flag)
-      or flag.problem.is_doubt() and entries.any(each => each.paragraph == flag.paragraph)
+      or flag.problem.is_of_other_kind() and entries.any(each => each.paragraph == flag.paragraph)
   }
 
   for Entry { paragraph, clause: said, .. } in entries {
@@ -46,7 +46,7 @@ pub spec fn are_linked(entries: [Entry], trip: Schedule, steps: [Size]) -> Bool 
 
 // A step is counted as it's written, or else has a reason why not. An event has each of its dates.
 pub spec fn is_dated(each: Entry, trip: Schedule, near: Day) -> Bool {
-  if not each.date_problems.all(told => told.is_doubt()) { return false }
+  if not each.date_problems.all(told => told.is_of_other_kind()) { return false }
   if not each.is_step() {
     return each.slot is none
       and each.event_days == timing.days_of(each.clause.dates, near).map(day => day.0)

@@ -29,7 +29,7 @@ pub spec fn Entry.has_no_dates(self) -> Bool {
   @slot is none and @event_days == [] and @date_problems == []
 }
 
-pub spec fn Entry.has_doubts_in(self, flags: [Flag]) -> Bool {
+pub spec fn Entry.has_date_problems_in(self, flags: [Flag]) -> Bool {
   every told in @date_problems { flags.has(Flag { paragraph: @paragraph, problem: told }) }
 }
 

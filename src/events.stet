@@ -92,24 +92,24 @@ pub spec fn flag_events(found: [Flag], entries: [Entry], course: Course) -> Bool
   }
 }
 
-// Dropping doubts from the flags leaves each event rightly flagged.
-pub proof fn doubts_dont_matter(all: [Flag], kept: [Flag], entries: [Entry], course: Course) {
+// Dropping flags of other kinds leaves each event rightly flagged.
+pub proof fn other_kinds_dont_matter(all: [Flag], kept: [Flag], entries: [Entry], course: Course) {
   require flag_events(all, entries, course)
   require every flag in kept { all.has(flag) }
-  require every flag in all { flag.problem.is_doubt() or kept.has(flag) }
+  require every flag in all { flag.problem.is_of_other_kind() or kept.has(flag) }
   claim flag_events(kept, entries, course)
 }
 
 pub fn flags(entries: [Entry], course: Course) -> List<Flag> {
   proved require every each in entries {
-    each.date_problems.all(told => told.is_doubt())
+    each.date_problems.all(told => told.is_of_other_kind())
       and (not each.is_step() or each.event_days == [])
   }
 
   claim flag_events(result, entries, course)
-  claim every each in entries { each.is_step() or each.has_doubts_in(result) }
+  claim every each in entries { each.is_step() or each.has_date_problems_in(result) }
   claim every flag in result {
-    (flag.problem.is_of_event() or flag.problem.is_doubt())
+    (flag.problem.is_of_event() or flag.problem.is_of_other_kind())
       and entries.any(each => each.paragraph == flag.paragraph)
   }
 
@@ -117,7 +117,7 @@ pub fn flags(entries: [Entry], course: Course) -> List<Flag> {
   var found = List<Flag>()
   for index, event in entries {
     invariant flag_events(found, entries[..index], course)
-    invariant every done in entries[..index] { done.is_step() or done.has_doubts_in(found) }
+    invariant every done in entries[..index] { done.is_step() or done.has_date_problems_in(found) }
 
     if event.is_step() { continue }
     problems = problems_of(event, course, known)

@@ -10,7 +10,7 @@ fn settle_loose_dates(paragraph: Str, line: [Token], edit pieces: [Piece]) {
       undated_stay = if pieces[at].clause.dates.is_empty() { at } else { none }
     }
 
-    for position in loose_dates_in(line, pieces[at]) {
+    for position in positions_of_loose_dates(line, pieces[at]) {
       date = line[position]
       if is_start_of_stay(paragraph, line, position) and undated_stay.take() is some(stay) {
         pieces.edit_two(stay, at, (booking, event) => {
@@ -25,7 +25,7 @@ fn settle_loose_dates(paragraph: Str, line: [Token], edit pieces: [Piece]) {
 
 // The positions of an event's dates, but for those that are plainly its own, as in "with a car from
 // 7 May".
-fn loose_dates_in(line: [Token], piece: Piece) -> List<Size> {
+fn positions_of_loose_dates(line: [Token], piece: Piece) -> List<Size> {
   is_left_out = piece.tags.any(tag => tag.uncounted is some(:part | :offer))
   if piece.clause.kind is not :other | :outing or is_left_out { return [] }
 

@@ -37,7 +37,7 @@ const no_places = [
 
 pub fn read(text: Str) -> Outline {
   claim every flag in result.doubts {
-    flag.problem.is_doubt() and flag.paragraph < result.paragraphs.size
+    flag.problem.is_of_other_kind() and flag.paragraph < result.paragraphs.size
   }
 
   var found = Outline { paragraphs: [], doubts: [] }, lines = List<List<Token>>()
@@ -45,7 +45,7 @@ pub fn read(text: Str) -> Outline {
   for unread in take line_breaks.paragraphs_of(text) {
     // Each doubt so far is under a paragraph that has been added.
     invariant every flag in found.doubts {
-      flag.problem.is_doubt() and flag.paragraph < found.paragraphs.size
+      flag.problem.is_of_other_kind() and flag.paragraph < found.paragraphs.size
     }
 
     (paragraph, line) = (found.paragraphs.size, unread.text[..])
@@ -77,7 +77,9 @@ pub fn read(text: Str) -> Outline {
 // Settles what a sentence says about the journey before it, and flags the words that are then left
 // uncounted. `lines` has each paragraph's tokens.
 fn join_sentences(edit paragraphs: [Paragraph], lines: [List<Token>]) -> List<Flag> {
-  claim every flag in result { flag.problem.is_doubt() and flag.paragraph < paragraphs.size }
+  claim every flag in result {
+    flag.problem.is_of_other_kind() and flag.paragraph < paragraphs.size
+  }
 
   all = excerpts.all_in(paragraphs, lines)
   arrivals.join(edit paragraphs, all)
@@ -91,20 +93,20 @@ fn join_sentences(edit paragraphs: [Paragraph], lines: [List<Token>]) -> List<Fl
 }
 
 fn doubts_of_passages(paragraph: Paragraph) -> List<Problem> {
-  claim every doubt in result { doubt.is_doubt() }
+  claim every doubt in result { doubt.is_of_other_kind() }
 
   tags = paragraph.passages.flat_map(passage => passage.tags)
   var found = tags.filter_map(tag => doubt_about(paragraph.text, tag))
   for stage in paragraph.passages.chunks_by(passage => passage.stage) {
-    found += loose_dates_in(stage)
+    found += doubts_about_dates(stage)
   }
 
   found
 }
 
 // An event's date is flagged beside a booking that has none, even now that arrivals are settled.
-fn loose_dates_in(stage: [Passage]) -> List<Problem> {
-  claim every doubt in result { doubt.is_doubt() }
+fn doubts_about_dates(stage: [Passage]) -> List<Problem> {
+  claim every doubt in result { doubt.is_of_other_kind() }
 
   var nearest = stage.find_where(passage => is_undated_booking(passage)) else return []
   var found = List<Problem>()
@@ -140,7 +142,7 @@ pub fn tokens_of(line: Str) -> List<Token> {
 }
 
 fn doubts(text: Str, line: [Token]) -> List<Problem> {
-  claim every doubt in result { doubt.is_doubt() }
+  claim every doubt in result { doubt.is_of_other_kind() }
 
   var found = List<Problem>()
   for at, token in line {
@@ -153,7 +155,7 @@ fn doubts(text: Str, line: [Token]) -> List<Problem> {
 }
 
 fn doubt_about(text: Str, tag: Tag) -> Problem? {
-  claim if result is some(doubt) { doubt.is_doubt() }
+  claim if result is some(doubt) { doubt.is_of_other_kind() }
 
   :uncounted(try tag.uncounted, tag.range.text(text))
 }

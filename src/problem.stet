@@ -40,8 +40,10 @@ pub type Uncounted =
 // A problem, and the paragraph under which it's shown.
 pub data Flag { paragraph: Size, problem: Problem }
 
-// Whether it's about how something is written, as opposed to where the traveler is on which day.
-pub spec fn Problem.is_doubt(self) -> Bool {
+// Whether it's anything but a gap, a step's clash or wrong place, or a missed event. One check
+// raises each of those, and is proved to do so exactly. So whatever else raises flags claims this
+// of them.
+pub spec fn Problem.is_of_other_kind(self) -> Bool {
   not (@is_of_step() or @is_of_event() or self is :gap(..))
 }
 
@@ -55,7 +57,7 @@ pub spec fn Problem.is_of_event(self) -> Bool { self is :missed_event(..) | :nev
 pub fn Problem.may_be_false_alarm(self) -> Bool {
   // The mark never hides a date that may be wrong, or a private note that may be printed.
   claim if result {
-    @is_doubt()
+    @is_of_other_kind()
       and self is not :dates_disagree(..) | :arrival_disagrees(..) | :wrong_weekday(..)
       and self is not :past_calendar | :no_departure(_) | :no_year(_) | :open_note
   }

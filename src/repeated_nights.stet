@@ -168,7 +168,9 @@ fn nights_of(journey: Clause, near: Day) -> Size {
 // Flags words such as "overnight train via Burgos" that gave no night. They aren't counted, since
 // they may be about something else. After a night on the way, they're taken to describe it.
 pub fn flag_uncounted(paragraphs: [Paragraph], excerpts: [Excerpt]) -> List<Flag> {
-  claim every flag in result { flag.problem.is_doubt() and flag.paragraph < paragraphs.size }
+  claim every flag in result {
+    flag.problem.is_of_other_kind() and flag.paragraph < paragraphs.size
+  }
 
   var flags = List<Flag>(), is_on_the_way = false
   for excerpt in excerpts {

@@ -50,7 +50,7 @@ pub spec fn written_nights(said: Clause) -> Size? {
 pub fn of_step(said: Clause, near: Day, edit problems: List<Problem>) -> Timing? {
   claim if result is some(found) { is_as_written(said, near, found.nights, found.pin, problems) }
 
-  claim every told in problems { told.is_doubt() or (old problems).has(told) }
+  claim every told in problems { told.is_of_other_kind() or (old problems).has(told) }
 
   // A step is left out only with a reason. If it gives its nights, that's a date so near an end of
   // the calendar that they don't fit.
@@ -87,7 +87,7 @@ pub fn of_step(said: Clause, near: Day, edit problems: List<Problem>) -> Timing?
 
 pub fn resolve(written: [Dated], near: Day, edit problems: List<Problem>) -> List<(Day, Bool)> {
   claim result == days_of(written, near)
-  claim every told in problems { told.is_doubt() or (old problems).has(told) }
+  claim every told in problems { told.is_of_other_kind() or (old problems).has(told) }
   claim every dated in written {
     dated.date.nearest(near) is not none or problems.has(:no_such_date(dated.text))
   }

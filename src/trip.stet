@@ -37,7 +37,7 @@ pub type Trip {
   claim dating.are_linked(@entries, @schedule, @steps)
   claim every each in @entries { dating.is_dated(each, @schedule, @near) }
 
-  // Each gap, clash and wrong place is flagged, and only those. So is each doubt about a date,
+  // Each gap, clash and wrong place is flagged, and only those. So is each problem with a date,
   // unless it's dismissed.
   claim checks.flag_gaps(@flags, @schedule)
   claim checks.flag_steps(@flags, @entries, @schedule)
@@ -101,7 +101,7 @@ pub fn read(text: Str, today: Day) -> Trip {
   day_flags = unplaced + day_checks.flags(checked)
 
   // None of these is a gap, so each night with no bed is still in just one.
-  prove every flag in day_flags { flag.problem.is_doubt() }
+  prove every flag in day_flags { flag.problem.is_of_other_kind() }
   prove every day: Day { day_flags.count(flag => checks.is_gap_on(flag, day)) == 0 }
   prove checks.flag_gaps(flags, dated)
   flags += day_flags
@@ -110,7 +110,7 @@ pub fn read(text: Str, today: Day) -> Trip {
   dismiss_false_alarms(edit flags, paragraphs)
   flags.sort_by(flag => flag.paragraph)
   prove every flag in flags { raised.has(flag) }
-  proof events.doubts_dont_matter(
+  proof events.other_kinds_dont_matter(
     raised,
     flags,
     entries,
