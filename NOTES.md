@@ -69,9 +69,7 @@ No question about the spec is open. These rules are about the trip as it's read,
 - A date shows its year only when it's over half a year from the departure day.
 - The bookings list activities and events by date, and then in the order written. An event with several dates is listed once, on the first.
 - In the plan, a heading goes with the paragraph after it, unless it comes before the trip's first step. A paragraph of plain prose goes with the last arrival or check-in.
-- A plan with problems says that it's a draft.
 
 ### Editing
 - F5 and F6 change a whole stay and never one of its parts. They keep the word "another" and any private note, and make an "a" or "an" straight before the number suit it. The "A" of "Option A 7 nights" isn't one. If the new words would be read as something else, as "two more nights out" would be with one night, they leave the text alone and say so.
-- Words whose flag [ok] dismisses aren't colored.
 - The text is saved within about half a second of a change, and on the way out. If the file was changed elsewhere, it's left alone until Ctrl-O says to overwrite it. A change that was undone still counts as one on quitting.

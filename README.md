@@ -1,25 +1,98 @@
 # Itinerary
 
-A terminal editor for travel advisers. Write the trip as prose, and it works out every date from the departure day and the stays. The margin shows the date and place that each paragraph has reached, and problems appear as you type.
+This is a terminal editor for travel advisers. You write a trip as prose while the customer sits across the desk, and it works out every date from the departure day and the stays. It tells you of nights with nowhere to sleep, of clashes with bookings that are pinned to a date, and of journeys that leave from the wrong place. The customer gets a day-by-day plan, and you get the check-in and checkout dates to book.
+
+## Writing a trip
+
+A trip is a text file with a paragraph on each line. From the project's folder, build the program and make one:
+
+```sh
+stet build
+cat > rossi.txt <<'END'
+# The Rossis in Iberia
+Leave London on 3 May 2027 and fly to Porto.
+Two nights in Porto at the Infante. On the second day, a port tasting.
+Overnight train to Madrid. [Ask for a double cabin.]
+One night in Madrid, booked from 7 May.
+Fly home.
+END
+```
+
+`tmp/main rossi.txt` opens it in the editor, and would make the file if it were new. The margin shows the date and place that each paragraph has reached, with a * for a pinned date. Problems appear as you type, and Ctrl-Q quits.
 
 ```
+                            │ # The Rossis in Iberia
 *Mon 3 May  Porto           │ Leave London on 3 May 2027 and fly to Porto.
- Thu 6 May  Porto           │ Three nights in Porto.
- Fri 7 May  Madrid          │ Overnight train to Madrid.
-*Mon 10 May Madrid          │ Two nights in Madrid, booked from 8 May.
-                            │ ! 1 night with nowhere to sleep, between Fri 7
-                            │   May and Sat 8 May.
- Mon 10 May London          │ Fly home.
+ Wed 5 May  Porto           │ Two nights in Porto at the Infante. On the second
+                            │ day, a port tasting.
+ Thu 6 May  Madrid          │ Overnight train to Madrid. [Ask for a double
+                            │ cabin.]
+*Sat 8 May  Madrid          │ One night in Madrid, booked from 7 May.
+                            │ ! 1 night with nowhere to sleep, between Thu 6
+                            │   May and Fri 7 May.
+ Sat 8 May  London          │ Fly home.
 ```
 
-## Running it
+`tmp/main rossi.txt --print bookings` prints your sheet:
 
-    stet build
-    tmp/main rossi.txt                    # edit a trip, which is made if it's new
-    tmp/main rossi.txt --print plan       # the customer's day-by-day plan
-    tmp/main rossi.txt --print bookings   # the dates of the stays, journeys and activities
+```
+From Mon 3 May 2027. 5 nights: 3 in stays, 1 traveling, 1 with nowhere to
+sleep.
 
-The file is plain text with a paragraph on each line, and is saved as you type. When you quit after changing anything, a file that has gone missing is saved again. One that was replaced is left alone, and your text is printed, with exit code 1. The file isn't watched in between, and text that couldn't be saved isn't kept anywhere if the terminal is closed.
+Stays
+Place           Check-in   Checkout   Nights
+Porto, Infante  Mon 3 May  Wed 5 May       2
+Madrid          Fri 7 May  Sat 8 May       1  pinned
+
+Journeys
+Route             Leaves     Arrives    Nights
+London to Porto   Mon 3 May  Mon 3 May       0
+Porto to Madrid   Wed 5 May  Thu 6 May       1
+Madrid to London  Sat 8 May  Sat 8 May       0
+
+Activities
+Date       What
+Tue 4 May  On the second day, a port tasting.
+
+To settle
+Line 5: 1 night with nowhere to sleep, between Thu 6 May and Fri 7 May.
+```
+
+`tmp/main rossi.txt --print plan` prints the customer's plan. It leaves out the private note in square brackets, and says that it's a draft as long as the trip has problems:
+
+```
+The Rossis in Iberia
+! This is a draft, with 1 problem to settle.
+
+Day 1: Mon 3 May 2027
+  Leave London on 3 May 2027 and fly to Porto.
+  Two nights in Porto at the Infante.
+  Night at Infante in Porto (1 of 2).
+
+Day 2: Tue 4 May 2027
+  On the second day, a port tasting.
+  Night at Infante in Porto (2 of 2).
+
+Day 3: Wed 5 May 2027
+  Check out of Infante in Porto.
+  Overnight train to Madrid.
+  Night on the way to Madrid.
+
+Day 4: Thu 6 May 2027
+  Arrive in Madrid.
+  ! Nowhere to sleep tonight.
+
+Day 5: Fri 7 May 2027
+  One night in Madrid, booked from 7 May.
+  Night in Madrid.
+
+Day 6: Sat 8 May 2027
+  Check out in Madrid.
+  Fly home.
+
+```
+
+To close the gap, change "Two nights" to "Three nights", or press F6 in that paragraph. The train then moves by a day, and the booking in Madrid stays where it is.
 
 | Key | What it does |
 |-|-|
@@ -30,9 +103,72 @@ The file is plain text with a paragraph on each line, and is saved as you type. 
 | Ctrl-Z, Ctrl-R | Undoes, redoes |
 | F1, Ctrl-Q | Shows the help, quits |
 
-## What it reads
+The file is plain text with a paragraph on each line, and is saved as you type. When you quit after changing anything, a file that has gone missing is saved again. One that was replaced is left alone, and your text is printed, with exit code 1. The file isn't watched in between, and text that couldn't be saved isn't kept anywhere if the terminal is closed.
 
-It reads English, and colors the words that it understood. Places need capitals.
+## What's proved and what's only tested
+
+The dates and the flags are proved for the trip as the program read it. Each of its nights is counted exactly once, a pinned booking never moves, and every gap, clash and leaving from the wrong place is flagged.
+
+Reading your words is only tested. A misread sentence can still lose a night, count one twice or leave a booking unpinned, with no flag, so look at the margin and the colors. REVIEWS.md has examples. Nor is it proved that the program never crashes.
+
+### What's proved
+
+Below, a step is a stay, a journey, a gap that you wrote, or a leaving or an arrival. Most of the claims are under `Trip` in src/trip.stet.
+
+#### Dates
+
+- Each step is counted once, in the order written, or else it's flagged as not counted. One with nights and no date is left out only if it would run past the year 9999.
+- A step has the number of nights that it gives. For a journey with an arrival date and no number of nights, the count is only tested.
+- A step is on the first date that it gives, whatever comes before or after it. It starts on that date, or ends on it if it's an end, as in "until 8 May" and "landing on 8 May". It's on its other dates too, or else that's flagged. A step with no date starts when the one before it ends.
+- A date keeps the day, the month and any year that are written. One that doesn't exist, such as 31 April, is passed over by all these rules.
+- Each night from the departure day to the end of the last step is counted exactly once, as a stay, an overnight journey or a gap, and the three totals add up. In a trip with no clash, every night that's booked is counted as that booking's.
+- Lengthening a step moves each later one by as many days, up to the next pinned step. No other step starts on a new day. This leaves out lengthening a step that's pinned by its end, as in "until 8 May", which then starts earlier.
+
+#### Flags
+
+- A night with nowhere to sleep is in exactly one flagged gap, and any other night is in none.
+- A clash is flagged exactly when the trip has passed a step's pinned start, with the number of days. If two steps overlap, the clashes between them add up to at least the overlap.
+- Leaving from the wrong place is flagged exactly when the traveler is known to be somewhere else, and so is reaching a new place with no journey. Whether the words speak of leaving is only tested.
+- An event is flagged exactly when the traveler isn't in its place that day. The flag says by how many days it's missed, or that the trip never goes there. In a trip with no clash, the traveler is in a stay's place from check-in to checkout, and in no other on the days between.
+- Each of these flags is listed under its own paragraph.
+
+#### The mark [ok]
+
+- A marked paragraph has none of the flags that the mark [dismisses](#false-alarms), and no other flag is removed. It goes by the kind of flag, so it can hide one that was right, and leave one that's wrong.
+- The other proved rules hold whatever is marked, with two exceptions in a marked paragraph. A stay that gives no length is left out with no flag. An event in a place that the trip never reaches is flagged exactly when it's outside the trip's days.
+
+#### Days with no date
+
+- Given its stay and the name that was read, an activity is on just the day that the name stands for. If there's no such day it's flagged with the stay's dates, and if it has no stay it's flagged for that. Finding its stay, and the activity or event that "the next day" follows, is only tested.
+- A step that isn't on a day that checks it is flagged, with its real date. Finding which step and which end a day checks, and the stay that it's counted in, is only tested.
+
+#### What's shown
+
+- A paragraph's margin has the end of the last step so far, the place that the traveler is in by then, and a pin just when it has a pinned step or an event.
+- The bookings have a row for each stay and each journey, in order, with the step's first day, last day and nights. They end with a line for every flag.
+- The plan has each day of the trip once, in order and under its date. A day that has a night ends with it, as a stay in the step's place, a night on the way, or "Nowhere to sleep".
+- The dates and flags beside the text are always those of the text that the editor holds. That the file and the other tabs keep up with it is only tested.
+
+### What's checked as it runs
+
+That F5 and F6 change one stay by exactly one night is checked on every press, by reading the new text before it's kept. It's proved that a text which passes has the same kinds of step and the same written dates, and that just one stay's nights differ. The rest is only tested: that it's the stay at the cursor, that names, notes and other words are kept, and that an "a" or "an" straight before the number suits it.
+
+### What's only tested
+
+- Reading prose is only tested, and goes by rules of thumb. That covers lengths, dates, arrivals and places, which end of a step a date is for, and nights that are mentioned twice or only offered. It also covers whether a stay has no bed, whether a date beside a booking pins it or is flagged, a count with no "nights", and the nights that are left out after a journey.
+- The flags for wording such as "a few nights", a date that doesn't exist, a date's wrong weekday, and a departure with no day or year are only tested.
+- Tests check how a named day is read, whether it makes an activity or a check, and that an activity with two different days is flagged. They check that naming a day changes no step's dates or nights, except for a night's ride with no destination. They also cover the table of activities, and an activity's place in the plan.
+- The proofs take some things as given, which are only tested. These are the departure day, the year of a date that has none, the nights between two dates, where "home" is and where the trip sets out from, which place an event is in, and whether two spellings are one place.
+- The last step to the reader is only tested: writing a day as "Mon 3 May", the words of a flag, and drawing the screen. In the bookings, that's the names, the remarks, a flag's line number, the totals' wording and laying the rows out as tables. In the plan, it's which day the adviser's words and a clash go under, the checkout and arrival lines, and a night's lodging and its "2 of 3".
+- Tests check where a private note ends, that it isn't read, and that it reaches neither document.
+- Tests check that the mark [ok] and its paragraph are found, that it changes no date or booking, and that dismissed words lose their color.
+- Editing and saving are only tested, including the last look at the file on quitting.
+
+Drawn trips (src/drawn.tests) test the whole way from the prose to the flags, the margin on the screen, each day of the plan and each row of the bookings, against a plain model. They leave on any day from the year 1001 to 9998, last a few weeks, and have events, activities, checked steps, gaps, clashes, wrong places, repeated night journeys, marks and pins at either end.
+
+## How prose is read
+
+The rest of this page is a reference. The program reads English, and colors the words that it understood. Places need capitals.
 
 | Write | For |
 |-|-|
@@ -197,59 +333,3 @@ When the last step is a journey to somewhere that has nights, further nights on 
 - A name may go on with "You", or with a month that has no day or year after it, as in "the Only You" and "Cape May". It can't begin with one, and it ends at "and", so "Bosnia and Herzegovina" is Bosnia.
 - A train or a ship isn't a place, if it's called one or has a name like the Orient Express, the Queen Mary or the MS Nordlys. Only "on the train", "on board" and the like make those nights a journey's.
 - "Check in to the Yeatman" and "check into the Yeatman" name a lodging. No other "to" does: "Transfer to the Ritz" is read as a journey to a place called Ritz, so write "to the Ritz Hotel" or "check in to the Ritz".
-
-## What's proved
-
-The proofs are about the trip as the program read it. Reading your words is only tested, so a misread sentence can still lose a night, count one twice or leave a booking unpinned, with no flag. REVIEWS.md has examples. Nor is it proved that the program never crashes.
-
-Below, a step is a stay, a journey, a gap that you wrote, or a leaving or an arrival. Most of the claims are under `Trip` in src/trip.stet.
-
-**Dates**
-
-- Each step is counted once, in the order written, or else it's flagged as not counted. One with nights and no date is left out only if it would run past the year 9999.
-- A step has the number of nights that it gives. For a journey with an arrival date and no number of nights, the count is only tested.
-- A step is on the first date that it gives, whatever comes before or after it. It starts on that date, or ends on it if it's an end, as in "until 8 May" and "landing on 8 May". It's on its other dates too, or else that's flagged. A step with no date starts when the one before it ends.
-- A date keeps the day, the month and any year that are written. One that doesn't exist, such as 31 April, is passed over by all these rules.
-- Each night from the departure day to the end of the last step is counted exactly once, as a stay, an overnight journey or a gap, and the three totals add up. In a trip with no clash, every night that's booked is counted as that booking's.
-- Lengthening a step moves each later one by as many days, up to the next pinned step. No other step starts on a new day. This leaves out lengthening a step that's pinned by its end, as in "until 8 May", which then starts earlier.
-
-**Flags**
-
-- A night with nowhere to sleep is in exactly one flagged gap, and any other night is in none.
-- A clash is flagged exactly when the trip has passed a step's pinned start, with the number of days. If two steps overlap, the clashes between them add up to at least the overlap.
-- Leaving from the wrong place is flagged exactly when the traveler is known to be somewhere else, and so is reaching a new place with no journey. Whether the words speak of leaving is only tested.
-- An event is flagged exactly when the traveler isn't in its place that day. The flag says by how many days it's missed, or that the trip never goes there. In a trip with no clash, the traveler is in a stay's place from check-in to checkout, and in no other on the days between.
-- Each of these flags is listed under its own paragraph.
-
-**The mark [ok]**
-
-- A marked paragraph has none of the flags that the mark [dismisses](#false-alarms), and no other flag is removed. It goes by the kind of flag, so it can hide one that was right, and leave one that's wrong.
-- The other proved rules hold whatever is marked, with two exceptions in a marked paragraph. A stay that gives no length is left out with no flag. An event in a place that the trip never reaches is flagged exactly when it's outside the trip's days.
-
-**Days with no date**
-
-- Given its stay and the name that was read, an activity is on just the day that the name stands for. If there's no such day it's flagged with the stay's dates, and if it has no stay it's flagged for that. Finding its stay, and the activity or event that "the next day" follows, is only tested.
-- A step that isn't on a day that checks it is flagged, with its real date. Finding which step and which end a day checks, and the stay that it's counted in, is only tested.
-
-**What's shown**
-
-- A paragraph's margin has the end of the last step so far, the place that the traveler is in by then, and a pin just when it has a pinned step or an event.
-- The bookings have a row for each stay and each journey, in order, with the step's first day, last day and nights. They end with a line for every flag.
-- The plan has each day of the trip once, in order and under its date. A day that has a night ends with it, as a stay in the step's place, a night on the way, or "Nowhere to sleep".
-- The dates and flags beside the text are always those of the text that the editor holds. That the file and the other tabs keep up with it is only tested.
-
-## What's checked as it runs
-
-That F5 and F6 change one stay by exactly one night is checked on every press, by reading the new text before it's kept. It's proved that a text which passes has the same kinds of step and the same written dates, and that just one stay's nights differ. The rest is only tested: that it's the stay at the cursor, that names, notes and other words are kept, and that an "a" or "an" straight before the number suits it.
-
-## What's only tested
-
-- **Reading prose:** lengths, dates, arrivals and places, which end of a step a date is for, and nights that are mentioned twice or only offered. So are whether a stay has no bed, whether a date beside a booking pins it or is flagged, a count with no "nights", and the nights that are left out after a journey. It goes by rules of thumb, so look at the colors and the margin. The flags for wording such as "a few nights", a date that doesn't exist, a date's wrong weekday, and a departure with no day or year are only tested too.
-- **Named days:** reading them, whether one makes an activity or a check, that an activity with two different days is flagged, and that naming a day changes no step's dates or nights, except for a night's ride with no destination. So are the table of activities, and an activity's place in the plan.
-- **What's worked out beside the proofs:** the departure day, the year of a date that has none, the nights between two dates, where "home" is and where the trip sets out from, which place an event is in, and whether two spellings are one place.
-- **The last step to the reader:** writing a day as "Mon 3 May", the words of a flag, and drawing the screen. In the bookings, that's the names, the remarks, a flag's line number, the totals' wording and laying the rows out as tables. In the plan, it's which day the adviser's words and a clash go under, the checkout and arrival lines, and a night's lodging and its "2 of 3".
-- **Private notes:** where they end, that they aren't read, and that they reach neither document.
-- **The mark [ok]:** finding it and its paragraph, that it changes no date or booking, and that dismissed words lose their color.
-- **Editing and saving,** including the last look at the file on quitting.
-
-Drawn trips (src/drawn.tests) test the whole way from the prose to the flags, the margin on the screen, each day of the plan and each row of the bookings, against a plain model. They leave on any day from the year 1001 to 9998, last a few weeks, and have events, activities, checked steps, gaps, clashes, wrong places, repeated night journeys, marks and pins at either end.
