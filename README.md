@@ -109,7 +109,7 @@ The file is plain text with a paragraph on each line, and is saved as you type. 
 
 The dates and the flags are proved for the trip as the program read it. Each of its nights is counted exactly once, a pinned booking never moves, and every gap, clash and leaving from the wrong place is flagged.
 
-Reading your words is only tested. A misread sentence can still lose a night, count one twice or leave a booking unpinned, with no flag, so look at the margin and the colors. REVIEWS.md has examples. Nor is it proved that the program never crashes.
+Reading your words is only tested. A misread sentence can still lose a night, count one twice or leave a booking unpinned, with no flag, so look at the margin and the colors. [What's still misread](#whats-still-misread) lists the known kinds. Nor is it proved that the program never crashes.
 
 ### What's proved
 
@@ -165,6 +165,61 @@ That F5 and F6 change one stay by exactly one night is checked on every press, b
 - Editing and saving are only tested, including the last look at the file on quitting.
 
 Drawn trips (src/drawn.tests) test the whole way from the prose to the flags, the margin on the screen, each day of the plan and each row of the bookings, against a plain model. They leave on any day from the year 1001 to 9998, last a few weeks, and have events, activities, checked steps, gaps, clashes, wrong places, repeated night journeys, marks and pins at either end.
+
+## What's still misread
+
+Each example follows three nights in Porto, from Mon 3 to Thu 6 May 2027. [The reference](#how-prose-is-read) gives each rule's other limits.
+
+### With no flag
+
+| What goes wrong | Example | Write instead |
+|-|-|-|
+| Words that book no bed add nights. | Hire a car at Avis for a week. | Hire a car at Avis. |
+| A stay that names its lodging is counted again. | Two nights at the Ritz. Your two nights at the Ritz include breakfast. | Two nights at the Ritz. Breakfast is included. |
+| A choice of stays books both. | Two nights at the Ritz or two nights at the Avenida. | Two nights at the Ritz. [Or the Avenida.] |
+| A night journey's length in brackets is a further stay. This is one night on the way, and two in Bilbao. | Overnight ferry to Bilbao (two nights). | Two-night ferry to Bilbao. |
+| Some wordings of a stay have no nights. | Your final three nights are at the Ritz. | Three nights at the Ritz. |
+| A stay with only a weekday has no nights. | Stay at the Ritz until Sunday. | Three nights at the Ritz until Sunday. |
+| Some wordings of a night on the way take no night. | Fly through the night to Tokyo. | Overnight flight to Tokyo. |
+| Times alone give a flight no night. | Fly to Tokyo at 13:20, arriving at 09:05. | Fly to Tokyo at 13:20, arriving at 09:05+1. |
+| "The next day" beside a journey is ignored, so both of these are on one day. | Train to Lisbon. The next morning, fly to Rome. | Train to Lisbon. One night in Lisbon. Fly to Rome. |
+| A word processor's non-breaking hyphen (U+2011) loses nights. | A three‑night stay at the Ritz. | A three-night stay at the Ritz. |
+| Its soft line break (U+2028) doesn't end a line, so a heading hides what follows. | "# Lisbon", a soft break, and "Train to Lisbon." | The same, with Enter between them. |
+| A date in the next sentence may not pin its booking. | Two nights at the Ritz. Your room is booked from 7 May. | Two nights at the Ritz from 7 May. |
+| Some journeys are lost, so the next hotel is put in the town that was left. | Take a taxi to Lisbon. | Drive to Lisbon. |
+| Names with a hyphen before the way of traveling are only prose. | Porto-Lisbon by train. | Porto to Lisbon by train. |
+| An outing or a description moves the traveler for good. | Drive to Braga for lunch and return in the evening. | Drive to Braga and back. |
+| An outing turns its stay into nights on the way. | Two nights with a day trip by train to Sintra. | Two more nights. Day trip by train to Sintra. |
+| A place that's left isn't checked if a word comes before its name. | Train to Madrid from central Lisbon. | Train to Madrid from Lisbon. |
+| Picking up a car isn't checked as leaving that place. | Pick up the car in Lisbon and drive to Faro. | Pick up the car and drive from Lisbon to Faro. |
+| A stay loses a town that comes after other words, and is booked in Porto. | Two nights at the Ritz, a grand hotel in Lisbon. | Two nights at the Ritz in Lisbon. |
+| So does one whose town has no "in". | Two nights at the Ritz, Lisbon. | Two nights at the Ritz in Lisbon. |
+| A day that's counted from another is taken for that other day. | The day before your last day, golf. | On the third day, golf. |
+| Plain prose and headings go under a day that they may contradict. This dinner is on the day of arrival. | "Overnight train to Madrid.", and on the next line "Dinner is served on board at 8pm." | The same, on one line. |
+| The plan drops a minus sign that opens a paragraph. | -10C is possible at night. | It may be -10C at night. |
+| [ok] dismisses the flag on nights that are wrongly counted. This books seven. | Hire a car for a week. [ok] | Hire a car. |
+| [ok] hides a real slip, even if it was put there for other words. This flies on 6 May. | Fly to Rome on 31 April. [ok] | Settle a paragraph's true flags before you mark it. |
+
+### With a flag
+
+Most of these flags are about a gap, a clash or a place that the trip doesn't really have, and [ok] doesn't dismiss those.
+
+| What goes wrong | Example | Write instead |
+|-|-|-|
+| A "TBC" after a colon makes the stay a gap. | Two nights at the Ritz. Price: TBC. | Two nights at the Ritz. Price TBC. |
+| So does any "arranged" among its words. | We have arranged two nights at the Ritz. | We have booked two nights at the Ritz. |
+| A night journey is flagged as not being on the last evening, since it leaves on the checkout day. | On your last evening, take the overnight train to Madrid. | On your last day, take the overnight train to Madrid. |
+| Some events cut the trip short, as a date by itself does. | Hike on 4 May. | Hiking tour on 4 May. |
+| A full stop after a weekday parts a date from its booking. | Overnight train to Madrid on Thu. 6 May. | Overnight train to Madrid on Thu 6 May. |
+| Some ranges are read as their last date. This stay starts on 9 May. | Three more nights, 6—9 May. | Three more nights, 6-9 May. |
+| Other ranges don't pin their stay. | Two nights at the Ritz, Friday 7 to Sunday 9 May. | Two nights at the Ritz, Friday 7 May to Sunday 9 May. |
+| The end of a name is read as a month. | Train to Lloret de Mar. Two nights in Lloret de Mar 6-8 May. | Train to Lloret de Mar. Two nights in Lloret de Mar, 6-8 May. |
+| A date in the small print pins the stay. | Two more nights, free cancellation until 1 May. | Two more nights. [Free cancellation until 1 May.] |
+| An occasion's date pins the journey or the stay. | Fly to Rome for your sister's wedding on 8 May. Three nights in Rome. | Fly to Rome for the wedding on 8 May. Three nights in Rome. |
+| A date that has nothing to do with the trip is a clash. | Deposit due on 1 March. | [Deposit due on 1 March.] |
+| An event on board always clashes. | Seven-night cruise to Barcelona. Gala dinner on 8 May. | Seven-night cruise to Barcelona. Gala dinner on Saturday. |
+| An airline or a vehicle is taken for the place that's left. | Fly British Airways to Rome. | Fly to Rome with British Airways. |
+| A room's name is taken for a place. | Two more nights in the Junior Suite at the Yeatman. | Two more nights at the Yeatman, in a junior suite. |
 
 ## How prose is read
 
