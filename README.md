@@ -107,7 +107,7 @@ The file is plain text with a paragraph on each line, and is saved as you type. 
 
 ## What's proved and what's only tested
 
-The dates and the flags are proved for the trip as the program read it. Each of its nights is counted exactly once, a pinned booking never moves, and every gap, clash and leaving from the wrong place is flagged.
+For the trip as the program read it, it's proved that each night is counted exactly once, and that a pinned booking stays on its date. It's also proved that every gap and clash is flagged, and so is leaving a place when the traveler is known to be elsewhere.
 
 Reading your words is only tested. A misread sentence can still lose a night, count one twice or leave a booking unpinned, with no flag, so look at the margin and the colors. [What's still misread](#whats-still-misread) lists the known kinds. Nor is it proved that the program never crashes.
 
